@@ -1,0 +1,1 @@
+// Turn order and status effects for a fantasy contest.
