@@ -1,0 +1,35 @@
+import ../src/battle { Action, Battle }
+import ../src/rules { Setup }
+import ./helpers { hero, monster, pass, pass_turns, story }
+
+test "a faster creature has more turns" {
+  var battle = Battle(Setup { creatures: [hero("Ann", 100), monster("Imp", 150)] })
+  expect pass_turns(edit battle, 5) == "Imp Ann Imp Ann Imp"
+}
+
+test "a turn has a number, a time and an account" {
+  var battle = Battle(Setup { creatures: [hero("Ann", 100), monster("Imp", 80)] })
+  pass(edit battle)
+  turn = pass(edit battle)
+  expect turn.number == 2 and turn.time == 12_500
+  expect story(turn) == """
+    0 Imp's turn begins.
+    1 Imp passes. [0]
+    2 Imp's turn ends. [0]
+    """
+}
+
+test "nobody can act out of turn" {
+  var battle = Battle(Setup { creatures: [hero("Ann"), monster("Imp")] })
+  expect battle.play(Action { actor: each("Imp", "Nobody", "") }) fails :not_your_turn
+  expect pass_turns(edit battle, 2) == "Ann Imp"
+}
+
+test "a battle needs two teams, and a different name for each creature" {
+  expect Battle(Setup { creatures: [] }) fails :too_few_teams
+  expect Battle(Setup { creatures: [hero("Ann"), hero("Bo")] }) fails :too_few_teams
+  expect Battle(Setup { creatures: [hero("Ann"), monster("Ann")] }) fails :repeated(
+    "creature",
+    "Ann",
+  )
+}
