@@ -1,11 +1,27 @@
 // The account of a turn: all that happened, in order, with each event linked to its cause.
 
-import ./rules { Name }
+import ./rules { Amount, Name }
 
 // An event's position in its account.
 pub type EventId = Size
 
-pub type Change = turn_began | passed | turn_ended
+pub type Change =
+  | turn_began
+  | passed
+  | used(Use)
+  | spent_mana(Difference)
+  | missed
+  | unaffected
+  | hurt(Difference)
+  | healed(Difference)
+  | regained_mana(Difference)
+  | defeated
+  | turn_ended
+
+pub data Use { ability: Name, target: Name? }
+
+// How much health or mana was really lost or gained, and how much there is now.
+pub data Difference { amount: Amount, left: Amount }
 
 // Only the first event, which begins the turn, has no cause.
 pub data Event { cause: EventId?, creature: Name, change: Change }
@@ -36,6 +52,18 @@ pub fn Event.sentence(self) -> Text {
   match @change {
     :turn_began => "{who}'s turn begins."
     :passed => "{who} passes."
+    :used(use) => "{who} uses {use.phrase()}."
+    :spent_mana(mana) => "{who} spends {mana.amount} mana, and has {mana.left}."
+    :missed => "It misses {who}."
+    :unaffected => "{who} is unaffected."
+    :hurt(health) => "{who} loses {health.amount} health, and has {health.left}."
+    :healed(health) => "{who} regains {health.amount} health, and has {health.left}."
+    :regained_mana(mana) => "{who} regains {mana.amount} mana, and has {mana.left}."
+    :defeated => "{who} is defeated."
     :turn_ended => "{who}'s turn ends."
   }
+}
+
+fn Use.phrase(self) -> Text {
+  if @target is some(target) { "{@ability} on {target}" } else { @ability }
 }

@@ -1,21 +1,13 @@
-// A battle between turns: whose turn is next, and what it may do with it.
+// A battle between turns: whose turn is next, and playing it.
 
-import ./account { Account, Event, turn_start }
-import ./fighter { Fighter }
+import ./account { Account, Event }
+import ./action { Action, Refusal }
+import ./dice { Roller }
+import ./fighter { Fighter, is_decided }
 import ./rules { InvalidSetup, Name, Rules, Setup }
+import ./scene { Scene }
 import ./timeline { Pace, Timeline }
-
-pub data Action { actor: Text }
-
-pub type Refusal = not_your_turn
-
-pub Refusal is Shown {
-  fn text(self) -> Text {
-    match self {
-      :not_your_turn => "it isn't that creature's turn"
-    }
-  }
-}
+import ./turn
 
 pub data Turn { number: Int, time: Int, events: List<Event> }
 
@@ -23,6 +15,7 @@ pub type Battle {
   rules: Rules,
   pub readonly fighters: List<Fighter>,
   timeline: Timeline,
+  roller: Roller,
   pub readonly turns_played: Int = 0,
 }
 
@@ -31,24 +24,35 @@ pub fn Battle.new(setup: Setup) -> Battle fails InvalidSetup {
     rules: Rules(setup),
     fighters: setup.creatures.map(creature => Fighter(creature)),
     timeline: Timeline(setup.creatures.size),
+    roller: Roller(setup.seed),
   }
 }
 
-// Returns the place in the roster of the creature whose turn is next.
-pub fn Battle.next(self) -> Size? { @timeline.next(paces(@fighters)) }
+// Returns the place in the roster of the creature whose turn is next, or none if the battle is
+// over.
+pub fn Battle.next(self) -> Size? {
+  if is_decided(@fighters) { none } else { @timeline.next(paces(@fighters)) }
+}
+
+// Returns none while the battle goes on, and after a draw.
+pub fn Battle.winner(self) -> Name? {
+  if not is_decided(@fighters) { return none }
+  (try @fighters.first_where(fighter => fighter.is_standing())).creature.team
+}
 
 // Plays one whole turn. A refused action changes nothing.
 pub fn Battle.play(edit self, action: Action) -> Turn fails Refusal {
-  actor = @next() else panic("nobody can be defeated yet")
-  if @fighters[actor].name != action.actor { fail :not_your_turn }
+  actor = @next() else fail :battle_over
+  choice = action.check(@rules, @fighters, actor)
 
   _ = @timeline.advance(paces(@fighters))
+  account = Account(@fighters[actor].creature.name)
+  var scene = Scene { fighters: @fighters, roller: @roller, account }
+  turn.run(edit scene, @rules, actor, choice)
+  @fighters = scene.fighters
+  @roller = scene.roller
   @turns_played += 1
-  name = @fighters[actor].name
-  var account = Account(name)
-  account.record(turn_start, name, :passed)
-  account.record(turn_start, name, :turn_ended)
-  Turn { number: @turns_played, time: @timeline.time, events: account.events }
+  Turn { number: @turns_played, time: @timeline.time, events: scene.account.events }
 }
 
 fn paces(fighters: [Fighter]) -> List<Pace?> { fighters.map(fighter => fighter.pace()) }

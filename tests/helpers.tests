@@ -1,16 +1,43 @@
-import ../src/battle { Action, Battle, Turn }
-import ../src/rules { Creature, Name, Speed }
+import ../src/action { Action }
+import ../src/battle { Battle, Turn }
+import ../src/dice { Dice }
+import ../src/fighter { Fighter }
+import ../src/rules { Creature, Name, Recipient, Setup, Speed, Step }
 
 pub fn hero(name: Name, speed: Speed = 100) -> Creature {
-  Creature { name, team: "heroes", health: 20, speed }
+  Creature { name, team: "heroes", health: 20, mana: 10, speed }
 }
 
 pub fn monster(name: Name, speed: Speed = 100) -> Creature {
   Creature { ..hero(name, speed), team: "monsters" }
 }
 
+pub fn damage(amount: u32, to: Recipient = :target) -> Step {
+  Step { effect: :damage(Dice { plus: amount }), to }
+}
+
+pub fn heal(amount: u32, to: Recipient = :target) -> Step {
+  Step { effect: :heal(Dice { plus: amount }), to }
+}
+
+// Starts a battle in which every creature has every ability.
+pub fn start(take setup: Setup) -> Battle {
+  names = setup.abilities.map(ability => ability.name)
+  for edit creature in setup.creatures { creature.abilities = names }
+  Battle(setup)
+}
+
+pub fn fighter(battle: Battle, name: Str) -> Fighter {
+  battle.fighters.first_where(one => one.creature.name == name) else panic("no such creature")
+}
+
+// Has whoever's turn it is use an ability.
+pub fn use(edit battle: Battle, ability: Str, target: Str? = none) -> ignorable Turn {
+  battle.play(Action { actor: next_name(battle), ability, target })
+}
+
 pub fn next_name(battle: Battle) -> Name {
-  battle.fighters[battle.next() else panic("the battle is over")].name
+  battle.fighters[battle.next() else panic("the battle is over")].creature.name
 }
 
 // Passes whoever's turn it is.

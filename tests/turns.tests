@@ -1,4 +1,5 @@
-import ../src/battle { Action, Battle }
+import ../src/action { Action }
+import ../src/battle { Battle }
 import ../src/rules { Setup }
 import ./helpers { hero, monster, pass, pass_turns, story }
 

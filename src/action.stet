@@ -1,0 +1,51 @@
+// What a player asks for, and whether the rules allow it. Nothing here changes anything.
+
+import ./fighter { Fighter }
+import ./rules { Aim, Name, Rules }
+
+// An action with no ability passes the turn.
+pub data Action { actor: Text, ability: Text? = none, target: Text? = none }
+
+pub table Refusal | message: Str {
+  battle_over     | "the battle is over"
+  not_your_turn   | "it isn't that creature's turn"
+  unknown_ability | "the creature doesn't have that ability"
+  not_enough_mana | "the creature doesn't have enough mana"
+  target_needed   | "the ability needs a target"
+  invalid_target  | "that can't be the target"
+}
+
+// An ability that the actor may use, and the target's place in the roster.
+pub data Choice { ability: Name, target: Size? }
+
+// Returns none for a pass.
+pub fn Action.check(self, rules: Rules, fighters: [Fighter], actor: Size) -> Choice? fails Refusal {
+  user = fighters[actor]
+  if @actor != user.creature.name { fail :not_your_turn }
+  name = @ability else {
+    if @target is not none { fail :invalid_target }
+    return none
+  }
+
+  if not user.creature.abilities.any(known => known == name) { fail :unknown_ability }
+  ability = rules.ability(name)
+  if user.mana < ability.cost { fail :not_enough_mana }
+  target_name = @target else {
+    if ability.aim != :nobody { fail :target_needed }
+    return Choice { ability: ability.name, target: none }
+  }
+
+  target =
+    fighters.find_where(other => other.creature.name == target_name) else fail :invalid_target
+  if not may_aim_at(ability.aim, user, fighters[target]) { fail :invalid_target }
+  Choice { ability: ability.name, target }
+}
+
+fn may_aim_at(aim: Aim, user: Fighter, target: Fighter) -> Bool {
+  target.is_standing() and match aim {
+    :enemy => not target.is_ally_of(user)
+    :ally => target.is_ally_of(user)
+    :anyone => true
+    :nobody => false
+  }
+}

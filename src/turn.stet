@@ -1,0 +1,32 @@
+// The order of things within one turn.
+
+import ./account { Use, turn_start }
+import ./action { Choice }
+import ./rules { Rules }
+import ./scene { Act, Scene }
+
+pub fn run(edit scene: Scene, rules: Rules, actor: Size, choice: Choice?) {
+  name = scene.fighters[actor].creature.name
+  if choice is some(chosen) {
+    use_ability(edit scene, rules, actor, chosen)
+  } else {
+    scene.account.record(turn_start, name, :passed)
+  }
+
+  scene.account.record(turn_start, name, :turn_ended)
+}
+
+fn use_ability(edit scene: Scene, rules: Rules, user: Size, choice: Choice) {
+  ability = rules.ability(choice.ability)
+  use = Use {
+    ability: ability.name,
+    target: choice.target.map(place => scene.fighters[place].creature.name),
+  }
+
+  event = scene.account.record(turn_start, scene.fighters[user].creature.name, :used(use))
+  scene.fighters[user].spend_mana(ability.cost, event, edit scene.account)
+  for step in ability.steps {
+    if not scene.fighters[user].is_standing() { break }
+    scene.land(step, Act { user, target: choice.target, event })
+  }
+}
