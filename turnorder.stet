@@ -1,1 +1,37 @@
-// Turn order and status effects for a fantasy contest.
+// Turn order and status effects for a fantasy contest. These are the functions that Go calls.
+//
+// Values cross as JSON. A bad value in a C struct would stop the call and lose the battle, but bad
+// JSON is an ordinary failure that says which field is wrong.
+
+import json { Json }
+import ./src/action { Action }
+import ./src/battle { Battle }
+import ./src/report
+import ./src/rules { Setup }
+
+// Why a call was refused. The reason is a fixed word for programs, and the message is for people.
+pub data Problem { reason: Text, message: Text }
+
+pub type Contest { battle: Battle }
+
+// Starts a battle from a Setup.
+export fn Contest.new(setup_json: [u8]) -> Contest fails Problem {
+  setup = decode<Setup>(setup_json, "invalid_setup")
+  battle = Battle(setup) catch e { fail Problem { reason: "invalid_setup", message: "{e}" } }
+  Contest { battle }
+}
+
+// Returns the Status: who's next or who has won, and the state of each creature.
+export fn Contest.status(self) -> Text { json.encode(report.of_battle(@battle)) }
+
+// Plays an Action, and returns the account of the turn.
+export fn Contest.play(edit self, action_json: [u8]) -> Text fails Problem {
+  action = decode<Action>(action_json, "invalid_request")
+  turn = @battle.play(action) catch e { fail Problem { reason: e.name, message: e.message } }
+  json.encode(report.of_turn(turn))
+}
+
+// This is strict, so that a misspelled field isn't silently left out of a game's rules.
+fn decode<T: Json + Owned>(source: [u8], reason: Str) -> T fails Problem {
+  json.decode_strict<T>(source) catch e { fail Problem { reason, message: "{e}" } }
+}

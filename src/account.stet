@@ -1,5 +1,6 @@
 // The account of a turn: all that happened, in order, with each event linked to its cause.
 
+import json { Json }
 import ./rules { Amount, Name }
 
 // An event's position in its account.
@@ -17,6 +18,8 @@ pub type Change =
   | regained_mana(Difference)
   | defeated
   | turn_ended
+
+pub Change is Json { tag = :member("kind") }
 
 pub data Use { ability: Name, target: Name? }
 

@@ -1,10 +1,11 @@
 // What a player asks for, and whether the rules allow it. Nothing here changes anything.
 
+import json { Json }
 import ./fighter { Fighter }
 import ./rules { Aim, Name, Rules }
 
 // An action with no ability passes the turn.
-pub data Action { actor: Text, ability: Text? = none, target: Text? = none }
+pub data Action is Json { actor: Text, ability: Text? = none, target: Text? = none }
 
 pub table Refusal | message: Str {
   battle_over     | "the battle is over"

@@ -1,5 +1,6 @@
 // What a server supplies before a battle begins.
 
+import json { Json }
 import ./dice { Dice, Percent }
 
 pub type Name = Text where not it.is_empty(), "can't be empty"
@@ -9,6 +10,8 @@ pub type Amount = Int where 0 <= it <= 1_000_000_000
 pub type Speed = Int where 1 <= it <= 10_000
 
 pub type Effect = damage(Dice) | heal(Dice) | restore_mana(Dice)
+
+pub Effect is Json { tag = :member("kind") }
 
 // Whom a step lands on. The user's allies include the user.
 pub type Recipient = target | user | allies | enemies
@@ -33,7 +36,7 @@ pub data Creature {
   abilities: List<Name> = [],
 } where health > 0, "needs some health"
 
-pub data Setup { seed: u64 = 0, creatures: List<Creature>, abilities: List<Ability> = [] }
+pub data Setup is Json { seed: u64 = 0, creatures: List<Creature>, abilities: List<Ability> = [] }
 
 pub type InvalidSetup =
   | repeated(kind: Text, name: Text)

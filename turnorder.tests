@@ -1,0 +1,57 @@
+const duel = """
+  \{
+    "creatures": [
+      \{"name": "Ann", "team": "heroes", "health": 9, "speed": 100, "abilities": ["Slash"]},
+      \{"name": "Imp", "team": "monsters", "health": 4, "speed": 80}
+    ],
+    "abilities": [\{"name": "Slash", "steps": [\{"effect": \{"kind": "damage", "plus": 3}}]}]
+  }
+  """
+
+const slash = `{"actor": "Ann", "ability": "Slash", "target": "Imp"}`
+
+test "a turn is reported as JSON" {
+  var contest = Contest(duel)
+  turn = json.parse(contest.play(slash))
+  expect turn.at("number").int() == 1 and turn.at("time").int() == 10_000
+  expect turn.at("events").item(2).json()
+    == `{"kind":"hurt","cause":1,"creature":"Imp",`
+      + `"text":"Imp loses 3 health, and has 1.","amount":3,"left":1}`
+}
+
+test "the status says who's next, and then who has won" {
+  var contest = Contest(duel)
+  _ = contest.play(slash)
+  expect contest.status().starts_with(`{"turns_played":1,"next":"Imp","creatures":`)
+  _ = contest.play(`{"actor": "Imp"}`)
+  _ = contest.play(slash)
+  expect contest.status().starts_with(`{"turns_played":3,"winner":"heroes","creatures":`)
+}
+
+test "a refusal has a reason and a message" {
+  var contest = Contest(duel)
+  expect contest.play(`{"actor": "Imp"}`) fails Problem {
+    reason: "not_your_turn",
+    message: "it isn't that creature's turn",
+  }
+
+  expect contest.play(each("", "[]", `{"actor": "Ann", "abilty": "Slash"}`)) fails Problem {
+    reason: "invalid_request",
+    ..,
+  }
+}
+
+test "a setup with a bad number, name or field is refused" {
+  (good, bad) = each(
+    (`"speed": 80`, `"speed": 0`),
+    (`"speed": 80`, `"speed": 10001`),
+    (`"health": 4`, `"health": 0`),
+    (`"plus": 3`, `"plus": -3`),
+    (`"plus": 3`, `"count": 3`),
+    (`"plus": 3`, `"pluss": 3`),
+    (`"Imp"`, `""`),
+    (`["Slash"]`, `["Slice"]`),
+    (`"steps"`, `"aim": "nobody", "steps"`),
+  )
+  expect Contest(duel.replace(good, bad)) fails Problem { reason: "invalid_setup", .. }
+}
