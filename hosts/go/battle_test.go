@@ -1,0 +1,123 @@
+package turnorder
+
+import (
+	"errors"
+	"reflect"
+	"strings"
+	"sync"
+	"sync/atomic"
+	"testing"
+)
+
+func duel() Setup {
+	return Setup{
+		Seed: 1<<64 - 1,
+		Creatures: []Creature{
+			{Name: "Åsa", Team: "heroes", Health: 9, Mana: 5, Speed: 100, Abilities: []string{"Zap"}},
+			{Name: "Imp", Team: "monsters", Health: 4, Speed: 100},
+		},
+		Abilities: []Ability{{Name: "Zap", Cost: 2, Steps: []Step{{Effect: Damage(Dice{Plus: 3})}}}},
+	}
+}
+
+var zap = Action{Actor: "Åsa", Ability: "Zap", Target: "Imp"}
+
+func must[T any](value T, err error) T {
+	if err != nil {
+		panic(err)
+	}
+	return value
+}
+
+func start(t testing.TB, setup Setup) *Battle {
+	battle := must(New(setup))
+	t.Cleanup(battle.Close)
+	return battle
+}
+
+func expectEqual[T any](t *testing.T, got, want T) {
+	t.Helper()
+	if !reflect.DeepEqual(got, want) {
+		t.Fatalf("got\n%+v\nwant\n%+v", got, want)
+	}
+}
+
+func reasonOf(_ any, err error) Reason {
+	var refusal *Refusal
+	if !errors.As(err, &refusal) {
+		return ""
+	}
+	return refusal.Reason
+}
+
+func TestABattleIsPlayedToItsEnd(t *testing.T) {
+	battle := start(t, duel())
+	first := must(battle.Play(zap))
+	expectEqual(t, first.Events[3], Event{
+		Kind: Hurt, Cause: 1, Creature: "Imp", Amount: 3, Left: 1, Text: "Imp loses 3 health, and has 1.",
+	})
+	must(battle.Play(Action{Actor: "Imp"}))
+	expectEqual(t, "\n"+must(battle.Play(zap)).String(), `
+ 0 Åsa's turn begins.
+ 1   Åsa uses Zap on Imp. [0]
+ 2     Åsa spends 2 mana, and has 1. [1]
+ 3     Imp loses 1 health, and has 0. [1]
+ 4       Imp is defeated. [3]
+ 5   Åsa's turn ends. [0]
+`)
+	status := must(battle.Status())
+	expectEqual(t, status.IsOver(), true)
+	expectEqual(t, status.Winner, "heroes")
+	expectEqual(t, reasonOf(battle.Play(zap)), BattleOver)
+}
+
+func TestARefusalChangesNothing(t *testing.T) {
+	battle := start(t, duel())
+	before := must(battle.Status())
+	expectEqual(t, reasonOf(battle.Play(Action{})), NotYourTurn)
+	expectEqual(t, reasonOf(battle.Play(Action{Actor: "Åsa", Ability: "\xff\x00"})), UnknownAbility)
+	expectEqual(t, reasonOf(battle.Play(Action{Actor: "Åsa", Ability: "Zap"})), TargetNeeded)
+	expectEqual(t, reasonOf(battle.Play(Action{Actor: "Åsa", Target: "Imp"})), InvalidTarget)
+	expectEqual(t, must(battle.Status()), before)
+}
+
+func TestABadSetupNamesTheField(t *testing.T) {
+	setup := duel()
+	setup.Creatures[1].Speed = 0
+	battle, err := New(setup)
+	expectEqual(t, reasonOf(battle, err), InvalidSetup)
+	if !strings.Contains(err.Error(), "creatures[1].speed") {
+		t.Fatal(err)
+	}
+	expectEqual(t, reasonOf(New(Setup{})), InvalidSetup)
+}
+
+func TestAClosedBattleIsAnError(t *testing.T) {
+	battle := start(t, duel())
+	battle.Close()
+	_, err := battle.Play(zap)
+	expectEqual(t, err, ErrClosed)
+}
+
+func TestOnlyOneOfManySimultaneousActionsGetsTheTurn(t *testing.T) {
+	for range 50 {
+		battle := start(t, duel())
+		var played atomic.Int32
+		var group sync.WaitGroup
+		for range 8 {
+			group.Add(1)
+			go func() {
+				defer group.Done()
+				must(battle.Status())
+				if turn, err := battle.Play(zap); err == nil {
+					played.Add(1)
+				} else if reasonOf(turn, err) != NotYourTurn {
+					t.Error(err)
+				}
+			}()
+		}
+		group.Wait()
+		expectEqual(t, played.Load(), 1)
+		expectEqual(t, must(battle.Status()).Creatures[0].Mana, 3)
+	}
+}

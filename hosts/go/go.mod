@@ -1,0 +1,3 @@
+module turnorder
+
+go 1.24

@@ -1,0 +1,2 @@
+#include "lib/turnorder_rt.c"
+#include "lib/turnorder_try.c"

@@ -1,0 +1,70 @@
+package turnorder
+
+// A Setup is all that a battle starts from. Its parts refer to each other by name.
+type Setup struct {
+	// Keep the seed from the players, since it decides every roll.
+	Seed uint64 `json:"seed"`
+	// The order of this roster settles ties.
+	Creatures []Creature `json:"creatures,omitempty"`
+	Abilities []Ability  `json:"abilities,omitempty"`
+}
+
+// A Creature starts with all of its health and mana, and can never have more.
+type Creature struct {
+	Name      string   `json:"name"`
+	Team      string   `json:"team"`
+	Health    int      `json:"health"`         // 1 to 1,000,000,000
+	Mana      int      `json:"mana,omitempty"` // 0 to 1,000,000,000
+	Speed     int      `json:"speed"`          // 1 to 10,000
+	Abilities []string `json:"abilities,omitempty"`
+}
+
+type Ability struct {
+	Name  string `json:"name"`
+	Cost  int    `json:"cost,omitempty"` // in mana
+	Aim   Aim    `json:"aim,omitempty"`  // AtEnemy if it's left out
+	Steps []Step `json:"steps,omitempty"`
+}
+
+// An Aim says whom a player may choose as the target.
+type Aim string
+
+const (
+	AtEnemy  Aim = "enemy"
+	AtAlly   Aim = "ally" // which may be the user
+	AtAnyone Aim = "anyone"
+	AtNobody Aim = "nobody"
+)
+
+// A Step lands one effect. Each recipient has its own rolls.
+type Step struct {
+	Effect      Effect    `json:"effect"`
+	To          Recipient `json:"to,omitempty"` // ToTarget if it's left out
+	MissPercent int       `json:"miss_percent,omitempty"`
+}
+
+type Recipient string
+
+const (
+	ToTarget  Recipient = "target"
+	ToUser    Recipient = "user"
+	ToAllies  Recipient = "allies" // including the user
+	ToEnemies Recipient = "enemies"
+)
+
+// Dice of 2d6+3 are Dice{Count: 2, Sides: 6, Plus: 3}. With only a Plus, they're a fixed amount.
+type Dice struct {
+	Count int `json:"count,omitempty"` // up to 255
+	Sides int `json:"sides,omitempty"` // up to 65,535
+	Plus  int `json:"plus,omitempty"`  // 0 to 4,294,967,295
+}
+
+// An Effect comes from one of the functions below.
+type Effect struct {
+	Kind string `json:"kind"`
+	Dice
+}
+
+func Damage(dice Dice) Effect      { return Effect{Kind: "damage", Dice: dice} }
+func Heal(dice Dice) Effect        { return Effect{Kind: "heal", Dice: dice} }
+func RestoreMana(dice Dice) Effect { return Effect{Kind: "restore_mana", Dice: dice} }

@@ -1,0 +1,83 @@
+package turnorder
+
+import (
+	"fmt"
+	"strings"
+)
+
+// An Action with no Ability passes the turn.
+type Action struct {
+	Actor   string `json:"actor"`
+	Ability string `json:"ability,omitempty"`
+	Target  string `json:"target,omitempty"`
+}
+
+// A Turn is the account of one turn, with its events in the order that they happened.
+type Turn struct {
+	Number int     `json:"number"`
+	Time   int64   `json:"time"` // A creature of speed s has a turn every 1,000,000/s ticks.
+	Events []Event `json:"events"`
+}
+
+// An Event is one thing that happened to a creature. Its Kind says which other fields are set.
+type Event struct {
+	Kind Kind `json:"kind"`
+	// Cause is the index of an earlier event. Following it always leads to event 0, which begins
+	// the turn and has no cause.
+	Cause    int    `json:"cause"`
+	Creature string `json:"creature"`
+	Text     string `json:"text"` // a sentence for players, in English
+
+	Ability string `json:"ability,omitempty"`
+	Target  string `json:"target,omitempty"`
+	Amount  int    `json:"amount,omitempty"` // what was really lost or gained
+	Left    int    `json:"left,omitempty"`   // what there is now
+}
+
+type Kind string
+
+const (
+	TurnBegan    Kind = "turn_began"
+	Passed       Kind = "passed"
+	Used         Kind = "used"       // Ability, Target
+	SpentMana    Kind = "spent_mana" // Amount, Left
+	Missed       Kind = "missed"
+	Unaffected   Kind = "unaffected"
+	Hurt         Kind = "hurt"          // Amount, Left
+	Healed       Kind = "healed"        // Amount, Left
+	RegainedMana Kind = "regained_mana" // Amount, Left
+	Defeated     Kind = "defeated"
+	TurnEnded    Kind = "turn_ended"
+)
+
+// String gives a numbered line for each event. It's indented one step further than its cause, and
+// ends with the cause's number.
+func (t Turn) String() string {
+	var story strings.Builder
+	depths := make([]int, len(t.Events))
+	for id, event := range t.Events {
+		link := ""
+		if id > 0 {
+			depths[id] = depths[event.Cause] + 1
+			link = fmt.Sprintf(" [%d]", event.Cause)
+		}
+		fmt.Fprintf(&story, "%2d %s%s%s\n", id, strings.Repeat("  ", depths[id]), event.Text, link)
+	}
+	return story.String()
+}
+
+type Status struct {
+	TurnsPlayed int              `json:"turns_played"`
+	Next        string           `json:"next,omitempty"`   // empty once the battle is over
+	Winner      string           `json:"winner,omitempty"` // a team, or empty after a draw
+	Creatures   []CreatureStatus `json:"creatures"`
+}
+
+func (s Status) IsOver() bool { return s.Next == "" }
+
+type CreatureStatus struct {
+	Name   string `json:"name"`
+	Team   string `json:"team"`
+	Health int    `json:"health"`
+	Mana   int    `json:"mana"`
+}
