@@ -1,8 +1,9 @@
 package turnorder
 
+// #cgo CFLAGS: -I${SRCDIR}/lib
 // #cgo LDFLAGS: ${SRCDIR}/lib/libturnorder.a
 // #include <stdlib.h>
-// #include "lib/turnorder.h"
+// #include <turnorder.h>
 import "C"
 
 import (
