@@ -1,7 +1,7 @@
 // The account of a turn: all that happened, in order, with each event linked to its cause.
 
 import json { Json }
-import ./rules { Amount, Name }
+import ./rules { Amount, Count, Name }
 
 // An event's position in its account.
 pub type EventId = Size
@@ -16,6 +16,8 @@ pub type Change =
   | hurt(Difference)
   | healed(Difference)
   | regained_mana(Difference)
+  | gained_charm(Gain)
+  | lost_charm(Loss)
   | defeated
   | turn_ended
 
@@ -25,6 +27,17 @@ pub data Use { ability: Name, target: Name? }
 
 // How much health or mana was really lost or gained, and how much there is now.
 pub data Difference { amount: Amount, left: Amount }
+
+// A creature's stacks are numbered in the order that it gained them.
+pub data Gain { charm: Name, stack: Int, turns: Count }
+pub data Loss { charm: Name, stack: Int, ending: Ending }
+
+pub table Ending | phrase: Str {
+  expired        | "wears off"
+  dispelled      | "is dispelled"
+  replaced       | "is replaced"
+  defeated       | "fades"
+}
 
 // Only the first event, which begins the turn, has no cause.
 pub data Event { cause: EventId?, creature: Name, change: Change }
@@ -62,6 +75,8 @@ pub fn Event.sentence(self) -> Text {
     :hurt(health) => "{who} loses {health.amount} health, and has {health.left}."
     :healed(health) => "{who} regains {health.amount} health, and has {health.left}."
     :regained_mana(mana) => "{who} regains {mana.amount} mana, and has {mana.left}."
+    :gained_charm(gain) => "{who} gains {gain.charm} for {gain.turns.with_noun("turn", "turns")}."
+    :lost_charm(loss) => "{who}'s {loss.charm} {loss.ending.phrase}."
     :defeated => "{who} is defeated."
     :turn_ended => "{who}'s turn ends."
   }

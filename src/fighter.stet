@@ -1,14 +1,25 @@
 // One creature's state in a battle. Its methods write each change in the account as they make it,
 // and nothing else can change it.
 
-import ./account { Account, Difference, EventId }
-import ./rules { Amount, Creature }
+import ./account { Account, Difference, Ending, EventId, Gain, Loss }
+import ./rules { Amount, Charm, Creature }
 import ./timeline { Pace }
+
+// However many charms stack up, a creature is neither frozen nor infinitely fast.
+const slowest_percent = 10
+const fastest_percent = 1000
+
+// One application of a charm. It's timed by its bearer's count of turns, and not by the clock, so
+// speed has no say in how many turns it lasts. The turn in which it's gained doesn't count.
+pub data Stack { id: Int, charm: Charm, gained_on_turn: Int }
 
 pub type Fighter {
   pub readonly creature: Creature,
   pub readonly health: Amount,
   pub readonly mana: Amount,
+  pub readonly turns_begun: Int = 0,
+  pub readonly stacks: List<Stack> = [],  // The oldest is first.
+  stacks_gained: Int = 0,
 }
 
 pub fn Fighter.new(creature: Creature) -> Fighter {
@@ -19,8 +30,29 @@ pub fn Fighter.is_standing(self) -> Bool { @health > 0 }
 
 pub fn Fighter.is_ally_of(self, other: Fighter) -> Bool { @creature.team == other.creature.team }
 
+pub fn Fighter.speed_percent(self) -> Int {
+  (100 + @stacks.sum(stack => stack.charm.speed_percent)).clamp(slowest_percent, fastest_percent)
+}
+
 pub fn Fighter.pace(self) -> Pace? {
-  if @is_standing() { @creature.speed * 100 } else { none }
+  if @is_standing() { @creature.speed * @speed_percent() } else { none }
+}
+
+// Returns how many more turns the bearer will begin with this stack.
+pub fn Fighter.turns_left(self, stack: Stack) -> Int {
+  stack.charm.turns - (@turns_begun - stack.gained_on_turn)
+}
+
+pub fn Fighter.begin_turn(edit self) { @turns_begun += 1 }
+
+pub fn Fighter.end_turn(edit self, cause: EventId, edit account: Account) {
+  turn = @turns_begun
+  @end_stacks(
+    stack => turn - stack.gained_on_turn >= stack.charm.turns,
+    :expired,
+    cause,
+    edit account,
+  )
 }
 
 pub fn Fighter.spend_mana(edit self, amount: Amount, cause: EventId, edit account: Account) {
@@ -52,7 +84,45 @@ pub fn Fighter.take_damage(edit self, damage: Size, cause: EventId, edit account
   if amount == 0 { return }
   @health -= amount
   wound = account.record(cause, @creature.name, :hurt(Difference { amount, left: @health }))
-  if not @is_standing() { account.record(wound, @creature.name, :defeated) }
+  if @is_standing() { return }
+  defeat = account.record(wound, @creature.name, :defeated)
+  @end_stacks(_ => true, :defeated, defeat, edit account)
+}
+
+// At the charm's limit, the new stack replaces the oldest.
+pub fn Fighter.gain(edit self, charm: Charm, cause: EventId, edit account: Account) {
+  require @is_standing()
+
+  alike = @stacks.filter_map(stack => if stack.charm.name == charm.name { stack.id } else { none })
+  if alike.size >= charm.max_stacks {
+    @end_stacks(stack => stack.id == alike[0], :replaced, cause, edit account)
+  }
+
+  @stacks_gained += 1
+  @stacks.push(Stack { id: @stacks_gained, charm, gained_on_turn: @turns_begun })
+  gain = Gain { charm: charm.name, stack: @stacks_gained, turns: charm.turns }
+  account.record(cause, @creature.name, :gained_charm(gain))
+}
+
+pub fn Fighter.dispel(edit self, charm: Str, cause: EventId, edit account: Account) {
+  @end_stacks(stack => stack.charm.name == charm, :dispelled, cause, edit account)
+}
+
+// This is the only way that a stack ends, so the account always says why.
+fn Fighter.end_stacks(
+  edit self,
+  should_end: pure fn(Stack) -> Bool,
+  ending: Ending,
+  cause: EventId,
+  edit account: Account,
+) {
+  for stack in @stacks {
+    if not should_end(stack) { continue }
+    loss = Loss { charm: stack.charm.name, stack: stack.id, ending }
+    account.record(cause, @creature.name, :lost_charm(loss))
+  }
+
+  @stacks.retain(stack => not should_end(stack))
 }
 
 // A battle is over when no two standing creatures are enemies.

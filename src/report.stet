@@ -32,7 +32,16 @@ pub data Status is Json {
   creatures: List<CreatureStatus>,
 }
 
-pub data CreatureStatus { name: Name, team: Name, health: Amount, mana: Amount }
+pub data CreatureStatus {
+  name: Name,
+  team: Name,
+  health: Amount,
+  mana: Amount,
+  speed_percent: Int,
+  charms: List<StackStatus>,
+}
+
+pub data StackStatus { charm: Name, stack: Int, turns_left: Int }
 
 pub fn of_battle(battle: Battle) -> Status {
   Status {
@@ -49,5 +58,11 @@ fn of_fighter(fighter: Fighter) -> CreatureStatus {
     team: fighter.creature.team,
     health: fighter.health,
     mana: fighter.mana,
+    speed_percent: fighter.speed_percent(),
+    charms: fighter.stacks.map(stack => StackStatus {
+      charm: stack.charm.name,
+      stack: stack.id,
+      turns_left: fighter.turns_left(stack),
+    }),
   }
 }

@@ -8,8 +8,21 @@ pub type Name = Text where not it.is_empty(), "can't be empty"
 // These ranges are wide enough for any game, and narrow enough that no sum overflows.
 pub type Amount = Int where 0 <= it <= 1_000_000_000
 pub type Speed = Int where 1 <= it <= 10_000
+pub type Count = Int where 1 <= it <= 1_000_000_000
+pub type SpeedChange = Int where -100 <= it <= 1000
 
-pub type Effect = damage(Dice) | heal(Dice) | restore_mana(Dice)
+// A status effect, good or bad. Each time that it lands, its bearer gains a stack of it, which has
+// the charm's full effect and lasts for its own count of the bearer's turns.
+pub data Charm { name: Name, turns: Count, max_stacks: Count = 1, speed_percent: SpeedChange = 0 }
+
+pub type Effect =
+  | damage(Dice)
+  | heal(Dice)
+  | restore_mana(Dice)
+  | apply(NamedCharm)
+  | dispel(NamedCharm)
+
+pub data NamedCharm { charm: Name }
 
 pub Effect is Json { tag = :member("kind") }
 
@@ -36,7 +49,12 @@ pub data Creature {
   abilities: List<Name> = [],
 } where health > 0, "needs some health"
 
-pub data Setup is Json { seed: u64 = 0, creatures: List<Creature>, abilities: List<Ability> = [] }
+pub data Setup is Json {
+  seed: u64 = 0,
+  creatures: List<Creature>,
+  abilities: List<Ability> = [],
+  charms: List<Charm> = [],
+}
 
 pub type InvalidSetup =
   | repeated(kind: Text, name: Text)
@@ -54,21 +72,39 @@ pub InvalidSetup is Shown {
 }
 
 // A setup that has been checked, so that every name in it stands for exactly one thing.
-pub type Rules { abilities: Map<Name, Ability> }
+pub type Rules { abilities: Map<Name, Ability>, charms: Map<Name, Charm> }
 
 pub fn Rules.new(setup: Setup) -> Rules fails InvalidSetup {
   if Set.of(setup.creatures.map(creature => creature.team)).size < 2 { fail :too_few_teams }
   _ = by_name("creature", setup.creatures, creature => creature.name)
-  rules = Rules { abilities: by_name("ability", setup.abilities, ability => ability.name) }
+  rules = Rules {
+    abilities: by_name("ability", setup.abilities, ability => ability.name),
+    charms: by_name("charm", setup.charms, charm => charm.name),
+  }
+
   for creature in setup.creatures {
     check_defined("ability", creature.abilities, rules.abilities)
   }
 
+  for ability in setup.abilities { rules.check_steps(ability.steps) }
   rules
 }
 
 pub fn Rules.ability(self, name: Str) -> read Ability {
   @abilities.get(name) else panic("Rules.new checks each name")
+}
+
+pub fn Rules.charm(self, name: Str) -> read Charm {
+  @charms.get(name) else panic("Rules.new checks each name")
+}
+
+fn Rules.check_steps(self, steps: [Step]) {
+  for step in steps {
+    match step.effect {
+      :apply(named) | :dispel(named) => check_defined("charm", [named.charm], @charms)
+      :damage(_) | :heal(_) | :restore_mana(_) => {}
+    }
+  }
 }
 
 fn by_name<T: Copy + Owned>(kind: Str, items: [T], name_of: fn(T) -> Name) -> Map<Name, T> {

@@ -3,7 +3,7 @@
 import ./account { Account, EventId }
 import ./dice { Roller }
 import ./fighter { Fighter }
-import ./rules { Recipient, Step }
+import ./rules { Recipient, Rules, Step }
 
 pub data Scene { fighters: List<Fighter>, roller: Roller, account: Account }
 
@@ -11,8 +11,8 @@ pub data Scene { fighters: List<Fighter>, roller: Roller, account: Account }
 pub data Act { user: Size, target: Size?, event: EventId }
 
 // Lands a step on each of its recipients, in the order of the roster.
-pub fn Scene.land(edit self, step: Step, act: Act) {
-  for place in recipients(@fighters, step.to, act) { @land_on(place, step, act.event) }
+pub fn Scene.land(edit self, rules: Rules, step: Step, act: Act) {
+  for place in recipients(@fighters, step.to, act) { @land_on(rules, place, step, act.event) }
 }
 
 // Nothing lands on a defeated creature.
@@ -32,7 +32,7 @@ fn recipients(fighters: [Fighter], to: Recipient, act: Act) -> List<Size> {
   places
 }
 
-fn Scene.land_on(edit self, place: Size, step: Step, cause: EventId) {
+fn Scene.land_on(edit self, rules: Rules, place: Size, step: Step, cause: EventId) {
   edit fighter = @fighters[place]
   if @roller.misses(step.miss_percent) {
     @account.record(cause, fighter.creature.name, :missed)
@@ -44,6 +44,8 @@ fn Scene.land_on(edit self, place: Size, step: Step, cause: EventId) {
     :damage(dice) => fighter.take_damage(@roller.roll(dice), cause, edit @account)
     :heal(dice) => fighter.heal(@roller.roll(dice), cause, edit @account)
     :restore_mana(dice) => fighter.restore_mana(@roller.roll(dice), cause, edit @account)
+    :apply(named) => fighter.gain(rules.charm(named.charm), cause, edit @account)
+    :dispel(named) => fighter.dispel(named.charm, cause, edit @account)
   }
 
   if @account.events.size == events_before {

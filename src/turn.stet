@@ -7,13 +7,15 @@ import ./scene { Act, Scene }
 
 pub fn run(edit scene: Scene, rules: Rules, actor: Size, choice: Choice?) {
   name = scene.fighters[actor].creature.name
+  scene.fighters[actor].begin_turn()
   if choice is some(chosen) {
     use_ability(edit scene, rules, actor, chosen)
   } else {
     scene.account.record(turn_start, name, :passed)
   }
 
-  scene.account.record(turn_start, name, :turn_ended)
+  ending = scene.account.record(turn_start, name, :turn_ended)
+  scene.fighters[actor].end_turn(ending, edit scene.account)
 }
 
 fn use_ability(edit scene: Scene, rules: Rules, user: Size, choice: Choice) {
@@ -27,6 +29,6 @@ fn use_ability(edit scene: Scene, rules: Rules, user: Size, choice: Choice) {
   scene.fighters[user].spend_mana(ability.cost, event, edit scene.account)
   for step in ability.steps {
     if not scene.fighters[user].is_standing() { break }
-    scene.land(step, Act { user, target: choice.target, event })
+    scene.land(rules, step, Act { user, target: choice.target, event })
   }
 }

@@ -2,7 +2,7 @@ import ../src/action { Action }
 import ../src/battle { Battle, Turn }
 import ../src/dice { Dice }
 import ../src/fighter { Fighter }
-import ../src/rules { Creature, Name, Recipient, Setup, Speed, Step }
+import ../src/rules { Ability, Creature, Name, NamedCharm, Recipient, Setup, Speed, Step }
 
 pub fn hero(name: Name, speed: Speed = 100) -> Creature {
   Creature { name, team: "heroes", health: 20, mana: 10, speed }
@@ -20,8 +20,21 @@ pub fn heal(amount: u32, to: Recipient = :target) -> Step {
   Step { effect: :heal(Dice { plus: amount }), to }
 }
 
-// Starts a battle in which every creature has every ability.
+pub fn apply(charm: Name, to: Recipient = :target) -> Step {
+  Step { effect: :apply(NamedCharm { charm }), to }
+}
+
+pub fn dispel(charm: Name) -> Step { Step { effect: :dispel(NamedCharm { charm }) } }
+
+// Starts a battle in which every creature has every ability, and one named after each charm that
+// applies it.
 pub fn start(take setup: Setup) -> Battle {
+  setup.abilities += setup.charms.map(charm => Ability {
+    name: charm.name,
+    aim: :anyone,
+    steps: [apply(charm.name)],
+  })
+
   names = setup.abilities.map(ability => ability.name)
   for edit creature in setup.creatures { creature.abilities = names }
   Battle(setup)

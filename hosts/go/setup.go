@@ -7,6 +7,7 @@ type Setup struct {
 	// The order of this roster settles ties.
 	Creatures []Creature `json:"creatures,omitempty"`
 	Abilities []Ability  `json:"abilities,omitempty"`
+	Charms    []Charm    `json:"charms,omitempty"`
 }
 
 // A Creature starts with all of its health and mana, and can never have more.
@@ -36,6 +37,18 @@ const (
 	AtNobody Aim = "nobody"
 )
 
+// A Charm is a status effect, good or bad. Each time that it lands, its bearer gains a stack of it,
+// which has the charm's full effect and its own count of turns.
+type Charm struct {
+	Name string `json:"name"`
+	// How many of its bearer's turns a stack lasts, not counting one that's under way.
+	Turns int `json:"turns"`
+	// At this limit, a new stack replaces the oldest. It's 1 if it's left out.
+	MaxStacks int `json:"max_stacks,omitempty"`
+	// From -100 to 1,000. Haste might be 50, and slow -50.
+	SpeedPercent int `json:"speed_percent,omitempty"`
+}
+
 // A Step lands one effect. Each recipient has its own rolls.
 type Step struct {
 	Effect      Effect    `json:"effect"`
@@ -63,8 +76,13 @@ type Dice struct {
 type Effect struct {
 	Kind string `json:"kind"`
 	Dice
+	Charm string `json:"charm,omitempty"`
 }
 
 func Damage(dice Dice) Effect      { return Effect{Kind: "damage", Dice: dice} }
 func Heal(dice Dice) Effect        { return Effect{Kind: "heal", Dice: dice} }
 func RestoreMana(dice Dice) Effect { return Effect{Kind: "restore_mana", Dice: dice} }
+
+// Apply adds one stack of a charm, and Dispel ends all of its stacks.
+func Apply(charm string) Effect  { return Effect{Kind: "apply", Charm: charm} }
+func Dispel(charm string) Effect { return Effect{Kind: "dispel", Charm: charm} }

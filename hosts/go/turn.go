@@ -32,6 +32,10 @@ type Event struct {
 	Target  string `json:"target,omitempty"`
 	Amount  int    `json:"amount,omitempty"` // what was really lost or gained
 	Left    int    `json:"left,omitempty"`   // what there is now
+	Charm   string `json:"charm,omitempty"`
+	Stack   int    `json:"stack,omitempty"` // A creature's stacks are numbered from 1 as it gains them.
+	Turns   int    `json:"turns,omitempty"`
+	Ending  Ending `json:"ending,omitempty"`
 }
 
 type Kind string
@@ -46,8 +50,20 @@ const (
 	Hurt         Kind = "hurt"          // Amount, Left
 	Healed       Kind = "healed"        // Amount, Left
 	RegainedMana Kind = "regained_mana" // Amount, Left
+	GainedCharm  Kind = "gained_charm"  // Charm, Stack, Turns
+	LostCharm    Kind = "lost_charm"    // Charm, Stack, Ending
 	Defeated     Kind = "defeated"
 	TurnEnded    Kind = "turn_ended"
+)
+
+// An Ending says why a stack was lost.
+type Ending string
+
+const (
+	Expired        Ending = "expired"
+	Dispelled      Ending = "dispelled"
+	Replaced       Ending = "replaced"
+	BearerDefeated Ending = "defeated"
 )
 
 // String gives a numbered line for each event. It's indented one step further than its cause, and
@@ -76,8 +92,16 @@ type Status struct {
 func (s Status) IsOver() bool { return s.Next == "" }
 
 type CreatureStatus struct {
-	Name   string `json:"name"`
-	Team   string `json:"team"`
-	Health int    `json:"health"`
-	Mana   int    `json:"mana"`
+	Name         string        `json:"name"`
+	Team         string        `json:"team"`
+	Health       int           `json:"health"`
+	Mana         int           `json:"mana"`
+	SpeedPercent int           `json:"speed_percent"` // of its own speed, after its charms
+	Charms       []StackStatus `json:"charms"`        // oldest first
+}
+
+type StackStatus struct {
+	Charm     string `json:"charm"`
+	Stack     int    `json:"stack"`
+	TurnsLeft int    `json:"turns_left"`
 }

@@ -1,0 +1,17 @@
+package turnorder
+
+import "testing"
+
+func TestCharmsAreGainedAndLost(t *testing.T) {
+	setup := duel()
+	setup.Charms = []Charm{{Name: "Slow", Turns: 3, MaxStacks: 2, SpeedPercent: -25}}
+	setup.Abilities[0].Steps = []Step{{Effect: Apply("Slow")}, {Effect: Dispel("Slow")}, {Effect: Apply("Slow")}}
+	battle := start(t, setup)
+	expectEqual(t, must(battle.Play(zap)).Events[3:5], []Event{
+		{Kind: GainedCharm, Cause: 1, Creature: "Imp", Charm: "Slow", Stack: 1, Turns: 3, Text: "Imp gains Slow for 3 turns."},
+		{Kind: LostCharm, Cause: 1, Creature: "Imp", Charm: "Slow", Stack: 1, Ending: Dispelled, Text: "Imp's Slow is dispelled."},
+	})
+	imp := must(battle.Status()).Creatures[1]
+	expectEqual(t, imp.SpeedPercent, 75)
+	expectEqual(t, imp.Charms, []StackStatus{{Charm: "Slow", Stack: 2, TurnsLeft: 3}})
+}
