@@ -9,9 +9,11 @@ pub type EventId = Size
 pub type Change =
   | turn_began
   | passed
+  | slept
   | used(Use)
   | spent_mana(Difference)
   | missed
+  | absorbed(Absorption)
   | unaffected
   | hurt(Difference)
   | healed(Difference)
@@ -31,10 +33,13 @@ pub data Difference { amount: Amount, left: Amount }
 // A creature's stacks are numbered in the order that it gained them.
 pub data Gain { charm: Name, stack: Int, turns: Count }
 pub data Loss { charm: Name, stack: Int, ending: Ending }
+pub data Absorption { charm: Name, stack: Int, amount: Amount, left: Amount }
 
 pub table Ending | phrase: Str {
   expired        | "wears off"
   dispelled      | "is dispelled"
+  used_up        | "is used up"
+  broken         | "breaks"
   replaced       | "is replaced"
   defeated       | "fades"
 }
@@ -68,9 +73,11 @@ pub fn Event.sentence(self) -> Text {
   match @change {
     :turn_began => "{who}'s turn begins."
     :passed => "{who} passes."
+    :slept => "{who} sleeps."
     :used(use) => "{who} uses {use.phrase()}."
     :spent_mana(mana) => "{who} spends {mana.amount} mana, and has {mana.left}."
     :missed => "It misses {who}."
+    :absorbed(shield) => "{who}'s {shield.charm} absorbs {shield.amount} damage."
     :unaffected => "{who} is unaffected."
     :hurt(health) => "{who} loses {health.amount} health, and has {health.left}."
     :healed(health) => "{who} regains {health.amount} health, and has {health.left}."

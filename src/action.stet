@@ -10,6 +10,7 @@ pub data Action is Json { actor: Text, ability: Text? = none, target: Text? = no
 pub table Refusal | message: Str {
   battle_over     | "the battle is over"
   not_your_turn   | "it isn't that creature's turn"
+  asleep          | "the creature is asleep, and can only pass"
   unknown_ability | "the creature doesn't have that ability"
   not_enough_mana | "the creature doesn't have enough mana"
   target_needed   | "the ability needs a target"
@@ -28,6 +29,7 @@ pub fn Action.check(self, rules: Rules, fighters: [Fighter], actor: Size) -> Cho
     return none
   }
 
+  if user.is_asleep() { fail :asleep }
   if not user.creature.abilities.any(known => known == name) { fail :unknown_ability }
   ability = rules.ability(name)
   if user.mana < ability.cost { fail :not_enough_mana }

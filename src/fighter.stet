@@ -1,7 +1,7 @@
 // One creature's state in a battle. Its methods write each change in the account as they make it,
 // and nothing else can change it.
 
-import ./account { Account, Difference, Ending, EventId, Gain, Loss }
+import ./account { Absorption, Account, Difference, Ending, EventId, Gain, Loss }
 import ./rules { Amount, Charm, Creature }
 import ./timeline { Pace }
 
@@ -11,7 +11,7 @@ const fastest_percent = 1000
 
 // One application of a charm. It's timed by its bearer's count of turns, and not by the clock, so
 // speed has no say in how many turns it lasts. The turn in which it's gained doesn't count.
-pub data Stack { id: Int, charm: Charm, gained_on_turn: Int }
+pub data Stack { id: Int, charm: Charm, gained_on_turn: Int, shield: Amount }
 
 pub type Fighter {
   pub readonly creature: Creature,
@@ -27,6 +27,8 @@ pub fn Fighter.new(creature: Creature) -> Fighter {
 }
 
 pub fn Fighter.is_standing(self) -> Bool { @health > 0 }
+
+pub fn Fighter.is_asleep(self) -> Bool { @stacks.any(stack => stack.charm.sleeps) }
 
 pub fn Fighter.is_ally_of(self, other: Fighter) -> Bool { @creature.team == other.creature.team }
 
@@ -80,13 +82,34 @@ pub fn Fighter.heal(edit self, offered: Size, cause: EventId, edit account: Acco
 }
 
 pub fn Fighter.take_damage(edit self, damage: Size, cause: EventId, edit account: Account) {
-  amount = min(damage, @health)
+  amount = min(@absorb(damage, cause, edit account), @health)
   if amount == 0 { return }
   @health -= amount
   wound = account.record(cause, @creature.name, :hurt(Difference { amount, left: @health }))
-  if @is_standing() { return }
-  defeat = account.record(wound, @creature.name, :defeated)
-  @end_stacks(_ => true, :defeated, defeat, edit account)
+  if @is_standing() {
+    @end_stacks(stack => stack.charm.breaks_on_damage, :broken, wound, edit account)
+  } else {
+    defeat = account.record(wound, @creature.name, :defeated)
+    @end_stacks(_ => true, :defeated, defeat, edit account)
+  }
+}
+
+// Spends shields, oldest first, and returns the damage that gets through them.
+fn Fighter.absorb(edit self, damage: Size, cause: EventId, edit account: Account) -> Size {
+  var rest = damage
+  while rest > 0 and @stacks.find_where(stack => stack.shield > 0) is some(at) {
+    amount = min(rest, @stacks[at].shield)
+    rest -= amount
+    @stacks[at].shield -= amount
+    Stack { id, charm, shield, .. } = @stacks[at]
+    absorption = Absorption { charm: charm.name, stack: id, amount, left: shield }
+    event = account.record(cause, @creature.name, :absorbed(absorption))
+    if shield == 0 {
+      @end_stacks(stack => stack.id == id, :used_up, event, edit account)
+    }
+  }
+
+  rest
 }
 
 // At the charm's limit, the new stack replaces the oldest.
@@ -99,7 +122,13 @@ pub fn Fighter.gain(edit self, charm: Charm, cause: EventId, edit account: Accou
   }
 
   @stacks_gained += 1
-  @stacks.push(Stack { id: @stacks_gained, charm, gained_on_turn: @turns_begun })
+  @stacks.push(Stack {
+    id: @stacks_gained,
+    charm,
+    gained_on_turn: @turns_begun,
+    shield: charm.shield,
+  })
+
   gain = Gain { charm: charm.name, stack: @stacks_gained, turns: charm.turns }
   account.record(cause, @creature.name, :gained_charm(gain))
 }

@@ -38,10 +38,11 @@ pub data CreatureStatus {
   health: Amount,
   mana: Amount,
   speed_percent: Int,
+  is_asleep: Bool,
   charms: List<StackStatus>,
 }
 
-pub data StackStatus { charm: Name, stack: Int, turns_left: Int }
+pub data StackStatus { charm: Name, stack: Int, turns_left: Int, shield: Amount }
 
 pub fn of_battle(battle: Battle) -> Status {
   Status {
@@ -59,10 +60,12 @@ fn of_fighter(fighter: Fighter) -> CreatureStatus {
     health: fighter.health,
     mana: fighter.mana,
     speed_percent: fighter.speed_percent(),
+    is_asleep: fighter.is_asleep(),
     charms: fighter.stacks.map(stack => StackStatus {
       charm: stack.charm.name,
       stack: stack.id,
       turns_left: fighter.turns_left(stack),
+      shield: stack.shield,
     }),
   }
 }

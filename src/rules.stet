@@ -13,7 +13,15 @@ pub type SpeedChange = Int where -100 <= it <= 1000
 
 // A status effect, good or bad. Each time that it lands, its bearer gains a stack of it, which has
 // the charm's full effect and lasts for its own count of the bearer's turns.
-pub data Charm { name: Name, turns: Count, max_stacks: Count = 1, speed_percent: SpeedChange = 0 }
+pub data Charm {
+  name: Name,
+  turns: Count,
+  max_stacks: Count = 1,
+  speed_percent: SpeedChange = 0,
+  shield: Amount = 0,  // A stack absorbs this much damage in all, and then ends.
+  sleeps: Bool = false,
+  breaks_on_damage: Bool = false,
+}
 
 pub type Effect =
   | damage(Dice)

@@ -10,6 +10,8 @@ pub fn run(edit scene: Scene, rules: Rules, actor: Size, choice: Choice?) {
   scene.fighters[actor].begin_turn()
   if choice is some(chosen) {
     use_ability(edit scene, rules, actor, chosen)
+  } else if scene.fighters[actor].is_asleep() {
+    scene.account.record(turn_start, name, :slept)
   } else {
     scene.account.record(turn_start, name, :passed)
   }

@@ -30,6 +30,7 @@ const (
 	InvalidRequest Reason = "invalid_request"
 	BattleOver     Reason = "battle_over"
 	NotYourTurn    Reason = "not_your_turn"
+	Asleep         Reason = "asleep"
 	UnknownAbility Reason = "unknown_ability"
 	NotEnoughMana  Reason = "not_enough_mana"
 	TargetNeeded   Reason = "target_needed"

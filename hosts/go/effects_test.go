@@ -15,3 +15,19 @@ func TestCharmsAreGainedAndLost(t *testing.T) {
 	expectEqual(t, imp.SpeedPercent, 75)
 	expectEqual(t, imp.Charms, []StackStatus{{Charm: "Slow", Stack: 2, TurnsLeft: 3}})
 }
+
+func TestAShieldedSleeperSleepsOn(t *testing.T) {
+	setup := duel()
+	setup.Charms = []Charm{{Name: "Cocoon", Turns: 2, Shield: 5, Sleeps: true, BreaksOnDamage: true}}
+	setup.Abilities[0].Steps = []Step{{Effect: Apply("Cocoon")}, {Effect: Damage(Dice{Plus: 3})}}
+	battle := start(t, setup)
+	expectEqual(t, must(battle.Play(zap)).Events[4], Event{
+		Kind: Absorbed, Cause: 1, Creature: "Imp", Charm: "Cocoon", Stack: 1, Amount: 3, Left: 2,
+		Text: "Imp's Cocoon absorbs 3 damage.",
+	})
+	imp := must(battle.Status()).Creatures[1]
+	expectEqual(t, imp.IsAsleep, true)
+	expectEqual(t, imp.Charms[0].Shield, 2)
+	expectEqual(t, reasonOf(battle.Play(Action{Actor: "Imp", Ability: "Zap"})), Asleep)
+	expectEqual(t, must(battle.Play(Action{Actor: "Imp"})).Events[1].Kind, Slept)
+}

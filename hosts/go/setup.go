@@ -47,6 +47,12 @@ type Charm struct {
 	MaxStacks int `json:"max_stacks,omitempty"`
 	// From -100 to 1,000. Haste might be 50, and slow -50.
 	SpeedPercent int `json:"speed_percent,omitempty"`
+	// A stack absorbs this much damage in all, and then ends.
+	Shield int `json:"shield,omitempty"`
+	// A sleeper can only pass its turns.
+	Sleeps bool `json:"sleeps,omitempty"`
+	// The charm ends when its bearer loses health.
+	BreaksOnDamage bool `json:"breaks_on_damage,omitempty"`
 }
 
 // A Step lands one effect. Each recipient has its own rolls.

@@ -43,9 +43,11 @@ type Kind string
 const (
 	TurnBegan    Kind = "turn_began"
 	Passed       Kind = "passed"
+	Slept        Kind = "slept"
 	Used         Kind = "used"       // Ability, Target
 	SpentMana    Kind = "spent_mana" // Amount, Left
 	Missed       Kind = "missed"
+	Absorbed     Kind = "absorbed" // Charm, Stack, Amount, Left
 	Unaffected   Kind = "unaffected"
 	Hurt         Kind = "hurt"          // Amount, Left
 	Healed       Kind = "healed"        // Amount, Left
@@ -62,6 +64,8 @@ type Ending string
 const (
 	Expired        Ending = "expired"
 	Dispelled      Ending = "dispelled"
+	UsedUp         Ending = "used_up"
+	Broken         Ending = "broken"
 	Replaced       Ending = "replaced"
 	BearerDefeated Ending = "defeated"
 )
@@ -97,11 +101,13 @@ type CreatureStatus struct {
 	Health       int           `json:"health"`
 	Mana         int           `json:"mana"`
 	SpeedPercent int           `json:"speed_percent"` // of its own speed, after its charms
-	Charms       []StackStatus `json:"charms"`        // oldest first
+	IsAsleep     bool          `json:"is_asleep"`
+	Charms       []StackStatus `json:"charms"` // oldest first
 }
 
 type StackStatus struct {
 	Charm     string `json:"charm"`
 	Stack     int    `json:"stack"`
 	TurnsLeft int    `json:"turns_left"`
+	Shield    int    `json:"shield"` // how much more damage it can absorb
 }
