@@ -12,6 +12,7 @@ pub type Change =
   | slept
   | used(Use)
   | spent_mana(Difference)
+  | reacted(Firing)
   | missed
   | absorbed(Absorption)
   | unaffected
@@ -26,6 +27,9 @@ pub type Change =
 pub Change is Json { tag = :member("kind") }
 
 pub data Use { ability: Name, target: Name? }
+
+// The reaction's steps land once for each stack that gave it, and once more if it's innate.
+pub data Firing { reaction: Name, times: Size }
 
 // How much health or mana was really lost or gained, and how much there is now.
 pub data Difference { amount: Amount, left: Amount }
@@ -49,7 +53,7 @@ pub data Event { cause: EventId?, creature: Name, change: Change }
 
 pub const turn_start: EventId = 0
 
-pub type Account { pub readonly events: List<Event> }
+pub type Account { pub readonly events: List<Event>, fired: Set<(Name, Name)> = Set() }
 
 pub fn Account.new(actor: Name) -> Account {
   Account { events: [Event { cause: none, creature: actor, change: :turn_began }] }
@@ -63,8 +67,13 @@ pub fn Account.record(
 ) -> ignorable EventId {
   require cause < @events.size
 
+  if change is :reacted(firing) { @fired.add((creature, firing.reaction)) }
   @events.push(Event { cause, creature, change })
   @events.size - 1
+}
+
+pub fn Account.has_fired(self, creature: Name, reaction: Name) -> Bool {
+  @fired.has((creature, reaction))
 }
 
 // Says what happened, in a sentence for players.
@@ -76,6 +85,7 @@ pub fn Event.sentence(self) -> Text {
     :slept => "{who} sleeps."
     :used(use) => "{who} uses {use.phrase()}."
     :spent_mana(mana) => "{who} spends {mana.amount} mana, and has {mana.left}."
+    :reacted(firing) => "{who}'s {firing.phrase()} fires."
     :missed => "It misses {who}."
     :absorbed(shield) => "{who}'s {shield.charm} absorbs {shield.amount} damage."
     :unaffected => "{who} is unaffected."
@@ -91,4 +101,8 @@ pub fn Event.sentence(self) -> Text {
 
 fn Use.phrase(self) -> Text {
   if @target is some(target) { "{@ability} on {target}" } else { @ability }
+}
+
+fn Firing.phrase(self) -> Text {
+  if @times > 1 { "{@reaction} (x{@times})" } else { @reaction }
 }

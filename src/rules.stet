@@ -21,6 +21,7 @@ pub data Charm {
   shield: Amount = 0,  // A stack absorbs this much damage in all, and then ends.
   sleeps: Bool = false,
   breaks_on_damage: Bool = false,
+  reactions: List<Name> = [],
 }
 
 pub type Effect =
@@ -47,6 +48,24 @@ pub data Ability { name: Name, cost: Amount = 0, aim: Aim = :enemy, steps: List<
   where aim != :nobody or steps.all(step => step.to != :target),
     "has a step for a target, but aims at nobody"
 
+pub type Trigger = hurt | healed | charmed | defeated | turn_ended
+
+// What a creature is to a reaction's owner. An ally may be the owner.
+pub type Relation = itself | ally | other_ally | enemy | anyone
+
+// The subject is the creature that a trigger happened to, and the instigator is the one that did
+// it. When a turn ends, its actor is both.
+pub type Party = subject | instigator
+
+pub data Reaction {
+  name: Name,
+  trigger: Trigger,
+  subject: Relation = :itself,
+  instigator: Relation = :anyone,
+  target: Party = :subject,
+  steps: List<Step> = [],
+}
+
 // A creature starts with all of its health and mana, and can never have more.
 pub data Creature {
   name: Name,
@@ -55,6 +74,7 @@ pub data Creature {
   mana: Amount = 0,
   speed: Speed,
   abilities: List<Name> = [],
+  reactions: List<Name> = [],
 } where health > 0, "needs some health"
 
 pub data Setup is Json {
@@ -62,6 +82,7 @@ pub data Setup is Json {
   creatures: List<Creature>,
   abilities: List<Ability> = [],
   charms: List<Charm> = [],
+  reactions: List<Reaction> = [],
 }
 
 pub type InvalidSetup =
@@ -80,7 +101,11 @@ pub InvalidSetup is Shown {
 }
 
 // A setup that has been checked, so that every name in it stands for exactly one thing.
-pub type Rules { abilities: Map<Name, Ability>, charms: Map<Name, Charm> }
+pub type Rules {
+  abilities: Map<Name, Ability>,
+  charms: Map<Name, Charm>,
+  reactions: Map<Name, Reaction>,
+}
 
 pub fn Rules.new(setup: Setup) -> Rules fails InvalidSetup {
   if Set.of(setup.creatures.map(creature => creature.team)).size < 2 { fail :too_few_teams }
@@ -88,11 +113,16 @@ pub fn Rules.new(setup: Setup) -> Rules fails InvalidSetup {
   rules = Rules {
     abilities: by_name("ability", setup.abilities, ability => ability.name),
     charms: by_name("charm", setup.charms, charm => charm.name),
+    reactions: by_name("reaction", setup.reactions, reaction => reaction.name),
   }
 
   for creature in setup.creatures {
     check_defined("ability", creature.abilities, rules.abilities)
+    check_defined("reaction", creature.reactions, rules.reactions)
   }
+
+  for charm in setup.charms { check_defined("reaction", charm.reactions, rules.reactions) }
+  for reaction in setup.reactions { rules.check_steps(reaction.steps) }
 
   for ability in setup.abilities { rules.check_steps(ability.steps) }
   rules
@@ -104,6 +134,10 @@ pub fn Rules.ability(self, name: Str) -> read Ability {
 
 pub fn Rules.charm(self, name: Str) -> read Charm {
   @charms.get(name) else panic("Rules.new checks each name")
+}
+
+pub fn Rules.reaction(self, name: Str) -> read Reaction {
+  @reactions.get(name) else panic("Rules.new checks each name")
 }
 
 fn Rules.check_steps(self, steps: [Step]) {

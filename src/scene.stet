@@ -1,18 +1,42 @@
-// A turn in progress, and how one step of an ability lands in it.
+// A turn in progress, and how one step of an ability or a reaction lands in it.
 
-import ./account { Account, EventId }
+import ./account { Account, Change, EventId }
 import ./dice { Roller }
 import ./fighter { Fighter }
-import ./rules { Recipient, Rules, Step }
+import ./rules { Recipient, Rules, Step, Trigger }
 
 pub data Scene { fighters: List<Fighter>, roller: Roller, account: Account }
 
-// One use of an ability. The user and the target are places in the roster.
-pub data Act { user: Size, target: Size?, event: EventId }
+// One use of an ability or a reaction. The user and the target are places in the roster. A last
+// gasp is a reaction to the user's own defeat, which is all that the defeated can do.
+pub data Act { user: Size, target: Size?, event: EventId, is_last_gasp: Bool = false }
 
-// Lands a step on each of its recipients, in the order of the roster.
-pub fn Scene.land(edit self, rules: Rules, step: Step, act: Act) {
-  for place in recipients(@fighters, step.to, act) { @land_on(rules, place, step, act.event) }
+// Something that happened, which a reaction may be waiting for.
+pub data Cue { trigger: Trigger, subject: Size, instigator: Size, event: EventId }
+
+// Lands a step on each of its recipients, in the order of the roster, and returns what there is to
+// react to.
+pub fn Scene.land(edit self, rules: Rules, step: Step, act: Act) -> List<Cue> {
+  var cues = List<Cue>()
+  if not @fighters[act.user].is_standing() and not act.is_last_gasp { return cues }
+  for subject in recipients(@fighters, step.to, act) {
+    first_event = @account.events.size
+    @land_on(rules, subject, step, act.event)
+    for event in first_event..@account.events.size {
+      trigger = trigger_of(@account.events[event].change) else continue
+      cues.push(Cue { trigger, subject, instigator: act.user, event })
+    }
+  }
+
+  cues
+}
+
+table trigger_of(change: Change) -> Trigger? {
+  :hurt(_)         => :hurt
+  :healed(_)       => :healed
+  :gained_charm(_) => :charmed
+  :defeated        => :defeated
+  else             => none
 }
 
 // Nothing lands on a defeated creature.

@@ -2,8 +2,10 @@
 
 import ./account { Use, turn_start }
 import ./action { Choice }
+import ./chain
+import ./fighter { is_decided }
 import ./rules { Rules }
-import ./scene { Act, Scene }
+import ./scene { Act, Cue, Scene }
 
 pub fn run(edit scene: Scene, rules: Rules, actor: Size, choice: Choice?) {
   name = scene.fighters[actor].creature.name
@@ -17,6 +19,13 @@ pub fn run(edit scene: Scene, rules: Rules, actor: Size, choice: Choice?) {
   }
 
   ending = scene.account.record(turn_start, name, :turn_ended)
+
+  // A winner isn't robbed by its own poison.
+  if not is_decided(scene.fighters) {
+    cue = Cue { trigger: :turn_ended, subject: actor, instigator: actor, event: ending }
+    chain.announce(edit scene, rules, [cue])
+  }
+
   scene.fighters[actor].end_turn(ending, edit scene.account)
 }
 
@@ -29,8 +38,5 @@ fn use_ability(edit scene: Scene, rules: Rules, user: Size, choice: Choice) {
 
   event = scene.account.record(turn_start, scene.fighters[user].creature.name, :used(use))
   scene.fighters[user].spend_mana(ability.cost, event, edit scene.account)
-  for step in ability.steps {
-    if not scene.fighters[user].is_standing() { break }
-    scene.land(rules, step, Act { user, target: choice.target, event })
-  }
+  chain.perform(edit scene, rules, ability.steps, Act { user, target: choice.target, event })
 }

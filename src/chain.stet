@@ -1,0 +1,142 @@
+// Works through a chain of reactions.
+//
+// After each step, the reactions that it set off fire in the order of the roster. Each is finished,
+// along with all that it sets off in turn, before the next begins. A creature's reaction fires at
+// most once in a turn, and that's why every chain ends.
+
+import ./account { Firing }
+import ./fighter { Fighter }
+import ./rules { Name, Reaction, Relation, Rules, Step }
+import ./scene { Act, Cue, Scene }
+
+// A reaction that a creature has, by nature or from some stacks of its charms.
+data Holding { owner: Size, reaction: Name, is_innate: Bool, stacks: Size }
+
+type Task = land(Step, Act) | react(Holding, Cue)
+
+// Lands an ability's steps, with all that they set off.
+pub fn perform(edit scene: Scene, rules: Rules, steps: [Step], act: Act) {
+  resolve(edit scene, rules, steps.map(step => Task.land(step, act)))
+}
+
+// Fires the reactions to something that no step did, such as the end of a turn.
+pub fn announce(edit scene: Scene, rules: Rules, cues: [Cue]) {
+  ending_turn_of = cues.first_where(cue => cue.trigger is :turn_ended)?.subject
+  held = holdings(scene.fighters, ending_turn_of)
+  resolve(edit scene, rules, responses(scene, rules, held, cues))
+}
+
+// This keeps its own stack, since a chain can be deeper than a host's.
+fn resolve(edit scene: Scene, rules: Rules, tasks: [Task]) {
+  var pending = tasks.reversed()
+  while pending.pop() is some(task) {
+    follow_ups = match task {
+      :land(step, act) => land(edit scene, rules, step, act)
+      :react(holding, cue) => fire(edit scene, rules, holding, cue)
+    }
+
+    pending += follow_ups.reversed()
+  }
+}
+
+// What can react is settled before the step lands. So a charm can react to the blow that ends it,
+// and a sleeper can't counter the blow that wakes it.
+fn land(edit scene: Scene, rules: Rules, step: Step, act: Act) -> List<Task> {
+  held = holdings(scene.fighters, none)
+  cues = scene.land(rules, step, act)
+  responses(scene, rules, held, cues)
+}
+
+// Returns the reaction's steps, unless something stopped it while it waited for earlier ones.
+fn fire(edit scene: Scene, rules: Rules, holding: Holding, cue: Cue) -> List<Task> {
+  owner = scene.fighters[holding.owner]
+  times = holding.stacks + if holding.is_innate and not owner.is_asleep() { 1 } else { 0 }
+  if times == 0 or not is_free_to_fire(scene, holding, cue) { return [] }
+
+  reaction = rules.reaction(holding.reaction)
+  firing = Firing { reaction: holding.reaction, times }
+  act = Act {
+    user: holding.owner,
+    target: match reaction.target {
+      :subject => cue.subject
+      :instigator => cue.instigator
+    },
+    event: scene.account.record(cue.event, owner.creature.name, :reacted(firing)),
+    is_last_gasp: not owner.is_standing(),
+  }
+
+  var tasks = List<Task>()
+  for _ in 0..times {
+    for step in reaction.steps { tasks.push(:land(step, act)) }
+  }
+
+  tasks
+}
+
+fn is_free_to_fire(scene: Scene, holding: Holding, cue: Cue) -> Bool {
+  owner = scene.fighters[holding.owner]
+  is_own_defeat = cue.trigger is :defeated and cue.subject == holding.owner
+  (owner.is_standing() or is_own_defeat)
+    and not scene.account.has_fired(owner.creature.name, holding.reaction)
+}
+
+// Lists everyone's reactions in the order that they fire: by the roster, and for each creature its
+// innate ones first, and then those of its charms, oldest first.
+//
+// A stack doesn't react to the end of the turn in which it was gained, if that's its bearer's. That
+// turn isn't one of those that it lasts, so a poison of three turns would hurt four times.
+fn holdings(fighters: [Fighter], ending_turn_of: Size?) -> List<Holding> {
+  var held = List<Holding>()
+  for owner, fighter in fighters {
+    first = held.size
+    if not fighter.is_asleep() {
+      for reaction in fighter.creature.reactions {
+        held.push(Holding { owner, reaction, is_innate: true, stacks: 0 })
+      }
+    }
+
+    for stack in fighter.stacks {
+      if ending_turn_of == owner and stack.gained_on_turn == fighter.turns_begun { continue }
+      for reaction in stack.charm.reactions {
+        if held[first..].find_where(holding => holding.reaction == reaction) is some(at) {
+          held[first + at].stacks += 1
+        } else {
+          held.push(Holding { owner, reaction, is_innate: false, stacks: 1 })
+        }
+      }
+    }
+  }
+
+  held
+}
+
+// Pairs each reaction with the first cue that sets it off.
+fn responses(scene: Scene, rules: Rules, held: [Holding], cues: [Cue]) -> List<Task> {
+  var tasks = List<Task>()
+  for holding in held {
+    reaction = rules.reaction(holding.reaction)
+    cue = cues.first_where(
+      cue => is_set_off(scene.fighters, holding.owner, reaction, cue)
+        and is_free_to_fire(scene, holding, cue)
+    ) else continue
+    tasks.push(:react(holding, cue))
+  }
+
+  tasks
+}
+
+fn is_set_off(fighters: [Fighter], owner: Size, reaction: Reaction, cue: Cue) -> Bool {
+  reaction.trigger == cue.trigger
+    and is_related(fighters, owner, reaction.subject, cue.subject)
+    and is_related(fighters, owner, reaction.instigator, cue.instigator)
+}
+
+fn is_related(fighters: [Fighter], owner: Size, relation: Relation, other: Size) -> Bool {
+  match relation {
+    :itself => other == owner
+    :ally => fighters[other].is_ally_of(fighters[owner])
+    :other_ally => other != owner and fighters[other].is_ally_of(fighters[owner])
+    :enemy => not fighters[other].is_ally_of(fighters[owner])
+    :anyone => true
+  }
+}

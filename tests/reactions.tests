@@ -1,0 +1,171 @@
+import ../src/battle { Battle, Turn }
+import ../src/rules { Ability, Charm, Creature, Name, Reaction, Relation, Setup }
+import ./helpers {
+  apply, damage, fighter, heal, hero, monster, pass, pass_turns, start, story, use,
+}
+
+fn knowing(creature: Creature, reactions: List<Name>) -> Creature {
+  Creature { ..creature, reactions }
+}
+
+fn battle_of(creatures: List<Creature>) -> Battle {
+  start(Setup {
+    creatures,
+    abilities: [
+      Ability { name: "Hit", steps: [damage(5)] },
+      Ability { name: "Combo", steps: [damage(1), damage(2)] },
+      Ability { name: "Slay", steps: [damage(99)] },
+      Ability { name: "Quake", aim: :nobody, steps: [damage(3, :enemies)] },
+    ],
+    charms: [
+      Charm { name: "Poison", turns: 3, max_stacks: 2, reactions: ["Venom"] },
+      Charm { name: "Sleep", turns: 3, sleeps: true, breaks_on_damage: true },
+      Charm { name: "Bomb", turns: 3, reactions: ["Burst"] },
+    ],
+    reactions: [
+      Reaction { name: "Counter", trigger: :hurt, target: :instigator, steps: [damage(2)] },
+      Reaction { name: "Lull", trigger: :hurt, steps: [apply("Sleep", :allies)] },
+      Reaction { name: "Doom", trigger: :hurt, target: :instigator, steps: [damage(99)] },
+      Reaction { name: "Mend", trigger: :hurt, subject: :ally, steps: [heal(1)] },
+      Reaction { name: "Venom", trigger: :turn_ended, steps: [damage(1)] },
+      Reaction { name: "Burst", trigger: :defeated, steps: [damage(7, :enemies)] },
+    ],
+  })
+}
+
+fn firings(turn: Turn) -> List<Text> {
+  turn.events.filter(event => event.change is :reacted(_)).map(event => event.sentence())
+}
+
+test "counters answer each other once, and finish before the next step" {
+  var battle = battle_of([knowing(hero("Ann"), ["Counter"]), knowing(monster("Imp"), ["Counter"])])
+  expect story(use(edit battle, "Combo", "Imp")) == """
+    0 Ann's turn begins.
+    1 Ann uses Combo on Imp. [0]
+    2 Imp loses 1 health, and has 19. [1]
+    3 Imp's Counter fires. [2]
+    4 Ann loses 2 health, and has 18. [3]
+    5 Ann's Counter fires. [4]
+    6 Imp loses 2 health, and has 17. [5]
+    7 Imp loses 2 health, and has 15. [1]
+    8 Ann's turn ends. [0]
+    """
+  expect firings(use(edit battle, "Hit", "Ann")) == ["Ann's Counter fires.", "Imp's Counter fires."]
+}
+
+test "a step lands on everyone first, and then reactions go by the roster, depth first" {
+  var battle = battle_of([
+    knowing(hero("Ann"), ["Mend"]),
+    knowing(monster("Imp"), ["Counter"]),
+    knowing(monster("Orc"), ["Mend", "Counter"]),
+  ])
+
+  expect story(use(edit battle, "Quake")) == """
+    0 Ann's turn begins.
+    1 Ann uses Quake. [0]
+    2 Imp loses 3 health, and has 17. [1]
+    3 Orc loses 3 health, and has 17. [1]
+    4 Imp's Counter fires. [2]
+    5 Ann loses 2 health, and has 18. [4]
+    6 Ann's Mend fires. [5]
+    7 Ann regains 1 health, and has 19. [6]
+    8 Orc's Mend fires. [2]
+    9 Imp regains 1 health, and has 18. [8]
+    10 Orc's Counter fires. [3]
+    11 Ann loses 2 health, and has 17. [10]
+    12 Ann's turn ends. [0]
+    """
+}
+
+test "a poison of three turns hurts three times, whoever's turn it came in" {
+  victim = each("Ann", "Imp")
+  var battle = battle_of([hero("Ann"), monster("Imp")])
+  use(edit battle, "Poison", victim)
+  pass_turns(edit battle, 12)
+  expect fighter(battle, victim).health == 17
+}
+
+test "a reaction from two stacks fires once, with its steps twice" {
+  var battle = battle_of([hero("Ann"), hero("Bo"), monster("Imp")])
+  for _ in 0..2 { use(edit battle, "Poison", "Imp") }
+  expect firings(pass(edit battle)) == ["Imp's Venom (x2) fires."]
+  expect fighter(battle, "Imp").health == 18
+}
+
+test "a charm that renews itself can't keep a chain going" {
+  var battle = start(Setup {
+    creatures: [hero("Ann"), monster("Imp")],
+    charms: [Charm { name: "Echo", turns: 3, reactions: ["Again"] }],
+    abilities: [Ability { name: "Shout", steps: [apply("Echo"), apply("Echo"), apply("Echo")] }],
+    reactions: [Reaction { name: "Again", trigger: :charmed, steps: [apply("Echo")] }],
+  })
+
+  expect firings(use(edit battle, "Shout", "Imp")) == ["Imp's Again fires."]
+}
+
+test "a sleeper doesn't counter the blow that wakes it, but does the next" {
+  var battle = battle_of([hero("Ann"), hero("Bo"), knowing(monster("Imp"), ["Counter"])])
+  use(edit battle, "Sleep", "Imp")
+  turn = use(edit battle, "Combo", "Imp")
+  expect turn.events[5].change is :reacted(_) and turn.events[5].cause == 4
+}
+
+test "falling asleep stops an innate reaction that's waiting" {
+  var battle = battle_of([hero("Ann"), knowing(monster("Imp"), ["Lull", "Counter"])])
+  expect firings(use(edit battle, "Hit", "Imp")) == ["Imp's Lull fires."]
+}
+
+test "the defeated only react to their own defeat, even by a charm that it ends" {
+  var battle = battle_of([hero("Ann"), hero("Bo"), knowing(monster("Imp"), ["Counter"])])
+  use(edit battle, "Bomb", "Imp")
+  expect firings(use(edit battle, "Slay", "Imp")) == ["Imp's Burst fires."]
+  expect battle.fighters.map(one => one.health) == [13, 13, 0]
+}
+
+test "a counter that defeats the attacker stops the rest of its ability" {
+  var battle = battle_of([hero("Ann"), knowing(monster("Imp"), ["Doom"])])
+  use(edit battle, "Combo", "Imp")
+  expect battle.winner() == "monsters" and fighter(battle, "Imp").health == 19
+}
+
+test "poison doesn't act once its bearer has won" {
+  var battle = battle_of([hero("Ann"), monster("Imp")])
+  use(edit battle, "Poison", "Imp")
+  expect firings(use(edit battle, "Slay", "Ann")).is_empty()
+}
+
+test "a reaction only answers the subjects and instigators that it names" {
+  cases: List<(Relation, Text, Text)> = [
+    (:itself, "Imp", "Ann"),
+    (:ally, "Imp Orc", "Ann Bo"),
+    (:other_ally, "Orc", "Bo"),
+    (:enemy, "Ann Bo", "Imp Orc"),
+    (:anyone, "Ann Bo Imp Orc", "Ann Bo Imp Orc"),
+  ]
+
+  (relation, by_subject, by_instigator) = cases[each(0..5)]
+  (subject, instigator, expected) =
+    each((relation, Relation.anyone, by_subject), (Relation.anyone, relation, by_instigator))
+  var battle = start(Setup {
+    creatures: [hero("Ann"), hero("Bo"), monster("Imp"), monster("Orc")].map(one => knowing(one, [
+      "Note",
+    ])),
+    abilities: [Ability { name: "Hit", steps: [damage(1)] }],
+    reactions: [Reaction { name: "Note", trigger: :hurt, subject, instigator }],
+  })
+
+  fired = use(edit battle, "Hit", "Imp").events.filter(event => event.change is :reacted(_))
+  expect fired.map(event => event.creature).join(" ") == expected
+}
+
+test "each reaction that's named has to be defined" {
+  expect battle_of([hero("Ann"), knowing(monster("Imp"), ["Hiss"])]) fails :undefined(
+    "reaction",
+    "Hiss",
+  )
+  creatures: List<Creature> = [hero("Ann"), monster("Imp")]
+  charms: List<Charm> = [Charm { name: "Hex", turns: 1, reactions: ["Hiss"] }]
+  expect Battle(Setup { creatures, charms }) fails :undefined("reaction", "Hiss")
+  reactions: List<Reaction> = [Reaction { name: "Hiss", trigger: :hurt, steps: [apply("Hex")] }]
+  expect Battle(Setup { creatures, reactions }) fails :undefined("charm", "Hex")
+}
