@@ -88,6 +88,7 @@ pub data Setup is Json {
 pub type InvalidSetup =
   | repeated(kind: Text, name: Text)
   | undefined(kind: Text, name: Text)
+  | listed_twice(kind: Text, name: Text)
   | too_few_teams
 
 pub InvalidSetup is Shown {
@@ -95,6 +96,7 @@ pub InvalidSetup is Shown {
     match self {
       :repeated(kind, name) => "more than one {kind} is named {name}"
       :undefined(kind, name) => "no {kind} is named {name}"
+      :listed_twice(kind, name) => "the {kind} {name} is in one list twice"
       :too_few_teams => "a battle needs at least two teams"
     }
   }
@@ -161,7 +163,12 @@ fn by_name<T: Copy + Owned>(kind: Str, items: [T], name_of: fn(T) -> Name) -> Ma
 }
 
 fn check_defined<T>(kind: Str, names: [Name], defined: Map<Name, T>) {
+  var seen = Set<Name>()
   for name in names {
     if not defined.has(name) { fail InvalidSetup.undefined(kind, name) }
+
+    // It isn't clear whether a reaction that's listed twice should be twice as strong.
+    if seen.has(name) { fail InvalidSetup.listed_twice(kind, name) }
+    seen.add(name)
   }
 }

@@ -169,3 +169,8 @@ test "each reaction that's named has to be defined" {
   reactions: List<Reaction> = [Reaction { name: "Hiss", trigger: :hurt, steps: [apply("Hex")] }]
   expect Battle(Setup { creatures, reactions }) fails :undefined("charm", "Hex")
 }
+
+test "a reaction can't be listed twice" {
+  imp = knowing(monster("Imp"), ["Counter", "Counter"])
+  expect battle_of([hero("Ann"), imp]) fails :listed_twice("reaction", "Counter")
+}
