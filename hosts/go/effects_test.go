@@ -31,3 +31,16 @@ func TestAShieldedSleeperSleepsOn(t *testing.T) {
 	expectEqual(t, reasonOf(battle.Play(Action{Actor: "Imp", Ability: "Zap"})), Asleep)
 	expectEqual(t, must(battle.Play(Action{Actor: "Imp"})).Events[1].Kind, Slept)
 }
+
+func TestAReactionIsLinkedToItsCause(t *testing.T) {
+	setup := duel()
+	setup.Reactions = []Reaction{{
+		Name: "Spite", Trigger: OnHurt, Subject: Ally, Instigator: Enemy, Target: TheInstigator,
+		Steps: []Step{{Effect: Damage(Dice{Plus: 1})}},
+	}}
+	setup.Creatures[1].Reactions = []string{"Spite"}
+	expectEqual(t, must(start(t, setup).Play(zap)).Events[4:6], []Event{
+		{Kind: Reacted, Cause: 3, Creature: "Imp", Reaction: "Spite", Times: 1, Text: "Imp's Spite fires."},
+		{Kind: Hurt, Cause: 4, Creature: "Åsa", Amount: 1, Left: 8, Text: "Åsa loses 1 health, and has 8."},
+	})
+}

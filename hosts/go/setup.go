@@ -8,6 +8,7 @@ type Setup struct {
 	Creatures []Creature `json:"creatures,omitempty"`
 	Abilities []Ability  `json:"abilities,omitempty"`
 	Charms    []Charm    `json:"charms,omitempty"`
+	Reactions []Reaction `json:"reactions,omitempty"`
 }
 
 // A Creature starts with all of its health and mana, and can never have more.
@@ -18,6 +19,7 @@ type Creature struct {
 	Mana      int      `json:"mana,omitempty"` // 0 to 1,000,000,000
 	Speed     int      `json:"speed"`          // 1 to 10,000
 	Abilities []string `json:"abilities,omitempty"`
+	Reactions []string `json:"reactions,omitempty"` // These don't fire while it sleeps.
 }
 
 type Ability struct {
@@ -53,7 +55,48 @@ type Charm struct {
 	Sleeps bool `json:"sleeps,omitempty"`
 	// The charm ends when its bearer loses health.
 	BreaksOnDamage bool `json:"breaks_on_damage,omitempty"`
+	// The bearer has these, even while it sleeps. Their steps land once for each stack.
+	Reactions []string `json:"reactions,omitempty"`
 }
+
+// A Reaction lands its steps when its trigger happens to a subject, at an instigator's hands. Its
+// owner is the steps' user. Each creature's reaction fires at most once in a turn.
+type Reaction struct {
+	Name       string   `json:"name"`
+	Trigger    Trigger  `json:"trigger"`
+	Subject    Relation `json:"subject,omitempty"`    // Itself if it's left out
+	Instigator Relation `json:"instigator,omitempty"` // Anyone if it's left out
+	Target     Party    `json:"target,omitempty"`     // TheSubject if it's left out
+	Steps      []Step   `json:"steps,omitempty"`
+}
+
+type Trigger string
+
+const (
+	OnHurt      Trigger = "hurt" // It lost health.
+	OnHealed    Trigger = "healed"
+	OnCharmed   Trigger = "charmed" // It gained a stack of any charm.
+	OnDefeated  Trigger = "defeated"
+	OnTurnEnded Trigger = "turn_ended" // The actor is both the subject and the instigator.
+)
+
+// A Relation is what a creature is to a reaction's owner.
+type Relation string
+
+const (
+	Itself    Relation = "itself"
+	Ally      Relation = "ally" // which may be the owner
+	OtherAlly Relation = "other_ally"
+	Enemy     Relation = "enemy"
+	Anyone    Relation = "anyone"
+)
+
+type Party string
+
+const (
+	TheSubject    Party = "subject"
+	TheInstigator Party = "instigator"
+)
 
 // A Step lands one effect. Each recipient has its own rolls.
 type Step struct {

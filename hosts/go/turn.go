@@ -28,14 +28,16 @@ type Event struct {
 	Creature string `json:"creature"`
 	Text     string `json:"text"` // a sentence for players, in English
 
-	Ability string `json:"ability,omitempty"`
-	Target  string `json:"target,omitempty"`
-	Amount  int    `json:"amount,omitempty"` // what was really lost or gained
-	Left    int    `json:"left,omitempty"`   // what there is now
-	Charm   string `json:"charm,omitempty"`
-	Stack   int    `json:"stack,omitempty"` // A creature's stacks are numbered from 1 as it gains them.
-	Turns   int    `json:"turns,omitempty"`
-	Ending  Ending `json:"ending,omitempty"`
+	Ability  string `json:"ability,omitempty"`
+	Target   string `json:"target,omitempty"`
+	Amount   int    `json:"amount,omitempty"` // what was really lost or gained
+	Left     int    `json:"left,omitempty"`   // what there is now
+	Charm    string `json:"charm,omitempty"`
+	Stack    int    `json:"stack,omitempty"` // A creature's stacks are numbered from 1 as it gains them.
+	Turns    int    `json:"turns,omitempty"`
+	Ending   Ending `json:"ending,omitempty"`
+	Reaction string `json:"reaction,omitempty"`
+	Times    int    `json:"times,omitempty"` // how often the reaction's steps land
 }
 
 type Kind string
@@ -46,6 +48,7 @@ const (
 	Slept        Kind = "slept"
 	Used         Kind = "used"       // Ability, Target
 	SpentMana    Kind = "spent_mana" // Amount, Left
+	Reacted      Kind = "reacted"    // Reaction, Times
 	Missed       Kind = "missed"
 	Absorbed     Kind = "absorbed" // Charm, Stack, Amount, Left
 	Unaffected   Kind = "unaffected"
