@@ -10,7 +10,11 @@ pub type Change =
   | turn_began
   | passed
   | slept
+  | began_casting(Windup)
+  | kept_casting(Windup)
   | used(Use)
+  | interrupted(Use)
+  | fizzled(Use)
   | spent_mana(Difference)
   | reacted(Firing)
   | missed
@@ -27,6 +31,9 @@ pub type Change =
 pub Change is Json { tag = :member("kind") }
 
 pub data Use { ability: Name, target: Name? }
+
+// The ability lands after this many more of its user's turns.
+pub data Windup { ability: Name, target: Name?, turns: Amount }
 
 // The reaction's steps land once for each stack that gave it, and once more if it's innate.
 pub data Firing { reaction: Name, times: Size }
@@ -83,7 +90,11 @@ pub fn Event.sentence(self) -> Text {
     :turn_began => "{who}'s turn begins."
     :passed => "{who} passes."
     :slept => "{who} sleeps."
-    :used(use) => "{who} uses {use.phrase()}."
+    :began_casting(cast) => "{who} begins casting {aimed(cast.ability, cast.target)}."
+    :kept_casting(cast) => "{who} keeps casting {cast.ability}."
+    :used(use) => "{who} uses {aimed(use.ability, use.target)}."
+    :interrupted(use) => "{who}'s {use.ability} is interrupted."
+    :fizzled(use) => "{who}'s {use.ability} fizzles, since its target is defeated."
     :spent_mana(mana) => "{who} spends {mana.amount} mana, and has {mana.left}."
     :reacted(firing) => "{who}'s {firing.phrase()} fires."
     :missed => "It misses {who}."
@@ -99,8 +110,8 @@ pub fn Event.sentence(self) -> Text {
   }
 }
 
-fn Use.phrase(self) -> Text {
-  if @target is some(target) { "{@ability} on {target}" } else { @ability }
+fn aimed(ability: Name, target: Name?) -> Text {
+  if target is some(name) { "{ability} on {name}" } else { ability }
 }
 
 fn Firing.phrase(self) -> Text {

@@ -4,13 +4,14 @@ import json { Json }
 import ./fighter { Fighter }
 import ./rules { Aim, Name, Rules }
 
-// An action with no ability passes the turn.
+// An action with no ability passes the turn, or spends it on a cast that has begun.
 pub data Action is Json { actor: Text, ability: Text? = none, target: Text? = none }
 
 pub table Refusal | message: Str {
   battle_over     | "the battle is over"
   not_your_turn   | "it isn't that creature's turn"
   asleep          | "the creature is asleep, and can only pass"
+  casting         | "the creature is casting, and can only pass"
   unknown_ability | "the creature doesn't have that ability"
   not_enough_mana | "the creature doesn't have enough mana"
   target_needed   | "the ability needs a target"
@@ -30,6 +31,7 @@ pub fn Action.check(self, rules: Rules, fighters: [Fighter], actor: Size) -> Cho
   }
 
   if user.is_asleep() { fail :asleep }
+  if user.cast is not none { fail :casting }
   if not user.creature.abilities.any(known => known == name) { fail :unknown_ability }
   ability = rules.ability(name)
   if user.mana < ability.cost { fail :not_enough_mana }

@@ -1,7 +1,9 @@
 // One creature's state in a battle. Its methods write each change in the account as they make it,
 // and nothing else can change it.
 
-import ./account { Absorption, Account, Difference, Ending, EventId, Gain, Loss }
+import ./account {
+  Absorption, Account, Difference, Ending, EventId, Gain, Loss, Use, Windup, turn_start,
+}
 import ./rules { Amount, Charm, Creature }
 import ./timeline { Pace }
 
@@ -13,6 +15,13 @@ const fastest_percent = 1000
 // speed has no say in how many turns it lasts. The turn in which it's gained doesn't count.
 pub data Stack { id: Int, charm: Charm, gained_on_turn: Int, shield: Amount }
 
+// An ability that has been paid for, and hasn't landed yet. The target is a place in the roster.
+pub data Cast { use: Use, target: Size?, turns_left: Amount }
+
+pub fn Cast.windup(self) -> Windup {
+  Windup { ability: @use.ability, target: @use.target, turns: @turns_left }
+}
+
 pub type Fighter {
   pub readonly creature: Creature,
   pub readonly health: Amount,
@@ -20,6 +29,7 @@ pub type Fighter {
   pub readonly turns_begun: Int = 0,
   pub readonly stacks: List<Stack> = [],  // The oldest is first.
   stacks_gained: Int = 0,
+  pub readonly cast: Cast? = none,
 }
 
 pub fn Fighter.new(creature: Creature) -> Fighter {
@@ -57,12 +67,40 @@ pub fn Fighter.end_turn(edit self, cause: EventId, edit account: Account) {
   )
 }
 
-pub fn Fighter.spend_mana(edit self, amount: Amount, cause: EventId, edit account: Account) {
-  require amount <= @mana
+pub fn Fighter.begin_cast(edit self, cast: Cast, cost: Amount, edit account: Account) -> EventId {
+  require cost <= @mana
 
-  if amount == 0 { return }
-  @mana -= amount
-  account.record(cause, @creature.name, :spent_mana(Difference { amount, left: @mana }))
+  @cast = cast
+  event = account.record(
+    turn_start,
+    @creature.name,
+    if cast.turns_left == 0 { :used(cast.use) } else { :began_casting(cast.windup()) },
+  )
+  if cost > 0 {
+    @mana -= cost
+    account.record(event, @creature.name, :spent_mana(Difference { amount: cost, left: @mana }))
+  }
+
+  event
+}
+
+pub fn Fighter.continue_cast(edit self, edit account: Account) -> EventId {
+  edit cast = @cast else panic("the fighter is casting")
+  cast.turns_left -= 1
+  account.record(
+    turn_start,
+    @creature.name,
+    if cast.turns_left == 0 { :used(cast.use) } else { :kept_casting(cast.windup()) },
+  )
+}
+
+// From here on, the ability can't be interrupted.
+pub fn Fighter.finish_cast(edit self) { @cast = none }
+
+// The ability's cost isn't given back.
+pub fn Fighter.interrupt(edit self, cause: EventId, edit account: Account) {
+  cast = @cast.take() else return
+  account.record(cause, @creature.name, :interrupted(cast.use))
 }
 
 pub fn Fighter.restore_mana(edit self, offered: Size, cause: EventId, edit account: Account) {
@@ -90,6 +128,7 @@ pub fn Fighter.take_damage(edit self, damage: Size, cause: EventId, edit account
     @end_stacks(stack => stack.charm.breaks_on_damage, :broken, wound, edit account)
   } else {
     defeat = account.record(wound, @creature.name, :defeated)
+    @interrupt(defeat, edit account)
     @end_stacks(_ => true, :defeated, defeat, edit account)
   }
 }
@@ -130,7 +169,8 @@ pub fn Fighter.gain(edit self, charm: Charm, cause: EventId, edit account: Accou
   })
 
   gain = Gain { charm: charm.name, stack: @stacks_gained, turns: charm.turns }
-  account.record(cause, @creature.name, :gained_charm(gain))
+  event = account.record(cause, @creature.name, :gained_charm(gain))
+  if charm.sleeps { @interrupt(event, edit account) }
 }
 
 pub fn Fighter.dispel(edit self, charm: Str, cause: EventId, edit account: Account) {

@@ -2,7 +2,7 @@
 
 import format { Flat }
 import json { Json }
-import ./account { Change, Event, EventId }
+import ./account { Change, Event, EventId, Windup }
 import ./battle { Battle, Turn }
 import ./fighter { Fighter }
 import ./rules { Amount, Name }
@@ -39,6 +39,7 @@ pub data CreatureStatus {
   mana: Amount,
   speed_percent: Int,
   is_asleep: Bool,
+  casting: Windup?,
   charms: List<StackStatus>,
 }
 
@@ -61,6 +62,7 @@ fn of_fighter(fighter: Fighter) -> CreatureStatus {
     mana: fighter.mana,
     speed_percent: fighter.speed_percent(),
     is_asleep: fighter.is_asleep(),
+    casting: fighter.cast.map(cast => cast.windup()),
     charms: fighter.stacks.map(stack => StackStatus {
       charm: stack.charm.name,
       stack: stack.id,

@@ -30,6 +30,7 @@ pub type Effect =
   | restore_mana(Dice)
   | apply(NamedCharm)
   | dispel(NamedCharm)
+  | interrupt
 
 pub data NamedCharm { charm: Name }
 
@@ -44,7 +45,15 @@ pub data Step { effect: Effect, to: Recipient = :target, miss_percent: Percent =
 // Whom a player may choose as an ability's target. An ally may be the user.
 pub type Aim = enemy | ally | anyone | nobody
 
-pub data Ability { name: Name, cost: Amount = 0, aim: Aim = :enemy, steps: List<Step> = [] }
+// An ability is paid for when it's chosen. With a windup, it lands that many of its user's turns
+// later, and takes up those turns too.
+pub data Ability {
+  name: Name,
+  cost: Amount = 0,
+  windup: Amount = 0,
+  aim: Aim = :enemy,
+  steps: List<Step> = [],
+}
   where aim != :nobody or steps.all(step => step.to != :target),
     "has a step for a target, but aims at nobody"
 
@@ -146,7 +155,7 @@ fn Rules.check_steps(self, steps: [Step]) {
   for step in steps {
     match step.effect {
       :apply(named) | :dispel(named) => check_defined("charm", [named.charm], @charms)
-      :damage(_) | :heal(_) | :restore_mana(_) => {}
+      :damage(_) | :heal(_) | :restore_mana(_) | :interrupt => {}
     }
   }
 }

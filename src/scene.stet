@@ -70,6 +70,7 @@ fn Scene.land_on(edit self, rules: Rules, place: Size, step: Step, cause: EventI
     :restore_mana(dice) => fighter.restore_mana(@roller.roll(dice), cause, edit @account)
     :apply(named) => fighter.gain(rules.charm(named.charm), cause, edit @account)
     :dispel(named) => fighter.dispel(named.charm, cause, edit @account)
+    :interrupt => fighter.interrupt(cause, edit @account)
   }
 
   if @account.events.size == events_before {

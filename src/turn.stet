@@ -1,9 +1,9 @@
 // The order of things within one turn.
 
-import ./account { Use, turn_start }
+import ./account { EventId, Use, turn_start }
 import ./action { Choice }
 import ./chain
-import ./fighter { is_decided }
+import ./fighter { Cast, is_decided }
 import ./rules { Rules }
 import ./scene { Act, Cue, Scene }
 
@@ -11,7 +11,11 @@ pub fn run(edit scene: Scene, rules: Rules, actor: Size, choice: Choice?) {
   name = scene.fighters[actor].creature.name
   scene.fighters[actor].begin_turn()
   if choice is some(chosen) {
-    use_ability(edit scene, rules, actor, chosen)
+    event = begin_cast(edit scene, rules, actor, chosen)
+    release_if_ready(edit scene, rules, actor, event)
+  } else if scene.fighters[actor].cast is not none {
+    event = scene.fighters[actor].continue_cast(edit scene.account)
+    release_if_ready(edit scene, rules, actor, event)
   } else if scene.fighters[actor].is_asleep() {
     scene.account.record(turn_start, name, :slept)
   } else {
@@ -29,14 +33,27 @@ pub fn run(edit scene: Scene, rules: Rules, actor: Size, choice: Choice?) {
   scene.fighters[actor].end_turn(ending, edit scene.account)
 }
 
-fn use_ability(edit scene: Scene, rules: Rules, user: Size, choice: Choice) {
+fn begin_cast(edit scene: Scene, rules: Rules, user: Size, choice: Choice) -> EventId {
   ability = rules.ability(choice.ability)
   use = Use {
     ability: ability.name,
     target: choice.target.map(place => scene.fighters[place].creature.name),
   }
 
-  event = scene.account.record(turn_start, scene.fighters[user].creature.name, :used(use))
-  scene.fighters[user].spend_mana(ability.cost, event, edit scene.account)
-  chain.perform(edit scene, rules, ability.steps, Act { user, target: choice.target, event })
+  cast = Cast { use, target: choice.target, turns_left: ability.windup }
+  scene.fighters[user].begin_cast(cast, ability.cost, edit scene.account)
+}
+
+fn release_if_ready(edit scene: Scene, rules: Rules, user: Size, event: EventId) {
+  cast = scene.fighters[user].cast else panic("the user is casting")
+  if cast.turns_left > 0 { return }
+
+  scene.fighters[user].finish_cast()
+  if cast.target is some(target) and not scene.fighters[target].is_standing() {
+    scene.account.record(event, scene.fighters[user].creature.name, :fizzled(cast.use))
+    return
+  }
+
+  steps = rules.ability(cast.use.ability).steps
+  chain.perform(edit scene, rules, steps, Act { user, target: cast.target, event })
 }

@@ -31,6 +31,7 @@ const (
 	BattleOver     Reason = "battle_over"
 	NotYourTurn    Reason = "not_your_turn"
 	Asleep         Reason = "asleep"
+	Casting        Reason = "casting"
 	UnknownAbility Reason = "unknown_ability"
 	NotEnoughMana  Reason = "not_enough_mana"
 	TargetNeeded   Reason = "target_needed"

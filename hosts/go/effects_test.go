@@ -44,3 +44,18 @@ func TestAReactionIsLinkedToItsCause(t *testing.T) {
 		{Kind: Hurt, Cause: 4, Creature: "Åsa", Amount: 1, Left: 8, Text: "Åsa loses 1 health, and has 8."},
 	})
 }
+
+func TestACastIsInterrupted(t *testing.T) {
+	setup := duel()
+	setup.Abilities[0].Windup = 2
+	setup.Abilities = append(setup.Abilities, Ability{Name: "Kick", Steps: []Step{{Effect: Interrupt()}}})
+	setup.Creatures[1].Abilities = []string{"Kick"}
+	battle := start(t, setup)
+	expectEqual(t, must(battle.Play(zap)).Events[1].Kind, BeganCasting)
+	expectEqual(t, must(battle.Status()).Creatures[0].Casting, &Cast{Ability: "Zap", Target: "Imp", Turns: 2})
+	must(battle.Play(Action{Actor: "Imp"}))
+	expectEqual(t, reasonOf(battle.Play(zap)), Casting)
+	expectEqual(t, must(battle.Play(Action{Actor: "Åsa"})).Events[1].Kind, KeptCasting)
+	expectEqual(t, must(battle.Play(Action{Actor: "Imp", Ability: "Kick", Target: "Åsa"})).Events[2].Kind, Interrupted)
+	expectEqual(t, must(battle.Status()).Creatures[0].Casting, nil)
+}

@@ -23,10 +23,12 @@ type Creature struct {
 }
 
 type Ability struct {
-	Name  string `json:"name"`
-	Cost  int    `json:"cost,omitempty"` // in mana
-	Aim   Aim    `json:"aim,omitempty"`  // AtEnemy if it's left out
-	Steps []Step `json:"steps,omitempty"`
+	Name string `json:"name"`
+	Cost int    `json:"cost,omitempty"` // in mana, paid when it's chosen
+	// The ability lands this many of its user's turns later, and takes up those turns too.
+	Windup int    `json:"windup,omitempty"`
+	Aim    Aim    `json:"aim,omitempty"` // AtEnemy if it's left out
+	Steps  []Step `json:"steps,omitempty"`
 }
 
 // An Aim says whom a player may choose as the target.
@@ -135,3 +137,6 @@ func RestoreMana(dice Dice) Effect { return Effect{Kind: "restore_mana", Dice: d
 // Apply adds one stack of a charm, and Dispel ends all of its stacks.
 func Apply(charm string) Effect  { return Effect{Kind: "apply", Charm: charm} }
 func Dispel(charm string) Effect { return Effect{Kind: "dispel", Charm: charm} }
+
+// Interrupt cancels an ability that its recipient has paid for, if it hasn't landed yet.
+func Interrupt() Effect { return Effect{Kind: "interrupt"} }

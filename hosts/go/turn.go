@@ -5,7 +5,8 @@ import (
 	"strings"
 )
 
-// An Action with no Ability passes the turn.
+// An Action with no Ability passes the turn. That's all that a creature can do while it's asleep or
+// casting, and a cast then goes on.
 type Action struct {
 	Actor   string `json:"actor"`
 	Ability string `json:"ability,omitempty"`
@@ -46,9 +47,13 @@ const (
 	TurnBegan    Kind = "turn_began"
 	Passed       Kind = "passed"
 	Slept        Kind = "slept"
-	Used         Kind = "used"       // Ability, Target
-	SpentMana    Kind = "spent_mana" // Amount, Left
-	Reacted      Kind = "reacted"    // Reaction, Times
+	BeganCasting Kind = "began_casting" // Ability, Target, Turns
+	KeptCasting  Kind = "kept_casting"  // Ability, Target, Turns
+	Used         Kind = "used"          // Ability, Target
+	Interrupted  Kind = "interrupted"   // Ability, Target
+	Fizzled      Kind = "fizzled"       // Ability, Target
+	SpentMana    Kind = "spent_mana"    // Amount, Left
+	Reacted      Kind = "reacted"       // Reaction, Times
 	Missed       Kind = "missed"
 	Absorbed     Kind = "absorbed" // Charm, Stack, Amount, Left
 	Unaffected   Kind = "unaffected"
@@ -105,6 +110,7 @@ type CreatureStatus struct {
 	Mana         int           `json:"mana"`
 	SpeedPercent int           `json:"speed_percent"` // of its own speed, after its charms
 	IsAsleep     bool          `json:"is_asleep"`
+	Casting      *Cast         `json:"casting,omitempty"`
 	Charms       []StackStatus `json:"charms"` // oldest first
 }
 
@@ -113,4 +119,11 @@ type StackStatus struct {
 	Stack     int    `json:"stack"`
 	TurnsLeft int    `json:"turns_left"`
 	Shield    int    `json:"shield"` // how much more damage it can absorb
+}
+
+// A Cast lands after this many more of its user's turns.
+type Cast struct {
+	Ability string `json:"ability"`
+	Target  string `json:"target,omitempty"`
+	Turns   int    `json:"turns"`
 }
