@@ -57,7 +57,9 @@ pub data Ability {
   where aim != :nobody or steps.all(step => step.to != :target),
     "has a step for a target, but aims at nobody"
 
-pub type Trigger = hurt | healed | charmed | defeated | turn_ended
+// A creature is targeted just before an ability lands, if any of its steps would reach that
+// creature.
+pub type Trigger = targeted | hurt | healed | charmed | defeated | turn_ended
 
 // What a creature is to a reaction's owner. An ally may be the owner.
 pub type Relation = itself | ally | other_ally | enemy | anyone

@@ -39,6 +39,14 @@ table trigger_of(change: Change) -> Trigger? {
   else             => none
 }
 
+// Returns a cue for each creature that some of an ability's steps are about to reach.
+pub fn Scene.targeted(self, steps: [Step], act: Act) -> List<Cue> {
+  reached = Set.of(steps.flat_map(step => recipients(@fighters, step.to, act)))
+  reached.keys()
+    .sorted()
+    .map(subject => Cue { trigger: :targeted, subject, instigator: act.user, event: act.event })
+}
+
 // Nothing lands on a defeated creature.
 fn recipients(fighters: [Fighter], to: Recipient, act: Act) -> List<Size> {
   var places = List<Size>()

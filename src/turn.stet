@@ -48,12 +48,22 @@ fn release_if_ready(edit scene: Scene, rules: Rules, user: Size, event: EventId)
   cast = scene.fighters[user].cast else panic("the user is casting")
   if cast.turns_left > 0 { return }
 
-  scene.fighters[user].finish_cast()
-  if cast.target is some(target) and not scene.fighters[target].is_standing() {
-    scene.account.record(event, scene.fighters[user].creature.name, :fizzled(cast.use))
-    return
+  steps = rules.ability(cast.use.ability).steps
+  act = Act { user, target: cast.target, event }
+  if not has_lost_target(scene, cast) {
+    chain.announce(edit scene, rules, scene.targeted(steps, act))
   }
 
-  steps = rules.ability(cast.use.ability).steps
-  chain.perform(edit scene, rules, steps, Act { user, target: cast.target, event })
+  // Those reactions may have interrupted the user, or defeated the target.
+  if scene.fighters[user].cast is none { return }
+  scene.fighters[user].finish_cast()
+  if has_lost_target(scene, cast) {
+    scene.account.record(event, scene.fighters[user].creature.name, :fizzled(cast.use))
+  } else {
+    chain.perform(edit scene, rules, steps, act)
+  }
+}
+
+fn has_lost_target(scene: Scene, cast: Cast) -> Bool {
+  cast.target is some(target) and not scene.fighters[target].is_standing()
 }

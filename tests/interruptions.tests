@@ -1,6 +1,6 @@
 import ../src/battle { Battle }
-import ../src/rules { Ability, Charm, Setup, Step }
-import ./helpers { damage, fighter, hero, monster, pass, pass_turns, start, story, use }
+import ../src/rules { Ability, Charm, Creature, Name, Reaction, Setup, Step }
+import ./helpers { apply, damage, fighter, hero, monster, pass, pass_turns, start, story, use }
 
 fn skirmish() -> Battle {
   start(Setup {
@@ -62,4 +62,58 @@ test "an ability whose target has been defeated fizzles" {
   pass_turns(edit battle, 4)
   expect pass(edit battle).events[2].change is :fizzled(_)
   expect fighter(battle, "Ann").health == 20 and fighter(battle, "Ann").cast is none
+}
+
+fn duel_against(reaction: Name) -> Battle {
+  interrupt = Step { effect: :interrupt }
+  start(Setup {
+    creatures: [hero("Ann"), Creature { ..monster("Imp"), reactions: [reaction] }],
+    charms: [Charm { name: "Ward", turns: 1, shield: 3 }],
+    abilities: [
+      Ability { name: "Hit", cost: 1, steps: [damage(5)] },
+      Ability { name: "Quake", aim: :nobody, steps: [damage(5, :enemies)] },
+      Ability { name: "Meteor", windup: 1, steps: [damage(5)] },
+      Ability { name: "Combo", steps: [damage(1), damage(1)] },
+    ],
+    reactions: [
+      Reaction { name: "Parry", trigger: :targeted, target: :instigator, steps: [interrupt] },
+      Reaction { name: "Brace", trigger: :targeted, steps: [apply("Ward")] },
+      Reaction { name: "Too Late", trigger: :hurt, target: :instigator, steps: [interrupt] },
+    ],
+  })
+}
+
+test "a reaction to being targeted can stop the ability" {
+  var battle = duel_against("Parry")
+  expect story(use(edit battle, "Hit", "Imp")) == """
+    0 Ann's turn begins.
+    1 Ann uses Hit on Imp. [0]
+    2 Ann spends 1 mana, and has 9. [1]
+    3 Imp's Parry fires. [1]
+    4 Ann's Hit is interrupted. [3]
+    5 Ann's turn ends. [0]
+    """
+}
+
+test "a creature is targeted by an area, and by a slow ability only as it lands" {
+  var battle = duel_against("Brace")
+  use(edit battle, "Quake")
+  expect fighter(battle, "Imp").health == 18
+  pass(edit battle)
+  use(edit battle, "Meteor", "Imp")
+  expect fighter(battle, "Imp").stacks.is_empty()
+  pass_turns(edit battle, 2)
+  expect fighter(battle, "Imp").health == 16
+}
+
+test "a creature isn't targeted by an ability that doesn't reach it" {
+  var battle = duel_against("Parry")
+  use(edit battle, "Ward", "Ann")
+  expect fighter(battle, "Ann").stacks.size == 1
+}
+
+test "an ability that has begun to land can't be interrupted" {
+  var battle = duel_against("Too Late")
+  use(edit battle, "Combo", "Imp")
+  expect fighter(battle, "Imp").health == 18
 }

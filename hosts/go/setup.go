@@ -75,7 +75,8 @@ type Reaction struct {
 type Trigger string
 
 const (
-	OnHurt      Trigger = "hurt" // It lost health.
+	OnTargeted  Trigger = "targeted" // An ability is about to land on it, and can still be interrupted.
+	OnHurt      Trigger = "hurt"     // It lost health.
 	OnHealed    Trigger = "healed"
 	OnCharmed   Trigger = "charmed" // It gained a stack of any charm.
 	OnDefeated  Trigger = "defeated"
