@@ -4,8 +4,9 @@
 // JSON is an ordinary failure that says which field is wrong.
 
 import json { Json }
-import ./src/action { Action }
+import ./src/action { Action, Refusal }
 import ./src/battle { Battle }
+import ./src/dice { Luck }
 import ./src/report
 import ./src/rules { Setup }
 
@@ -27,8 +28,21 @@ export fn Contest.status(self) -> Text { json.encode(report.of_battle(@battle)) 
 // Plays an Action, and returns the account of the turn.
 export fn Contest.play(edit self, action_json: [u8]) -> Text fails Problem {
   action = decode<Action>(action_json, "invalid_request")
-  turn = @battle.play(action) catch e { fail Problem { reason: e.name, message: e.message } }
+  turn = @battle.play(action) catch e { fail refused(e) }
   json.encode(report.of_turn(turn))
+}
+
+data PreviewRequest is Json { action: Action, luck: Luck }
+
+// Returns the account that a PreviewRequest's action would give, and changes nothing.
+export fn Contest.preview(self, request_json: [u8]) -> Text fails Problem {
+  request = decode<PreviewRequest>(request_json, "invalid_request")
+  turn = @battle.preview(request.action, request.luck) catch e { fail refused(e) }
+  json.encode(report.of_turn(turn))
+}
+
+fn refused(refusal: Refusal) -> Problem {
+  Problem { reason: refusal.name, message: refusal.message }
 }
 
 // This is strict, so that a misspelled field isn't silently left out of a game's rules.

@@ -2,7 +2,7 @@
 
 import ./account { Account, Event }
 import ./action { Action, Refusal }
-import ./dice { Roller }
+import ./dice { Luck, Roller }
 import ./fighter { Fighter, is_decided }
 import ./rules { InvalidSetup, Name, Rules, Setup }
 import ./scene { Scene }
@@ -12,7 +12,7 @@ import ./turn
 pub data Turn { number: Int, time: Int, events: List<Event> }
 
 pub type Battle {
-  rules: Rules,
+  rules: Frozen<Rules>,  // A preview shares these.
   pub readonly fighters: List<Fighter>,
   timeline: Timeline,
   roller: Roller,
@@ -21,7 +21,7 @@ pub type Battle {
 
 pub fn Battle.new(setup: Setup) -> Battle fails InvalidSetup {
   Battle {
-    rules: Rules(setup),
+    rules: Frozen.of(Rules(setup)),
     fighters: setup.creatures.map(creature => Fighter(creature)),
     timeline: Timeline(setup.creatures.size),
     roller: Roller(setup.seed),
@@ -53,6 +53,13 @@ pub fn Battle.play(edit self, action: Action) -> Turn fails Refusal {
   @roller = scene.roller
   @turns_played += 1
   Turn { number: @turns_played, time: @timeline.time, events: scene.account.events }
+}
+
+// Plays the turn on a copy of the battle, dice and all.
+pub fn Battle.preview(self, action: Action, luck: Luck) -> Turn fails Refusal {
+  var draft = copy self
+  draft.roller.luck = luck
+  draft.play(action)
 }
 
 fn paces(fighters: [Fighter]) -> List<Pace?> { fighters.map(fighter => fighter.pace()) }

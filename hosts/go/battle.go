@@ -81,6 +81,29 @@ func (b *Battle) Play(action Action) (Turn, error) {
 	return ask[Turn](b, func(c *contest) (string, error) { return c.play(request) })
 }
 
+// Luck says how the dice fall in a preview.
+type Luck string
+
+const (
+	// RealLuck shows exactly what Play would do. Players who see it can pick their rolls.
+	RealLuck Luck = "real"
+	// With LowLuck every die shows 1, whoever rolls it, and all that can miss does.
+	LowLuck Luck = "low"
+	// With AverageLuck dice give their mean, rounded down, and a step misses if it usually would.
+	AverageLuck Luck = "average"
+	// With HighLuck every die shows its most, and all that can hit does.
+	HighLuck Luck = "high"
+)
+
+// Preview returns the account that an action would give, or its refusal, and changes nothing.
+func (b *Battle) Preview(action Action, luck Luck) (Turn, error) {
+	request, err := json.Marshal(map[string]any{"action": action, "luck": luck})
+	if err != nil {
+		return Turn{}, err
+	}
+	return ask[Turn](b, func(c *contest) (string, error) { return c.preview(request) })
+}
+
 func ask[Answer any](b *Battle, call func(*contest) (string, error)) (answer Answer, err error) {
 	b.mutex.Lock()
 	defer b.mutex.Unlock()

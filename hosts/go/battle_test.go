@@ -121,3 +121,31 @@ func TestOnlyOneOfManySimultaneousActionsGetsTheTurn(t *testing.T) {
 		expectEqual(t, must(battle.Status()).Creatures[0].Mana, 3)
 	}
 }
+
+func TestPreviewsFromOtherGoroutinesDontAlterTheDice(t *testing.T) {
+	setup := duel()
+	setup.Creatures[1].Health = 1_000_000
+	setup.Abilities[0] = Ability{Name: "Zap", Steps: []Step{{Effect: Damage(Dice{Count: 3, Sides: 100}), MissPercent: 20}}}
+	battle, untouched := start(t, setup), start(t, setup)
+	var group sync.WaitGroup
+	defer group.Wait()
+	for _, luck := range []Luck{RealLuck, LowLuck, AverageLuck, HighLuck} {
+		group.Add(1)
+		go func() {
+			defer group.Done()
+			for range 200 {
+				if turn, err := battle.Preview(zap, luck); err != nil && reasonOf(turn, err) != NotYourTurn {
+					t.Error(err)
+				}
+			}
+		}()
+	}
+	for range 100 {
+		for _, action := range []Action{zap, {Actor: "Imp"}} {
+			foreseen := must(battle.Preview(action, RealLuck))
+			expectEqual(t, must(battle.Play(action)), foreseen)
+			expectEqual(t, must(untouched.Play(action)), foreseen)
+		}
+	}
+	expectEqual(t, reasonOf(battle.Preview(zap, "")), InvalidRequest)
+}

@@ -70,6 +70,12 @@ func (c *contest) play(action []byte) (string, error) {
 	})
 }
 
+func (c *contest) preview(request []byte) (string, error) {
+	return c.textOrProblem(func(result *C.turnorder_TextOrProblem) C.turnorder_TryStatus {
+		return C.turnorder_try_Contest_preview(&c.heap, &c.handle, bytesOf(request), result)
+	})
+}
+
 func (c *contest) textOrProblem(call func(*C.turnorder_TextOrProblem) C.turnorder_TryStatus) (string, error) {
 	var result C.turnorder_TextOrProblem
 	if err := try(func() C.turnorder_TryStatus { return call(&result) }); err != nil {
