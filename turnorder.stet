@@ -41,6 +41,9 @@ export fn Contest.preview(self, request_json: [u8]) -> Text fails Problem {
   json.encode(report.of_turn(turn))
 }
 
+// Returns a list of whose the coming turns will be, if nothing happens but that charms wear off.
+export fn Contest.forecast(self, turns: u16) -> Text { json.encode(@battle.forecast(turns)) }
+
 fn refused(refusal: Refusal) -> Problem {
   Problem { reason: refusal.name, message: refusal.message }
 }

@@ -1,6 +1,6 @@
 // A battle between turns: whose turn is next, and playing it.
 
-import ./account { Account, Event }
+import ./account { Account, Event, turn_start }
 import ./action { Action, Refusal }
 import ./dice { Luck, Roller }
 import ./fighter { Fighter, is_decided }
@@ -60,6 +60,23 @@ pub fn Battle.preview(self, action: Action, luck: Luck) -> Turn fails Refusal {
   var draft = copy self
   draft.roller.luck = luck
   draft.play(action)
+}
+
+// Returns whose the coming turns will be, if nothing happens but that charms wear off.
+pub fn Battle.forecast(self, turns: Size) -> List<Name> {
+  var order = List<Name>()
+  if is_decided(@fighters) { return order }
+  var fighters = copy @fighters, timeline = copy @timeline
+  for _ in 0..turns {
+    actor = timeline.advance(paces(fighters)) else panic("somebody is standing")
+    name = fighters[actor].creature.name
+    var unread = Account(name)
+    fighters[actor].begin_turn()
+    fighters[actor].end_turn(turn_start, edit unread)
+    order.push(name)
+  }
+
+  order
 }
 
 fn paces(fighters: [Fighter]) -> List<Pace?> { fighters.map(fighter => fighter.pace()) }

@@ -109,3 +109,14 @@ test "a step's charm has to be defined" {
     "Bane",
   )
 }
+
+test "a forecast allows for charms that wear off, and is empty once the battle is over" {
+  var battle = duel()
+  use(edit battle, "Haste", "Ann")
+  use(edit battle, "Slow", "Imp")
+  expect battle.forecast(4) == ["Ann", "Ann", "Imp", "Ann"]
+  forecast = battle.forecast(20).join(" ")
+  expect pass_turns(edit battle, 20) == forecast
+  use(edit battle, "Slay", if next_name(battle) == "Ann" { "Imp" } else { "Ann" })
+  expect battle.forecast(3).is_empty()
+}

@@ -72,6 +72,11 @@ func (b *Battle) Status() (Status, error) {
 	return ask[Status](b, (*contest).status)
 }
 
+// Forecast says whose the coming turns will be, if nothing happens but that charms wear off.
+func (b *Battle) Forecast(turns uint16) ([]string, error) {
+	return ask[[]string](b, func(c *contest) (string, error) { return c.forecast(turns) })
+}
+
 // Play plays one whole turn.
 func (b *Battle) Play(action Action) (Turn, error) {
 	request, err := json.Marshal(action)

@@ -149,3 +149,9 @@ func TestPreviewsFromOtherGoroutinesDontAlterTheDice(t *testing.T) {
 	}
 	expectEqual(t, reasonOf(battle.Preview(zap, "")), InvalidRequest)
 }
+
+func TestAForecastFollowsSpeed(t *testing.T) {
+	setup := duel()
+	setup.Creatures[1].Speed = 250
+	expectEqual(t, must(start(t, setup).Forecast(4)), []string{"Imp", "Imp", "Åsa", "Imp"})
+}

@@ -54,14 +54,15 @@ func (c *contest) free() {
 }
 
 func (c *contest) status() (string, error) {
-	var result C.turnorder_Text
-	err := try(func() C.turnorder_TryStatus {
-		return C.turnorder_try_Contest_status(&c.heap, &c.handle, &result)
+	return c.text(func(result *C.turnorder_Text) C.turnorder_TryStatus {
+		return C.turnorder_try_Contest_status(&c.heap, &c.handle, result)
 	})
-	if err != nil {
-		return "", err
-	}
-	return c.takeText(&result)
+}
+
+func (c *contest) forecast(turns uint16) (string, error) {
+	return c.text(func(result *C.turnorder_Text) C.turnorder_TryStatus {
+		return C.turnorder_try_Contest_forecast(&c.heap, &c.handle, C.uint16_t(turns), result)
+	})
 }
 
 func (c *contest) play(action []byte) (string, error) {
@@ -74,6 +75,14 @@ func (c *contest) preview(request []byte) (string, error) {
 	return c.textOrProblem(func(result *C.turnorder_TextOrProblem) C.turnorder_TryStatus {
 		return C.turnorder_try_Contest_preview(&c.heap, &c.handle, bytesOf(request), result)
 	})
+}
+
+func (c *contest) text(call func(*C.turnorder_Text) C.turnorder_TryStatus) (string, error) {
+	var result C.turnorder_Text
+	if err := try(func() C.turnorder_TryStatus { return call(&result) }); err != nil {
+		return "", err
+	}
+	return c.takeText(&result)
 }
 
 func (c *contest) textOrProblem(call func(*C.turnorder_TextOrProblem) C.turnorder_TryStatus) (string, error) {
