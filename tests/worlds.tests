@@ -1,0 +1,118 @@
+// Small, busy battles that are made from a seed, so that charms and reactions run into each other.
+
+import random { Rng }
+import ../src/action { Action }
+import ../src/battle { Battle }
+import ../src/dice { Dice }
+import ../src/rules {
+  Ability, Aim, Charm, Creature, Effect, Name, NamedCharm, Party, Reaction, Recipient, Relation,
+  Setup, Step, Trigger,
+}
+
+const creature_names: List<Name> = ["Ann", "Bo", "Cy", "Di", "Ed"]
+const ability_names: List<Name> = ["A1", "A2", "A3", "A4", "A5"]
+const charm_names: List<Name> = ["C1", "C2", "C3", "C4"]
+const reaction_names: List<Name> = ["R1", "R2", "R3", "R4", "R5"]
+
+fn pick<T: Copy>(edit rng: Rng, choices: [T]) -> T {
+  rng.choice(choices) else panic("there's a choice")
+}
+
+fn some_of(edit rng: Rng, names: [Name]) -> List<Name> { rng.sample(names, rng.below(3)) }
+
+fn random_steps(edit rng: Rng, has_target: Bool) -> List<Step> {
+  var steps = List<Step>()
+  for _ in 0..rng.between(1, 3) {
+    dice = Dice { count: u8(rng.below(3)), sides: 4, plus: u32(rng.below(2)) }
+    charm = NamedCharm { charm: pick(edit rng, charm_names) }
+    effects: List<Effect> = [
+      :damage(dice),
+      :damage(dice),
+      :heal(dice),
+      :restore_mana(dice),
+      :apply(charm),
+      :apply(charm),
+      :dispel(charm),
+      :interrupt,
+    ]
+    recipients = Recipient.all.filter(to => has_target or to != :target)
+    steps.push(Step {
+      effect: pick(edit rng, effects),
+      to: pick(edit rng, recipients),
+      miss_percent: pick(edit rng, [0, 0, 30]),
+    })
+  }
+
+  steps
+}
+
+pub fn random_setup(edit rng: Rng) -> Setup {
+  var setup = Setup { seed: rng.next(), creatures: [] }
+  teams: List<Name> = ["red", "blue", "green", "red", "blue"]
+  for place in 0..rng.between(2, 5) {
+    setup.creatures.push(Creature {
+      name: creature_names[place],
+      team: teams[place],
+      health: rng.between(1, 60),
+      mana: rng.below(12),
+      speed: pick(
+        edit rng,
+        [1, 70, 100, 100, 130, 200, 10_000].filter(speed => place == 0 or 1 < speed < 10_000),
+      ),
+      abilities: rng.sample(ability_names, 4),
+      reactions: some_of(edit rng, reaction_names),
+    })
+  }
+
+  for name in ability_names {
+    aim = pick(edit rng, Aim.all)
+    steps = random_steps(edit rng, aim != :nobody)
+    setup.abilities.push(Ability {
+      name,
+      cost: rng.below(3),
+      windup: pick(edit rng, [0, 0, 0, 1, 2]),
+      aim,
+      steps,
+    })
+  }
+
+  for name in charm_names {
+    setup.charms.push(Charm {
+      name,
+      turns: rng.between(1, 3),
+      max_stacks: rng.between(1, 3),
+      speed_percent: pick(edit rng, [0, -100, -40, 50, 1000]),
+      shield: pick(edit rng, [0, 0, 3]),
+      sleeps: rng.chance(0.2),
+      breaks_on_damage: rng.chance(0.2),
+      reactions: some_of(edit rng, reaction_names),
+    })
+  }
+
+  for name in reaction_names {
+    setup.reactions.push(Reaction {
+      name,
+      trigger: pick(edit rng, Trigger.all),
+      subject: pick(edit rng, Relation.all),
+      instigator: if rng.chance(0.5) { :anyone } else { pick(edit rng, Relation.all) },
+      target: pick(edit rng, Party.all),
+      steps: random_steps(edit rng, true),
+    })
+  }
+
+  setup
+}
+
+// Many of these are refused, for one reason or another.
+pub fn random_action(edit rng: Rng, battle: Battle) -> Action {
+  place = battle.next() else 0
+  Action {
+    actor: if rng.chance(0.9) {
+      battle.fighters[place].creature.name
+    } else {
+      pick(edit rng, creature_names)
+    },
+    ability: if rng.chance(0.85) { pick(edit rng, ability_names) } else { none },
+    target: if rng.chance(0.6) { pick(edit rng, creature_names) } else { none },
+  }
+}
