@@ -1,7 +1,9 @@
+import json
 import random
-import ../src/battle { Battle }
+import ../src/battle { Battle, Turn }
 import ../src/dice { Luck }
 import ../src/report
+import ./auditor { Auditor }
 import ./worlds { random_action, random_setup }
 
 test "a battle goes the same way without its refusals, previews and forecasts" (seed: u64) {
@@ -18,4 +20,35 @@ test "a battle goes the same way without its refusals, previews and forecasts" (
   }
 
   expect report.of_battle(battle) == report.of_battle(untouched)
+}
+
+// Plays a random battle, checks that its accounts explain its whole state, and returns them.
+fn audited_battle(seed: u64) -> List<Turn> {
+  var rng = random.new(seed), turns = List<Turn>()
+  setup = random_setup(edit rng)
+  var battle = Battle(setup), auditor = Auditor(setup)
+  for _ in 0..150 {
+    turn = battle.play(random_action(edit rng, battle)) catch _ { continue }
+    auditor.follow(turn)
+    expect auditor.statuses() == report.of_battle(battle).creatures
+    turns.push(turn)
+  }
+
+  turns
+}
+
+test "the accounts follow the rules, and explain every change" (seed: u64) {
+  _ = audited_battle(seed)
+}
+
+test "the audited battles reach every kind of event and every ending" {
+  var kinds = Set<Text>(), endings = Set<Text>()
+  for seed in 0..150 {
+    for event in audited_battle(u64(seed)).flat_map(turn => turn.events) {
+      kinds.add(json.parse(json.encode(event.change)).at("kind").text())
+      if event.change is :lost_charm(loss) { endings.add(loss.ending.name) }
+    }
+  }
+
+  expect kinds.size == 20 and endings.size == 6
 }

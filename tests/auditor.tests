@@ -1,0 +1,188 @@
+// Follows a battle as a player would, from its accounts alone, and checks each event against the
+// rules. It shares no code with the engine. It counts charms down where the engine counts turns up,
+// and keeps each creature's total distance where the engine keeps what's left of a lap.
+
+import ../src/account { Event }
+import ../src/battle { Turn }
+import ../src/report { CreatureStatus, StackStatus }
+import ../src/rules { Charm, Creature, Name, Setup }
+
+type Tracked { creature: Creature, status: CreatureStatus, run: Int = 0, laps: Int = 0 }
+
+pub type Auditor { setup: Setup, creatures: Map<Name, Tracked>, time: Int = 0 }
+
+pub fn Auditor.new(setup: Setup) -> Auditor {
+  var creatures = Map<Name, Tracked>()
+  for creature in setup.creatures {
+    Creature { name, team, health, mana, .. } = creature
+    status = CreatureStatus {
+      name,
+      team,
+      health,
+      mana,
+      speed_percent: 100,
+      is_asleep: false,
+      casting: none,
+      charms: [],
+    }
+
+    creatures[name] = Tracked { creature, status }
+  }
+
+  Auditor { setup, creatures }
+}
+
+pub fn Auditor.statuses(self) -> List<CreatureStatus> { @creatures.map((_, one) => one.status) }
+
+pub fn Auditor.follow(edit self, turn: Turn) {
+  actor = turn.events[0].creature
+  expect turn.events[0].change is :turn_began and turn.events[0].cause is none
+  @pass_time(actor, turn.time)
+  for edit stack in @creatures[actor].status.charms { stack.turns_left -= 1 }
+
+  var fired = Set<(Name, Name)>()
+  for id in 1..turn.events.size {
+    event = turn.events[id]
+    expect event.cause is some(earlier) and earlier < id
+    cause = turn.events[event.cause else 0]
+    expect @is_fitting_cause(event, cause)
+    if event.change is :reacted(firing) {
+      expect not fired.has((event.creature, firing.reaction))
+      fired.add((event.creature, firing.reaction))
+    }
+
+    @apply(event, actor)
+  }
+
+  for _, one in @creatures { expect one.status.charms.all(stack => stack.turns_left > 0) }
+}
+
+fn Tracked.pace(self) -> Int { @creature.speed * @status.speed_percent }
+fn Tracked.to_go(self) -> Int { (@laps + 1) * 100_000_000 - @run }
+
+fn Auditor.pass_time(edit self, actor: Name, now: Int) {
+  expect @creatures[actor].status.health > 0 and now >= @time
+  for name in @creatures.keys() {
+    edit one = @creatures[name]
+    if one.status.health > 0 { one.run += (now - @time) * one.pace() }
+  }
+
+  // The actor has reached the line, no tick too late, and nobody reached it sooner.
+  mover = @creatures[actor]
+  expect mover.to_go() <= 0 and (now == @time or mover.to_go() > -mover.pace())
+  for _, one in @creatures {
+    if one.status.health > 0 {
+      expect mover.to_go() * one.pace() <= one.to_go() * mover.pace()
+    }
+  }
+
+  @creatures[actor].laps += 1
+  @time = now
+}
+
+fn Auditor.charm(self, name: Name) -> Charm {
+  @setup.charms.first_where(charm => charm.name == name) else panic("an unknown charm")
+}
+
+fn Auditor.is_fitting_cause(self, event: Event, cause: Event) -> Bool {
+  is_act = cause.change is :used(_) | :reacted(_)
+  is_own = cause.creature == event.creature
+  match event.change {
+    :turn_began => false
+    :passed | :slept | :began_casting(_) | :kept_casting(_) | :used(_) | :turn_ended =>
+      is_own and cause.change is :turn_began
+    :spent_mana(_) | :fizzled(_) => is_own and cause.change is :used(_) | :began_casting(_)
+    :missed
+      | :absorbed(_)
+      | :unaffected
+      | :hurt(_)
+      | :healed(_)
+      | :regained_mana(_)
+      | :gained_charm(_) => is_act
+    :defeated => is_own and cause.change is :hurt(wound) and wound.left == 0
+    :interrupted(_) => is_act or is_own and cause.change is :defeated | :gained_charm(_)
+    :lost_charm(loss) => match loss.ending {
+      :expired => is_own and cause.change is :turn_ended
+      :dispelled | :replaced => is_act
+      :used_up => is_own
+        and cause.change is :absorbed(shield)
+        and shield.stack == loss.stack
+        and shield.left == 0
+      :broken => is_own and cause.change is :hurt(_) and @charm(loss.charm).breaks_on_damage
+      :defeated => is_own and cause.change is :defeated
+    }
+    :reacted(firing) => @setup.reactions.any(
+      reaction => reaction.name == firing.reaction and match reaction.trigger {
+        :targeted => cause.change is :used(_)
+        :hurt => cause.change is :hurt(_)
+        :healed => cause.change is :healed(_)
+        :charmed => cause.change is :gained_charm(_)
+        :defeated => cause.change is :defeated
+        :turn_ended => cause.change is :turn_ended
+      }
+    )
+  }
+}
+
+fn Auditor.apply(edit self, event: Event, actor: Name) {
+  var status = @creatures[event.creature].status
+  match event.change {
+    :hurt(health) => status.health -= health.amount
+    :healed(health) => {
+      expect status.health > 0
+      status.health += health.amount
+    }
+    :spent_mana(mana) => status.mana -= mana.amount
+    :regained_mana(mana) => status.mana += mana.amount
+    :began_casting(cast) | :kept_casting(cast) => {
+      expect not status.is_asleep
+      status.casting = cast
+    }
+    :used(_) => {
+      expect not status.is_asleep and (status.casting?.turns else 1) == 1
+      status.casting = none
+    }
+    :interrupted(_) => status.casting = none
+    :slept => expect status.is_asleep
+    :gained_charm(gain) => {
+      charm = @charm(gain.charm)
+      status.charms.push(StackStatus {
+        charm: charm.name,
+        stack: gain.stack,
+        turns_left: charm.turns,
+        shield: charm.shield,
+      })
+
+      expect status.charms.count(stack => stack.charm == charm.name) <= charm.max_stacks
+    }
+    :absorbed(shield) => {
+      edit stack = status.charms.first_where(one => one.shield > 0) else panic("there's no shield")
+      stack.shield -= shield.amount
+      expect stack.stack == shield.stack and stack.shield == shield.left
+    }
+    :lost_charm(loss) => {
+      at = status.charms.find_where(stack => stack.stack == loss.stack) else panic("no such stack")
+      lost = status.charms.remove(at)
+      if loss.ending is :expired { expect lost.turns_left == 0 and event.creature == actor }
+    }
+    :turn_began
+      | :passed
+      | :fizzled(_)
+      | :reacted(_)
+      | :missed
+      | :unaffected
+      | :defeated
+      | :turn_ended => {}
+  }
+
+  if event.change is :hurt(health) | :healed(health) { expect health.left == status.health }
+  if event.change is :hurt(_) { expect status.charms.all(stack => stack.shield == 0) }
+  if event.change is :spent_mana(mana) | :regained_mana(mana) { expect mana.left == status.mana }
+  creature = @creatures[event.creature].creature
+  expect status.health <= creature.health and status.mana <= creature.mana
+
+  charms = status.charms.map(stack => @charm(stack.charm))
+  status.is_asleep = charms.any(charm => charm.sleeps)
+  status.speed_percent = max(10, min(1000, 100 + charms.sum(charm => charm.speed_percent)))
+  @creatures[event.creature].status = status
+}
