@@ -1,0 +1,60 @@
+package main
+
+import to "turnorder"
+
+// crypt is a party of three against a lich and its guard.
+func crypt(seed uint64) to.Setup {
+	return to.Setup{Seed: seed, Creatures: creatures, Abilities: abilities, Charms: charms, Reactions: reactions}
+}
+
+var creatures = []to.Creature{
+	{Name: "Knight", Team: "heroes", Health: 38, Mana: 4, Speed: 95,
+		Abilities: []string{"Slash", "Shield Bash"}, Reactions: []string{"Riposte"}},
+	{Name: "Rogue", Team: "heroes", Health: 26, Mana: 4, Speed: 135,
+		Abilities: []string{"Slash", "Envenom"}, Reactions: []string{"Sidestep"}},
+	{Name: "Witch", Team: "heroes", Health: 24, Mana: 12, Speed: 105,
+		Abilities: []string{"Spark", "Quicken", "Lullaby"}, Reactions: []string{"Watchful Ward"}},
+	{Name: "Lich", Team: "monsters", Health: 50, Mana: 12, Speed: 110,
+		Abilities: []string{"Drain", "Grave Storm"}},
+	{Name: "Golem", Team: "monsters", Health: 50, Speed: 80,
+		Abilities: []string{"Slam"}, Reactions: []string{"Shrapnel", "Collapse"}},
+}
+
+func damage(count, sides, plus int) to.Effect {
+	return to.Damage(to.Dice{Count: count, Sides: sides, Plus: plus})
+}
+
+var abilities = []to.Ability{
+	{Name: "Slash", Steps: []to.Step{{Effect: damage(1, 8, 2), MissPercent: 10}}},
+	{Name: "Slam", Steps: []to.Step{{Effect: damage(2, 8, 2), MissPercent: 20}}},
+	{Name: "Spark", Steps: []to.Step{{Effect: damage(1, 6, 1)}}},
+	{Name: "Shield Bash", Cost: 2, Steps: []to.Step{{Effect: damage(1, 4, 0)}, {Effect: to.Interrupt()}}},
+	{Name: "Envenom", Cost: 2, Steps: []to.Step{{Effect: damage(1, 4, 0)}, {Effect: to.Apply("Poison")}}},
+	{Name: "Quicken", Cost: 4, Aim: to.AtAlly, Steps: []to.Step{{Effect: to.Apply("Haste")}}},
+	{Name: "Lullaby", Cost: 4, Steps: []to.Step{{Effect: to.Apply("Sleep"), MissPercent: 25}}},
+	{Name: "Drain", Steps: []to.Step{
+		{Effect: damage(2, 4, 1)},
+		{Effect: to.Heal(to.Dice{Plus: 3}), To: to.ToUser},
+	}},
+	{Name: "Grave Storm", Cost: 4, Windup: 1, Aim: to.AtNobody,
+		Steps: []to.Step{{Effect: damage(3, 6, 0), To: to.ToEnemies}}},
+}
+
+var charms = []to.Charm{
+	{Name: "Haste", Turns: 3, SpeedPercent: 60},
+	{Name: "Sleep", Turns: 2, Sleeps: true, BreaksOnDamage: true},
+	{Name: "Ward", Turns: 2, Shield: 4},
+	{Name: "Poison", Turns: 3, MaxStacks: 3, Reactions: []string{"Poison"}},
+}
+
+var reactions = []to.Reaction{
+	{Name: "Poison", Trigger: to.OnTurnEnded, Steps: []to.Step{{Effect: damage(0, 0, 2)}}},
+	{Name: "Riposte", Trigger: to.OnHurt, Instigator: to.Enemy, Target: to.TheInstigator,
+		Steps: []to.Step{{Effect: damage(1, 4, 0)}}},
+	{Name: "Shrapnel", Trigger: to.OnHurt, Instigator: to.Enemy, Target: to.TheInstigator,
+		Steps: []to.Step{{Effect: damage(0, 0, 2)}}},
+	{Name: "Sidestep", Trigger: to.OnTargeted, Instigator: to.Enemy, Target: to.TheInstigator,
+		Steps: []to.Step{{Effect: to.Interrupt(), MissPercent: 75}}},
+	{Name: "Watchful Ward", Trigger: to.OnHurt, Subject: to.OtherAlly, Steps: []to.Step{{Effect: to.Apply("Ward")}}},
+	{Name: "Collapse", Trigger: to.OnDefeated, Steps: []to.Step{{Effect: damage(1, 6, 0), To: to.ToEnemies}}},
+}

@@ -1,0 +1,29 @@
+package main
+
+import (
+	"strings"
+	"testing"
+)
+
+func story(t *testing.T, seed uint64) string {
+	var out strings.Builder
+	if err := play(&out, crypt(seed)); err != nil {
+		t.Error(err)
+	}
+	return out.String()
+}
+
+func TestBattlesOnManyGoroutinesDependOnlyOnTheirSeeds(t *testing.T) {
+	for seed := range uint64(8) {
+		t.Run("", func(t *testing.T) {
+			t.Parallel()
+			first := story(t, seed)
+			if !strings.HasSuffix(first, " win.\n") && !strings.HasSuffix(first, "Nobody is left standing.\n") {
+				t.Error("the battle didn't end:\n", first)
+			}
+			if story(t, seed) != first || story(t, seed+8) == first {
+				t.Error("the seed doesn't decide the battle")
+			}
+		})
+	}
+}
