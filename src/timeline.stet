@@ -22,8 +22,21 @@ pub fn Timeline.new(creatures: Size) -> Timeline {
 pub fn Timeline.next(self, paces: [Pace?]) -> Size? {
   require paces.size == @distances.size
 
+  claim (result is none) == paces.all(pace => pace is none)
+  claim if result is some(first) { first < paces.size and paces[first] is not none }
+  claim if result is some(first) {
+    every other in 0..paces.size { @is_no_later(paces, first, other) }
+  }
+
   var leader: (Size, Pace)? = none
   for place in 0..paces.size {
+    invariant (leader is none) == every other in 0..place { paces[other] is none }
+    invariant if leader is some((best, best_pace)) {
+      best < place
+        and paces[best] == best_pace
+        and every other in 0..place { @is_no_later(paces, best, other) }
+    }
+
     pace = paces[place] else continue
     if leader is some((best, best_pace)) {
       // This compares distance / pace exactly.
@@ -36,9 +49,20 @@ pub fn Timeline.next(self, paces: [Pace?]) -> Size? {
   (try leader).0
 }
 
+// A creature reaches the line after distance / pace ticks.
+spec fn Timeline.is_no_later(self, paces: [Pace?], first: Int, other: Int) -> Bool {
+  first_pace = paces[first] else return false
+  other_pace = paces[other] else return true
+  lead = @distances[other] * first_pace - @distances[first] * other_pace
+  lead > 0 or (lead == 0 and first <= other)
+}
+
 // Moves time on to the next turn, and returns whose it is.
 pub fn Timeline.advance(edit self, paces: [Pace?]) -> Size? {
   require paces.size == @distances.size
+
+  claim result == (old self).next(paces)
+  claim @time >= old @time
 
   actor = try @next(paces)
   actor_pace = paces[actor] else panic("the next creature has a pace")
