@@ -23,6 +23,8 @@ pub data Choice { ability: Name, target: Size? }
 
 // Returns none for a pass.
 pub fn Action.check(self, rules: Rules, fighters: [Fighter], actor: Size) -> Choice? fails Refusal {
+  claim succeeds == @is_legal(rules, fighters, fighters[actor])
+
   user = fighters[actor]
   if @actor != user.creature.name { fail :not_your_turn }
   name = @ability else {
@@ -44,6 +46,26 @@ pub fn Action.check(self, rules: Rules, fighters: [Fighter], actor: Size) -> Cho
     fighters.find_where(other => other.creature.name == target_name) else fail :invalid_target
   if not may_aim_at(ability.aim, user, fighters[target]) { fail :invalid_target }
   Choice { ability: ability.name, target }
+}
+
+pub spec fn Action.is_legal(self, rules: Rules, fighters: [Fighter], user: Fighter) -> Bool {
+  name = @ability else return @actor == user.creature.name and @target is none
+  ability = rules.abilities.get(name) else return false
+  has_fitting_target = match @target {
+    none => ability.aim is :nobody
+    some(wanted) => fighters.first_where(other => other.creature.name == wanted) is some(target)
+      and target.health > 0
+      and (ability.aim is :anyone
+        or ability.aim
+          == if target.creature.team == user.creature.team { Aim.ally } else { Aim.enemy })
+  }
+
+  @actor == user.creature.name
+    and (any known in user.creature.abilities { known == name })
+    and (every stack in user.stacks { not stack.charm.sleeps })
+    and user.cast is none
+    and ability.cost <= user.mana
+    and has_fitting_target
 }
 
 fn may_aim_at(aim: Aim, user: Fighter, target: Fighter) -> Bool {

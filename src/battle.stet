@@ -31,6 +31,15 @@ pub fn Battle.new(setup: Setup) -> Battle fails InvalidSetup {
 // Returns the place in the roster of the creature whose turn is next, or none if the battle is
 // over.
 pub fn Battle.next(self) -> Size? {
+  claim if result is some(actor) { actor < @fighters.size and @fighters[actor].health > 0 }
+
+  // It's somebody's turn exactly as long as two enemies are standing.
+  claim (result is not none) == any a in @fighters {
+    any b in @fighters {
+      a.health > 0 and b.health > 0 and a.creature.team != b.creature.team
+    }
+  }
+
   if is_decided(@fighters) { none } else { @timeline.next(paces(@fighters)) }
 }
 
@@ -42,6 +51,13 @@ pub fn Battle.winner(self) -> Name? {
 
 // Plays one whole turn. A refused action changes nothing.
 pub fn Battle.play(edit self, action: Action) -> Turn fails Refusal {
+  spec before = old self
+
+  claim if fails { identical(self, before) }
+  claim succeeds
+    == (before.next() is some(actor)
+      and action.is_legal(before.rules, before.fighters, before.fighters[actor]))
+
   actor = @next() else fail :battle_over
   choice = action.check(@rules, @fighters, actor)
 

@@ -115,7 +115,7 @@ pub InvalidSetup is Shown {
 
 // A setup that has been checked, so that every name in it stands for exactly one thing.
 pub type Rules {
-  abilities: Map<Name, Ability>,
+  pub readonly abilities: Map<Name, Ability>,
   charms: Map<Name, Charm>,
   reactions: Map<Name, Reaction>,
 }
