@@ -61,6 +61,31 @@ pub data Event { cause: EventId?, creature: Name, change: Change }
 pub const turn_start: EventId = 0
 
 pub type Account { pub readonly events: List<Event>, fired: Set<(Name, Name)> = Set() }
+  claim is_linked(@events)
+  claim fires_once(@events)
+  claim every event in @events {
+    if event.change is :reacted(firing) { @fired.has((event.creature, firing.reaction)) }
+  }
+
+// From any event, the causes lead back to the start of the turn.
+pub spec fn is_linked(events: [Event]) -> Bool {
+  events.size > 0
+    and events[0].change is :turn_began
+    and every id in 1..events.size { events[id].cause is some(cause) and cause < id }
+}
+
+pub spec fn fires_once(events: [Event]) -> Bool {
+  every later in 0..events.size {
+    every earlier in 0..later { not is_same_firing(events[earlier], events[later]) }
+  }
+}
+
+spec fn is_same_firing(a: Event, b: Event) -> Bool {
+  a.creature == b.creature
+    and a.change is :reacted(first)
+    and b.change is :reacted(second)
+    and first.reaction == second.reaction
+}
 
 pub fn Account.new(actor: Name) -> Account {
   Account { events: [Event { cause: none, creature: actor, change: :turn_began }] }
@@ -73,6 +98,7 @@ pub fn Account.record(
   take change: Change,
 ) -> ignorable EventId {
   require cause < @events.size
+  proved require not (change is :reacted(firing) and @has_fired(creature, firing.reaction))
 
   if change is :reacted(firing) { @fired.add((creature, firing.reaction)) }
   @events.push(Event { cause, creature, change })

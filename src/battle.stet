@@ -1,6 +1,6 @@
 // A battle between turns: whose turn is next, and playing it.
 
-import ./account { Account, Event, turn_start }
+import ./account { Account, Event, fires_once, is_linked, turn_start }
 import ./action { Action, Refusal }
 import ./dice { Luck, Roller }
 import ./fighter { Fighter, is_decided }
@@ -54,6 +54,7 @@ pub fn Battle.play(edit self, action: Action) -> Turn fails Refusal {
   spec before = old self
 
   claim if fails { identical(self, before) }
+  claim if succeeds { is_linked(result.events) and fires_once(result.events) }
   claim succeeds
     == (before.next() is some(actor)
       and action.is_legal(before.rules, before.fighters, before.fighters[actor]))
