@@ -60,7 +60,7 @@ pub data Event { cause: EventId?, creature: Name, change: Change }
 
 pub const turn_start: EventId = 0
 
-pub type Account { pub readonly events: List<Event>, fired: Set<(Name, Name)> = Set() }
+pub type Account { pub readonly events: List<Event>, pub readonly fired: Set<(Name, Name)> = Set() }
   claim is_linked(@events)
   claim fires_once(@events)
   claim every event in @events {

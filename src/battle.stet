@@ -53,6 +53,7 @@ pub fn Battle.winner(self) -> Name? {
 pub fn Battle.play(edit self, action: Action) -> Turn fails Refusal {
   spec before = old self
 
+  claim terminates
   claim if fails { identical(self, before) }
   claim if succeeds { is_linked(result.events) and fires_once(result.events) }
   claim succeeds

@@ -28,11 +28,34 @@ pub fn announce(edit scene: Scene, rules: Rules, cues: [Cue]) {
 
 // This keeps its own stack, since a chain can be deeper than a host's.
 fn resolve(edit scene: Scene, rules: Rules, tasks: [Task]) {
+  spec names = names_of(scene.fighters)
+  spec reactions = rules.reactions.keys()
+
   var pending = tasks.reversed()
   while pending.pop() is some(task) {
+    // Steps only add reactions to the stack, and a reaction only adds steps by using itself up.
+    decreases (
+      unfired(names, reactions, scene.account.fired),
+      pending.count(task => task is :land(_, _)),
+      pending.size,
+    )
+    invariant names_of(scene.fighters) == names
+
+    spec fired_before = scene.account.fired
     follow_ups = match task {
       :land(step, act) => land(edit scene, rules, step, act)
       :react(holding, cue) => fire(edit scene, rules, holding, cue)
+    }
+
+    if task is :react(holding, _) {
+      proof firing_uses_one_up(
+        names,
+        reactions,
+        fired_before,
+        scene.account.fired,
+        names[holding.owner],
+        holding.reaction,
+      )
     }
 
     pending += follow_ups.reversed()
@@ -42,6 +65,10 @@ fn resolve(edit scene: Scene, rules: Rules, tasks: [Task]) {
 // What can react is settled before the step lands. So a charm can react to the blow that ends it,
 // and a sleeper can't counter the blow that wakes it.
 fn land(edit scene: Scene, rules: Rules, step: Step, act: Act) -> List<Task> {
+  claim result.all(task => task is :react(_, _))
+  claim names_of(scene.fighters) == names_of(old scene.fighters)
+  claim identical(scene.account.fired, old scene.account.fired)
+
   held = holdings(scene.fighters, none)
   cues = scene.land(rules, step, act)
   responses(scene, rules, held, cues)
@@ -49,6 +76,13 @@ fn land(edit scene: Scene, rules: Rules, step: Step, act: Act) -> List<Task> {
 
 // Returns the reaction's steps, unless something stopped it while it waited for earlier ones.
 fn fire(edit scene: Scene, rules: Rules, holding: Holding, cue: Cue) -> List<Task> {
+  spec pair = ((old scene).fighters[holding.owner].creature.name, holding.reaction)
+
+  claim holding.owner < scene.fighters.size and identical(scene.fighters, old scene.fighters)
+  claim (result.is_empty() and identical(scene.account.fired, old scene.account.fired))
+    or (rules.reactions.has(holding.reaction)
+      and has_added(old scene.account.fired, scene.account.fired, pair))
+
   owner = scene.fighters[holding.owner]
   times = holding.stacks + if holding.is_innate and not owner.is_asleep() { 1 } else { 0 }
   if times == 0 or not is_free_to_fire(scene, holding, cue) { return [] }
@@ -138,5 +172,33 @@ fn is_related(fighters: [Fighter], owner: Size, relation: Relation, other: Size)
     :other_ally => other != owner and fighters[other].is_ally_of(fighters[owner])
     :enemy => not fighters[other].is_ally_of(fighters[owner])
     :anyone => true
+  }
+}
+
+spec fn names_of(fighters: [Fighter]) -> [Name] { fighters.map(fighter => fighter.creature.name) }
+
+// How many reactions could still fire in this turn, if everyone came to have all of them.
+spec fn unfired(names: [Name], reactions: [Name], fired: Set<(Name, Name)>) -> Int {
+  claim result >= 0
+
+  names.sum(name => reactions.count(reaction => not fired.has((name, reaction))))
+}
+
+spec fn has_added(before: Set<(Name, Name)>, after: Set<(Name, Name)>, pair: (Name, Name)) -> Bool {
+  not before.has(pair) and after.has(pair) and every other in before { after.has(other) }
+}
+
+proof fn firing_uses_one_up(
+  names: [Name],
+  reactions: [Name],
+  before: Set<(Name, Name)>,
+  after: Set<(Name, Name)>,
+  name: Name,
+  reaction: Name,
+) {
+  claim if has_added(before, after, (name, reaction))
+      and names.has(name)
+      and reactions.has(reaction) {
+    unfired(names, reactions, after) < unfired(names, reactions, before)
   }
 }

@@ -137,6 +137,8 @@ pub fn Fighter.take_damage(edit self, damage: Size, cause: EventId, edit account
 fn Fighter.absorb(edit self, damage: Size, cause: EventId, edit account: Account) -> Size {
   var rest = damage
   while rest > 0 and @stacks.find_where(stack => stack.shield > 0) is some(at) {
+    decreases rest
+
     amount = min(rest, @stacks[at].shield)
     rest -= amount
     @stacks[at].shield -= amount

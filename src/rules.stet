@@ -117,7 +117,7 @@ pub InvalidSetup is Shown {
 pub type Rules {
   pub readonly abilities: Map<Name, Ability>,
   charms: Map<Name, Charm>,
-  reactions: Map<Name, Reaction>,
+  pub readonly reactions: Map<Name, Reaction>,
 }
 
 pub fn Rules.new(setup: Setup) -> Rules fails InvalidSetup {

@@ -17,6 +17,8 @@ pub data Cue { trigger: Trigger, subject: Size, instigator: Size, event: EventId
 // Lands a step on each of its recipients, in the order of the roster, and returns what there is to
 // react to.
 pub fn Scene.land(edit self, rules: Rules, step: Step, act: Act) -> List<Cue> {
+  claim identical(@account.fired, old @account.fired)
+
   var cues = List<Cue>()
   if not @fighters[act.user].is_standing() and not act.is_last_gasp { return cues }
   for subject in recipients(@fighters, step.to, act) {
@@ -65,6 +67,8 @@ fn recipients(fighters: [Fighter], to: Recipient, act: Act) -> List<Size> {
 }
 
 fn Scene.land_on(edit self, rules: Rules, place: Size, step: Step, cause: EventId) {
+  claim identical(@account.fired, old @account.fired)
+
   edit fighter = @fighters[place]
   if @roller.misses(step.miss_percent) {
     @account.record(cause, fighter.creature.name, :missed)
