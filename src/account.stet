@@ -80,6 +80,20 @@ pub spec fn fires_once(events: [Event]) -> Bool {
   }
 }
 
+// Whether the events give a reason other than time for the end of a creature's stack.
+pub spec fn is_cut_short(events: [Event], creature: Name, stack: Int) -> Bool {
+  any event in events {
+    event.creature == creature
+      and event.change is :lost_charm(loss)
+      and loss.stack == stack
+      and loss.ending is not :expired
+  }
+}
+
+pub spec fn Account.extends(self, earlier: Account) -> Bool {
+  earlier.events.size <= @events.size and every id, event in earlier.events { @events[id] == event }
+}
+
 spec fn is_same_firing(a: Event, b: Event) -> Bool {
   a.creature == b.creature
     and a.change is :reacted(first)

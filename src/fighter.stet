@@ -2,7 +2,8 @@
 // and nothing else can change it.
 
 import ./account {
-  Absorption, Account, Difference, Ending, EventId, Gain, Loss, Use, Windup, turn_start,
+  Absorption, Account, Difference, Ending, EventId, Gain, Loss, Use, Windup, Event, is_cut_short,
+  turn_start,
 }
 import ./rules { Amount, Charm, Creature }
 import ./timeline { Pace }
@@ -28,8 +29,30 @@ pub type Fighter {
   pub readonly mana: Amount,
   pub readonly turns_begun: Int = 0,
   pub readonly stacks: List<Stack> = [],  // The oldest is first.
-  stacks_gained: Int = 0,
+  pub readonly stacks_gained: Int = 0,
   pub readonly cast: Cast? = none,
+}
+
+pub spec fn Fighter.bears(self, stack: Stack) -> Bool {
+  any own in @stacks {
+    own.id == stack.id
+      and own.gained_on_turn == stack.gained_on_turn
+      and own.charm.turns == stack.charm.turns
+  }
+}
+
+// Within a turn, no stack's timer moves, and no stack goes unless the events say why.
+pub spec fn Fighter.keeps_timers(self, before: Fighter, events: [Event]) -> Bool {
+  @creature.name == before.creature.name
+    and @turns_begun == before.turns_begun
+    and @stacks_gained >= before.stacks_gained
+    and (every stack in @stacks {
+      before.bears(stack)
+        or (stack.id > before.stacks_gained and stack.gained_on_turn == @turns_begun)
+    })
+    and (every stack in before.stacks {
+      @bears(stack) or is_cut_short(events, @creature.name, stack.id)
+    })
 }
 
 pub fn Fighter.new(creature: Creature) -> Fighter {
@@ -120,6 +143,9 @@ pub fn Fighter.heal(edit self, offered: Size, cause: EventId, edit account: Acco
 }
 
 pub fn Fighter.take_damage(edit self, damage: Size, cause: EventId, edit account: Account) {
+  claim @keeps_timers(old self, account.events)
+  claim account.extends(old account) and identical(account.fired, old account.fired)
+
   amount = min(@absorb(damage, cause, edit account), @health)
   if amount == 0 { return }
   @health -= amount
@@ -135,9 +161,13 @@ pub fn Fighter.take_damage(edit self, damage: Size, cause: EventId, edit account
 
 // Spends shields, oldest first, and returns the damage that gets through them.
 fn Fighter.absorb(edit self, damage: Size, cause: EventId, edit account: Account) -> Size {
+  claim @keeps_timers(old self, account.events)
+  claim account.extends(old account) and identical(account.fired, old account.fired)
+
   var rest = damage
   while rest > 0 and @stacks.find_where(stack => stack.shield > 0) is some(at) {
     decreases rest
+    invariant @keeps_timers(old self, account.events) and account.extends(old account)
 
     amount = min(rest, @stacks[at].shield)
     rest -= amount
@@ -156,6 +186,9 @@ fn Fighter.absorb(edit self, damage: Size, cause: EventId, edit account: Account
 // At the charm's limit, the new stack replaces the oldest.
 pub fn Fighter.gain(edit self, charm: Charm, cause: EventId, edit account: Account) {
   require @is_standing()
+
+  claim @keeps_timers(old self, account.events)
+  claim account.extends(old account) and identical(account.fired, old account.fired)
 
   alike = @stacks.filter_map(stack => if stack.charm.name == charm.name { stack.id } else { none })
   if alike.size >= charm.max_stacks {
@@ -176,6 +209,9 @@ pub fn Fighter.gain(edit self, charm: Charm, cause: EventId, edit account: Accou
 }
 
 pub fn Fighter.dispel(edit self, charm: Str, cause: EventId, edit account: Account) {
+  claim @keeps_timers(old self, account.events)
+  claim account.extends(old account) and identical(account.fired, old account.fired)
+
   @end_stacks(stack => stack.charm.name == charm, :dispelled, cause, edit account)
 }
 
@@ -187,7 +223,23 @@ fn Fighter.end_stacks(
   cause: EventId,
   edit account: Account,
 ) {
-  for stack in @stacks {
+  claim identical(self, Fighter { ..old self, stacks: @stacks })
+  claim @stacks == (old @stacks).filter(stack => not should_end(stack))
+  claim account.extends(old account) and identical(account.fired, old account.fired)
+  claim every stack in old @stacks {
+    if should_end(stack) and ending is not :expired {
+      is_cut_short(account.events, @creature.name, stack.id)
+    }
+  }
+
+  for at, stack in @stacks {
+    invariant account.extends(old account)
+    invariant every earlier in @stacks[..at] {
+      if should_end(earlier) and ending is not :expired {
+        is_cut_short(account.events, @creature.name, earlier.id)
+      }
+    }
+
     if not should_end(stack) { continue }
     loss = Loss { charm: stack.charm.name, stack: stack.id, ending }
     account.record(cause, @creature.name, :lost_charm(loss))
