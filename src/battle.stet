@@ -18,6 +18,7 @@ pub type Battle {
   roller: Roller,
   pub readonly turns_played: Int = 0,
 }
+  claim every fighter in @fighters { fighter.is_between_turns() }
 
 pub fn Battle.new(setup: Setup) -> Battle fails InvalidSetup {
   Battle {
@@ -56,6 +57,13 @@ pub fn Battle.play(edit self, action: Action) -> Turn fails Refusal {
   claim terminates
   claim if fails { identical(self, before) }
   claim if succeeds { is_linked(result.events) and fires_once(result.events) }
+  claim @fighters.size == before.fighters.size
+  claim if succeeds {
+    every place, fighter in @fighters {
+      fighter.has_aged(before.fighters[place], Int(before.next() == place), result.events)
+    }
+  }
+
   claim succeeds
     == (before.next() is some(actor)
       and action.is_legal(before.rules, before.fighters, before.fighters[actor]))

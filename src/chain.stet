@@ -28,6 +28,8 @@ pub fn announce(edit scene: Scene, rules: Rules, cues: [Cue]) {
 
 // This keeps its own stack, since a chain can be deeper than a host's.
 fn resolve(edit scene: Scene, rules: Rules, tasks: [Task]) {
+  claim scene.keeps_timers(old scene)
+
   spec names = names_of(scene.fighters)
   spec reactions = rules.reactions.keys()
 
@@ -39,7 +41,7 @@ fn resolve(edit scene: Scene, rules: Rules, tasks: [Task]) {
       pending.count(task => task is :land(_, _)),
       pending.size,
     )
-    invariant names_of(scene.fighters) == names
+    invariant scene.keeps_timers(old scene)
 
     spec fired_before = scene.account.fired
     follow_ups = match task {
@@ -66,7 +68,7 @@ fn resolve(edit scene: Scene, rules: Rules, tasks: [Task]) {
 // and a sleeper can't counter the blow that wakes it.
 fn land(edit scene: Scene, rules: Rules, step: Step, act: Act) -> List<Task> {
   claim result.all(task => task is :react(_, _))
-  claim names_of(scene.fighters) == names_of(old scene.fighters)
+  claim scene.keeps_timers(old scene)
   claim identical(scene.account.fired, old scene.account.fired)
 
   held = holdings(scene.fighters, none)
@@ -78,6 +80,7 @@ fn land(edit scene: Scene, rules: Rules, step: Step, act: Act) -> List<Task> {
 fn fire(edit scene: Scene, rules: Rules, holding: Holding, cue: Cue) -> List<Task> {
   spec pair = ((old scene).fighters[holding.owner].creature.name, holding.reaction)
 
+  claim scene.account.extends(old scene.account)
   claim holding.owner < scene.fighters.size and identical(scene.fighters, old scene.fighters)
   claim (result.is_empty() and identical(scene.account.fired, old scene.account.fired))
     or (rules.reactions.has(holding.reaction)

@@ -33,28 +33,6 @@ pub type Fighter {
   pub readonly cast: Cast? = none,
 }
 
-pub spec fn Fighter.bears(self, stack: Stack) -> Bool {
-  any own in @stacks {
-    own.id == stack.id
-      and own.gained_on_turn == stack.gained_on_turn
-      and own.charm.turns == stack.charm.turns
-  }
-}
-
-// Within a turn, no stack's timer moves, and no stack goes unless the events say why.
-pub spec fn Fighter.keeps_timers(self, before: Fighter, events: [Event]) -> Bool {
-  @creature.name == before.creature.name
-    and @turns_begun == before.turns_begun
-    and @stacks_gained >= before.stacks_gained
-    and (every stack in @stacks {
-      before.bears(stack)
-        or (stack.id > before.stacks_gained and stack.gained_on_turn == @turns_begun)
-    })
-    and (every stack in before.stacks {
-      @bears(stack) or is_cut_short(events, @creature.name, stack.id)
-    })
-}
-
 pub fn Fighter.new(creature: Creature) -> Fighter {
   Fighter { creature, health: creature.health, mana: creature.mana }
 }
@@ -75,6 +53,8 @@ pub fn Fighter.pace(self) -> Pace? {
 
 // Returns how many more turns the bearer will begin with this stack.
 pub fn Fighter.turns_left(self, stack: Stack) -> Int {
+  claim result == @turns_to_go(stack)
+
   stack.charm.turns - (@turns_begun - stack.gained_on_turn)
 }
 
@@ -252,4 +232,54 @@ fn Fighter.end_stacks(
 pub fn is_decided(fighters: [Fighter]) -> Bool {
   survivor = fighters.first_where(fighter => fighter.is_standing()) else return true
   fighters.all(fighter => not fighter.is_standing() or fighter.is_ally_of(survivor))
+}
+
+// The rest is what the claims say about how long stacks last.
+
+pub spec fn Fighter.bears(self, stack: Stack) -> Bool {
+  any own in @stacks {
+    own.id == stack.id
+      and own.gained_on_turn == stack.gained_on_turn
+      and own.charm.turns == stack.charm.turns
+  }
+}
+
+// Within a turn, no stack's timer moves, and no stack goes unless the events say why.
+pub spec fn Fighter.keeps_timers(self, before: Fighter, events: [Event]) -> Bool {
+  @creature.name == before.creature.name
+    and @turns_begun == before.turns_begun
+    and @stacks_gained >= before.stacks_gained
+    and (every stack in @stacks {
+      before.bears(stack)
+        or (stack.id > before.stacks_gained and stack.gained_on_turn == @turns_begun)
+    })
+    and (every stack in before.stacks {
+      @bears(stack) or is_cut_short(events, @creature.name, stack.id)
+    })
+}
+
+spec fn Fighter.turns_to_go(self, stack: Stack) -> Int {
+  stack.gained_on_turn + stack.charm.turns - @turns_begun
+}
+
+pub spec fn Fighter.is_between_turns(self) -> Bool {
+  every stack in @stacks { @turns_to_go(stack) >= 1 }
+}
+
+// What one turn does to a creature's stacks, where `own_turns` is 1 for its own turn and 0 for
+// another's. Each stack is either new, with all of its turns to go, or has just that many fewer. A
+// stack goes when it has none left, and no sooner unless the events say why.
+pub spec fn Fighter.has_aged(self, before: Fighter, own_turns: Int, events: [Event]) -> Bool {
+  @is_between_turns()
+    and (every stack in @stacks {
+      (stack.id > before.stacks_gained and @turns_to_go(stack) == stack.charm.turns)
+        or any was in before.stacks {
+          was.id == stack.id and @turns_to_go(stack) == before.turns_to_go(was) - own_turns
+        }
+    })
+    and (every was in before.stacks {
+      before.turns_to_go(was) == own_turns
+        or @bears(was)
+        or is_cut_short(events, @creature.name, was.id)
+    })
 }

@@ -7,6 +7,14 @@ import ./rules { Recipient, Rules, Step, Trigger }
 
 pub data Scene { fighters: List<Fighter>, roller: Roller, account: Account }
 
+pub spec fn Scene.keeps_timers(self, before: Scene) -> Bool {
+  @account.extends(before.account)
+    and @fighters.size == before.fighters.size
+    and every place, fighter in @fighters {
+      fighter.keeps_timers(before.fighters[place], @account.events)
+    }
+}
+
 // One use of an ability or a reaction. The user and the target are places in the roster. A last
 // gasp is a reaction to the user's own defeat, which is all that the defeated can do.
 pub data Act { user: Size, target: Size?, event: EventId, is_last_gasp: Bool = false }
@@ -17,11 +25,14 @@ pub data Cue { trigger: Trigger, subject: Size, instigator: Size, event: EventId
 // Lands a step on each of its recipients, in the order of the roster, and returns what there is to
 // react to.
 pub fn Scene.land(edit self, rules: Rules, step: Step, act: Act) -> List<Cue> {
+  claim @keeps_timers(old self)
   claim identical(@account.fired, old @account.fired)
 
   var cues = List<Cue>()
   if not @fighters[act.user].is_standing() and not act.is_last_gasp { return cues }
   for subject in recipients(@fighters, step.to, act) {
+    invariant @keeps_timers(old self)
+
     first_event = @account.events.size
     @land_on(rules, subject, step, act.event)
     for event in first_event..@account.events.size {
@@ -67,6 +78,7 @@ fn recipients(fighters: [Fighter], to: Recipient, act: Act) -> List<Size> {
 }
 
 fn Scene.land_on(edit self, rules: Rules, place: Size, step: Step, cause: EventId) {
+  claim @keeps_timers(old self)
   claim identical(@account.fired, old @account.fired)
 
   edit fighter = @fighters[place]

@@ -8,8 +8,23 @@ import ./rules { Rules }
 import ./scene { Act, Cue, Scene }
 
 pub fn run(edit scene: Scene, rules: Rules, actor: Size, choice: Choice?) {
-  name = scene.fighters[actor].creature.name
+  claim scene.fighters.size == (old scene.fighters).size
+  claim every place, before in old scene.fighters {
+    if before.is_between_turns() {
+      scene.fighters[place].has_aged(before, Int(place == actor), scene.account.events)
+    }
+  }
+
   scene.fighters[actor].begin_turn()
+  take_action(edit scene, rules, actor, choice)
+  ending = react_to_ending(edit scene, rules, actor)
+  scene.fighters[actor].end_turn(ending, edit scene.account)
+}
+
+fn take_action(edit scene: Scene, rules: Rules, actor: Size, choice: Choice?) {
+  claim scene.keeps_timers(old scene)
+
+  name = scene.fighters[actor].creature.name
   if choice is some(chosen) {
     event = begin_cast(edit scene, rules, actor, chosen)
     release_if_ready(edit scene, rules, actor, event)
@@ -21,8 +36,13 @@ pub fn run(edit scene: Scene, rules: Rules, actor: Size, choice: Choice?) {
   } else {
     scene.account.record(turn_start, name, :passed)
   }
+}
 
-  ending = scene.account.record(turn_start, name, :turn_ended)
+// Returns the event that ends the turn.
+fn react_to_ending(edit scene: Scene, rules: Rules, actor: Size) -> EventId {
+  claim scene.keeps_timers(old scene)
+
+  ending = scene.account.record(turn_start, scene.fighters[actor].creature.name, :turn_ended)
 
   // A winner isn't robbed by its own poison.
   if not is_decided(scene.fighters) {
@@ -30,7 +50,7 @@ pub fn run(edit scene: Scene, rules: Rules, actor: Size, choice: Choice?) {
     chain.announce(edit scene, rules, [cue])
   }
 
-  scene.fighters[actor].end_turn(ending, edit scene.account)
+  ending
 }
 
 fn begin_cast(edit scene: Scene, rules: Rules, user: Size, choice: Choice) -> EventId {
@@ -45,6 +65,8 @@ fn begin_cast(edit scene: Scene, rules: Rules, user: Size, choice: Choice) -> Ev
 }
 
 fn release_if_ready(edit scene: Scene, rules: Rules, user: Size, event: EventId) {
+  claim scene.keeps_timers(old scene)
+
   cast = scene.fighters[user].cast else panic("the user is casting")
   if cast.turns_left > 0 { return }
 
