@@ -32,6 +32,7 @@ pub type Fighter {
   pub readonly stacks_gained: Int = 0,
   pub readonly cast: Cast? = none,
 }
+  claim @health <= @creature.health and @mana <= @creature.mana
 
 pub fn Fighter.new(creature: Creature) -> Fighter {
   Fighter { creature, health: creature.health, mana: creature.mana }
