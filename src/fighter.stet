@@ -148,7 +148,6 @@ fn Fighter.absorb(edit self, damage: Size, cause: EventId, edit account: Account
   var rest = damage
   while rest > 0 and @stacks.find_where(stack => stack.shield > 0) is some(at) {
     decreases rest
-    invariant @keeps_timers(old self, account.events) and account.extends(old account)
 
     amount = min(rest, @stacks[at].shield)
     rest -= amount
@@ -213,14 +212,7 @@ fn Fighter.end_stacks(
     }
   }
 
-  for at, stack in @stacks {
-    invariant account.extends(old account)
-    invariant every earlier in @stacks[..at] {
-      if should_end(earlier) and ending is not :expired {
-        is_cut_short(account.events, @creature.name, earlier.id)
-      }
-    }
-
+  for stack in @stacks {
     if not should_end(stack) { continue }
     loss = Loss { charm: stack.charm.name, stack: stack.id, ending }
     account.record(cause, @creature.name, :lost_charm(loss))

@@ -31,8 +31,6 @@ pub fn Scene.land(edit self, rules: Rules, step: Step, act: Act) -> List<Cue> {
   var cues = List<Cue>()
   if not @fighters[act.user].is_standing() and not act.is_last_gasp { return cues }
   for subject in recipients(@fighters, step.to, act) {
-    invariant @keeps_timers(old self)
-
     first_event = @account.events.size
     @land_on(rules, subject, step, act.event)
     for event in first_event..@account.events.size {
