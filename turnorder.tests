@@ -13,7 +13,7 @@ const slash = `{"actor": "Ann", "ability": "Slash", "target": "Imp"}`
 test "a turn is reported as JSON" {
   var contest = Contest(duel)
   turn = json.parse(contest.play(slash))
-  expect turn.at("number").int() == 1 and turn.at("time").int() == 10_000
+  expect turn.at("number").int() == 1 and turn.at("time").int() == 1_000_000
   expect turn.at("events").item(2).json()
     == `{"kind":"hurt","cause":1,"creature":"Imp",`
       + `"text":"Imp loses 3 health, and has 1.","amount":3,"left":1}`

@@ -1,7 +1,8 @@
 // Decides who acts next. Creatures run laps at their own pace, and each has a turn when it crosses
 // the line. A change of speed only affects the part of the lap that's left.
 
-pub const lap = 100_000_000
+// A lap is long enough that the two closest speeds don't finish it in the same tick.
+pub const lap = 10_000_000_000
 pub const max_pace = 10_000_000
 
 // How far a creature runs in one tick. A defeated creature has no pace.
@@ -17,8 +18,9 @@ pub fn Timeline.new(creatures: Size) -> Timeline {
   Timeline { time: 0, distances: List.filled(creatures, lap) }
 }
 
-// Returns the place in the roster of the creature that reaches the line first. A tie goes to the
-// one that's listed first.
+// Returns the place in the roster of the creature that reaches the line first. Of those that reach
+// it in the same tick, the one that's listed first goes first. Overshoot mustn't settle that tie,
+// or hasting a creature that's waiting at the line would send it back.
 pub fn Timeline.next(self, paces: [Pace?]) -> Size? {
   require paces.size == @distances.size
 
@@ -28,33 +30,53 @@ pub fn Timeline.next(self, paces: [Pace?]) -> Size? {
     every other in 0..paces.size { @is_no_later(paces, first, other) }
   }
 
-  var leader: (Size, Pace)? = none
+  var leader: (Size, Int)? = none
   for place in 0..paces.size {
     invariant (leader is none) == every other in 0..place { paces[other] is none }
-    invariant if leader is some((best, best_pace)) {
+    invariant if leader is some((best, soonest)) {
       best < place
-        and paces[best] == best_pace
+        and paces[best] is some(pace)
+        and soonest == ticks_to_line(@distances[best], pace)
         and every other in 0..place { @is_no_later(paces, best, other) }
     }
 
-    pace = paces[place] else continue
-    if leader is some((best, best_pace)) {
-      // This compares distance / pace exactly.
-      if @distances[place] * best_pace >= @distances[best] * pace { continue }
-    }
-
-    leader = (place, pace)
+    ticks = ticks_to_line(@distances[place], paces[place] else continue)
+    if leader is some((_, soonest)) and soonest <= ticks { continue }
+    leader = (place, ticks)
   }
 
   (try leader).0
 }
 
-// A creature reaches the line after distance / pace ticks.
+fn ticks_to_line(distance: Distance, pace: Pace) -> Int {
+  claim result >= 0 and result * pace >= distance
+  claim result == 0 or (result - 1) * pace < distance
+
+  max(distance, 0).ceil_div(pace)
+}
+
 spec fn Timeline.is_no_later(self, paces: [Pace?], first: Int, other: Int) -> Bool {
   first_pace = paces[first] else return false
   other_pace = paces[other] else return true
-  lead = @distances[other] * first_pace - @distances[first] * other_pace
-  lead > 0 or (lead == 0 and first <= other)
+  first_ticks = ticks_to_line(@distances[first], first_pace)
+  other_ticks = ticks_to_line(@distances[other], other_pace)
+  first_ticks < other_ticks or (first_ticks == other_ticks and first <= other)
+}
+
+// Going faster never puts a creature's turn behind one that it was ahead of.
+pub proof fn haste_never_delays(
+  timeline: Timeline,
+  paces: [Pace?],
+  hasted: Size,
+  other: Size,
+  faster: Pace,
+) {
+  require paces.size == timeline.distances.size, hasted < paces.size, other < paces.size
+  require paces[hasted] is some(pace) and pace <= faster
+
+  claim if timeline.is_no_later(paces, hasted, other) {
+    timeline.is_no_later(paces.with_item_at(hasted, faster), hasted, other)
+  }
 }
 
 // Moves time on to the next turn, and returns whose it is.
@@ -66,7 +88,7 @@ pub fn Timeline.advance(edit self, paces: [Pace?]) -> Size? {
 
   actor = try @next(paces)
   actor_pace = paces[actor] else panic("the next creature has a pace")
-  ticks = max(@distances[actor], 0).ceil_div(actor_pace)
+  ticks = ticks_to_line(@distances[actor], actor_pace)
   @time += ticks
   for place in 0..paces.size {
     if paces[place] is some(pace) { @distances[place] -= ticks * pace }

@@ -10,14 +10,14 @@ fn turns(edit timeline: Timeline, paces: [Pace?], count: Size) -> List<Size> {
 test "twice the pace gives twice the turns, and a tie goes to the one listed first" {
   var timeline = Timeline(2)
   expect turns(edit timeline, [10_000, 20_000], 6) == [1, 0, 1, 1, 0, 1]
-  expect timeline.time == 20_000
+  expect timeline.time == 2_000_000
 }
 
 test "a change of pace only affects what's left of the lap" {
   var timeline = Timeline(2)
   expect turns(edit timeline, [10_000, 20_000], 1) == [1]
   expect turns(edit timeline, [50_000, 20_000], 1) == [0]
-  expect timeline.time == 5000 + 1000
+  expect timeline.time == 500_000 + 100_000
 }
 
 test "a creature with no pace has no turns" {
@@ -26,9 +26,9 @@ test "a creature with no pace has no turns" {
   expect timeline.advance([none, none, none]) is none
 }
 
-test "of two that cross the line in one tick, the one that crossed first goes first" {
+test "the faster of the two closest speeds goes first" {
   var timeline = Timeline(2)
-  expect turns(edit timeline, [max_pace - 1, max_pace], 4) == [1, 0, 1, 0]
+  expect turns(edit timeline, [9999 * 100, 10_000 * 100], 4) == [1, 0, 1, 0]
 }
 
 test "at steady paces, a creature's nth turn comes at n laps / pace" (a: Pace, b: Pace, c: Pace) {
@@ -38,7 +38,7 @@ test "at steady paces, a creature's nth turn comes at n laps / pace" (a: Pace, b
     actor = timeline.advance([a, b, c]) else panic("somebody is standing")
     expect timeline.time == (laps[actor] * lap).ceil_div(paces[actor])
     for other in 0..3 {
-      expect laps[actor] * paces[other] <= laps[other] * paces[actor]
+      expect (timeline.time, actor) <= ((laps[other] * lap).ceil_div(paces[other]), other)
     }
 
     laps[actor] += 1

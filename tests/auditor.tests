@@ -58,7 +58,7 @@ pub fn Auditor.follow(edit self, turn: Turn) {
 }
 
 fn Tracked.pace(self) -> Int { @creature.speed * @status.speed_percent }
-fn Tracked.to_go(self) -> Int { (@laps + 1) * 100_000_000 - @run }
+fn Tracked.to_go(self) -> Int { (@laps + 1) * 10_000_000_000 - @run }
 
 fn Auditor.pass_time(edit self, actor: Name, now: Int) {
   expect @creatures[actor].status.health > 0 and now >= @time
@@ -67,14 +67,10 @@ fn Auditor.pass_time(edit self, actor: Name, now: Int) {
     if one.status.health > 0 { one.run += (now - @time) * one.pace() }
   }
 
-  // The actor has reached the line, no tick too late, and nobody reached it sooner.
-  mover = @creatures[actor]
-  expect mover.to_go() <= 0 and (now == @time or mover.to_go() > -mover.pace())
-  for _, one in @creatures {
-    if one.status.health > 0 {
-      expect mover.to_go() * one.pace() <= one.to_go() * mover.pace()
-    }
-  }
+  // Nobody was at the line a tick ago, and the actor is the first in the roster to be there now.
+  standing = @creatures.values().filter(one => one.status.health > 0)
+  expect now == @time or standing.all(one => one.to_go() + one.pace() > 0)
+  expect standing.first_where(one => one.to_go() <= 0)?.creature.name == actor
 
   @creatures[actor].laps += 1
   @time = now

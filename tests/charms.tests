@@ -30,7 +30,7 @@ test "haste brings exactly three turns sooner, not counting the one in which it'
     if turn.events[0].creature == "Ann" { times.push(turn.time) }
   }
 
-  expect times == [15_000, 20_000, 25_000, 35_000]
+  expect times == [1_500_000, 2_000_000, 2_500_000, 3_500_000]
 }
 
 test "a charm lasts three turns whatever happens to speed" (
@@ -119,4 +119,18 @@ test "a forecast allows for charms that wear off, and is empty once the battle i
   expect pass_turns(edit battle, 20) == forecast
   use(edit battle, "Slay", if next_name(battle) == "Ann" { "Imp" } else { "Ann" })
   expect battle.forecast(3).is_empty()
+}
+
+test "haste and slow don't reorder creatures whose turns are already due" {
+  (charm, target) = each(("Haste", "Bo"), ("Slow", "Imp"))
+  var battle = start(Setup {
+    creatures: [hero("Ann", 130), hero("Bo", 130), monster("Imp", 130)],
+    charms: [
+      Charm { name: "Haste", turns: 3, speed_percent: 50 },
+      Charm { name: "Slow", turns: 3, speed_percent: -50 },
+    ],
+  })
+
+  use(edit battle, charm, target)
+  expect pass_turns(edit battle, 2) == "Bo Imp"
 }

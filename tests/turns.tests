@@ -12,7 +12,7 @@ test "a turn has a number, a time and an account" {
   var battle = Battle(Setup { creatures: [hero("Ann", 100), monster("Imp", 80)] })
   pass(edit battle)
   turn = pass(edit battle)
-  expect turn.number == 2 and turn.time == 12_500
+  expect turn.number == 2 and turn.time == 1_250_000
   expect story(turn) == """
     0 Imp's turn begins.
     1 Imp passes. [0]

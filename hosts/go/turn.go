@@ -16,7 +16,7 @@ type Action struct {
 // A Turn is the account of one turn, with its events in the order that they happened.
 type Turn struct {
 	Number int     `json:"number"`
-	Time   int64   `json:"time"` // A creature of speed s has a turn every 1,000,000/s ticks.
+	Time   int64   `json:"time"` // A creature of speed s has a turn every 100,000,000/s ticks.
 	Events []Event `json:"events"`
 }
 
