@@ -14,7 +14,7 @@ var creatures = []to.Creature{
 		Abilities: []string{"Slash", "Envenom"}, Reactions: []string{"Sidestep"}},
 	{Name: "Witch", Team: "heroes", Health: 24, Mana: 12, Speed: 105,
 		Abilities: []string{"Spark", "Quicken", "Lullaby"}, Reactions: []string{"Watchful Ward"}},
-	{Name: "Lich", Team: "monsters", Health: 50, Mana: 12, Speed: 110,
+	{Name: "Lich", Team: "monsters", Health: 60, Mana: 12, Speed: 145,
 		Abilities: []string{"Drain", "Grave Storm"}},
 	{Name: "Golem", Team: "monsters", Health: 50, Speed: 80,
 		Abilities: []string{"Slam"}, Reactions: []string{"Shrapnel", "Collapse"}},
