@@ -17,3 +17,35 @@
 4. Previewing a turn never changes what the dice roll later.
 5. Nobody acts ahead of a creature whose turn comes sooner, and the defeated get no turns.
 6. Every change is in the turn's account, and points back to what caused it.
+
+## Other rules
+Time
+- Charms' speed percentages add up, and the result stays between 10% and 1,000% of the creature's own speed.
+- A change of speed only affects what's left of the wait. It never reorders turns that are already due.
+- The battle ends after a turn that leaves no two enemies standing. If nobody stands, it's a draw. There's no limit on turns.
+- If the action decides the battle, reactions to the end of that turn don't fire.
+
+Charms
+- The turn in which a stack is gained isn't one of its turns, and it doesn't react to the end of its bearer's turn then.
+- Turns that are spent asleep or casting count toward a charm's turns.
+- Each stack has its own count. At the charm's limit a new one replaces the oldest, and a dispel ends them all.
+- Shields absorb any damage, oldest first. Damage that's wholly absorbed wakes nobody, and isn't being hurt.
+- A charm's reaction is its bearer's act. So poison's instigator is its victim, and poison can wake a sleeper.
+
+Abilities
+- Falling asleep, defeat and an interrupt all cancel a cast, and its mana isn't given back. Damage alone doesn't.
+- Once its first step has landed, only the user's defeat stops the rest of an ability or a reaction.
+- An ability whose target is defeated before it lands fizzles, with all of its steps.
+- Nothing lands on the defeated, so nobody can be revived.
+- An event's amount is what was really lost or gained. A step that changes nothing says "unaffected".
+
+Reactions
+- A creature's innate reactions fire before those of its charms, which go oldest first.
+- What can react is settled before a step lands. So a charm can react to the blow that ends it, and a sleeper doesn't counter the blow that wakes it.
+- A sleeper's innate reactions don't fire, but its charms' do.
+- The defeated only react to their own defeat.
+- If one step sets a reaction off several times, it answers the first.
+- A reaction is used up when it fires, even if its steps miss.
+
+Setups
+- Names are matched exactly. A setup is refused if one is empty, undefined, defined twice or in a list twice, or if there's only one team.
