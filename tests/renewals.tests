@@ -1,0 +1,120 @@
+// A charm is renewed when a new stack replaces one at the charm's limit.
+
+import ../src/battle { Battle }
+import ../src/rules { Ability, Charm, Count, Creature, Reaction, Setup }
+import ./helpers { apply, damage, dispel, fighter, heal, hero, monster, pass, start, story, use }
+
+// Ann goes first, and the Toad poisons whoever hurts it.
+fn pond(max_stacks: Count = 1) -> Battle {
+  start(Setup {
+    creatures: [
+      Creature { ..hero("Ann"), health: 50 },
+      Creature { ..monster("Toad"), health: 50, reactions: ["Slime"] },
+    ],
+    abilities: [
+      Ability { name: "Hit", steps: [damage(1)] },
+      Ability { name: "Bite", steps: [damage(10)] },
+      Ability { name: "Wallow", aim: :ally, steps: [apply("Poison"), apply("Poison")] },
+      Ability { name: "Purge", aim: :ally, steps: [dispel("Poison"), apply("Poison")] },
+      Ability { name: "Renew", aim: :ally, steps: [apply("Regrowth")] },
+    ],
+    charms: [
+      Charm { name: "Poison", turns: 3, max_stacks, reactions: ["Venom"] },
+      Charm { name: "Regrowth", turns: 3, reactions: ["Mend"] },
+    ],
+    reactions: [
+      Reaction { name: "Slime", trigger: :hurt, target: :instigator, steps: [apply("Poison")] },
+      Reaction { name: "Venom", trigger: :turn_ended, steps: [damage(2)] },
+      Reaction { name: "Mend", trigger: :turn_ended, steps: [heal(3)] },
+    ],
+  })
+}
+
+// Plays a round for each of Ann's moves, and returns her health after each of her turns. She aims
+// Hit at the Toad, and all else is aimed at her.
+fn rounds(edit battle: Battle, moves: Str, toad_move: Str = "pass") -> ignorable List<Int> {
+  var healths = List<Int>()
+  for move in moves.words() {
+    make_move(edit battle, move)
+    healths.push(fighter(battle, "Ann").health)
+    make_move(edit battle, toad_move)
+  }
+
+  healths
+}
+
+fn make_move(edit battle: Battle, move: Str) {
+  match move {
+    "pass" => pass(edit battle)
+    "Hit" => use(edit battle, move, "Toad")
+    else => use(edit battle, move, "Ann")
+  }
+}
+
+test "poison that's renewed on every turn hurts on every turn" {
+  var battle = pond()
+  expect rounds(edit battle, "Hit ".repeat(10)) == [50, 48, 46, 44, 42, 40, 38, 36, 34, 32]
+}
+
+test "the account shows the replacement, and then the new stack's reaction" {
+  var battle = pond()
+  rounds(edit battle, "Hit")
+  expect story(use(edit battle, "Hit", "Toad")) == """
+    0 Ann's turn begins.
+    1 Ann uses Hit on Toad. [0]
+    2 Toad loses 1 health, and has 48. [1]
+    3 Toad's Slime fires. [2]
+    4 Ann's Poison is replaced. [3]
+    5 Ann gains Poison for 3 turns. [3]
+    6 Ann's turn ends. [0]
+    7 Ann's Venom fires. [6]
+    8 Ann loses 2 health, and has 48. [7]
+    """
+}
+
+test "a renewed poison still lasts three later turns" {
+  var battle = pond()
+  expect rounds(edit battle, "Hit Hit pass pass") == [50, 48, 46, 44]
+  expect story(pass(edit battle)) == """
+    0 Ann's turn begins.
+    1 Ann passes. [0]
+    2 Ann's turn ends. [0]
+    3 Ann's Venom fires. [2]
+    4 Ann loses 2 health, and has 42. [3]
+    5 Ann's Poison wears off. [2]
+    """
+  pass(edit battle)
+  expect rounds(edit battle, "pass") == [42]
+}
+
+test "a stack that's added below the limit sits out, and one that replaces another doesn't" {
+  var battle = pond(max_stacks: 2)
+  expect rounds(edit battle, "Hit Hit") == [50, 48]
+  for health in [44, 40, 36, 32, 28, 24, 20, 16] {
+    firings = use(edit battle, "Hit", "Toad").events.filter(event => event.change is :reacted(_))
+    expect firings.map(event => event.sentence())
+      == ["Toad's Slime fires.", "Ann's Venom (x2) fires."]
+    expect fighter(battle, "Ann").health == health
+    pass(edit battle)
+  }
+}
+
+test "a stack that's replaced twice in a turn reacts only if the first one would have" {
+  var battle = pond()
+  expect rounds(edit battle, "Wallow Wallow") == [50, 48]
+}
+
+test "a stack that's gained after a dispel sits out" {
+  var battle = pond()
+  expect rounds(edit battle, "Hit Purge pass") == [50, 50, 48]
+}
+
+test "a healer who renews her regeneration is healed in that turn" {
+  var battle = pond()
+  expect rounds(edit battle, "Renew Renew Renew", toad_move: "Bite") == [50, 43, 36]
+}
+
+test "poison that's renewed in another creature's turn hurts once in each of its bearer's" {
+  var battle = pond()
+  expect rounds(edit battle, "pass pass pass pass", toad_move: "Poison") == [50, 48, 46, 44]
+}
