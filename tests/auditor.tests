@@ -5,9 +5,12 @@
 import ../src/account { Event }
 import ../src/battle { Turn }
 import ../src/report { CreatureStatus, StackStatus }
-import ../src/rules { Charm, Creature, Name, Setup }
+import ../src/rules { Charm, Creature, Name, Relation, Setup }
 
 type Tracked { creature: Creature, status: CreatureStatus, run: Int = 0, laps: Int = 0 }
+
+// How a creature has a reaction that's about to fire.
+type Owed { stacks: Int, is_innate: Bool }
 
 pub type Auditor { setup: Setup, creatures: Map<Name, Tracked>, time: Int = 0 }
 
@@ -40,7 +43,7 @@ pub fn Auditor.follow(edit self, turn: Turn) {
   @pass_time(actor, turn.time)
   for edit stack in @creatures[actor].status.charms { stack.turns_left -= 1 }
 
-  var fired = Set<(Name, Name)>()
+  var fired = Set<(Name, Name)>(), owed = Map<(Name, Name), Owed>()
   for id in 1..turn.events.size {
     event = turn.events[id]
     expect event.cause is some(earlier) and earlier < id
@@ -49,12 +52,71 @@ pub fn Auditor.follow(edit self, turn: Turn) {
     if event.change is :reacted(firing) {
       expect not fired.has((event.creature, firing.reaction))
       fired.add((event.creature, firing.reaction))
+      if cause.change is :turn_ended {
+        due = owed.swap_remove((event.creature, firing.reaction)) else panic("it wasn't due")
+        is_asleep = @creatures[event.creature].status.is_asleep
+        expect firing.times == due.stacks + Int(due.is_innate and not is_asleep)
+      }
     }
 
+    if event.change is :turn_ended { owed = @owed_at_end(actor, sitting_out(turn.events[..id])) }
     @apply(event, actor)
   }
 
+  // Only its bearer's defeat stops a charm's reaction once it's due.
+  for (owner, _), due in owed {
+    expect due.stacks == 0 or @creatures[owner].status.health == 0
+  }
+
   for _, one in @creatures { expect one.status.charms.all(stack => stack.turns_left > 0) }
+}
+
+// Returns the actor's stacks that sit out the end of its turn. Those are all that it has gained in
+// the turn, except one that replaced a stack that would have reacted.
+fn sitting_out(events: [Event]) -> Set<Int> {
+  var stacks = Set<Int>()
+  for id, event in events {
+    if event.creature != events[0].creature { continue }
+    :gained_charm(gain) = event.change else continue
+    is_stand_in = events[id - 1].change is :lost_charm(loss)
+      and loss.ending is :replaced
+      and not stacks.has(loss.stack)
+    if not is_stand_in { stacks.add(gain.stack) }
+  }
+
+  stacks
+}
+
+// Returns what each creature has that reacts to the end of the actor's turn, by owner and reaction.
+fn Auditor.owed_at_end(self, actor: Name, idle_stacks: Set<Int>) -> Map<(Name, Name), Owed> {
+  var owed = Map<(Name, Name), Owed>()
+  standing = @statuses().filter(status => status.health > 0)
+  if Set.of(standing.map(status => status.team)).size < 2 { return owed }
+  for owner in standing {
+    active = owner.charms.filter(stack => owner.name != actor or not idle_stacks.has(stack.stack))
+    for reaction in @setup.reactions {
+      is_set_off = reaction.trigger is :turn_ended
+        and @is_related(owner.name, reaction.subject, actor)
+        and @is_related(owner.name, reaction.instigator, actor)
+      if not is_set_off { continue }
+      owed[(owner.name, reaction.name)] = Owed {
+        stacks: active.count(stack => @charm(stack.charm).reactions.has(reaction.name)),
+        is_innate: not owner.is_asleep
+          and @creatures[owner.name].creature.reactions.has(reaction.name),
+      }
+    }
+  }
+
+  owed
+}
+
+fn Auditor.is_related(self, owner: Name, relation: Relation, other: Name) -> Bool {
+  if other == owner { return relation is :itself | :ally | :anyone }
+  if @creatures[other].creature.team == @creatures[owner].creature.team {
+    relation is :ally | :other_ally | :anyone
+  } else {
+    relation is :enemy | :anyone
+  }
 }
 
 fn Tracked.pace(self) -> Int { @creature.speed * @status.speed_percent }

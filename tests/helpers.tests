@@ -24,7 +24,9 @@ pub fn apply(charm: Name, to: Recipient = :target) -> Step {
   Step { effect: :apply(NamedCharm { charm }), to }
 }
 
-pub fn dispel(charm: Name) -> Step { Step { effect: :dispel(NamedCharm { charm }) } }
+pub fn dispel(charm: Name, to: Recipient = :target) -> Step {
+  Step { effect: :dispel(NamedCharm { charm }), to }
+}
 
 // Starts a battle in which every creature has every ability, and one named after each charm that
 // applies it.

@@ -1,8 +1,11 @@
 // A charm is renewed when a new stack replaces one at the charm's limit.
 
 import ../src/battle { Battle }
-import ../src/rules { Ability, Charm, Count, Creature, Reaction, Setup }
-import ./helpers { apply, damage, dispel, fighter, heal, hero, monster, pass, start, story, use }
+import ../src/rules { Ability, Charm, Count, Creature, Reaction, Setup, Trigger }
+import ./auditor { Auditor }
+import ./helpers {
+  apply, damage, dispel, fighter, heal, hero, monster, next_name, pass, start, story, use,
+}
 
 // Ann goes first, and the Toad poisons whoever hurts it.
 fn pond(max_stacks: Count = 1) -> Battle {
@@ -117,4 +120,72 @@ test "a healer who renews her regeneration is healed in that turn" {
 test "poison that's renewed in another creature's turn hurts once in each of its bearer's" {
   var battle = pond()
   expect rounds(edit battle, "pass pass pass pass", toad_move: "Poison") == [50, 48, 46, 44]
+}
+
+type Few = Int where 1 <= it <= 3
+type Move = pass | hit | hex_self | hex_self_twice | hex_foe | purge
+type Moves = List<Move> where it.size <= 16
+
+// Both creatures can hex themselves and each other. Spite hexes whoever sets it off, at any point
+// of a turn, and the hex itself can give it.
+fn hexing(turns: Few, max_stacks: Few, spite: Trigger, is_spite_innate: Bool) -> Setup {
+  abilities: List<Ability> = [
+    Ability { name: "hit", steps: [damage(1)] },
+    Ability { name: "hex_self", steps: [apply("Hex", :user)] },
+    Ability { name: "hex_self_twice", steps: [apply("Hex", :user), apply("Hex", :user)] },
+    Ability { name: "hex_foe", steps: [apply("Hex")] },
+    Ability { name: "purge", steps: [dispel("Hex", :user), apply("Hex", :user)] },
+  ]
+
+  Setup {
+    creatures: [hero("Ann"), monster("Imp")].map(one => Creature {
+      ..one,
+      health: 1000,
+      abilities: abilities.map(ability => ability.name),
+      reactions: if is_spite_innate { ["Spite"] } else { [] },
+    }),
+    abilities,
+    charms: [
+      Charm {
+        name: "Hex",
+        turns,
+        max_stacks,
+        reactions: if is_spite_innate { ["Ache"] } else { ["Spite", "Ache"] },
+      },
+    ],
+    reactions: [
+      Reaction { name: "Ache", trigger: :turn_ended, steps: [damage(1)] },
+      Reaction {
+        name: "Spite",
+        trigger: spite,
+        subject: :anyone,
+        target: :instigator,
+        steps: [apply("Hex")],
+      },
+    ],
+  }
+}
+
+test "a charm acts once for each stack that its bearer began the turn with, however it's renewed" (
+  turns: Few,
+  max_stacks: Few,
+  spite: Trigger,
+  is_spite_innate: Bool,
+  moves: Moves,
+) {
+  setup = hexing(turns, max_stacks, spite, is_spite_innate)
+  var battle = Battle(setup), auditor = Auditor(setup)
+  for move in moves {
+    actor = next_name(battle)
+    foe = if actor == "Ann" { "Imp" } else { "Ann" }
+    began_with = fighter(battle, actor).stacks.size
+    turn = if move is :pass { pass(edit battle) } else { use(edit battle, move.name, foe) }
+    aches = turn.events.sum(event => match event.change {
+      :reacted(firing) if firing.reaction == "Ache" => firing.times
+      else => 0
+    })
+
+    expect aches == if move is :purge { 0 } else { began_with }
+    auditor.follow(turn)
+  }
 }
