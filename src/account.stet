@@ -90,6 +90,16 @@ pub spec fn is_cut_short(events: [Event], creature: Name, stack: Int) -> Bool {
   }
 }
 
+// Whether a creature lost a stack of a charm, other than by having it renewed.
+pub spec fn has_lost(events: [Event], creature: Name, charm: Name) -> Bool {
+  any event in events {
+    event.creature == creature
+      and event.change is :lost_charm(loss)
+      and loss.charm == charm
+      and loss.ending is not :replaced
+  }
+}
+
 pub spec fn Account.extends(self, earlier: Account) -> Bool {
   earlier.events.size <= @events.size and every id, event in earlier.events { @events[id] == event }
 }

@@ -119,9 +119,6 @@ fn is_free_to_fire(scene: Scene, holding: Holding, cue: Cue) -> Bool {
 
 // Lists everyone's reactions in the order that they fire: by the roster, and for each creature its
 // innate ones first, and then those of its charms, oldest first.
-//
-// A stack doesn't react to the end of the turn in which it was gained, if that's its bearer's. That
-// turn isn't one of those that it lasts, so a poison of three turns would hurt four times.
 fn holdings(fighters: [Fighter], ending_turn_of: Size?) -> List<Holding> {
   var held = List<Holding>()
   for owner, fighter in fighters {
@@ -133,7 +130,7 @@ fn holdings(fighters: [Fighter], ending_turn_of: Size?) -> List<Holding> {
     }
 
     for stack in fighter.stacks {
-      if ending_turn_of == owner and stack.gained_on_turn == fighter.turns_begun { continue }
+      if ending_turn_of == owner and not fighter.is_active(stack) { continue }
       for reaction in stack.charm.reactions {
         if held[first..].find_where(holding => holding.reaction == reaction) is some(at) {
           held[first + at].stacks += 1

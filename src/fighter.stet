@@ -2,10 +2,10 @@
 // and nothing else can change it.
 
 import ./account {
-  Absorption, Account, Difference, Ending, EventId, Gain, Loss, Use, Windup, Event, is_cut_short,
-  turn_start,
+  Absorption, Account, Difference, Ending, EventId, Gain, Loss, Use, Windup, Event, has_lost,
+  is_cut_short, turn_start,
 }
-import ./rules { Amount, Charm, Creature }
+import ./rules { Amount, Charm, Creature, Name }
 import ./timeline { Pace }
 
 // However many charms stack up, a creature is neither frozen nor infinitely fast.
@@ -33,6 +33,7 @@ pub type Fighter {
   pub readonly cast: Cast? = none,
 }
   claim @health <= @creature.health and @mana <= @creature.mana
+  claim every stack in @stacks { stack.gained_on_turn <= @turns_begun }
 
 pub fn Fighter.new(creature: Creature) -> Fighter {
   Fighter { creature, health: creature.health, mana: creature.mana }
@@ -58,6 +59,10 @@ pub fn Fighter.turns_left(self, stack: Stack) -> Int {
 
   stack.charm.turns - (@turns_begun - stack.gained_on_turn)
 }
+
+// Whether a stack reacts to the end of its bearer's turn that's under way. That turn isn't one of
+// those that a new stack lasts, so a poison of three turns would otherwise hurt four times.
+pub fn Fighter.is_active(self, stack: Stack) -> Bool { stack.gained_on_turn < @turns_begun }
 
 pub fn Fighter.begin_turn(edit self) { @turns_begun += 1 }
 
@@ -212,6 +217,12 @@ fn Fighter.end_stacks(
     }
   }
 
+  claim every stack in old @stacks {
+    if should_end(stack) and ending is not :replaced {
+      has_lost(account.events, @creature.name, stack.charm.name)
+    }
+  }
+
   for stack in @stacks {
     if not should_end(stack) { continue }
     loss = Loss { charm: stack.charm.name, stack: stack.id, ending }
@@ -237,7 +248,8 @@ pub spec fn Fighter.bears(self, stack: Stack) -> Bool {
   }
 }
 
-// Within a turn, no stack's timer moves, and no stack goes unless the events say why.
+// Within a turn, no stack's timer moves, and no stack goes unless the events say why. Each charm
+// keeps its number of active stacks, unless it loses one that isn't replaced.
 pub spec fn Fighter.keeps_timers(self, before: Fighter, events: [Event]) -> Bool {
   @creature.name == before.creature.name
     and @turns_begun == before.turns_begun
@@ -249,6 +261,14 @@ pub spec fn Fighter.keeps_timers(self, before: Fighter, events: [Event]) -> Bool
     and (every stack in before.stacks {
       @bears(stack) or is_cut_short(events, @creature.name, stack.id)
     })
+    and every charm: Name {
+      @active_stacks(charm) == before.active_stacks(charm)
+        or has_lost(events, @creature.name, charm)
+    }
+}
+
+pub spec fn Fighter.active_stacks(self, charm: Name) -> Int {
+  @stacks.count(stack => stack.charm.name == charm and @is_active(stack))
 }
 
 spec fn Fighter.turns_to_go(self, stack: Stack) -> Int {

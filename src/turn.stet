@@ -1,10 +1,10 @@
 // The order of things within one turn.
 
-import ./account { EventId, Use, turn_start }
+import ./account { EventId, Use, has_lost, turn_start }
 import ./action { Choice }
 import ./chain
 import ./fighter { Cast, is_decided }
-import ./rules { Rules }
+import ./rules { Name, Rules }
 import ./scene { Act, Cue, Scene }
 
 pub fn run(edit scene: Scene, rules: Rules, actor: Size, choice: Choice?) {
@@ -12,6 +12,16 @@ pub fn run(edit scene: Scene, rules: Rules, actor: Size, choice: Choice?) {
   claim every place, before in old scene.fighters {
     if before.is_between_turns() {
       scene.fighters[place].has_aged(before, Int(place == actor), scene.account.events)
+    }
+  }
+
+  // Each charm reaches the end of the turn with as many active stacks as the actor began with.
+  spec starter = (old scene).fighters[actor]
+  claim before react_to_ending(late, _, _) {
+    every charm: Name {
+      late.fighters[actor].active_stacks(charm)
+          == starter.stacks.count(stack => stack.charm.name == charm)
+        or has_lost(late.account.events, starter.creature.name, charm)
     }
   }
 
