@@ -9,6 +9,9 @@
   with its bearer's defeat, and the account then says which.
 - **What is one chain, and one reaction?** A chain is all that happens in one turn. A reaction is
   one creature's use of a named reaction, so two creatures that both know Riposte each get theirs.
+- **Does a renewed stack keep the old one's place in the order of reactions?** "Reacts in its place"
+  is taken to mean instead of it. The new stack is the newest, so it reacts after its bearer's other
+  charms. A poisoned healer who renews her regeneration can thus be defeated before it heals her.
 
 ## Rules that must always hold
 1. An effect that lasts three of my turns lasts exactly three, however my speed changes.
@@ -17,6 +20,8 @@
 4. Previewing a turn never changes what the dice roll later.
 5. Nobody acts ahead of a creature whose turn comes sooner, and the defeated get no turns.
 6. Every change is in the turn's account, and points back to what caused it.
+7. If I begin my turn with a charm, having it renewed during that turn never changes how many times
+   it acts at that turn's end, unless I've lost a stack some other way.
 
 ## Other rules
 Time
@@ -26,7 +31,9 @@ Time
 - If the action decides the battle, reactions to the end of that turn don't fire.
 
 Charms
-- The turn in which a stack is gained isn't one of its turns, and it doesn't react to the end of its bearer's turn then.
+- The turn in which a stack is gained isn't one of its turns, even if it replaces another.
+- A stack that's gained in its bearer's turn sits out the end of that turn, unless it replaces one that
+  would have reacted. Then it reacts in that one's place, and so does any that replaces it in turn.
 - Turns that are spent asleep or casting count toward a charm's turns.
 - Each stack has its own count. At the charm's limit a new one replaces the oldest, and a dispel ends them all.
 - Shields absorb any damage, oldest first. Damage that's wholly absorbed wakes nobody, and isn't being hurt.

@@ -87,6 +87,9 @@ These are proved of the engine's turns, for any setup and action, unless the cal
 - **A charm lasts exactly its turns.** A stack starts with all of them, loses one in each of its
   bearer's later turns and none in anyone else's, and goes when none are left. If it goes sooner,
   the account gives a reason.
+- **A renewed charm stays ready to act.** When a creature's action is over, each of its charms has as
+  many stacks ready to react to the end of the turn as it began the turn with, unless the account shows
+  that it lost one other than by replacement. That those reactions then fire is only tested.
 - **Every turn ends,** and no account shows a creature's reaction firing twice.
 - **A refused action changes nothing,** including the dice. An action is refused exactly when the
   battle is over, it's out of turn, the actor is asleep, casting, short of mana or without that
@@ -101,7 +104,8 @@ event's cause is an earlier event is checked on every call.
 The rest is only tested: the order of reactions and which ones fire, the amounts of damage, healing
 and shielding, interruptions, working out paces and moving time on, previews' and forecasts' answers,
 the JSON and the Go package. So is that an account has every change, with the right cause. For that, an auditor
-rebuilds random battles from their accounts alone, and compares its state with the engine's.
+rebuilds random battles from their accounts alone, and compares its state with the engine's. It also
+works out which charms should react to the end of each turn, and how many times.
 
 Numbers are checked as they come in. If the library runs out of memory or hits a bug, that battle
 returns `ErrAborted` from then on, and the others carry on.

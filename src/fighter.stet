@@ -14,7 +14,13 @@ const fastest_percent = 1000
 
 // One application of a charm. It's timed by its bearer's count of turns, and not by the clock, so
 // speed has no say in how many turns it lasts. The turn in which it's gained doesn't count.
-pub data Stack { id: Int, charm: Charm, gained_on_turn: Int, shield: Amount }
+pub data Stack {
+  id: Int,
+  charm: Charm,
+  gained_on_turn: Int,
+  sits_out_turn: Int,  // It reacts to the end of each of its bearer's turns after this one.
+  shield: Amount,
+}
 
 // An ability that has been paid for, and hasn't landed yet. The target is a place in the roster.
 pub data Cast { use: Use, target: Size?, turns_left: Amount }
@@ -33,7 +39,13 @@ pub type Fighter {
   pub readonly cast: Cast? = none,
 }
   claim @health <= @creature.health and @mana <= @creature.mana
-  claim every stack in @stacks { stack.gained_on_turn <= @turns_begun }
+  claim every stack in @stacks { stack.sits_out_turn <= @turns_begun }
+
+  // No two stacks share an id, so a new one replaces just one.
+  claim every stack in @stacks { stack.id <= @stacks_gained }
+  claim every later in 0..@stacks.size {
+    every earlier in 0..later { @stacks[earlier].id < @stacks[later].id }
+  }
 
 pub fn Fighter.new(creature: Creature) -> Fighter {
   Fighter { creature, health: creature.health, mana: creature.mana }
@@ -60,13 +72,16 @@ pub fn Fighter.turns_left(self, stack: Stack) -> Int {
   stack.charm.turns - (@turns_begun - stack.gained_on_turn)
 }
 
-// Whether a stack reacts to the end of its bearer's turn that's under way. That turn isn't one of
-// those that a new stack lasts, so a poison of three turns would otherwise hurt four times.
-pub fn Fighter.is_active(self, stack: Stack) -> Bool { stack.gained_on_turn < @turns_begun }
+// Whether a stack reacts to the end of its bearer's turn that's under way.
+pub fn Fighter.is_active(self, stack: Stack) -> Bool { stack.sits_out_turn < @turns_begun }
 
 pub fn Fighter.begin_turn(edit self) { @turns_begun += 1 }
 
 pub fn Fighter.end_turn(edit self, cause: EventId, edit account: Account) {
+  claim identical(self, Fighter { ..old self, stacks: @stacks })
+  claim @stacks == (old @stacks).filter(stack => @turns_to_go(stack) >= 1)
+  claim account.extends(old account)
+
   turn = @turns_begun
   @end_stacks(
     stack => turn - stack.gained_on_turn >= stack.charm.turns,
@@ -168,16 +183,24 @@ fn Fighter.absorb(edit self, damage: Size, cause: EventId, edit account: Account
   rest
 }
 
-// At the charm's limit, the new stack replaces the oldest.
+// A new stack sits out the end of a turn that its bearer has begun. That turn isn't one of those
+// that it lasts, so a poison of three turns would hurt four times. But at the charm's limit it
+// replaces the oldest, and reacts if that one would have.
 pub fn Fighter.gain(edit self, charm: Charm, cause: EventId, edit account: Account) {
   require @is_standing()
 
   claim @keeps_timers(old self, account.events)
   claim account.extends(old account) and identical(account.fired, old account.fired)
 
-  alike = @stacks.filter_map(stack => if stack.charm.name == charm.name { stack.id } else { none })
-  if alike.size >= charm.max_stacks {
-    @end_stacks(stack => stack.id == alike[0], :replaced, cause, edit account)
+  var sits_out_turn = @turns_begun
+  if @stacks.count(stack => stack.charm.name == charm.name) >= charm.max_stacks {
+    oldest = @stacks.find_where(stack => stack.charm.name == charm.name)
+      else panic("a charm's limit is at least 1")
+    id = @stacks[oldest].id
+    sits_out_turn = @stacks[oldest].sits_out_turn
+    spec before = @stacks
+    @end_stacks(stack => stack.id == id, :replaced, cause, edit account)
+    prove @stacks == before[..oldest] + before[oldest + 1..] by { removes_one(before, oldest) }
   }
 
   @stacks_gained += 1
@@ -185,11 +208,13 @@ pub fn Fighter.gain(edit self, charm: Charm, cause: EventId, edit account: Accou
     id: @stacks_gained,
     charm,
     gained_on_turn: @turns_begun,
+    sits_out_turn,
     shield: charm.shield,
   })
 
   gain = Gain { charm: charm.name, stack: @stacks_gained, turns: charm.turns }
   event = account.record(cause, @creature.name, :gained_charm(gain))
+  prove every name: Name { @active_stacks(name) == (old self).active_stacks(name) }
   if charm.sleeps { @interrupt(event, edit account) }
 }
 
@@ -295,4 +320,11 @@ pub spec fn Fighter.has_aged(self, before: Fighter, own_turns: Int, events: [Eve
         or @bears(was)
         or is_cut_short(events, @creature.name, was.id)
     })
+}
+
+proof fn removes_one(stacks: [Stack], at: Int) {
+  require 0 <= at < stacks.size
+  require every place, stack in stacks { place == at or stack.id != stacks[at].id }
+
+  claim stacks.filter(stack => not (stack.id == stacks[at].id)) == stacks[..at] + stacks[at + 1..]
 }

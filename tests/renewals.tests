@@ -122,6 +122,13 @@ test "poison that's renewed in another creature's turn hurts once in each of its
   expect rounds(edit battle, "pass pass pass pass", toad_move: "Poison") == [50, 48, 46, 44]
 }
 
+test "a renewed stack is the newest, so it reacts after its bearer's other charms" {
+  var battle = pond()
+  rounds(edit battle, "Renew Hit")
+  firings = use(edit battle, "Renew", "Ann").events.filter(event => event.change is :reacted(_))
+  expect firings.map(event => event.sentence()) == ["Ann's Venom fires.", "Ann's Mend fires."]
+}
+
 type Few = Int where 1 <= it <= 3
 type Move = pass | hit | hex_self | hex_self_twice | hex_foe | purge
 type Moves = List<Move> where it.size <= 16
