@@ -1,21 +1,16 @@
 # Notes
 
 ## Open questions about the spec
-- **Should a preview show the real dice?** The spec only says that it never alters them. A player
-  who saw the real rolls could pick the action that rolls best, so the caller chooses: the real
-  rolls, or low, average or high ones that give nothing away.
-- **May an effect end early?** "Lasts exactly three" is taken to mean that time and speed never
-  shorten or stretch it. It can still be dispelled, used up, broken by damage or replaced, or end
-  with its bearer's defeat, and the account then says which.
-- **What is one chain, and one reaction?** A chain is all that happens in one turn. A reaction is
-  one creature's use of a named reaction, so two creatures that both know Riposte each get theirs.
 - **Does a renewed stack keep the old one's place in the order of reactions?** "Reacts in its place"
   is taken to mean instead of it. The new stack is the newest, so it reacts after its bearer's other
   charms. A poisoned healer who renews her regeneration can thus be defeated before it heals her.
 
 ## Rules that must always hold
-1. An effect that lasts three of my turns lasts exactly three, however my speed changes.
-2. None of my reactions fires twice in one chain, and every chain ends.
+1. An effect that lasts three of my turns lasts exactly three, however my speed changes. It may end
+   early only for a reason that the account gives: it's dispelled, used up, broken by damage or
+   replaced, or I'm defeated.
+2. None of my reactions fires twice in one chain, and every chain ends. A chain is one whole turn, and
+   each creature has its own use of a reaction, so two that both know Riposte each get theirs.
 3. If my action is refused, I've spent nothing: no mana, no turn and no dice.
 4. Previewing a turn never changes what the dice roll later.
 5. Nobody acts ahead of a creature whose turn comes sooner, and the defeated get no turns.
@@ -53,6 +48,9 @@ Reactions
 - The defeated only react to their own defeat.
 - If one step sets a reaction off several times, it answers the first.
 - A reaction is used up when it fires, even if its steps miss.
+
+Previews
+- The caller chooses a preview's luck: the real rolls, or low, average or high ones that give nothing away.
 
 Setups
 - Names are matched exactly. A setup is refused if one is empty, undefined, defined twice or in a list twice, or if there's only one team.
