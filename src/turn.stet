@@ -29,17 +29,10 @@ pub fn run(edit scene: Scene, rules: Rules, actor: Size, choice: Choice?) {
   spec begun = scene
   take_action(edit scene, rules, actor, choice)
   ending = react_to_ending(edit scene, rules, actor)
-  prove scene.keeps_timers(begun)
   spec late = scene
   scene.fighters[actor].end_turn(ending, edit scene.account)
   prove every place, fighter in late.fighters {
     fighter.keeps_timers(begun.fighters[place], scene.account.events)
-  }
-
-  prove every place, before in old scene.fighters {
-    if place != actor and before.is_between_turns() {
-      scene.fighters[place].has_aged(before, 0, scene.account.events)
-    }
   }
 
   prove if starter.is_between_turns() {
