@@ -1,0 +1,245 @@
+// A slow, plain version of the rules in README.md and NOTES.md, which works out the whole account
+// that each action should get. It shares only types with the engine, and has to stay that way.
+
+import random { Rng }
+import ../src/account { Absorption, Change, Difference, Ending, Event, Gain, Loss, Use, Windup }
+import ../src/action { Action }
+import ../src/battle { Turn }
+import ../src/dice { Dice }
+import ../src/rules { Ability, Charm, Creature, Name, Recipient, Setup, Step }
+
+const lap = 10_000_000_000
+
+type Borne { charm: Charm, id: Int, turns_left: Int, shield: Int }
+
+type Player {
+  creature: Creature,
+  health: Int,
+  mana: Int,
+  to_go: Int = lap,
+  stacks: List<Borne> = [],
+  stacks_gained: Int = 0,
+  casting: Windup? = none,
+}
+
+fn Player.is_asleep(self) -> Bool { @stacks.any(stack => stack.charm.sleeps) }
+
+fn Player.pace(self) -> Int {
+  @creature.speed * max(10, min(1000, 100 + @stacks.sum(stack => stack.charm.speed_percent)))
+}
+
+fn Player.wait(self) -> Int {
+  if @to_go <= 0 { 0 } else { (@to_go - 1) / @pace() + 1 }
+}
+
+// Who lands some steps, on whom, and the event that says so.
+type Deed { user: Name, target: Name?, event: Size }
+
+pub type Referee {
+  setup: Setup,
+  players: Map<Name, Player>,
+  rng: Rng,
+  time: Int = 0,
+  turns_played: Int = 0,
+  events: List<Event> = [],
+}
+
+pub fn Referee.new(setup: Setup) -> Referee {
+  players = Map.of(
+    setup.creatures,
+    creature => (creature.name, Player { creature, health: creature.health, mana: creature.mana }),
+  )
+  Referee { setup, players, rng: random.new(setup.seed) }
+}
+
+// Plays an action that's allowed.
+pub fn Referee.play(edit self, action: Action) -> Turn {
+  actor = @next() else panic("the battle is over")
+  wait = @players[actor].wait()
+  @time += wait
+  for name in @standing() { @players[name].to_go -= wait * @players[name].pace() }
+  @players[actor].to_go += lap
+  for edit stack in @players[actor].stacks { stack.turns_left -= 1 }
+
+  @events = [Event { cause: none, creature: actor, change: :turn_began }]
+  @act(actor, action)
+  ending = @note(0, actor, :turn_ended)
+  for stack in copy @players[actor].stacks {
+    if stack.turns_left == 0 { @lose(actor, stack, :expired, ending) }
+  }
+
+  @turns_played += 1
+  Turn { number: @turns_played, time: @time, events: @events }
+}
+
+fn Referee.standing(self) -> List<Name> { @players.keys().filter(name => @is_standing(name)) }
+fn Referee.is_standing(self, name: Name) -> Bool { @players[name].health > 0 }
+fn Referee.team(self, name: Name) -> Name { @players[name].creature.team }
+fn Referee.is_over(self) -> Bool { Set.of(@standing().map(name => @team(name))).size < 2 }
+
+fn Referee.next(self) -> Name? {
+  if @is_over() { return none }
+  @standing().sorted_by(name => @players[name].wait()).first()
+}
+
+fn Referee.ability(self, name: Str) -> Ability {
+  @setup.abilities.first_where(ability => ability.name == name) else panic("an unknown ability")
+}
+
+fn Referee.note(edit self, cause: Size, creature: Name, change: Change) -> ignorable Size {
+  @events.push(Event { cause, creature, change })
+  @events.size - 1
+}
+
+fn Referee.act(edit self, actor: Name, action: Action) {
+  if action.ability is some(name) {
+    ability = @ability(name)
+    target = @players.keys().first_where(other => action.target == other)
+    cast = Windup { ability: ability.name, target, turns: ability.windup }
+    event = @note(0, actor, if cast.turns > 0 { :began_casting(cast) } else { :used(use_of(cast)) })
+    @players[actor].mana -= ability.cost
+    if ability.cost > 0 {
+      mana = Difference { amount: ability.cost, left: @players[actor].mana }
+      @note(event, actor, :spent_mana(mana))
+    }
+
+    @hold_or_release(actor, cast, event)
+  } else if @players[actor].casting is some(was) {
+    cast = Windup { ..was, turns: was.turns - 1 }
+    event = @note(0, actor, if cast.turns > 0 { :kept_casting(cast) } else { :used(use_of(cast)) })
+    @hold_or_release(actor, cast, event)
+  } else {
+    @note(0, actor, if @players[actor].is_asleep() { :slept } else { :passed })
+  }
+}
+
+fn use_of(cast: Windup) -> Use { Use { ability: cast.ability, target: cast.target } }
+
+fn Referee.hold_or_release(edit self, user: Name, cast: Windup, event: Size) {
+  @players[user].casting = cast
+  if cast.turns > 0 { return }
+
+  deed = Deed { user, target: cast.target, event }
+  steps = @ability(cast.ability).steps
+  @players[user].casting = none
+  if cast.target is some(target) and not @is_standing(target) {
+    @note(event, user, :fizzled(use_of(cast)))
+  } else {
+    @perform(steps, deed)
+  }
+}
+
+fn Referee.reaches(self, deed: Deed, to: Recipient, name: Name) -> Bool {
+  match to {
+    :target => deed.target == name
+    :user => deed.user == name
+    :allies => @team(name) == @team(deed.user)
+    :enemies => @team(name) != @team(deed.user)
+  }
+}
+
+fn Referee.perform(edit self, steps: [Step], deed: Deed) {
+  for step in steps {
+    if not @is_standing(deed.user) { return }
+    for name in @standing() {
+      if @reaches(deed, step.to, name) { @land(step, name, deed.event) }
+    }
+  }
+}
+
+fn Referee.land(edit self, step: Step, name: Name, cause: Size) {
+  if @misses(step.miss_percent) {
+    @note(cause, name, :missed)
+    return
+  }
+
+  was = copy @players[name]
+  match step.effect {
+    :damage(dice) => @damage(name, @roll(dice), cause)
+    :heal(dice) => {
+      left = min(was.health + @roll(dice), was.creature.health)
+      @players[name].health = left
+      amount = left - was.health
+      if amount > 0 { @note(cause, name, :healed(Difference { amount, left })) }
+    }
+    :restore_mana(dice) => {
+      left = min(was.mana + @roll(dice), was.creature.mana)
+      @players[name].mana = left
+      amount = left - was.mana
+      if amount > 0 {
+        @note(cause, name, :regained_mana(Difference { amount, left }))
+      }
+    }
+    :apply(named) => @apply(name, named.charm, cause)
+    :dispel(named) => for stack in was.stacks {
+      if stack.charm.name == named.charm { @lose(name, stack, :dispelled, cause) }
+    }
+    :interrupt => @interrupt(name, cause)
+  }
+
+  if @players[name] == was { @note(cause, name, :unaffected) }
+}
+
+fn Referee.misses(edit self, percent: Int) -> Bool { percent > 0 and @rng.below(100) < percent }
+
+fn Referee.roll(edit self, dice: Dice) -> Int {
+  var total = Int(dice.plus)
+  for _ in 0..dice.count { total += @rng.below(dice.sides) + 1 }
+  total
+}
+
+fn Referee.damage(edit self, name: Name, dealt: Int, cause: Size) {
+  var rest = dealt
+  for stack in copy @players[name].stacks {
+    amount = min(rest, stack.shield)
+    if amount == 0 { continue }
+    rest -= amount
+    left = stack.shield - amount
+    for edit own in @players[name].stacks {
+      if own.id == stack.id { own.shield = left }
+    }
+
+    absorption = Absorption { charm: stack.charm.name, stack: stack.id, amount, left }
+    event = @note(cause, name, :absorbed(absorption))
+    if left == 0 { @lose(name, stack, :used_up, event) }
+  }
+
+  if rest == 0 { return }
+  had = @players[name].health
+  left = max(0, had - rest)
+  @players[name].health = left
+  wound = @note(cause, name, :hurt(Difference { amount: had - left, left }))
+  if left == 0 {
+    defeat = @note(wound, name, :defeated)
+    @interrupt(name, defeat)
+    for stack in copy @players[name].stacks { @lose(name, stack, :defeated, defeat) }
+  }
+
+  for stack in copy @players[name].stacks {
+    if stack.charm.breaks_on_damage { @lose(name, stack, :broken, wound) }
+  }
+}
+
+fn Referee.apply(edit self, name: Name, charm_name: Name, cause: Size) {
+  charm = @setup.charms.first_where(one => one.name == charm_name) else panic("an unknown charm")
+  others = @players[name].stacks.filter(stack => stack.charm == charm)
+  is_renewal = others.size == charm.max_stacks
+  if is_renewal { @lose(name, others[0], :replaced, cause) }
+
+  @players[name].stacks_gained += 1
+  id = @players[name].stacks_gained
+  @players[name].stacks.push(Borne { charm, id, turns_left: charm.turns, shield: charm.shield })
+  gain = Gain { charm: charm.name, stack: id, turns: charm.turns }
+  event = @note(cause, name, :gained_charm(gain))
+  if charm.sleeps { @interrupt(name, event) }
+}
+
+fn Referee.lose(edit self, name: Name, stack: Borne, ending: Ending, cause: Size) {
+  @players[name].stacks.retain(own => own.id != stack.id)
+  @note(cause, name, :lost_charm(Loss { charm: stack.charm.name, stack: stack.id, ending }))
+}
+
+fn Referee.interrupt(edit self, name: Name, cause: Size) {
+  if @players[name].casting is some(cast) { @note(cause, name, :interrupted(use_of(cast))) }
+  @players[name].casting = none
+}
