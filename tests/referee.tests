@@ -2,15 +2,19 @@
 // that each action should get. It shares only types with the engine, and has to stay that way.
 
 import random { Rng }
-import ../src/account { Absorption, Change, Difference, Ending, Event, Gain, Loss, Use, Windup }
+import ../src/account {
+  Absorption, Change, Difference, Ending, Event, Firing, Gain, Loss, Use, Windup,
+}
 import ../src/action { Action }
 import ../src/battle { Turn }
 import ../src/dice { Dice }
-import ../src/rules { Ability, Charm, Creature, Name, Recipient, Setup, Step }
+import ../src/rules {
+  Ability, Charm, Creature, Name, Reaction, Recipient, Relation, Setup, Step, Trigger,
+}
 
 const lap = 10_000_000_000
 
-type Borne { charm: Charm, id: Int, turns_left: Int, shield: Int }
+type Borne { charm: Charm, id: Int, turns_left: Int, shield: Int, is_sitting_out: Bool }
 
 type Player {
   creature: Creature,
@@ -33,7 +37,13 @@ fn Player.wait(self) -> Int {
 }
 
 // Who lands some steps, on whom, and the event that says so.
-type Deed { user: Name, target: Name?, event: Size }
+type Deed { user: Name, target: Name?, event: Size, is_last_gasp: Bool = false }
+
+// Something that may set off a reaction.
+type Stir { trigger: Trigger, subject: Name, instigator: Name, event: Size }
+
+// A reaction that a creature could answer with.
+type Readiness { owner: Name, reaction: Reaction, is_innate: Bool, stacks: Int }
 
 pub type Referee {
   setup: Setup,
@@ -59,11 +69,19 @@ pub fn Referee.play(edit self, action: Action) -> Turn {
   @time += wait
   for name in @standing() { @players[name].to_go -= wait * @players[name].pace() }
   @players[actor].to_go += lap
-  for edit stack in @players[actor].stacks { stack.turns_left -= 1 }
+  for edit stack in @players[actor].stacks {
+    stack.turns_left -= 1
+    stack.is_sitting_out = false
+  }
 
   @events = [Event { cause: none, creature: actor, change: :turn_began }]
   @act(actor, action)
   ending = @note(0, actor, :turn_ended)
+  if not @is_over() {
+    stir = Stir { trigger: :turn_ended, subject: actor, instigator: actor, event: ending }
+    @react(@readiness(ending_turn_of: actor), [stir])
+  }
+
   for stack in copy @players[actor].stacks {
     if stack.turns_left == 0 { @lose(actor, stack, :expired, ending) }
   }
@@ -121,12 +139,23 @@ fn Referee.hold_or_release(edit self, user: Name, cast: Windup, event: Size) {
 
   deed = Deed { user, target: cast.target, event }
   steps = @ability(cast.ability).steps
+  if not @has_lost_target(cast) {
+    reached = @standing().filter(name => steps.any(step => @reaches(deed, step.to, name)))
+    stirs = reached.map(subject => Stir { trigger: :targeted, subject, instigator: user, event })
+    @react(@readiness(), stirs)
+  }
+
+  if @players[user].casting is none { return }
   @players[user].casting = none
-  if cast.target is some(target) and not @is_standing(target) {
+  if @has_lost_target(cast) {
     @note(event, user, :fizzled(use_of(cast)))
   } else {
     @perform(steps, deed)
   }
+}
+
+fn Referee.has_lost_target(self, cast: Windup) -> Bool {
+  cast.target is some(target) and not @is_standing(target)
 }
 
 fn Referee.reaches(self, deed: Deed, to: Recipient, name: Name) -> Bool {
@@ -140,11 +169,88 @@ fn Referee.reaches(self, deed: Deed, to: Recipient, name: Name) -> Bool {
 
 fn Referee.perform(edit self, steps: [Step], deed: Deed) {
   for step in steps {
-    if not @is_standing(deed.user) { return }
+    if not @is_standing(deed.user) and not deed.is_last_gasp { return }
+    ready = @readiness()
+    first = @events.size
     for name in @standing() {
       if @reaches(deed, step.to, name) { @land(step, name, deed.event) }
     }
+
+    @react(ready, @stirs_since(first, deed.user))
   }
+}
+
+fn Referee.stirs_since(self, first: Size, instigator: Name) -> List<Stir> {
+  var stirs = List<Stir>()
+  for event in first..@events.size {
+    trigger: Trigger = match @events[event].change {
+      :hurt(_) => :hurt
+      :healed(_) => :healed
+      :gained_charm(_) => :charmed
+      :defeated => :defeated
+      else => continue
+    }
+
+    stirs.push(Stir { trigger, subject: @events[event].creature, instigator, event })
+  }
+
+  stirs
+}
+
+// Lists what everyone could answer with, in the order that they would.
+fn Referee.readiness(self, ending_turn_of: Name? = none) -> List<Readiness> {
+  var ready = List<Readiness>()
+  for owner, player in @players {
+    innate: List<Name> = if player.is_asleep() { [] } else { player.creature.reactions }
+    stacks = player.stacks.filter(stack => not (ending_turn_of == owner and stack.is_sitting_out))
+    for name in Set.of(innate + stacks.flat_map(stack => stack.charm.reactions)) {
+      ready.push(Readiness {
+        owner,
+        reaction: @setup.reactions.first_where(one => one.name == name) else panic("it's unknown"),
+        is_innate: innate.has(name),
+        stacks: stacks.count(stack => stack.charm.reactions.has(name)),
+      })
+    }
+  }
+
+  ready
+}
+
+fn Referee.react(edit self, ready: [Readiness], stirs: [Stir]) {
+  // Which stir each one answers is settled before any of them fires.
+  answered = ready.map(one => copy stirs.first_where(stir => @answers(one, stir)))
+  for at, one in ready {
+    stir = answered[at] else continue
+    times = one.stacks + Int(one.is_innate and not @players[one.owner].is_asleep())
+    if times == 0 or not @answers(one, stir) { continue }
+    deed = Deed {
+      user: one.owner,
+      target: if one.reaction.target is :subject { stir.subject } else { stir.instigator },
+      event: @note(stir.event, one.owner, :reacted(Firing { reaction: one.reaction.name, times })),
+      is_last_gasp: stir.trigger is :defeated and stir.subject == one.owner,
+    }
+
+    for _ in 0..times { @perform(one.reaction.steps, deed) }
+  }
+}
+
+fn Referee.answers(self, one: Readiness, stir: Stir) -> Bool {
+  has_fired = @events.any(
+    event => event.creature == one.owner
+      and event.change is :reacted(firing)
+      and firing.reaction == one.reaction.name
+  )
+  stir.trigger == one.reaction.trigger
+    and @relations(one.owner, stir.subject).has(one.reaction.subject)
+    and @relations(one.owner, stir.instigator).has(one.reaction.instigator)
+    and (@is_standing(one.owner) or (stir.trigger is :defeated and stir.subject == one.owner))
+    and not has_fired
+}
+
+// Lists all that another creature is to a reaction's owner.
+fn Referee.relations(self, owner: Name, other: Name) -> List<Relation> {
+  if other == owner { return [:itself, :ally, :anyone] }
+  if @team(other) == @team(owner) { [:ally, :other_ally, :anyone] } else { [:enemy, :anyone] }
 }
 
 fn Referee.land(edit self, step: Step, name: Name, cause: Size) {
@@ -228,7 +334,14 @@ fn Referee.apply(edit self, name: Name, charm_name: Name, cause: Size) {
 
   @players[name].stacks_gained += 1
   id = @players[name].stacks_gained
-  @players[name].stacks.push(Borne { charm, id, turns_left: charm.turns, shield: charm.shield })
+  @players[name].stacks.push(Borne {
+    charm,
+    id,
+    turns_left: charm.turns,
+    shield: charm.shield,
+    is_sitting_out: not is_renewal or others[0].is_sitting_out,
+  })
+
   gain = Gain { charm: charm.name, stack: id, turns: charm.turns }
   event = @note(cause, name, :gained_charm(gain))
   if charm.sleeps { @interrupt(name, event) }

@@ -116,3 +116,23 @@ pub fn random_action(edit rng: Rng, battle: Battle) -> Action {
     target: if rng.chance(0.6) { pick(edit rng, creature_names) } else { none },
   }
 }
+
+// Here everyone has most reactions, and charms pile up, so that chains are long and tangled.
+pub fn tangled_setup(edit rng: Rng) -> Setup {
+  var setup = random_setup(edit rng)
+  for edit creature in setup.creatures {
+    creature.health = rng.between(10, 120)
+    creature.reactions = rng.sample(reaction_names, rng.between(1, 5))
+  }
+
+  for edit charm in setup.charms {
+    charm.turns = rng.between(1, 6)
+    charm.reactions = rng.sample(reaction_names, rng.between(1, 4))
+  }
+
+  for edit reaction in setup.reactions {
+    if rng.chance(0.4) { reaction.subject = :anyone }
+  }
+
+  setup
+}
