@@ -5,9 +5,10 @@ import random { Rng }
 import ../src/account {
   Absorption, Change, Difference, Ending, Event, Firing, Gain, Loss, Use, Windup,
 }
-import ../src/action { Action }
+import ../src/action { Action, Refusal }
 import ../src/battle { Turn }
-import ../src/dice { Dice }
+import ../src/dice { Dice, Luck }
+import ../src/report { CreatureStatus, StackStatus, Status }
 import ../src/rules {
   Ability, Charm, Creature, Name, Reaction, Recipient, Relation, Setup, Step, Trigger,
 }
@@ -28,9 +29,11 @@ type Player {
 
 fn Player.is_asleep(self) -> Bool { @stacks.any(stack => stack.charm.sleeps) }
 
-fn Player.pace(self) -> Int {
-  @creature.speed * max(10, min(1000, 100 + @stacks.sum(stack => stack.charm.speed_percent)))
+fn Player.speed_percent(self) -> Int {
+  max(10, min(1000, 100 + @stacks.sum(stack => stack.charm.speed_percent)))
 }
+
+fn Player.pace(self) -> Int { @creature.speed * @speed_percent() }
 
 fn Player.wait(self) -> Int {
   if @to_go <= 0 { 0 } else { (@to_go - 1) / @pace() + 1 }
@@ -49,6 +52,7 @@ pub type Referee {
   setup: Setup,
   players: Map<Name, Player>,
   rng: Rng,
+  luck: Luck = :real,
   time: Int = 0,
   turns_played: Int = 0,
   events: List<Event> = [],
@@ -62,8 +66,71 @@ pub fn Referee.new(setup: Setup) -> Referee {
   Referee { setup, players, rng: random.new(setup.seed) }
 }
 
-// Plays an action that's allowed.
+pub fn Referee.status(self) -> Status {
+  Status {
+    turns_played: @turns_played,
+    next: @next(),
+    winner: if @is_over() { @standing().first().map(name => @team(name)) } else { none },
+    creatures: @players.map((name, player) => CreatureStatus {
+      name,
+      team: player.creature.team,
+      health: player.health,
+      mana: player.mana,
+      speed_percent: player.speed_percent(),
+      is_asleep: player.is_asleep(),
+      casting: player.casting,
+      charms: player.stacks.map(stack => StackStatus {
+        charm: stack.charm.name,
+        stack: stack.id,
+        turns_left: stack.turns_left,
+        shield: stack.shield,
+      }),
+    }),
+  }
+}
+
+// Everyone passes, in a battle with no reactions and no casts.
+pub fn Referee.forecast(self, turns: Size) -> List<Name> {
+  var quiet = copy self, order = List<Name>()
+  for _, edit player in quiet.players {
+    player.casting = none
+    player.creature.reactions = []
+    for edit stack in player.stacks { stack.charm.reactions = [] }
+  }
+
+  while order.size < turns and quiet.next() is some(actor) {
+    order.push(quiet.play(Action { actor }).events[0].creature)
+  }
+
+  order
+}
+
+pub fn Referee.preview(self, action: Action, luck: Luck) -> Turn {
+  var draft = Referee { ..self, luck }
+  draft.play(action)
+}
+
+// Where several reasons apply, this gives the one that Refusal lists first.
+pub fn Referee.refusal(self, action: Action) -> Refusal? {
+  actor = @next() else return :battle_over
+  if action.actor != actor { return :not_your_turn }
+  name = action.ability else return action.target.map(_ => Refusal.invalid_target)
+  player = @players[actor]
+  if player.is_asleep() { return :asleep }
+  if player.casting is not none { return :casting }
+  if not player.creature.abilities.any(known => known == name) { return :unknown_ability }
+  ability = @ability(name)
+  if ability.cost > player.mana { return :not_enough_mana }
+  if action.target is none and ability.aim is not :nobody { return :target_needed }
+  wanted = action.target else return none
+  target = @standing().first_where(other => other == wanted) else return :invalid_target
+  fits = @relations(actor, target).any(relation => relation.name == ability.aim.name)
+  if fits { none } else { :invalid_target }
+}
+
 pub fn Referee.play(edit self, action: Action) -> Turn {
+  require @refusal(action) is none
+
   actor = @next() else panic("the battle is over")
   wait = @players[actor].wait()
   @time += wait
@@ -286,12 +353,28 @@ fn Referee.land(edit self, step: Step, name: Name, cause: Size) {
   if @players[name] == was { @note(cause, name, :unaffected) }
 }
 
-fn Referee.misses(edit self, percent: Int) -> Bool { percent > 0 and @rng.below(100) < percent }
+fn Referee.misses(edit self, percent: Int) -> Bool {
+  if percent == 0 { return false }
+  percent > match @luck {
+    :real => @rng.below(100)
+    :low => 0
+    :average => 50
+    :high => 99
+  }
+}
 
 fn Referee.roll(edit self, dice: Dice) -> Int {
-  var total = Int(dice.plus)
-  for _ in 0..dice.count { total += @rng.below(dice.sides) + 1 }
-  total
+  var halves = 0
+  for _ in 0..dice.count {
+    halves += match @luck {
+      :real => 2 * (@rng.below(dice.sides) + 1)
+      :low => 2
+      :average => 1 + Int(dice.sides)
+      :high => 2 * Int(dice.sides)
+    }
+  }
+
+  halves / 2 + dice.plus
 }
 
 fn Referee.damage(edit self, name: Name, dealt: Int, cause: Size) {

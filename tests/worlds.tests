@@ -105,13 +105,12 @@ pub fn random_setup(edit rng: Rng) -> Setup {
 
 // Many of these are refused, for one reason or another.
 pub fn random_action(edit rng: Rng, battle: Battle) -> Action {
-  place = battle.next() else 0
+  random_action_for(edit rng, battle.fighters[battle.next() else 0].creature.name)
+}
+
+pub fn random_action_for(edit rng: Rng, next: Name) -> Action {
   Action {
-    actor: if rng.chance(0.9) {
-      battle.fighters[place].creature.name
-    } else {
-      pick(edit rng, creature_names)
-    },
+    actor: if rng.chance(0.9) { next } else { pick(edit rng, creature_names) },
     ability: if rng.chance(0.85) { pick(edit rng, ability_names) } else { none },
     target: if rng.chance(0.6) { pick(edit rng, creature_names) } else { none },
   }
