@@ -6,7 +6,7 @@ import ./dice { Luck, Roller }
 import ./fighter { Fighter, is_decided }
 import ./rules { InvalidSetup, Name, Rules, Setup }
 import ./scene { Scene }
-import ./timeline { Pace, Timeline }
+import ./timeline { Pace, Timeline, lap }
 import ./turn
 
 pub data Turn { number: Int, time: Int, events: List<Event> }
@@ -19,8 +19,12 @@ pub type Battle {
   pub readonly turns_played: Int = 0,
 }
   claim every fighter in @fighters { fighter.is_between_turns() }
+  claim @timeline.distances.size == @fighters.size
 
 pub fn Battle.new(setup: Setup) -> Battle fails InvalidSetup {
+  // Nobody has a head start.
+  claim if succeeds { result.timeline.distances.all(distance => distance == lap) }
+
   Battle {
     rules: Frozen.of(Rules(setup)),
     fighters: setup.creatures.map(creature => Fighter(creature)),
@@ -33,6 +37,9 @@ pub fn Battle.new(setup: Setup) -> Battle fails InvalidSetup {
 // over.
 pub fn Battle.next(self) -> Size? {
   claim if result is some(actor) { actor < @fighters.size and @fighters[actor].health > 0 }
+  claim if result is some(actor) {
+    every other in 0..@fighters.size { @timeline.is_no_later(@rightful_paces(), actor, other) }
+  }
 
   // It's somebody's turn exactly as long as two enemies are standing.
   claim (result is not none) == any a in @fighters {
@@ -46,6 +53,11 @@ pub fn Battle.next(self) -> Size? {
 
 // Returns none while the battle goes on, and after a draw.
 pub fn Battle.winner(self) -> Name? {
+  claim (result is not none) == (@next() is none and @fighters.any(fighter => fighter.health > 0))
+  claim if result is some(team) {
+    every fighter in @fighters { fighter.health == 0 or fighter.creature.team == team }
+  }
+
   if not is_decided(@fighters) { return none }
   (try @fighters.first_where(fighter => fighter.is_standing())).creature.team
 }
@@ -64,6 +76,7 @@ pub fn Battle.play(edit self, action: Action) -> Turn fails Refusal {
     }
   }
 
+  claim if succeeds { @is_in_order(before, result) }
   claim succeeds
     == (before.next() is some(actor)
       and action.is_legal(before.rules, before.fighters, before.fighters[actor]))
@@ -106,3 +119,16 @@ pub fn Battle.forecast(self, turns: Size) -> List<Name> {
 }
 
 fn paces(fighters: [Fighter]) -> List<Pace?> { fighters.map(fighter => fighter.pace()) }
+
+spec fn Battle.rightful_paces(self) -> [Pace?] { @fighters.map(fighter => fighter.rightful_pace()) }
+
+// The turn that's shown is that of the creature that was due first, at the time when it was due.
+// Nothing that happened in it moved anyone's place in the race.
+pub spec fn Battle.is_in_order(self, before: Battle, turn: Turn) -> Bool {
+  before.next() is some(actor)
+    and turn.events.first()?.creature == before.fighters[actor].creature.name
+    and @timeline.has_run(before.timeline, before.rightful_paces(), actor)
+    and turn.time == @timeline.time
+    and turn.number == before.turns_played + 1
+    and turn.number == @turns_played
+}

@@ -62,6 +62,8 @@ pub fn Fighter.speed_percent(self) -> Int {
 }
 
 pub fn Fighter.pace(self) -> Pace? {
+  claim result == @rightful_pace()
+
   if @is_standing() { @creature.speed * @speed_percent() } else { none }
 }
 
@@ -263,7 +265,12 @@ pub fn is_decided(fighters: [Fighter]) -> Bool {
   fighters.all(fighter => not fighter.is_standing() or fighter.is_ally_of(survivor))
 }
 
-// The rest is what the claims say about how long stacks last.
+// The rest is what the claims say about speed, and about how long stacks last.
+
+pub spec fn Fighter.rightful_pace(self) -> Pace? {
+  if @health == 0 { return none }
+  @creature.speed * max(10, min(1000, 100 + @stacks.sum(stack => stack.charm.speed_percent)))
+}
 
 pub spec fn Fighter.bears(self, stack: Stack) -> Bool {
   any own in @stacks {

@@ -12,7 +12,7 @@ pub type Pace = Int where 1 <= it <= max_pace
 // which keeps rounding from ever costing it a turn.
 type Distance = Int where -max_pace < it <= lap
 
-pub type Timeline { pub readonly time: Int, distances: List<Distance> }
+pub type Timeline { pub readonly time: Int, pub readonly distances: List<Distance> }
 
 pub fn Timeline.new(creatures: Size) -> Timeline {
   Timeline { time: 0, distances: List.filled(creatures, lap) }
@@ -55,7 +55,7 @@ fn ticks_to_line(distance: Distance, pace: Pace) -> Int {
   max(distance, 0).ceil_div(pace)
 }
 
-spec fn Timeline.is_no_later(self, paces: [Pace?], first: Int, other: Int) -> Bool {
+pub spec fn Timeline.is_no_later(self, paces: [Pace?], first: Int, other: Int) -> Bool {
   first_pace = paces[first] else return false
   other_pace = paces[other] else return true
   first_ticks = ticks_to_line(@distances[first], first_pace)
@@ -85,6 +85,8 @@ pub fn Timeline.advance(edit self, paces: [Pace?]) -> Size? {
 
   claim result == (old self).next(paces)
   claim @time >= old @time
+  claim if result is some(actor) { @has_run(old self, paces, actor) }
+  claim if result is none { identical(self, old self) }
 
   actor = try @next(paces)
   actor_pace = paces[actor] else panic("the next creature has a pace")
@@ -96,4 +98,23 @@ pub fn Timeline.advance(edit self, paces: [Pace?]) -> Size? {
 
   @distances[actor] += lap
   actor
+}
+
+// Time has stopped at the first tick when anyone was at the line, and the actor was the first of
+// those in the roster. Everyone has run for just that long, and only the actor has a new lap.
+pub spec fn Timeline.has_run(self, before: Timeline, paces: [Pace?], actor: Int) -> Bool {
+  ticks = @time - before.time
+  ticks >= 0
+    and before.is_at_line(paces, actor, ticks)
+    and @distances.size == before.distances.size
+    and every place in 0..paces.size {
+      (ticks == 0 or not before.is_at_line(paces, place, ticks - 1))
+        and (place >= actor or not before.is_at_line(paces, place, ticks))
+        and @distances[place]
+          == before.distances[place] - ticks * (paces[place] else 0) + Int(place == actor) * lap
+    }
+}
+
+spec fn Timeline.is_at_line(self, paces: [Pace?], place: Int, ticks: Int) -> Bool {
+  paces[place] is some(pace) and ticks * pace >= @distances[place]
 }

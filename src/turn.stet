@@ -9,6 +9,7 @@ import ./scene { Act, Cue, Scene }
 
 pub fn run(edit scene: Scene, rules: Rules, actor: Size, choice: Choice?) {
   claim scene.fighters.size == (old scene.fighters).size
+  claim scene.account.extends(old scene.account)
   claim every place, before in old scene.fighters {
     if before.is_between_turns() {
       scene.fighters[place].has_aged(before, Int(place == actor), scene.account.events)
