@@ -3,8 +3,9 @@
 import ./account { Account, Event, fires_once, is_linked, turn_start }
 import ./action { Action, Refusal }
 import ./dice { Luck, Roller }
-import ./fighter { Fighter, is_decided }
-import ./rules { InvalidSetup, Name, Rules, Setup }
+import ./fighter { Fighter, is_decided, names_of }
+import ./ledger { balanced_tells_all, tells_every_change }
+import ./rules { InvalidSetup, Name, Rules, Setup, are_distinct }
 import ./scene { Scene }
 import ./timeline { Pace, Timeline, lap }
 import ./turn
@@ -20,6 +21,7 @@ pub type Battle {
 }
   claim every fighter in @fighters { fighter.is_between_turns() }
   claim @timeline.distances.size == @fighters.size
+  claim are_distinct(names_of(@fighters))
 
 pub fn Battle.new(setup: Setup) -> Battle fails InvalidSetup {
   // Nobody has a head start.
@@ -77,6 +79,10 @@ pub fn Battle.play(edit self, action: Action) -> Turn fails Refusal {
   }
 
   claim if succeeds { @is_in_order(before, result) }
+  claim if succeeds {
+    tells_every_change(result.events, before.fighters, @fighters)
+  }
+
   claim succeeds
     == (before.next() is some(actor)
       and action.is_legal(before.rules, before.fighters, before.fighters[actor]))
@@ -88,6 +94,7 @@ pub fn Battle.play(edit self, action: Action) -> Turn fails Refusal {
   account = Account(@fighters[actor].creature.name)
   var scene = Scene { fighters: @fighters, roller: @roller, account }
   turn.run(edit scene, @rules, actor, choice)
+  proof balanced_tells_all(scene.account.events, @fighters, scene.fighters)
   @fighters = scene.fighters
   @roller = scene.roller
   @turns_played += 1

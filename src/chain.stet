@@ -5,7 +5,7 @@
 // most once in a turn, and that's why every chain ends.
 
 import ./account { Firing }
-import ./fighter { Fighter }
+import ./fighter { Fighter, names_of }
 import ./rules { Name, Reaction, Relation, Rules, Step }
 import ./scene { Act, Cue, Scene }
 
@@ -29,6 +29,7 @@ pub fn announce(edit scene: Scene, rules: Rules, cues: [Cue]) {
 // This keeps its own stack, since a chain can be deeper than a host's.
 fn resolve(edit scene: Scene, rules: Rules, tasks: [Task]) {
   claim scene.keeps_timers(old scene)
+  claim scene.is_balanced(old scene)
 
   spec names = names_of(scene.fighters)
   spec reactions = rules.reactions.keys()
@@ -42,6 +43,7 @@ fn resolve(edit scene: Scene, rules: Rules, tasks: [Task]) {
       pending.size,
     )
     invariant scene.keeps_timers(old scene)
+    invariant scene.is_balanced(old scene)
 
     spec fired_before = scene.account.fired
     follow_ups = match task {
@@ -69,6 +71,7 @@ fn resolve(edit scene: Scene, rules: Rules, tasks: [Task]) {
 fn land(edit scene: Scene, rules: Rules, step: Step, act: Act) -> List<Task> {
   claim result.all(task => task is :react(_, _))
   claim scene.keeps_timers(old scene)
+  claim scene.is_balanced(old scene)
   claim identical(scene.account.fired, old scene.account.fired)
 
   held = holdings(scene.fighters, none)
@@ -80,7 +83,7 @@ fn land(edit scene: Scene, rules: Rules, step: Step, act: Act) -> List<Task> {
 fn fire(edit scene: Scene, rules: Rules, holding: Holding, cue: Cue) -> List<Task> {
   spec pair = ((old scene).fighters[holding.owner].creature.name, holding.reaction)
 
-  claim scene.account.extends(old scene.account)
+  claim scene.account.extends(old scene.account) and scene.is_balanced(old scene)
   claim holding.owner < scene.fighters.size and identical(scene.fighters, old scene.fighters)
   claim (result.is_empty() and identical(scene.account.fired, old scene.account.fired))
     or (rules.reactions.has(holding.reaction)
@@ -174,8 +177,6 @@ fn is_related(fighters: [Fighter], owner: Size, relation: Relation, other: Size)
     :anyone => true
   }
 }
-
-spec fn names_of(fighters: [Fighter]) -> [Name] { fighters.map(fighter => fighter.creature.name) }
 
 // How many reactions could still fire in this turn, if everyone came to have all of them.
 spec fn unfired(names: [Name], reactions: [Name], fired: Set<(Name, Name)>) -> Int {

@@ -5,6 +5,7 @@ import ./account {
   Absorption, Account, Difference, Ending, EventId, Gain, Loss, Use, Windup, Event, has_lost,
   is_cut_short, turn_start,
 }
+import ./ledger { Measure, is_booked, net_gain }
 import ./rules { Amount, Charm, Creature, Name }
 import ./timeline { Pace }
 
@@ -80,6 +81,7 @@ pub fn Fighter.is_active(self, stack: Stack) -> Bool { stack.sits_out_turn < @tu
 pub fn Fighter.begin_turn(edit self) { @turns_begun += 1 }
 
 pub fn Fighter.end_turn(edit self, cause: EventId, edit account: Account) {
+  claim is_booked(self, account, old self, old account)
   claim identical(self, Fighter { ..old self, stacks: @stacks })
   claim @stacks == (old @stacks).filter(stack => @turns_to_go(stack) >= 1)
   claim account.extends(old account)
@@ -96,6 +98,8 @@ pub fn Fighter.end_turn(edit self, cause: EventId, edit account: Account) {
 pub fn Fighter.begin_cast(edit self, cast: Cast, cost: Amount, edit account: Account) -> EventId {
   require cost <= @mana
 
+  claim is_booked(self, account, old self, old account)
+
   @cast = cast
   event = account.record(
     turn_start,
@@ -111,6 +115,8 @@ pub fn Fighter.begin_cast(edit self, cast: Cast, cost: Amount, edit account: Acc
 }
 
 pub fn Fighter.continue_cast(edit self, edit account: Account) -> EventId {
+  claim is_booked(self, account, old self, old account)
+
   edit cast = @cast else panic("the fighter is casting")
   cast.turns_left -= 1
   account.record(
@@ -125,11 +131,15 @@ pub fn Fighter.finish_cast(edit self) { @cast = none }
 
 // The ability's cost isn't given back.
 pub fn Fighter.interrupt(edit self, cause: EventId, edit account: Account) {
+  claim is_booked(self, account, old self, old account)
+
   cast = @cast.take() else return
   account.record(cause, @creature.name, :interrupted(cast.use))
 }
 
 pub fn Fighter.restore_mana(edit self, offered: Size, cause: EventId, edit account: Account) {
+  claim is_booked(self, account, old self, old account)
+
   amount = min(offered, @creature.mana - @mana)
   if amount == 0 { return }
   @mana += amount
@@ -139,6 +149,8 @@ pub fn Fighter.restore_mana(edit self, offered: Size, cause: EventId, edit accou
 pub fn Fighter.heal(edit self, offered: Size, cause: EventId, edit account: Account) {
   require @is_standing()
 
+  claim is_booked(self, account, old self, old account)
+
   amount = min(offered, @creature.health - @health)
   if amount == 0 { return }
   @health += amount
@@ -146,6 +158,7 @@ pub fn Fighter.heal(edit self, offered: Size, cause: EventId, edit account: Acco
 }
 
 pub fn Fighter.take_damage(edit self, damage: Size, cause: EventId, edit account: Account) {
+  claim is_booked(self, account, old self, old account)
   claim @keeps_timers(old self, account.events)
   claim account.extends(old account) and identical(account.fired, old account.fired)
 
@@ -164,6 +177,7 @@ pub fn Fighter.take_damage(edit self, damage: Size, cause: EventId, edit account
 
 // Spends shields, oldest first, and returns the damage that gets through them.
 fn Fighter.absorb(edit self, damage: Size, cause: EventId, edit account: Account) -> Size {
+  claim is_booked(self, account, old self, old account)
   claim @keeps_timers(old self, account.events)
   claim account.extends(old account) and identical(account.fired, old account.fired)
 
@@ -191,6 +205,7 @@ fn Fighter.absorb(edit self, damage: Size, cause: EventId, edit account: Account
 pub fn Fighter.gain(edit self, charm: Charm, cause: EventId, edit account: Account) {
   require @is_standing()
 
+  claim is_booked(self, account, old self, old account)
   claim @keeps_timers(old self, account.events)
   claim account.extends(old account) and identical(account.fired, old account.fired)
 
@@ -221,6 +236,7 @@ pub fn Fighter.gain(edit self, charm: Charm, cause: EventId, edit account: Accou
 }
 
 pub fn Fighter.dispel(edit self, charm: Str, cause: EventId, edit account: Account) {
+  claim is_booked(self, account, old self, old account)
   claim @keeps_timers(old self, account.events)
   claim account.extends(old account) and identical(account.fired, old account.fired)
 
@@ -235,6 +251,7 @@ fn Fighter.end_stacks(
   cause: EventId,
   edit account: Account,
 ) {
+  claim is_booked(self, account, old self, old account)
   claim identical(self, Fighter { ..old self, stacks: @stacks })
   claim @stacks == (old @stacks).filter(stack => not should_end(stack))
   claim account.extends(old account) and identical(account.fired, old account.fired)
@@ -250,7 +267,19 @@ fn Fighter.end_stacks(
     }
   }
 
-  for stack in @stacks {
+  for at, stack in @stacks {
+    invariant every creature: Name {
+      every measure: Measure {
+        net_gain(old account.events, creature, measure)
+            - net_gain(account.events, creature, measure)
+          == if creature == @creature.name and measure is :stack(charm, id) {
+            @stacks[..at].count(one => should_end(one) and one.id == id and one.charm.name == charm)
+          } else {
+            0
+          }
+      }
+    }
+
     if not should_end(stack) { continue }
     loss = Loss { charm: stack.charm.name, stack: stack.id, ending }
     account.record(cause, @creature.name, :lost_charm(loss))
@@ -266,6 +295,10 @@ pub fn is_decided(fighters: [Fighter]) -> Bool {
 }
 
 // The rest is what the claims say about speed, and about how long stacks last.
+
+pub spec fn names_of(fighters: [Fighter]) -> [Name] {
+  fighters.map(fighter => fighter.creature.name)
+}
 
 pub spec fn Fighter.rightful_pace(self) -> Pace? {
   if @health == 0 { return none }
@@ -283,7 +316,7 @@ pub spec fn Fighter.bears(self, stack: Stack) -> Bool {
 // Within a turn, no stack's timer moves, and no stack goes unless the events say why. Each charm
 // keeps its number of active stacks, unless it loses one that isn't replaced.
 pub spec fn Fighter.keeps_timers(self, before: Fighter, events: [Event]) -> Bool {
-  @creature.name == before.creature.name
+  @creature == before.creature
     and @turns_begun == before.turns_begun
     and @stacks_gained >= before.stacks_gained
     and (every stack in @stacks {

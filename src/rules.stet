@@ -121,6 +121,8 @@ pub type Rules {
 }
 
 pub fn Rules.new(setup: Setup) -> Rules fails InvalidSetup {
+  claim if succeeds { are_distinct(setup.creatures.map(creature => creature.name)) }
+
   if Set.of(setup.creatures.map(creature => creature.team)).size < 2 { fail :too_few_teams }
   _ = by_name("creature", setup.creatures, creature => creature.name)
   rules = Rules {
@@ -181,5 +183,11 @@ fn check_defined<T>(kind: Str, names: [Name], defined: Map<Name, T>) {
     // It isn't clear whether a reaction that's listed twice should be twice as strong.
     if seen.has(name) { fail InvalidSetup.listed_twice(kind, name) }
     seen.add(name)
+  }
+}
+
+pub spec fn are_distinct(names: [Name]) -> Bool {
+  every later in 0..names.size {
+    every earlier in 0..later { names[earlier] != names[later] }
   }
 }

@@ -3,7 +3,8 @@
 import ./account { Account, Change, EventId }
 import ./dice { Roller }
 import ./fighter { Fighter }
-import ./rules { Recipient, Rules, Step, Trigger }
+import ./ledger { Measure, unexplained }
+import ./rules { Name, Recipient, Rules, Step, Trigger }
 
 pub data Scene { fighters: List<Fighter>, roller: Roller, account: Account }
 
@@ -13,6 +14,16 @@ pub spec fn Scene.keeps_timers(self, before: Scene) -> Bool {
     and every place, fighter in @fighters {
       fighter.keeps_timers(before.fighters[place], @account.events)
     }
+}
+
+// The account has grown by just what has changed in the fighters.
+pub spec fn Scene.is_balanced(self, before: Scene) -> Bool {
+  every creature: Name {
+    every measure: Measure {
+      unexplained(@fighters, @account.events, creature, measure)
+        == unexplained(before.fighters, before.account.events, creature, measure)
+    }
+  }
 }
 
 // One use of an ability or a reaction. The user and the target are places in the roster. A last
@@ -26,6 +37,7 @@ pub data Cue { trigger: Trigger, subject: Size, instigator: Size, event: EventId
 // react to.
 pub fn Scene.land(edit self, rules: Rules, step: Step, act: Act) -> List<Cue> {
   claim @keeps_timers(old self)
+  claim @is_balanced(old self)
   claim identical(@account.fired, old @account.fired)
 
   var cues = List<Cue>()
@@ -77,6 +89,7 @@ fn recipients(fighters: [Fighter], to: Recipient, act: Act) -> List<Size> {
 
 fn Scene.land_on(edit self, rules: Rules, place: Size, step: Step, cause: EventId) {
   claim @keeps_timers(old self)
+  claim @is_balanced(old self)
   claim identical(@account.fired, old @account.fired)
 
   edit fighter = @fighters[place]

@@ -9,7 +9,11 @@ import ./scene { Act, Cue, Scene }
 
 pub fn run(edit scene: Scene, rules: Rules, actor: Size, choice: Choice?) {
   claim scene.fighters.size == (old scene.fighters).size
-  claim scene.account.extends(old scene.account)
+  claim scene.account.extends(old scene.account) and scene.is_balanced(old scene)
+  claim every place, before in old scene.fighters {
+    scene.fighters[place].creature == before.creature
+  }
+
   claim every place, before in old scene.fighters {
     if before.is_between_turns() {
       scene.fighters[place].has_aged(before, Int(place == actor), scene.account.events)
@@ -43,6 +47,7 @@ pub fn run(edit scene: Scene, rules: Rules, actor: Size, choice: Choice?) {
 
 fn take_action(edit scene: Scene, rules: Rules, actor: Size, choice: Choice?) {
   claim scene.keeps_timers(old scene)
+  claim scene.is_balanced(old scene)
 
   name = scene.fighters[actor].creature.name
   if choice is some(chosen) {
@@ -61,6 +66,7 @@ fn take_action(edit scene: Scene, rules: Rules, actor: Size, choice: Choice?) {
 // Returns the event that ends the turn.
 fn react_to_ending(edit scene: Scene, rules: Rules, actor: Size) -> EventId {
   claim scene.keeps_timers(old scene)
+  claim scene.is_balanced(old scene)
 
   ending = scene.account.record(turn_start, scene.fighters[actor].creature.name, :turn_ended)
 
@@ -86,6 +92,7 @@ fn begin_cast(edit scene: Scene, rules: Rules, user: Size, choice: Choice) -> Ev
 
 fn release_if_ready(edit scene: Scene, rules: Rules, user: Size, event: EventId) {
   claim scene.keeps_timers(old scene)
+  claim scene.is_balanced(old scene)
 
   cast = scene.fighters[user].cast else panic("the user is casting")
   if cast.turns_left > 0 { return }
