@@ -90,14 +90,14 @@ pub spec fn is_cut_short(events: [Event], creature: Name, stack: Int) -> Bool {
   }
 }
 
-// Whether a creature lost a stack of a charm, other than by having it renewed.
-pub spec fn has_lost(events: [Event], creature: Name, charm: Name) -> Bool {
-  any event in events {
-    event.creature == creature
+// How many stacks of a charm a creature lost, other than by having it renewed.
+pub spec fn Account.losses(self, creature: Name, charm: Name) -> Int {
+  @events.count(
+    event => event.creature == creature
       and event.change is :lost_charm(loss)
       and loss.charm == charm
       and loss.ending is not :replaced
-  }
+  )
 }
 
 pub spec fn Account.extends(self, earlier: Account) -> Bool {

@@ -29,6 +29,7 @@ pub fn announce(edit scene: Scene, rules: Rules, cues: [Cue]) {
 // This keeps its own stack, since a chain can be deeper than a host's.
 fn resolve(edit scene: Scene, rules: Rules, tasks: [Task]) {
   claim scene.keeps_timers(old scene)
+  claim scene.stays_ready(old scene)
   claim scene.is_balanced(old scene)
 
   spec names = names_of(scene.fighters)
@@ -43,6 +44,7 @@ fn resolve(edit scene: Scene, rules: Rules, tasks: [Task]) {
       pending.size,
     )
     invariant scene.keeps_timers(old scene)
+    invariant scene.stays_ready(old scene)
     invariant scene.is_balanced(old scene)
 
     spec fired_before = scene.account.fired
@@ -71,6 +73,7 @@ fn resolve(edit scene: Scene, rules: Rules, tasks: [Task]) {
 fn land(edit scene: Scene, rules: Rules, step: Step, act: Act) -> List<Task> {
   claim result.all(task => task is :react(_, _))
   claim scene.keeps_timers(old scene)
+  claim scene.stays_ready(old scene)
   claim scene.is_balanced(old scene)
   claim identical(scene.account.fired, old scene.account.fired)
 
@@ -84,6 +87,7 @@ fn fire(edit scene: Scene, rules: Rules, holding: Holding, cue: Cue) -> List<Tas
   spec pair = ((old scene).fighters[holding.owner].creature.name, holding.reaction)
 
   claim scene.account.extends(old scene.account) and scene.is_balanced(old scene)
+  claim scene.stays_ready(old scene)
   claim holding.owner < scene.fighters.size and identical(scene.fighters, old scene.fighters)
   claim (result.is_empty() and identical(scene.account.fired, old scene.account.fired))
     or (rules.reactions.has(holding.reaction)

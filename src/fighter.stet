@@ -2,8 +2,8 @@
 // and nothing else can change it.
 
 import ./account {
-  Absorption, Account, Difference, Ending, EventId, Gain, Loss, Use, Windup, Event, has_lost,
-  is_cut_short, turn_start,
+  Absorption, Account, Difference, Ending, EventId, Gain, Loss, Use, Windup, Event, is_cut_short,
+  turn_start,
 }
 import ./ledger { Measure, is_booked, net_gain }
 import ./rules { Amount, Charm, Creature, Name }
@@ -160,6 +160,7 @@ pub fn Fighter.heal(edit self, offered: Size, cause: EventId, edit account: Acco
 pub fn Fighter.take_damage(edit self, damage: Size, cause: EventId, edit account: Account) {
   claim is_booked(self, account, old self, old account)
   claim @keeps_timers(old self, account.events)
+  claim @stays_ready(old self, account, old account)
   claim account.extends(old account) and identical(account.fired, old account.fired)
 
   amount = min(@absorb(damage, cause, edit account), @health)
@@ -179,6 +180,7 @@ pub fn Fighter.take_damage(edit self, damage: Size, cause: EventId, edit account
 fn Fighter.absorb(edit self, damage: Size, cause: EventId, edit account: Account) -> Size {
   claim is_booked(self, account, old self, old account)
   claim @keeps_timers(old self, account.events)
+  claim @stays_ready(old self, account, old account)
   claim account.extends(old account) and identical(account.fired, old account.fired)
 
   var rest = damage
@@ -207,6 +209,7 @@ pub fn Fighter.gain(edit self, charm: Charm, cause: EventId, edit account: Accou
 
   claim is_booked(self, account, old self, old account)
   claim @keeps_timers(old self, account.events)
+  claim @stays_ready(old self, account, old account)
   claim account.extends(old account) and identical(account.fired, old account.fired)
 
   var sits_out_turn = @turns_begun
@@ -238,6 +241,7 @@ pub fn Fighter.gain(edit self, charm: Charm, cause: EventId, edit account: Accou
 pub fn Fighter.dispel(edit self, charm: Str, cause: EventId, edit account: Account) {
   claim is_booked(self, account, old self, old account)
   claim @keeps_timers(old self, account.events)
+  claim @stays_ready(old self, account, old account)
   claim account.extends(old account) and identical(account.fired, old account.fired)
 
   @end_stacks(stack => stack.charm.name == charm, :dispelled, cause, edit account)
@@ -261,9 +265,10 @@ fn Fighter.end_stacks(
     }
   }
 
-  claim every stack in old @stacks {
-    if should_end(stack) and ending is not :replaced {
-      has_lost(account.events, @creature.name, stack.charm.name)
+  claim if ending is not :replaced { @stays_ready(old self, account, old account) }
+  claim every creature: Name {
+    every charm: Name {
+      account.losses(creature, charm) >= (old account).losses(creature, charm)
     }
   }
 
@@ -274,6 +279,17 @@ fn Fighter.end_stacks(
             - net_gain(account.events, creature, measure)
           == if creature == @creature.name and measure is :stack(charm, id) {
             @stacks[..at].count(one => should_end(one) and one.id == id and one.charm.name == charm)
+          } else {
+            0
+          }
+      }
+    }
+
+    invariant every creature: Name {
+      every charm: Name {
+        account.losses(creature, charm) - (old account).losses(creature, charm)
+          == if creature == @creature.name and ending is not :replaced {
+            @stacks[..at].count(one => should_end(one) and one.charm.name == charm)
           } else {
             0
           }
@@ -313,8 +329,7 @@ pub spec fn Fighter.bears(self, stack: Stack) -> Bool {
   }
 }
 
-// Within a turn, no stack's timer moves, and no stack goes unless the events say why. Each charm
-// keeps its number of active stacks, unless it loses one that isn't replaced.
+// Within a turn, no stack's timer moves, and no stack goes unless the events say why.
 pub spec fn Fighter.keeps_timers(self, before: Fighter, events: [Event]) -> Bool {
   @creature == before.creature
     and @turns_begun == before.turns_begun
@@ -326,10 +341,16 @@ pub spec fn Fighter.keeps_timers(self, before: Fighter, events: [Event]) -> Bool
     and (every stack in before.stacks {
       @bears(stack) or is_cut_short(events, @creature.name, stack.id)
     })
-    and every charm: Name {
-      @active_stacks(charm) == before.active_stacks(charm)
-        or has_lost(events, @creature.name, charm)
-    }
+}
+
+// Within a turn, no charm gains an active stack. It loses at most one for each loss in the account,
+// and none by being renewed.
+pub spec fn Fighter.stays_ready(self, before: Fighter, account: Account, earlier: Account) -> Bool {
+  every charm: Name {
+    0
+      <= before.active_stacks(charm) - @active_stacks(charm)
+      <= account.losses(@creature.name, charm) - earlier.losses(@creature.name, charm)
+  }
 }
 
 pub spec fn Fighter.active_stacks(self, charm: Name) -> Int {

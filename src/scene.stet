@@ -16,6 +16,13 @@ pub spec fn Scene.keeps_timers(self, before: Scene) -> Bool {
     }
 }
 
+pub spec fn Scene.stays_ready(self, before: Scene) -> Bool {
+  @fighters.size == before.fighters.size and every place, fighter in @fighters {
+    fighter.creature == before.fighters[place].creature
+      and fighter.stays_ready(before.fighters[place], @account, before.account)
+  }
+}
+
 // The account has grown by just what has changed in the fighters.
 pub spec fn Scene.is_balanced(self, before: Scene) -> Bool {
   every creature: Name {
@@ -37,6 +44,7 @@ pub data Cue { trigger: Trigger, subject: Size, instigator: Size, event: EventId
 // react to.
 pub fn Scene.land(edit self, rules: Rules, step: Step, act: Act) -> List<Cue> {
   claim @keeps_timers(old self)
+  claim @stays_ready(old self)
   claim @is_balanced(old self)
   claim identical(@account.fired, old @account.fired)
 
@@ -89,6 +97,7 @@ fn recipients(fighters: [Fighter], to: Recipient, act: Act) -> List<Size> {
 
 fn Scene.land_on(edit self, rules: Rules, place: Size, step: Step, cause: EventId) {
   claim @keeps_timers(old self)
+  claim @stays_ready(old self)
   claim @is_balanced(old self)
   claim identical(@account.fired, old @account.fired)
 

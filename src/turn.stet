@@ -1,6 +1,6 @@
 // The order of things within one turn.
 
-import ./account { EventId, Use, has_lost, turn_start }
+import ./account { EventId, Use, turn_start }
 import ./action { Choice }
 import ./chain
 import ./fighter { Cast, is_decided }
@@ -20,13 +20,16 @@ pub fn run(edit scene: Scene, rules: Rules, actor: Size, choice: Choice?) {
     }
   }
 
-  // Each charm reaches the end of the turn with as many active stacks as the actor began with.
+  // Each charm reaches the end of the turn with as many active stacks as the actor began with,
+  // less at most one for each that the account shows it lost other than by replacement.
   spec starter = (old scene).fighters[actor]
   claim before react_to_ending(late, _, _) {
     every charm: Name {
-      late.fighters[actor].active_stacks(charm)
-          == starter.stacks.count(stack => stack.charm.name == charm)
-        or has_lost(late.account.events, starter.creature.name, charm)
+      0
+        <= starter.stacks.count(stack => stack.charm.name == charm)
+          - late.fighters[actor].active_stacks(charm)
+        <= late.account.losses(starter.creature.name, charm)
+          - (old scene).account.losses(starter.creature.name, charm)
     }
   }
 
@@ -47,6 +50,7 @@ pub fn run(edit scene: Scene, rules: Rules, actor: Size, choice: Choice?) {
 
 fn take_action(edit scene: Scene, rules: Rules, actor: Size, choice: Choice?) {
   claim scene.keeps_timers(old scene)
+  claim scene.stays_ready(old scene)
   claim scene.is_balanced(old scene)
 
   name = scene.fighters[actor].creature.name
@@ -66,6 +70,7 @@ fn take_action(edit scene: Scene, rules: Rules, actor: Size, choice: Choice?) {
 // Returns the event that ends the turn.
 fn react_to_ending(edit scene: Scene, rules: Rules, actor: Size) -> EventId {
   claim scene.keeps_timers(old scene)
+  claim scene.stays_ready(old scene)
   claim scene.is_balanced(old scene)
 
   ending = scene.account.record(turn_start, scene.fighters[actor].creature.name, :turn_ended)
@@ -92,6 +97,7 @@ fn begin_cast(edit scene: Scene, rules: Rules, user: Size, choice: Choice) -> Ev
 
 fn release_if_ready(edit scene: Scene, rules: Rules, user: Size, event: EventId) {
   claim scene.keeps_timers(old scene)
+  claim scene.stays_ready(old scene)
   claim scene.is_balanced(old scene)
 
   cast = scene.fighters[user].cast else panic("the user is casting")
