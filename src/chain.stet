@@ -6,11 +6,9 @@
 
 import ./account { Firing }
 import ./fighter { Fighter, names_of }
+import ./holdings { Holding, holdings }
 import ./rules { Name, Reaction, Relation, Rules, Step }
 import ./scene { Act, Cue, Scene }
-
-// A reaction that a creature has, by nature or from some stacks of its charms.
-data Holding { owner: Size, reaction: Name, is_innate: Bool, stacks: Size }
 
 type Task = land(Step, Act) | react(Holding, Cue)
 
@@ -122,33 +120,6 @@ fn is_free_to_fire(scene: Scene, holding: Holding, cue: Cue) -> Bool {
   is_own_defeat = cue.trigger is :defeated and cue.subject == holding.owner
   (owner.is_standing() or is_own_defeat)
     and not scene.account.has_fired(owner.creature.name, holding.reaction)
-}
-
-// Lists everyone's reactions in the order that they fire: by the roster, and for each creature its
-// innate ones first, and then those of its charms, oldest first.
-fn holdings(fighters: [Fighter], ending_turn_of: Size?) -> List<Holding> {
-  var held = List<Holding>()
-  for owner, fighter in fighters {
-    first = held.size
-    if not fighter.is_asleep() {
-      for reaction in fighter.creature.reactions {
-        held.push(Holding { owner, reaction, is_innate: true, stacks: 0 })
-      }
-    }
-
-    for stack in fighter.stacks {
-      if ending_turn_of == owner and not fighter.is_active(stack) { continue }
-      for reaction in stack.charm.reactions {
-        if held[first..].find_where(holding => holding.reaction == reaction) is some(at) {
-          held[first + at].stacks += 1
-        } else {
-          held.push(Holding { owner, reaction, is_innate: false, stacks: 1 })
-        }
-      }
-    }
-  }
-
-  held
 }
 
 // Pairs each reaction with the first cue that sets it off.

@@ -6,7 +6,7 @@ import ./account {
   turn_start,
 }
 import ./ledger { Measure, is_booked, net_gain }
-import ./rules { Amount, Charm, Creature, Name }
+import ./rules { Amount, Charm, Creature, Name, are_distinct }
 import ./timeline { Pace }
 
 // However many charms stack up, a creature is neither frozen nor infinitely fast.
@@ -41,6 +41,8 @@ pub type Fighter {
 }
   claim @health <= @creature.health and @mana <= @creature.mana
   claim every stack in @stacks { stack.sits_out_turn <= @turns_begun }
+  claim are_distinct(@creature.reactions)
+  claim every stack in @stacks { are_distinct(stack.charm.reactions) }
 
   // No two stacks share an id, so a new one replaces just one.
   claim every stack in @stacks { stack.id <= @stacks_gained }
@@ -49,6 +51,8 @@ pub type Fighter {
   }
 
 pub fn Fighter.new(creature: Creature) -> Fighter {
+  proved require are_distinct(creature.reactions)
+
   Fighter { creature, health: creature.health, mana: creature.mana }
 }
 
@@ -206,6 +210,7 @@ fn Fighter.absorb(edit self, damage: Size, cause: EventId, edit account: Account
 // replaces the oldest, and reacts if that one would have.
 pub fn Fighter.gain(edit self, charm: Charm, cause: EventId, edit account: Account) {
   require @is_standing()
+  proved require are_distinct(charm.reactions)
 
   claim is_booked(self, account, old self, old account)
   claim @keeps_timers(old self, account.events)

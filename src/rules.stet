@@ -116,29 +116,33 @@ pub InvalidSetup is Shown {
 // A setup that has been checked, so that every name in it stands for exactly one thing.
 pub type Rules {
   pub readonly abilities: Map<Name, Ability>,
-  charms: Map<Name, Charm>,
+  pub readonly charms: Map<Name, Charm>,
   pub readonly reactions: Map<Name, Reaction>,
 }
+  claim every name, ability in @abilities { ability.name == name }
+  claim every name, charm in @charms { charm.name == name and are_distinct(charm.reactions) }
 
 pub fn Rules.new(setup: Setup) -> Rules fails InvalidSetup {
   claim if succeeds { are_distinct(setup.creatures.map(creature => creature.name)) }
+  claim if succeeds {
+    every creature in setup.creatures { are_distinct(creature.reactions) }
+  }
 
   if Set.of(setup.creatures.map(creature => creature.team)).size < 2 { fail :too_few_teams }
   _ = by_name("creature", setup.creatures, creature => creature.name)
-  rules = Rules {
-    abilities: by_name("ability", setup.abilities, ability => ability.name),
-    charms: by_name("charm", setup.charms, charm => charm.name),
-    reactions: by_name("reaction", setup.reactions, reaction => reaction.name),
-  }
+  abilities = by_name("ability", setup.abilities, ability => ability.name)
+  charms = by_name("charm", setup.charms, charm => charm.name)
+  reactions = by_name("reaction", setup.reactions, reaction => reaction.name)
 
   for creature in setup.creatures {
-    check_defined("ability", creature.abilities, rules.abilities)
-    check_defined("reaction", creature.reactions, rules.reactions)
+    check_defined("ability", creature.abilities, abilities)
+    check_defined("reaction", creature.reactions, reactions)
   }
 
-  for charm in setup.charms { check_defined("reaction", charm.reactions, rules.reactions) }
-  for reaction in setup.reactions { rules.check_steps(reaction.steps) }
+  for charm in setup.charms { check_defined("reaction", charm.reactions, reactions) }
 
+  rules = Rules { abilities, charms, reactions }
+  for reaction in setup.reactions { rules.check_steps(reaction.steps) }
   for ability in setup.abilities { rules.check_steps(ability.steps) }
   rules
 }
@@ -164,9 +168,25 @@ fn Rules.check_steps(self, steps: [Step]) {
   }
 }
 
-fn by_name<T: Copy + Owned>(kind: Str, items: [T], name_of: fn(T) -> Name) -> Map<Name, T> {
+fn by_name<T: Copy + Owned>(kind: Str, items: [T], name_of: pure fn(T) -> Name) -> Map<Name, T> {
+  claim if succeeds { are_distinct(items.map(item => name_of(item))) }
+  claim if succeeds {
+    every name, item in result {
+      name_of(item) == name and any given in items { identical(given, item) }
+    }
+  }
+
   var named = Map<Name, T>()
-  for item in items {
+  for done, item in items {
+    invariant every at in 0..done { named.has(name_of(items[at])) }
+    invariant every later in 0..done {
+      every earlier in 0..later { name_of(items[earlier]) != name_of(items[later]) }
+    }
+
+    invariant every key, value in named {
+      name_of(value) == key and any given in items { identical(given, value) }
+    }
+
     name = name_of(item)
     if named.has(name) { fail InvalidSetup.repeated(kind, name) }
     named[name] = item
@@ -176,6 +196,8 @@ fn by_name<T: Copy + Owned>(kind: Str, items: [T], name_of: fn(T) -> Name) -> Ma
 }
 
 fn check_defined<T>(kind: Str, names: [Name], defined: Map<Name, T>) {
+  claim if succeeds { are_distinct(names) }
+
   var seen = Set<Name>()
   for name in names {
     if not defined.has(name) { fail InvalidSetup.undefined(kind, name) }

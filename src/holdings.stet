@@ -1,0 +1,154 @@
+// Which reactions each creature has at one moment, and from how many stacks.
+
+import ./fighter { Fighter, Stack }
+import ./rules { Name }
+
+// A reaction that a creature has, by nature or from some stacks of its charms.
+pub data Holding { owner: Size, reaction: Name, is_innate: Bool, stacks: Size }
+
+// Lists everyone's reactions in the order that they fire: by the roster, and for each creature its
+// innate ones first, and then those of its charms, oldest first.
+pub fn holdings(fighters: [Fighter], ending_turn_of: Size?) -> List<Holding> {
+  claim every holding in result {
+    holding.owner < fighters.size
+      and is_held(holding, fighters[holding.owner], ending_turn_of == holding.owner)
+  }
+
+  claim every owner, fighter in fighters {
+    lists_all(result, owner, fighter, ending_turn_of == owner)
+  }
+
+  claim is_in_firing_order(result)
+
+  var held = List<Holding>()
+  for owner, fighter in fighters {
+    invariant every holding in held {
+      holding.owner < owner
+        and is_held(holding, fighters[holding.owner], ending_turn_of == holding.owner)
+    }
+
+    invariant every other in 0..owner {
+      lists_all(held, other, fighters[other], ending_turn_of == other)
+    }
+
+    invariant is_in_firing_order(held)
+
+    add_holdings(edit held, owner, fighter, ending_turn_of == owner)
+  }
+
+  held
+}
+
+fn add_holdings(edit held: List<Holding>, owner: Size, fighter: Fighter, is_ending_turn: Bool) {
+  proved require every holding in held { holding.owner < owner }
+  proved require is_in_firing_order(held)
+
+  claim held.size >= old held.size and every at, holding in old held { held[at] == holding }
+  claim every at in old held.size..held.size {
+    held[at].owner == owner and is_held(held[at], fighter, is_ending_turn)
+  }
+
+  claim lists_all(held, owner, fighter, is_ending_turn)
+  claim is_in_firing_order(held)
+
+  first = held.size
+  if not fighter.is_asleep() {
+    for done, reaction in fighter.creature.reactions {
+      invariant held
+        == old held + fighter.creature.reactions[..done].map(name => Holding {
+          owner,
+          reaction: name,
+          is_innate: true,
+          stacks: 0,
+        })
+
+      held.push(Holding { owner, reaction, is_innate: true, stacks: 0 })
+    }
+  }
+
+  for done, stack in fighter.stacks {
+    invariant held.size >= first and every at, holding in old held { held[at] == holding }
+    invariant is_in_firing_order(held)
+    invariant every at in first..held.size {
+      held[at].owner == owner
+        and held[at].is_innate == has_by_nature(fighter, held[at].reaction)
+        and held[at].stacks == fighter.stacks[..done].count(
+          one => gives(fighter, one, held[at].reaction, is_ending_turn)
+        )
+    }
+
+    invariant every name: Name {
+      if has_by_nature(fighter, name)
+          or fighter.stacks[..done].count(one => gives(fighter, one, name, is_ending_turn)) > 0 {
+        any at in first..held.size { held[at].reaction == name }
+      }
+    }
+
+    if is_ending_turn and not fighter.is_active(stack) { continue }
+    for next, reaction in stack.charm.reactions {
+      invariant held.size >= first and every at, holding in old held { held[at] == holding }
+      invariant is_in_firing_order(held)
+      invariant every at in first..held.size {
+        held[at].owner == owner
+          and held[at].is_innate == has_by_nature(fighter, held[at].reaction)
+          and held[at].stacks
+            == fighter.stacks[..done].count(
+              one => gives(fighter, one, held[at].reaction, is_ending_turn)
+            ) + Int(stack.charm.reactions[..next].has(held[at].reaction))
+      }
+
+      invariant every name: Name {
+        if has_by_nature(fighter, name)
+            or fighter.stacks[..done].count(one => gives(fighter, one, name, is_ending_turn)) > 0
+            or stack.charm.reactions[..next].has(name) {
+          any at in first..held.size { held[at].reaction == name }
+        }
+      }
+
+      if held[first..].find_where(holding => holding.reaction == reaction) is some(at) {
+        held[first + at].stacks += 1
+      } else {
+        held.push(Holding { owner, reaction, is_innate: false, stacks: 1 })
+      }
+    }
+  }
+}
+
+pub spec fn is_held(holding: Holding, fighter: Fighter, is_ending_turn: Bool) -> Bool {
+  holding.is_innate == has_by_nature(fighter, holding.reaction)
+    and holding.stacks == stacks_giving(fighter, holding.reaction, is_ending_turn)
+}
+
+pub spec fn lists_all(held: [Holding], owner: Int, fighter: Fighter, is_ending_turn: Bool) -> Bool {
+  every reaction: Name {
+    if has_by_nature(fighter, reaction) or stacks_giving(fighter, reaction, is_ending_turn) > 0 {
+      any holding in held { holding.owner == owner and holding.reaction == reaction }
+    }
+  }
+}
+
+// They go by the roster, each creature's innate ones first, and none is listed twice.
+spec fn is_in_firing_order(held: [Holding]) -> Bool {
+  every later in 0..held.size {
+    every earlier in 0..later {
+      held[earlier].owner < held[later].owner
+        or (held[earlier].owner == held[later].owner
+          and held[earlier].reaction != held[later].reaction
+          and (held[earlier].is_innate or not held[later].is_innate))
+    }
+  }
+}
+
+spec fn has_by_nature(fighter: Fighter, reaction: Name) -> Bool {
+  fighter.creature.reactions.has(reaction)
+    and every stack in fighter.stacks { not stack.charm.sleeps }
+}
+
+pub spec fn stacks_giving(fighter: Fighter, reaction: Name, is_ending_turn: Bool) -> Int {
+  fighter.stacks.count(stack => gives(fighter, stack, reaction, is_ending_turn))
+}
+
+spec fn gives(fighter: Fighter, stack: Stack, reaction: Name, is_ending_turn: Bool) -> Bool {
+  stack.charm.reactions.has(reaction)
+    and (not is_ending_turn or stack.sits_out_turn < fighter.turns_begun)
+}
