@@ -2,6 +2,7 @@
 
 import ./account { Account, Event, fires_once, is_linked, turn_start }
 import ./action { Action, Refusal }
+import ./causes { has_true_causes }
 import ./dice { Luck, Roller }
 import ./fighter { Fighter, is_decided, names_of }
 import ./ledger { balanced_tells_all, tells_every_change }
@@ -79,6 +80,7 @@ pub fn Battle.play(edit self, action: Action) -> Turn fails Refusal {
   }
 
   claim if succeeds { @is_in_order(before, result) }
+  claim if succeeds { has_true_causes(before.rules, result.events, 1) }
   claim if succeeds {
     tells_every_change(result.events, before.fighters, @fighters)
   }

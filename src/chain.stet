@@ -4,7 +4,8 @@
 // along with all that it sets off in turn, before the next begins. A creature's reaction fires at
 // most once in a turn, and that's why every chain ends.
 
-import ./account { Firing }
+import ./account { Account, Firing }
+import ./causes { is_called_for }
 import ./fighter { Fighter, names_of }
 import ./holdings { Holding, holdings }
 import ./rules { Name, Reaction, Relation, Rules, Step }
@@ -14,11 +15,15 @@ type Task = land(Step, Act) | react(Holding, Cue)
 
 // Lands an ability's steps, with all that they set off.
 pub fn perform(edit scene: Scene, rules: Rules, steps: [Step], act: Act) {
+  proved require every step in steps { is_called_for(rules, scene.account, act.event, step) }
+
   resolve(edit scene, rules, steps.map(step => Task.land(step, act)))
 }
 
 // Fires the reactions to something that no step did, such as the end of a turn.
 pub fn announce(edit scene: Scene, rules: Rules, cues: [Cue]) {
+  proved require every cue in cues { cue.is_in(scene.account) }
+
   ending_turn_of = cues.first_where(cue => cue.trigger is :turn_ended)?.subject
   held = holdings(scene.fighters, ending_turn_of)
   resolve(edit scene, rules, responses(scene, rules, held, cues))
@@ -26,7 +31,10 @@ pub fn announce(edit scene: Scene, rules: Rules, cues: [Cue]) {
 
 // This keeps its own stack, since a chain can be deeper than a host's.
 fn resolve(edit scene: Scene, rules: Rules, tasks: [Task]) {
+  proved require are_warranted(rules, scene.account, tasks)
+
   claim scene.keeps_timers(old scene)
+  claim scene.has_true_causes(rules, old scene)
   claim scene.stays_ready(old scene)
   claim scene.is_balanced(old scene)
 
@@ -41,7 +49,9 @@ fn resolve(edit scene: Scene, rules: Rules, tasks: [Task]) {
       pending.count(task => task is :land(_, _)),
       pending.size,
     )
+    invariant are_warranted(rules, scene.account, pending)
     invariant scene.keeps_timers(old scene)
+    invariant scene.has_true_causes(rules, old scene)
     invariant scene.stays_ready(old scene)
     invariant scene.is_balanced(old scene)
 
@@ -69,8 +79,12 @@ fn resolve(edit scene: Scene, rules: Rules, tasks: [Task]) {
 // What can react is settled before the step lands. So a charm can react to the blow that ends it,
 // and a sleeper can't counter the blow that wakes it.
 fn land(edit scene: Scene, rules: Rules, step: Step, act: Act) -> List<Task> {
+  proved require is_called_for(rules, scene.account, act.event, step)
+
+  claim are_warranted(rules, scene.account, result)
   claim result.all(task => task is :react(_, _))
   claim scene.keeps_timers(old scene)
+  claim scene.has_true_causes(rules, old scene)
   claim scene.stays_ready(old scene)
   claim scene.is_balanced(old scene)
   claim identical(scene.account.fired, old scene.account.fired)
@@ -82,9 +96,13 @@ fn land(edit scene: Scene, rules: Rules, step: Step, act: Act) -> List<Task> {
 
 // Returns the reaction's steps, unless something stopped it while it waited for earlier ones.
 fn fire(edit scene: Scene, rules: Rules, holding: Holding, cue: Cue) -> List<Task> {
+  proved require is_warranted(rules, scene.account, :react(holding, cue))
+
   spec pair = ((old scene).fighters[holding.owner].creature.name, holding.reaction)
 
   claim scene.account.extends(old scene.account) and scene.is_balanced(old scene)
+  claim are_warranted(rules, scene.account, result)
+  claim scene.has_true_causes(rules, old scene)
   claim scene.stays_ready(old scene)
   claim holding.owner < scene.fighters.size and identical(scene.fighters, old scene.fighters)
   claim (result.is_empty() and identical(scene.account.fired, old scene.account.fired))
@@ -124,6 +142,13 @@ fn is_free_to_fire(scene: Scene, holding: Holding, cue: Cue) -> Bool {
 
 // Pairs each reaction with the first cue that sets it off.
 fn responses(scene: Scene, rules: Rules, held: [Holding], cues: [Cue]) -> List<Task> {
+  claim every task in result {
+    task is :react(holding, cue)
+      and held.has(holding)
+      and cues.has(cue)
+      and rules.reactions.get(holding.reaction)?.trigger == cue.trigger
+  }
+
   var tasks = List<Task>()
   for holding in held {
     reaction = rules.reaction(holding.reaction)
@@ -151,6 +176,19 @@ fn is_related(fighters: [Fighter], owner: Size, relation: Relation, other: Size)
     :enemy => not fighters[other].is_ally_of(fighters[owner])
     :anyone => true
   }
+}
+
+// A step that's waiting is one that its act calls for, and a reaction waits on its own trigger.
+spec fn is_warranted(rules: Rules, account: Account, task: Task) -> Bool {
+  match task {
+    :land(step, act) => is_called_for(rules, account, act.event, step)
+    :react(holding, cue) =>
+      cue.is_in(account) and rules.reactions.get(holding.reaction)?.trigger == cue.trigger
+  }
+}
+
+spec fn are_warranted(rules: Rules, account: Account, tasks: [Task]) -> Bool {
+  every task in tasks { is_warranted(rules, account, task) }
 }
 
 // How many reactions could still fire in this turn, if everyone came to have all of them.

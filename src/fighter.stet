@@ -5,6 +5,7 @@ import ./account {
   Absorption, Account, Difference, Ending, EventId, Gain, Loss, Use, Windup, Event, is_cut_short,
   turn_start,
 }
+import ./causes { shows_only }
 import ./ledger { Measure, is_booked, net_gain }
 import ./rules { Amount, Charm, Creature, Name, are_distinct }
 import ./timeline { Pace }
@@ -89,6 +90,9 @@ pub fn Fighter.end_turn(edit self, cause: EventId, edit account: Account) {
   claim identical(self, Fighter { ..old self, stacks: @stacks })
   claim @stacks == (old @stacks).filter(stack => @turns_to_go(stack) >= 1)
   claim account.extends(old account)
+  claim every id in old account.events.size..account.events.size {
+    any stack in old @stacks { account.events[id] == @loss_of(stack, :expired, cause) }
+  }
 
   turn = @turns_begun
   @end_stacks(
@@ -165,6 +169,7 @@ pub fn Fighter.take_damage(edit self, damage: Size, cause: EventId, edit account
   claim is_booked(self, account, old self, old account)
   claim @keeps_timers(old self, account.events)
   claim @stays_ready(old self, account, old account)
+  claim shows_only(:damage, cause, account, old account)
   claim account.extends(old account) and identical(account.fired, old account.fired)
 
   amount = min(@absorb(damage, cause, edit account), @health)
@@ -185,6 +190,7 @@ fn Fighter.absorb(edit self, damage: Size, cause: EventId, edit account: Account
   claim is_booked(self, account, old self, old account)
   claim @keeps_timers(old self, account.events)
   claim @stays_ready(old self, account, old account)
+  claim shows_only(:damage, cause, account, old account)
   claim account.extends(old account) and identical(account.fired, old account.fired)
 
   var rest = damage
@@ -215,6 +221,7 @@ pub fn Fighter.gain(edit self, charm: Charm, cause: EventId, edit account: Accou
   claim is_booked(self, account, old self, old account)
   claim @keeps_timers(old self, account.events)
   claim @stays_ready(old self, account, old account)
+  claim shows_only(:apply(charm.name), cause, account, old account)
   claim account.extends(old account) and identical(account.fired, old account.fired)
 
   var sits_out_turn = @turns_begun
@@ -243,10 +250,11 @@ pub fn Fighter.gain(edit self, charm: Charm, cause: EventId, edit account: Accou
   if charm.sleeps { @interrupt(event, edit account) }
 }
 
-pub fn Fighter.dispel(edit self, charm: Str, cause: EventId, edit account: Account) {
+pub fn Fighter.dispel(edit self, charm: Name, cause: EventId, edit account: Account) {
   claim is_booked(self, account, old self, old account)
   claim @keeps_timers(old self, account.events)
   claim @stays_ready(old self, account, old account)
+  claim shows_only(:dispel(charm), cause, account, old account)
   claim account.extends(old account) and identical(account.fired, old account.fired)
 
   @end_stacks(stack => stack.charm.name == charm, :dispelled, cause, edit account)
@@ -263,6 +271,14 @@ fn Fighter.end_stacks(
   claim is_booked(self, account, old self, old account)
   claim identical(self, Fighter { ..old self, stacks: @stacks })
   claim @stacks == (old @stacks).filter(stack => not should_end(stack))
+  claim account.events.size
+    == old account.events.size + (old @stacks).count(stack => should_end(stack))
+  claim every id in old account.events.size..account.events.size {
+    any stack in old @stacks {
+      should_end(stack) and account.events[id] == @loss_of(stack, ending, cause)
+    }
+  }
+
   claim account.extends(old account) and identical(account.fired, old account.fired)
   claim every stack in old @stacks {
     if should_end(stack) and ending is not :expired {
@@ -324,6 +340,14 @@ pub spec fn names_of(fighters: [Fighter]) -> [Name] {
 pub spec fn Fighter.rightful_pace(self) -> Pace? {
   if @health == 0 { return none }
   @creature.speed * max(10, min(1000, 100 + @stacks.sum(stack => stack.charm.speed_percent)))
+}
+
+spec fn Fighter.loss_of(self, stack: Stack, ending: Ending, cause: EventId) -> Event {
+  Event {
+    cause,
+    creature: @creature.name,
+    change: :lost_charm(Loss { charm: stack.charm.name, stack: stack.id, ending }),
+  }
 }
 
 pub spec fn Fighter.bears(self, stack: Stack) -> Bool {

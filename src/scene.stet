@@ -1,6 +1,7 @@
 // A turn in progress, and how one step of an ability or a reaction lands in it.
 
 import ./account { Account, Change, EventId }
+import ./causes { has_true_causes, is_called_for, sets_off }
 import ./dice { Roller }
 import ./fighter { Fighter }
 import ./ledger { Measure, unexplained }
@@ -33,6 +34,14 @@ pub spec fn Scene.is_balanced(self, before: Scene) -> Bool {
   }
 }
 
+pub spec fn Scene.has_true_causes(self, rules: Rules, before: Scene) -> Bool {
+  has_true_causes(rules, @account.events, before.account.events.size)
+}
+
+pub spec fn Scene.is_turn_of(self, actor: Size) -> Bool {
+  actor < @fighters.size and @account.events.first()?.creature == @fighters[actor].creature.name
+}
+
 // One use of an ability or a reaction. The user and the target are places in the roster. A last
 // gasp is a reaction to the user's own defeat, which is all that the defeated can do.
 pub data Act { user: Size, target: Size?, event: EventId, is_last_gasp: Bool = false }
@@ -40,10 +49,18 @@ pub data Act { user: Size, target: Size?, event: EventId, is_last_gasp: Bool = f
 // Something that happened, which a reaction may be waiting for.
 pub data Cue { trigger: Trigger, subject: Size, instigator: Size, event: EventId }
 
+pub spec fn Cue.is_in(self, account: Account) -> Bool {
+  @event < account.events.size and sets_off(account.events[@event].change, @trigger)
+}
+
 // Lands a step on each of its recipients, in the order of the roster, and returns what there is to
 // react to.
 pub fn Scene.land(edit self, rules: Rules, step: Step, act: Act) -> List<Cue> {
+  proved require is_called_for(rules, @account, act.event, step)
+
+  claim every cue in result { cue.is_in(@account) }
   claim @keeps_timers(old self)
+  claim @has_true_causes(rules, old self)
   claim @stays_ready(old self)
   claim @is_balanced(old self)
   claim identical(@account.fired, old @account.fired)
@@ -72,6 +89,8 @@ table trigger_of(change: Change) -> Trigger? {
 
 // Returns a cue for each creature that some of an ability's steps are about to reach.
 pub fn Scene.targeted(self, steps: [Step], act: Act) -> List<Cue> {
+  claim every cue in result { cue.trigger is :targeted and cue.event == act.event }
+
   reached = Set.of(steps.flat_map(step => recipients(@fighters, step.to, act)))
   reached.keys()
     .sorted()
@@ -96,7 +115,10 @@ fn recipients(fighters: [Fighter], to: Recipient, act: Act) -> List<Size> {
 }
 
 fn Scene.land_on(edit self, rules: Rules, place: Size, step: Step, cause: EventId) {
+  proved require is_called_for(rules, @account, cause, step)
+
   claim @keeps_timers(old self)
+  claim @has_true_causes(rules, old self)
   claim @stays_ready(old self)
   claim @is_balanced(old self)
   claim identical(@account.fired, old @account.fired)

@@ -8,6 +8,9 @@ import ./rules { Name, Rules }
 import ./scene { Act, Cue, Scene }
 
 pub fn run(edit scene: Scene, rules: Rules, actor: Size, choice: Choice?) {
+  proved require scene.is_turn_of(actor)
+
+  claim scene.has_true_causes(rules, old scene)
   claim scene.fighters.size == (old scene.fighters).size
   claim scene.account.extends(old scene.account) and scene.is_balanced(old scene)
   claim every place, before in old scene.fighters {
@@ -49,7 +52,10 @@ pub fn run(edit scene: Scene, rules: Rules, actor: Size, choice: Choice?) {
 }
 
 fn take_action(edit scene: Scene, rules: Rules, actor: Size, choice: Choice?) {
+  proved require scene.is_turn_of(actor)
+
   claim scene.keeps_timers(old scene)
+  claim scene.has_true_causes(rules, old scene)
   claim scene.stays_ready(old scene)
   claim scene.is_balanced(old scene)
 
@@ -69,7 +75,13 @@ fn take_action(edit scene: Scene, rules: Rules, actor: Size, choice: Choice?) {
 
 // Returns the event that ends the turn.
 fn react_to_ending(edit scene: Scene, rules: Rules, actor: Size) -> EventId {
+  proved require scene.is_turn_of(actor)
+
+  claim result == old scene.account.events.size and result < scene.account.events.size
+  claim scene.account.events[result].change is :turn_ended
+    and scene.account.events[result].creature == scene.fighters[actor].creature.name
   claim scene.keeps_timers(old scene)
+  claim scene.has_true_causes(rules, old scene)
   claim scene.stays_ready(old scene)
   claim scene.is_balanced(old scene)
 
@@ -96,7 +108,14 @@ fn begin_cast(edit scene: Scene, rules: Rules, user: Size, choice: Choice) -> Ev
 }
 
 fn release_if_ready(edit scene: Scene, rules: Rules, user: Size, event: EventId) {
+  proved require user < scene.fighters.size and event < scene.account.events.size
+  proved require scene.account.events[event].creature == scene.fighters[user].creature.name
+  proved require if scene.fighters[user].cast is some(cast) and cast.turns_left == 0 {
+    scene.account.events[event].change == :used(cast.use)
+  }
+
   claim scene.keeps_timers(old scene)
+  claim scene.has_true_causes(rules, old scene)
   claim scene.stays_ready(old scene)
   claim scene.is_balanced(old scene)
 
