@@ -1,7 +1,7 @@
 // The account of a turn: all that happened, in order, with each event linked to its cause.
 
 import json { Json }
-import ./rules { Amount, Count, Name }
+import ./rules { Amount, Charm, Count, Name }
 
 // An event's position in its account.
 pub type EventId = Size
@@ -80,13 +80,15 @@ pub spec fn fires_once(events: [Event]) -> Bool {
   }
 }
 
-// Whether the events give a reason other than time for the end of a creature's stack.
-pub spec fn is_cut_short(events: [Event], creature: Name, stack: Int) -> Bool {
+// Whether the events give a reason other than time for the end of a creature's stack of a charm.
+pub spec fn is_cut_short(events: [Event], creature: Name, stack: Int, charm: Charm) -> Bool {
   any event in events {
     event.creature == creature
       and event.change is :lost_charm(loss)
       and loss.stack == stack
+      and loss.charm == charm.name
       and loss.ending is not :expired
+      and (loss.ending is not :broken or charm.breaks_on_damage)
   }
 }
 

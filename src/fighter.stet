@@ -146,6 +146,7 @@ pub fn Fighter.interrupt(edit self, cause: EventId, edit account: Account) {
 }
 
 pub fn Fighter.restore_mana(edit self, offered: Size, cause: EventId, edit account: Account) {
+  claim @mana == min(old @mana + offered, @creature.mana)
   claim is_booked(self, account, old self, old account)
 
   amount = min(offered, @creature.mana - @mana)
@@ -157,6 +158,7 @@ pub fn Fighter.restore_mana(edit self, offered: Size, cause: EventId, edit accou
 pub fn Fighter.heal(edit self, offered: Size, cause: EventId, edit account: Account) {
   require @is_standing()
 
+  claim @health == min(old @health + offered, @creature.health)
   claim is_booked(self, account, old self, old account)
 
   amount = min(offered, @creature.health - @health)
@@ -166,6 +168,7 @@ pub fn Fighter.heal(edit self, offered: Size, cause: EventId, edit account: Acco
 }
 
 pub fn Fighter.take_damage(edit self, damage: Size, cause: EventId, edit account: Account) {
+  claim @health == max(0, old @health - max(0, damage - (old self).shielding()))
   claim is_booked(self, account, old self, old account)
   claim @keeps_timers(old self, account.events)
   claim @stays_ready(old self, account, old account)
@@ -187,6 +190,9 @@ pub fn Fighter.take_damage(edit self, damage: Size, cause: EventId, edit account
 
 // Spends shields, oldest first, and returns the damage that gets through them.
 fn Fighter.absorb(edit self, damage: Size, cause: EventId, edit account: Account) -> Size {
+  // No shield is spent, or ends, but by absorbing that much.
+  claim result == max(0, damage - (old self).shielding())
+  claim @shielding() == (old self).shielding() - (damage - result) and @health == old @health
   claim is_booked(self, account, old self, old account)
   claim @keeps_timers(old self, account.events)
   claim @stays_ready(old self, account, old account)
@@ -196,6 +202,7 @@ fn Fighter.absorb(edit self, damage: Size, cause: EventId, edit account: Account
   var rest = damage
   while rest > 0 and @stacks.find_where(stack => stack.shield > 0) is some(at) {
     decreases rest
+    invariant rest <= damage and @shielding() == (old self).shielding() - (damage - rest)
 
     amount = min(rest, @stacks[at].shield)
     rest -= amount
@@ -204,7 +211,9 @@ fn Fighter.absorb(edit self, damage: Size, cause: EventId, edit account: Account
     absorption = Absorption { charm: charm.name, stack: id, amount, left: shield }
     event = account.record(cause, @creature.name, :absorbed(absorption))
     if shield == 0 {
+      spec before = @stacks
       @end_stacks(stack => stack.id == id, :used_up, event, edit account)
+      prove @stacks == before[..at] + before[at + 1..] by { removes_one(before, at) }
     }
   }
 
@@ -218,6 +227,13 @@ pub fn Fighter.gain(edit self, charm: Charm, cause: EventId, edit account: Accou
   require @is_standing()
   proved require are_distinct(charm.reactions)
 
+  // A stack is only replaced at its charm's limit, and then it's the oldest.
+  spec alike = (old @stacks).filter(stack => stack.charm.name == charm.name)
+  claim every stack in old @stacks {
+    @stacks.has(stack) == not (alike.size >= charm.max_stacks and stack == alike[0])
+  }
+
+  claim @stacks.last() is some(newest) and newest.charm == charm and newest.shield == charm.shield
   claim is_booked(self, account, old self, old account)
   claim @keeps_timers(old self, account.events)
   claim @stays_ready(old self, account, old account)
@@ -235,6 +251,9 @@ pub fn Fighter.gain(edit self, charm: Charm, cause: EventId, edit account: Accou
     prove @stacks == before[..oldest] + before[oldest + 1..] by { removes_one(before, oldest) }
   }
 
+  spec with_room = self
+  spec so_far = account
+  prove is_booked(self, account, old self, old account)
   @stacks_gained += 1
   @stacks.push(Stack {
     id: @stacks_gained,
@@ -246,11 +265,14 @@ pub fn Fighter.gain(edit self, charm: Charm, cause: EventId, edit account: Accou
 
   gain = Gain { charm: charm.name, stack: @stacks_gained, turns: charm.turns }
   event = account.record(cause, @creature.name, :gained_charm(gain))
+  prove is_booked(self, account, with_room, so_far)
+  prove is_booked(self, account, old self, old account)
   prove every name: Name { @active_stacks(name) == (old self).active_stacks(name) }
   if charm.sleeps { @interrupt(event, edit account) }
 }
 
 pub fn Fighter.dispel(edit self, charm: Name, cause: EventId, edit account: Account) {
+  claim @stacks == (old @stacks).filter(stack => stack.charm.name != charm)
   claim is_booked(self, account, old self, old account)
   claim @keeps_timers(old self, account.events)
   claim @stays_ready(old self, account, old account)
@@ -281,8 +303,10 @@ fn Fighter.end_stacks(
 
   claim account.extends(old account) and identical(account.fired, old account.fired)
   claim every stack in old @stacks {
-    if should_end(stack) and ending is not :expired {
-      is_cut_short(account.events, @creature.name, stack.id)
+    if should_end(stack)
+        and ending is not :expired
+        and (ending is not :broken or stack.charm.breaks_on_damage) {
+      is_cut_short(account.events, @creature.name, stack.id, stack.charm)
     }
   }
 
@@ -352,9 +376,7 @@ spec fn Fighter.loss_of(self, stack: Stack, ending: Ending, cause: EventId) -> E
 
 pub spec fn Fighter.bears(self, stack: Stack) -> Bool {
   any own in @stacks {
-    own.id == stack.id
-      and own.gained_on_turn == stack.gained_on_turn
-      and own.charm.turns == stack.charm.turns
+    own.id == stack.id and own.gained_on_turn == stack.gained_on_turn and own.charm == stack.charm
   }
 }
 
@@ -368,7 +390,7 @@ pub spec fn Fighter.keeps_timers(self, before: Fighter, events: [Event]) -> Bool
         or (stack.id > before.stacks_gained and stack.gained_on_turn == @turns_begun)
     })
     and (every stack in before.stacks {
-      @bears(stack) or is_cut_short(events, @creature.name, stack.id)
+      @bears(stack) or is_cut_short(events, @creature.name, stack.id, stack.charm)
     })
 }
 
@@ -381,6 +403,8 @@ pub spec fn Fighter.stays_ready(self, before: Fighter, account: Account, earlier
       <= account.losses(@creature.name, charm) - earlier.losses(@creature.name, charm)
   }
 }
+
+spec fn Fighter.shielding(self) -> Int { @stacks.sum(stack => stack.shield) }
 
 pub spec fn Fighter.active_stacks(self, charm: Name) -> Int {
   @stacks.count(stack => stack.charm.name == charm and @is_active(stack))
@@ -408,7 +432,7 @@ pub spec fn Fighter.has_aged(self, before: Fighter, own_turns: Int, events: [Eve
     and (every was in before.stacks {
       before.turns_to_go(was) == own_turns
         or @bears(was)
-        or is_cut_short(events, @creature.name, was.id)
+        or is_cut_short(events, @creature.name, was.id, was.charm)
     })
 }
 
