@@ -5,6 +5,7 @@ import ./action { Action, Refusal }
 import ./causes { has_true_causes }
 import ./dice { Luck, Roller }
 import ./fighter { Fighter, is_decided, names_of }
+import ./landings { never_lands_extra }
 import ./ledger { balanced_tells_all, tells_every_change }
 import ./rules { InvalidSetup, Name, Rules, Setup, are_distinct }
 import ./scene { Scene }
@@ -81,6 +82,7 @@ pub fn Battle.play(edit self, action: Action) -> Turn fails Refusal {
 
   claim if succeeds { @is_in_order(before, result) }
   claim if succeeds { has_true_causes(before.rules, result.events, 1) }
+  claim if succeeds { never_lands_extra(before.rules, result.events) }
   claim if succeeds {
     tells_every_change(result.events, before.fighters, @fighters)
   }

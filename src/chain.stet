@@ -4,11 +4,12 @@
 // along with all that it sets off in turn, before the next begins. A creature's reaction fires at
 // most once in a turn, and that's why every chain ends.
 
-import ./account { Account, Firing }
+import ./account { Account, EventId, Firing }
 import ./causes { is_called_for }
 import ./fighter { Fighter, names_of }
 import ./holdings { Holding, holdings }
-import ./rules { Name, Reaction, Relation, Rules, Step }
+import ./landings { spare_landings }
+import ./rules { are_distinct, Name, Reaction, Relation, Rules, Step }
 import ./scene { Act, Cue, Scene }
 
 type Task = land(Step, Act) | react(Holding, Cue)
@@ -16,6 +17,9 @@ type Task = land(Step, Act) | react(Holding, Cue)
 // Lands an ability's steps, with all that they set off.
 pub fn perform(edit scene: Scene, rules: Rules, steps: [Step], act: Act) {
   proved require every step in steps { is_called_for(rules, scene.account, act.event, step) }
+  proved require are_distinct(names_of(scene.fighters))
+
+  claim scene.lands_within(rules, old scene, act.event, steps.size)
 
   resolve(edit scene, rules, steps.map(step => Task.land(step, act)))
 }
@@ -23,6 +27,9 @@ pub fn perform(edit scene: Scene, rules: Rules, steps: [Step], act: Act) {
 // Fires the reactions to something that no step did, such as the end of a turn.
 pub fn announce(edit scene: Scene, rules: Rules, cues: [Cue]) {
   proved require every cue in cues { cue.is_in(scene.account) }
+  proved require are_distinct(names_of(scene.fighters))
+
+  claim scene.lands_nothing_extra(rules, old scene)
 
   ending_turn_of = cues.first_where(cue => cue.trigger is :turn_ended)?.subject
   held = holdings(scene.fighters, ending_turn_of)
@@ -32,7 +39,9 @@ pub fn announce(edit scene: Scene, rules: Rules, cues: [Cue]) {
 // This keeps its own stack, since a chain can be deeper than a host's.
 fn resolve(edit scene: Scene, rules: Rules, tasks: [Task]) {
   proved require are_warranted(rules, scene.account, tasks)
+  proved require are_distinct(names_of(scene.fighters))
 
+  claim pays_for(rules, scene, [], old scene, tasks)
   claim scene.keeps_timers(old scene)
   claim scene.has_true_causes(rules, old scene)
   claim scene.stays_ready(old scene)
@@ -50,6 +59,7 @@ fn resolve(edit scene: Scene, rules: Rules, tasks: [Task]) {
       pending.size,
     )
     invariant are_warranted(rules, scene.account, pending)
+    invariant pays_for(rules, scene, pending, old scene, tasks)
     invariant scene.keeps_timers(old scene)
     invariant scene.has_true_causes(rules, old scene)
     invariant scene.stays_ready(old scene)
@@ -80,7 +90,9 @@ fn resolve(edit scene: Scene, rules: Rules, tasks: [Task]) {
 // and a sleeper can't counter the blow that wakes it.
 fn land(edit scene: Scene, rules: Rules, step: Step, act: Act) -> List<Task> {
   proved require is_called_for(rules, scene.account, act.event, step)
+  proved require are_distinct(names_of(scene.fighters))
 
+  claim scene.lands_within(rules, old scene, act.event, 1)
   claim are_warranted(rules, scene.account, result)
   claim result.all(task => task is :react(_, _))
   claim scene.keeps_timers(old scene)
@@ -102,6 +114,7 @@ fn fire(edit scene: Scene, rules: Rules, holding: Holding, cue: Cue) -> List<Tas
 
   claim scene.account.extends(old scene.account) and scene.is_balanced(old scene)
   claim are_warranted(rules, scene.account, result)
+  claim pays_for(rules, scene, result, old scene, [])
   claim scene.has_true_causes(rules, old scene)
   claim scene.stays_ready(old scene)
   claim holding.owner < scene.fighters.size and identical(scene.fighters, old scene.fighters)
@@ -126,7 +139,12 @@ fn fire(edit scene: Scene, rules: Rules, holding: Holding, cue: Cue) -> List<Tas
   }
 
   var tasks = List<Task>()
-  for _ in 0..times {
+  for done in 0..times {
+    invariant tasks.size == done * reaction.steps.size
+    invariant every task in tasks {
+      task is :land(step, its_act) and its_act == act and reaction.steps.has(step)
+    }
+
     for step in reaction.steps { tasks.push(:land(step, act)) }
   }
 
@@ -189,6 +207,27 @@ spec fn is_warranted(rules: Rules, account: Account, task: Task) -> Bool {
 
 spec fn are_warranted(rules: Rules, account: Account, tasks: [Task]) -> Bool {
   every task in tasks { is_warranted(rules, account, task) }
+}
+
+// Each step that has landed or begun to wait was waiting before, or is allowed for by a new firing.
+spec fn pays_for(
+  rules: Rules,
+  scene: Scene,
+  waiting: [Task],
+  before: Scene,
+  were_waiting: [Task],
+) -> Bool {
+  every act: EventId {
+    every creature: Name {
+      spare_landings(rules, scene.account.events, act, creature) - steps_among(waiting, act)
+        >= spare_landings(rules, before.account.events, act, creature)
+          - steps_among(were_waiting, act)
+    }
+  }
+}
+
+spec fn steps_among(tasks: [Task], event: EventId) -> Int {
+  tasks.count(task => task is :land(_, act) and act.event == event)
 }
 
 // How many reactions could still fire in this turn, if everyone came to have all of them.

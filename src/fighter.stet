@@ -6,6 +6,7 @@ import ./account {
   turn_start,
 }
 import ./causes { shows_only }
+import ./landings { lands_nothing, lands_once }
 import ./ledger { Measure, is_booked, net_gain }
 import ./rules { Amount, Charm, Creature, Name, are_distinct }
 import ./timeline { Pace }
@@ -89,6 +90,7 @@ pub fn Fighter.end_turn(edit self, cause: EventId, edit account: Account) {
   claim is_booked(self, account, old self, old account)
   claim identical(self, Fighter { ..old self, stacks: @stacks })
   claim @stacks == (old @stacks).filter(stack => @turns_to_go(stack) >= 1)
+  claim lands_nothing(account, old account)
   claim account.extends(old account)
   claim every id in old account.events.size..account.events.size {
     any stack in old @stacks { account.events[id] == @loss_of(stack, :expired, cause) }
@@ -173,6 +175,7 @@ pub fn Fighter.take_damage(edit self, damage: Size, cause: EventId, edit account
   claim @keeps_timers(old self, account.events)
   claim @stays_ready(old self, account, old account)
   claim shows_only(:damage, cause, account, old account)
+  claim lands_once(cause, @creature.name, account, old account)
   claim account.extends(old account) and identical(account.fired, old account.fired)
 
   amount = min(@absorb(damage, cause, edit account), @health)
@@ -197,19 +200,25 @@ fn Fighter.absorb(edit self, damage: Size, cause: EventId, edit account: Account
   claim @keeps_timers(old self, account.events)
   claim @stays_ready(old self, account, old account)
   claim shows_only(:damage, cause, account, old account)
+  claim lands_nothing(account, old account)
   claim account.extends(old account) and identical(account.fired, old account.fired)
 
   var rest = damage
   while rest > 0 and @stacks.find_where(stack => stack.shield > 0) is some(at) {
     decreases rest
     invariant rest <= damage and @shielding() == (old self).shielding() - (damage - rest)
+    invariant is_booked(self, account, old self, old account)
 
+    spec shielded = self
+    spec so_far = account
     amount = min(rest, @stacks[at].shield)
     rest -= amount
     @stacks[at].shield -= amount
     Stack { id, charm, shield, .. } = @stacks[at]
     absorption = Absorption { charm: charm.name, stack: id, amount, left: shield }
     event = account.record(cause, @creature.name, :absorbed(absorption))
+    prove is_booked(self, account, shielded, so_far)
+    prove is_booked(self, account, old self, old account)
     if shield == 0 {
       spec before = @stacks
       @end_stacks(stack => stack.id == id, :used_up, event, edit account)
@@ -238,6 +247,7 @@ pub fn Fighter.gain(edit self, charm: Charm, cause: EventId, edit account: Accou
   claim @keeps_timers(old self, account.events)
   claim @stays_ready(old self, account, old account)
   claim shows_only(:apply(charm.name), cause, account, old account)
+  claim lands_once(cause, @creature.name, account, old account)
   claim account.extends(old account) and identical(account.fired, old account.fired)
 
   var sits_out_turn = @turns_begun
@@ -277,6 +287,7 @@ pub fn Fighter.dispel(edit self, charm: Name, cause: EventId, edit account: Acco
   claim @keeps_timers(old self, account.events)
   claim @stays_ready(old self, account, old account)
   claim shows_only(:dispel(charm), cause, account, old account)
+  claim lands_nothing(account, old account)
   claim account.extends(old account) and identical(account.fired, old account.fired)
 
   @end_stacks(stack => stack.charm.name == charm, :dispelled, cause, edit account)
@@ -293,6 +304,7 @@ fn Fighter.end_stacks(
   claim is_booked(self, account, old self, old account)
   claim identical(self, Fighter { ..old self, stacks: @stacks })
   claim @stacks == (old @stacks).filter(stack => not should_end(stack))
+  claim lands_nothing(account, old account)
   claim account.events.size
     == old account.events.size + (old @stacks).count(stack => should_end(stack))
   claim every id in old account.events.size..account.events.size {

@@ -3,9 +3,10 @@
 import ./account { Account, Change, EventId }
 import ./causes { has_true_causes, is_called_for, sets_off }
 import ./dice { Roller }
-import ./fighter { Fighter }
+import ./fighter { Fighter, names_of }
+import ./landings { landings, lands_once, spare_landings }
 import ./ledger { Measure, unexplained }
-import ./rules { Name, Recipient, Rules, Step, Trigger }
+import ./rules { Name, Recipient, Rules, Step, Trigger, are_distinct }
 
 pub data Scene { fighters: List<Fighter>, roller: Roller, account: Account }
 
@@ -38,6 +39,26 @@ pub spec fn Scene.has_true_causes(self, rules: Rules, before: Scene) -> Bool {
   has_true_causes(rules, @account.events, before.account.events.size)
 }
 
+// Nothing has landed but what new acts allow for, and `steps` steps of the act at `event`.
+pub spec fn Scene.lands_within(
+  self,
+  rules: Rules,
+  before: Scene,
+  event: EventId,
+  steps: Int,
+) -> Bool {
+  every act: EventId {
+    every creature: Name {
+      spare_landings(rules, @account.events, act, creature) + (if act == event { steps } else { 0 })
+        >= spare_landings(rules, before.account.events, act, creature)
+    }
+  }
+}
+
+pub spec fn Scene.lands_nothing_extra(self, rules: Rules, before: Scene) -> Bool {
+  @lands_within(rules, before, 0, 0)
+}
+
 pub spec fn Scene.is_turn_of(self, actor: Size) -> Bool {
   actor < @fighters.size and @account.events.first()?.creature == @fighters[actor].creature.name
 }
@@ -57,7 +78,9 @@ pub spec fn Cue.is_in(self, account: Account) -> Bool {
 // react to.
 pub fn Scene.land(edit self, rules: Rules, step: Step, act: Act) -> List<Cue> {
   proved require is_called_for(rules, @account, act.event, step)
+  proved require are_distinct(names_of(@fighters))
 
+  claim @lands_within(rules, old self, act.event, 1)
   claim every cue in result { cue.is_in(@account) }
   claim @keeps_timers(old self)
   claim @has_true_causes(rules, old self)
@@ -67,7 +90,18 @@ pub fn Scene.land(edit self, rules: Rules, step: Step, act: Act) -> List<Cue> {
 
   var cues = List<Cue>()
   if not @fighters[act.user].is_standing() and not act.is_last_gasp { return cues }
-  for subject in recipients(@fighters, step.to, act) {
+  subjects = recipients(@fighters, step.to, act)
+  for done, subject in subjects {
+    invariant every event: EventId {
+      every creature: Name {
+        landings(@account.events, event, creature) - landings(old @account.events, event, creature)
+          <= Int(
+            event == act.event
+              and any at in 0..done { (old self).fighters[subjects[at]].creature.name == creature }
+          )
+      }
+    }
+
     first_event = @account.events.size
     @land_on(rules, subject, step, act.event)
     for event in first_event..@account.events.size {
@@ -99,6 +133,21 @@ pub fn Scene.targeted(self, steps: [Step], act: Act) -> List<Cue> {
 
 // Nothing lands on a defeated creature.
 fn recipients(fighters: [Fighter], to: Recipient, act: Act) -> List<Size> {
+  claim every later in 0..result.size {
+    every earlier in 0..later { result[earlier] < result[later] }
+  }
+
+  claim every place in result { place < fighters.size }
+  claim every place, fighter in fighters {
+    result.has(place)
+      == (fighter.health > 0 and match to {
+        :target => act.target == place
+        :user => act.user == place
+        :allies => fighter.creature.team == fighters[act.user].creature.team
+        :enemies => fighter.creature.team != fighters[act.user].creature.team
+      })
+  }
+
   var places = List<Size>()
   for place, fighter in fighters {
     is_included = match to {
@@ -117,6 +166,7 @@ fn recipients(fighters: [Fighter], to: Recipient, act: Act) -> List<Size> {
 fn Scene.land_on(edit self, rules: Rules, place: Size, step: Step, cause: EventId) {
   proved require is_called_for(rules, @account, cause, step)
 
+  claim lands_once(cause, @fighters[place].creature.name, @account, old @account)
   claim @keeps_timers(old self)
   claim @has_true_causes(rules, old self)
   claim @stays_ready(old self)

@@ -3,13 +3,16 @@
 import ./account { EventId, Use, turn_start }
 import ./action { Choice }
 import ./chain
-import ./fighter { Cast, is_decided }
-import ./rules { Name, Rules }
+import ./fighter { Cast, is_decided, names_of }
+import ./landings { allowance }
+import ./rules { Name, Rules, are_distinct }
 import ./scene { Act, Cue, Scene }
 
 pub fn run(edit scene: Scene, rules: Rules, actor: Size, choice: Choice?) {
   proved require scene.is_turn_of(actor)
+  proved require are_distinct(names_of(scene.fighters))
 
+  claim scene.lands_nothing_extra(rules, old scene)
   claim scene.has_true_causes(rules, old scene)
   claim scene.fighters.size == (old scene.fighters).size
   claim scene.account.extends(old scene.account) and scene.is_balanced(old scene)
@@ -53,7 +56,9 @@ pub fn run(edit scene: Scene, rules: Rules, actor: Size, choice: Choice?) {
 
 fn take_action(edit scene: Scene, rules: Rules, actor: Size, choice: Choice?) {
   proved require scene.is_turn_of(actor)
+  proved require are_distinct(names_of(scene.fighters))
 
+  claim scene.lands_nothing_extra(rules, old scene)
   claim scene.keeps_timers(old scene)
   claim scene.has_true_causes(rules, old scene)
   claim scene.stays_ready(old scene)
@@ -76,7 +81,9 @@ fn take_action(edit scene: Scene, rules: Rules, actor: Size, choice: Choice?) {
 // Returns the event that ends the turn.
 fn react_to_ending(edit scene: Scene, rules: Rules, actor: Size) -> EventId {
   proved require scene.is_turn_of(actor)
+  proved require are_distinct(names_of(scene.fighters))
 
+  claim scene.lands_nothing_extra(rules, old scene)
   claim result == old scene.account.events.size and result < scene.account.events.size
   claim scene.account.events[result].change is :turn_ended
     and scene.account.events[result].creature == scene.fighters[actor].creature.name
@@ -114,6 +121,14 @@ fn release_if_ready(edit scene: Scene, rules: Rules, user: Size, event: EventId)
     scene.account.events[event].change == :used(cast.use)
   }
 
+  proved require are_distinct(names_of(scene.fighters))
+
+  claim scene.lands_within(
+    rules,
+    old scene,
+    event,
+    allowance(rules, (old scene).account.events[event]),
+  )
   claim scene.keeps_timers(old scene)
   claim scene.has_true_causes(rules, old scene)
   claim scene.stays_ready(old scene)
