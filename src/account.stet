@@ -102,6 +102,22 @@ pub spec fn Account.losses(self, creature: Name, charm: Name) -> Int {
   )
 }
 
+// Whether a creature's reaction fired, with from `least` to `most` as its number of times.
+pub spec fn Account.shows_firing(
+  self,
+  creature: Name,
+  reaction: Name,
+  least: Int,
+  most: Int,
+) -> Bool {
+  any event in @events {
+    event.creature == creature
+      and event.change is :reacted(firing)
+      and firing.reaction == reaction
+      and least <= firing.times <= most
+  }
+}
+
 pub spec fn Account.extends(self, earlier: Account) -> Bool {
   earlier.events.size <= @events.size and every id, event in earlier.events { @events[id] == event }
 }

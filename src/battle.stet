@@ -4,7 +4,7 @@ import ./account { Account, Event, fires_once, is_linked, turn_start }
 import ./action { Action, Refusal }
 import ./causes { has_true_causes }
 import ./dice { Luck, Roller }
-import ./fighter { Fighter, is_decided, names_of }
+import ./fighter { Fighter, is_decided, names_of, stay_defeated }
 import ./landings { never_lands_extra }
 import ./ledger { balanced_tells_all, tells_every_change }
 import ./rules { InvalidSetup, Name, Rules, Setup, are_distinct }
@@ -73,7 +73,7 @@ pub fn Battle.play(edit self, action: Action) -> Turn fails Refusal {
   claim terminates
   claim if fails { identical(self, before) }
   claim if succeeds { is_linked(result.events) and fires_once(result.events) }
-  claim @fighters.size == before.fighters.size
+  claim @fighters.size == before.fighters.size and stay_defeated(before.fighters, @fighters)
   claim if succeeds {
     every place, fighter in @fighters {
       fighter.has_aged(before.fighters[place], Int(before.next() == place), result.events)

@@ -7,9 +7,9 @@
 import ./account { Account, EventId, Firing }
 import ./causes { is_called_for }
 import ./fighter { Fighter, names_of }
-import ./holdings { Holding, holdings }
+import ./holdings { Holding, has_by_nature, holdings, stacks_giving }
 import ./landings { spare_landings }
-import ./rules { are_distinct, Name, Reaction, Relation, Rules, Step }
+import ./rules { Name, Reaction, Relation, Rules, Step, Trigger, are_distinct }
 import ./scene { Act, Cue, Scene }
 
 type Task = land(Step, Act) | react(Holding, Cue)
@@ -20,6 +20,7 @@ pub fn perform(edit scene: Scene, rules: Rules, steps: [Step], act: Act) {
   proved require are_distinct(names_of(scene.fighters))
 
   claim scene.lands_within(rules, old scene, act.event, steps.size)
+  claim saves_ending_reactions(rules, scene.account, old scene.account)
 
   resolve(edit scene, rules, steps.map(step => Task.land(step, act)))
 }
@@ -30,6 +31,15 @@ pub fn announce(edit scene: Scene, rules: Rules, cues: [Cue]) {
   proved require are_distinct(names_of(scene.fighters))
 
   claim scene.lands_nothing_extra(rules, old scene)
+  claim if every cue in cues { cue.trigger is not :turn_ended } {
+    saves_ending_reactions(rules, scene.account, old scene.account)
+  }
+
+  claim if cues.size == 1
+      and cues[0].trigger is :turn_ended
+      and cues[0].instigator == cues[0].subject {
+    has_answered_ending(rules, scene, old scene, cues[0].subject)
+  }
 
   ending_turn_of = cues.first_where(cue => cue.trigger is :turn_ended)?.subject
   held = holdings(scene.fighters, ending_turn_of)
@@ -41,8 +51,11 @@ fn resolve(edit scene: Scene, rules: Rules, tasks: [Task]) {
   proved require are_warranted(rules, scene.account, tasks)
   proved require are_distinct(names_of(scene.fighters))
 
+  claim every task in tasks { is_settled(scene, task) }
+  claim counts_ending_reactions(rules, scene, old scene, tasks)
   claim pays_for(rules, scene, [], old scene, tasks)
   claim scene.keeps_timers(old scene)
+  claim scene.revives_nobody(old scene)
   claim scene.has_true_causes(rules, old scene)
   claim scene.stays_ready(old scene)
   claim scene.is_balanced(old scene)
@@ -59,6 +72,13 @@ fn resolve(edit scene: Scene, rules: Rules, tasks: [Task]) {
       pending.size,
     )
     invariant are_warranted(rules, scene.account, pending)
+    invariant every task in tasks { pending.has(task) or is_settled(scene, task) }
+    invariant every task in pending {
+      if task is :react(_, cue) and cue.trigger is :turn_ended { tasks.has(task) }
+    }
+
+    invariant counts_ending_reactions(rules, scene, old scene, tasks)
+    invariant scene.revives_nobody(old scene)
     invariant pays_for(rules, scene, pending, old scene, tasks)
     invariant scene.keeps_timers(old scene)
     invariant scene.has_true_causes(rules, old scene)
@@ -94,8 +114,9 @@ fn land(edit scene: Scene, rules: Rules, step: Step, act: Act) -> List<Task> {
 
   claim scene.lands_within(rules, old scene, act.event, 1)
   claim are_warranted(rules, scene.account, result)
-  claim result.all(task => task is :react(_, _))
+  claim result.all(task => task is :react(_, cue) and cue.trigger is not :turn_ended)
   claim scene.keeps_timers(old scene)
+  claim scene.revives_nobody(old scene)
   claim scene.has_true_causes(rules, old scene)
   claim scene.stays_ready(old scene)
   claim scene.is_balanced(old scene)
@@ -114,6 +135,19 @@ fn fire(edit scene: Scene, rules: Rules, holding: Holding, cue: Cue) -> List<Tas
 
   claim scene.account.extends(old scene.account) and scene.is_balanced(old scene)
   claim are_warranted(rules, scene.account, result)
+  claim is_settled(scene, :react(holding, cue))
+  claim every creature: Name {
+    every reaction: Name {
+      if scene.account.fired.has((creature, reaction))
+          != (old scene).account.fired.has((creature, reaction)) {
+        (creature, reaction) == pair
+          and scene.account.fired.has(pair)
+          and shows_firing(scene, holding)
+      }
+    }
+  }
+
+  claim result.all(task => task is :land(_, _))
   claim pays_for(rules, scene, result, old scene, [])
   claim scene.has_true_causes(rules, old scene)
   claim scene.stays_ready(old scene)
@@ -167,8 +201,20 @@ fn responses(scene: Scene, rules: Rules, held: [Holding], cues: [Cue]) -> List<T
       and rules.reactions.get(holding.reaction)?.trigger == cue.trigger
   }
 
+  claim every holding in held {
+    if is_awaited(scene, rules, holding, cues) {
+      any task in result { task is :react(own, _) and own == holding }
+    }
+  }
+
   var tasks = List<Task>()
-  for holding in held {
+  for done, holding in held {
+    invariant every at in 0..done {
+      if is_awaited(scene, rules, held[at], cues) {
+        any task in tasks { task is :react(own, _) and own == held[at] }
+      }
+    }
+
     reaction = rules.reaction(holding.reaction)
     cue = cues.first_where(
       cue => is_set_off(scene.fighters, holding.owner, reaction, cue)
@@ -193,6 +239,113 @@ fn is_related(fighters: [Fighter], owner: Size, relation: Relation, other: Size)
     :other_ally => other != owner and fighters[other].is_ally_of(fighters[owner])
     :enemy => not fighters[other].is_ally_of(fighters[owner])
     :anyone => true
+  }
+}
+
+// The rest is what the claims say about chains.
+
+// Each charm's reaction to the end of the actor's turn has fired, once for each stack that was
+// ready and at most once more if it's innate too. Only its bearer's defeat can have stopped it.
+pub spec fn has_answered_ending(rules: Rules, scene: Scene, before: Scene, actor: Size) -> Bool {
+  ending = Cue { trigger: :turn_ended, subject: actor, instigator: actor, event: 0 }
+  every owner, bearer in before.fighters {
+    every name, reaction in rules.reactions {
+      not waits_for(before.fighters, owner, reaction, ending)
+        or before.account.fired.has((bearer.creature.name, name))
+        or scene.fighters.get(owner)?.health == 0
+        or has_fired_for_stacks(scene.account, bearer, name, owner == actor)
+    }
+  }
+}
+
+spec fn has_fired_for_stacks(
+  account: Account,
+  bearer: Fighter,
+  reaction: Name,
+  is_actor: Bool,
+) -> Bool {
+  ready = stacks_giving(bearer, reaction, is_actor)
+  most = ready + Int(has_by_nature(bearer, reaction))
+  ready == 0 or account.shows_firing(bearer.creature.name, reaction, ready, most)
+}
+
+// No reaction to the end of a turn has been used up since the earlier account.
+pub spec fn saves_ending_reactions(rules: Rules, account: Account, earlier: Account) -> Bool {
+  every creature: Name {
+    every reaction: Name {
+      not is_new_ending_firing(rules, account, earlier, creature, reaction)
+    }
+  }
+}
+
+spec fn is_new_ending_firing(
+  rules: Rules,
+  account: Account,
+  earlier: Account,
+  creature: Name,
+  reaction: Name,
+) -> Bool {
+  rules.reactions.get(reaction)?.trigger == Trigger.turn_ended
+    and account.fired.has((creature, reaction))
+    and not earlier.fired.has((creature, reaction))
+}
+
+// Each reaction to the end of a turn that has fired since was one of the tasks, and had its count.
+spec fn counts_ending_reactions(rules: Rules, scene: Scene, before: Scene, tasks: [Task]) -> Bool {
+  every creature: Name {
+    every reaction: Name {
+      if is_new_ending_firing(rules, scene.account, before.account, creature, reaction) {
+        any task in tasks {
+          task is :react(holding, _)
+            and holding.reaction == reaction
+            and shows_firing(scene, holding)
+            and scene.fighters[holding.owner].creature.name == creature
+        }
+      }
+    }
+  }
+}
+
+spec fn shows_firing(scene: Scene, holding: Holding) -> Bool {
+  scene.fighters.get(holding.owner) is some(owner)
+    and scene.account.shows_firing(
+      owner.creature.name,
+      holding.reaction,
+      holding.stacks,
+      holding.stacks + Int(holding.is_innate),
+    )
+}
+
+// A charm's reaction that was set off has fired, unless its bearer has been defeated.
+spec fn is_settled(scene: Scene, task: Task) -> Bool {
+  :react(holding, _) = task else return true
+  owner = scene.fighters.get(holding.owner) else return true
+  holding.stacks == 0
+    or owner.health == 0
+    or scene.account.fired.has((owner.creature.name, holding.reaction))
+}
+
+// Whether one of the cues sets off a reaction that its standing owner has yet to use.
+spec fn is_awaited(scene: Scene, rules: Rules, holding: Holding, cues: [Cue]) -> Bool {
+  owner = scene.fighters.get(holding.owner) else return false
+  reaction = rules.reactions.get(holding.reaction) else return false
+  owner.health > 0
+    and not scene.account.fired.has((owner.creature.name, holding.reaction))
+    and any cue in cues { waits_for(scene.fighters, holding.owner, reaction, cue) }
+}
+
+spec fn waits_for(fighters: [Fighter], owner: Int, reaction: Reaction, cue: Cue) -> Bool {
+  reaction.trigger == cue.trigger
+    and stands_as(fighters, owner, reaction.subject, cue.subject)
+    and stands_as(fighters, owner, reaction.instigator, cue.instigator)
+}
+
+spec fn stands_as(fighters: [Fighter], owner: Int, relation: Relation, other: Int) -> Bool {
+  if other == owner { return relation is :itself | :ally | :anyone }
+  if fighters.get(other)?.creature.team == fighters.get(owner)?.creature.team {
+    relation is :ally | :other_ally | :anyone
+  } else {
+    relation is :enemy | :anyone
   }
 }
 

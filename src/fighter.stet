@@ -246,6 +246,7 @@ pub fn Fighter.gain(edit self, charm: Charm, cause: EventId, edit account: Accou
   claim is_booked(self, account, old self, old account)
   claim @keeps_timers(old self, account.events)
   claim @stays_ready(old self, account, old account)
+  claim @health == old @health
   claim shows_only(:apply(charm.name), cause, account, old account)
   claim lands_once(cause, @creature.name, account, old account)
   claim account.extends(old account) and identical(account.fired, old account.fired)
@@ -286,6 +287,7 @@ pub fn Fighter.dispel(edit self, charm: Name, cause: EventId, edit account: Acco
   claim is_booked(self, account, old self, old account)
   claim @keeps_timers(old self, account.events)
   claim @stays_ready(old self, account, old account)
+  claim @health == old @health
   claim shows_only(:dispel(charm), cause, account, old account)
   claim lands_nothing(account, old account)
   claim account.extends(old account) and identical(account.fired, old account.fired)
@@ -371,6 +373,11 @@ pub fn is_decided(fighters: [Fighter]) -> Bool {
 
 pub spec fn names_of(fighters: [Fighter]) -> [Name] {
   fighters.map(fighter => fighter.creature.name)
+}
+
+pub spec fn stay_defeated(before: [Fighter], after: [Fighter]) -> Bool {
+  after.size == before.size
+    and every place, was in before { was.health > 0 or after[place].health == 0 }
 }
 
 pub spec fn Fighter.rightful_pace(self) -> Pace? {

@@ -139,7 +139,7 @@ spec fn is_in_firing_order(held: [Holding]) -> Bool {
   }
 }
 
-spec fn has_by_nature(fighter: Fighter, reaction: Name) -> Bool {
+pub spec fn has_by_nature(fighter: Fighter, reaction: Name) -> Bool {
   fighter.creature.reactions.has(reaction)
     and every stack in fighter.stacks { not stack.charm.sleeps }
 }

@@ -3,7 +3,7 @@
 import ./account { Account, Change, EventId }
 import ./causes { has_true_causes, is_called_for, sets_off }
 import ./dice { Roller }
-import ./fighter { Fighter, names_of }
+import ./fighter { Fighter, names_of, stay_defeated }
 import ./landings { landings, lands_once, spare_landings }
 import ./ledger { Measure, unexplained }
 import ./rules { Name, Recipient, Rules, Step, Trigger, are_distinct }
@@ -59,6 +59,10 @@ pub spec fn Scene.lands_nothing_extra(self, rules: Rules, before: Scene) -> Bool
   @lands_within(rules, before, 0, 0)
 }
 
+pub spec fn Scene.revives_nobody(self, before: Scene) -> Bool {
+  stay_defeated(before.fighters, @fighters)
+}
+
 pub spec fn Scene.is_turn_of(self, actor: Size) -> Bool {
   actor < @fighters.size and @account.events.first()?.creature == @fighters[actor].creature.name
 }
@@ -81,8 +85,9 @@ pub fn Scene.land(edit self, rules: Rules, step: Step, act: Act) -> List<Cue> {
   proved require are_distinct(names_of(@fighters))
 
   claim @lands_within(rules, old self, act.event, 1)
-  claim every cue in result { cue.is_in(@account) }
+  claim every cue in result { cue.is_in(@account) and cue.trigger is not :turn_ended }
   claim @keeps_timers(old self)
+  claim @revives_nobody(old self)
   claim @has_true_causes(rules, old self)
   claim @stays_ready(old self)
   claim @is_balanced(old self)
@@ -168,6 +173,7 @@ fn Scene.land_on(edit self, rules: Rules, place: Size, step: Step, cause: EventI
 
   claim lands_once(cause, @fighters[place].creature.name, @account, old @account)
   claim @keeps_timers(old self)
+  claim @revives_nobody(old self)
   claim @has_true_causes(rules, old self)
   claim @stays_ready(old self)
   claim @is_balanced(old self)

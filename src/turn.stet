@@ -14,7 +14,7 @@ pub fn run(edit scene: Scene, rules: Rules, actor: Size, choice: Choice?) {
 
   claim scene.lands_nothing_extra(rules, old scene)
   claim scene.has_true_causes(rules, old scene)
-  claim scene.fighters.size == (old scene.fighters).size
+  claim scene.fighters.size == (old scene.fighters).size and scene.revives_nobody(old scene)
   claim scene.account.extends(old scene.account) and scene.is_balanced(old scene)
   claim every place, before in old scene.fighters {
     scene.fighters[place].creature == before.creature
@@ -24,6 +24,12 @@ pub fn run(edit scene: Scene, rules: Rules, actor: Size, choice: Choice?) {
     if before.is_between_turns() {
       scene.fighters[place].has_aged(before, Int(place == actor), scene.account.events)
     }
+  }
+
+  // Every turn reaches its end, and with none of the reactions to that used up.
+  claim react_to_ending.calls.size == 1
+  claim before react_to_ending(late, _, _) {
+    chain.saves_ending_reactions(rules, late.account, old scene.account)
   }
 
   // Each charm reaches the end of the turn with as many active stacks as the actor began with,
@@ -60,9 +66,12 @@ fn take_action(edit scene: Scene, rules: Rules, actor: Size, choice: Choice?) {
 
   claim scene.lands_nothing_extra(rules, old scene)
   claim scene.keeps_timers(old scene)
+  claim scene.revives_nobody(old scene)
   claim scene.has_true_causes(rules, old scene)
   claim scene.stays_ready(old scene)
   claim scene.is_balanced(old scene)
+
+  claim chain.saves_ending_reactions(rules, scene.account, old scene.account)
 
   name = scene.fighters[actor].creature.name
   if choice is some(chosen) {
@@ -88,9 +97,13 @@ fn react_to_ending(edit scene: Scene, rules: Rules, actor: Size) -> EventId {
   claim scene.account.events[result].change is :turn_ended
     and scene.account.events[result].creature == scene.fighters[actor].creature.name
   claim scene.keeps_timers(old scene)
+  claim scene.revives_nobody(old scene)
   claim scene.has_true_causes(rules, old scene)
   claim scene.stays_ready(old scene)
   claim scene.is_balanced(old scene)
+
+  // Unless the action decided the battle, the stacks that are ready now all get to act.
+  claim is_decided(old scene.fighters) or chain.has_answered_ending(rules, scene, old scene, actor)
 
   ending = scene.account.record(turn_start, scene.fighters[actor].creature.name, :turn_ended)
 
@@ -130,9 +143,12 @@ fn release_if_ready(edit scene: Scene, rules: Rules, user: Size, event: EventId)
     allowance(rules, (old scene).account.events[event]),
   )
   claim scene.keeps_timers(old scene)
+  claim scene.revives_nobody(old scene)
   claim scene.has_true_causes(rules, old scene)
   claim scene.stays_ready(old scene)
   claim scene.is_balanced(old scene)
+
+  claim chain.saves_ending_reactions(rules, scene.account, old scene.account)
 
   cast = scene.fighters[user].cast else panic("the user is casting")
   if cast.turns_left > 0 { return }
