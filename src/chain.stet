@@ -20,6 +20,7 @@ pub fn perform(edit scene: Scene, rules: Rules, steps: [Step], act: Act) {
   proved require are_distinct(names_of(scene.fighters))
 
   claim scene.lands_within(rules, old scene, act.event, steps.size)
+  claim scene.follows(rules, old scene)
   claim saves_ending_reactions(rules, scene.account, old scene.account)
 
   resolve(edit scene, rules, steps.map(step => Task.land(step, act)))
@@ -31,6 +32,7 @@ pub fn announce(edit scene: Scene, rules: Rules, cues: [Cue]) {
   proved require are_distinct(names_of(scene.fighters))
 
   claim scene.lands_nothing_extra(rules, old scene)
+  claim scene.follows(rules, old scene)
   claim if every cue in cues { cue.trigger is not :turn_ended } {
     saves_ending_reactions(rules, scene.account, old scene.account)
   }
@@ -54,11 +56,7 @@ fn resolve(edit scene: Scene, rules: Rules, tasks: [Task]) {
   claim every task in tasks { is_settled(scene, task) }
   claim counts_ending_reactions(rules, scene, old scene, tasks)
   claim pays_for(rules, scene, [], old scene, tasks)
-  claim scene.keeps_timers(old scene)
-  claim scene.revives_nobody(old scene)
-  claim scene.has_true_causes(rules, old scene)
-  claim scene.stays_ready(old scene)
-  claim scene.is_balanced(old scene)
+  claim scene.follows(rules, old scene)
 
   spec names = names_of(scene.fighters)
   spec reactions = rules.reactions.keys()
@@ -78,12 +76,8 @@ fn resolve(edit scene: Scene, rules: Rules, tasks: [Task]) {
     }
 
     invariant counts_ending_reactions(rules, scene, old scene, tasks)
-    invariant scene.revives_nobody(old scene)
     invariant pays_for(rules, scene, pending, old scene, tasks)
-    invariant scene.keeps_timers(old scene)
-    invariant scene.has_true_causes(rules, old scene)
-    invariant scene.stays_ready(old scene)
-    invariant scene.is_balanced(old scene)
+    invariant scene.follows(rules, old scene)
 
     spec fired_before = scene.account.fired
     follow_ups = match task {
@@ -115,11 +109,7 @@ fn land(edit scene: Scene, rules: Rules, step: Step, act: Act) -> List<Task> {
   claim scene.lands_within(rules, old scene, act.event, 1)
   claim are_warranted(rules, scene.account, result)
   claim result.all(task => task is :react(_, cue) and cue.trigger is not :turn_ended)
-  claim scene.keeps_timers(old scene)
-  claim scene.revives_nobody(old scene)
-  claim scene.has_true_causes(rules, old scene)
-  claim scene.stays_ready(old scene)
-  claim scene.is_balanced(old scene)
+  claim scene.follows(rules, old scene)
   claim identical(scene.account.fired, old scene.account.fired)
 
   held = holdings(scene.fighters, none)
@@ -133,7 +123,7 @@ fn fire(edit scene: Scene, rules: Rules, holding: Holding, cue: Cue) -> List<Tas
 
   spec pair = ((old scene).fighters[holding.owner].creature.name, holding.reaction)
 
-  claim scene.account.extends(old scene.account) and scene.is_balanced(old scene)
+  claim scene.follows(rules, old scene)
   claim are_warranted(rules, scene.account, result)
   claim is_settled(scene, :react(holding, cue))
   claim every creature: Name {
@@ -149,8 +139,6 @@ fn fire(edit scene: Scene, rules: Rules, holding: Holding, cue: Cue) -> List<Tas
 
   claim result.all(task => task is :land(_, _))
   claim pays_for(rules, scene, result, old scene, [])
-  claim scene.has_true_causes(rules, old scene)
-  claim scene.stays_ready(old scene)
   claim holding.owner < scene.fighters.size and identical(scene.fighters, old scene.fighters)
   claim (result.is_empty() and identical(scene.account.fired, old scene.account.fired))
     or (rules.reactions.has(holding.reaction)

@@ -171,12 +171,9 @@ pub fn Fighter.heal(edit self, offered: Size, cause: EventId, edit account: Acco
 
 pub fn Fighter.take_damage(edit self, damage: Size, cause: EventId, edit account: Account) {
   claim @health == max(0, old @health - max(0, damage - (old self).shielding()))
-  claim is_booked(self, account, old self, old account)
-  claim @keeps_timers(old self, account.events)
-  claim @stays_ready(old self, account, old account)
   claim shows_only(:damage, cause, account, old account)
   claim lands_once(cause, @creature.name, account, old account)
-  claim account.extends(old account) and identical(account.fired, old account.fired)
+  claim @follows(old self, account, old account)
 
   amount = min(@absorb(damage, cause, edit account), @health)
   if amount == 0 { return }
@@ -196,12 +193,9 @@ fn Fighter.absorb(edit self, damage: Size, cause: EventId, edit account: Account
   // No shield is spent, or ends, but by absorbing that much.
   claim result == max(0, damage - (old self).shielding())
   claim @shielding() == (old self).shielding() - (damage - result) and @health == old @health
-  claim is_booked(self, account, old self, old account)
-  claim @keeps_timers(old self, account.events)
-  claim @stays_ready(old self, account, old account)
   claim shows_only(:damage, cause, account, old account)
   claim lands_nothing(account, old account)
-  claim account.extends(old account) and identical(account.fired, old account.fired)
+  claim @follows(old self, account, old account)
 
   var rest = damage
   while rest > 0 and @stacks.find_where(stack => stack.shield > 0) is some(at) {
@@ -243,13 +237,10 @@ pub fn Fighter.gain(edit self, charm: Charm, cause: EventId, edit account: Accou
   }
 
   claim @stacks.last() is some(newest) and newest.charm == charm and newest.shield == charm.shield
-  claim is_booked(self, account, old self, old account)
-  claim @keeps_timers(old self, account.events)
-  claim @stays_ready(old self, account, old account)
   claim @health == old @health
   claim shows_only(:apply(charm.name), cause, account, old account)
   claim lands_once(cause, @creature.name, account, old account)
-  claim account.extends(old account) and identical(account.fired, old account.fired)
+  claim @follows(old self, account, old account)
 
   var sits_out_turn = @turns_begun
   if @stacks.count(stack => stack.charm.name == charm.name) >= charm.max_stacks {
@@ -284,13 +275,10 @@ pub fn Fighter.gain(edit self, charm: Charm, cause: EventId, edit account: Accou
 
 pub fn Fighter.dispel(edit self, charm: Name, cause: EventId, edit account: Account) {
   claim @stacks == (old @stacks).filter(stack => stack.charm.name != charm)
-  claim is_booked(self, account, old self, old account)
-  claim @keeps_timers(old self, account.events)
-  claim @stays_ready(old self, account, old account)
   claim @health == old @health
   claim shows_only(:dispel(charm), cause, account, old account)
   claim lands_nothing(account, old account)
-  claim account.extends(old account) and identical(account.fired, old account.fired)
+  claim @follows(old self, account, old account)
 
   @end_stacks(stack => stack.charm.name == charm, :dispelled, cause, edit account)
 }
@@ -397,6 +385,15 @@ pub spec fn Fighter.bears(self, stack: Stack) -> Bool {
   any own in @stacks {
     own.id == stack.id and own.gained_on_turn == stack.gained_on_turn and own.charm == stack.charm
   }
+}
+
+// All that has to hold when a step lands on a fighter.
+pub spec fn Fighter.follows(self, before: Fighter, account: Account, earlier: Account) -> Bool {
+  account.extends(earlier)
+    and identical(account.fired, earlier.fired)
+    and is_booked(self, account, before, earlier)
+    and @keeps_timers(before, account.events)
+    and @stays_ready(before, account, earlier)
 }
 
 // Within a turn, no stack's timer moves, and no stack goes unless the events say why.

@@ -10,73 +10,12 @@ import ./rules { Name, Recipient, Rules, Step, Trigger, are_distinct }
 
 pub data Scene { fighters: List<Fighter>, roller: Roller, account: Account }
 
-pub spec fn Scene.keeps_timers(self, before: Scene) -> Bool {
-  @account.extends(before.account)
-    and @fighters.size == before.fighters.size
-    and every place, fighter in @fighters {
-      fighter.keeps_timers(before.fighters[place], @account.events)
-    }
-}
-
-pub spec fn Scene.stays_ready(self, before: Scene) -> Bool {
-  @fighters.size == before.fighters.size and every place, fighter in @fighters {
-    fighter.creature == before.fighters[place].creature
-      and fighter.stays_ready(before.fighters[place], @account, before.account)
-  }
-}
-
-// The account has grown by just what has changed in the fighters.
-pub spec fn Scene.is_balanced(self, before: Scene) -> Bool {
-  every creature: Name {
-    every measure: Measure {
-      unexplained(@fighters, @account.events, creature, measure)
-        == unexplained(before.fighters, before.account.events, creature, measure)
-    }
-  }
-}
-
-pub spec fn Scene.has_true_causes(self, rules: Rules, before: Scene) -> Bool {
-  has_true_causes(rules, @account.events, before.account.events.size)
-}
-
-// Nothing has landed but what new acts allow for, and `steps` steps of the act at `event`.
-pub spec fn Scene.lands_within(
-  self,
-  rules: Rules,
-  before: Scene,
-  event: EventId,
-  steps: Int,
-) -> Bool {
-  every act: EventId {
-    every creature: Name {
-      spare_landings(rules, @account.events, act, creature) + (if act == event { steps } else { 0 })
-        >= spare_landings(rules, before.account.events, act, creature)
-    }
-  }
-}
-
-pub spec fn Scene.lands_nothing_extra(self, rules: Rules, before: Scene) -> Bool {
-  @lands_within(rules, before, 0, 0)
-}
-
-pub spec fn Scene.revives_nobody(self, before: Scene) -> Bool {
-  stay_defeated(before.fighters, @fighters)
-}
-
-pub spec fn Scene.is_turn_of(self, actor: Size) -> Bool {
-  actor < @fighters.size and @account.events.first()?.creature == @fighters[actor].creature.name
-}
-
 // One use of an ability or a reaction. The user and the target are places in the roster. A last
 // gasp is a reaction to the user's own defeat, which is all that the defeated can do.
 pub data Act { user: Size, target: Size?, event: EventId, is_last_gasp: Bool = false }
 
 // Something that happened, which a reaction may be waiting for.
 pub data Cue { trigger: Trigger, subject: Size, instigator: Size, event: EventId }
-
-pub spec fn Cue.is_in(self, account: Account) -> Bool {
-  @event < account.events.size and sets_off(account.events[@event].change, @trigger)
-}
 
 // Lands a step on each of its recipients, in the order of the roster, and returns what there is to
 // react to.
@@ -86,11 +25,7 @@ pub fn Scene.land(edit self, rules: Rules, step: Step, act: Act) -> List<Cue> {
 
   claim @lands_within(rules, old self, act.event, 1)
   claim every cue in result { cue.is_in(@account) and cue.trigger is not :turn_ended }
-  claim @keeps_timers(old self)
-  claim @revives_nobody(old self)
-  claim @has_true_causes(rules, old self)
-  claim @stays_ready(old self)
-  claim @is_balanced(old self)
+  claim @follows(rules, old self)
   claim identical(@account.fired, old @account.fired)
 
   var cues = List<Cue>()
@@ -172,11 +107,7 @@ fn Scene.land_on(edit self, rules: Rules, place: Size, step: Step, cause: EventI
   proved require is_called_for(rules, @account, cause, step)
 
   claim lands_once(cause, @fighters[place].creature.name, @account, old @account)
-  claim @keeps_timers(old self)
-  claim @revives_nobody(old self)
-  claim @has_true_causes(rules, old self)
-  claim @stays_ready(old self)
-  claim @is_balanced(old self)
+  claim @follows(rules, old self)
   claim identical(@account.fired, old @account.fired)
 
   edit fighter = @fighters[place]
@@ -198,4 +129,82 @@ fn Scene.land_on(edit self, rules: Rules, place: Size, step: Step, cause: EventI
   if @account.events.size == events_before {
     @account.record(cause, fighter.creature.name, :unaffected)
   }
+}
+
+// The rest is what the claims say about a turn in progress.
+
+// All that has to hold of any stretch of a turn, from after it begins until charms wear off.
+pub spec fn Scene.follows(self, rules: Rules, before: Scene) -> Bool {
+  @keeps_timers(before)
+    and @stays_ready(before)
+    and @revives_nobody(before)
+    and @is_balanced(before)
+    and @has_true_causes(rules, before)
+}
+
+spec fn Scene.keeps_timers(self, before: Scene) -> Bool {
+  @account.extends(before.account)
+    and @fighters.size == before.fighters.size
+    and every place, fighter in @fighters {
+      fighter.keeps_timers(before.fighters[place], @account.events)
+    }
+}
+
+spec fn Scene.stays_ready(self, before: Scene) -> Bool {
+  @fighters.size == before.fighters.size and every place, fighter in @fighters {
+    fighter.creature == before.fighters[place].creature
+      and fighter.stays_ready(before.fighters[place], @account, before.account)
+  }
+}
+
+// The account has grown by just what has changed in the fighters.
+pub spec fn Scene.is_balanced(self, before: Scene) -> Bool {
+  every creature: Name {
+    every measure: Measure {
+      unexplained(@fighters, @account.events, creature, measure)
+        == unexplained(before.fighters, before.account.events, creature, measure)
+    }
+  }
+}
+
+pub spec fn Scene.has_true_causes(self, rules: Rules, before: Scene) -> Bool {
+  has_true_causes(rules, @account.events, before.account.events.size)
+}
+
+// Nothing has landed but what new acts allow for, and `steps` steps of the act at `event`.
+pub spec fn Scene.lands_within(
+  self,
+  rules: Rules,
+  before: Scene,
+  event: EventId,
+  steps: Int,
+) -> Bool {
+  every act: EventId {
+    every creature: Name {
+      spare_landings(rules, @account.events, act, creature) + (if act == event { steps } else { 0 })
+        >= spare_landings(rules, before.account.events, act, creature)
+    }
+  }
+}
+
+pub spec fn Scene.lands_nothing_extra(self, rules: Rules, before: Scene) -> Bool {
+  @lands_within(rules, before, 0, 0)
+}
+
+pub spec fn Scene.revives_nobody(self, before: Scene) -> Bool {
+  stay_defeated(before.fighters, @fighters)
+}
+
+pub spec fn Scene.is_turn_of(self, actor: Size) -> Bool {
+  actor < @fighters.size and @account.events.first()?.creature == @fighters[actor].creature.name
+}
+
+pub spec fn Cue.is_in(self, account: Account) -> Bool {
+  @event < account.events.size and sets_off(account.events[@event].change, @trigger)
+}
+
+pub proof fn stretches_join(rules: Rules, first: Scene, middle: Scene, last: Scene) {
+  require middle.follows(rules, first) and last.follows(rules, middle)
+
+  claim last.follows(rules, first)
 }

@@ -6,7 +6,7 @@ import ./chain
 import ./fighter { Cast, is_decided, names_of }
 import ./landings { allowance }
 import ./rules { Name, Rules, are_distinct }
-import ./scene { Act, Cue, Scene }
+import ./scene { Act, Cue, Scene, stretches_join }
 
 pub fn run(edit scene: Scene, rules: Rules, actor: Size, choice: Choice?) {
   proved require scene.is_turn_of(actor)
@@ -65,11 +65,7 @@ fn take_action(edit scene: Scene, rules: Rules, actor: Size, choice: Choice?) {
   proved require are_distinct(names_of(scene.fighters))
 
   claim scene.lands_nothing_extra(rules, old scene)
-  claim scene.keeps_timers(old scene)
-  claim scene.revives_nobody(old scene)
-  claim scene.has_true_causes(rules, old scene)
-  claim scene.stays_ready(old scene)
-  claim scene.is_balanced(old scene)
+  claim scene.follows(rules, old scene)
 
   claim chain.saves_ending_reactions(rules, scene.account, old scene.account)
 
@@ -96,11 +92,7 @@ fn react_to_ending(edit scene: Scene, rules: Rules, actor: Size) -> EventId {
   claim result == old scene.account.events.size and result < scene.account.events.size
   claim scene.account.events[result].change is :turn_ended
     and scene.account.events[result].creature == scene.fighters[actor].creature.name
-  claim scene.keeps_timers(old scene)
-  claim scene.revives_nobody(old scene)
-  claim scene.has_true_causes(rules, old scene)
-  claim scene.stays_ready(old scene)
-  claim scene.is_balanced(old scene)
+  claim scene.follows(rules, old scene)
 
   // Unless the action decided the battle, the stacks that are ready now all get to act.
   claim is_decided(old scene.fighters) or chain.has_answered_ending(rules, scene, old scene, actor)
@@ -142,11 +134,7 @@ fn release_if_ready(edit scene: Scene, rules: Rules, user: Size, event: EventId)
     event,
     allowance(rules, (old scene).account.events[event]),
   )
-  claim scene.keeps_timers(old scene)
-  claim scene.revives_nobody(old scene)
-  claim scene.has_true_causes(rules, old scene)
-  claim scene.stays_ready(old scene)
-  claim scene.is_balanced(old scene)
+  claim scene.follows(rules, old scene)
 
   claim chain.saves_ending_reactions(rules, scene.account, old scene.account)
 
@@ -161,12 +149,18 @@ fn release_if_ready(edit scene: Scene, rules: Rules, user: Size, event: EventId)
 
   // Those reactions may have interrupted the user, or defeated the target.
   if scene.fighters[user].cast is none { return }
+  spec warned = scene
+  prove warned.follows(rules, old scene)
   scene.fighters[user].finish_cast()
+  spec released = scene
+  proof stretches_join(rules, old scene, warned, released)
   if has_lost_target(scene, cast) {
     scene.account.record(event, scene.fighters[user].creature.name, :fizzled(cast.use))
   } else {
     chain.perform(edit scene, rules, steps, act)
   }
+
+  proof stretches_join(rules, old scene, released, scene)
 }
 
 fn has_lost_target(scene: Scene, cast: Cast) -> Bool {
