@@ -5,9 +5,9 @@
 
 import json { Json }
 import ./src/action { Action, Refusal }
-import ./src/battle { Battle }
+import ./src/battle { Battle, Turn }
 import ./src/dice { Luck }
-import ./src/report
+import ./src/report { Status, TurnReport }
 import ./src/rules { Setup }
 
 // Why a call was refused. The reason is a fixed word for programs, and the message is for people.
@@ -23,10 +23,27 @@ export fn Contest.new(setup_json: [u8]) -> Contest fails Problem {
 }
 
 // Returns the Status: who's next or who has won, and the state of each creature.
-export fn Contest.status(self) -> Text { json.encode(report.of_battle(@battle)) }
+export fn Contest.status(self) -> Text {
+  claim any status: Status { json.spells(result, status) and status.tells(@battle) }
+
+  json.encode(report.of_battle(@battle))
+}
 
 // Plays an Action, and returns the account of the turn.
 export fn Contest.play(edit self, action_json: [u8]) -> Text fails Problem {
+  spec before = old @battle
+
+  claim terminates
+  claim succeeds
+    == (json.decode_strict<Action>(action_json) returns action and before.allows(action))
+  claim if fails { identical(self, old self) }
+  claim if succeeds {
+    any turn: Turn {
+      @battle.has_played(before, turn)
+        and any told: TurnReport { told.tells(turn) and result == json.encode(told) }
+    }
+  }
+
   action = decode<Action>(action_json, "invalid_request")
   turn = @battle.play(action) catch e { fail refused(e) }
   json.encode(report.of_turn(turn))
@@ -36,6 +53,10 @@ data PreviewRequest is Json { action: Action, luck: Luck }
 
 // Returns the account that a PreviewRequest's action would give, and changes nothing.
 export fn Contest.preview(self, request_json: [u8]) -> Text fails Problem {
+  claim succeeds
+    == (json.decode_strict<PreviewRequest>(request_json) returns asked
+      and @battle.allows(asked.action))
+
   request = decode<PreviewRequest>(request_json, "invalid_request")
   turn = @battle.preview(request.action, request.luck) catch e { fail refused(e) }
   json.encode(report.of_turn(turn))

@@ -68,28 +68,10 @@ pub fn Battle.winner(self) -> Name? {
 
 // Plays one whole turn. A refused action changes nothing.
 pub fn Battle.play(edit self, action: Action) -> Turn fails Refusal {
-  spec before = old self
-
   claim terminates
-  claim if fails { identical(self, before) }
-  claim if succeeds { is_linked(result.events) and fires_once(result.events) }
-  claim @fighters.size == before.fighters.size and stay_defeated(before.fighters, @fighters)
-  claim if succeeds {
-    every place, fighter in @fighters {
-      fighter.has_aged(before.fighters[place], Int(before.next() == place), result.events)
-    }
-  }
-
-  claim if succeeds { @is_in_order(before, result) }
-  claim if succeeds { has_true_causes(before.rules, result.events, 1) }
-  claim if succeeds { never_lands_extra(before.rules, result.events) }
-  claim if succeeds {
-    tells_every_change(result.events, before.fighters, @fighters)
-  }
-
-  claim succeeds
-    == (before.next() is some(actor)
-      and action.is_legal(before.rules, before.fighters, before.fighters[actor]))
+  claim succeeds == (old self).allows(action)
+  claim if fails { identical(self, old self) }
+  claim if succeeds { @has_played(old self, result) }
 
   actor = @next() else fail :battle_over
   choice = action.check(@rules, @fighters, actor)
@@ -107,6 +89,8 @@ pub fn Battle.play(edit self, action: Action) -> Turn fails Refusal {
 
 // Plays the turn on a copy of the battle, dice and all.
 pub fn Battle.preview(self, action: Action, luck: Luck) -> Turn fails Refusal {
+  claim succeeds == @allows(action)
+
   var draft = copy self
   draft.roller.luck = luck
   draft.play(action)
@@ -131,11 +115,33 @@ pub fn Battle.forecast(self, turns: Size) -> List<Name> {
 
 fn paces(fighters: [Fighter]) -> List<Pace?> { fighters.map(fighter => fighter.pace()) }
 
+// The rest is what the claims say about battles.
+
+pub spec fn Battle.allows(self, action: Action) -> Bool {
+  @next() is some(actor) and action.is_legal(@rules, @fighters, @fighters[actor])
+}
+
+// All that's proved of the battle before a turn, the turn's account and the battle after it.
+pub spec fn Battle.has_played(self, before: Battle, turn: Turn) -> Bool {
+  identical(@rules, before.rules)
+    and (every place, was in before.fighters { @fighters.get(place)?.creature == was.creature })
+    and @is_in_order(before, turn)
+    and is_linked(turn.events)
+    and has_true_causes(before.rules, turn.events, 1)
+    and tells_every_change(turn.events, before.fighters, @fighters)
+    and fires_once(turn.events)
+    and never_lands_extra(before.rules, turn.events)
+    and stay_defeated(before.fighters, @fighters)
+    and every place, fighter in @fighters {
+      fighter.has_aged(before.fighters[place], Int(before.next() == place), turn.events)
+    }
+}
+
 spec fn Battle.rightful_paces(self) -> [Pace?] { @fighters.map(fighter => fighter.rightful_pace()) }
 
 // The turn that's shown is that of the creature that was due first, at the time when it was due.
 // Nothing that happened in it moved anyone's place in the race.
-pub spec fn Battle.is_in_order(self, before: Battle, turn: Turn) -> Bool {
+spec fn Battle.is_in_order(self, before: Battle, turn: Turn) -> Bool {
   before.next() is some(actor)
     and turn.events.first()?.creature == before.fighters[actor].creature.name
     and @timeline.has_run(before.timeline, before.rightful_paces(), actor)

@@ -426,7 +426,7 @@ pub spec fn Fighter.active_stacks(self, charm: Name) -> Int {
   @stacks.count(stack => stack.charm.name == charm and @is_active(stack))
 }
 
-spec fn Fighter.turns_to_go(self, stack: Stack) -> Int {
+pub spec fn Fighter.turns_to_go(self, stack: Stack) -> Int {
   stack.gained_on_turn + stack.charm.turns - @turns_begun
 }
 
