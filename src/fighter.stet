@@ -353,6 +353,12 @@ fn Fighter.end_stacks(
 
 // A battle is over when no two standing creatures are enemies.
 pub fn is_decided(fighters: [Fighter]) -> Bool {
+  claim result == every a in fighters {
+    every b in fighters {
+      a.health == 0 or b.health == 0 or a.creature.team == b.creature.team
+    }
+  }
+
   survivor = fighters.first_where(fighter => fighter.is_standing()) else return true
   fighters.all(fighter => not fighter.is_standing() or fighter.is_ally_of(survivor))
 }
