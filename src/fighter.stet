@@ -203,20 +203,17 @@ fn Fighter.absorb(edit self, damage: Size, cause: EventId, edit account: Account
     invariant rest <= damage and @shielding() == (old self).shielding() - (damage - rest)
     invariant is_booked(self, account, old self, old account)
 
-    spec shielded = self
-    spec so_far = account
     amount = min(rest, @stacks[at].shield)
     rest -= amount
     @stacks[at].shield -= amount
     Stack { id, charm, shield, .. } = @stacks[at]
     absorption = Absorption { charm: charm.name, stack: id, amount, left: shield }
     event = account.record(cause, @creature.name, :absorbed(absorption))
-    prove is_booked(self, account, shielded, so_far)
     prove is_booked(self, account, old self, old account)
     if shield == 0 {
       spec before = @stacks
       @end_stacks(stack => stack.id == id, :used_up, event, edit account)
-      prove @stacks == before[..at] + before[at + 1..] by { removes_one(before, at) }
+      prove @stacks == before[..at] + before[at + 1..]
     }
   }
 

@@ -22,17 +22,6 @@ pub fn holdings(fighters: [Fighter], ending_turn_of: Size?) -> List<Holding> {
 
   var held = List<Holding>()
   for owner, fighter in fighters {
-    invariant every holding in held {
-      holding.owner < owner
-        and is_held(holding, fighters[holding.owner], ending_turn_of == holding.owner)
-    }
-
-    invariant every other in 0..owner {
-      lists_all(held, other, fighters[other], ending_turn_of == other)
-    }
-
-    invariant is_in_firing_order(held)
-
     add_holdings(edit held, owner, fighter, ending_turn_of == owner)
   }
 

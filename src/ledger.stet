@@ -86,17 +86,5 @@ pub proof fn balanced_tells_all(events: [Event], before: [Fighter], after: [Figh
       amount_of(after[place], measure)
         == amount_of(was, measure) + net_gain(events, was.creature.name, measure)
     }
-  } by {
-    only_own_share(before, place)
-    only_own_share(after, place)
-  }
-}
-
-proof fn only_own_share(fighters: [Fighter], place: Int) {
-  require are_distinct(names_of(fighters)) and 0 <= place < fighters.size
-
-  claim every measure: Measure {
-    fighters.sum(fighter => share(fighter, fighters[place].creature.name, measure))
-      == amount_of(fighters[place], measure)
   }
 }

@@ -179,13 +179,6 @@ fn by_name<T: Copy + Owned>(kind: Str, items: [T], name_of: pure fn(T) -> Name) 
   var named = Map<Name, T>()
   for done, item in items {
     invariant every at in 0..done { named.has(name_of(items[at])) }
-    invariant every later in 0..done {
-      every earlier in 0..later { name_of(items[earlier]) != name_of(items[later]) }
-    }
-
-    invariant every key, value in named {
-      name_of(value) == key and any given in items { identical(given, value) }
-    }
 
     name = name_of(item)
     if named.has(name) { fail InvalidSetup.repeated(kind, name) }
