@@ -17,6 +17,10 @@ pub type Contest { battle: Battle }
 
 // Starts a battle from a Setup.
 export fn Contest.new(setup_json: [u8]) -> Contest fails Problem {
+  claim if succeeds {
+    json.decode_strict<Setup>(setup_json) returns given and result.battle.is_fresh_from(given)
+  }
+
   setup = decode<Setup>(setup_json, "invalid_setup")
   battle = Battle(setup) catch e { fail Problem { reason: "invalid_setup", message: "{e}" } }
   Contest { battle }

@@ -26,8 +26,7 @@ pub type Battle {
   claim are_distinct(names_of(@fighters))
 
 pub fn Battle.new(setup: Setup) -> Battle fails InvalidSetup {
-  // Nobody has a head start.
-  claim if succeeds { result.timeline.distances.all(distance => distance == lap) }
+  claim if succeeds { result.is_fresh_from(setup) }
 
   Battle {
     rules: Frozen.of(Rules(setup)),
@@ -116,6 +115,18 @@ pub fn Battle.forecast(self, turns: Size) -> List<Name> {
 fn paces(fighters: [Fighter]) -> List<Pace?> { fighters.map(fighter => fighter.pace()) }
 
 // The rest is what the claims say about battles.
+
+// Everyone in the setup is there, whole and uncharmed, and nobody has a head start.
+pub spec fn Battle.is_fresh_from(self, setup: Setup) -> Bool {
+  @fighters.size == setup.creatures.size
+    and @timeline.distances.all(distance => distance == lap)
+    and every place, fighter in @fighters {
+      fighter.creature == setup.creatures[place]
+        and fighter.health == fighter.creature.health
+        and fighter.mana == fighter.creature.mana
+        and fighter.stacks.is_empty()
+    }
+}
 
 pub spec fn Battle.allows(self, action: Action) -> Bool {
   @next() is some(actor) and action.is_legal(@rules, @fighters, @fighters[actor])
