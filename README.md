@@ -82,30 +82,54 @@ setup and actions always give the same battle, so store those to restore or repl
 
 ## What's proved, and what's tested
 
-These are proved of the engine's turns, for any setup and action, unless the call is aborted:
+These are proved for any setup and action, unless the call is aborted. They hold of the exported calls
+that Go uses, as far as the report that's handed to the JSON encoder.
 
+- **Turns come in order.** Everyone starts level, and runs at the pace that its speed and charms give.
+  Time stops when the first standing creature is due, and the account is of that creature's turn, at
+  that time. Nobody loses or gains ground in any other way, and a faster pace never sends a creature back.
+- **The defeated get no turns, and stay defeated.** There's a next turn for just as long as two
+  enemies stand, and the winner is the team that's left.
 - **A charm lasts exactly its turns.** A stack starts with all of them, loses one in each of its
-  bearer's later turns and none in anyone else's, and goes when none are left. If it goes sooner,
-  the account gives a reason.
-- **A renewed charm stays ready to act.** When a creature's action is over, each of its charms has as
-  many stacks ready to react to the end of the turn as it began the turn with, unless the account shows
-  that it lost one other than by replacement. That those reactions then fire is only tested.
-- **Every turn ends,** and no account shows a creature's reaction firing twice.
-- **A refused action changes nothing,** including the dice. An action is refused exactly when the
-  battle is over, it's out of turn, the actor is asleep, casting, short of mana or without that
-  ability, or the target doesn't fit.
-- **Turns go to the standing,** for as long as two enemies stand. Given each creature's pace, the
-  timeline picks the one that's due first, and a faster pace never sends a creature back.
-- Health and mana never exceed what a creature began with.
+  bearer's later turns and none in anyone else's, and goes when none are left. If it goes sooner, the
+  account gives a reason, and the reason fits: a dispel of that charm, a new stack of it in the very
+  next event, a shield with nothing left, a wound if the charm breaks on damage, or its bearer's defeat.
+- **The account adds up.** Each creature's health, mana and stacks change by exactly what its events
+  say. Health and mana never exceed what it began with.
+- **Each event has a cause that could have brought it about.** Damage, say, points to an earlier
+  ability or reaction that has a damage step, and a reaction points to the kind of event that it
+  waits for. Where several events would fit, that it's the right one is only tested.
+- **Every turn ends, and no creature's reaction fires twice in it.** Nor does an ability or a reaction
+  land on a creature more often than its number of steps, times the `times` that it shows. That counts
+  wounds, healing, regained mana, new stacks, misses and "unaffected", but not shields, dispels or interrupts.
+- **A refused action changes nothing,** including the dice. An action that can be read is refused
+  exactly when the battle is over, it's out of turn, the actor is asleep, casting, short of mana or
+  without that ability, or the target doesn't fit. A preview is refused in just the same cases.
+- **Previews, forecasts and the status change nothing,** including the dice.
+- **The status is true** about who's next, who has won, and everyone's health, mana, stacks and turns left.
 
-A preview can't alter the dice, because the compiler gives it the battle only to read. That each
-event's cause is an earlier event is checked on every call.
+These are proved of the parts of a turn. That the parts are put together properly is only tested.
 
-The rest is only tested: the order of reactions and which ones fire, the amounts of damage, healing
-and shielding, interruptions, working out paces and moving time on, previews' and forecasts' answers,
-the JSON and the Go package. So is that an account has every change, with the right cause. For that, an auditor
-rebuilds random battles from their accounts alone, and compares its state with the engine's. It also
-works out which charms should react to the end of each turn, and how many times.
+- **A renewed charm still acts.** When a creature's action is over, each of its charms has as many
+  stacks ready as it began the turn with. It never has more, and has at most one fewer for each that the
+  account shows it lost other than by replacement. Then each charm's reaction to the end of that turn
+  fires, with a count of the ready stacks that give it, and at most one more if it's innate too. Only
+  its bearer's defeat stops it, or an action that decides the battle.
+- **A step does what it says.** Its recipients are the standing creatures that it names. Given the
+  roll, damage, healing and mana are exact, and shields are spent first. A stack is only replaced at
+  its charm's limit, and then it's the oldest. A dispel ends all of one charm's stacks, and no others.
+
+The rest is only tested:
+- that an ability's cost is paid and that all of its steps land, casts and interruptions, and the dice
+- which other reactions fire, their order and their targets
+- each event's `left` and its sentence, and that changes to shields and casts are in the account
+- the reason that a refusal gives, the rest of the status, and previews' and forecasts' answers
+- which setups are refused, that their abilities, charms and reactions are all kept,
+  a turn's JSON, and the Go package
+
+For those, a referee in tests/ plays random battles by a plain version of the rules, with its own
+dice, and every account, status, preview, forecast and refusal has to be exactly the referee's. An
+auditor also rebuilds random battles from their accounts alone, and compares its state with the engine's.
 
 Numbers are checked as they come in. If the library runs out of memory or hits a bug, that battle
 returns `ErrAborted` from then on, and the others carry on.
