@@ -127,8 +127,8 @@ The rest is only tested:
 - which setups are refused, that their abilities, charms and reactions are all kept,
   a turn's JSON, and the Go package
 
-For those, a referee in tests/ plays random battles by a plain version of the rules, with its own
-dice, and every account, status, preview, forecast and refusal has to be exactly the referee's. An
+Besides the examples, a referee in tests/ plays random battles by a plain version of the rules, with its
+own dice. Every account, status, preview, forecast and refused action has to be exactly the referee's. An
 auditor also rebuilds random battles from their accounts alone, and compares its state with the engine's.
 
 Numbers are checked as they come in. If the library runs out of memory or hits a bug, that battle
