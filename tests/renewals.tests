@@ -129,6 +129,17 @@ test "a renewed stack is the newest, so it reacts after its bearer's other charm
   expect firings.map(event => event.sentence()) == ["Ann's Venom fires.", "Ann's Mend fires."]
 }
 
+test "a poisoned healer isn't defeated by renewing the regeneration that keeps her standing" {
+  var battle = pond()
+  rounds(edit battle, "pass pass pass pass", toad_move: "Bite")
+  expect rounds(edit battle, "Hit Hit Hit Hit") == [10, 8, 6, 4]
+
+  // The Toad's Poison is newer than her Regrowth, so she's healed first.
+  expect rounds(edit battle, "Renew", toad_move: "Poison") == [2]
+  make_move(edit battle, each("pass", "Renew"))
+  expect fighter(battle, "Ann").health == 3
+}
+
 type Few = Int where 1 <= it <= 3
 type Move = pass | hit | hex_self | hex_self_twice | hex_foe | purge
 type Moves = List<Move> where it.size <= 16
