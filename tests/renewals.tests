@@ -1,11 +1,14 @@
 // A charm is renewed when a new stack replaces one at the charm's limit.
 
-import ../src/battle { Battle }
+import random { Rng }
+import ../src/action { Action }
+import ../src/battle { Battle, Turn }
 import ../src/rules { Ability, Charm, Count, Creature, Reaction, Setup, Trigger }
 import ./auditor { Auditor }
 import ./helpers {
   apply, damage, dispel, fighter, heal, hero, monster, next_name, pass, start, story, use,
 }
+import ./worlds { tangled_setup }
 
 // Ann goes first, and the Toad poisons whoever hurts it.
 fn pond(max_stacks: Count = 1) -> Battle {
@@ -205,5 +208,58 @@ test "a charm acts once for each stack that its bearer began the turn with, howe
 
     expect aches == if move is :purge { 0 } else { began_with }
     auditor.follow(turn)
+  }
+}
+
+// Every ability only charms its user, and a renewal neither sets off a reaction nor refills a
+// shield.
+fn self_charming_setup(edit rng: Rng) -> Setup {
+  var setup = tangled_setup(edit rng)
+  for edit charm in setup.charms { charm.shield = 0 }
+  for edit reaction in setup.reactions {
+    if reaction.trigger is :targeted | :charmed { reaction.trigger = :turn_ended }
+  }
+
+  for edit ability in setup.abilities {
+    steps = ability.steps.map(_ => apply(setup.charms[rng.below(setup.charms.size)].name, :user))
+    ability = Ability { name: ability.name, aim: :nobody, steps }
+  }
+
+  setup
+}
+
+fn only_renews(turn: Turn) -> Bool {
+  action = turn.events[..end_of(turn)]
+  action.count(event => event.change is :gained_charm(_))
+    == action.count(event => event.change is :lost_charm(_))
+}
+
+// Lost stacks are left out, since a renewal is meant to change when they go.
+fn aftermath(turn: Turn) -> List<Text> {
+  turn.events[end_of(turn)..]
+    .filter(event => event.change is not :lost_charm(_))
+    .map(event => event.sentence())
+}
+
+fn end_of(turn: Turn) -> Size {
+  turn.events.find_where(event => event.change is :turn_ended) else panic("every turn ends")
+}
+
+test "a turn that only renews charms ends just as a pass would have" (seed: u64) {
+  var rng = random.new(seed), compared = 0
+  while compared < 20 {
+    var battle = Battle(self_charming_setup(edit rng))
+    while battle.turns_played < 60 and battle.next() is some(place) {
+      Creature { name: actor, abilities, .. } = battle.fighters[place].creature
+      passed = battle.preview(Action { actor }, :real)
+      turn = use(edit battle, abilities[rng.below(abilities.size)]) catch :asleep {
+        pass(edit battle)
+        continue
+      }
+
+      if not only_renews(turn) { continue }
+      expect aftermath(turn) == aftermath(passed)
+      compared += 1
+    }
   }
 }
