@@ -21,7 +21,7 @@ pub data Stack {
   id: Int,
   charm: Charm,
   gained_on_turn: Int,
-  sits_out_turn: Int,  // It reacts to the end of each of its bearer's turns after this one.
+  inherited_rank: Int?,  // This is the ending rank of the stack that it replaced, if any.
   shield: Amount,
 }
 
@@ -42,7 +42,7 @@ pub type Fighter {
   pub readonly cast: Cast? = none,
 }
   claim @health <= @creature.health and @mana <= @creature.mana
-  claim every stack in @stacks { stack.sits_out_turn <= @turns_begun }
+  claim every stack in @stacks { stack.gained_on_turn <= @turns_begun }
   claim are_distinct(@creature.reactions)
   claim every stack in @stacks { are_distinct(stack.charm.reactions) }
 
@@ -81,8 +81,19 @@ pub fn Fighter.turns_left(self, stack: Stack) -> Int {
   stack.charm.turns - (@turns_begun - stack.gained_on_turn)
 }
 
-// Whether a stack reacts to the end of its bearer's turn that's under way.
-pub fn Fighter.is_active(self, stack: Stack) -> Bool { stack.sits_out_turn < @turns_begun }
+// Returns the stacks that react to the end of the turn that their bearer has begun, in order.
+pub fn Fighter.ending_stacks(self) -> List<Stack> {
+  @stacks
+    .filter(stack => @is_active(stack))
+    .sorted_by(stack => @ending_rank(stack) else panic("an active stack has a rank"))
+}
+
+pub fn Fighter.is_active(self, stack: Stack) -> Bool { @ending_rank(stack) is not none }
+
+// Where a stack comes among those that react to the end of that turn, or none if it sits out.
+fn Fighter.ending_rank(self, stack: Stack) -> Int? {
+  if stack.gained_on_turn < @turns_begun { stack.id } else { stack.inherited_rank }
+}
 
 pub fn Fighter.begin_turn(edit self) { @turns_begun += 1 }
 
@@ -222,7 +233,7 @@ fn Fighter.absorb(edit self, damage: Size, cause: EventId, edit account: Account
 
 // A new stack sits out the end of a turn that its bearer has begun. That turn isn't one of those
 // that it lasts, so a poison of three turns would hurt four times. But at the charm's limit it
-// replaces the oldest, and reacts if that one would have.
+// replaces the oldest, and reacts if and when that one would have.
 pub fn Fighter.gain(edit self, charm: Charm, cause: EventId, edit account: Account) {
   require @is_standing()
   proved require are_distinct(charm.reactions)
@@ -239,12 +250,12 @@ pub fn Fighter.gain(edit self, charm: Charm, cause: EventId, edit account: Accou
   claim lands_once(cause, @creature.name, account, old account)
   claim @follows(old self, account, old account)
 
-  var sits_out_turn = @turns_begun
+  var inherited_rank: Int? = none
   if @stacks.count(stack => stack.charm.name == charm.name) >= charm.max_stacks {
     oldest = @stacks.find_where(stack => stack.charm.name == charm.name)
       else panic("a charm's limit is at least 1")
     id = @stacks[oldest].id
-    sits_out_turn = @stacks[oldest].sits_out_turn
+    inherited_rank = @ending_rank(@stacks[oldest])
     spec before = @stacks
     @end_stacks(stack => stack.id == id, :replaced, cause, edit account)
     prove @stacks == before[..oldest] + before[oldest + 1..] by { removes_one(before, oldest) }
@@ -258,7 +269,7 @@ pub fn Fighter.gain(edit self, charm: Charm, cause: EventId, edit account: Accou
     id: @stacks_gained,
     charm,
     gained_on_turn: @turns_begun,
-    sits_out_turn,
+    inherited_rank,
     shield: charm.shield,
   })
 

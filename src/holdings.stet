@@ -1,43 +1,53 @@
 // Which reactions each creature has at one moment, and from how many stacks.
 
 import ./fighter { Fighter, Stack }
-import ./rules { Name }
+import ./rules { Name, are_distinct }
 
 // A reaction that a creature has, by nature or from some stacks of its charms.
 pub data Holding { owner: Size, reaction: Name, is_innate: Bool, stacks: Size }
 
 // Lists everyone's reactions in the order that they fire: by the roster, and for each creature its
-// innate ones first, and then those of its charms, oldest first.
+// innate ones first, and then those of its charms, oldest first. At the end of its own turn, a
+// stack that was renewed in that turn takes the old one's place.
 pub fn holdings(fighters: [Fighter], ending_turn_of: Size?) -> List<Holding> {
   claim every holding in result {
     holding.owner < fighters.size
-      and is_held(holding, fighters[holding.owner], ending_turn_of == holding.owner)
+      and is_held(
+        holding,
+        fighters[holding.owner],
+        ready_stacks(fighters[holding.owner], ending_turn_of == holding.owner),
+      )
   }
 
   claim every owner, fighter in fighters {
-    lists_all(result, owner, fighter, ending_turn_of == owner)
+    lists_all(result, owner, fighter, ready_stacks(fighter, ending_turn_of == owner))
   }
 
   claim is_in_firing_order(result)
 
   var held = List<Holding>()
   for owner, fighter in fighters {
-    add_holdings(edit held, owner, fighter, ending_turn_of == owner)
+    if ending_turn_of == owner {
+      add_holdings(edit held, owner, fighter, fighter.ending_stacks())
+    } else {
+      add_holdings(edit held, owner, fighter, fighter.stacks)
+    }
   }
 
   held
 }
 
-fn add_holdings(edit held: List<Holding>, owner: Size, fighter: Fighter, is_ending_turn: Bool) {
+fn add_holdings(edit held: List<Holding>, owner: Size, fighter: Fighter, stacks: [Stack]) {
+  proved require every stack in stacks { are_distinct(stack.charm.reactions) }
   proved require every holding in held { holding.owner < owner }
   proved require is_in_firing_order(held)
 
   claim held.size >= old held.size and every at, holding in old held { held[at] == holding }
   claim every at in old held.size..held.size {
-    held[at].owner == owner and is_held(held[at], fighter, is_ending_turn)
+    held[at].owner == owner and is_held(held[at], fighter, stacks)
   }
 
-  claim lists_all(held, owner, fighter, is_ending_turn)
+  claim lists_all(held, owner, fighter, stacks)
   claim is_in_firing_order(held)
 
   first = held.size
@@ -55,25 +65,21 @@ fn add_holdings(edit held: List<Holding>, owner: Size, fighter: Fighter, is_endi
     }
   }
 
-  for done, stack in fighter.stacks {
+  for done, stack in stacks {
     invariant held.size >= first and every at, holding in old held { held[at] == holding }
     invariant is_in_firing_order(held)
     invariant every at in first..held.size {
       held[at].owner == owner
         and held[at].is_innate == has_by_nature(fighter, held[at].reaction)
-        and held[at].stacks == fighter.stacks[..done].count(
-          one => gives(fighter, one, held[at].reaction, is_ending_turn)
-        )
+        and held[at].stacks == stacks[..done].count(one => gives(one, held[at].reaction))
     }
 
     invariant every name: Name {
-      if has_by_nature(fighter, name)
-          or fighter.stacks[..done].count(one => gives(fighter, one, name, is_ending_turn)) > 0 {
+      if has_by_nature(fighter, name) or stacks[..done].count(one => gives(one, name)) > 0 {
         any at in first..held.size { held[at].reaction == name }
       }
     }
 
-    if is_ending_turn and not fighter.is_active(stack) { continue }
     for next, reaction in stack.charm.reactions {
       invariant held.size >= first and every at, holding in old held { held[at] == holding }
       invariant is_in_firing_order(held)
@@ -81,14 +87,13 @@ fn add_holdings(edit held: List<Holding>, owner: Size, fighter: Fighter, is_endi
         held[at].owner == owner
           and held[at].is_innate == has_by_nature(fighter, held[at].reaction)
           and held[at].stacks
-            == fighter.stacks[..done].count(
-              one => gives(fighter, one, held[at].reaction, is_ending_turn)
-            ) + Int(stack.charm.reactions[..next].has(held[at].reaction))
+            == stacks[..done].count(one => gives(one, held[at].reaction))
+              + Int(stack.charm.reactions[..next].has(held[at].reaction))
       }
 
       invariant every name: Name {
         if has_by_nature(fighter, name)
-            or fighter.stacks[..done].count(one => gives(fighter, one, name, is_ending_turn)) > 0
+            or stacks[..done].count(one => gives(one, name)) > 0
             or stack.charm.reactions[..next].has(name) {
           any at in first..held.size { held[at].reaction == name }
         }
@@ -103,14 +108,14 @@ fn add_holdings(edit held: List<Holding>, owner: Size, fighter: Fighter, is_endi
   }
 }
 
-pub spec fn is_held(holding: Holding, fighter: Fighter, is_ending_turn: Bool) -> Bool {
+pub spec fn is_held(holding: Holding, fighter: Fighter, stacks: [Stack]) -> Bool {
   holding.is_innate == has_by_nature(fighter, holding.reaction)
-    and holding.stacks == stacks_giving(fighter, holding.reaction, is_ending_turn)
+    and holding.stacks == stacks.count(stack => gives(stack, holding.reaction))
 }
 
-pub spec fn lists_all(held: [Holding], owner: Int, fighter: Fighter, is_ending_turn: Bool) -> Bool {
+pub spec fn lists_all(held: [Holding], owner: Int, fighter: Fighter, stacks: [Stack]) -> Bool {
   every reaction: Name {
-    if has_by_nature(fighter, reaction) or stacks_giving(fighter, reaction, is_ending_turn) > 0 {
+    if has_by_nature(fighter, reaction) or stacks.count(stack => gives(stack, reaction)) > 0 {
       any holding in held { holding.owner == owner and holding.reaction == reaction }
     }
   }
@@ -134,10 +139,17 @@ pub spec fn has_by_nature(fighter: Fighter, reaction: Name) -> Bool {
 }
 
 pub spec fn stacks_giving(fighter: Fighter, reaction: Name, is_ending_turn: Bool) -> Int {
-  fighter.stacks.count(stack => gives(fighter, stack, reaction, is_ending_turn))
+  ready_stacks(fighter, is_ending_turn).count(stack => gives(stack, reaction))
 }
 
-spec fn gives(fighter: Fighter, stack: Stack, reaction: Name, is_ending_turn: Bool) -> Bool {
-  stack.charm.reactions.has(reaction)
-    and (not is_ending_turn or stack.sits_out_turn < fighter.turns_begun)
+spec fn ready_stacks(fighter: Fighter, is_ending_turn: Bool) -> [Stack] {
+  if is_ending_turn {
+    fighter.stacks.filter(
+      stack => stack.gained_on_turn < fighter.turns_begun or stack.inherited_rank is not none
+    )
+  } else {
+    fighter.stacks
+  }
 }
+
+spec fn gives(stack: Stack, reaction: Name) -> Bool { stack.charm.reactions.has(reaction) }

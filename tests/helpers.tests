@@ -77,3 +77,7 @@ pub fn story(turn: Turn) -> Text {
 
   lines.join("\n")
 }
+
+pub fn firings(turn: Turn) -> List<Text> {
+  turn.events.filter(event => event.change is :reacted(_)).map(event => event.sentence())
+}

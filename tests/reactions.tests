@@ -1,7 +1,7 @@
-import ../src/battle { Battle, Turn }
+import ../src/battle { Battle }
 import ../src/rules { Ability, Charm, Creature, Name, Reaction, Relation, Setup }
 import ./helpers {
-  apply, damage, fighter, heal, hero, monster, pass, pass_turns, start, story, use,
+  apply, damage, fighter, firings, heal, hero, monster, pass, pass_turns, start, story, use,
 }
 
 fn knowing(creature: Creature, reactions: List<Name>) -> Creature {
@@ -31,10 +31,6 @@ fn battle_of(creatures: List<Creature>) -> Battle {
       Reaction { name: "Burst", trigger: :defeated, steps: [damage(7, :enemies)] },
     ],
   })
-}
-
-fn firings(turn: Turn) -> List<Text> {
-  turn.events.filter(event => event.change is :reacted(_)).map(event => event.sentence())
 }
 
 test "counters answer each other once, and finish before the next step" {

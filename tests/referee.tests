@@ -15,7 +15,7 @@ import ../src/rules {
 
 const lap = 10_000_000_000
 
-type Borne { charm: Charm, id: Int, turns_left: Int, shield: Int, is_sitting_out: Bool }
+type Borne { charm: Charm, id: Int, turns_left: Int, shield: Int }
 
 type Player {
   creature: Creature,
@@ -23,6 +23,7 @@ type Player {
   mana: Int,
   to_go: Int = lap,
   stacks: List<Borne> = [],
+  lineup: List<Int> = [],  // The stacks that it began its turn with, or their replacements.
   stacks_gained: Int = 0,
   casting: Windup? = none,
 }
@@ -136,10 +137,8 @@ pub fn Referee.play(edit self, action: Action) -> Turn {
   @time += wait
   for name in @standing() { @players[name].to_go -= wait * @players[name].pace() }
   @players[actor].to_go += lap
-  for edit stack in @players[actor].stacks {
-    stack.turns_left -= 1
-    stack.is_sitting_out = false
-  }
+  for edit stack in @players[actor].stacks { stack.turns_left -= 1 }
+  @players[actor].lineup = @players[actor].stacks.map(stack => stack.id)
 
   @events = [Event { cause: none, creature: actor, change: :turn_began }]
   @act(actor, action)
@@ -269,7 +268,12 @@ fn Referee.readiness(self, ending_turn_of: Name? = none) -> List<Readiness> {
   var ready = List<Readiness>()
   for owner, player in @players {
     innate: List<Name> = if player.is_asleep() { [] } else { player.creature.reactions }
-    stacks = player.stacks.filter(stack => not (ending_turn_of == owner and stack.is_sitting_out))
+    stacks = if ending_turn_of == owner {
+      player.lineup.flat_map(id => player.stacks.filter(stack => stack.id == id))
+    } else {
+      player.stacks
+    }
+
     for name in Set.of(innate + stacks.flat_map(stack => stack.charm.reactions)) {
       ready.push(Readiness {
         owner,
@@ -412,19 +416,14 @@ fn Referee.damage(edit self, name: Name, dealt: Int, cause: Size) {
 fn Referee.apply(edit self, name: Name, charm_name: Name, cause: Size) {
   charm = @setup.charms.first_where(one => one.name == charm_name) else panic("an unknown charm")
   others = @players[name].stacks.filter(stack => stack.charm == charm)
-  is_renewal = others.size == charm.max_stacks
-  if is_renewal { @lose(name, others[0], :replaced, cause) }
-
   @players[name].stacks_gained += 1
   id = @players[name].stacks_gained
-  @players[name].stacks.push(Borne {
-    charm,
-    id,
-    turns_left: charm.turns,
-    shield: charm.shield,
-    is_sitting_out: not is_renewal or others[0].is_sitting_out,
-  })
+  if others.size == charm.max_stacks {
+    @lose(name, others[0], :replaced, cause)
+    if @players[name].lineup.find(others[0].id) is some(at) { @players[name].lineup[at] = id }
+  }
 
+  @players[name].stacks.push(Borne { charm, id, turns_left: charm.turns, shield: charm.shield })
   gain = Gain { charm: charm.name, stack: id, turns: charm.turns }
   event = @note(cause, name, :gained_charm(gain))
   if charm.sleeps { @interrupt(name, event) }

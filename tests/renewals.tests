@@ -6,7 +6,7 @@ import ../src/battle { Battle, Turn }
 import ../src/rules { Ability, Charm, Count, Creature, Reaction, Setup, Trigger }
 import ./auditor { Auditor }
 import ./helpers {
-  apply, damage, dispel, fighter, heal, hero, monster, next_name, pass, start, story, use,
+  apply, damage, dispel, fighter, firings, heal, hero, monster, next_name, pass, start, story, use,
 }
 import ./worlds { tangled_setup }
 
@@ -97,8 +97,7 @@ test "a stack that's added below the limit sits out, and one that replaces anoth
   var battle = pond(max_stacks: 2)
   expect rounds(edit battle, "Hit Hit") == [50, 48]
   for health in [44, 40, 36, 32, 28, 24, 20, 16] {
-    firings = use(edit battle, "Hit", "Toad").events.filter(event => event.change is :reacted(_))
-    expect firings.map(event => event.sentence())
+    expect firings(use(edit battle, "Hit", "Toad"))
       == ["Toad's Slime fires.", "Ann's Venom (x2) fires."]
     expect fighter(battle, "Ann").health == health
     pass(edit battle)
@@ -125,11 +124,18 @@ test "poison that's renewed in another creature's turn hurts once in each of its
   expect rounds(edit battle, "pass pass pass pass", toad_move: "Poison") == [50, 48, 46, 44]
 }
 
-test "a renewed stack is the newest, so it reacts after its bearer's other charms" {
+test "a renewed stack reacts in the old one's place in that turn, and as the newest in later ones" {
   var battle = pond()
   rounds(edit battle, "Renew Hit")
-  firings = use(edit battle, "Renew", "Ann").events.filter(event => event.change is :reacted(_))
-  expect firings.map(event => event.sentence()) == ["Ann's Venom fires.", "Ann's Mend fires."]
+  expect firings(use(edit battle, "Renew", "Ann")) == ["Ann's Mend fires.", "Ann's Venom fires."]
+  pass(edit battle)
+  expect firings(pass(edit battle)) == ["Ann's Venom fires.", "Ann's Mend fires."]
+}
+
+test "a stack that's renewed in another creature's turn reacts as the newest" {
+  var battle = pond()
+  rounds(edit battle, "Renew Hit", toad_move: "Regrowth")
+  expect firings(pass(edit battle)) == ["Ann's Venom fires.", "Ann's Mend fires."]
 }
 
 test "a poisoned healer isn't defeated by renewing the regeneration that keeps her standing" {
