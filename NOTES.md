@@ -54,4 +54,4 @@ Previews
 
 Setups
 - Names are matched exactly. A setup is refused if one is empty, undefined, defined twice or in a list twice, or if there's only one team.
-- From Go, each byte of a name that isn't valid UTF-8 becomes U+FFFD before names are matched.
+- A name that isn't valid UTF-8 is refused: as `InvalidSetup` in a setup, and as `InvalidRequest` in an action.

@@ -46,7 +46,7 @@ type Battle struct {
 
 // New starts a battle. The same setup and the same actions always give the same battle.
 func New(setup Setup) (*Battle, error) {
-	request, err := json.Marshal(setup)
+	request, err := encode(setup, InvalidSetup)
 	if err != nil {
 		return nil, err
 	}
@@ -79,7 +79,7 @@ func (b *Battle) Forecast(turns uint16) ([]string, error) {
 
 // Play plays one whole turn.
 func (b *Battle) Play(action Action) (Turn, error) {
-	request, err := json.Marshal(action)
+	request, err := encode(action, InvalidRequest)
 	if err != nil {
 		return Turn{}, err
 	}
@@ -100,9 +100,14 @@ const (
 	HighLuck Luck = "high"
 )
 
+type previewRequest struct {
+	Action Action `json:"action"`
+	Luck   Luck   `json:"luck"`
+}
+
 // Preview returns the account that an action would give, or its refusal, and changes nothing.
 func (b *Battle) Preview(action Action, luck Luck) (Turn, error) {
-	request, err := json.Marshal(map[string]any{"action": action, "luck": luck})
+	request, err := encode(previewRequest{action, luck}, InvalidRequest)
 	if err != nil {
 		return Turn{}, err
 	}

@@ -75,7 +75,8 @@ func TestARefusalChangesNothing(t *testing.T) {
 	battle := start(t, duel())
 	before := must(battle.Status())
 	expectEqual(t, reasonOf(battle.Play(Action{})), NotYourTurn)
-	expectEqual(t, reasonOf(battle.Play(Action{Actor: "Åsa", Ability: "\xff\x00"})), UnknownAbility)
+	expectEqual(t, reasonOf(battle.Play(Action{Actor: "Åsa", Ability: "\xff\x00"})), InvalidRequest)
+	expectEqual(t, reasonOf(battle.Play(Action{Actor: "Åsa", Ability: "\ufffd\x00"})), UnknownAbility)
 	expectEqual(t, reasonOf(battle.Play(Action{Actor: "Åsa", Ability: "Zap"})), TargetNeeded)
 	expectEqual(t, reasonOf(battle.Play(Action{Actor: "Åsa", Target: "Imp"})), InvalidTarget)
 	expectEqual(t, must(battle.Status()), before)
