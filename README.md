@@ -85,6 +85,8 @@ setup and actions always give the same battle, so store those to restore or repl
 These are proved for any setup and action, unless the call is aborted. They hold of the exported calls
 that Go uses, as far as the report that's handed to the JSON encoder.
 
+- **The battle keeps your setup.** It holds every creature, ability, charm and reaction as you gave it,
+  and a stack of one of those charms has just the turns and effects that you gave the charm.
 - **Turns come in order.** Everyone starts level, and runs at the pace that its speed and charms give.
   Time stops when the first standing creature is due, and the account is of that creature's turn, at
   that time. Nobody loses or gains ground in any other way, and a faster pace never sends a creature back.
@@ -124,8 +126,7 @@ The rest is only tested:
 - which other reactions fire, their order and their targets
 - each event's `left` and its sentence, and that changes to shields and casts are in the account
 - the reason that a refusal gives, the rest of the status, and previews' and forecasts' answers
-- which setups are refused, that their abilities, charms and reactions are all kept,
-  a turn's JSON, and the Go package
+- which setups are refused, a turn's JSON, and the Go package
 
 Besides the examples, a referee in tests/ plays random battles by a plain version of the rules, with its
 own dice. Every account, status, preview, forecast and refused action has to be exactly the referee's. An

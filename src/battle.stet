@@ -4,7 +4,7 @@ import ./account { Account, Event, fires_once, is_linked, turn_start }
 import ./action { Action, Refusal }
 import ./causes { has_true_causes }
 import ./dice { Luck, Roller }
-import ./fighter { Fighter, is_decided, names_of, stay_defeated }
+import ./fighter { Fighter, bear_true_charms, is_decided, names_of, stay_defeated }
 import ./landings { never_lands_extra }
 import ./ledger { balanced_tells_all, tells_every_change }
 import ./rules { InvalidSetup, Name, Rules, Setup, are_distinct }
@@ -24,6 +24,7 @@ pub type Battle {
   claim every fighter in @fighters { fighter.is_between_turns() }
   claim @timeline.distances.size == @fighters.size
   claim are_distinct(names_of(@fighters))
+  claim bear_true_charms(@rules, @fighters)
 
 pub fn Battle.new(setup: Setup) -> Battle fails InvalidSetup {
   claim if succeeds { result.is_fresh_from(setup) }
@@ -116,9 +117,10 @@ fn paces(fighters: [Fighter]) -> List<Pace?> { fighters.map(fighter => fighter.p
 
 // The rest is what the claims say about battles.
 
-// Everyone in the setup is there, whole and uncharmed, and nobody has a head start.
+// The rules are the setup's. Everyone is there, whole and uncharmed, and nobody has a head start.
 pub spec fn Battle.is_fresh_from(self, setup: Setup) -> Bool {
-  @fighters.size == setup.creatures.size
+  @rules.keeps_all_of(setup)
+    and @fighters.size == setup.creatures.size
     and @timeline.distances.all(distance => distance == lap)
     and every place, fighter in @fighters {
       fighter.creature == setup.creatures[place]

@@ -8,7 +8,7 @@ import ./account {
 import ./causes { shows_only }
 import ./landings { lands_nothing, lands_once }
 import ./ledger { Measure, is_booked, net_gain }
-import ./rules { Amount, Charm, Creature, Name, are_distinct }
+import ./rules { Amount, Charm, Creature, Name, Rules, are_distinct }
 import ./timeline { Pace }
 
 // However many charms stack up, a creature is neither frozen nor infinitely fast.
@@ -380,6 +380,13 @@ pub spec fn names_of(fighters: [Fighter]) -> [Name] {
 pub spec fn stay_defeated(before: [Fighter], after: [Fighter]) -> Bool {
   after.size == before.size
     and every place, was in before { was.health > 0 or after[place].health == 0 }
+}
+
+// The other claims read a stack's own copy of its charm, so that has to be the one in the rules.
+pub spec fn bear_true_charms(rules: Rules, fighters: [Fighter]) -> Bool {
+  every fighter in fighters {
+    every stack in fighter.stacks { rules.charms.get(stack.charm.name) == stack.charm }
+  }
 }
 
 pub spec fn Fighter.rightful_pace(self) -> Pace? {

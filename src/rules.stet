@@ -123,6 +123,7 @@ pub type Rules {
   claim every name, charm in @charms { charm.name == name and are_distinct(charm.reactions) }
 
 pub fn Rules.new(setup: Setup) -> Rules fails InvalidSetup {
+  claim if succeeds { result.keeps_all_of(setup) }
   claim if succeeds { are_distinct(setup.creatures.map(creature => creature.name)) }
   claim if succeeds {
     every creature in setup.creatures { are_distinct(creature.reactions) }
@@ -176,9 +177,17 @@ fn by_name<T: Copy + Owned>(kind: Str, items: [T], name_of: pure fn(T) -> Name) 
     }
   }
 
+  claim if succeeds {
+    every item in items {
+      result.get(name_of(item)) is some(kept) and identical(kept, item)
+    }
+  }
+
   var named = Map<Name, T>()
   for done, item in items {
-    invariant every at in 0..done { named.has(name_of(items[at])) }
+    invariant every at in 0..done {
+      named.get(name_of(items[at])) is some(kept) and identical(kept, items[at])
+    }
 
     name = name_of(item)
     if named.has(name) { fail InvalidSetup.repeated(kind, name) }
@@ -199,6 +208,13 @@ fn check_defined<T>(kind: Str, names: [Name], defined: Map<Name, T>) {
     if seen.has(name) { fail InvalidSetup.listed_twice(kind, name) }
     seen.add(name)
   }
+}
+
+// Each ability, charm and reaction is there under its name, just as the server gave it.
+pub spec fn Rules.keeps_all_of(self, setup: Setup) -> Bool {
+  (every ability in setup.abilities { @abilities.get(ability.name) == ability })
+    and (every charm in setup.charms { @charms.get(charm.name) == charm })
+    and every reaction in setup.reactions { @reactions.get(reaction.name) == reaction }
 }
 
 pub spec fn are_distinct(names: [Name]) -> Bool {

@@ -3,7 +3,7 @@
 import ./account { Account, Change, EventId }
 import ./causes { has_true_causes, is_called_for, sets_off }
 import ./dice { Roller }
-import ./fighter { Fighter, names_of, stay_defeated }
+import ./fighter { Fighter, bear_true_charms, names_of, stay_defeated }
 import ./landings { landings, lands_once, spare_landings }
 import ./ledger { Measure, unexplained }
 import ./rules { Name, Recipient, Rules, Step, Trigger, are_distinct }
@@ -136,6 +136,7 @@ fn Scene.land_on(edit self, rules: Rules, place: Size, step: Step, cause: EventI
 // All that has to hold of any stretch of a turn, from after it begins until charms wear off.
 pub spec fn Scene.follows(self, rules: Rules, before: Scene) -> Bool {
   @keeps_timers(before)
+    and @keeps_charms_true(rules, before)
     and @stays_ready(before)
     and @revives_nobody(before)
     and @is_balanced(before)
@@ -148,6 +149,10 @@ spec fn Scene.keeps_timers(self, before: Scene) -> Bool {
     and every place, fighter in @fighters {
       fighter.keeps_timers(before.fighters[place], @account.events)
     }
+}
+
+pub spec fn Scene.keeps_charms_true(self, rules: Rules, before: Scene) -> Bool {
+  not bear_true_charms(rules, before.fighters) or bear_true_charms(rules, @fighters)
 }
 
 spec fn Scene.stays_ready(self, before: Scene) -> Bool {

@@ -14,6 +14,7 @@ pub fn run(edit scene: Scene, rules: Rules, actor: Size, choice: Choice?) {
 
   claim scene.lands_nothing_extra(rules, old scene)
   claim scene.has_true_causes(rules, old scene)
+  claim scene.keeps_charms_true(rules, old scene)
   claim scene.fighters.size == (old scene.fighters).size and scene.revives_nobody(old scene)
   claim scene.account.extends(old scene.account) and scene.is_balanced(old scene)
   claim every place, before in old scene.fighters {
