@@ -104,6 +104,8 @@ that Go uses, as far as the report that's handed to the JSON encoder.
 - **Every turn ends, and no creature's reaction fires twice in it.** Nor does an ability or a reaction
   land on a creature more often than its number of steps, times the `times` that it shows. That counts
   wounds, healing, regained mana, new stacks, misses and "unaffected", but not shields, dispels or interrupts.
+- **The ability that's used is the one that was asked for.** The account begins with its use, or the
+  start of its cast, on the action's target. What a pass does is only tested.
 - **A refused action changes nothing,** including the dice. An action that can be read is refused
   exactly when the battle is over, it's out of turn, the actor is asleep, casting, short of mana or
   without that ability, or the target doesn't fit. A preview is refused in just the same cases.

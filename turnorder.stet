@@ -44,6 +44,7 @@ export fn Contest.play(edit self, action_json: [u8]) -> Text fails Problem {
   claim if succeeds {
     any turn: Turn {
       @battle.has_played(before, turn)
+        and (json.decode_strict<Action>(action_json) returns action and turn.begins_with(action))
         and any told: TurnReport { told.tells(turn) and result == json.encode(told) }
     }
   }

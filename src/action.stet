@@ -1,6 +1,7 @@
 // What a player asks for, and whether the rules allow it. Nothing here changes anything.
 
 import json { Json }
+import ./account { Change }
 import ./fighter { Fighter }
 import ./rules { Aim, Name, Rules }
 
@@ -24,6 +25,7 @@ pub data Choice { ability: Name, target: Size? }
 // Returns none for a pass.
 pub fn Action.check(self, rules: Rules, fighters: [Fighter], actor: Size) -> Choice? fails Refusal {
   claim succeeds == @is_legal(rules, fighters, fighters[actor])
+  claim if succeeds { @asks_for(result, fighters) }
 
   user = fighters[actor]
   if @actor != user.creature.name { fail :not_your_turn }
@@ -66,6 +68,24 @@ pub spec fn Action.is_legal(self, rules: Rules, fighters: [Fighter], user: Fight
     and user.cast is none
     and ability.cost <= user.mana
     and has_fitting_target
+}
+
+spec fn Action.asks_for(self, choice: Choice?, fighters: [Fighter]) -> Bool {
+  chosen = choice else return @ability is none
+  @ability == chosen.ability and @target == chosen.target_name(fighters)
+}
+
+pub spec fn Choice.target_name(self, fighters: [Fighter]) -> Name? {
+  fighters.get(try @target)?.creature.name
+}
+
+// Whether an event shows that ability being used, or its cast begun, on that target.
+pub spec fn shows_choice(change: Change, ability: Text, target: Text?) -> Bool {
+  match change {
+    :used(use) => use.ability == ability and use.target == target
+    :began_casting(cast) => cast.ability == ability and cast.target == target
+    else => false
+  }
 }
 
 fn may_aim_at(aim: Aim, user: Fighter, target: Fighter) -> Bool {

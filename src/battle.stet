@@ -1,7 +1,7 @@
 // A battle between turns: whose turn is next, and playing it.
 
 import ./account { Account, Event, fires_once, is_linked, turn_start }
-import ./action { Action, Refusal }
+import ./action { Action, Refusal, shows_choice }
 import ./causes { has_true_causes }
 import ./dice { Luck, Roller }
 import ./fighter { Fighter, bear_true_charms, is_decided, names_of, stay_defeated }
@@ -72,6 +72,7 @@ pub fn Battle.play(edit self, action: Action) -> Turn fails Refusal {
   claim succeeds == (old self).allows(action)
   claim if fails { identical(self, old self) }
   claim if succeeds { @has_played(old self, result) }
+  claim if succeeds { result.begins_with(action) }
 
   actor = @next() else fail :battle_over
   choice = action.check(@rules, @fighters, actor)
@@ -134,7 +135,13 @@ pub spec fn Battle.allows(self, action: Action) -> Bool {
   @next() is some(actor) and action.is_legal(@rules, @fighters, @fighters[actor])
 }
 
-// All that's proved of the battle before a turn, the turn's account and the battle after it.
+// The ability that the actor sets about, and its target, are the ones that the player asked for.
+pub spec fn Turn.begins_with(self, action: Action) -> Bool {
+  ability = action.ability else return true
+  @events.get(1) is some(event) and shows_choice(event.change, ability, action.target)
+}
+
+// All else that's proved of the battle before a turn, the turn's account and the battle after it.
 pub spec fn Battle.has_played(self, before: Battle, turn: Turn) -> Bool {
   identical(@rules, before.rules)
     and (every place, was in before.fighters { @fighters.get(place)?.creature == was.creature })

@@ -1,7 +1,7 @@
 // The order of things within one turn.
 
 import ./account { EventId, Use, turn_start }
-import ./action { Choice }
+import ./action { Choice, shows_choice }
 import ./chain
 import ./fighter { Cast, is_decided, names_of }
 import ./landings { allowance }
@@ -15,6 +15,7 @@ pub fn run(edit scene: Scene, rules: Rules, actor: Size, choice: Choice?) {
   claim scene.lands_nothing_extra(rules, old scene)
   claim scene.has_true_causes(rules, old scene)
   claim scene.keeps_charms_true(rules, old scene)
+  claim if choice is some(chosen) { has_begun(scene, old scene, chosen) }
   claim scene.fighters.size == (old scene.fighters).size and scene.revives_nobody(old scene)
   claim scene.account.extends(old scene.account) and scene.is_balanced(old scene)
   claim every place, before in old scene.fighters {
@@ -69,6 +70,7 @@ fn take_action(edit scene: Scene, rules: Rules, actor: Size, choice: Choice?) {
   claim scene.follows(rules, old scene)
 
   claim chain.saves_ending_reactions(rules, scene.account, old scene.account)
+  claim if choice is some(chosen) { has_begun(scene, old scene, chosen) }
 
   name = scene.fighters[actor].creature.name
   if choice is some(chosen) {
@@ -166,4 +168,10 @@ fn release_if_ready(edit scene: Scene, rules: Rules, user: Size, event: EventId)
 
 fn has_lost_target(scene: Scene, cast: Cast) -> Bool {
   cast.target is some(target) and not scene.fighters[target].is_standing()
+}
+
+// The first new event shows the ability that was chosen, and its target.
+spec fn has_begun(scene: Scene, before: Scene, choice: Choice) -> Bool {
+  scene.account.events.get(before.account.events.size) is some(event)
+    and shows_choice(event.change, choice.ability, choice.target_name(before.fighters))
 }
