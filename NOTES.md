@@ -4,6 +4,14 @@
 - **Should a renewed stack keep the old one's place in the order of reactions for good?** It does so
   only at the end of the turn that renewed it, and only if that's its bearer's. Otherwise it's the newest.
   So a poisoned creature whose regeneration is renewed by an ally can be defeated before it's healed.
+- **Should a reaction to a turn's end that wins the battle stop the rest?** Only a winning action does.
+  So a creature whose aura defeats the last enemy can then fall to its own poison, and it's a draw.
+- **Should a charm that's dispelled at a turn's end still act there?** It does, since what reacts is
+  settled first. So a cleansing charm can dispel a poison, which then hurts one last time.
+- **Should a tie survive a change of speed?** Time moves in whole ticks, and rounding can then split a
+  tie. If Ann and Imp are equally fast and she doubles her speed for two turns, she still wins their
+  ties at a speed of 100, but loses one at 120. Exact ties would need fractions of unlimited size.
+- **Should dice with sides but no count be refused?** They're a fixed amount, so `Dice{Sides: 6}` is always 0.
 
 ## Rules that must always hold
 1. An effect that lasts three of my turns lasts exactly three, however my speed changes. It may end

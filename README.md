@@ -68,8 +68,8 @@ setup and actions always give the same battle, so store those to restore or repl
 
 ## A turn, in order
 
-1. Time moves on until a creature's turn is due. Twice the speed gives twice the turns, and a tie
-   goes to whoever is first in the roster.
+1. Time moves on until a creature's turn is due. Twice the speed gives twice the turns. Of those
+   that are due in the same tick, whoever is first in the roster goes first.
 2. The actor pays for its ability. One with a windup lands that many of its turns later. A creature
    that's asleep or casting can only pass, and the server sends that pass like any other action.
 3. Just before the ability lands, reactions to being targeted fire, and may interrupt it.
@@ -126,6 +126,7 @@ These are proved of the parts of a turn. That the parts are put together properl
 The rest is only tested:
 - that an ability's cost is paid and that all of its steps land, casts and interruptions, and the dice
 - which other reactions fire, their order and their targets
+- that a renewed stack keeps its place in that order, so that renewing it can't get its bearer defeated first
 - each event's `left` and its sentence, and that changes to shields and casts are in the account
 - the reason that a refusal gives, the rest of the status, and previews' and forecasts' answers
 - which setups are refused, a turn's JSON, and the Go package

@@ -1,7 +1,7 @@
 // Decides who acts next. Creatures run laps at their own pace, and each has a turn when it crosses
 // the line. A change of speed only affects the part of the lap that's left.
 
-// A lap is long enough that the two closest speeds don't finish it in the same tick.
+// A lap is long enough that the two closest speeds, unhasted, don't finish it in the same tick.
 pub const lap = 10_000_000_000
 pub const max_pace = 10_000_000
 
