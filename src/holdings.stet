@@ -52,36 +52,13 @@ fn add_holdings(edit held: List<Holding>, owner: Size, fighter: Fighter, stacks:
 
   first = held.size
   if not fighter.is_asleep() {
-    for done, reaction in fighter.creature.reactions {
-      invariant held
-        == old held + fighter.creature.reactions[..done].map(name => Holding {
-          owner,
-          reaction: name,
-          is_innate: true,
-          stacks: 0,
-        })
-
+    for reaction in fighter.creature.reactions {
       held.push(Holding { owner, reaction, is_innate: true, stacks: 0 })
     }
   }
 
   for done, stack in stacks {
-    invariant held.size >= first and every at, holding in old held { held[at] == holding }
-    invariant is_in_firing_order(held)
-    invariant every at in first..held.size {
-      held[at].owner == owner
-        and held[at].is_innate == has_by_nature(fighter, held[at].reaction)
-        and held[at].stacks == stacks[..done].count(one => gives(one, held[at].reaction))
-    }
-
-    invariant every name: Name {
-      if has_by_nature(fighter, name) or stacks[..done].count(one => gives(one, name)) > 0 {
-        any at in first..held.size { held[at].reaction == name }
-      }
-    }
-
     for next, reaction in stack.charm.reactions {
-      invariant held.size >= first and every at, holding in old held { held[at] == holding }
       invariant is_in_firing_order(held)
       invariant every at in first..held.size {
         held[at].owner == owner

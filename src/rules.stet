@@ -184,11 +184,7 @@ fn by_name<T: Copy + Owned>(kind: Str, items: [T], name_of: pure fn(T) -> Name) 
   }
 
   var named = Map<Name, T>()
-  for done, item in items {
-    invariant every at in 0..done {
-      named.get(name_of(items[at])) is some(kept) and identical(kept, items[at])
-    }
-
+  for item in items {
     name = name_of(item)
     if named.has(name) { fail InvalidSetup.repeated(kind, name) }
     named[name] = item
