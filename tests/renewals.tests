@@ -149,6 +149,29 @@ test "a poisoned healer isn't defeated by renewing the regeneration that keeps h
   expect fighter(battle, "Ann").health == 3
 }
 
+test "a renewed charm also keeps its place when it answers something else in that turn" {
+  var battle = start(Setup {
+    creatures: [hero("Ann"), monster("Toad")],
+    abilities: [
+      Ability { name: "Maul", steps: [damage(17), apply("Balm"), apply("Gash"), apply("Poison")] },
+    ],
+    charms: [
+      Charm { name: "Balm", turns: 3, reactions: ["Soothe"] },
+      Charm { name: "Gash", turns: 3, reactions: ["Bleed"] },
+      Charm { name: "Poison", turns: 3, reactions: ["Venom"] },
+    ],
+    reactions: [
+      Reaction { name: "Soothe", trigger: :hurt, steps: [heal(3)] },
+      Reaction { name: "Bleed", trigger: :hurt, steps: [damage(2)] },
+      Reaction { name: "Venom", trigger: :turn_ended, steps: [damage(1)] },
+    ],
+  })
+
+  rounds(edit battle, "pass", toad_move: "Maul")
+  make_move(edit battle, each("pass", "Balm"))
+  expect fighter(battle, "Ann").health == 3
+}
+
 type Few = Int where 1 <= it <= 3
 type Move = pass | hit | hex_self | hex_self_twice | hex_foe | purge
 type Moves = List<Move> where it.size <= 16
@@ -251,7 +274,7 @@ fn end_of(turn: Turn) -> Size {
   turn.events.find_where(event => event.change is :turn_ended) else panic("every turn ends")
 }
 
-test "a turn that only renews charms ends just as a pass would have" (seed: u64) {
+fn compare_renewals_with_passes(seed: u64) {
   var rng = random.new(seed), compared = 0
   while compared < 20 {
     var battle = Battle(self_charming_setup(edit rng))
@@ -268,4 +291,12 @@ test "a turn that only renews charms ends just as a pass would have" (seed: u64)
       compared += 1
     }
   }
+}
+
+test "a turn that only renews charms ends just as a pass would have" (seed: u64) {
+  compare_renewals_with_passes(seed)
+}
+
+test "so does one whose end sets off a renewed charm's reaction to being hurt" {
+  compare_renewals_with_passes(17_072_000_373_476_551_134)
 }
