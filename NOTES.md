@@ -2,7 +2,7 @@
 
 ## Open questions about the spec
 - **Should a renewed stack keep the old one's place in the order of reactions for good?** It does so
-  only at the end of the turn that renewed it, and only if that's its bearer's. Otherwise it's the newest.
+  only for the rest of the turn that renewed it, and only if that's its bearer's. Otherwise it's the newest.
   So a poisoned creature whose regeneration is renewed by an ally can be defeated before it's healed.
 - **Should a reaction to a turn's end that wins the battle stop the rest?** Only a winning action does.
   So a creature whose aura defeats the last enemy can then fall to its own poison, and it's a draw.
@@ -36,7 +36,7 @@ Time
 Charms
 - The turn in which a stack is gained isn't one of its turns, even if it replaces another.
 - A stack that's gained in its bearer's turn sits out the end of that turn, unless it replaces one that
-  would have reacted. Then it takes that one's place in the order for that turn's end, and so does any that replaces it in turn.
+  would have reacted. Then it takes that one's place in the order for the rest of the turn, and so does any that replaces it in turn.
 - Turns that are spent asleep or casting count toward a charm's turns.
 - Each stack has its own count. At the charm's limit a new one replaces the oldest, and a dispel ends them all.
 - Shields absorb any damage, oldest first. Damage that's wholly absorbed wakes nobody, and isn't being hurt.

@@ -126,7 +126,7 @@ These are proved of the parts of a turn. That the parts are put together properl
 The rest is only tested:
 - that an ability's cost is paid and that all of its steps land, casts and interruptions, and the dice
 - which other reactions fire, their order and their targets
-- that a renewed stack keeps its place in that order, so that renewing it can't get its bearer defeated first
+- that a renewed stack keeps its place in that order for the rest of its bearer's turn
 - each event's `left` and its sentence, and that changes to shields and casts are in the account
 - the reason that a refusal gives, the rest of the status, and previews' and forecasts' answers
 - which setups are refused, a turn's JSON, and the Go package

@@ -21,7 +21,7 @@ pub data Stack {
   id: Int,
   charm: Charm,
   gained_on_turn: Int,
-  inherited_rank: Int?,  // This is the ending rank of the stack that it replaced, if any.
+  stands_in_for: Int?,  // This is the original id of the stack that it replaced, if any.
   shield: Amount,
 }
 
@@ -81,18 +81,12 @@ pub fn Fighter.turns_left(self, stack: Stack) -> Int {
   stack.charm.turns - (@turns_begun - stack.gained_on_turn)
 }
 
-// Returns the stacks that react to the end of the turn that their bearer has begun, in order.
-pub fn Fighter.ending_stacks(self) -> List<Stack> {
-  @stacks
-    .filter(stack => @is_active(stack))
-    .sorted_by(stack => @ending_rank(stack) else panic("an active stack has a rank"))
-}
+// Whether a stack reacts to the end of its bearer's turn that's under way.
+pub fn Fighter.is_active(self, stack: Stack) -> Bool { @original_id(stack) is not none }
 
-pub fn Fighter.is_active(self, stack: Stack) -> Bool { @ending_rank(stack) is not none }
-
-// Where a stack comes among those that react to the end of that turn, or none if it sits out.
-fn Fighter.ending_rank(self, stack: Stack) -> Int? {
-  if stack.gained_on_turn < @turns_begun { stack.id } else { stack.inherited_rank }
+// Of the stacks that the bearer began that turn with, returns the one that this is or has replaced.
+pub fn Fighter.original_id(self, stack: Stack) -> Int? {
+  if stack.gained_on_turn < @turns_begun { stack.id } else { stack.stands_in_for }
 }
 
 pub fn Fighter.begin_turn(edit self) { @turns_begun += 1 }
@@ -250,12 +244,12 @@ pub fn Fighter.gain(edit self, charm: Charm, cause: EventId, edit account: Accou
   claim lands_once(cause, @creature.name, account, old account)
   claim @follows(old self, account, old account)
 
-  var inherited_rank: Int? = none
+  var stands_in_for: Int? = none
   if @stacks.count(stack => stack.charm.name == charm.name) >= charm.max_stacks {
     oldest = @stacks.find_where(stack => stack.charm.name == charm.name)
       else panic("a charm's limit is at least 1")
     id = @stacks[oldest].id
-    inherited_rank = @ending_rank(@stacks[oldest])
+    stands_in_for = @original_id(@stacks[oldest])
     spec before = @stacks
     @end_stacks(stack => stack.id == id, :replaced, cause, edit account)
     prove @stacks == before[..oldest] + before[oldest + 1..] by { removes_one(before, oldest) }
@@ -269,7 +263,7 @@ pub fn Fighter.gain(edit self, charm: Charm, cause: EventId, edit account: Accou
     id: @stacks_gained,
     charm,
     gained_on_turn: @turns_begun,
-    inherited_rank,
+    stands_in_for,
     shield: charm.shield,
   })
 

@@ -1,53 +1,73 @@
 // Which reactions each creature has at one moment, and from how many stacks.
 
-import ./fighter { Fighter, Stack }
+import ./fighter { Fighter }
 import ./rules { Name, are_distinct }
 
 // A reaction that a creature has, by nature or from some stacks of its charms.
 pub data Holding { owner: Size, reaction: Name, is_innate: Bool, stacks: Size }
 
+// The reactions that one stack gives. A lower rank goes first.
+type Source { rank: Int, reactions: [Name] }
+
 // Lists everyone's reactions in the order that they fire: by the roster, and for each creature its
-// innate ones first, and then those of its charms, oldest first. At the end of its own turn, a
-// stack that was renewed in that turn takes the old one's place.
-pub fn holdings(fighters: [Fighter], ending_turn_of: Size?) -> List<Holding> {
+// innate ones first, and then those of its charms, oldest first. In the actor's own turn, a
+// stack that it has had renewed takes the old one's place.
+pub fn holdings(fighters: [Fighter], actor: Name, ending_turn_of: Size?) -> List<Holding> {
   claim every holding in result {
     holding.owner < fighters.size
-      and is_held(
-        holding,
-        fighters[holding.owner],
-        ready_stacks(fighters[holding.owner], ending_turn_of == holding.owner),
-      )
+      and is_held(holding, fighters[holding.owner], ending_turn_of == holding.owner)
   }
 
   claim every owner, fighter in fighters {
-    lists_all(result, owner, fighter, ready_stacks(fighter, ending_turn_of == owner))
+    lists_all(result, owner, fighter, ending_turn_of == owner)
   }
 
   claim is_in_firing_order(result)
 
   var held = List<Holding>()
   for owner, fighter in fighters {
-    if ending_turn_of == owner {
-      add_holdings(edit held, owner, fighter, fighter.ending_stacks())
-    } else {
-      add_holdings(edit held, owner, fighter, fighter.stacks)
-    }
+    add_holdings(edit held, owner, fighter, fighter.creature.name == actor, ending_turn_of == owner)
   }
 
   held
 }
 
-fn add_holdings(edit held: List<Holding>, owner: Size, fighter: Fighter, stacks: [Stack]) {
-  proved require every stack in stacks { are_distinct(stack.charm.reactions) }
+fn sources_of(fighter: Fighter, is_own_turn: Bool, is_ending_turn: Bool) -> List<Source> {
+  claim every source in result { are_distinct(source.reactions) }
+  claim every reaction: Name {
+    result.count(source => gives(source, reaction))
+      == stacks_giving(fighter, reaction, is_ending_turn)
+  }
+
+  var sources = fighter.stacks.map(stack => Source {
+    rank: if is_own_turn and fighter.original_id(stack) is some(id) { id } else { stack.id },
+    reactions: if is_ending_turn and not fighter.is_active(stack) {
+      []
+    } else {
+      stack.charm.reactions[..]
+    },
+  })
+
+  sources.sort_by(source => source.rank)
+  sources
+}
+
+fn add_holdings(
+  edit held: List<Holding>,
+  owner: Size,
+  fighter: Fighter,
+  is_own_turn: Bool,
+  is_ending_turn: Bool,
+) {
   proved require every holding in held { holding.owner < owner }
   proved require is_in_firing_order(held)
 
   claim held.size >= old held.size and every at, holding in old held { held[at] == holding }
   claim every at in old held.size..held.size {
-    held[at].owner == owner and is_held(held[at], fighter, stacks)
+    held[at].owner == owner and is_held(held[at], fighter, is_ending_turn)
   }
 
-  claim lists_all(held, owner, fighter, stacks)
+  claim lists_all(held, owner, fighter, is_ending_turn)
   claim is_in_firing_order(held)
 
   first = held.size
@@ -57,21 +77,22 @@ fn add_holdings(edit held: List<Holding>, owner: Size, fighter: Fighter, stacks:
     }
   }
 
-  for done, stack in stacks {
-    for next, reaction in stack.charm.reactions {
+  sources = sources_of(fighter, is_own_turn, is_ending_turn)
+  for done, source in sources {
+    for next, reaction in source.reactions {
       invariant is_in_firing_order(held)
       invariant every at in first..held.size {
         held[at].owner == owner
           and held[at].is_innate == has_by_nature(fighter, held[at].reaction)
           and held[at].stacks
-            == stacks[..done].count(one => gives(one, held[at].reaction))
-              + Int(stack.charm.reactions[..next].has(held[at].reaction))
+            == sources[..done].count(one => gives(one, held[at].reaction))
+              + Int(source.reactions[..next].has(held[at].reaction))
       }
 
       invariant every name: Name {
         if has_by_nature(fighter, name)
-            or stacks[..done].count(one => gives(one, name)) > 0
-            or stack.charm.reactions[..next].has(name) {
+            or sources[..done].count(one => gives(one, name)) > 0
+            or source.reactions[..next].has(name) {
           any at in first..held.size { held[at].reaction == name }
         }
       }
@@ -85,14 +106,14 @@ fn add_holdings(edit held: List<Holding>, owner: Size, fighter: Fighter, stacks:
   }
 }
 
-pub spec fn is_held(holding: Holding, fighter: Fighter, stacks: [Stack]) -> Bool {
+pub spec fn is_held(holding: Holding, fighter: Fighter, is_ending_turn: Bool) -> Bool {
   holding.is_innate == has_by_nature(fighter, holding.reaction)
-    and holding.stacks == stacks.count(stack => gives(stack, holding.reaction))
+    and holding.stacks == stacks_giving(fighter, holding.reaction, is_ending_turn)
 }
 
-pub spec fn lists_all(held: [Holding], owner: Int, fighter: Fighter, stacks: [Stack]) -> Bool {
+pub spec fn lists_all(held: [Holding], owner: Int, fighter: Fighter, is_ending_turn: Bool) -> Bool {
   every reaction: Name {
-    if has_by_nature(fighter, reaction) or stacks.count(stack => gives(stack, reaction)) > 0 {
+    if has_by_nature(fighter, reaction) or stacks_giving(fighter, reaction, is_ending_turn) > 0 {
       any holding in held { holding.owner == owner and holding.reaction == reaction }
     }
   }
@@ -116,17 +137,12 @@ pub spec fn has_by_nature(fighter: Fighter, reaction: Name) -> Bool {
 }
 
 pub spec fn stacks_giving(fighter: Fighter, reaction: Name, is_ending_turn: Bool) -> Int {
-  ready_stacks(fighter, is_ending_turn).count(stack => gives(stack, reaction))
+  fighter.stacks.count(
+    stack => stack.charm.reactions.has(reaction)
+      and (not is_ending_turn
+        or stack.gained_on_turn < fighter.turns_begun
+        or stack.stands_in_for is not none)
+  )
 }
 
-spec fn ready_stacks(fighter: Fighter, is_ending_turn: Bool) -> [Stack] {
-  if is_ending_turn {
-    fighter.stacks.filter(
-      stack => stack.gained_on_turn < fighter.turns_begun or stack.inherited_rank is not none
-    )
-  } else {
-    fighter.stacks
-  }
-}
-
-spec fn gives(stack: Stack, reaction: Name) -> Bool { stack.charm.reactions.has(reaction) }
+spec fn gives(source: Source, reaction: Name) -> Bool { source.reactions.has(reaction) }

@@ -268,10 +268,10 @@ fn Referee.readiness(self, ending_turn_of: Name? = none) -> List<Readiness> {
   var ready = List<Readiness>()
   for owner, player in @players {
     innate: List<Name> = if player.is_asleep() { [] } else { player.creature.reactions }
-    stacks = if ending_turn_of == owner {
-      player.lineup.flat_map(id => player.stacks.filter(stack => stack.id == id))
-    } else {
-      player.stacks
+    lineup: List<Int> = if owner == @events[0].creature { player.lineup } else { [] }
+    var stacks = lineup.flat_map(id => player.stacks.filter(stack => stack.id == id))
+    if ending_turn_of != owner {
+      stacks += player.stacks.filter(stack => not lineup.has(stack.id))
     }
 
     for name in Set.of(innate + stacks.flat_map(stack => stack.charm.reactions)) {
