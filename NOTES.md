@@ -8,9 +8,6 @@
   So a creature whose aura defeats the last enemy can then fall to its own poison, and it's a draw.
 - **Should a charm that's dispelled at a turn's end still act there?** It does, since what reacts is
   settled first. So a cleansing charm can dispel a poison, which then hurts one last time.
-- **Should a tie survive a change of speed?** Time moves in whole ticks, and rounding can then split a
-  tie. If Ann and Imp are equally fast and she doubles her speed for two turns, she still wins their
-  ties at a speed of 100, but loses one at 120. Exact ties would need fractions of unlimited size.
 - **Should dice with sides but no count be refused?** They're a fixed amount, so `Dice{Sides: 6}` is always 0.
 
 ## Rules that must always hold
@@ -25,10 +22,14 @@
 6. Every change is in the turn's account, and points back to what caused it.
 7. If I begin my turn with a charm, having it renewed during that turn never changes how many times
    it acts at that turn's end, unless I've lost a stack some other way.
+8. While our speeds stay equal and unchanged, and once we've each had two turns at them, my enemy and I alternate.
 
 ## Other rules
 Time
 - Charms' speed percentages add up, and the result stays between 10% and 1,000% of the creature's own speed.
+- Turns that are due in one tick go by the exact instant within it when each wait ran out, at the speeds
+  that the creatures had during that tick. Only if that's the very same instant does the roster decide.
+- What a creature covers in the rest of that tick counts toward its next turn, at the speed it had then.
 - A change of speed only affects what's left of the wait. It never reorders turns that are already due.
 - The battle ends after a turn that leaves no two enemies standing. If nobody stands, it's a draw. There's no limit on turns.
 - If the action decides the battle, reactions to the end of that turn don't fire.

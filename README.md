@@ -68,8 +68,8 @@ setup and actions always give the same battle, so store those to restore or repl
 
 ## A turn, in order
 
-1. Time moves on until a creature's turn is due. Twice the speed gives twice the turns. Of those
-   that are due in the same tick, whoever is first in the roster goes first.
+1. Time moves on until a creature's turn is due. Twice the speed gives twice the turns. Whoever is
+   due first goes first, even within one tick, and the roster settles an exact tie.
 2. The actor pays for its ability. One with a windup lands that many of its turns later. A creature
    that's asleep or casting can only pass, and the server sends that pass like any other action.
 3. Just before the ability lands, reactions to being targeted fire, and may interrupt it.
@@ -77,6 +77,11 @@ setup and actions always give the same battle, so store those to restore or repl
    set off fire in roster order. Each of those is finished, with all that it sets off, before the next.
 5. Reactions to the end of the turn fire, such as poison. Then the actor's charms that have had their
    last turn wear off.
+
+Once two creatures have each had two turns since either's speed changed, they keep a steady rhythm. If
+they're equally fast they alternate, and one that's twice as fast has two turns to each of the other's.
+A new speed takes effect at the end of a tick, so that rounding may settle which of two nearly level
+creatures is ahead, even where exact time would have tied them. That one then stays ahead.
 
 [NOTES.md](NOTES.md) has the finer rules.
 

@@ -1,6 +1,6 @@
 // Claims about several calls in a row.
 
-import ./src/timeline { Pace, Timeline }
+import ./src/timeline { Pace, Timeline, lap }
 import ./turnorder { Contest }
 
 // Asking about a battle leaves all of it as it was, dice included. Today the compiler sees to that,
@@ -36,6 +36,19 @@ pub fn race(
 
   var order = List<Size>()
   for paces in rounds {
+    // They're in step as soon as time has moved, and it has to before either has a second turn.
+    invariant is_up_next(timeline, one, other, pace)
+      or is_up_next(timeline, other, one, pace)
+      or ((turns_of(one, order) == 0 or timeline.distances[one] > 0)
+        and (turns_of(other, order) == 0 or timeline.distances[other] > 0))
+    invariant if turns_of(one, order) >= 2 and turns_of(other, order) >= 2 {
+      if order.last() == one {
+        is_up_next(timeline, other, one, pace)
+      } else {
+        is_up_next(timeline, one, other, pace)
+      }
+    }
+
     actor = timeline.advance(paces) else panic("those two have a pace")
     if actor == one or actor == other { order.push(actor) }
   }
@@ -44,3 +57,11 @@ pub fn race(
 }
 
 spec fn turns_of(place: Size, order: [Size]) -> Int { order.count(actor => actor == place) }
+
+// Both are running at that pace, and the first is ahead of the second, by less than a whole turn.
+spec fn is_up_next(timeline: Timeline, first: Size, second: Size, pace: Pace) -> Bool {
+  lead = timeline.distances[second] - timeline.distances[first]
+  timeline.last_paces[first] == pace
+    and timeline.last_paces[second] == pace
+    and if first < second { 0 <= lead < lap } else { 0 < lead <= lap }
+}

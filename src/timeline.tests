@@ -38,7 +38,7 @@ test "at steady paces, a creature's nth turn comes at n laps / pace" (a: Pace, b
     actor = timeline.advance([a, b, c]) else panic("somebody is standing")
     expect timeline.time == (laps[actor] * lap).ceil_div(paces[actor])
     for other in 0..3 {
-      expect (timeline.time, actor) <= ((laps[other] * lap).ceil_div(paces[other]), other)
+      expect (laps[actor] * paces[other], actor) <= (laps[other] * paces[actor], other)
     }
 
     laps[actor] += 1

@@ -7,7 +7,13 @@ import ../src/battle { Turn }
 import ../src/report { CreatureStatus, StackStatus }
 import ../src/rules { Charm, Creature, Name, Relation, Setup }
 
-type Tracked { creature: Creature, status: CreatureStatus, run: Int = 0, laps: Int = 0 }
+type Tracked {
+  creature: Creature,
+  status: CreatureStatus,
+  run: Int = 0,
+  laps: Int = 0,
+  stride: Int = 0,
+}
 
 // How a creature has a reaction that's about to fire.
 type Owed { stacks: Int, is_innate: Bool }
@@ -127,12 +133,16 @@ fn Auditor.pass_time(edit self, actor: Name, now: Int) {
   for name in @creatures.keys() {
     edit one = @creatures[name]
     if one.status.health > 0 { one.run += (now - @time) * one.pace() }
+    if now > @time { one.stride = one.pace() }
   }
 
-  // Nobody was at the line a tick ago, and the actor is the first in the roster to be there now.
+  // Nobody was at the line a tick ago, and the actor has been past it for the most of its last
+  // stride. The roster settles a tie.
   standing = @creatures.values().filter(one => one.status.health > 0)
   expect now == @time or standing.all(one => one.to_go() + one.pace() > 0)
-  expect standing.first_where(one => one.to_go() <= 0)?.creature.name == actor
+  due = standing.filter(one => one.to_go() <= 0)
+  first = due.first_where(a => due.all(b => a.to_go() * b.stride <= b.to_go() * a.stride))
+  expect first?.creature.name == actor
 
   @creatures[actor].laps += 1
   @time = now

@@ -55,6 +55,7 @@ pub type Referee {
   rng: Rng,
   luck: Luck = :real,
   time: Int = 0,
+  queue: List<Name> = [],  // Those that crossed the line in this tick, and have yet to act.
   turns_played: Int = 0,
   events: List<Event> = [],
 }
@@ -133,6 +134,7 @@ pub fn Referee.play(edit self, action: Action) -> Turn {
   require @refusal(action) is none
 
   actor = @next() else panic("the battle is over")
+  @queue = copy @coming()[1..]
   wait = @players[actor].wait()
   @time += wait
   for name in @standing() { @players[name].to_go -= wait * @players[name].pace() }
@@ -163,7 +165,19 @@ fn Referee.is_over(self) -> Bool { Set.of(@standing().map(name => @team(name))).
 
 fn Referee.next(self) -> Name? {
   if @is_over() { return none }
-  @standing().sorted_by(name => @players[name].wait()).first()
+  @coming().first()
+}
+
+// Lists those whose turns are in the soonest tick, in the order that they cross the line.
+fn Referee.coming(self) -> List<Name> {
+  waiting = @queue.filter(name => @is_standing(name))
+  if not waiting.is_empty() { return waiting }
+  wait = @standing().map(name => @players[name].wait()).min()
+  var names = @standing().filter(name => @players[name].wait() == wait)
+  names.sort_with(
+    (a, b) => @players[a].to_go * @players[b].pace() < @players[b].to_go * @players[a].pace()
+  )
+  names
 }
 
 fn Referee.ability(self, name: Str) -> Ability {
