@@ -1,0 +1,47 @@
+// The Imp wounds Ann and leaves several charms on her, whose reactions then run into each other.
+
+import ../src/battle { Battle }
+import ../src/rules { Ability, Charm, Creature, Name, Reaction, Setup }
+import ./helpers { apply, damage, dispel, fighter, firings, hero, monster, pass, start, story, use }
+
+// Each of these comes from a charm of the same name.
+fn charm_reactions() -> List<Reaction> {
+  [
+    Reaction { name: "Poison", trigger: :turn_ended, steps: [damage(2)] },
+    Reaction { name: "Purity", trigger: :turn_ended, steps: [dispel("Poison")] },
+    Reaction { name: "Salve", trigger: :hurt, steps: [dispel("Gash")] },
+    Reaction { name: "Gash", trigger: :hurt, steps: [damage(1)] },
+  ]
+}
+
+// Ann began with 10 health, and it's her turn.
+fn hexed(charms: List<Name>, wound: u32 = 8) -> Battle {
+  reactions = charm_reactions()
+  var battle = start(Setup {
+    creatures: [monster("Imp"), Creature { ..hero("Ann"), health: 10 }],
+    abilities: [Ability { name: "Hex", steps: [damage(wound)] + charms.map(name => apply(name)) }],
+    charms: reactions.map(one => Charm { name: one.name, turns: 9, reactions: [one.name] }),
+    reactions,
+  })
+
+  use(edit battle, "Hex", "Ann")
+  battle
+}
+
+test "a poison that's dispelled at the end of a turn doesn't hurt there" {
+  var battle = hexed(["Purity", "Poison"])
+  expect story(pass(edit battle)) == """
+    0 Ann's turn begins.
+    1 Ann passes. [0]
+    2 Ann's turn ends. [0]
+    3 Ann's Purity fires. [2]
+    4 Ann's Poison is dispelled. [3]
+    """
+  expect fighter(battle, "Ann").health == 2
+}
+
+test "nor does a charm that's dispelled while it waits to answer a wound" {
+  var battle = hexed(["Salve", "Gash", "Poison"], wound: 5)
+  expect firings(pass(edit battle)) == ["Ann's Poison fires.", "Ann's Salve fires."]
+  expect fighter(battle, "Ann").health == 3
+}
