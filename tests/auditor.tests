@@ -15,8 +15,8 @@ type Tracked {
   stride: Int = 0,
 }
 
-// How a creature has a reaction that's about to fire.
-type Owed { stacks: Int, is_innate: Bool }
+// How a creature has a reaction that's about to fire. A charm is listed once for each stack.
+type Owed { charms: List<Name>, is_innate: Bool }
 
 pub type Auditor { setup: Setup, creatures: Map<Name, Tracked>, time: Int = 0 }
 
@@ -58,23 +58,47 @@ pub fn Auditor.follow(edit self, turn: Turn) {
     if event.change is :reacted(firing) {
       expect not fired.has((event.creature, firing.reaction))
       fired.add((event.creature, firing.reaction))
+      expect firing.times <= @undispelled(event.creature, firing.reaction, turn.events[..id])
       if cause.change is :turn_ended {
         due = owed.swap_remove((event.creature, firing.reaction)) else panic("it wasn't due")
         is_asleep = @creatures[event.creature].status.is_asleep
-        expect firing.times == due.stacks + Int(due.is_innate and not is_asleep)
+        expect firing.times == due.charms.size + Int(due.is_innate and not is_asleep)
       }
     }
 
     if event.change is :turn_ended { owed = @owed_at_end(actor, sitting_out(turn.events[..id])) }
+    if event.change is :lost_charm(loss) and loss.ending is :dispelled {
+      for (owner, _), edit due in owed {
+        if owner == event.creature { due.charms.retain(charm => charm != loss.charm) }
+      }
+    }
+
     @apply(event, actor)
   }
 
-  // Only its bearer's defeat stops a charm's reaction once it's due.
+  // Besides a dispel, only its bearer's defeat stops a charm's reaction once it's due.
   for (owner, _), due in owed {
-    expect due.stacks == 0 or @creatures[owner].status.health == 0
+    expect due.charms.is_empty() or @creatures[owner].status.health == 0
   }
 
   for _, one in @creatures { expect one.status.charms.all(stack => stack.turns_left > 0) }
+}
+
+// Counts all that a firing could be for: the owner's nature, the stacks that it still bears, and
+// those that a blow has ended in this turn.
+fn Auditor.undispelled(self, owner: Name, reaction: Name, events: [Event]) -> Int {
+  struck_off = events.count(
+    event => event.creature == owner
+      and event.change is :lost_charm(loss)
+      and loss.ending is :used_up | :broken | :defeated
+      and @gives(loss.charm, reaction)
+  )
+  borne = @creatures[owner].status.charms.count(stack => @gives(stack.charm, reaction))
+  Int(@creatures[owner].creature.reactions.has(reaction)) + borne + struck_off
+}
+
+fn Auditor.gives(self, charm: Name, reaction: Name) -> Bool {
+  @charm(charm).reactions.has(reaction)
 }
 
 // Returns the actor's stacks that sit out the end of its turn. Those are all that it has gained in
@@ -106,7 +130,7 @@ fn Auditor.owed_at_end(self, actor: Name, idle_stacks: Set<Int>) -> Map<(Name, N
         and @is_related(owner.name, reaction.instigator, actor)
       if not is_set_off { continue }
       owed[(owner.name, reaction.name)] = Owed {
-        stacks: active.count(stack => @charm(stack.charm).reactions.has(reaction.name)),
+        charms: active.map(stack => stack.charm).filter(charm => @gives(charm, reaction.name)),
         is_innate: not owner.is_asleep
           and @creatures[owner.name].creature.reactions.has(reaction.name),
       }

@@ -1,10 +1,11 @@
 import json
-import random
+import random { Rng }
 import ../src/battle { Battle, Turn }
 import ../src/dice { Luck }
 import ../src/report
+import ../src/rules { Setup }
 import ./auditor { Auditor }
-import ./worlds { random_action, random_setup }
+import ./worlds { fickle_setup, random_action, random_setup }
 
 test "a battle goes the same way without its refusals, previews and forecasts" (seed: u64) {
   var rng = random.new(seed)
@@ -23,9 +24,9 @@ test "a battle goes the same way without its refusals, previews and forecasts" (
 }
 
 // Plays a random battle, checks that its accounts explain its whole state, and returns them.
-fn audited_battle(seed: u64) -> List<Turn> {
+fn audited_battle(seed: u64, draw_setup: fn(edit Rng) -> Setup) -> List<Turn> {
   var rng = random.new(seed), turns = List<Turn>()
-  setup = random_setup(edit rng)
+  setup = draw_setup(edit rng)
   var battle = Battle(setup), auditor = Auditor(setup)
   for _ in 0..150 {
     turn = battle.play(random_action(edit rng, battle)) catch _ { continue }
@@ -38,13 +39,17 @@ fn audited_battle(seed: u64) -> List<Turn> {
 }
 
 test "the accounts follow the rules, and explain every change" (seed: u64) {
-  _ = audited_battle(seed)
+  _ = audited_battle(seed, random_setup)
+}
+
+test "no reaction fires for stacks that have been dispelled" (seed: u64) {
+  _ = audited_battle(seed, fickle_setup)
 }
 
 test "the audited battles reach every kind of event and every ending" {
   var kinds = Set<Text>(), endings = Set<Text>()
   for seed in 0..150 {
-    for event in audited_battle(u64(seed)).flat_map(turn => turn.events) {
+    for event in audited_battle(u64(seed), random_setup).flat_map(turn => turn.events) {
       kinds.add(json.parse(json.encode(event.change)).at("kind").text())
       if event.change is :lost_charm(loss) { endings.add(loss.ending.name) }
     }

@@ -46,8 +46,8 @@ type Deed { user: Name, target: Name?, event: Size, is_last_gasp: Bool = false }
 // Something that may set off a reaction.
 type Stir { trigger: Trigger, subject: Name, instigator: Name, event: Size }
 
-// A reaction that a creature could answer with.
-type Readiness { owner: Name, reaction: Reaction, is_innate: Bool, stacks: Int }
+// A reaction that a creature could answer with, and the charm of each stack that gives it.
+type Readiness { owner: Name, reaction: Reaction, is_innate: Bool, charms: List<Name> }
 
 pub type Referee {
   setup: Setup,
@@ -293,7 +293,7 @@ fn Referee.readiness(self, ending_turn_of: Name? = none) -> List<Readiness> {
         owner,
         reaction: @setup.reactions.first_where(one => one.name == name) else panic("it's unknown"),
         is_innate: innate.has(name),
-        stacks: stacks.count(stack => stack.charm.reactions.has(name)),
+        charms: stacks.filter(stack => stack.charm.reactions.has(name)).map(one => one.charm.name),
       })
     }
   }
@@ -304,9 +304,11 @@ fn Referee.readiness(self, ending_turn_of: Name? = none) -> List<Readiness> {
 fn Referee.react(edit self, ready: [Readiness], stirs: [Stir]) {
   // Which stir each one answers is settled before any of them fires.
   answered = ready.map(one => copy stirs.first_where(stir => @answers(one, stir)))
+  waiting_since = @events.size
   for at, one in ready {
     stir = answered[at] else continue
-    times = one.stacks + Int(one.is_innate and not @players[one.owner].is_asleep())
+    stacks = one.charms.count(charm => not @was_dispelled(one.owner, charm, waiting_since))
+    times = stacks + Int(one.is_innate and not @players[one.owner].is_asleep())
     if times == 0 or not @answers(one, stir) { continue }
     deed = Deed {
       user: one.owner,
@@ -317,6 +319,15 @@ fn Referee.react(edit self, ready: [Readiness], stirs: [Stir]) {
 
     for _ in 0..times { @perform(one.reaction.steps, deed) }
   }
+}
+
+fn Referee.was_dispelled(self, bearer: Name, charm: Name, since: Size) -> Bool {
+  @events[since..].any(
+    event => event.creature == bearer
+      and event.change is :lost_charm(loss)
+      and loss.charm == charm
+      and loss.ending is :dispelled
+  )
 }
 
 fn Referee.answers(self, one: Readiness, stir: Stir) -> Bool {

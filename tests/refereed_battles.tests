@@ -11,7 +11,7 @@ import ../src/rules { Name, Setup }
 import ../turnorder { Contest, Problem }
 import ./helpers { story }
 import ./referee { Referee }
-import ./worlds { random_action_for, random_action, random_setup, tangled_setup }
+import ./worlds { fickle_setup, random_action_for, random_action, random_setup, tangled_setup }
 
 fn compare_accounts(edit rng: Rng, setup: Setup) {
   var battle = Battle(setup), referee = Referee(setup)
@@ -40,6 +40,11 @@ test "the reactions that fire, their order and their steps are the referee's" (s
   var rng = random.new(seed)
   compare_accounts(edit rng, random_setup(edit rng))
   compare_accounts(edit rng, tangled_setup(edit rng))
+}
+
+test "so they are when charms are dispelled and put back while reactions wait" (seed: u64) {
+  var rng = random.new(seed)
+  compare_accounts(edit rng, fickle_setup(edit rng))
 }
 
 // Reads a turn as a server would.

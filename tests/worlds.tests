@@ -135,3 +135,21 @@ pub fn tangled_setup(edit rng: Rng) -> Setup {
 
   setup
 }
+
+// Here reactions share a few triggers, and keep dispelling charms and putting them back, so that
+// others lose their stacks while they wait.
+pub fn fickle_setup(edit rng: Rng) -> Setup {
+  var setup = tangled_setup(edit rng)
+  for edit creature in setup.creatures { creature.reactions = some_of(edit rng, reaction_names) }
+  triggers = rng.sample(Trigger.all, 2)
+  for edit reaction in setup.reactions {
+    reaction.trigger = pick(edit rng, triggers)
+    charm = NamedCharm { charm: pick(edit rng, charm_names) }
+    for _ in 0..rng.below(3) {
+      effect: Effect = if rng.chance(0.5) { :dispel(charm) } else { :apply(charm) }
+      reaction.steps.push(Step { effect, to: pick(edit rng, Recipient.all) })
+    }
+  }
+
+  setup
+}
