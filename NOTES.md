@@ -6,8 +6,6 @@
   So a poisoned creature whose regeneration is renewed by an ally can be defeated before it's healed.
 - **Should a reaction to a turn's end that wins the battle stop the rest?** Only a winning action does.
   So a creature whose aura defeats the last enemy can then fall to its own poison, and it's a draw.
-- **Should a charm that's dispelled at a turn's end still act there?** It does, since what reacts is
-  settled first. So a cleansing charm can dispel a poison, which then hurts one last time.
 - **Should dice with sides but no count be refused?** They're a fixed amount, so `Dice{Sides: 6}` is always 0.
 
 ## Rules that must always hold
@@ -23,6 +21,7 @@
 7. If I begin my turn with a charm, having it renewed during that turn never changes how many times
    it acts at that turn's end, unless I've lost a stack some other way.
 8. While our speeds stay equal and unchanged, and once we've each had two turns at them, my enemy and I alternate.
+9. Once my charm is dispelled, no reaction fires for the stacks that went.
 
 ## Other rules
 Time
@@ -53,6 +52,10 @@ Abilities
 Reactions
 - A creature's innate reactions fire before those of its charms, which go oldest first.
 - What can react is settled before a step lands. So a charm can react to the blow that ends it, and a sleeper doesn't counter the blow that wakes it.
+- But if a charm is dispelled while its reaction waits, none of its stacks count toward that firing, even
+  if it's put back meanwhile. A dispel that finds no stack to end changes nothing.
+- That reaction still fires, in the place where it was waiting, for its owner's other charms or if it's innate.
+  With nothing left it doesn't fire, isn't in the account and isn't used up. One that has already fired finishes.
 - A sleeper's innate reactions don't fire, but its charms' do.
 - The defeated only react to their own defeat.
 - If one step sets a reaction off several times, it answers the first.

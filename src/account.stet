@@ -60,11 +60,27 @@ pub data Event { cause: EventId?, creature: Name, change: Change }
 
 pub const turn_start: EventId = 0
 
-pub type Account { pub readonly events: List<Event>, pub readonly fired: Set<(Name, Name)> = Set() }
+pub type Account {
+  pub readonly events: List<Event>,
+  pub readonly fired: Set<(Name, Name)> = Set(),
+  last_dispels: Map<(Name, Name), EventId> = Map(),  // This is by creature and charm.
+}
   claim is_linked(@events)
   claim fires_once(@events)
   claim every event in @events {
     if event.change is :reacted(firing) { @fired.has((event.creature, firing.reaction)) }
+  }
+
+  claim every id, event in @events {
+    if dispelled_charm(event.change) is some(charm) {
+      @last_dispels.get((event.creature, charm)) is some(last) and last >= id
+    }
+  }
+
+  claim every key, id in @last_dispels {
+    id < @events.size
+      and @events[id].creature == key.0
+      and dispelled_charm(@events[id].change) == key.1
   }
 
 // From any event, the causes lead back to the start of the turn.
@@ -102,20 +118,13 @@ pub spec fn Account.losses(self, creature: Name, charm: Name) -> Int {
   )
 }
 
-// Whether a creature's reaction fired, with from `least` to `most` as its number of times.
-pub spec fn Account.shows_firing(
-  self,
-  creature: Name,
-  reaction: Name,
-  least: Int,
-  most: Int,
-) -> Bool {
-  any event in @events {
-    event.creature == creature
-      and event.change is :reacted(firing)
-      and firing.reaction == reaction
-      and least <= firing.times <= most
-  }
+// The charms that the events show being dispelled from a creature.
+pub spec fn dispelled(events: [Event], creature: Name) -> [Name] {
+  events.filter_map(event => match event.change {
+    :lost_charm(loss) if event.creature == creature and loss.ending is :dispelled =>
+      some(loss.charm)
+    else => none
+  })
 }
 
 pub spec fn Account.extends(self, earlier: Account) -> Bool {
@@ -143,6 +152,7 @@ pub fn Account.record(
   proved require not (change is :reacted(firing) and @has_fired(creature, firing.reaction))
 
   if change is :reacted(firing) { @fired.add((creature, firing.reaction)) }
+  if dispelled_charm(change) is some(charm) { @last_dispels[(creature, charm)] = @events.size }
   @events.push(Event { cause, creature, change })
   @events.size - 1
 }
@@ -151,6 +161,18 @@ pub fn Account.actor(self) -> read Name { @events[turn_start].creature }
 
 pub fn Account.has_fired(self, creature: Name, reaction: Name) -> Bool {
   @fired.has((creature, reaction))
+}
+
+pub fn Account.has_dispelled(self, creature: Name, charm: Name, since: EventId) -> Bool {
+  require since <= @events.size
+
+  claim result == dispelled(@events[since..], creature).has(charm)
+
+  @last_dispels.get((creature, charm)) is some(id) and id >= since
+}
+
+fn dispelled_charm(change: Change) -> Name? {
+  if change is :lost_charm(loss) and loss.ending is :dispelled { loss.charm } else { none }
 }
 
 // Says what happened, in a sentence for players.

@@ -4,7 +4,7 @@
 // along with all that it sets off in turn, before the next begins. A creature's reaction fires at
 // most once in a turn, and that's why every chain ends.
 
-import ./account { Account, EventId, Firing }
+import ./account { Account, Event, EventId, Firing, dispelled }
 import ./causes { is_called_for }
 import ./fighter { Fighter, names_of }
 import ./holdings { Holding, has_by_nature, holdings, stacks_giving }
@@ -40,7 +40,7 @@ pub fn announce(edit scene: Scene, rules: Rules, cues: [Cue]) {
   claim if cues.size == 1
       and cues[0].trigger is :turn_ended
       and cues[0].instigator == cues[0].subject {
-    has_answered_ending(rules, scene, old scene, cues[0].subject)
+    has_answered_ending(rules, scene, old scene, cues[0])
   }
 
   ending_turn_of = cues.first_where(cue => cue.trigger is :turn_ended)?.subject
@@ -132,7 +132,7 @@ fn fire(edit scene: Scene, rules: Rules, holding: Holding, cue: Cue) -> List<Tas
           != (old scene).account.fired.has((creature, reaction)) {
         (creature, reaction) == pair
           and scene.account.fired.has(pair)
-          and shows_firing(scene, holding)
+          and shows_firing(scene, holding, cue)
       }
     }
   }
@@ -145,7 +145,12 @@ fn fire(edit scene: Scene, rules: Rules, holding: Holding, cue: Cue) -> List<Tas
       and has_added(old scene.account.fired, scene.account.fired, pair))
 
   owner = scene.fighters[holding.owner]
-  times = holding.stacks + if holding.is_innate and not owner.is_asleep() { 1 } else { 0 }
+  stacks = holding.shares.sum(share => {
+    is_gone = scene.account.has_dispelled(owner.creature.name, share.charm, since: cue.event)
+    if is_gone { 0 } else { share.stacks }
+  })
+
+  times = stacks + if holding.is_innate and not owner.is_asleep() { 1 } else { 0 }
   if times == 0 or not is_free_to_fire(scene, holding, cue) { return [] }
 
   reaction = rules.reaction(holding.reaction)
@@ -232,16 +237,16 @@ fn is_related(fighters: [Fighter], owner: Size, relation: Relation, other: Size)
 
 // The rest is what the claims say about chains.
 
-// Each charm's reaction to the end of the actor's turn has fired, once for each stack that was
-// ready and at most once more if it's innate too. Only its bearer's defeat can have stopped it.
-pub spec fn has_answered_ending(rules: Rules, scene: Scene, before: Scene, actor: Size) -> Bool {
-  ending = Cue { trigger: :turn_ended, subject: actor, instigator: actor, event: 0 }
+// Each charm's reaction to the end of a turn has fired, once for each stack that was ready and
+// whose charm hadn't been dispelled by then, and at most once more if it's innate too. Only its
+// bearer's defeat can have stopped it, or having no such stack left.
+pub spec fn has_answered_ending(rules: Rules, scene: Scene, before: Scene, ending: Cue) -> Bool {
   every owner, bearer in before.fighters {
     every name, reaction in rules.reactions {
       not waits_for(before.fighters, owner, reaction, ending)
         or before.account.fired.has((bearer.creature.name, name))
         or scene.fighters.get(owner)?.health == 0
-        or has_fired_for_stacks(scene.account, bearer, name, owner == actor)
+        or has_fired_for_stacks(scene.account, bearer, name, owner == ending.subject, ending.event)
     }
   }
 }
@@ -251,10 +256,28 @@ spec fn has_fired_for_stacks(
   bearer: Fighter,
   reaction: Name,
   is_actor: Bool,
+  ending: EventId,
 ) -> Bool {
-  ready = stacks_giving(bearer, reaction, is_actor)
-  most = ready + Int(has_by_nature(bearer, reaction))
-  ready == 0 or account.shows_firing(bearer.creature.name, reaction, ready, most)
+  name = bearer.creature.name
+  ending <= account.events.size
+    and (stacks_giving(bearer, reaction, is_actor, dispelled(account.events[ending..], name)) == 0
+      or any id in ending..account.events.size {
+        is_firing(
+          account.events[id],
+          name,
+          reaction,
+          stacks_giving(bearer, reaction, is_actor, dispelled(account.events[ending..id], name)),
+          has_by_nature(bearer, reaction),
+        )
+      })
+}
+
+// An innate reaction doesn't count if its owner has fallen asleep.
+spec fn is_firing(event: Event, owner: Name, reaction: Name, stacks: Int, is_innate: Bool) -> Bool {
+  event.creature == owner
+    and event.change is :reacted(firing)
+    and firing.reaction == reaction
+    and stacks <= firing.times <= stacks + Int(is_innate)
 }
 
 // No reaction to the end of a turn has been used up since the earlier account.
@@ -284,9 +307,9 @@ spec fn counts_ending_reactions(rules: Rules, scene: Scene, before: Scene, tasks
     every reaction: Name {
       if is_new_ending_firing(rules, scene.account, before.account, creature, reaction) {
         any task in tasks {
-          task is :react(holding, _)
+          task is :react(holding, cue)
             and holding.reaction == reaction
-            and shows_firing(scene, holding)
+            and shows_firing(scene, holding, cue)
             and scene.fighters[holding.owner].creature.name == creature
         }
       }
@@ -294,21 +317,29 @@ spec fn counts_ending_reactions(rules: Rules, scene: Scene, before: Scene, tasks
   }
 }
 
-spec fn shows_firing(scene: Scene, holding: Holding) -> Bool {
-  scene.fighters.get(holding.owner) is some(owner)
-    and scene.account.shows_firing(
-      owner.creature.name,
+// The reaction has fired for just those stacks whose charms weren't dispelled while it waited.
+spec fn shows_firing(scene: Scene, holding: Holding, cue: Cue) -> Bool {
+  name = scene.fighters.get(holding.owner)?.creature.name else return false
+  events = scene.account.events
+  any id in cue.event..events.size {
+    is_firing(
+      events[id],
+      name,
       holding.reaction,
-      holding.stacks,
-      holding.stacks + Int(holding.is_innate),
+      holding.stacks(dispelled(events[cue.event..id], name)),
+      holding.is_innate,
     )
+  }
 }
 
-// A charm's reaction that was set off has fired, unless its bearer has been defeated.
+// A charm's reaction that was set off has fired, unless its bearer has been defeated or its charms
+// have all been dispelled.
 spec fn is_settled(scene: Scene, task: Task) -> Bool {
-  :react(holding, _) = task else return true
+  :react(holding, cue) = task else return true
   owner = scene.fighters.get(holding.owner) else return true
-  holding.stacks == 0
+  events = scene.account.events
+  (cue.event <= events.size
+      and holding.stacks(dispelled(events[cue.event..], owner.creature.name)) == 0)
     or owner.health == 0
     or scene.account.fired.has((owner.creature.name, holding.reaction))
 }

@@ -4,10 +4,26 @@ import ./fighter { Fighter }
 import ./rules { Name, are_distinct }
 
 // A reaction that a creature has, by nature or from some stacks of its charms.
-pub data Holding { owner: Size, reaction: Name, is_innate: Bool, stacks: Size }
+pub data Holding { owner: Size, reaction: Name, is_innate: Bool, shares: List<Share> }
+
+// Some of a holding's stacks, which are all of one charm.
+pub data Share { charm: Name, stacks: Size }
+
+fn Holding.add_stack(edit self, charm: Name) {
+  claim identical(self, Holding { ..old self, shares: @shares })
+  claim every gone: [Name] {
+    @stacks(gone) == (old self).stacks(gone) + Int(not gone.has(charm))
+  }
+
+  if @shares.last() is some(share) and share.charm == charm {
+    @shares[@shares.size - 1].stacks += 1
+  } else {
+    @shares.push(Share { charm, stacks: 1 })
+  }
+}
 
 // The reactions that one stack gives. A lower rank goes first.
-type Source { rank: Int, reactions: [Name] }
+type Source { rank: Int, charm: read Name, reactions: [Name] }
 
 // Lists everyone's reactions in the order that they fire: by the roster, and for each creature its
 // innate ones first, and then those of its charms, oldest first. In the actor's own turn, a
@@ -35,12 +51,15 @@ pub fn holdings(fighters: [Fighter], actor: Name, ending_turn_of: Size?) -> List
 fn sources_of(fighter: Fighter, is_own_turn: Bool, is_ending_turn: Bool) -> List<Source> {
   claim every source in result { are_distinct(source.reactions) }
   claim every reaction: Name {
-    result.count(source => gives(source, reaction))
-      == stacks_giving(fighter, reaction, is_ending_turn)
+    every gone: [Name] {
+      sources_giving(result, reaction, gone)
+        == stacks_giving(fighter, reaction, is_ending_turn, gone)
+    }
   }
 
   var sources = fighter.stacks.map(stack => Source {
     rank: if is_own_turn and fighter.original_id(stack) is some(id) { id } else { stack.id },
+    charm: stack.charm.name,
     reactions: if is_ending_turn and not fighter.is_active(stack) {
       []
     } else {
@@ -73,7 +92,7 @@ fn add_holdings(
   first = held.size
   if not fighter.is_asleep() {
     for reaction in fighter.creature.reactions {
-      held.push(Holding { owner, reaction, is_innate: true, stacks: 0 })
+      held.push(Holding { owner, reaction, is_innate: true, shares: [] })
     }
   }
 
@@ -84,36 +103,47 @@ fn add_holdings(
       invariant every at in first..held.size {
         held[at].owner == owner
           and held[at].is_innate == has_by_nature(fighter, held[at].reaction)
-          and held[at].stacks
-            == sources[..done].count(one => gives(one, held[at].reaction))
-              + Int(source.reactions[..next].has(held[at].reaction))
+          and every gone: [Name] {
+            held[at].stacks(gone)
+              == sources_giving(sources[..done], held[at].reaction, gone) + Int(
+                source.reactions[..next].has(held[at].reaction) and not gone.has(source.charm)
+              )
+          }
       }
 
       invariant every name: Name {
         if has_by_nature(fighter, name)
-            or sources[..done].count(one => gives(one, name)) > 0
+            or sources_giving(sources[..done], name, []) > 0
             or source.reactions[..next].has(name) {
           any at in first..held.size { held[at].reaction == name }
         }
       }
 
       if held[first..].find_where(holding => holding.reaction == reaction) is some(at) {
-        held[first + at].stacks += 1
+        held[first + at].add_stack(source.charm)
       } else {
-        held.push(Holding { owner, reaction, is_innate: false, stacks: 1 })
+        share = Share { charm: source.charm, stacks: 1 }
+        held.push(Holding { owner, reaction, is_innate: false, shares: [share] })
       }
     }
   }
 }
 
 pub spec fn is_held(holding: Holding, fighter: Fighter, is_ending_turn: Bool) -> Bool {
-  holding.is_innate == has_by_nature(fighter, holding.reaction)
-    and holding.stacks == stacks_giving(fighter, holding.reaction, is_ending_turn)
+  holding.is_innate == has_by_nature(fighter, holding.reaction) and every gone: [Name] {
+    holding.stacks(gone) == stacks_giving(fighter, holding.reaction, is_ending_turn, gone)
+  }
+}
+
+// Here and below, the stacks of the charms that are `gone` don't count.
+pub spec fn Holding.stacks(self, gone: [Name]) -> Int {
+  @shares.sum(share => if gone.has(share.charm) { 0 } else { share.stacks })
 }
 
 pub spec fn lists_all(held: [Holding], owner: Int, fighter: Fighter, is_ending_turn: Bool) -> Bool {
   every reaction: Name {
-    if has_by_nature(fighter, reaction) or stacks_giving(fighter, reaction, is_ending_turn) > 0 {
+    if has_by_nature(fighter, reaction)
+        or stacks_giving(fighter, reaction, is_ending_turn, []) > 0 {
       any holding in held { holding.owner == owner and holding.reaction == reaction }
     }
   }
@@ -136,13 +166,21 @@ pub spec fn has_by_nature(fighter: Fighter, reaction: Name) -> Bool {
     and every stack in fighter.stacks { not stack.charm.sleeps }
 }
 
-pub spec fn stacks_giving(fighter: Fighter, reaction: Name, is_ending_turn: Bool) -> Int {
+pub spec fn stacks_giving(
+  fighter: Fighter,
+  reaction: Name,
+  is_ending_turn: Bool,
+  gone: [Name],
+) -> Int {
   fighter.stacks.count(
     stack => stack.charm.reactions.has(reaction)
+      and not gone.has(stack.charm.name)
       and (not is_ending_turn
         or stack.gained_on_turn < fighter.turns_begun
         or stack.stands_in_for is not none)
   )
 }
 
-spec fn gives(source: Source, reaction: Name) -> Bool { source.reactions.has(reaction) }
+spec fn sources_giving(sources: [Source], reaction: Name, gone: [Name]) -> Int {
+  sources.count(source => source.reactions.has(reaction) and not gone.has(source.charm))
+}

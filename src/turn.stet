@@ -97,8 +97,13 @@ fn react_to_ending(edit scene: Scene, rules: Rules, actor: Size) -> EventId {
     and scene.account.events[result].creature == scene.fighters[actor].creature.name
   claim scene.follows(rules, old scene)
 
-  // Unless the action decided the battle, the stacks that are ready now all get to act.
-  claim is_decided(old scene.fighters) or chain.has_answered_ending(rules, scene, old scene, actor)
+  // Unless the action decided the battle, the stacks that are ready now act or are dispelled.
+  claim is_decided(old scene.fighters) or chain.has_answered_ending(rules, scene, old scene, Cue {
+    trigger: :turn_ended,
+    subject: actor,
+    instigator: actor,
+    event: result,
+  })
 
   ending = scene.account.record(turn_start, scene.fighters[actor].creature.name, :turn_ended)
 

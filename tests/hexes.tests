@@ -11,16 +11,21 @@ fn charm_reactions() -> List<Reaction> {
     Reaction { name: "Purity", trigger: :turn_ended, steps: [dispel("Poison")] },
     Reaction { name: "Salve", trigger: :hurt, steps: [dispel("Gash")] },
     Reaction { name: "Gash", trigger: :hurt, steps: [damage(1)] },
+    Reaction { name: "Taint", trigger: :turn_ended, steps: [apply("Poison")] },
+    Reaction { name: "Relapse", trigger: :turn_ended, steps: [dispel("Poison"), apply("Poison")] },
+    Reaction { name: "Stitch", trigger: :hurt, steps: [dispel("Gash"), apply("Gash")] },
+    Reaction { name: "Fever", trigger: :turn_ended, steps: [dispel("Fever"), damage(1)] },
   ]
 }
 
 // Ann began with 10 health, and it's her turn.
-fn hexed(charms: List<Name>, wound: u32 = 8) -> Battle {
+fn hexed(charms: List<Name>, wound: u32 = 8, innate: List<Name> = []) -> Battle {
   reactions = charm_reactions()
   var battle = start(Setup {
-    creatures: [monster("Imp"), Creature { ..hero("Ann"), health: 10 }],
+    creatures: [monster("Imp"), Creature { ..hero("Ann"), health: 10, reactions: innate }],
     abilities: [Ability { name: "Hex", steps: [damage(wound)] + charms.map(name => apply(name)) }],
-    charms: reactions.map(one => Charm { name: one.name, turns: 9, reactions: [one.name] }),
+    charms: reactions.map(one => Charm { name: one.name, turns: 9, reactions: [one.name] })
+      + [Charm { name: "Blight", turns: 9, reactions: ["Poison"] }],
     reactions,
   })
 
@@ -44,4 +49,27 @@ test "nor does a charm that's dispelled while it waits to answer a wound" {
   var battle = hexed(["Salve", "Gash", "Poison"], wound: 5)
   expect firings(pass(edit battle)) == ["Ann's Poison fires.", "Ann's Salve fires."]
   expect fighter(battle, "Ann").health == 3
+}
+
+test "a dispelled poison doesn't hurt, even if it was just renewed or is put back" {
+  charms: List<Name> = each(["Taint", "Purity", "Poison"], ["Relapse", "Poison"])
+  var battle = hexed(charms)
+  expect not firings(pass(edit battle)).has("Ann's Poison fires.")
+  expect fighter(battle, "Ann").health == 2
+}
+
+test "a reaction still fires for the charms that weren't dispelled, or if it's innate" {
+  var battle = each(
+    hexed(["Purity", "Poison", "Blight"], wound: 5),
+    hexed(["Poison"], wound: 5, innate: ["Purity", "Poison"]),
+  )
+  expect firings(pass(edit battle)) == ["Ann's Purity fires.", "Ann's Poison fires."]
+  expect fighter(battle, "Ann").health == 3
+}
+
+test "a reaction that a dispel stopped isn't used up, and one that has fired finishes" {
+  var battle = hexed(["Stitch", "Gash", "Poison", "Fever"], wound: 5)
+  expect firings(pass(edit battle))
+    == ["Ann's Poison fires.", "Ann's Stitch fires.", "Ann's Fever fires.", "Ann's Gash fires."]
+  expect fighter(battle, "Ann").health == 1
 }

@@ -136,7 +136,8 @@ func Damage(dice Dice) Effect      { return Effect{Kind: "damage", Dice: dice} }
 func Heal(dice Dice) Effect        { return Effect{Kind: "heal", Dice: dice} }
 func RestoreMana(dice Dice) Effect { return Effect{Kind: "restore_mana", Dice: dice} }
 
-// Apply adds one stack of a charm, and Dispel ends all of its stacks.
+// Apply adds one stack of a charm, and Dispel ends all of its stacks. Those then don't count toward
+// a reaction that's waiting to fire.
 func Apply(charm string) Effect  { return Effect{Kind: "apply", Charm: charm} }
 func Dispel(charm string) Effect { return Effect{Kind: "dispel", Charm: charm} }
 
