@@ -9,6 +9,8 @@ fn charm_reactions() -> List<Reaction> {
   [
     Reaction { name: "Poison", trigger: :turn_ended, steps: [damage(2)] },
     Reaction { name: "Purity", trigger: :turn_ended, steps: [dispel("Poison")] },
+    Reaction { name: "Aura", trigger: :turn_ended, steps: [damage(5, :enemies)] },
+    Reaction { name: "Burst", trigger: :defeated, steps: [damage(5, :enemies)] },
     Reaction { name: "Salve", trigger: :hurt, steps: [dispel("Gash")] },
     Reaction { name: "Gash", trigger: :hurt, steps: [damage(1)] },
     Reaction { name: "Taint", trigger: :turn_ended, steps: [apply("Poison")] },
@@ -19,10 +21,15 @@ fn charm_reactions() -> List<Reaction> {
 }
 
 // Ann began with 10 health, and it's her turn.
-fn hexed(charms: List<Name>, wound: u32 = 8, innate: List<Name> = []) -> Battle {
+fn hexed(
+  charms: List<Name>,
+  wound: u32 = 8,
+  innate: List<Name> = [],
+  imp: Creature = monster("Imp"),
+) -> Battle {
   reactions = charm_reactions()
   var battle = start(Setup {
-    creatures: [monster("Imp"), Creature { ..hero("Ann"), health: 10, reactions: innate }],
+    creatures: [imp, Creature { ..hero("Ann"), health: 10, reactions: innate }],
     abilities: [Ability { name: "Hex", steps: [damage(wound)] + charms.map(name => apply(name)) }],
     charms: reactions.map(one => Charm { name: one.name, turns: 9, reactions: [one.name] })
       + [Charm { name: "Blight", turns: 9, reactions: ["Poison"] }],
@@ -72,4 +79,17 @@ test "a reaction that a dispel stopped isn't used up, and one that has fired fin
   expect firings(pass(edit battle))
     == ["Ann's Poison fires.", "Ann's Stitch fires.", "Ann's Fever fires.", "Ann's Gash fires."]
   expect fighter(battle, "Ann").health == 1
+}
+
+test "poison doesn't hurt a creature whose aura has just won the battle" {
+  var battle = hexed(["Aura", "Poison"], imp: Creature { ..monster("Imp"), health: 5 })
+  expect firings(pass(edit battle)) == ["Ann's Aura fires."]
+  expect battle.winner() == "heroes" and fighter(battle, "Ann").health == 2
+}
+
+test "a burst that the winning aura sets off can still make it a draw" {
+  imp = Creature { ..monster("Imp"), health: 5, reactions: ["Burst"] }
+  var battle = hexed(["Aura", "Poison"], imp: imp)
+  expect firings(pass(edit battle)) == ["Ann's Aura fires.", "Imp's Burst fires."]
+  expect battle.next() is none and battle.winner() is none
 }
