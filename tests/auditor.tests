@@ -43,6 +43,9 @@ pub fn Auditor.new(setup: Setup) -> Auditor {
 
 pub fn Auditor.statuses(self) -> List<CreatureStatus> { @creatures.map((_, one) => one.status) }
 
+fn Auditor.standing(self) -> List<CreatureStatus> { @statuses().filter(one => one.health > 0) }
+fn Auditor.is_over(self) -> Bool { Set.of(@standing().map(status => status.team)).size < 2 }
+
 pub fn Auditor.follow(edit self, turn: Turn) {
   actor = turn.events[0].creature
   expect turn.events[0].change is :turn_began and turn.events[0].cause is none
@@ -60,6 +63,7 @@ pub fn Auditor.follow(edit self, turn: Turn) {
       fired.add((event.creature, firing.reaction))
       expect firing.times <= @undispelled(event.creature, firing.reaction, turn.events[..id])
       if cause.change is :turn_ended {
+        expect not @is_over()
         due = owed.swap_remove((event.creature, firing.reaction)) else panic("it wasn't due")
         is_asleep = @creatures[event.creature].status.is_asleep
         expect firing.times == due.charms.size + Int(due.is_innate and not is_asleep)
@@ -76,9 +80,9 @@ pub fn Auditor.follow(edit self, turn: Turn) {
     @apply(event, actor)
   }
 
-  // Besides a dispel, only its bearer's defeat stops a charm's reaction once it's due.
+  // Besides a dispel, only its bearer's defeat or the battle's end stops a charm that's due.
   for (owner, _), due in owed {
-    expect due.charms.is_empty() or @creatures[owner].status.health == 0
+    expect due.charms.is_empty() or @creatures[owner].status.health == 0 or @is_over()
   }
 
   for _, one in @creatures { expect one.status.charms.all(stack => stack.turns_left > 0) }
@@ -120,9 +124,7 @@ fn sitting_out(events: [Event]) -> Set<Int> {
 // Returns what each creature has that reacts to the end of the actor's turn, by owner and reaction.
 fn Auditor.owed_at_end(self, actor: Name, idle_stacks: Set<Int>) -> Map<(Name, Name), Owed> {
   var owed = Map<(Name, Name), Owed>()
-  standing = @statuses().filter(status => status.health > 0)
-  if Set.of(standing.map(status => status.team)).size < 2 { return owed }
-  for owner in standing {
+  for owner in @standing() {
     active = owner.charms.filter(stack => owner.name != actor or not idle_stacks.has(stack.stack))
     for reaction in @setup.reactions {
       is_set_off = reaction.trigger is :turn_ended

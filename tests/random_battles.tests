@@ -5,7 +5,7 @@ import ../src/dice { Luck }
 import ../src/report
 import ../src/rules { Setup }
 import ./auditor { Auditor }
-import ./worlds { fickle_setup, random_action, random_setup }
+import ./worlds { fickle_setup, lingering_setup, random_action, random_setup }
 
 test "a battle goes the same way without its refusals, previews and forecasts" (seed: u64) {
   var rng = random.new(seed)
@@ -44,6 +44,10 @@ test "the accounts follow the rules, and explain every change" (seed: u64) {
 
 test "no reaction fires for stacks that have been dispelled" (seed: u64) {
   _ = audited_battle(seed, fickle_setup)
+}
+
+test "nothing answers the end of a turn once the battle is decided" (seed: u64) {
+  _ = audited_battle(seed, lingering_setup)
 }
 
 test "the audited battles reach every kind of event and every ending" {

@@ -145,10 +145,8 @@ pub fn Referee.play(edit self, action: Action) -> Turn {
   @events = [Event { cause: none, creature: actor, change: :turn_began }]
   @act(actor, action)
   ending = @note(0, actor, :turn_ended)
-  if not @is_over() {
-    stir = Stir { trigger: :turn_ended, subject: actor, instigator: actor, event: ending }
-    @react(@readiness(ending_turn_of: actor), [stir])
-  }
+  stir = Stir { trigger: :turn_ended, subject: actor, instigator: actor, event: ending }
+  @react(@readiness(ending_turn_of: actor), [stir])
 
   for stack in copy @players[actor].stacks {
     if stack.turns_left == 0 { @lose(actor, stack, :expired, ending) }
@@ -307,6 +305,7 @@ fn Referee.react(edit self, ready: [Readiness], stirs: [Stir]) {
   waiting_since = @events.size
   for at, one in ready {
     stir = answered[at] else continue
+    if stir.trigger is :turn_ended and @is_over() { return }
     stacks = one.charms.count(charm => not @was_dispelled(one.owner, charm, waiting_since))
     times = stacks + Int(one.is_innate and not @players[one.owner].is_asleep())
     if times == 0 or not @answers(one, stir) { continue }

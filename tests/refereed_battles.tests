@@ -11,7 +11,9 @@ import ../src/rules { Name, Setup }
 import ../turnorder { Contest, Problem }
 import ./helpers { story }
 import ./referee { Referee }
-import ./worlds { fickle_setup, random_action_for, random_action, random_setup, tangled_setup }
+import ./worlds {
+  fickle_setup, lingering_setup, random_action_for, random_action, random_setup, tangled_setup,
+}
 
 fn compare_accounts(edit rng: Rng, setup: Setup) {
   var battle = Battle(setup), referee = Referee(setup)
@@ -45,6 +47,11 @@ test "the reactions that fire, their order and their steps are the referee's" (s
 test "so they are when charms are dispelled and put back while reactions wait" (seed: u64) {
   var rng = random.new(seed)
   compare_accounts(edit rng, fickle_setup(edit rng))
+}
+
+test "so they are when a battle is decided at the end of a turn" (seed: u64) {
+  var rng = random.new(seed)
+  compare_accounts(edit rng, lingering_setup(edit rng))
 }
 
 // Reads a turn as a server would.

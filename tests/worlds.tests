@@ -153,3 +153,14 @@ pub fn fickle_setup(edit rng: Rng) -> Setup {
 
   setup
 }
+
+// Here most reactions answer the end of a turn, so that's where most battles are decided.
+pub fn lingering_setup(edit rng: Rng) -> Setup {
+  var setup = tangled_setup(edit rng)
+  for edit creature in setup.creatures { creature.health = rng.between(1, 30) }
+  for edit reaction in setup.reactions {
+    reaction.trigger = if rng.chance(0.7) { :turn_ended } else { pick(edit rng, Trigger.all) }
+  }
+
+  setup
+}
