@@ -4,8 +4,6 @@
 - **Should a renewed stack keep the old one's place in the order of reactions for good?** It does so
   only for the rest of the turn that renewed it, and only if that's its bearer's. Otherwise it's the newest.
   So a poisoned creature whose regeneration is renewed by an ally can be defeated before it's healed.
-- **Should a reaction to a turn's end that wins the battle stop the rest?** Only a winning action does.
-  So a creature whose aura defeats the last enemy can then fall to its own poison, and it's a draw.
 - **Should dice with sides but no count be refused?** They're a fixed amount, so `Dice{Sides: 6}` is always 0.
 
 ## Rules that must always hold
@@ -31,7 +29,8 @@ Time
 - What a creature covers in the rest of that tick counts toward its next turn, at the speed it had then.
 - A change of speed only affects what's left of the wait. It never reorders turns that are already due.
 - The battle ends after a turn that leaves no two enemies standing. If nobody stands, it's a draw. There's no limit on turns.
-- If the action decides the battle, reactions to the end of that turn don't fire.
+- Once no two enemies stand, no further reaction to the end of that turn fires, whoever owns it. The one under way is
+  finished, with all that it sets off, so a dying enemy's burst can still make a draw. Charms still wear off.
 
 Charms
 - The turn in which a stack is gained isn't one of its turns, even if it replaces another.

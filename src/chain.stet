@@ -6,7 +6,7 @@
 
 import ./account { Account, Event, EventId, Firing, dispelled }
 import ./causes { is_called_for }
-import ./fighter { Fighter, names_of }
+import ./fighter { Fighter, has_no_enemies, is_decided, names_of }
 import ./holdings { Holding, has_by_nature, holdings, stacks_giving }
 import ./landings { spare_landings }
 import ./rules { Name, Reaction, Relation, Rules, Step, Trigger, are_distinct }
@@ -143,6 +143,12 @@ fn fire(edit scene: Scene, rules: Rules, holding: Holding, cue: Cue) -> List<Tas
   claim (result.is_empty() and identical(scene.account.fired, old scene.account.fired))
     or (rules.reactions.has(holding.reaction)
       and has_added(old scene.account.fired, scene.account.fired, pair))
+  claim if cue.trigger is :turn_ended and has_no_enemies(scene.fighters) {
+    result.is_empty() and identical(scene, old scene)
+  }
+
+  // A winner isn't robbed by its own poison.
+  if cue.trigger is :turn_ended and is_decided(scene.fighters) { return [] }
 
   owner = scene.fighters[holding.owner]
   stacks = holding.shares.sum(share => {
@@ -239,37 +245,39 @@ fn is_related(fighters: [Fighter], owner: Size, relation: Relation, other: Size)
 
 // Each charm's reaction to the end of a turn has fired, once for each stack that was ready and
 // whose charm hadn't been dispelled by then, and at most once more if it's innate too. Only its
-// bearer's defeat can have stopped it, or having no such stack left.
+// bearer's defeat, the battle's end or having no such stack left can have stopped it.
 pub spec fn has_answered_ending(rules: Rules, scene: Scene, before: Scene, ending: Cue) -> Bool {
-  every owner, bearer in before.fighters {
+  events = scene.account.events
+  ending.event < events.size and every owner, bearer in before.fighters {
     every name, reaction in rules.reactions {
-      not waits_for(before.fighters, owner, reaction, ending)
-        or before.account.fired.has((bearer.creature.name, name))
-        or scene.fighters.get(owner)?.health == 0
-        or has_fired_for_stacks(scene.account, bearer, name, owner == ending.subject, ending.event)
+      pair = (bearer.creature.name, name)
+      if waits_for(before.fighters, owner, reaction, ending)
+          and not before.account.fired.has(pair) {
+        if scene.account.fired.has(pair) {
+          has_fired_for_stacks(events, bearer, name, owner == ending.subject, ending.event)
+        } else {
+          gone = dispelled(events[ending.event..], bearer.creature.name)
+          scene.fighters.get(owner)?.health == 0
+            or has_no_enemies(scene.fighters)
+            or stacks_giving(bearer, name, owner == ending.subject, gone) == 0
+        }
+      }
     }
   }
 }
 
 spec fn has_fired_for_stacks(
-  account: Account,
+  events: [Event],
   bearer: Fighter,
   reaction: Name,
   is_actor: Bool,
   ending: EventId,
 ) -> Bool {
   name = bearer.creature.name
-  ending <= account.events.size
-    and (stacks_giving(bearer, reaction, is_actor, dispelled(account.events[ending..], name)) == 0
-      or any id in ending..account.events.size {
-        is_firing(
-          account.events[id],
-          name,
-          reaction,
-          stacks_giving(bearer, reaction, is_actor, dispelled(account.events[ending..id], name)),
-          has_by_nature(bearer, reaction),
-        )
-      })
+  any id in ending..events.size {
+    stacks = stacks_giving(bearer, reaction, is_actor, dispelled(events[ending..id], name))
+    is_firing(events[id], name, reaction, stacks, has_by_nature(bearer, reaction))
+  }
 }
 
 // An innate reaction doesn't count if its owner has fallen asleep.
@@ -332,8 +340,8 @@ spec fn shows_firing(scene: Scene, holding: Holding, cue: Cue) -> Bool {
   }
 }
 
-// A charm's reaction that was set off has fired, unless its bearer has been defeated or its charms
-// have all been dispelled.
+// A charm's reaction that was set off has fired, unless its bearer has been defeated, its charms
+// have all been dispelled, or it answers the end of a turn that has decided the battle.
 spec fn is_settled(scene: Scene, task: Task) -> Bool {
   :react(holding, cue) = task else return true
   owner = scene.fighters.get(holding.owner) else return true
@@ -341,6 +349,7 @@ spec fn is_settled(scene: Scene, task: Task) -> Bool {
   (cue.event <= events.size
       and holding.stacks(dispelled(events[cue.event..], owner.creature.name)) == 0)
     or owner.health == 0
+    or (cue.trigger is :turn_ended and has_no_enemies(scene.fighters))
     or scene.account.fired.has((owner.creature.name, holding.reaction))
 }
 

@@ -355,11 +355,7 @@ fn Fighter.end_stacks(
 
 // A battle is over when no two standing creatures are enemies.
 pub fn is_decided(fighters: [Fighter]) -> Bool {
-  claim result == every a in fighters {
-    every b in fighters {
-      a.health == 0 or b.health == 0 or a.creature.team == b.creature.team
-    }
-  }
+  claim result == has_no_enemies(fighters)
 
   survivor = fighters.first_where(fighter => fighter.is_standing()) else return true
   fighters.all(fighter => not fighter.is_standing() or fighter.is_ally_of(survivor))
@@ -369,6 +365,14 @@ pub fn is_decided(fighters: [Fighter]) -> Bool {
 
 pub spec fn names_of(fighters: [Fighter]) -> [Name] {
   fighters.map(fighter => fighter.creature.name)
+}
+
+pub spec fn has_no_enemies(fighters: [Fighter]) -> Bool {
+  every a in fighters {
+    every b in fighters {
+      a.health == 0 or b.health == 0 or a.creature.team == b.creature.team
+    }
+  }
 }
 
 pub spec fn stay_defeated(before: [Fighter], after: [Fighter]) -> Bool {

@@ -3,7 +3,7 @@
 import ./account { EventId, Use, turn_start }
 import ./action { Choice, shows_choice }
 import ./chain
-import ./fighter { Cast, is_decided, names_of }
+import ./fighter { Cast, names_of }
 import ./landings { allowance }
 import ./rules { Name, Rules, are_distinct }
 import ./scene { Act, Cue, Scene, stretches_join }
@@ -97,22 +97,18 @@ fn react_to_ending(edit scene: Scene, rules: Rules, actor: Size) -> EventId {
     and scene.account.events[result].creature == scene.fighters[actor].creature.name
   claim scene.follows(rules, old scene)
 
-  // Unless the action decided the battle, the stacks that are ready now act or are dispelled.
-  claim is_decided(old scene.fighters) or chain.has_answered_ending(rules, scene, old scene, Cue {
+  spec ended = Cue {
     trigger: :turn_ended,
     subject: actor,
     instigator: actor,
-    event: result,
-  })
-
-  ending = scene.account.record(turn_start, scene.fighters[actor].creature.name, :turn_ended)
-
-  // A winner isn't robbed by its own poison.
-  if not is_decided(scene.fighters) {
-    cue = Cue { trigger: :turn_ended, subject: actor, instigator: actor, event: ending }
-    chain.announce(edit scene, rules, [cue])
+    event: old scene.account.events.size,
   }
 
+  claim chain.has_answered_ending(rules, scene, old scene, ended)
+
+  ending = scene.account.record(turn_start, scene.fighters[actor].creature.name, :turn_ended)
+  cue = Cue { trigger: :turn_ended, subject: actor, instigator: actor, event: ending }
+  chain.announce(edit scene, rules, [cue])
   ending
 }
 

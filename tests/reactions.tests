@@ -170,3 +170,26 @@ test "a reaction can't be listed twice" {
   imp = knowing(monster("Imp"), ["Counter", "Counter"])
   expect battle_of([hero("Ann"), imp]) fails :listed_twice("reaction", "Counter")
 }
+
+test "a winning aura finishes and wears off, and its ally's reaction doesn't fire" {
+  var battle = start(Setup {
+    creatures: [monster("Imp"), hero("Ann"), knowing(hero("Bo"), ["Cheer"])],
+    charms: [Charm { name: "Aura", turns: 1, reactions: ["Blaze"] }],
+    reactions: [
+      Reaction { name: "Blaze", trigger: :turn_ended, steps: [damage(99, :enemies), damage(1)] },
+      Reaction { name: "Cheer", trigger: :turn_ended, subject: :ally, steps: [heal(1)] },
+    ],
+  })
+
+  use(edit battle, "Aura", "Ann")
+  expect story(pass(edit battle)) == """
+    0 Ann's turn begins.
+    1 Ann passes. [0]
+    2 Ann's turn ends. [0]
+    3 Ann's Blaze fires. [2]
+    4 Imp loses 20 health, and has 0. [3]
+    5 Imp is defeated. [4]
+    6 Ann loses 1 health, and has 19. [3]
+    7 Ann's Aura wears off. [2]
+    """
+}
