@@ -1,13 +1,17 @@
 // The Imp wounds Ann and leaves several charms on her, whose reactions then run into each other.
 
 import ../src/battle { Battle }
+import ../src/report
 import ../src/rules { Ability, Charm, Creature, Name, Reaction, Setup }
-import ./helpers { apply, damage, dispel, fighter, firings, hero, monster, pass, start, story, use }
+import ./helpers {
+  apply, damage, dispel, fighter, firings, heal, hero, monster, pass, start, story, use,
+}
 
 // Each of these comes from a charm of the same name.
 fn charm_reactions() -> List<Reaction> {
   [
     Reaction { name: "Poison", trigger: :turn_ended, steps: [damage(2)] },
+    Reaction { name: "Regrowth", trigger: :turn_ended, steps: [heal(3)] },
     Reaction { name: "Purity", trigger: :turn_ended, steps: [dispel("Poison")] },
     Reaction { name: "Aura", trigger: :turn_ended, steps: [damage(5, :enemies)] },
     Reaction { name: "Burst", trigger: :defeated, steps: [damage(5, :enemies)] },
@@ -92,4 +96,22 @@ test "a burst that the winning aura sets off can still make it a draw" {
   var battle = hexed(["Aura", "Poison"], imp: imp)
   expect firings(pass(edit battle)) == ["Ann's Aura fires.", "Imp's Burst fires."]
   expect battle.next() is none and battle.winner() is none
+}
+
+test "a regeneration that another creature renews still heals before the poison hurts" {
+  var battle = hexed(["Regrowth", "Poison", "Regrowth"])
+  for health in [3, 4] {
+    expect story(pass(edit battle)) == """
+      0 Ann's turn begins.
+      1 Ann passes. [0]
+      2 Ann's turn ends. [0]
+      3 Ann's Regrowth fires. [2]
+      4 Ann regains 3 health, and has {health + 2}. [3]
+      5 Ann's Poison fires. [2]
+      6 Ann loses 2 health, and has {health}. [5]
+      """
+    expect report.of_battle(battle).creatures[1].charms.map(one => "{one.charm} {one.stack}")
+      == ["Poison 2", "Regrowth 3"]
+    pass(edit battle)
+  }
 }
