@@ -24,6 +24,7 @@ type Player {
   to_go: Int = lap,
   stacks: List<Borne> = [],
   lineup: List<Int> = [],  // The stacks that it began its turn with, or their replacements.
+  order: List<Int> = [],   // All of its stacks, in the order that they react.
   stacks_gained: Int = 0,
   casting: Windup? = none,
 }
@@ -280,12 +281,9 @@ fn Referee.readiness(self, ending_turn_of: Name? = none) -> List<Readiness> {
   var ready = List<Readiness>()
   for owner, player in @players {
     innate: List<Name> = if player.is_asleep() { [] } else { player.creature.reactions }
-    lineup: List<Int> = if owner == @events[0].creature { player.lineup } else { [] }
-    var stacks = lineup.flat_map(id => player.stacks.filter(stack => stack.id == id))
-    if ending_turn_of != owner {
-      stacks += player.stacks.filter(stack => not lineup.has(stack.id))
-    }
-
+    stacks = player.order
+      .filter(id => ending_turn_of != owner or player.lineup.has(id))
+      .flat_map(id => player.stacks.filter(stack => stack.id == id))
     for name in Set.of(innate + stacks.flat_map(stack => stack.charm.reactions)) {
       ready.push(Readiness {
         owner,
@@ -442,11 +440,14 @@ fn Referee.apply(edit self, name: Name, charm_name: Name, cause: Size) {
   others = @players[name].stacks.filter(stack => stack.charm == charm)
   @players[name].stacks_gained += 1
   id = @players[name].stacks_gained
+  var place = @players[name].order.size
   if others.size == charm.max_stacks {
+    place = @players[name].order.find(others[0].id) else panic("each stack has a place")
     @lose(name, others[0], :replaced, cause)
     if @players[name].lineup.find(others[0].id) is some(at) { @players[name].lineup[at] = id }
   }
 
+  @players[name].order.insert(place, id)
   @players[name].stacks.push(Borne { charm, id, turns_left: charm.turns, shield: charm.shield })
   gain = Gain { charm: charm.name, stack: id, turns: charm.turns }
   event = @note(cause, name, :gained_charm(gain))
@@ -455,6 +456,7 @@ fn Referee.apply(edit self, name: Name, charm_name: Name, cause: Size) {
 
 fn Referee.lose(edit self, name: Name, stack: Borne, ending: Ending, cause: Size) {
   @players[name].stacks.retain(own => own.id != stack.id)
+  @players[name].order.retain(id => id != stack.id)
   @note(cause, name, :lost_charm(Loss { charm: stack.charm.name, stack: stack.id, ending }))
 }
 

@@ -3,7 +3,7 @@
 import random { Rng }
 import ../src/action { Action }
 import ../src/battle { Battle, Turn }
-import ../src/rules { Ability, Charm, Count, Creature, Reaction, Setup, Trigger }
+import ../src/rules { Ability, Charm, Count, Creature, Name, Reaction, Setup, Trigger }
 import ./auditor { Auditor }
 import ./helpers {
   apply, damage, dispel, fighter, firings, heal, hero, monster, next_name, pass, start, story, use,
@@ -124,18 +124,18 @@ test "poison that's renewed in another creature's turn hurts once in each of its
   expect rounds(edit battle, "pass pass pass pass", toad_move: "Poison") == [50, 48, 46, 44]
 }
 
-test "a renewed stack reacts in the old one's place in that turn, and as the newest in later ones" {
+test "a renewed stack reacts in the old one's place in that turn, and in later ones" {
   var battle = pond()
   rounds(edit battle, "Renew Hit")
   expect firings(use(edit battle, "Renew", "Ann")) == ["Ann's Mend fires.", "Ann's Venom fires."]
   pass(edit battle)
-  expect firings(pass(edit battle)) == ["Ann's Venom fires.", "Ann's Mend fires."]
+  expect firings(pass(edit battle)) == ["Ann's Mend fires.", "Ann's Venom fires."]
 }
 
-test "a stack that's renewed in another creature's turn reacts as the newest" {
+test "a stack that's renewed in another creature's turn keeps its place too" {
   var battle = pond()
   rounds(edit battle, "Renew Hit", toad_move: "Regrowth")
-  expect firings(pass(edit battle)) == ["Ann's Venom fires.", "Ann's Mend fires."]
+  expect firings(pass(edit battle)) == ["Ann's Mend fires.", "Ann's Venom fires."]
 }
 
 test "a poisoned healer isn't defeated by renewing the regeneration that keeps her standing" {
@@ -299,4 +299,39 @@ test "a turn that only renews charms ends just as a pass would have" (seed: u64)
 
 test "so does one whose end sets off a renewed charm's reaction to being hurt" {
   compare_renewals_with_passes(17_072_000_373_476_551_134)
+}
+
+// Every reaction answers any wound and does nothing, so a Poke shows the order of them all.
+fn roll_call_battle(edit rng: Rng, charms: [Name]) -> Battle {
+  reactions: List<Name> = ["R1", "R2", "R3", "R4", "R5", "R6"]
+  start(Setup {
+    creatures: [hero("Ann"), hero("Bo", 70), monster("Imp", 130)],
+    abilities: charms.map(name => Ability { name: "Un{name}", aim: :anyone, steps: [dispel(name)] })
+      + [Ability { name: "Poke", aim: :nobody, steps: [damage(1, :user)] }],
+    charms: charms.map(name => Charm {
+      name,
+      turns: 100,
+      max_stacks: rng.between(1, 3),
+      reactions: rng.sample(reactions, rng.between(1, 2)),
+    }),
+    reactions: reactions.map(name => Reaction { name, trigger: :hurt, subject: :anyone }),
+  })
+}
+
+fn roll_call(battle: Battle) -> List<Text> {
+  firings(battle.preview(Action { actor: next_name(battle), ability: "Poke" }, :real))
+}
+
+test "reactions are in the same order after any renewal as before it" (seed: u64) {
+  charms: List<Name> = ["C1", "C2", "C3", "C4"]
+  var rng = random.new(seed), battle = roll_call_battle(edit rng, charms)
+  for _ in 0..80 {
+    before = roll_call(battle)
+    charm = charms[rng.below(charms.size)]
+    bearer = if rng.chance(0.5) { "Ann" } else { "Imp" }
+    turn = use(edit battle, if rng.chance(0.1) { "Un{charm}" } else { charm }, bearer)
+    if turn.events.any(event => event.change is :lost_charm(loss) and loss.ending is :replaced) {
+      expect roll_call(battle) == before
+    }
+  }
 }
