@@ -1,9 +1,6 @@
 # Notes
 
 ## Open questions about the spec
-- **Should a renewed stack keep the old one's place in the order of reactions for good?** It does so
-  only for the rest of the turn that renewed it, and only if that's its bearer's. Otherwise it's the newest.
-  So a poisoned creature whose regeneration is renewed by an ally can be defeated before it's healed.
 - **Should dice with sides but no count be refused?** They're a fixed amount, so `Dice{Sides: 6}` is always 0.
 
 ## Rules that must always hold
@@ -20,6 +17,7 @@
    it acts at that turn's end, unless I've lost a stack some other way.
 8. While our speeds stay equal and unchanged, and once we've each had two turns at them, my enemy and I alternate.
 9. Once my charm is dispelled, no reaction fires for the stacks that went.
+10. When my charm is renewed, my reactions are in the same order just after as just before.
 
 ## Other rules
 Time
@@ -35,7 +33,7 @@ Time
 Charms
 - The turn in which a stack is gained isn't one of its turns, even if it replaces another.
 - A stack that's gained in its bearer's turn sits out the end of that turn, unless it replaces one that
-  would have reacted. Then it takes that one's place in the order for the rest of the turn, and so does any that replaces it in turn.
+  would have reacted.
 - Turns that are spent asleep or casting count toward a charm's turns.
 - Each stack has its own count. At the charm's limit a new one replaces the oldest, and a dispel ends them all.
 - Shields absorb any damage, oldest first. Damage that's wholly absorbed wakes nobody, and isn't being hurt.
@@ -49,7 +47,10 @@ Abilities
 - An event's amount is what was really lost or gained. A step that changes nothing says "unaffected".
 
 Reactions
-- A creature's innate reactions fire before those of its charms, which go oldest first.
+- A creature's innate reactions fire before those of its charms. A reaction that several stacks give has the first one's place.
+- A stack that replaces another, in anyone's turn, takes that one's place in the order for good, and hands it on if it's
+  replaced too. Any other new stack goes last. Which stack is replaced next, which shield absorbs first, the stacks'
+  numbers and their order in the status go by when each was gained.
 - What can react is settled before a step lands. So a charm can react to the blow that ends it, and a sleeper doesn't counter the blow that wakes it.
 - But if a charm is dispelled while its reaction waits, none of its stacks count toward that firing, even
   if it's put back meanwhile. A dispel that finds no stack to end changes nothing.

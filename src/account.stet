@@ -157,8 +157,6 @@ pub fn Account.record(
   @events.size - 1
 }
 
-pub fn Account.actor(self) -> read Name { @events[turn_start].creature }
-
 pub fn Account.has_fired(self, creature: Name, reaction: Name) -> Bool {
   @fired.has((creature, reaction))
 }

@@ -44,7 +44,7 @@ pub fn announce(edit scene: Scene, rules: Rules, cues: [Cue]) {
   }
 
   ending_turn_of = cues.first_where(cue => cue.trigger is :turn_ended)?.subject
-  held = holdings(scene.fighters, scene.account.actor(), ending_turn_of)
+  held = holdings(scene.fighters, ending_turn_of)
   resolve(edit scene, rules, responses(scene, rules, held, cues))
 }
 
@@ -112,7 +112,7 @@ fn land(edit scene: Scene, rules: Rules, step: Step, act: Act) -> List<Task> {
   claim scene.follows(rules, old scene)
   claim identical(scene.account.fired, old scene.account.fired)
 
-  held = holdings(scene.fighters, scene.account.actor(), none)
+  held = holdings(scene.fighters, none)
   cues = scene.land(rules, step, act)
   responses(scene, rules, held, cues)
 }

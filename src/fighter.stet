@@ -21,7 +21,8 @@ pub data Stack {
   id: Int,
   charm: Charm,
   gained_on_turn: Int,
-  stands_in_for: Int?,  // This is the original id of the stack that it replaced, if any.
+  rank: Int,  // A lower rank reacts first. It's the id, or the rank of the stack that it replaced.
+  is_stand_in: Bool,  // It replaced a stack that was active.
   shield: Amount,
 }
 
@@ -47,7 +48,7 @@ pub type Fighter {
   claim every stack in @stacks { are_distinct(stack.charm.reactions) }
 
   // No two stacks share an id, so a new one replaces just one.
-  claim every stack in @stacks { stack.id <= @stacks_gained }
+  claim every stack in @stacks { stack.rank <= stack.id <= @stacks_gained }
   claim every later in 0..@stacks.size {
     every earlier in 0..later { @stacks[earlier].id < @stacks[later].id }
   }
@@ -82,11 +83,8 @@ pub fn Fighter.turns_left(self, stack: Stack) -> Int {
 }
 
 // Whether a stack reacts to the end of its bearer's turn that's under way.
-pub fn Fighter.is_active(self, stack: Stack) -> Bool { @original_id(stack) is not none }
-
-// Of the stacks that the bearer began that turn with, returns the one that this is or has replaced.
-pub fn Fighter.original_id(self, stack: Stack) -> Int? {
-  if stack.gained_on_turn < @turns_begun { stack.id } else { stack.stands_in_for }
+pub fn Fighter.is_active(self, stack: Stack) -> Bool {
+  stack.gained_on_turn < @turns_begun or stack.is_stand_in
 }
 
 pub fn Fighter.begin_turn(edit self) { @turns_begun += 1 }
@@ -238,18 +236,27 @@ pub fn Fighter.gain(edit self, charm: Charm, cause: EventId, edit account: Accou
     @stacks.has(stack) == not (alike.size >= charm.max_stacks and stack == alike[0])
   }
 
+  // The new stack takes that one's place in the order of reactions, or else goes last.
+  claim @stacks.last() is some(newest)
+    and if alike.size >= charm.max_stacks {
+      newest.rank == alike[0].rank
+    } else {
+      every stack in old @stacks { stack.rank < newest.rank }
+    }
+
   claim @stacks.last() is some(newest) and newest.charm == charm and newest.shield == charm.shield
   claim @health == old @health
   claim shows_only(:apply(charm.name), cause, account, old account)
   claim lands_once(cause, @creature.name, account, old account)
   claim @follows(old self, account, old account)
 
-  var stands_in_for: Int? = none
+  var rank = @stacks_gained + 1, is_stand_in = false
   if @stacks.count(stack => stack.charm.name == charm.name) >= charm.max_stacks {
     oldest = @stacks.find_where(stack => stack.charm.name == charm.name)
       else panic("a charm's limit is at least 1")
     id = @stacks[oldest].id
-    stands_in_for = @original_id(@stacks[oldest])
+    rank = @stacks[oldest].rank
+    is_stand_in = @is_active(@stacks[oldest])
     spec before = @stacks
     @end_stacks(stack => stack.id == id, :replaced, cause, edit account)
     prove @stacks == before[..oldest] + before[oldest + 1..] by { removes_one(before, oldest) }
@@ -263,7 +270,8 @@ pub fn Fighter.gain(edit self, charm: Charm, cause: EventId, edit account: Accou
     id: @stacks_gained,
     charm,
     gained_on_turn: @turns_begun,
-    stands_in_for,
+    rank,
+    is_stand_in,
     shield: charm.shield,
   })
 

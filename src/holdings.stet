@@ -26,9 +26,8 @@ fn Holding.add_stack(edit self, charm: Name) {
 type Source { rank: Int, charm: read Name, reactions: [Name] }
 
 // Lists everyone's reactions in the order that they fire: by the roster, and for each creature its
-// innate ones first, and then those of its charms, oldest first. In the actor's own turn, a
-// stack that it has had renewed takes the old one's place.
-pub fn holdings(fighters: [Fighter], actor: Name, ending_turn_of: Size?) -> List<Holding> {
+// innate ones first, and then those of its charms, by their stacks' ranks.
+pub fn holdings(fighters: [Fighter], ending_turn_of: Size?) -> List<Holding> {
   claim every holding in result {
     holding.owner < fighters.size
       and is_held(holding, fighters[holding.owner], ending_turn_of == holding.owner)
@@ -42,13 +41,13 @@ pub fn holdings(fighters: [Fighter], actor: Name, ending_turn_of: Size?) -> List
 
   var held = List<Holding>()
   for owner, fighter in fighters {
-    add_holdings(edit held, owner, fighter, fighter.creature.name == actor, ending_turn_of == owner)
+    add_holdings(edit held, owner, fighter, ending_turn_of == owner)
   }
 
   held
 }
 
-fn sources_of(fighter: Fighter, is_own_turn: Bool, is_ending_turn: Bool) -> List<Source> {
+fn sources_of(fighter: Fighter, is_ending_turn: Bool) -> List<Source> {
   claim every source in result { are_distinct(source.reactions) }
   claim every reaction: Name {
     every gone: [Name] {
@@ -58,7 +57,7 @@ fn sources_of(fighter: Fighter, is_own_turn: Bool, is_ending_turn: Bool) -> List
   }
 
   var sources = fighter.stacks.map(stack => Source {
-    rank: if is_own_turn and fighter.original_id(stack) is some(id) { id } else { stack.id },
+    rank: stack.rank,
     charm: stack.charm.name,
     reactions: if is_ending_turn and not fighter.is_active(stack) {
       []
@@ -71,13 +70,7 @@ fn sources_of(fighter: Fighter, is_own_turn: Bool, is_ending_turn: Bool) -> List
   sources
 }
 
-fn add_holdings(
-  edit held: List<Holding>,
-  owner: Size,
-  fighter: Fighter,
-  is_own_turn: Bool,
-  is_ending_turn: Bool,
-) {
+fn add_holdings(edit held: List<Holding>, owner: Size, fighter: Fighter, is_ending_turn: Bool) {
   proved require every holding in held { holding.owner < owner }
   proved require is_in_firing_order(held)
 
@@ -96,7 +89,7 @@ fn add_holdings(
     }
   }
 
-  sources = sources_of(fighter, is_own_turn, is_ending_turn)
+  sources = sources_of(fighter, is_ending_turn)
   for done, source in sources {
     for next, reaction in source.reactions {
       invariant is_in_firing_order(held)
@@ -175,9 +168,7 @@ pub spec fn stacks_giving(
   fighter.stacks.count(
     stack => stack.charm.reactions.has(reaction)
       and not gone.has(stack.charm.name)
-      and (not is_ending_turn
-        or stack.gained_on_turn < fighter.turns_begun
-        or stack.stands_in_for is not none)
+      and (not is_ending_turn or stack.gained_on_turn < fighter.turns_begun or stack.is_stand_in)
   )
 }
 

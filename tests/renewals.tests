@@ -141,9 +141,9 @@ test "a stack that's renewed in another creature's turn keeps its place too" {
 test "a poisoned healer isn't defeated by renewing the regeneration that keeps her standing" {
   var battle = pond()
   rounds(edit battle, "pass pass pass pass", toad_move: "Bite")
-  expect rounds(edit battle, "Hit Hit Hit Hit") == [10, 8, 6, 4]
+  expect rounds(edit battle, "Hit Hit pass pass") == [10, 8, 6, 4]
 
-  // The Toad's Poison is newer than her Regrowth, so she's healed first.
+  // That Poison wears off. The Toad's next is newer than her Regrowth, so she's healed first.
   expect rounds(edit battle, "Renew", toad_move: "Poison") == [2]
   make_move(edit battle, each("pass", "Renew"))
   expect fighter(battle, "Ann").health == 3

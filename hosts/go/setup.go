@@ -47,8 +47,9 @@ type Charm struct {
 	Name string `json:"name"`
 	// How many of its bearer's turns a stack lasts, not counting one that's under way.
 	Turns int `json:"turns"`
-	// At this limit, a new stack replaces the oldest, and reacts to the end of the turn if and when
-	// that one would have. The limit is 1 if it's left out.
+	// At this limit, a new stack replaces the oldest. It takes that one's place in the order of
+	// reactions, and reacts to the end of the turn if that one would have.
+	// The limit is 1 if it's left out.
 	MaxStacks int `json:"max_stacks,omitempty"`
 	// From -100 to 1,000. Haste might be 50, and slow -50.
 	SpeedPercent int `json:"speed_percent,omitempty"`
