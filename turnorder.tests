@@ -55,3 +55,10 @@ test "a setup with a bad number, name or field is refused" {
   )
   expect Contest(duel.replace(good, bad)) fails Problem { reason: "invalid_setup", .. }
 }
+
+test "a sword whose dice have sides and no count is refused, and the message names its step" {
+  expect Contest(duel.replace(`"plus": 3`, `"sides": 6`)) fails Problem {
+    reason: "invalid_setup",
+    message: `"abilities[0].steps[0].effect": dice need a count`,
+  }
+}
