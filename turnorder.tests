@@ -62,3 +62,31 @@ test "a sword whose dice have sides and no count is refused, and the message nam
     message: `"abilities[0].steps[0].effect": dice need a count`,
   }
 }
+
+test "any step's dice are accepted just if they have both a count and sides, or neither" {
+  (list, trigger) = each(("abilities", ""), ("reactions", `"trigger": "hurt",`))
+  kind = each("damage", "heal", "restore_mana")
+  count = each("", `, "count": 0`, `, "count": 1`)
+  sides = each("", `, "sides": 0`, `, "sides": 6`)
+  plus = each("", `, "plus": 2`)
+  setup = """
+    \{
+      "creatures": [
+        \{"name": "Ann", "team": "heroes", "health": 9, "speed": 100},
+        \{"name": "Imp", "team": "monsters", "health": 4, "speed": 80}
+      ],
+      "{list}": [
+        \{"name": "Roll", {trigger} "steps": [\{"effect": \{"kind": "{kind}"{count}{sides}{plus}}}]}
+      ]
+    }
+    """
+  has_count = count.ends_with("1")
+  if has_count == sides.ends_with("6") {
+    expect Contest(setup) succeeds
+  } else {
+    missing = if has_count { "sides" } else { "a count" }
+    message = "\"{list}[0].steps[0].effect\": dice need {missing}"
+    problem = Problem { reason: "invalid_setup", message }
+    expect Contest(setup) fails problem
+  }
+}

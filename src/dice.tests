@@ -24,3 +24,8 @@ test "misses come as often as their percentage says" {
 
   expect 70 <= rare <= 130
 }
+
+test "any dice that have sides roll at least 1" (seed: u64, dice: Dice) {
+  var roller = Roller(seed)
+  expect (roller.roll(dice) > dice.plus) == (dice.sides > 0)
+}
