@@ -1,7 +1,7 @@
 # Notes
 
 ## Open questions about the spec
-- **Should dice with sides but no count be refused?** They're a fixed amount, so `Dice{Sides: 6}` is always 0.
+None.
 
 ## Rules that must always hold
 1. An effect that lasts three of my turns lasts exactly three, however my speed changes. It may end
@@ -66,4 +66,5 @@ Previews
 
 Setups
 - Names are matched exactly. A setup is refused if one is empty, undefined, defined twice or in a list twice, or if there's only one team.
+- Dice need both a count and sides, or neither, which is a fixed amount, even 0. Otherwise the setup is refused, and the message names the step.
 - A name that isn't valid UTF-8 is refused: as `InvalidSetup` in a setup, and as `InvalidRequest` in an action.

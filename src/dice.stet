@@ -2,9 +2,9 @@
 
 import random
 
-// The dice 2d6+3 have a count of 2, 6 sides and a plus of 3. With no count, it's a fixed amount.
+// The dice 2d6+3 have a count of 2, 6 sides and a plus of 3. With only a plus, it's a fixed amount.
 pub data Dice { count: u8 = 0, sides: u16 = 0, plus: u32 = 0 }
-  where count == 0 or sides > 0, "dice need sides"
+  where count == 0 or sides > 0, "dice need sides", sides == 0 or count > 0, "dice need a count"
 
 pub type Percent = Int where 0 <= it <= 100
 

@@ -23,7 +23,8 @@ fn some_of(edit rng: Rng, names: [Name]) -> List<Name> { rng.sample(names, rng.b
 fn random_steps(edit rng: Rng, has_target: Bool) -> List<Step> {
   var steps = List<Step>()
   for _ in 0..rng.between(1, 3) {
-    dice = Dice { count: u8(rng.below(3)), sides: 4, plus: u32(rng.below(2)) }
+    count = u8(rng.below(3))
+    dice = Dice { count, sides: if count > 0 { 4 } else { 0 }, plus: u32(rng.below(2)) }
     charm = NamedCharm { charm: pick(edit rng, charm_names) }
     effects: List<Effect> = [
       :damage(dice),

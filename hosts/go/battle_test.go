@@ -93,6 +93,16 @@ func TestABadSetupNamesTheField(t *testing.T) {
 	expectEqual(t, reasonOf(New(Setup{})), InvalidSetup)
 }
 
+func TestDiceWithSidesAndNoCountAreRefused(t *testing.T) {
+	setup := duel()
+	setup.Abilities[0].Steps[0].Effect = Damage(Dice{Sides: 6})
+	battle, err := New(setup)
+	expectEqual(t, reasonOf(battle, err), InvalidSetup)
+	if !strings.Contains(err.Error(), "abilities[0].steps[0]") {
+		t.Fatal(err)
+	}
+}
+
 func TestAClosedBattleIsAnError(t *testing.T) {
 	battle := start(t, duel())
 	battle.Close()

@@ -120,6 +120,7 @@ const (
 )
 
 // Dice of 2d6+3 are Dice{Count: 2, Sides: 6, Plus: 3}. With only a Plus, they're a fixed amount.
+// A setup is refused if they have a Count and no Sides, or Sides and no Count.
 type Dice struct {
 	Count int `json:"count,omitempty"` // up to 255
 	Sides int `json:"sides,omitempty"` // up to 65,535
