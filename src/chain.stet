@@ -7,7 +7,7 @@
 import ./account { Account, Event, EventId, Firing, dispelled }
 import ./causes { is_called_for }
 import ./fighter { Fighter, has_no_enemies, is_decided, names_of }
-import ./holdings { Holding, has_by_nature, holdings, stacks_giving }
+import ./holdings { Holding, has_by_nature, holdings, is_held, stacks_giving }
 import ./landings { spare_landings }
 import ./rules { Name, Reaction, Relation, Rules, Step, Trigger, are_distinct }
 import ./scene { Act, Cue, Scene }
@@ -45,7 +45,17 @@ pub fn announce(edit scene: Scene, rules: Rules, cues: [Cue]) {
 
   ending_turn_of = cues.first_where(cue => cue.trigger is :turn_ended)?.subject
   held = holdings(scene.fighters, ending_turn_of)
-  resolve(edit scene, rules, responses(scene, rules, held, cues))
+  tasks = responses(scene, rules, held, cues)
+  resolve(edit scene, rules, tasks)
+  prove every owner in 0..(old scene).fighters.size {
+    every name: Name {
+      if cues.size == 1 and cues[0].trigger is :turn_ended {
+        has_answered(rules, scene, old scene, cues[0], owner, name)
+      }
+    }
+  } by {
+    settling_answers(rules, scene, old scene, cues[0], tasks, owner, name)
+  }
 }
 
 // This keeps its own stack, since a chain can be deeper than a host's.
@@ -79,17 +89,18 @@ fn resolve(edit scene: Scene, rules: Rules, tasks: [Task]) {
     invariant pays_for(rules, scene, pending, old scene, tasks)
     invariant scene.follows(rules, old scene)
 
-    spec fired_before = scene.account.fired
+    spec before = scene
     follow_ups = match task {
       :land(step, act) => land(edit scene, rules, step, act)
       :react(holding, cue) => fire(edit scene, rules, holding, cue)
     }
 
+    proof answers_last(rules, before, scene, tasks)
     if task is :react(holding, _) {
       proof firing_uses_one_up(
         names,
         reactions,
-        fired_before,
+        before.account.fired,
         scene.account.fired,
         names[holding.owner],
         holding.reaction,
@@ -143,12 +154,14 @@ fn fire(edit scene: Scene, rules: Rules, holding: Holding, cue: Cue) -> List<Tas
   claim (result.is_empty() and identical(scene.account.fired, old scene.account.fired))
     or (rules.reactions.has(holding.reaction)
       and has_added(old scene.account.fired, scene.account.fired, pair))
-  claim if cue.trigger is :turn_ended and has_no_enemies(scene.fighters) {
+
+  // A reaction leaves no trace, and isn't used up, if all that gave it has been dispelled, or if it
+  // would answer the end of a turn that has decided the battle.
+  spec gone = dispelled((old scene).account.events[cue.event..], pair.0)
+  claim if (holding.stacks(gone) == 0 and not holding.is_innate)
+      or (cue.trigger is :turn_ended and has_no_enemies(scene.fighters)) {
     result.is_empty() and identical(scene, old scene)
   }
-
-  // A winner isn't robbed by its own poison.
-  if cue.trigger is :turn_ended and is_decided(scene.fighters) { return [] }
 
   owner = scene.fighters[holding.owner]
   stacks = holding.shares.sum(share => {
@@ -158,6 +171,9 @@ fn fire(edit scene: Scene, rules: Rules, holding: Holding, cue: Cue) -> List<Tas
 
   times = stacks + if holding.is_innate and not owner.is_asleep() { 1 } else { 0 }
   if times == 0 or not is_free_to_fire(scene, holding, cue) { return [] }
+
+  // A winner isn't robbed by its own poison.
+  if cue.trigger is :turn_ended and is_decided(scene.fighters) { return [] }
 
   reaction = rules.reaction(holding.reaction)
   firing = Firing { reaction: holding.reaction, times }
@@ -243,27 +259,44 @@ fn is_related(fighters: [Fighter], owner: Size, relation: Relation, other: Size)
 
 // The rest is what the claims say about chains.
 
-// Each charm's reaction to the end of a turn has fired, once for each stack that was ready and
-// whose charm hadn't been dispelled by then, and at most once more if it's innate too. Only its
-// bearer's defeat, the battle's end or having no such stack left can have stopped it.
 pub spec fn has_answered_ending(rules: Rules, scene: Scene, before: Scene, ending: Cue) -> Bool {
-  events = scene.account.events
-  ending.event < events.size and every owner, bearer in before.fighters {
-    every name, reaction in rules.reactions {
-      pair = (bearer.creature.name, name)
-      if waits_for(before.fighters, owner, reaction, ending)
-          and not before.account.fired.has(pair) {
-        if scene.account.fired.has(pair) {
-          has_fired_for_stacks(events, bearer, name, owner == ending.subject, ending.event)
-        } else {
-          gone = dispelled(events[ending.event..], bearer.creature.name)
-          scene.fighters.get(owner)?.health == 0
-            or has_no_enemies(scene.fighters)
-            or stacks_giving(bearer, name, owner == ending.subject, gone) == 0
-        }
-      }
-    }
+  every owner in 0..before.fighters.size {
+    every name: Name { has_answered(rules, scene, before, ending, owner, name) }
   }
+}
+
+// A charm's reaction to the end of a turn has fired, once for each stack that was ready and whose
+// charm hadn't been dispelled by then, and at most once more if it's innate too. Only its bearer's
+// defeat, the battle's end or having no such stack left can have stopped it.
+spec fn has_answered(
+  rules: Rules,
+  scene: Scene,
+  before: Scene,
+  ending: Cue,
+  owner: Int,
+  name: Name,
+) -> Bool {
+  bearer = before.fighters.get(owner) else return true
+  if not is_due(rules, before, ending, owner, name) { return true }
+  events = scene.account.events
+  is_actor = owner == ending.subject
+  ending.event < events.size
+    and if scene.account.fired.has((bearer.creature.name, name)) {
+      has_fired_for_stacks(events, bearer, name, is_actor, ending.event)
+    } else {
+      gone = dispelled(events[ending.event..], bearer.creature.name)
+      scene.fighters.get(owner)?.health == 0
+        or has_no_enemies(scene.fighters)
+        or stacks_giving(bearer, name, is_actor, gone) == 0
+    }
+}
+
+// The cue sets that reaction off, and the creature has yet to use it.
+spec fn is_due(rules: Rules, scene: Scene, cue: Cue, owner: Int, name: Name) -> Bool {
+  scene.fighters.get(owner) is some(bearer)
+    and rules.reactions.get(name) is some(reaction)
+    and waits_for(scene.fighters, owner, reaction, cue)
+    and not scene.account.fired.has((bearer.creature.name, name))
 }
 
 spec fn has_fired_for_stacks(
@@ -327,6 +360,8 @@ spec fn counts_ending_reactions(rules: Rules, scene: Scene, before: Scene, tasks
 
 // The reaction has fired for just those stacks whose charms weren't dispelled while it waited.
 spec fn shows_firing(scene: Scene, holding: Holding, cue: Cue) -> Bool {
+  opaque
+
   name = scene.fighters.get(holding.owner)?.creature.name else return false
   events = scene.account.events
   any id in cue.event..events.size {
@@ -343,6 +378,8 @@ spec fn shows_firing(scene: Scene, holding: Holding, cue: Cue) -> Bool {
 // A charm's reaction that was set off has fired, unless its bearer has been defeated, its charms
 // have all been dispelled, or it answers the end of a turn that has decided the battle.
 spec fn is_settled(scene: Scene, task: Task) -> Bool {
+  opaque
+
   :react(holding, cue) = task else return true
   owner = scene.fighters.get(holding.owner) else return true
   events = scene.account.events
@@ -434,5 +471,87 @@ proof fn firing_uses_one_up(
       and names.has(name)
       and reactions.has(reaction) {
     unfired(names, reactions, after) < unfired(names, reactions, before)
+  }
+}
+
+// Nothing that happens later in a turn undoes a firing, or a reason why there was none.
+proof fn answers_last(rules: Rules, before: Scene, after: Scene, tasks: [Task]) {
+  require after.follows(rules, before)
+  require every pair in before.account.fired { after.account.fired.has(pair) }
+
+  claim every task in tasks {
+    (not is_settled(before, task) or is_settled(after, task))
+      and if task is :react(holding, cue) and shows_firing(before, holding, cue) {
+        shows_firing(after, holding, cue)
+      }
+  } by {
+    answer_lasts(rules, before, after, task)
+  }
+}
+
+proof fn answer_lasts(rules: Rules, before: Scene, after: Scene, task: Task) {
+  require after.follows(rules, before)
+  require every pair in before.account.fired { after.account.fired.has(pair) }
+
+  claim if is_settled(before, task) { is_settled(after, task) }
+  claim if task is :react(holding, cue) and shows_firing(before, holding, cue) {
+    shows_firing(after, holding, cue)
+  }
+
+  :react(holding, cue) = task else return
+  owner = before.fighters.get(holding.owner) else return
+  (earlier, later) = (before.account.events, after.account.events)
+  if cue.event > earlier.size { return }
+  prove every id in cue.event..earlier.size { later[cue.event..id] == earlier[cue.event..id] }
+  prove later[cue.event..] == earlier[cue.event..] + later[earlier.size..]
+  name = owner.creature.name
+  prove every charm in dispelled(earlier[cue.event..], name) {
+    dispelled(later[cue.event..], name).has(charm)
+  }
+
+  prove 0
+    <= holding.stacks(dispelled(later[cue.event..], name))
+    <= holding.stacks(dispelled(earlier[cue.event..], name))
+}
+
+proof fn settling_answers(
+  rules: Rules,
+  scene: Scene,
+  before: Scene,
+  ending: Cue,
+  tasks: [Task],
+  owner: Int,
+  name: Name,
+) {
+  require 0 <= owner < before.fighters.size and are_distinct(names_of(before.fighters))
+  require ending.trigger is :turn_ended and ending.is_in(before.account)
+  require scene.follows(rules, before) and counts_ending_reactions(rules, scene, before, tasks)
+  require every task in tasks {
+    is_settled(scene, task)
+      and task is :react(holding, cue)
+      and cue == ending
+      and holding.owner < before.fighters.size
+      and is_held(holding, before.fighters[holding.owner], holding.owner == ending.subject)
+  }
+
+  require if is_due(rules, before, ending, owner, name)
+      and before.fighters[owner].health > 0
+      and stacks_giving(before.fighters[owner], name, owner == ending.subject, []) > 0 {
+    any task in tasks {
+      task is :react(holding, _) and holding.owner == owner and holding.reaction == name
+    }
+  }
+
+  claim has_answered(rules, scene, before, ending, owner, name)
+
+  if not is_due(rules, before, ending, owner, name) { return }
+  bearer = before.fighters[owner]
+  is_actor = owner == ending.subject
+  if scene.account.fired.has((bearer.creature.name, name)) {
+    prove is_new_ending_firing(rules, scene.account, before.account, bearer.creature.name, name)
+    prove has_fired_for_stacks(scene.account.events, bearer, name, is_actor, ending.event)
+  } else {
+    gone = dispelled(scene.account.events[ending.event..], bearer.creature.name)
+    prove stacks_giving(bearer, name, is_actor, gone) <= stacks_giving(bearer, name, is_actor, [])
   }
 }
