@@ -502,12 +502,8 @@ proof fn answer_lasts(rules: Rules, before: Scene, after: Scene, task: Task) {
   owner = before.fighters.get(holding.owner) else return
   (earlier, later) = (before.account.events, after.account.events)
   if cue.event > earlier.size { return }
-  prove every id in cue.event..earlier.size { later[cue.event..id] == earlier[cue.event..id] }
   prove later[cue.event..] == earlier[cue.event..] + later[earlier.size..]
   name = owner.creature.name
-  prove every charm in dispelled(earlier[cue.event..], name) {
-    dispelled(later[cue.event..], name).has(charm)
-  }
 
   prove 0
     <= holding.stacks(dispelled(later[cue.event..], name))
@@ -549,7 +545,6 @@ proof fn settling_answers(
   is_actor = owner == ending.subject
   if scene.account.fired.has((bearer.creature.name, name)) {
     prove is_new_ending_firing(rules, scene.account, before.account, bearer.creature.name, name)
-    prove has_fired_for_stacks(scene.account.events, bearer, name, is_actor, ending.event)
   } else {
     gone = dispelled(scene.account.events[ending.event..], bearer.creature.name)
     prove stacks_giving(bearer, name, is_actor, gone) <= stacks_giving(bearer, name, is_actor, [])
