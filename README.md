@@ -94,7 +94,8 @@ that Go uses, as far as the report that's handed to the JSON encoder.
   and a stack of one of those charms has just the turns and effects that you gave the charm.
 - **Turns come in order.** Everyone starts level, and runs at the pace that its speed and charms give.
   Time stops when the first standing creature is due, and the account is of that creature's turn, at
-  that time. Nobody loses or gains ground in any other way, and a faster pace never sends a creature back.
+  that time. Nobody loses or gains ground in any other way, a faster pace never sends a creature back,
+  and no change of pace reorders turns that are already due.
 - **The defeated get no turns, and stay defeated.** There's a next turn for just as long as two
   enemies stand, and the winner is the team that's left.
 - **A charm lasts exactly its turns.** A stack starts with all of them, loses one in each of its
@@ -122,16 +123,23 @@ These are proved of the parts of a turn. That the parts are put together properl
 - **A renewed charm still acts.** When a creature's action is over, each of its charms has as many
   stacks ready as it began the turn with. It never has more, and has at most one fewer for each that the
   account shows it lost other than by replacement. Then each charm's reaction to the end of that turn
-  fires, with a count of the ready stacks that give it, and at most one more if it's innate too. Only
-  its bearer's defeat stops it, or an action that decides the battle.
+  fires, with a count of the ready stacks that give it, less those whose charms have been dispelled
+  meanwhile, and at most one more if it's innate too. It's only stopped by having no such stack left,
+  by its bearer's defeat or by the battle's end.
+- **Equally fast creatures alternate** on the timeline, once each has had two turns at that pace,
+  wherever they start and whatever the others do.
+- **A dispel stops a waiting reaction** if it takes all of the charms that gave it, and it isn't
+  innate. **A decided battle stops one that answers a turn's end.** Neither is then in the account, or used up.
 - **A step does what it says.** Its recipients are the standing creatures that it names. Given the
   roll, damage, healing and mana are exact, and shields are spent first. A stack is only replaced at
-  its charm's limit, and then it's the oldest. A dispel ends all of one charm's stacks, and no others.
+  its charm's limit, and then it's the oldest. The new stack takes that one's rank in the order of
+  reactions, and any other is ranked last. A dispel ends all of one charm's stacks, and no others.
 
 The rest is only tested:
 - that an ability's cost is paid and that all of its steps land, casts and interruptions, and the dice
 - which other reactions fire, their order and their targets
-- that a renewed stack keeps its place in that order for the rest of its bearer's turn
+- that reactions fire by their stacks' ranks, so that a renewal leaves their order alone
+- that a creature that's twice as fast has exactly two turns to each of the other's
 - each event's `left` and its sentence, and that changes to shields and casts are in the account
 - the reason that a refusal gives, the rest of the status, and previews' and forecasts' answers
 - which setups are refused, a turn's JSON, and the Go package
