@@ -1,7 +1,8 @@
 # Notes
 
 ## Open questions about the spec
-None.
+- Does immunity to a charm stop a dispel of it? Stacks that a creature already has "run their course", which
+  could mean that. Today a dispel still ends them, so an ally can wake a sleeper that's wary of more sleep.
 
 ## Rules that must always hold
 1. An effect that lasts three of my turns lasts exactly three, however my speed changes. It may end
@@ -18,6 +19,10 @@ None.
 8. While our speeds stay equal and unchanged, and once we've each had two turns at them, my enemy and I alternate.
 9. Once my charm is dispelled, no reaction fires for the stacks that went.
 10. When my charm is renewed, my reactions are in the same order just after as just before.
+11. While I'm immune to a kind, I lose no health or shield to it, and while I'm immune to a charm, I
+    gain no stack of it.
+12. Lowering one of my modifiers to damage taken never makes the same roll hurt me more.
+13. If my step takes hold on nobody, none of its riders land.
 
 ## Other rules
 Time
@@ -46,6 +51,19 @@ Abilities
 - Nothing lands on the defeated, so nobody can be revived.
 - An event's amount is what was really lost or gained. A step that changes nothing says "unaffected".
 
+Modifiers and immunities
+- Damage of no kind only meets modifiers to all damage, and nobody is immune to it.
+- A reaction's damage is dealt with the modifiers that its owner has when each step lands. So a reaction to
+  its owner's defeat only has the innate ones, since the charms have faded.
+- The account gives the percentages even if they cancel out, or the roll is 0.
+- A step rolls to miss an immune recipient, but rolls no amount for it.
+
+Riders
+- Renewing a charm takes hold. A dispel or an interrupt takes hold if it ends something.
+- "A rider to the user" is one whose recipient is `user`. One to allies or to the target only reaches the
+  user if the step took hold on the user.
+- A rider doesn't land on the defeated either, even if it's to the user.
+
 Reactions
 - A creature's innate reactions fire before those of its charms. A reaction that several stacks give has the first one's place.
 - A stack that replaces another, in anyone's turn, takes that one's place in the order for good, and hands it on if it's
@@ -66,5 +84,6 @@ Previews
 
 Setups
 - Names are matched exactly. A setup is refused if one is empty, undefined, defined twice or in a list twice, or if there's only one team.
+- An immunity can't be in one list twice, but a modifier can, and then counts twice.
 - Dice need both a count and sides, or neither, which is a fixed amount, even 0. Otherwise the setup is refused, and the message names the step.
 - A name that isn't valid UTF-8 is refused: as `InvalidSetup` in a setup, and as `InvalidRequest` in an action.
