@@ -90,3 +90,55 @@ test "any step's dice are accepted just if they have both a count and sides, or 
     expect Contest(setup) fails problem
   }
 }
+
+// Returns why a setup is invalid. It's a sound one, but for the fields that are added to its parts.
+fn complaint(
+  kinds: Str = `"fire"`,
+  creature: Str = "",
+  charm: Str = "",
+  ability_steps: Str = "",
+  reaction_steps: Str = "",
+) -> Text? {
+  setup = """
+    \{
+      "damage_kinds": [{kinds}],
+      "creatures": [
+        \{"name": "Ann", "team": "heroes", "health": 9, "speed": 100},
+        \{{creature} "name": "Imp", "team": "monsters", "health": 4, "speed": 80}
+      ],
+      "charms": [\{{charm} "name": "Oil", "turns": 1}],
+      "abilities": [\{"name": "Try", "steps": [{ability_steps}]}],
+      "reactions": [\{"name": "Flinch", "trigger": "hurt", "steps": [{reaction_steps}]}]
+    }
+    """
+  _ = Contest(setup) catch problem {
+    expect problem.reason == "invalid_setup"
+    return problem.message
+  }
+
+  none
+}
+
+const burn = `{"effect": {"kind": "damage"}, "damage_kind": "fire"}`
+
+test "kinds' names follow the rules for other names" {
+  expect complaint(ability_steps: burn, reaction_steps: burn) is none
+  expect complaint(kinds: `"fire", "fire"`) == "more than one kind of damage is named fire"
+  expect complaint(kinds: `"fire", ""`) == `"damage_kinds[1]": can't be empty`
+  expect complaint(kinds: `"Fire"`, ability_steps: burn) == "no kind of damage is named fire"
+  expect complaint(kinds: "", reaction_steps: burn) == "no kind of damage is named fire"
+}
+
+test "a kind on a step that isn't damage is refused, and the message says where" {
+  effect = each(
+    `"heal"`,
+    `"restore_mana"`,
+    `"apply", "charm": "Oil"`,
+    `"dispel", "charm": "Oil"`,
+    `"interrupt"`,
+  )
+  steps = burn + ", " + burn.replace(`"damage"`, effect)
+  why = "has a kind of damage, but isn't damage"
+  expect complaint(ability_steps: steps) == `"abilities[0].steps[1]": ` + why
+  expect complaint(reaction_steps: steps) == `"reactions[0].steps[1]": ` + why
+}

@@ -20,7 +20,7 @@ pub type Change =
   | missed
   | absorbed(Absorption)
   | unaffected
-  | hurt(Difference)
+  | hurt(Wound)
   | healed(Difference)
   | regained_mana(Difference)
   | gained_charm(Gain)
@@ -40,11 +40,12 @@ pub data Firing { reaction: Name, times: Size }
 
 // How much health or mana was really lost or gained, and how much there is now.
 pub data Difference { amount: Amount, left: Amount }
+pub data Wound { amount: Amount, left: Amount, damage_kind: Name? }
 
 // A creature's stacks are numbered in the order that it gained them.
 pub data Gain { charm: Name, stack: Int, turns: Count }
 pub data Loss { charm: Name, stack: Int, ending: Ending }
-pub data Absorption { charm: Name, stack: Int, amount: Amount, left: Amount }
+pub data Absorption { charm: Name, stack: Int, amount: Amount, left: Amount, damage_kind: Name? }
 
 pub table Ending | phrase: Str {
   expired        | "wears off"
@@ -188,9 +189,10 @@ pub fn Event.sentence(self) -> Text {
     :spent_mana(mana) => "{who} spends {mana.amount} mana, and has {mana.left}."
     :reacted(firing) => "{who}'s {firing.phrase()} fires."
     :missed => "It misses {who}."
-    :absorbed(shield) => "{who}'s {shield.charm} absorbs {shield.amount} damage."
+    :absorbed(shield) =>
+      "{who}'s {shield.charm} absorbs {damage_phrase(shield.amount, shield.damage_kind)}."
     :unaffected => "{who} is unaffected."
-    :hurt(health) => "{who} loses {health.amount} health, and has {health.left}."
+    :hurt(wound) => "{who} loses {wound.phrase()}, and has {wound.left}."
     :healed(health) => "{who} regains {health.amount} health, and has {health.left}."
     :regained_mana(mana) => "{who} regains {mana.amount} mana, and has {mana.left}."
     :gained_charm(gain) => "{who} gains {gain.charm} for {gain.turns.with_noun("turn", "turns")}."
@@ -202,6 +204,14 @@ pub fn Event.sentence(self) -> Text {
 
 fn aimed(ability: Name, target: Name?) -> Text {
   if target is some(name) { "{ability} on {name}" } else { ability }
+}
+
+fn damage_phrase(amount: Int, damage_kind: Name?) -> Text {
+  if damage_kind is some(kind) { "{amount} {kind} damage" } else { "{amount} damage" }
+}
+
+fn Wound.phrase(self) -> Text {
+  if @damage_kind is some(kind) { "{@amount} health to {kind}" } else { "{@amount} health" }
 }
 
 fn Firing.phrase(self) -> Text {

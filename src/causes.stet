@@ -1,10 +1,10 @@
 // Terms for claiming that each event's cause is one that could really have brought it about.
 
 import ./account { Account, Change, Event }
-import ./rules { Effect, Name, Rules, Step, Trigger }
+import ./rules { Name, Rules, Step, Trigger }
 
 // What a step does, leaving out its dice.
-pub type Doing = damage | heal | restore_mana | apply(Name) | dispel(Name) | interrupt
+pub type Doing = damage(kind: Name?) | heal | restore_mana | apply(Name) | dispel(Name) | interrupt
 
 // Each event from `first` on follows from its cause by the rules.
 pub spec fn has_true_causes(rules: Rules, events: [Event], first: Size) -> Bool {
@@ -61,12 +61,12 @@ pub spec fn steps_of(rules: Rules, event: Event) -> [Step] {
 spec fn can_come_of(step: Step, change: Change) -> Bool {
   change is :unaffected
     or (change is :missed and step.miss_percent > 0)
-    or is_done_by(change, doing_of(step.effect))
+    or is_done_by(change, doing_of(step))
 }
 
-pub spec fn doing_of(effect: Effect) -> Doing {
-  match effect {
-    :damage(_) => :damage
+pub spec fn doing_of(step: Step) -> Doing {
+  match step.effect {
+    :damage(_) => :damage(step.damage_kind)
     :heal(_) => :heal
     :restore_mana(_) => :restore_mana
     :apply(named) => :apply(named.charm)
@@ -77,7 +77,8 @@ pub spec fn doing_of(effect: Effect) -> Doing {
 
 spec fn is_done_by(change: Change, doing: Doing) -> Bool {
   match doing {
-    :damage => change is :hurt(_) | :absorbed(_)
+    :damage(kind) => (change is :hurt(wound) and wound.damage_kind == kind)
+      or (change is :absorbed(shield) and shield.damage_kind == kind)
     :heal => change is :healed(_)
     :restore_mana => change is :regained_mana(_)
     :apply(charm) => (change is :gained_charm(gain) and gain.charm == charm)

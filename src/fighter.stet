@@ -2,8 +2,8 @@
 // and nothing else can change it.
 
 import ./account {
-  Absorption, Account, Difference, Ending, EventId, Gain, Loss, Use, Windup, Event, is_cut_short,
-  turn_start,
+  Absorption, Account, Difference, Ending, EventId, Gain, Loss, Use, Windup, Wound, Event,
+  is_cut_short, turn_start,
 }
 import ./causes { shows_only }
 import ./landings { lands_nothing, lands_once }
@@ -172,16 +172,22 @@ pub fn Fighter.heal(edit self, offered: Size, cause: EventId, edit account: Acco
   account.record(cause, @creature.name, :healed(Difference { amount, left: @health }))
 }
 
-pub fn Fighter.take_damage(edit self, damage: Size, cause: EventId, edit account: Account) {
+pub fn Fighter.take_damage(
+  edit self,
+  damage: Size,
+  damage_kind: Name?,
+  cause: EventId,
+  edit account: Account,
+) {
   claim @health == max(0, old @health - max(0, damage - (old self).shielding()))
-  claim shows_only(:damage, cause, account, old account)
+  claim shows_only(:damage(damage_kind), cause, account, old account)
   claim lands_once(cause, @creature.name, account, old account)
   claim @follows(old self, account, old account)
 
-  amount = min(@absorb(damage, cause, edit account), @health)
+  amount = min(@absorb(damage, damage_kind, cause, edit account), @health)
   if amount == 0 { return }
   @health -= amount
-  wound = account.record(cause, @creature.name, :hurt(Difference { amount, left: @health }))
+  wound = account.record(cause, @creature.name, :hurt(Wound { amount, left: @health, damage_kind }))
   if @is_standing() {
     @end_stacks(stack => stack.charm.breaks_on_damage, :broken, wound, edit account)
   } else {
@@ -192,11 +198,17 @@ pub fn Fighter.take_damage(edit self, damage: Size, cause: EventId, edit account
 }
 
 // Spends shields, oldest first, and returns the damage that gets through them.
-fn Fighter.absorb(edit self, damage: Size, cause: EventId, edit account: Account) -> Size {
+fn Fighter.absorb(
+  edit self,
+  damage: Size,
+  damage_kind: Name?,
+  cause: EventId,
+  edit account: Account,
+) -> Size {
   // No shield is spent, or ends, but by absorbing that much.
   claim result == max(0, damage - (old self).shielding())
   claim @shielding() == (old self).shielding() - (damage - result) and @health == old @health
-  claim shows_only(:damage, cause, account, old account)
+  claim shows_only(:damage(damage_kind), cause, account, old account)
   claim lands_nothing(account, old account)
   claim @follows(old self, account, old account)
 
@@ -210,7 +222,7 @@ fn Fighter.absorb(edit self, damage: Size, cause: EventId, edit account: Account
     rest -= amount
     @stacks[at].shield -= amount
     Stack { id, charm, shield, .. } = @stacks[at]
-    absorption = Absorption { charm: charm.name, stack: id, amount, left: shield }
+    absorption = Absorption { charm: charm.name, stack: id, amount, left: shield, damage_kind }
     event = account.record(cause, @creature.name, :absorbed(absorption))
     prove is_booked(self, account, old self, old account)
     if shield == 0 {

@@ -40,7 +40,12 @@ pub Effect is Json { tag = :member("kind") }
 pub type Recipient = target | user | allies | enemies
 
 // Each recipient has its own rolls, first to miss and then for the amount.
-pub data Step { effect: Effect, to: Recipient = :target, miss_percent: Percent = 0 }
+pub data Step {
+  effect: Effect,
+  to: Recipient = :target,
+  miss_percent: Percent = 0,
+  damage_kind: Name? = none,
+} where damage_kind is none or effect is :damage(_), "has a kind of damage, but isn't damage"
 
 // Whom a player may choose as an ability's target. An ally may be the user.
 pub type Aim = enemy | ally | anyone | nobody
@@ -94,6 +99,7 @@ pub data Setup is Json {
   abilities: List<Ability> = [],
   charms: List<Charm> = [],
   reactions: List<Reaction> = [],
+  damage_kinds: List<Name> = [],
 }
 
 pub type InvalidSetup =
@@ -118,6 +124,7 @@ pub type Rules {
   pub readonly abilities: Map<Name, Ability>,
   pub readonly charms: Map<Name, Charm>,
   pub readonly reactions: Map<Name, Reaction>,
+  damage_kinds: Map<Name, Name>,
 }
   claim every name, ability in @abilities { ability.name == name }
   claim every name, charm in @charms { charm.name == name and are_distinct(charm.reactions) }
@@ -134,6 +141,7 @@ pub fn Rules.new(setup: Setup) -> Rules fails InvalidSetup {
   abilities = by_name("ability", setup.abilities, ability => ability.name)
   charms = by_name("charm", setup.charms, charm => charm.name)
   reactions = by_name("reaction", setup.reactions, reaction => reaction.name)
+  damage_kinds = by_name("kind of damage", setup.damage_kinds, name => name)
 
   for creature in setup.creatures {
     check_defined("ability", creature.abilities, abilities)
@@ -142,7 +150,7 @@ pub fn Rules.new(setup: Setup) -> Rules fails InvalidSetup {
 
   for charm in setup.charms { check_defined("reaction", charm.reactions, reactions) }
 
-  rules = Rules { abilities, charms, reactions }
+  rules = Rules { abilities, charms, reactions, damage_kinds }
   for reaction in setup.reactions { rules.check_steps(reaction.steps) }
   for ability in setup.abilities { rules.check_steps(ability.steps) }
   rules
@@ -162,11 +170,16 @@ pub fn Rules.reaction(self, name: Str) -> read Reaction {
 
 fn Rules.check_steps(self, steps: [Step]) {
   for step in steps {
+    @check_kind(step.damage_kind)
     match step.effect {
       :apply(named) | :dispel(named) => check_defined("charm", [named.charm], @charms)
       :damage(_) | :heal(_) | :restore_mana(_) | :interrupt => {}
     }
   }
+}
+
+fn Rules.check_kind(self, damage_kind: Name?) {
+  if damage_kind is some(name) { check_defined("kind of damage", [name], @damage_kinds) }
 }
 
 fn by_name<T: Copy + Owned>(kind: Str, items: [T], name_of: pure fn(T) -> Name) -> Map<Name, T> {

@@ -118,7 +118,7 @@ fn Scene.land_on(edit self, rules: Rules, place: Size, step: Step, cause: EventI
 
   events_before = @account.events.size
   match step.effect {
-    :damage(dice) => fighter.take_damage(@roller.roll(dice), cause, edit @account)
+    :damage(dice) => fighter.take_damage(@roller.roll(dice), step.damage_kind, cause, edit @account)
     :heal(dice) => fighter.heal(@roller.roll(dice), cause, edit @account)
     :restore_mana(dice) => fighter.restore_mana(@roller.roll(dice), cause, edit @account)
     :apply(named) => fighter.gain(rules.charm(named.charm), cause, edit @account)

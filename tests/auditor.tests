@@ -269,7 +269,8 @@ fn Auditor.apply(edit self, event: Event, actor: Name) {
       | :turn_ended => {}
   }
 
-  if event.change is :hurt(health) | :healed(health) { expect health.left == status.health }
+  if event.change is :hurt(wound) { expect wound.left == status.health }
+  if event.change is :healed(health) { expect health.left == status.health }
   if event.change is :hurt(_) { expect status.charms.all(stack => stack.shield == 0) }
   if event.change is :spent_mana(mana) | :regained_mana(mana) { expect mana.left == status.mana }
   creature = @creatures[event.creature].creature

@@ -16,6 +16,10 @@ pub fn damage(amount: u32, to: Recipient = :target) -> Step {
   Step { effect: :damage(Dice { plus: amount }), to }
 }
 
+pub fn deal(amount: u32, damage_kind: Name, to: Recipient = :target) -> Step {
+  Step { ..damage(amount, to), damage_kind }
+}
+
 pub fn heal(amount: u32, to: Recipient = :target) -> Step {
   Step { effect: :heal(Dice { plus: amount }), to }
 }

@@ -3,7 +3,7 @@
 
 import random { Rng }
 import ../src/account {
-  Absorption, Change, Difference, Ending, Event, Firing, Gain, Loss, Use, Windup,
+  Absorption, Change, Difference, Ending, Event, Firing, Gain, Loss, Use, Windup, Wound,
 }
 import ../src/action { Action, Refusal }
 import ../src/battle { Turn }
@@ -354,7 +354,7 @@ fn Referee.land(edit self, step: Step, name: Name, cause: Size) {
 
   was = copy @players[name]
   match step.effect {
-    :damage(dice) => @damage(name, @roll(dice), cause)
+    :damage(dice) => @damage(name, @roll(dice), step.damage_kind, cause)
     :heal(dice) => {
       left = min(was.health + @roll(dice), was.creature.health)
       @players[name].health = left
@@ -403,7 +403,7 @@ fn Referee.roll(edit self, dice: Dice) -> Int {
   halves / 2 + dice.plus
 }
 
-fn Referee.damage(edit self, name: Name, dealt: Int, cause: Size) {
+fn Referee.damage(edit self, name: Name, dealt: Int, damage_kind: Name?, cause: Size) {
   var rest = dealt
   for stack in copy @players[name].stacks {
     amount = min(rest, stack.shield)
@@ -414,7 +414,7 @@ fn Referee.damage(edit self, name: Name, dealt: Int, cause: Size) {
       if own.id == stack.id { own.shield = left }
     }
 
-    absorption = Absorption { charm: stack.charm.name, stack: stack.id, amount, left }
+    absorption = Absorption { charm: stack.charm.name, stack: stack.id, amount, left, damage_kind }
     event = @note(cause, name, :absorbed(absorption))
     if left == 0 { @lose(name, stack, :used_up, event) }
   }
@@ -423,7 +423,7 @@ fn Referee.damage(edit self, name: Name, dealt: Int, cause: Size) {
   had = @players[name].health
   left = max(0, had - rest)
   @players[name].health = left
-  wound = @note(cause, name, :hurt(Difference { amount: had - left, left }))
+  wound = @note(cause, name, :hurt(Wound { amount: had - left, left, damage_kind }))
   if left == 0 {
     defeat = @note(wound, name, :defeated)
     @interrupt(name, defeat)

@@ -12,7 +12,8 @@ import ../turnorder { Contest, Problem }
 import ./helpers { story }
 import ./referee { Referee }
 import ./worlds {
-  fickle_setup, lingering_setup, random_action_for, random_action, random_setup, tangled_setup,
+  elemental_setup, fickle_setup, lingering_setup, random_action_for, random_action, random_setup,
+  tangled_setup,
 }
 
 fn compare_accounts(edit rng: Rng, setup: Setup) {
@@ -54,6 +55,11 @@ test "so they are when a battle is decided at the end of a turn" (seed: u64) {
   compare_accounts(edit rng, lingering_setup(edit rng))
 }
 
+test "so they are with kinds of damage" (seed: u64) {
+  var rng = random.new(seed)
+  compare_accounts(edit rng, elemental_setup(edit rng))
+}
+
 // Reads a turn as a server would.
 fn read_turn(reply: Str) -> Turn {
   told = json.decode_strict<TurnReport>(reply)
@@ -67,10 +73,14 @@ fn read_turn(reply: Str) -> Turn {
   Turn { number: told.number, time: told.time, events }
 }
 
+fn plain_setup(edit rng: Rng) -> Setup {
+  if rng.chance(0.5) { random_setup(edit rng) } else { tangled_setup(edit rng) }
+}
+
 // Returns the reasons for the refusals.
-fn compare_replies(seed: u64) -> Set<Text> {
+fn compare_replies(seed: u64, draw_setup: fn(edit Rng) -> Setup) -> Set<Text> {
   var rng = random.new(seed), reasons = Set<Text>()
-  setup = if rng.chance(0.5) { random_setup(edit rng) } else { tangled_setup(edit rng) }
+  setup = draw_setup(edit rng)
   var contest = Contest(json.encode(setup)), referee = Referee(setup)
   for _ in 0..60 {
     status = json.decode_strict<Status>(contest.status())
@@ -94,11 +104,13 @@ fn compare_replies(seed: u64) -> Set<Text> {
 }
 
 test "each of the exported calls gives the referee's answer" (seed: u64) {
-  _ = compare_replies(seed)
+  _ = compare_replies(seed, plain_setup)
 }
+
+test "so it does with kinds of damage" (seed: u64) { _ = compare_replies(seed, elemental_setup) }
 
 test "the refereed battles reach every refusal" {
   var reasons = Set<Text>()
-  for seed in 0..40 { reasons.add_all(compare_replies(u64(seed))) }
+  for seed in 0..40 { reasons.add_all(compare_replies(u64(seed), plain_setup)) }
   expect Refusal.all.all(refusal => reasons.has(refusal.name))
 }

@@ -13,6 +13,7 @@ const creature_names: List<Name> = ["Ann", "Bo", "Cy", "Di", "Ed"]
 const ability_names: List<Name> = ["A1", "A2", "A3", "A4", "A5"]
 const charm_names: List<Name> = ["C1", "C2", "C3", "C4"]
 const reaction_names: List<Name> = ["R1", "R2", "R3", "R4", "R5"]
+const kind_names: List<Name> = ["K1", "K2", "K3"]
 
 fn pick<T: Copy>(edit rng: Rng, choices: [T]) -> T {
   rng.choice(choices) else panic("there's a choice")
@@ -164,4 +165,29 @@ pub fn lingering_setup(edit rng: Rng) -> Setup {
   }
 
   setup
+}
+
+// This is any of the setups above, with kinds of damage.
+pub fn elemental_setup(edit rng: Rng) -> Setup {
+  var setup = match rng.below(4) {
+    0 => random_setup(edit rng)
+    1 => tangled_setup(edit rng)
+    2 => fickle_setup(edit rng)
+    else => lingering_setup(edit rng)
+  }
+
+  setup.damage_kinds = kind_names
+  for edit ability in setup.abilities { vary_steps(edit rng, edit ability.steps) }
+  for edit reaction in setup.reactions { vary_steps(edit rng, edit reaction.steps) }
+  setup
+}
+
+fn vary_steps(edit rng: Rng, edit steps: List<Step>) {
+  for edit step in steps {
+    if step.effect is :damage(_) { step.damage_kind = random_kind(edit rng) }
+  }
+}
+
+fn random_kind(edit rng: Rng) -> Name? {
+  if rng.chance(0.7) { pick(edit rng, kind_names) } else { none }
 }

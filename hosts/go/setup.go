@@ -9,6 +9,8 @@ type Setup struct {
 	Abilities []Ability  `json:"abilities,omitempty"`
 	Charms    []Charm    `json:"charms,omitempty"`
 	Reactions []Reaction `json:"reactions,omitempty"`
+	// These are the names of all the kinds of damage, such as "fire".
+	DamageKinds []string `json:"damage_kinds,omitempty"`
 }
 
 // A Creature starts with all of its health and mana, and can never have more.
@@ -108,6 +110,8 @@ type Step struct {
 	Effect      Effect    `json:"effect"`
 	To          Recipient `json:"to,omitempty"` // ToTarget if it's left out
 	MissPercent int       `json:"miss_percent,omitempty"`
+	// A Damage step may name one of the setup's DamageKinds. No other step may.
+	DamageKind string `json:"damage_kind,omitempty"`
 }
 
 type Recipient string

@@ -39,6 +39,8 @@ type Event struct {
 	Ending   Ending `json:"ending,omitempty"`
 	Reaction string `json:"reaction,omitempty"`
 	Times    int    `json:"times,omitempty"` // how often the reaction's steps land
+
+	DamageKind string `json:"damage_kind,omitempty"` // empty for damage of no kind
 }
 
 type Kind string
@@ -55,9 +57,9 @@ const (
 	SpentMana    Kind = "spent_mana"    // Amount, Left
 	Reacted      Kind = "reacted"       // Reaction, Times
 	Missed       Kind = "missed"
-	Absorbed     Kind = "absorbed" // Charm, Stack, Amount, Left
+	Absorbed     Kind = "absorbed" // Charm, Stack, Amount, Left, DamageKind
 	Unaffected   Kind = "unaffected"
-	Hurt         Kind = "hurt"          // Amount, Left
+	Hurt         Kind = "hurt"          // Amount, Left, DamageKind
 	Healed       Kind = "healed"        // Amount, Left
 	RegainedMana Kind = "regained_mana" // Amount, Left
 	GainedCharm  Kind = "gained_charm"  // Charm, Stack, Turns
