@@ -142,3 +142,16 @@ test "a kind on a step that isn't damage is refused, and the message says where"
   expect complaint(ability_steps: steps) == `"abilities[0].steps[1]": ` + why
   expect complaint(reaction_steps: steps) == `"reactions[0].steps[1]": ` + why
 }
+
+test "a modifier needs a percentage from -100 to 1,000, and a kind that's listed" {
+  side = each("damage_dealt", "damage_taken")
+  sound = "\"{side}\": " + `[{"percent": -100}, {"percent": 1000, "damage_kind": "fire"}],`
+  expect complaint(creature: sound, charm: sound) is none
+  expect complaint(kinds: "", creature: sound) == "no kind of damage is named fire"
+  expect complaint(kinds: "", charm: sound) == "no kind of damage is named fire"
+
+  unsound = sound.replace("1000", each("-101", "1001"))
+  why = "{side}[1].percent\": must be -100 to 1000"
+  expect complaint(creature: unsound) == "\"creatures[1].{why}"
+  expect complaint(charm: unsound) == "\"charms[0].{why}"
+}

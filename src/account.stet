@@ -18,6 +18,7 @@ pub type Change =
   | spent_mana(Difference)
   | reacted(Firing)
   | missed
+  | modified(Blow)
   | absorbed(Absorption)
   | unaffected
   | hurt(Wound)
@@ -37,6 +38,17 @@ pub data Windup { ability: Name, target: Name?, turns: Amount }
 
 // The reaction's steps land once for each stack that gave it, and once more if it's innate.
 pub data Firing { reaction: Name, times: Size }
+
+// A roll of damage, and what the user's and the recipient's modifiers make of it, before shields.
+pub data Blow {
+  damage_kind: Name?,
+  roll: Size,
+  dealt_percent: DamagePercent,
+  taken_percent: DamagePercent,
+  damage: Size,
+}
+
+pub type DamagePercent = Int where 0 <= it <= 1000
 
 // How much health or mana was really lost or gained, and how much there is now.
 pub data Difference { amount: Amount, left: Amount }
@@ -189,6 +201,7 @@ pub fn Event.sentence(self) -> Text {
     :spent_mana(mana) => "{who} spends {mana.amount} mana, and has {mana.left}."
     :reacted(firing) => "{who}'s {firing.phrase()} fires."
     :missed => "It misses {who}."
+    :modified(blow) => "{who} faces {blow.phrase()}."
     :absorbed(shield) =>
       "{who}'s {shield.charm} absorbs {damage_phrase(shield.amount, shield.damage_kind)}."
     :unaffected => "{who} is unaffected."
@@ -208,6 +221,11 @@ fn aimed(ability: Name, target: Name?) -> Text {
 
 fn damage_phrase(amount: Int, damage_kind: Name?) -> Text {
   if damage_kind is some(kind) { "{amount} {kind} damage" } else { "{amount} damage" }
+}
+
+fn Blow.phrase(self) -> Text {
+  damage = damage_phrase(@damage, @damage_kind)
+  "{damage}: a roll of {@roll}, dealt at {@dealt_percent}% and taken at {@taken_percent}%"
 }
 
 fn Wound.phrase(self) -> Text {

@@ -78,6 +78,7 @@ pub spec fn doing_of(step: Step) -> Doing {
 spec fn is_done_by(change: Change, doing: Doing) -> Bool {
   match doing {
     :damage(kind) => (change is :hurt(wound) and wound.damage_kind == kind)
+      or (change is :modified(blow) and blow.damage_kind == kind)
       or (change is :absorbed(shield) and shield.damage_kind == kind)
     :heal => change is :healed(_)
     :restore_mana => change is :regained_mana(_)

@@ -10,6 +10,10 @@ pub type Amount = Int where 0 <= it <= 1_000_000_000
 pub type Speed = Int where 1 <= it <= 10_000
 pub type Count = Int where 1 <= it <= 1_000_000_000
 pub type SpeedChange = Int where -100 <= it <= 1000
+pub type DamageChange = Int where -100 <= it <= 1000
+
+// A change to the damage that a creature deals or takes. With no kind, it's for all damage.
+pub data Modifier { percent: DamageChange, damage_kind: Name? = none }
 
 // A status effect, good or bad. Each time that it lands, its bearer gains a stack of it, which has
 // the charm's full effect and lasts for its own count of the bearer's turns.
@@ -22,6 +26,8 @@ pub data Charm {
   sleeps: Bool = false,
   breaks_on_damage: Bool = false,
   reactions: List<Name> = [],
+  damage_dealt: List<Modifier> = [],
+  damage_taken: List<Modifier> = [],
 }
 
 pub type Effect =
@@ -91,6 +97,8 @@ pub data Creature {
   speed: Speed,
   abilities: List<Name> = [],
   reactions: List<Name> = [],
+  damage_dealt: List<Modifier> = [],
+  damage_taken: List<Modifier> = [],
 } where health > 0, "needs some health"
 
 pub data Setup is Json {
@@ -153,6 +161,14 @@ pub fn Rules.new(setup: Setup) -> Rules fails InvalidSetup {
   rules = Rules { abilities, charms, reactions, damage_kinds }
   for reaction in setup.reactions { rules.check_steps(reaction.steps) }
   for ability in setup.abilities { rules.check_steps(ability.steps) }
+  for creature in setup.creatures {
+    rules.check_modifiers(creature.damage_dealt + creature.damage_taken)
+  }
+
+  for charm in setup.charms {
+    rules.check_modifiers(charm.damage_dealt + charm.damage_taken)
+  }
+
   rules
 }
 
@@ -176,6 +192,10 @@ fn Rules.check_steps(self, steps: [Step]) {
       :damage(_) | :heal(_) | :restore_mana(_) | :interrupt => {}
     }
   }
+}
+
+fn Rules.check_modifiers(self, modifiers: [Modifier]) {
+  for modifier in modifiers { @check_kind(modifier.damage_kind) }
 }
 
 fn Rules.check_kind(self, damage_kind: Name?) {

@@ -1,11 +1,12 @@
 // A turn in progress, and how one step of an ability or a reaction lands in it.
 
-import ./account { Account, Change, EventId }
+import ./account { Account, Change, DamagePercent, EventId }
 import ./causes { has_true_causes, is_called_for, sets_off }
 import ./dice { Roller }
 import ./fighter { Fighter, bear_true_charms, names_of, stay_defeated }
 import ./landings { landings, lands_once, spare_landings }
 import ./ledger { Measure, unexplained }
+import ./modifiers { percent_dealt, strike }
 import ./rules { Name, Recipient, Rules, Step, Trigger, are_distinct }
 
 pub data Scene { fighters: List<Fighter>, roller: Roller, account: Account }
@@ -31,6 +32,10 @@ pub fn Scene.land(edit self, rules: Rules, step: Step, act: Act) -> List<Cue> {
   var cues = List<Cue>()
   if not @fighters[act.user].is_standing() and not act.is_last_gasp { return cues }
   subjects = recipients(@fighters, step.to, act)
+
+  // This is settled first, since the step may end the user's charms. A recipient's charms can't
+  // change until the step lands on it.
+  dealt_percent = percent_dealt(@fighters[act.user], step.damage_kind)
   for done, subject in subjects {
     invariant every event: EventId {
       every creature: Name {
@@ -43,7 +48,7 @@ pub fn Scene.land(edit self, rules: Rules, step: Step, act: Act) -> List<Cue> {
     }
 
     first_event = @account.events.size
-    @land_on(rules, subject, step, act.event)
+    @land_on(rules, subject, step, if subject == act.user { 100 } else { dealt_percent }, act.event)
     for event in first_event..@account.events.size {
       trigger = trigger_of(@account.events[event].change) else continue
       cues.push(Cue { trigger, subject, instigator: act.user, event })
@@ -103,7 +108,14 @@ fn recipients(fighters: [Fighter], to: Recipient, act: Act) -> List<Size> {
   places
 }
 
-fn Scene.land_on(edit self, rules: Rules, place: Size, step: Step, cause: EventId) {
+fn Scene.land_on(
+  edit self,
+  rules: Rules,
+  place: Size,
+  step: Step,
+  dealt_percent: DamagePercent,
+  cause: EventId,
+) {
   proved require is_called_for(rules, @account, cause, step)
 
   claim lands_once(cause, @fighters[place].creature.name, @account, old @account)
@@ -118,7 +130,14 @@ fn Scene.land_on(edit self, rules: Rules, place: Size, step: Step, cause: EventI
 
   events_before = @account.events.size
   match step.effect {
-    :damage(dice) => fighter.take_damage(@roller.roll(dice), step.damage_kind, cause, edit @account)
+    :damage(dice) => strike(
+      edit fighter,
+      @roller.roll(dice),
+      step.damage_kind,
+      dealt_percent,
+      cause,
+      edit @account,
+    )
     :heal(dice) => fighter.heal(@roller.roll(dice), cause, edit @account)
     :restore_mana(dice) => fighter.restore_mana(@roller.roll(dice), cause, edit @account)
     :apply(named) => fighter.gain(rules.charm(named.charm), cause, edit @account)
@@ -126,7 +145,7 @@ fn Scene.land_on(edit self, rules: Rules, place: Size, step: Step, cause: EventI
     :interrupt => fighter.interrupt(cause, edit @account)
   }
 
-  if @account.events.size == events_before {
+  if @account.events[events_before..].all(event => event.change is :modified(_)) {
     @account.record(cause, fighter.creature.name, :unaffected)
   }
 }

@@ -1,7 +1,7 @@
 // What the tests of kinds, modifiers, immunities and riders share.
 
 import ../src/battle { Battle, Turn }
-import ../src/rules { Ability, Charm, Creature, Name, Reaction, Setup, Step }
+import ../src/rules { Ability, Charm, Creature, Modifier, Name, Reaction, Setup, Step }
 import ./helpers { damage, deal, hero, monster, next_name, pass, start, use }
 
 pub fn ally(name: Name) -> Creature { Creature { ..hero(name), health: 100 } }
@@ -9,6 +9,8 @@ pub fn foe(name: Name) -> Creature { Creature { ..monster(name), health: 100 } }
 
 fn common_charms() -> List<Charm> {
   [
+    Charm { name: "Rage", turns: 9, max_stacks: 2, damage_dealt: [Modifier { percent: 25 }] },
+    Charm { name: "Oil", turns: 9, damage_taken: [Modifier { percent: 30, damage_kind: "fire" }] },
     Charm { name: "Ward", turns: 9, shield: 4 },
     Charm { name: "Poison", turns: 9, max_stacks: 2, reactions: ["Poison"] },
   ]

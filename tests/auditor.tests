@@ -2,7 +2,7 @@
 // rules. It shares no code with the engine. It counts charms down where the engine counts turns up,
 // and keeps each creature's total distance where the engine keeps what's left of a lap.
 
-import ../src/account { Event }
+import ../src/account { Blow, Event }
 import ../src/battle { Turn }
 import ../src/report { CreatureStatus, StackStatus }
 import ../src/rules { Charm, Creature, Name, Relation, Setup }
@@ -77,6 +77,7 @@ pub fn Auditor.follow(edit self, turn: Turn) {
       }
     }
 
+    if event.change is :modified(blow) { @check_blow(blow, event, turn.events[id + 1]) }
     @apply(event, actor)
   }
 
@@ -86,6 +87,20 @@ pub fn Auditor.follow(edit self, turn: Turn) {
   }
 
   for _, one in @creatures { expect one.status.charms.all(stack => stack.turns_left > 0) }
+}
+
+// The very next event shows that damage meeting the oldest shield, or else the creature's health.
+fn Auditor.check_blow(self, blow: Blow, event: Event, next: Event) {
+  expect next.creature == event.creature and next.cause == event.cause
+  status = @creatures[event.creature].status
+  room = status.charms.first_where(stack => stack.shield > 0)?.shield else status.health
+  amount = min(blow.damage, room)
+  expect match next.change {
+    :absorbed(shield) => shield.amount == amount and shield.damage_kind == blow.damage_kind
+    :hurt(wound) => wound.amount == amount and wound.damage_kind == blow.damage_kind
+    :unaffected => blow.damage == 0
+    else => false
+  }
 }
 
 // Counts all that a firing could be for: the owner's nature, the stacks that it still bears, and
@@ -187,6 +202,7 @@ fn Auditor.is_fitting_cause(self, event: Event, cause: Event) -> Bool {
       is_own and cause.change is :turn_began
     :spent_mana(_) | :fizzled(_) => is_own and cause.change is :used(_) | :began_casting(_)
     :missed
+      | :modified(_)
       | :absorbed(_)
       | :unaffected
       | :hurt(_)
@@ -264,6 +280,7 @@ fn Auditor.apply(edit self, event: Event, actor: Name) {
       | :fizzled(_)
       | :reacted(_)
       | :missed
+      | :modified(_)
       | :unaffected
       | :defeated
       | :turn_ended => {}

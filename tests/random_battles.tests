@@ -5,7 +5,7 @@ import ../src/dice { Luck }
 import ../src/report
 import ../src/rules { Setup }
 import ./auditor { Auditor }
-import ./worlds { fickle_setup, lingering_setup, random_action, random_setup }
+import ./worlds { elemental_setup, fickle_setup, lingering_setup, random_action, random_setup }
 
 test "a battle goes the same way without its refusals, previews and forecasts" (seed: u64) {
   var rng = random.new(seed)
@@ -50,14 +50,19 @@ test "nothing answers the end of a turn once the battle is decided" (seed: u64) 
   _ = audited_battle(seed, lingering_setup)
 }
 
+test "the accounts still explain every change with kinds and modifiers" (seed: u64) {
+  _ = audited_battle(seed, elemental_setup)
+}
+
 test "the audited battles reach every kind of event and every ending" {
   var kinds = Set<Text>(), endings = Set<Text>()
   for seed in 0..150 {
-    for event in audited_battle(u64(seed), random_setup).flat_map(turn => turn.events) {
+    turns = audited_battle(u64(seed), random_setup) + audited_battle(u64(seed), elemental_setup)
+    for event in turns.flat_map(turn => turn.events) {
       kinds.add(json.parse(json.encode(event.change)).at("kind").text())
       if event.change is :lost_charm(loss) { endings.add(loss.ending.name) }
     }
   }
 
-  expect kinds.size == 20 and endings.size == 6
+  expect kinds.size == 21 and endings.size == 6
 }

@@ -3,14 +3,14 @@
 
 import random { Rng }
 import ../src/account {
-  Absorption, Change, Difference, Ending, Event, Firing, Gain, Loss, Use, Windup, Wound,
+  Absorption, Blow, Change, Difference, Ending, Event, Firing, Gain, Loss, Use, Windup, Wound,
 }
 import ../src/action { Action, Refusal }
 import ../src/battle { Turn }
 import ../src/dice { Dice, Luck }
 import ../src/report { CreatureStatus, StackStatus, Status }
 import ../src/rules {
-  Ability, Charm, Creature, Name, Reaction, Recipient, Relation, Setup, Step, Trigger,
+  Ability, Charm, Creature, Modifier, Name, Reaction, Recipient, Relation, Setup, Step, Trigger,
 }
 
 const lap = 10_000_000_000
@@ -33,6 +33,24 @@ fn Player.is_asleep(self) -> Bool { @stacks.any(stack => stack.charm.sleeps) }
 
 fn Player.speed_percent(self) -> Int {
   max(10, min(1000, 100 + @stacks.sum(stack => stack.charm.speed_percent)))
+}
+
+fn Player.damage_dealt(self) -> List<Modifier> {
+  @creature.damage_dealt + @stacks.flat_map(stack => stack.charm.damage_dealt)
+}
+
+fn Player.damage_taken(self) -> List<Modifier> {
+  @creature.damage_taken + @stacks.flat_map(stack => stack.charm.damage_taken)
+}
+
+fn percentage(modifiers: [Modifier], step: Step) -> Int {
+  var percent = 100
+  for modifier in modifiers {
+    if modifier.damage_kind is some(kind) and step.damage_kind != kind { continue }
+    percent += modifier.percent
+  }
+
+  max(0, min(1000, percent))
 }
 
 fn Player.pace(self) -> Int { @creature.speed * @speed_percent() }
@@ -251,8 +269,9 @@ fn Referee.perform(edit self, steps: [Step], deed: Deed) {
     if not @is_standing(deed.user) and not deed.is_last_gasp { return }
     ready = @readiness()
     first = @events.size
+    settled = copy @players
     for name in @standing() {
-      if @reaches(deed, step.to, name) { @land(step, name, deed.event) }
+      if @reaches(deed, step.to, name) { @land(step, name, deed, settled) }
     }
 
     @react(ready, @stirs_since(first, deed.user))
@@ -346,7 +365,9 @@ fn Referee.relations(self, owner: Name, other: Name) -> List<Relation> {
   if @team(other) == @team(owner) { [:ally, :other_ally, :anyone] } else { [:enemy, :anyone] }
 }
 
-fn Referee.land(edit self, step: Step, name: Name, cause: Size) {
+// `settled` has everyone as they were before the step landed on anyone.
+fn Referee.land(edit self, step: Step, name: Name, deed: Deed, settled: Map<Name, Player>) {
+  cause = deed.event
   if @misses(step.miss_percent) {
     @note(cause, name, :missed)
     return
@@ -354,7 +375,20 @@ fn Referee.land(edit self, step: Step, name: Name, cause: Size) {
 
   was = copy @players[name]
   match step.effect {
-    :damage(dice) => @damage(name, @roll(dice), step.damage_kind, cause)
+    :damage(dice) => {
+      roll = @roll(dice)
+      dealt_percent = if name == deed.user {
+        100
+      } else {
+        percentage(settled[deed.user].damage_dealt(), step)
+      }
+
+      taken_percent = percentage(settled[name].damage_taken(), step)
+      damage = roll * dealt_percent * taken_percent / 100 / 100
+      blow = Blow { damage_kind: step.damage_kind, roll, dealt_percent, taken_percent, damage }
+      if (dealt_percent, taken_percent) != (100, 100) { @note(cause, name, :modified(blow)) }
+      @damage(name, damage, step.damage_kind, cause)
+    }
     :heal(dice) => {
       left = min(was.health + @roll(dice), was.creature.health)
       @players[name].health = left

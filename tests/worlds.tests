@@ -5,8 +5,8 @@ import ../src/action { Action }
 import ../src/battle { Battle }
 import ../src/dice { Dice }
 import ../src/rules {
-  Ability, Aim, Charm, Creature, Effect, Name, NamedCharm, Party, Reaction, Recipient, Relation,
-  Setup, Step, Trigger,
+  Ability, Aim, Charm, Creature, Effect, Modifier, Name, NamedCharm, Party, Reaction, Recipient,
+  Relation, Setup, Step, Trigger,
 }
 
 const creature_names: List<Name> = ["Ann", "Bo", "Cy", "Di", "Ed"]
@@ -167,7 +167,7 @@ pub fn lingering_setup(edit rng: Rng) -> Setup {
   setup
 }
 
-// This is any of the setups above, with kinds of damage.
+// This is any of the setups above, with kinds of damage and modifiers.
 pub fn elemental_setup(edit rng: Rng) -> Setup {
   var setup = match rng.below(4) {
     0 => random_setup(edit rng)
@@ -179,6 +179,16 @@ pub fn elemental_setup(edit rng: Rng) -> Setup {
   setup.damage_kinds = kind_names
   for edit ability in setup.abilities { vary_steps(edit rng, edit ability.steps) }
   for edit reaction in setup.reactions { vary_steps(edit rng, edit reaction.steps) }
+  for edit creature in setup.creatures {
+    creature.damage_dealt = random_modifiers(edit rng)
+    creature.damage_taken = random_modifiers(edit rng)
+  }
+
+  for edit charm in setup.charms {
+    charm.damage_dealt = random_modifiers(edit rng)
+    charm.damage_taken = random_modifiers(edit rng)
+  }
+
   setup
 }
 
@@ -190,4 +200,14 @@ fn vary_steps(edit rng: Rng, edit steps: List<Step>) {
 
 fn random_kind(edit rng: Rng) -> Name? {
   if rng.chance(0.7) { pick(edit rng, kind_names) } else { none }
+}
+
+fn random_modifiers(edit rng: Rng) -> List<Modifier> {
+  var modifiers = List<Modifier>()
+  for _ in 0..rng.below(3) {
+    percent = pick(edit rng, [-100, -50, -50, -25, -1, 0, 25, 50, 100, 1000])
+    modifiers.push(Modifier { percent, damage_kind: random_kind(edit rng) })
+  }
+
+  modifiers
 }

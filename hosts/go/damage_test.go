@@ -1,6 +1,9 @@
 package turnorder
 
-import "testing"
+import (
+	"slices"
+	"testing"
+)
 
 func burn(amount int) Step { return Step{Effect: Damage(Dice{Plus: amount}), DamageKind: "fire"} }
 
@@ -19,4 +22,25 @@ func TestWoundsAndAbsorptionsNameTheirKind(t *testing.T) {
 		Text: "Imp loses 2 health to fire, and has 18.",
 	}})
 	expectEqual(t, reasonOf(New(party(AtEnemy, burn(3)))), InvalidSetup)
+}
+
+func TestCreaturesAndCharmsModifyDamage(t *testing.T) {
+	setup := fieryParty(Step{Effect: Apply("Mark")}, Step{Effect: Apply("Mark"), To: ToUser}, burn(11))
+	setup.Creatures[0].DamageDealt = []Modifier{{Percent: 40}}
+	setup.Creatures[2].DamageTaken = []Modifier{{Percent: -50, DamageKind: "fire"}}
+	setup.Charms[2].DamageDealt = []Modifier{{Percent: 10}, {Percent: 0}}
+	setup.Charms[2].DamageTaken = []Modifier{{Percent: 30, DamageKind: "fire"}}
+	expectEqual(t, eventsOf(must(start(t, setup).Play(tryOn("Imp"))), Modified), []Event{{
+		Kind: Modified, Cause: 1, Creature: "Imp", DamageKind: "fire", Roll: 11, DealtPercent: 150, TakenPercent: 80, Damage: 13,
+		Text: "Imp faces 13 fire damage: a roll of 11, dealt at 150% and taken at 80%.",
+	}})
+}
+
+func TestTheLargestBlowDoesntOverflow(t *testing.T) {
+	setup := party(AtEnemy, Step{Effect: Damage(Dice{Count: 255, Sides: 65_535, Plus: 1<<32 - 1})})
+	most := slices.Repeat([]Modifier{{Percent: 1000}}, 10_000)
+	setup.Creatures[0].DamageDealt, setup.Creatures[2].DamageTaken = most, most
+	turn := must(start(t, setup).Preview(tryOn("Imp"), HighLuck))
+	expectEqual(t, eventsOf(turn, Modified)[0].Damage, (255*65_535+1<<32-1)*100)
+	expectEqual(t, eventsOf(turn, Hurt)[0].Amount, 20)
 }

@@ -22,6 +22,17 @@ type Creature struct {
 	Speed     int      `json:"speed"`          // 1 to 10,000
 	Abilities []string `json:"abilities,omitempty"`
 	Reactions []string `json:"reactions,omitempty"` // These don't fire while it sleeps.
+
+	DamageDealt []Modifier `json:"damage_dealt,omitempty"`
+	DamageTaken []Modifier `json:"damage_taken,omitempty"`
+}
+
+// A Modifier changes the damage that a creature deals or takes, even while it sleeps. On each side,
+// those that match are added to 100, and the total is kept between 0 and 1,000. The damage is the
+// roll times both percentages, rounded down. What a creature deals itself is always dealt at 100%.
+type Modifier struct {
+	Percent    int    `json:"percent"`               // -100 to 1,000
+	DamageKind string `json:"damage_kind,omitempty"` // all damage if it's left out
 }
 
 type Ability struct {
@@ -63,6 +74,9 @@ type Charm struct {
 	BreaksOnDamage bool `json:"breaks_on_damage,omitempty"`
 	// The bearer has these, even while it sleeps. Their steps land once for each stack.
 	Reactions []string `json:"reactions,omitempty"`
+	// The bearer has these once for each stack.
+	DamageDealt []Modifier `json:"damage_dealt,omitempty"`
+	DamageTaken []Modifier `json:"damage_taken,omitempty"`
 }
 
 // A Reaction lands its steps when its trigger happens to a subject, at an instigator's hands. Its

@@ -40,7 +40,11 @@ type Event struct {
 	Reaction string `json:"reaction,omitempty"`
 	Times    int    `json:"times,omitempty"` // how often the reaction's steps land
 
-	DamageKind string `json:"damage_kind,omitempty"` // empty for damage of no kind
+	DamageKind   string `json:"damage_kind,omitempty"` // empty for damage of no kind
+	Roll         int    `json:"roll,omitempty"`
+	DealtPercent int    `json:"dealt_percent,omitempty"`
+	TakenPercent int    `json:"taken_percent,omitempty"`
+	Damage       int    `json:"damage,omitempty"` // the roll times both percentages, before shields
 }
 
 type Kind string
@@ -57,6 +61,7 @@ const (
 	SpentMana    Kind = "spent_mana"    // Amount, Left
 	Reacted      Kind = "reacted"       // Reaction, Times
 	Missed       Kind = "missed"
+	Modified     Kind = "modified" // DamageKind, Roll, DealtPercent, TakenPercent, Damage
 	Absorbed     Kind = "absorbed" // Charm, Stack, Amount, Left, DamageKind
 	Unaffected   Kind = "unaffected"
 	Hurt         Kind = "hurt"          // Amount, Left, DamageKind
