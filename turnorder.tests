@@ -155,3 +155,20 @@ test "a modifier needs a percentage from -100 to 1,000, and a kind that's listed
   expect complaint(creature: unsound) == "\"creatures[1].{why}"
   expect complaint(charm: unsound) == "\"charms[0].{why}"
 }
+
+test "an immunity names a kind that's listed or a charm that's defined, once" {
+  (field, noun, known, unknown) = each(
+    ("immune_to_kinds", "kind of damage", "fire", "Oil"),
+    ("immune_to_charms", "charm", "Oil", "fire"),
+  )
+  cases: List<(List<Text>, Text?)> = [
+    ([known], none),
+    ([unknown], "no {noun} is named {unknown}"),
+    ([known, known], "the {noun} {known} is in one list twice"),
+  ]
+
+  for (names, why) in cases {
+    fields = "\"{field}\": {json.encode(names)},"
+    expect complaint(creature: fields) == why and complaint(charm: fields) == why
+  }
+}

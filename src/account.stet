@@ -18,6 +18,7 @@ pub type Change =
   | spent_mana(Difference)
   | reacted(Firing)
   | missed
+  | immune(Immunity)
   | modified(Blow)
   | absorbed(Absorption)
   | unaffected
@@ -38,6 +39,10 @@ pub data Windup { ability: Name, target: Name?, turns: Amount }
 
 // The reaction's steps land once for each stack that gave it, and once more if it's innate.
 pub data Firing { reaction: Name, times: Size }
+
+// What a creature was immune to, which is either a kind of damage or a charm.
+pub data Immunity { damage_kind: Name? = none, charm: Name? = none }
+  where (damage_kind is none) != (charm is none)
 
 // A roll of damage, and what the user's and the recipient's modifiers make of it, before shields.
 pub data Blow {
@@ -201,6 +206,7 @@ pub fn Event.sentence(self) -> Text {
     :spent_mana(mana) => "{who} spends {mana.amount} mana, and has {mana.left}."
     :reacted(firing) => "{who}'s {firing.phrase()} fires."
     :missed => "It misses {who}."
+    :immune(immunity) => "{who} is immune to {immunity.name()}."
     :modified(blow) => "{who} faces {blow.phrase()}."
     :absorbed(shield) =>
       "{who}'s {shield.charm} absorbs {damage_phrase(shield.amount, shield.damage_kind)}."
@@ -221,6 +227,10 @@ fn aimed(ability: Name, target: Name?) -> Text {
 
 fn damage_phrase(amount: Int, damage_kind: Name?) -> Text {
   if damage_kind is some(kind) { "{amount} {kind} damage" } else { "{amount} damage" }
+}
+
+fn Immunity.name(self) -> Name {
+  @damage_kind else @charm else panic("it has one or the other")
 }
 
 fn Blow.phrase(self) -> Text {

@@ -65,6 +65,16 @@ pub fn Fighter.is_asleep(self) -> Bool { @stacks.any(stack => stack.charm.sleeps
 
 pub fn Fighter.is_ally_of(self, other: Fighter) -> Bool { @creature.team == other.creature.team }
 
+pub fn Fighter.is_immune_to_kind(self, damage_kind: Name) -> Bool {
+  @creature.immune_to_kinds.has(damage_kind)
+    or @stacks.any(stack => stack.charm.immune_to_kinds.has(damage_kind))
+}
+
+pub fn Fighter.is_immune_to_charm(self, charm: Name) -> Bool {
+  @creature.immune_to_charms.has(charm)
+    or @stacks.any(stack => stack.charm.immune_to_charms.has(charm))
+}
+
 pub fn Fighter.speed_percent(self) -> Int {
   (100 + @stacks.sum(stack => stack.charm.speed_percent)).clamp(slowest_percent, fastest_percent)
 }

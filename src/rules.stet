@@ -28,6 +28,8 @@ pub data Charm {
   reactions: List<Name> = [],
   damage_dealt: List<Modifier> = [],
   damage_taken: List<Modifier> = [],
+  immune_to_kinds: List<Name> = [],
+  immune_to_charms: List<Name> = [],
 }
 
 pub type Effect =
@@ -99,6 +101,8 @@ pub data Creature {
   reactions: List<Name> = [],
   damage_dealt: List<Modifier> = [],
   damage_taken: List<Modifier> = [],
+  immune_to_kinds: List<Name> = [],
+  immune_to_charms: List<Name> = [],
 } where health > 0, "needs some health"
 
 pub data Setup is Json {
@@ -154,9 +158,15 @@ pub fn Rules.new(setup: Setup) -> Rules fails InvalidSetup {
   for creature in setup.creatures {
     check_defined("ability", creature.abilities, abilities)
     check_defined("reaction", creature.reactions, reactions)
+    check_defined("kind of damage", creature.immune_to_kinds, damage_kinds)
+    check_defined("charm", creature.immune_to_charms, charms)
   }
 
-  for charm in setup.charms { check_defined("reaction", charm.reactions, reactions) }
+  for charm in setup.charms {
+    check_defined("reaction", charm.reactions, reactions)
+    check_defined("kind of damage", charm.immune_to_kinds, damage_kinds)
+    check_defined("charm", charm.immune_to_charms, charms)
+  }
 
   rules = Rules { abilities, charms, reactions, damage_kinds }
   for reaction in setup.reactions { rules.check_steps(reaction.steps) }

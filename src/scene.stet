@@ -1,6 +1,6 @@
 // A turn in progress, and how one step of an ability or a reaction lands in it.
 
-import ./account { Account, Change, DamagePercent, EventId }
+import ./account { Account, Change, DamagePercent, EventId, Immunity }
 import ./causes { has_true_causes, is_called_for, sets_off }
 import ./dice { Roller }
 import ./fighter { Fighter, bear_true_charms, names_of, stay_defeated }
@@ -128,6 +128,11 @@ fn Scene.land_on(
     return
   }
 
+  if immunity_to(step, fighter) is some(immunity) {
+    @account.record(cause, fighter.creature.name, :immune(immunity))
+    return
+  }
+
   events_before = @account.events.size
   match step.effect {
     :damage(dice) => strike(
@@ -147,6 +152,17 @@ fn Scene.land_on(
 
   if @account.events[events_before..].all(event => event.change is :modified(_)) {
     @account.record(cause, fighter.creature.name, :unaffected)
+  }
+}
+
+// Immunity to a charm only keeps new stacks off, so a dispel still ends the old ones.
+fn immunity_to(step: Step, recipient: Fighter) -> Immunity? {
+  if step.damage_kind is some(damage_kind) and recipient.is_immune_to_kind(damage_kind) {
+    Immunity { damage_kind }
+  } else if step.effect is :apply(named) and recipient.is_immune_to_charm(named.charm) {
+    Immunity { charm: named.charm }
+  } else {
+    none
   }
 }
 

@@ -78,6 +78,7 @@ pub fn Auditor.follow(edit self, turn: Turn) {
     }
 
     if event.change is :modified(blow) { @check_blow(blow, event, turn.events[id + 1]) }
+    @check_immunities(event)
     @apply(event, actor)
   }
 
@@ -100,6 +101,22 @@ fn Auditor.check_blow(self, blow: Blow, event: Event, next: Event) {
     :hurt(wound) => wound.amount == amount and wound.damage_kind == blow.damage_kind
     :unaffected => blow.damage == 0
     else => false
+  }
+}
+
+fn Auditor.check_immunities(self, event: Event) {
+  Tracked { creature, status, .. } = @creatures[event.creature]
+  borne = status.charms.map(stack => @charm(stack.charm))
+  kinds = creature.immune_to_kinds + borne.flat_map(charm => charm.immune_to_kinds)
+  charms = creature.immune_to_charms + borne.flat_map(charm => charm.immune_to_charms)
+  expect match event.change {
+    :hurt(wound) => not kinds.any(kind => wound.damage_kind == kind)
+    :absorbed(shield) => not kinds.any(kind => shield.damage_kind == kind)
+    :gained_charm(gain) => not charms.has(gain.charm)
+    :lost_charm(loss) if loss.ending is :replaced => not charms.has(loss.charm)
+    :immune(to) =>
+      kinds.any(kind => to.damage_kind == kind) or charms.any(charm => to.charm == charm)
+    else => true
   }
 }
 
@@ -202,6 +219,7 @@ fn Auditor.is_fitting_cause(self, event: Event, cause: Event) -> Bool {
       is_own and cause.change is :turn_began
     :spent_mana(_) | :fizzled(_) => is_own and cause.change is :used(_) | :began_casting(_)
     :missed
+      | :immune(_)
       | :modified(_)
       | :absorbed(_)
       | :unaffected
@@ -280,6 +298,7 @@ fn Auditor.apply(edit self, event: Event, actor: Name) {
       | :fizzled(_)
       | :reacted(_)
       | :missed
+      | :immune(_)
       | :modified(_)
       | :unaffected
       | :defeated

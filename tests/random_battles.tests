@@ -50,7 +50,7 @@ test "nothing answers the end of a turn once the battle is decided" (seed: u64) 
   _ = audited_battle(seed, lingering_setup)
 }
 
-test "the accounts still explain every change with kinds and modifiers" (seed: u64) {
+test "modified damage is what lands, and nothing gets past an immunity" (seed: u64) {
   _ = audited_battle(seed, elemental_setup)
 }
 
@@ -64,5 +64,5 @@ test "the audited battles reach every kind of event and every ending" {
     }
   }
 
-  expect kinds.size == 21 and endings.size == 6
+  expect kinds.size == 22 and endings.size == 6
 }

@@ -3,7 +3,8 @@
 
 import random { Rng }
 import ../src/account {
-  Absorption, Blow, Change, Difference, Ending, Event, Firing, Gain, Loss, Use, Windup, Wound,
+  Absorption, Blow, Change, Difference, Ending, Event, Firing, Gain, Immunity, Loss, Use, Windup,
+  Wound,
 }
 import ../src/action { Action, Refusal }
 import ../src/battle { Turn }
@@ -41,6 +42,12 @@ fn Player.damage_dealt(self) -> List<Modifier> {
 
 fn Player.damage_taken(self) -> List<Modifier> {
   @creature.damage_taken + @stacks.flat_map(stack => stack.charm.damage_taken)
+}
+
+fn Player.immunities(self) -> List<Immunity> {
+  kinds = @creature.immune_to_kinds + @stacks.flat_map(stack => stack.charm.immune_to_kinds)
+  charms = @creature.immune_to_charms + @stacks.flat_map(stack => stack.charm.immune_to_charms)
+  kinds.map(damage_kind => Immunity { damage_kind }) + charms.map(charm => Immunity { charm })
 }
 
 fn percentage(modifiers: [Modifier], step: Step) -> Int {
@@ -371,6 +378,19 @@ fn Referee.land(edit self, step: Step, name: Name, deed: Deed, settled: Map<Name
   if @misses(step.miss_percent) {
     @note(cause, name, :missed)
     return
+  }
+
+  for immunity in settled[name].immunities() {
+    is_met = match step.effect {
+      :damage(_) => step.damage_kind is some(kind) and immunity.damage_kind == kind
+      :apply(named) => immunity.charm == named.charm
+      else => false
+    }
+
+    if is_met {
+      @note(cause, name, :immune(immunity))
+      return
+    }
   }
 
   was = copy @players[name]

@@ -167,7 +167,7 @@ pub fn lingering_setup(edit rng: Rng) -> Setup {
   setup
 }
 
-// This is any of the setups above, with kinds of damage and modifiers.
+// This is any of the setups above, with kinds of damage, modifiers and immunities.
 pub fn elemental_setup(edit rng: Rng) -> Setup {
   var setup = match rng.below(4) {
     0 => random_setup(edit rng)
@@ -182,11 +182,15 @@ pub fn elemental_setup(edit rng: Rng) -> Setup {
   for edit creature in setup.creatures {
     creature.damage_dealt = random_modifiers(edit rng)
     creature.damage_taken = random_modifiers(edit rng)
+    creature.immune_to_kinds = rng.sample(kind_names, rng.below(2))
+    creature.immune_to_charms = rng.sample(charm_names, rng.below(2))
   }
 
   for edit charm in setup.charms {
     charm.damage_dealt = random_modifiers(edit rng)
     charm.damage_taken = random_modifiers(edit rng)
+    charm.immune_to_kinds = some_of(edit rng, kind_names)
+    charm.immune_to_charms = some_of(edit rng, charm_names)
   }
 
   setup

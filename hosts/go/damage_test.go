@@ -44,3 +44,16 @@ func TestTheLargestBlowDoesntOverflow(t *testing.T) {
 	expectEqual(t, eventsOf(turn, Modified)[0].Damage, (255*65_535+1<<32-1)*100)
 	expectEqual(t, eventsOf(turn, Hurt)[0].Amount, 20)
 }
+
+func TestCreaturesAndCharmsGiveImmunities(t *testing.T) {
+	steps := []Step{{Effect: Apply("Mark")}, burn(3), {Effect: Apply("Nap")}}
+	innate, charmed := fieryParty(steps...), fieryParty(steps...)
+	innate.Creatures[2].ImmuneToKinds, innate.Creatures[2].ImmuneToCharms = []string{"fire"}, []string{"Nap"}
+	charmed.Charms[2].ImmuneToKinds, charmed.Charms[2].ImmuneToCharms = []string{"fire"}, []string{"Nap"}
+	for _, setup := range []Setup{innate, charmed} {
+		expectEqual(t, eventsOf(must(start(t, setup).Play(tryOn("Imp"))), Immune), []Event{
+			{Kind: Immune, Cause: 1, Creature: "Imp", DamageKind: "fire", Text: "Imp is immune to fire."},
+			{Kind: Immune, Cause: 1, Creature: "Imp", Charm: "Nap", Text: "Imp is immune to Nap."},
+		})
+	}
+}

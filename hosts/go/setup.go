@@ -25,6 +25,10 @@ type Creature struct {
 
 	DamageDealt []Modifier `json:"damage_dealt,omitempty"`
 	DamageTaken []Modifier `json:"damage_taken,omitempty"`
+	// A step that deals one of these kinds, or applies one of these charms, does nothing to it, even
+	// while it sleeps.
+	ImmuneToKinds  []string `json:"immune_to_kinds,omitempty"`
+	ImmuneToCharms []string `json:"immune_to_charms,omitempty"`
 }
 
 // A Modifier changes the damage that a creature deals or takes, even while it sleeps. On each side,
@@ -77,6 +81,10 @@ type Charm struct {
 	// The bearer has these once for each stack.
 	DamageDealt []Modifier `json:"damage_dealt,omitempty"`
 	DamageTaken []Modifier `json:"damage_taken,omitempty"`
+	// The bearer has these immunities, which may include the charm itself. Stacks that it already has
+	// run their course, and can still be dispelled.
+	ImmuneToKinds  []string `json:"immune_to_kinds,omitempty"`
+	ImmuneToCharms []string `json:"immune_to_charms,omitempty"`
 }
 
 // A Reaction lands its steps when its trigger happens to a subject, at an instigator's hands. Its

@@ -61,6 +61,7 @@ const (
 	SpentMana    Kind = "spent_mana"    // Amount, Left
 	Reacted      Kind = "reacted"       // Reaction, Times
 	Missed       Kind = "missed"
+	Immune       Kind = "immune"   // DamageKind or Charm
 	Modified     Kind = "modified" // DamageKind, Roll, DealtPercent, TakenPercent, Damage
 	Absorbed     Kind = "absorbed" // Charm, Stack, Amount, Left, DamageKind
 	Unaffected   Kind = "unaffected"
