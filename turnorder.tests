@@ -172,3 +172,11 @@ test "an immunity names a kind that's listed or a charm that's defined, once" {
     expect complaint(creature: fields) == why and complaint(charm: fields) == why
   }
 }
+
+test "a rider that comes first is refused, and the message says where" {
+  rider = `{"effect": {"kind": "interrupt"}, "is_rider": true}`
+  expect complaint(ability_steps: "{burn}, {rider}", reaction_steps: "{burn}, {rider}") is none
+  steps: Text = each(rider, "{rider}, {burn}")
+  expect complaint(ability_steps: steps) == `"abilities[0]": can't begin with a rider`
+  expect complaint(reaction_steps: steps) == `"reactions[0]": can't begin with a rider`
+}

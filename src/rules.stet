@@ -47,13 +47,17 @@ pub Effect is Json { tag = :member("kind") }
 // Whom a step lands on. The user's allies include the user.
 pub type Recipient = target | user | allies | enemies
 
-// Each recipient has its own rolls, first to miss and then for the amount.
+// Each recipient has its own rolls, first to miss and then for the amount. A rider only lands
+// where the nearest earlier step that isn't one took hold.
 pub data Step {
   effect: Effect,
   to: Recipient = :target,
   miss_percent: Percent = 0,
   damage_kind: Name? = none,
+  is_rider: Bool = false,
 } where damage_kind is none or effect is :damage(_), "has a kind of damage, but isn't damage"
+
+fn begins_with_rider(steps: [Step]) -> Bool { steps.first() is some(step) and step.is_rider }
 
 // Whom a player may choose as an ability's target. An ally may be the user.
 pub type Aim = enemy | ally | anyone | nobody
@@ -68,7 +72,8 @@ pub data Ability {
   steps: List<Step> = [],
 }
   where aim != :nobody or steps.all(step => step.to != :target),
-    "has a step for a target, but aims at nobody"
+    "has a step for a target, but aims at nobody",
+    not begins_with_rider(steps), "can't begin with a rider"
 
 // A creature is targeted just before an ability lands, if any of its steps would reach that
 // creature.
@@ -88,7 +93,7 @@ pub data Reaction {
   instigator: Relation = :anyone,
   target: Party = :subject,
   steps: List<Step> = [],
-}
+} where not begins_with_rider(steps), "can't begin with a rider"
 
 // A creature starts with all of its health and mana, and can never have more.
 pub data Creature {

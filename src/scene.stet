@@ -9,7 +9,15 @@ import ./ledger { Measure, unexplained }
 import ./modifiers { percent_dealt, strike }
 import ./rules { Name, Recipient, Rules, Step, Trigger, are_distinct }
 
-pub data Scene { fighters: List<Fighter>, roller: Roller, account: Account }
+pub data Scene {
+  fighters: List<Fighter>,
+  roller: Roller,
+  account: Account,
+
+  // For each act's event, the places on which its latest step that isn't a rider took hold. No
+  // reaction begins with a rider, so each round of its steps starts afresh.
+  took_hold: Map<EventId, List<Size>> = Map(),
+}
 
 // One use of an ability or a reaction. The user and the target are places in the roster. A last
 // gasp is a reaction to the user's own defeat, which is all that the defeated can do.
@@ -29,9 +37,8 @@ pub fn Scene.land(edit self, rules: Rules, step: Step, act: Act) -> List<Cue> {
   claim @follows(rules, old self)
   claim identical(@account.fired, old @account.fired)
 
-  var cues = List<Cue>()
-  if not @fighters[act.user].is_standing() and not act.is_last_gasp { return cues }
-  subjects = recipients(@fighters, step.to, act)
+  var cues = List<Cue>(), took_hold = List<Size>()
+  subjects = @subjects_of(step, act)
 
   // This is settled first, since the step may end the user's charms. A recipient's charms can't
   // change until the step lands on it.
@@ -48,14 +55,31 @@ pub fn Scene.land(edit self, rules: Rules, step: Step, act: Act) -> List<Cue> {
     }
 
     first_event = @account.events.size
-    @land_on(rules, subject, step, if subject == act.user { 100 } else { dealt_percent }, act.event)
+    has_taken_hold = @land_on(
+      rules,
+      subject,
+      step,
+      if subject == act.user { 100 } else { dealt_percent },
+      act.event,
+    )
+    if has_taken_hold { took_hold.push(subject) }
     for event in first_event..@account.events.size {
       trigger = trigger_of(@account.events[event].change) else continue
       cues.push(Cue { trigger, subject, instigator: act.user, event })
     }
   }
 
+  if not step.is_rider { @took_hold[act.event] = took_hold }
   cues
+}
+
+// Returns those of a step's recipients on whom it's to land.
+fn Scene.subjects_of(self, step: Step, act: Act) -> List<Size> {
+  if not @fighters[act.user].is_standing() and not act.is_last_gasp { return [] }
+  places = recipients(@fighters, step.to, act)
+  if not step.is_rider { return places }
+  took_hold = Set.of(@took_hold.get(act.event) else panic("a rider never comes first"))
+  places.filter(place => if step.to is :user { took_hold.size > 0 } else { took_hold.has(place) })
 }
 
 table trigger_of(change: Change) -> Trigger? {
@@ -108,6 +132,7 @@ fn recipients(fighters: [Fighter], to: Recipient, act: Act) -> List<Size> {
   places
 }
 
+// Returns whether the step took hold.
 fn Scene.land_on(
   edit self,
   rules: Rules,
@@ -115,7 +140,7 @@ fn Scene.land_on(
   step: Step,
   dealt_percent: DamagePercent,
   cause: EventId,
-) {
+) -> Bool {
   proved require is_called_for(rules, @account, cause, step)
 
   claim lands_once(cause, @fighters[place].creature.name, @account, old @account)
@@ -125,15 +150,16 @@ fn Scene.land_on(
   edit fighter = @fighters[place]
   if @roller.misses(step.miss_percent) {
     @account.record(cause, fighter.creature.name, :missed)
-    return
+    return false
   }
 
   if immunity_to(step, fighter) is some(immunity) {
     @account.record(cause, fighter.creature.name, :immune(immunity))
-    return
+    return false
   }
 
   events_before = @account.events.size
+  health_before = fighter.health
   match step.effect {
     :damage(dice) => strike(
       edit fighter,
@@ -152,7 +178,11 @@ fn Scene.land_on(
 
   if @account.events[events_before..].all(event => event.change is :modified(_)) {
     @account.record(cause, fighter.creature.name, :unaffected)
+    return false
   }
+
+  is_wholly_absorbed = step.effect is :damage(_) and fighter.health == health_before
+  not is_wholly_absorbed
 }
 
 // Immunity to a charm only keeps new stacks off, so a dispel still ends the old ones.

@@ -272,17 +272,36 @@ fn Referee.reaches(self, deed: Deed, to: Recipient, name: Name) -> Bool {
 }
 
 fn Referee.perform(edit self, steps: [Step], deed: Deed) {
-  for step in steps {
+  var told = List<List<Event>>()  // What each step did, leaving out the reactions to it.
+  for at, step in steps {
     if not @is_standing(deed.user) and not deed.is_last_gasp { return }
     ready = @readiness()
     first = @events.size
     settled = copy @players
     for name in @standing() {
-      if @reaches(deed, step.to, name) { @land(step, name, deed, settled) }
+      if not @reaches(deed, step.to, name) { continue }
+      if step.is_rider {
+        mount = steps[..at].find_last_where(one => not one.is_rider) else panic("it came first")
+        is_anyone_held = @players.keys().any(anyone => shows_hold(told[mount], anyone))
+        if not (shows_hold(told[mount], name) or (step.to is :user and is_anyone_held)) { continue }
+      }
+
+      @land(step, name, deed, settled)
     }
 
+    told.push(copy @events[first..])
     @react(ready, @stirs_since(first, deed.user))
   }
+}
+
+// Whether one step's events show that it took hold on a creature.
+fn shows_hold(events: [Event], name: Name) -> Bool {
+  changes = events.filter(event => event.creature == name).map(event => event.change)
+  is_wholly_absorbed =
+    changes.any(one => one is :absorbed(_)) and not changes.any(one => one is :hurt(_))
+  not changes.is_empty()
+    and not changes.any(one => one is :missed | :immune(_) | :unaffected)
+    and not is_wholly_absorbed
 }
 
 fn Referee.stirs_since(self, first: Size, instigator: Name) -> List<Stir> {

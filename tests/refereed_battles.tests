@@ -55,7 +55,7 @@ test "so they are when a battle is decided at the end of a turn" (seed: u64) {
   compare_accounts(edit rng, lingering_setup(edit rng))
 }
 
-test "so they are with modifiers and immunities" (seed: u64) {
+test "so they are with modifiers, immunities and riders" (seed: u64) {
   var rng = random.new(seed)
   compare_accounts(edit rng, elemental_setup(edit rng))
 }
@@ -107,7 +107,7 @@ test "each of the exported calls gives the referee's answer" (seed: u64) {
   _ = compare_replies(seed, plain_setup)
 }
 
-test "so it does with modifiers and immunities" (seed: u64) {
+test "so it does with modifiers, immunities and riders" (seed: u64) {
   _ = compare_replies(seed, elemental_setup)
 }
 

@@ -167,7 +167,7 @@ pub fn lingering_setup(edit rng: Rng) -> Setup {
   setup
 }
 
-// This is any of the setups above, with kinds of damage, modifiers and immunities.
+// This is any of the setups above, with kinds of damage, modifiers, immunities and riders.
 pub fn elemental_setup(edit rng: Rng) -> Setup {
   var setup = match rng.below(4) {
     0 => random_setup(edit rng)
@@ -197,7 +197,8 @@ pub fn elemental_setup(edit rng: Rng) -> Setup {
 }
 
 fn vary_steps(edit rng: Rng, edit steps: List<Step>) {
-  for edit step in steps {
+  for at, edit step in steps {
+    step.is_rider = at > 0 and rng.chance(0.5)
     if step.effect is :damage(_) { step.damage_kind = random_kind(edit rng) }
   }
 }

@@ -57,3 +57,12 @@ func TestCreaturesAndCharmsGiveImmunities(t *testing.T) {
 		})
 	}
 }
+
+func TestADaggerOnlyPoisonsIfItHits(t *testing.T) {
+	stab, rider := Step{Effect: Damage(Dice{Plus: 1}), MissPercent: 50}, Step{Effect: Apply("Mark"), IsRider: true}
+	battle := start(t, party(AtEnemy, stab, rider))
+	for luck, want := range map[Luck]string{LowLuck: "[]", HighLuck: "[Imp]"} {
+		expectEqual(t, creaturesOf(must(battle.Preview(tryOn("Imp"), luck)), GainedCharm), want)
+	}
+	expectEqual(t, reasonOf(New(party(AtEnemy, rider, stab))), InvalidSetup)
+}

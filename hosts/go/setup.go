@@ -134,6 +134,10 @@ type Step struct {
 	MissPercent int       `json:"miss_percent,omitempty"`
 	// A Damage step may name one of the setup's DamageKinds. No other step may.
 	DamageKind string `json:"damage_kind,omitempty"`
+	// A rider only lands on those of its recipients on whom the nearest earlier step that isn't one
+	// took hold. If it's ToUser, it lands if that step took hold on anyone. A step takes hold unless it
+	// misses, meets an immunity, changes nothing or is wholly absorbed. A first step can't be a rider.
+	IsRider bool `json:"is_rider,omitempty"`
 }
 
 type Recipient string
