@@ -27,3 +27,15 @@ func TestBattlesOnManyGoroutinesDependOnlyOnTheirSeeds(t *testing.T) {
 		})
 	}
 }
+
+func TestTheReadmesBattleShowsKindsModifiersImmunitiesAndRiders(t *testing.T) {
+	told := story(t, 3)
+	for _, phrase := range []string{
+		"health to venom", "dealt at 125%", "taken at 70%", "taken at 150%",
+		"Golem is immune to fire.", "Golem is immune to Poison.", "gains Wary",
+	} {
+		if !strings.Contains(told, phrase) {
+			t.Errorf("it never says %q", phrase)
+		}
+	}
+}
