@@ -19,7 +19,7 @@ const fastest_percent = 1000
 // speed has no say in how many turns it lasts. The turn in which it's gained doesn't count.
 pub data Stack {
   id: Int,
-  charm: Charm,
+  charm: Frozen<Charm>,
   gained_on_turn: Int,
   rank: Int,  // A lower rank reacts first. It's the id, or the rank of the stack that it replaced.
   is_stand_in: Bool,  // It replaced a stack that was active.
@@ -248,7 +248,7 @@ fn Fighter.absorb(
 // A new stack sits out the end of a turn that its bearer has begun. That turn isn't one of those
 // that it lasts, so a poison of three turns would hurt four times. But at the charm's limit it
 // replaces the oldest, and reacts if and when that one would have.
-pub fn Fighter.gain(edit self, charm: Charm, cause: EventId, edit account: Account) {
+pub fn Fighter.gain(edit self, charm: Frozen<Charm>, cause: EventId, edit account: Account) {
   require @is_standing()
   proved require are_distinct(charm.reactions)
 
@@ -410,7 +410,7 @@ pub spec fn stay_defeated(before: [Fighter], after: [Fighter]) -> Bool {
     and every place, was in before { was.health > 0 or after[place].health == 0 }
 }
 
-// The other claims read a stack's own copy of its charm, so that has to be the one in the rules.
+// The other claims read a stack's own charm, so that has to be the one in the rules.
 pub spec fn bear_true_charms(rules: Rules, fighters: [Fighter]) -> Bool {
   every fighter in fighters {
     every stack in fighter.stacks { rules.charms.get(stack.charm.name) == stack.charm }

@@ -139,7 +139,7 @@ pub InvalidSetup is Shown {
 // A setup that has been checked, so that every name in it stands for exactly one thing.
 pub type Rules {
   pub readonly abilities: Map<Name, Ability>,
-  pub readonly charms: Map<Name, Charm>,
+  pub readonly charms: Map<Name, Frozen<Charm>>,  // A charm's stacks share it.
   pub readonly reactions: Map<Name, Reaction>,
   damage_kinds: Map<Name, Name>,
 }
@@ -156,7 +156,7 @@ pub fn Rules.new(setup: Setup) -> Rules fails InvalidSetup {
   if Set.of(setup.creatures.map(creature => creature.team)).size < 2 { fail :too_few_teams }
   _ = by_name("creature", setup.creatures, creature => creature.name)
   abilities = by_name("ability", setup.abilities, ability => ability.name)
-  charms = by_name("charm", setup.charms, charm => charm.name)
+  charms = by_name("charm", setup.charms.map(charm => Frozen.of(charm)), charm => charm.name)
   reactions = by_name("reaction", setup.reactions, reaction => reaction.name)
   damage_kinds = by_name("kind of damage", setup.damage_kinds, name => name)
 
@@ -191,7 +191,7 @@ pub fn Rules.ability(self, name: Str) -> read Ability {
   @abilities.get(name) else panic("Rules.new checks each name")
 }
 
-pub fn Rules.charm(self, name: Str) -> read Charm {
+pub fn Rules.charm(self, name: Str) -> read Frozen<Charm> {
   @charms.get(name) else panic("Rules.new checks each name")
 }
 
@@ -257,7 +257,7 @@ fn check_defined<T>(kind: Str, names: [Name], defined: Map<Name, T>) {
 // Each ability, charm and reaction is there under its name, just as the server gave it.
 pub spec fn Rules.keeps_all_of(self, setup: Setup) -> Bool {
   (every ability in setup.abilities { @abilities.get(ability.name) == ability })
-    and (every charm in setup.charms { @charms.get(charm.name) == charm })
+    and (every charm in setup.charms { @charms.get(charm.name)?.value == charm })
     and every reaction in setup.reactions { @reactions.get(reaction.name) == reaction }
 }
 
