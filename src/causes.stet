@@ -78,11 +78,14 @@ pub spec fn doing_of(step: Step) -> Doing {
 spec fn is_done_by(change: Change, doing: Doing) -> Bool {
   match doing {
     :damage(kind) => (change is :hurt(wound) and wound.damage_kind == kind)
+      or (change is :immune(immunity) and immunity.charm is none and immunity.damage_kind == kind)
+      or change is :unaffected
       or (change is :modified(blow) and blow.damage_kind == kind)
       or (change is :absorbed(shield) and shield.damage_kind == kind)
     :heal => change is :healed(_)
     :restore_mana => change is :regained_mana(_)
     :apply(charm) => (change is :gained_charm(gain) and gain.charm == charm)
+      or (change is :immune(immunity) and immunity.charm == charm)
       or (change is :lost_charm(loss) and loss.charm == charm and loss.ending is :replaced)
     :dispel(charm) =>
       change is :lost_charm(loss) and loss.charm == charm and loss.ending is :dispelled

@@ -32,6 +32,7 @@ pub spec fn landings(events: [Event], act: EventId, creature: Name) -> Int {
     event => event.cause == act
       and event.creature == creature
       and event.change is :missed
+        | :immune(_)
         | :unaffected
         | :hurt(_)
         | :healed(_)

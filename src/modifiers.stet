@@ -1,7 +1,9 @@
 // How modifiers turn a roll into damage.
 
 import ./account { Account, Blow, DamagePercent, EventId }
+import ./causes { shows_only }
 import ./fighter { Fighter }
+import ./landings { lands_once }
 import ./rules { Modifier, Name }
 
 pub fn percent_dealt(user: Fighter, damage_kind: Name?) -> DamagePercent {
@@ -34,6 +36,10 @@ pub fn strike(
   cause: EventId,
   edit account: Account,
 ) {
+  claim shows_only(:damage(damage_kind), cause, account, old account)
+  claim lands_once(cause, recipient.creature.name, account, old account)
+  claim recipient.follows(old recipient, account, old account)
+
   taken_percent = percent_taken(recipient, damage_kind)
   damage = roll * dealt_percent * taken_percent / 10_000
   if dealt_percent != 100 or taken_percent != 100 {
@@ -41,5 +47,9 @@ pub fn strike(
     account.record(cause, recipient.creature.name, :modified(blow))
   }
 
-  recipient.take_damage(damage, damage_kind, cause, edit account)
+  if damage == 0 {
+    account.record(cause, recipient.creature.name, :unaffected)
+  } else {
+    recipient.take_damage(damage, damage_kind, cause, edit account)
+  }
 }

@@ -54,6 +54,8 @@ pub fn Scene.land(edit self, rules: Rules, step: Step, act: Act) -> List<Cue> {
       }
     }
 
+    invariant every cue in cues { cue.is_in(@account) and cue.trigger is not :turn_ended }
+
     first_event = @account.events.size
     has_taken_hold = @land_on(
       rules,
@@ -64,6 +66,8 @@ pub fn Scene.land(edit self, rules: Rules, step: Step, act: Act) -> List<Cue> {
     )
     if has_taken_hold { took_hold.push(subject) }
     for event in first_event..@account.events.size {
+      invariant every cue in cues { cue.is_in(@account) and cue.trigger is not :turn_ended }
+
       trigger = trigger_of(@account.events[event].change) else continue
       cues.push(Cue { trigger, subject, instigator: act.user, event })
     }
@@ -176,13 +180,13 @@ fn Scene.land_on(
     :interrupt => fighter.interrupt(cause, edit @account)
   }
 
-  if @account.events[events_before..].all(event => event.change is :modified(_)) {
+  if @account.events.size == events_before {
     @account.record(cause, fighter.creature.name, :unaffected)
     return false
   }
 
-  is_wholly_absorbed = step.effect is :damage(_) and fighter.health == health_before
-  not is_wholly_absorbed
+  // Damage doesn't take hold if it comes to 0, or is wholly absorbed.
+  step.effect is not :damage(_) or fighter.health < health_before
 }
 
 // Immunity to a charm only keeps new stacks off, so a dispel still ends the old ones.
