@@ -469,7 +469,7 @@ pub spec fn Fighter.stays_ready(self, before: Fighter, account: Account, earlier
   }
 }
 
-spec fn Fighter.shielding(self) -> Int { @stacks.sum(stack => stack.shield) }
+pub spec fn Fighter.shielding(self) -> Int { @stacks.sum(stack => stack.shield) }
 
 pub spec fn Fighter.active_stacks(self, charm: Name) -> Int {
   @stacks.count(stack => stack.charm.name == charm and @is_active(stack))

@@ -2,16 +2,22 @@
 
 import ./account { Account, Blow, DamagePercent, EventId }
 import ./causes { shows_only }
-import ./fighter { Fighter }
+import ./fighter { Fighter, Stack }
 import ./landings { lands_once }
 import ./rules { Modifier, Name }
 
 pub fn percent_dealt(user: Fighter, damage_kind: Name?) -> DamagePercent {
+  claim result == rightful_percent(all_dealt(user), damage_kind)
+
+  proof totals_add_up(user.stacks, stack => stack.charm.damage_dealt, damage_kind)
   innate = total(user.creature.damage_dealt, damage_kind)
   percent_after(innate + user.stacks.sum(stack => total(stack.charm.damage_dealt, damage_kind)))
 }
 
 fn percent_taken(recipient: Fighter, damage_kind: Name?) -> DamagePercent {
+  claim result == rightful_percent(all_taken(recipient), damage_kind)
+
+  proof totals_add_up(recipient.stacks, stack => stack.charm.damage_taken, damage_kind)
   innate = total(recipient.creature.damage_taken, damage_kind)
   percent_after(
     innate + recipient.stacks.sum(stack => total(stack.charm.damage_taken, damage_kind))
@@ -19,6 +25,8 @@ fn percent_taken(recipient: Fighter, damage_kind: Name?) -> DamagePercent {
 }
 
 fn total(modifiers: [Modifier], damage_kind: Name?) -> Int {
+  claim result == rightful_total(modifiers, damage_kind)
+
   modifiers.sum(modifier => {
     matches = modifier.damage_kind is none or modifier.damage_kind == damage_kind
     if matches { modifier.percent } else { 0 }
@@ -36,6 +44,7 @@ pub fn strike(
   cause: EventId,
   edit account: Account,
 ) {
+  claim recipient.health == health_after(old recipient, roll, damage_kind, dealt_percent)
   claim shows_only(:damage(damage_kind), cause, account, old account)
   claim lands_once(cause, recipient.creature.name, account, old account)
   claim recipient.follows(old recipient, account, old account)
@@ -51,5 +60,79 @@ pub fn strike(
     account.record(cause, recipient.creature.name, :unaffected)
   } else {
     recipient.take_damage(damage, damage_kind, cause, edit account)
+  }
+}
+
+// The rest is what the claims say about modifiers.
+
+pub spec fn all_dealt(fighter: Fighter) -> [Modifier] {
+  fighter.creature.damage_dealt + fighter.stacks.flat_map(stack => stack.charm.damage_dealt)
+}
+
+spec fn all_taken(fighter: Fighter) -> [Modifier] {
+  fighter.creature.damage_taken + fighter.stacks.flat_map(stack => stack.charm.damage_taken)
+}
+
+pub spec fn rightful_percent(modifiers: [Modifier], damage_kind: Name?) -> Int {
+  max(0, min(1000, 100 + rightful_total(modifiers, damage_kind)))
+}
+
+spec fn rightful_total(modifiers: [Modifier], damage_kind: Name?) -> Int {
+  modifiers.sum(one => if one.damage_kind is some(own) and damage_kind != own {
+    0
+  } else {
+    one.percent
+  })
+}
+
+spec fn health_after(fighter: Fighter, roll: Int, damage_kind: Name?, dealt_percent: Int) -> Int {
+  damage = roll * dealt_percent * rightful_percent(all_taken(fighter), damage_kind) / 10_000
+  max(0, fighter.health - max(0, damage - fighter.shielding()))
+}
+
+// Lowering any of a creature's modifiers to damage taken never makes the same roll hurt it more.
+pub proof fn lowering_never_hurts(
+  fighter: Fighter,
+  tougher: Fighter,
+  roll: Size,
+  damage_kind: Name?,
+  dealt_percent: DamagePercent,
+) {
+  require tougher.health == fighter.health and tougher.shielding() == fighter.shielding()
+  require are_no_higher(all_taken(tougher), all_taken(fighter))
+
+  claim health_after(tougher, roll, damage_kind, dealt_percent)
+    >= health_after(fighter, roll, damage_kind, dealt_percent)
+
+  lower_in_sum(all_taken(tougher), all_taken(fighter), damage_kind)
+}
+
+spec fn are_no_higher(lowered: [Modifier], modifiers: [Modifier]) -> Bool {
+  lowered.size == modifiers.size and every at, modifier in modifiers {
+    lowered[at].damage_kind == modifier.damage_kind and lowered[at].percent <= modifier.percent
+  }
+}
+
+proof fn lower_in_sum(lowered: [Modifier], modifiers: [Modifier], damage_kind: Name?) {
+  require are_no_higher(lowered, modifiers)
+
+  claim rightful_total(lowered, damage_kind) <= rightful_total(modifiers, damage_kind)
+
+  last = modifiers.size - 1
+  if last >= 0 {
+    lower_in_sum(lowered[..last], modifiers[..last], damage_kind)
+  }
+}
+
+proof fn totals_add_up(
+  stacks: [Stack],
+  modifiers_of: pure fn(Stack) -> List<Modifier>,
+  damage_kind: Name?,
+) {
+  claim rightful_total(stacks.flat_map(stack => modifiers_of(stack)), damage_kind)
+    == stacks.sum(stack => rightful_total(modifiers_of(stack), damage_kind))
+
+  if not stacks.is_empty() {
+    totals_add_up(stacks[..stacks.size - 1], modifiers_of, damage_kind)
   }
 }

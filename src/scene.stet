@@ -6,7 +6,7 @@ import ./dice { Roller }
 import ./fighter { Fighter, bear_true_charms, names_of, stay_defeated }
 import ./landings { landings, lands_once, spare_landings }
 import ./ledger { Measure, unexplained }
-import ./modifiers { percent_dealt, strike }
+import ./modifiers { all_dealt, percent_dealt, rightful_percent, strike }
 import ./rules { Name, Recipient, Rules, Step, Trigger, are_distinct }
 
 pub data Scene {
@@ -37,6 +37,13 @@ pub fn Scene.land(edit self, rules: Rules, step: Step, act: Act) -> List<Cue> {
   claim @follows(rules, old self)
   claim identical(@account.fired, old @account.fired)
 
+  // Both percentages are as they were before the step landed on anyone.
+  claim before Scene.land_on(scene, _, place, _, dealt, _) {
+    settled = rightful_percent(all_dealt((old self).fighters[act.user]), step.damage_kind)
+    dealt == (if place == act.user { 100 } else { settled })
+      and identical(scene.fighters[place], (old self).fighters[place])
+  }
+
   var cues = List<Cue>(), took_hold = List<Size>()
   subjects = @subjects_of(step, act)
 
@@ -55,6 +62,9 @@ pub fn Scene.land(edit self, rules: Rules, step: Step, act: Act) -> List<Cue> {
     }
 
     invariant every cue in cues { cue.is_in(@account) and cue.trigger is not :turn_ended }
+    invariant every place, was in old @fighters {
+      subjects[..done].has(place) or identical(@fighters[place], was)
+    }
 
     first_event = @account.events.size
     has_taken_hold = @land_on(
@@ -147,6 +157,7 @@ fn Scene.land_on(
 ) -> Bool {
   proved require is_called_for(rules, @account, cause, step)
 
+  claim every other, was in old @fighters { other == place or identical(@fighters[other], was) }
   claim lands_once(cause, @fighters[place].creature.name, @account, old @account)
   claim @follows(rules, old self)
   claim identical(@account.fired, old @account.fired)
