@@ -189,6 +189,9 @@ pub fn Fighter.take_damage(
   cause: EventId,
   edit account: Account,
 ) {
+  // Only this takes health or spends shields, so none is ever lost to a kind that it's immune to.
+  proved require not @ignores_kind(damage_kind)
+
   claim @health == max(0, old @health - max(0, damage - (old self).shielding()))
   claim shows_only(:damage(damage_kind), cause, account, old account)
   claim lands_once(cause, @creature.name, account, old account)
@@ -251,6 +254,7 @@ fn Fighter.absorb(
 pub fn Fighter.gain(edit self, charm: Frozen<Charm>, cause: EventId, edit account: Account) {
   require @is_standing()
   proved require are_distinct(charm.reactions)
+  proved require not @ignores_charm(charm.name)  // Only this adds a stack.
 
   // A stack is only replaced at its charm's limit, and then it's the oldest.
   spec alike = (old @stacks).filter(stack => stack.charm.name == charm.name)
@@ -466,6 +470,18 @@ pub spec fn Fighter.stays_ready(self, before: Fighter, account: Account, earlier
     0
       <= before.active_stacks(charm) - @active_stacks(charm)
       <= account.losses(@creature.name, charm) - earlier.losses(@creature.name, charm)
+  }
+}
+
+pub spec fn Fighter.ignores_kind(self, damage_kind: Name?) -> Bool {
+  (any kind in @creature.immune_to_kinds { damage_kind == kind }) or any stack in @stacks {
+    any kind in stack.charm.immune_to_kinds { damage_kind == kind }
+  }
+}
+
+pub spec fn Fighter.ignores_charm(self, name: Name) -> Bool {
+  (any charm in @creature.immune_to_charms { charm == name }) or any stack in @stacks {
+    any charm in stack.charm.immune_to_charms { charm == name }
   }
 }
 

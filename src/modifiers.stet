@@ -44,6 +44,8 @@ pub fn strike(
   cause: EventId,
   edit account: Account,
 ) {
+  proved require not recipient.ignores_kind(damage_kind)
+
   claim recipient.health == health_after(old recipient, roll, damage_kind, dealt_percent)
   claim shows_only(:damage(damage_kind), cause, account, old account)
   claim lands_once(cause, recipient.creature.name, account, old account)

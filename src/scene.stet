@@ -157,6 +157,13 @@ fn Scene.land_on(
 ) -> Bool {
   proved require is_called_for(rules, @account, cause, step)
 
+  // The immune are left as they were, and the account gains just a miss or the immunity.
+  claim if is_immune((old self).fighters[place], step) {
+    identical(@fighters[place], (old self).fighters[place])
+      and @account.events.size == old @account.events.size + 1
+      and @account.events[old @account.events.size].change is :missed | :immune(_)
+  }
+
   claim every other, was in old @fighters { other == place or identical(@fighters[other], was) }
   claim lands_once(cause, @fighters[place].creature.name, @account, old @account)
   claim @follows(rules, old self)
@@ -202,6 +209,8 @@ fn Scene.land_on(
 
 // Immunity to a charm only keeps new stacks off, so a dispel still ends the old ones.
 fn immunity_to(step: Step, recipient: Fighter) -> Immunity? {
+  claim (result is not none) == is_immune(recipient, step)
+
   if step.damage_kind is some(damage_kind) and recipient.is_immune_to_kind(damage_kind) {
     Immunity { damage_kind }
   } else if step.effect is :apply(named) and recipient.is_immune_to_charm(named.charm) {
@@ -212,6 +221,14 @@ fn immunity_to(step: Step, recipient: Fighter) -> Immunity? {
 }
 
 // The rest is what the claims say about a turn in progress.
+
+spec fn is_immune(fighter: Fighter, step: Step) -> Bool {
+  match step.effect {
+    :damage(_) => fighter.ignores_kind(step.damage_kind)
+    :apply(named) => fighter.ignores_charm(named.charm)
+    :heal(_) | :restore_mana(_) | :dispel(_) | :interrupt => false
+  }
+}
 
 // All that has to hold of any stretch of a turn, from after it begins until charms wear off.
 pub spec fn Scene.follows(self, rules: Rules, before: Scene) -> Bool {
