@@ -271,6 +271,7 @@ pub fn Fighter.gain(edit self, charm: Frozen<Charm>, cause: EventId, edit accoun
     }
 
   claim @stacks.last() is some(newest) and newest.charm == charm and newest.shield == charm.shield
+  claim @stacks_gained > old @stacks_gained and account.events.size > old account.events.size
   claim @health == old @health
   claim shows_only(:apply(charm.name), cause, account, old account)
   claim lands_once(cause, @creature.name, account, old account)
@@ -311,6 +312,7 @@ pub fn Fighter.gain(edit self, charm: Frozen<Charm>, cause: EventId, edit accoun
 
 pub fn Fighter.dispel(edit self, charm: Name, cause: EventId, edit account: Account) {
   claim @stacks == (old @stacks).filter(stack => stack.charm.name != charm)
+  claim identical(self, old self) == (account.events.size == old account.events.size)
   claim @health == old @health
   claim shows_only(:dispel(charm), cause, account, old account)
   claim lands_nothing(account, old account)

@@ -37,6 +37,22 @@ pub fn Scene.land(edit self, rules: Rules, step: Step, act: Act) -> List<Cue> {
   claim @follows(rules, old self)
   claim identical(@account.fired, old @account.fired)
 
+  // A step that isn't a rider notes just where it took hold, and nothing else changes that note.
+  claim if not step.is_rider {
+    @took_hold.get(act.event) is some(places)
+      and every place: Size { places.has(place) == @shows_hold(old self, step, place) }
+  }
+
+  claim every event: EventId {
+    (event == act.event and not step.is_rider)
+      or identical(@took_hold.get(event), (old self).took_hold.get(event))
+  }
+
+  // If it took hold on nobody, its riders change nothing, not even the dice or the account.
+  claim if step.is_rider and (old self).took_hold.get(act.event)?.size == 0 {
+    identical(self, old self) and result.is_empty()
+  }
+
   // Both percentages are as they were before the step landed on anyone.
   claim before Scene.land_on(scene, _, place, _, dealt, _) {
     settled = rightful_percent(all_dealt((old self).fighters[act.user]), step.damage_kind)
@@ -66,6 +82,10 @@ pub fn Scene.land(edit self, rules: Rules, step: Step, act: Act) -> List<Cue> {
       subjects[..done].has(place) or identical(@fighters[place], was)
     }
 
+    invariant identical(@took_hold, old @took_hold)
+    invariant every place: Size { took_hold.has(place) == @shows_hold(old self, step, place) }
+    invariant done > 0 or (identical(self, old self) and cues.is_empty())
+
     first_event = @account.events.size
     has_taken_hold = @land_on(
       rules,
@@ -89,6 +109,17 @@ pub fn Scene.land(edit self, rules: Rules, step: Step, act: Act) -> List<Cue> {
 
 // Returns those of a step's recipients on whom it's to land.
 fn Scene.subjects_of(self, step: Step, act: Act) -> List<Size> {
+  claim every later in 0..result.size {
+    every earlier in 0..later { result[earlier] < result[later] }
+  }
+
+  claim every place: Size {
+    result.has(place)
+      == (recipients(@fighters, step.to, act).has(place)
+        and (@fighters[act.user].health > 0 or act.is_last_gasp)
+        and (not step.is_rider or @carries_rider(act, step.to, place)))
+  }
+
   if not @fighters[act.user].is_standing() and not act.is_last_gasp { return [] }
   places = recipients(@fighters, step.to, act)
   if not step.is_rider { return places }
@@ -164,6 +195,7 @@ fn Scene.land_on(
       and @account.events[old @account.events.size].change is :missed | :immune(_)
   }
 
+  claim result == @shows_hold(old self, step, place) and identical(@took_hold, old @took_hold)
   claim every other, was in old @fighters { other == place or identical(@fighters[other], was) }
   claim lands_once(cause, @fighters[place].creature.name, @account, old @account)
   claim @follows(rules, old self)
@@ -228,6 +260,18 @@ spec fn is_immune(fighter: Fighter, step: Step) -> Bool {
     :apply(named) => fighter.ignores_charm(named.charm)
     :heal(_) | :restore_mana(_) | :dispel(_) | :interrupt => false
   }
+}
+
+// Damage has taken hold if it cost health, and any other step if it changed anything.
+spec fn Scene.shows_hold(self, before: Scene, step: Step, place: Int) -> Bool {
+  now = @fighters.get(place) else return false
+  was = before.fighters.get(place) else return false
+  if step.effect is :damage(_) { now.health < was.health } else { not identical(now, was) }
+}
+
+// The act's step took hold there, or on anyone if the rider is to the user.
+spec fn Scene.carries_rider(self, act: Act, to: Recipient, place: Int) -> Bool {
+  @took_hold.get(act.event) is some(places) and any held in places { held == place or to is :user }
 }
 
 // All that has to hold of any stretch of a turn, from after it begins until charms wear off.
