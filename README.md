@@ -63,8 +63,9 @@ fmt.Print(turn)
 | `Forecast(n)` | Whose the next n turns will be, if nothing happens but that charms wear off |
 
 [setup.go](hosts/go/setup.go) describes every field, and [the demo's content](hosts/go/demo/content.go)
-shows poison, counters, dodges and slow spells. Any number of goroutines may share a battle. The same
-setup and actions always give the same battle, so store those to restore or replay one.
+shows poison, counters, dodges, slow spells, armor, rage, immunities and riders. Any number of
+goroutines may share a battle. The same setup and actions always give the same battle, so store those
+to restore or replay one.
 
 ## A turn, in order
 
@@ -83,7 +84,50 @@ they're equally fast they alternate, and one that's twice as fast has two turns 
 A new speed takes effect at the end of a tick, so that rounding may settle which of two nearly level
 creatures is ahead, even where exact time would have tied them. That one then stays ahead.
 
-[NOTES.md](NOTES.md) has the finer rules.
+## Kinds, modifiers, immunities and riders
+
+**Kinds.** A setup may list `DamageKinds`, such as fire, and a damage step may name one as its
+`DamageKind`. Its wounds and absorptions then name it too.
+
+**Modifiers.** Creatures and charms may have any number of them, in `DamageDealt` and `DamageTaken`. Each
+is a `Percent` from -100 to 1,000, for one `DamageKind` or else for all damage, and every stack counts.
+The user's matching modifiers to damage dealt are added to 100, and kept between 0 and 1,000. So are the
+recipient's to damage taken. The damage is the roll times both, rounded down once, and shields then
+absorb it. Both are settled before the step lands on anyone, so a charm counts for the whole blow that
+ends it. What a creature deals itself, such as its poison, is always dealt at 100%. Unless both are 100, a
+`Modified` event comes first:
+
+```
+ 1   Ann uses Firebolt on Imp. [0]
+ 2     Imp faces 13 fire damage: a roll of 11, dealt at 150% and taken at 80%. [1]
+ 3     Imp loses 13 health to fire, and has 87. [1]
+```
+
+**Immunities.** Creatures and charms may list `ImmuneToKinds` and `ImmuneToCharms`, and a charm may list
+itself. A step that deals such a kind or applies such a charm may still miss. If it doesn't, it does
+nothing and sets nothing off, and has one `Immune` event, such as "Golem is immune to fire." Stacks that
+are already there run their course, and can be dispelled. Modifiers and immunities hold during sleep.
+
+**Riders.** Any step but the first may say `IsRider`, and then rides on the nearest earlier step that
+doesn't. That step *takes hold* on a recipient unless it misses, meets an immunity, leaves it unaffected
+or is wholly absorbed. A rider only lands on those of its own recipients on whom that step took hold. But
+one that's `ToUser` lands once if the step took hold on anyone, even by defeating them.
+
+```go
+plague := []to.Step{
+	{Effect: to.Damage(to.Dice{Plus: 4}), DamageKind: "venom", To: to.ToEnemies},
+	{Effect: to.Apply("Poison"), To: to.ToEnemies, IsRider: true},     // on those that were hurt
+	{Effect: to.Heal(to.Dice{Plus: 3}), To: to.ToUser, IsRider: true}, // once, if any were
+}
+```
+
+Where a rider doesn't land, it rolls no dice and isn't in the account. Where it does, it may still miss.
+Reactions between the steps don't change what took hold, and each round of a stacked reaction is judged
+apart. Reactions to being targeted fire as if nobody were immune and no step were a rider.
+
+A percentage out of range, a kind on a step that isn't damage and a rider that comes first are each
+refused as `InvalidSetup`, and the message says where. [NOTES.md](NOTES.md) has the finer rules of all
+this, and of turns.
 
 ## What's proved, and what's tested
 
@@ -109,7 +153,10 @@ that Go uses, as far as the report that's handed to the JSON encoder.
   waits for. Where several events would fit, that it's the right one is only tested.
 - **Every turn ends, and no creature's reaction fires twice in it.** Nor does an ability or a reaction
   land on a creature more often than its number of steps, times the `times` that it shows. That counts
-  wounds, healing, regained mana, new stacks, misses and "unaffected", but not shields, dispels or interrupts.
+  wounds, healing, regained mana, new stacks, misses, immunities and "unaffected", but not shields,
+  dispels or interrupts.
+- **Nothing gets past an immunity.** No damage is taken, from health or from a shield, by a creature
+  that's immune to its kind, and no stack is gained or replaced by one that's immune to its charm.
 - **The ability that's used is the one that was asked for.** The account begins with its use, or the
   start of its cast, on the action's target. What a pass does is only tested.
 - **A refused action changes nothing,** including the dice. An action that can be read is refused
@@ -134,12 +181,22 @@ These are proved of the parts of a turn. That the parts are put together properl
   roll, damage, healing and mana are exact, and shields are spent first. A stack is only replaced at
   its charm's limit, and then it's the oldest. The new stack takes that one's rank in the order of
   reactions, and any other is ranked last. A dispel ends all of one charm's stacks, and no others.
+- **Modifiers are exact.** Both percentages are worked out as above, from the creatures as they were
+  before the step landed on anyone. Given those and the roll, the recipient's health is exact.
+  **Lowering modifiers to damage taken never makes the same roll cost more health.**
+- **A step leaves an immune recipient just as it was,** and adds only a miss or an immunity to the account.
+- **Riders only land where their step took hold.** A step that isn't a rider notes just those whose
+  health it lowered, or if it isn't damage, those that it changed. No rider, and no step of another use
+  or firing, alters that note. A rider's recipients are narrowed by it as above, and if it's empty, the
+  rider changes nothing, not even the dice or the account.
 
 The rest is only tested:
 - that an ability's cost is paid and that all of its steps land, casts and interruptions, and the dice
 - which other reactions fire, their order and their targets
 - that reactions fire by their stacks' ranks, so that a renewal leaves their order alone
 - that a creature that's twice as fast has exactly two turns to each of the other's
+- when there's a `Modified` event, its numbers and its place in the account
+- that a rider lands after its step and before the next round, and that the immune are still targeted
 - each event's `left` and its sentence, and that changes to shields and casts are in the account
 - the reason that a refusal gives, the rest of the status, and previews' and forecasts' answers
 - which setups are refused, a turn's JSON, and the Go package
@@ -156,4 +213,5 @@ returns `ErrAborted` from then on, and the others carry on.
 From Go, a duel's turn takes about 20 µs. When everyone reacts to everyone by hitting every enemy, a
 turn takes 0.1 ms with 8 creatures, 16 ms with 100, and 5 s (half a million events) with 1,000.
 A charm's reaction takes time with the square of its stacks: 15 ms for 1,000 stacks, and 1.5 s for 10,000.
+Each blow adds up all the modifiers of all its user's and its recipient's stacks.
 Nothing limits a setup's size, so take setups from your own content and not from players.
