@@ -2,7 +2,7 @@
 
 import ../src/battle { Battle, Turn }
 import ../src/rules { Ability, Charm, Creature, Modifier, Name, Reaction, Setup, Step }
-import ./helpers { damage, deal, hero, monster, next_name, pass, start, use }
+import ./helpers { damage, deal, fighter, hero, monster, next_name, pass, start, use }
 
 pub fn ally(name: Name) -> Creature { Creature { ..hero(name), health: 100 } }
 pub fn foe(name: Name) -> Creature { Creature { ..monster(name), health: 100 } }
@@ -40,6 +40,8 @@ pub fn arena(
 
 // Everyone passes until it's that creature's turn.
 pub fn wait_for(edit battle: Battle, name: Str) {
+  require fighter(battle, name).is_standing()
+
   while next_name(battle) != name { pass(edit battle) }
 }
 
