@@ -1,8 +1,12 @@
 # Notes
 
 ## Open questions about the spec
-- Does immunity to a charm stop a dispel of it? Stacks that a creature already has "run their course", which
-  could mean that. Today a dispel still ends them, so an ally can wake a sleeper that's wary of more sleep.
+- Should a bearer's modifiers to damage taken count toward its shield's threshold? The ticket on thresholds judges
+  a blow by "its damage", which includes them, but that breaks rule 12. Against a shield of 20 with a threshold of
+  10, a roll of 10 costs nothing, yet with 10% armor it would cost 9. A roll of 7 costs 7, yet with a weakness of
+  50% it would cost nothing. Today rule 12 wins: a blow is judged without those modifiers, so the shield absorbs
+  that 9, and that 10 passes it by. This only differs from the ticket where they carry a blow across a threshold.
+  To count them, rule 12 needs an exception for thresholds.
 
 ## Rules that must always hold
 1. An effect that lasts three of my turns lasts exactly three, however my speed changes. It may end
@@ -23,6 +27,9 @@
     gain no stack of it.
 12. Lowering one of my modifiers to damage taken never makes the same roll hurt me more.
 13. If my step takes hold on nobody, none of its riders land.
+14. A blow that passes my shield by takes nothing from that shield.
+15. Whether a blow passes my shield by never depends on my other shields, or on the health that I have left.
+16. A setup with no thresholds plays just as it would if there were no such thing, dice included.
 
 ## Other rules
 Time
@@ -41,7 +48,8 @@ Charms
   would have reacted.
 - Turns that are spent asleep or casting count toward a charm's turns.
 - Each stack has its own count. At the charm's limit a new one replaces the oldest, and a dispel ends them all.
-- Shields absorb any damage, oldest first. Damage that's wholly absorbed wakes nobody, and isn't being hurt.
+- The shields that a blow meets absorb it oldest first, whatever its kind. Damage that's wholly absorbed wakes nobody,
+  and isn't being hurt.
 - A charm's reaction is its bearer's act. So poison's instigator is its victim, and poison can wake a sleeper.
 
 Abilities
@@ -57,6 +65,14 @@ Modifiers and immunities
   its owner's defeat only has the innate ones, since the charms have faded.
 - The account gives the percentages even if they cancel out, or the roll is 0.
 - A step rolls to miss an immune recipient, but rolls no amount for it.
+- Immunity to a charm doesn't stop a dispel of it, so an ally can wake a sleeper that's wary of more sleep.
+
+Thresholds
+- A blow's weight is its roll times the percentage that it's dealt at, rounded down. It meets the shields whose
+  thresholds are no more than that, and passes the others by.
+- A blow weighs at least 1, so none passes a threshold of 1, even if only a weakness makes it do any damage.
+- A blow that passes a shield by is still a wound. So it ends that charm if the charm breaks on damage, or if it
+  defeats the bearer.
 
 Riders
 - Renewing a charm takes hold. A dispel or an interrupt takes hold if it ends something.
