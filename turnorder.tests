@@ -180,3 +180,11 @@ test "a rider that comes first is refused, and the message says where" {
   expect complaint(ability_steps: steps) == `"abilities[0]": can't begin with a rider`
   expect complaint(reaction_steps: steps) == `"reactions[0]": can't begin with a rider`
 }
+
+test "a threshold needs a shield and a number from 0 to 1,000,000,000, and the message says where" {
+  expect complaint(charm: `"shield": 4, "threshold": 1000000000,`) is none
+  expect complaint(charm: `"threshold": 0,`) is none
+  expect complaint(charm: `"threshold": 5,`) == `"charms[0]": has a threshold, but no shield`
+  expect complaint(charm: "\"shield\": 4, \"threshold\": {each(-1, 1_000_000_001)},")
+    == `"charms[0].threshold": must be 0 to 1000000000`
+}

@@ -26,6 +26,8 @@ pub data Stack {
   shield: Amount,
 }
 
+fn Stack.meets(self, weight: Size) -> Bool { @shield > 0 and weight >= @charm.threshold }
+
 // An ability that has been paid for, and hasn't landed yet. The target is a place in the roster.
 pub data Cast { use: Use, target: Size?, turns_left: Amount }
 
@@ -185,6 +187,7 @@ pub fn Fighter.heal(edit self, offered: Size, cause: EventId, edit account: Acco
 pub fn Fighter.take_damage(
   edit self,
   damage: Size,
+  weight: Size,
   damage_kind: Name?,
   cause: EventId,
   edit account: Account,
@@ -192,12 +195,12 @@ pub fn Fighter.take_damage(
   // Only this takes health or spends shields, so none is ever lost to a kind that it's immune to.
   proved require not @ignores_kind(damage_kind)
 
-  claim @health == max(0, old @health - max(0, damage - (old self).shielding()))
+  claim @health == max(0, old @health - max(0, damage - (old self).shielding(weight)))
   claim shows_only(:damage(damage_kind), cause, account, old account)
   claim lands_once(cause, @creature.name, account, old account)
   claim @follows(old self, account, old account)
 
-  amount = min(@absorb(damage, damage_kind, cause, edit account), @health)
+  amount = min(@absorb(damage, weight, damage_kind, cause, edit account), @health)
   if amount == 0 { return }
   @health -= amount
   wound = account.record(cause, @creature.name, :hurt(Wound { amount, left: @health, damage_kind }))
@@ -210,25 +213,29 @@ pub fn Fighter.take_damage(
   }
 }
 
-// Spends shields, oldest first, and returns the damage that gets through them.
+// Spends the shields that a blow of this weight meets, oldest first, and returns the damage that
+// gets through them.
 fn Fighter.absorb(
   edit self,
   damage: Size,
+  weight: Size,
   damage_kind: Name?,
   cause: EventId,
   edit account: Account,
 ) -> Size {
   // No shield is spent, or ends, but by absorbing that much.
-  claim result == max(0, damage - (old self).shielding())
-  claim @shielding() == (old self).shielding() - (damage - result) and @health == old @health
+  claim result == max(0, damage - (old self).shielding(weight))
+  claim @shielding(weight) == (old self).shielding(weight) - (damage - result)
+    and @health == old @health
   claim shows_only(:damage(damage_kind), cause, account, old account)
   claim lands_nothing(account, old account)
   claim @follows(old self, account, old account)
 
   var rest = damage
-  while rest > 0 and @stacks.find_where(stack => stack.shield > 0) is some(at) {
+  while rest > 0 and @stacks.find_where(stack => stack.meets(weight)) is some(at) {
     decreases rest
-    invariant rest <= damage and @shielding() == (old self).shielding() - (damage - rest)
+    invariant rest <= damage
+      and @shielding(weight) == (old self).shielding(weight) - (damage - rest)
     invariant is_booked(self, account, old self, old account)
 
     amount = min(rest, @stacks[at].shield)
@@ -487,7 +494,10 @@ pub spec fn Fighter.ignores_charm(self, name: Name) -> Bool {
   }
 }
 
-pub spec fn Fighter.shielding(self) -> Int { @stacks.sum(stack => stack.shield) }
+// How much its shields can absorb of a blow of that weight.
+pub spec fn Fighter.shielding(self, weight: Int) -> Int {
+  @stacks.sum(stack => if weight < stack.charm.threshold { 0 } else { stack.shield })
+}
 
 pub spec fn Fighter.active_stacks(self, charm: Name) -> Int {
   @stacks.count(stack => stack.charm.name == charm and @is_active(stack))

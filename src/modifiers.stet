@@ -61,7 +61,11 @@ pub fn strike(
   if damage == 0 {
     account.record(cause, recipient.creature.name, :unaffected)
   } else {
-    recipient.take_damage(damage, damage_kind, cause, edit account)
+    // Thresholds judge the blow as it's dealt. If the recipient's modifiers counted, its armor
+    // could make a blow too light for its shield, and so cost it health. Any damage weighs
+    // something.
+    weight = max(1, roll * dealt_percent / 100)
+    recipient.take_damage(damage, weight, damage_kind, cause, edit account)
   }
 }
 
@@ -89,7 +93,12 @@ spec fn rightful_total(modifiers: [Modifier], damage_kind: Name?) -> Int {
 
 spec fn health_after(fighter: Fighter, roll: Int, damage_kind: Name?, dealt_percent: Int) -> Int {
   damage = roll * dealt_percent * rightful_percent(all_taken(fighter), damage_kind) / 10_000
-  max(0, fighter.health - max(0, damage - fighter.shielding()))
+  max(0, fighter.health - max(0, damage - fighter.shielding(weight_of(roll, dealt_percent))))
+}
+
+// Nothing about the recipient goes into this.
+spec fn weight_of(roll: Int, dealt_percent: Int) -> Int {
+  if roll * dealt_percent < 100 { 1 } else { roll * dealt_percent / 100 }
 }
 
 // Lowering any of a creature's modifiers to damage taken never makes the same roll hurt it more.
@@ -100,7 +109,8 @@ pub proof fn lowering_never_hurts(
   damage_kind: Name?,
   dealt_percent: DamagePercent,
 ) {
-  require tougher.health == fighter.health and tougher.shielding() == fighter.shielding()
+  require tougher.health == fighter.health
+  require every weight: Int { tougher.shielding(weight) == fighter.shielding(weight) }
   require are_no_higher(all_taken(tougher), all_taken(fighter))
 
   claim health_after(tougher, roll, damage_kind, dealt_percent)

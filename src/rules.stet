@@ -22,7 +22,8 @@ pub data Charm {
   turns: Count,
   max_stacks: Count = 1,
   speed_percent: SpeedChange = 0,
-  shield: Amount = 0,  // A stack absorbs this much damage in all, and then ends.
+  shield: Amount = 0,     // A stack absorbs this much damage in all, and then ends.
+  threshold: Amount = 0,  // A blow that weighs less than this passes the shield by.
   sleeps: Bool = false,
   breaks_on_damage: Bool = false,
   reactions: List<Name> = [],
@@ -30,7 +31,7 @@ pub data Charm {
   damage_taken: List<Modifier> = [],
   immune_to_kinds: List<Name> = [],
   immune_to_charms: List<Name> = [],
-}
+} where threshold == 0 or shield > 0, "has a threshold, but no shield"
 
 pub type Effect =
   | damage(Dice)

@@ -1,4 +1,4 @@
-// What the tests of kinds, modifiers, immunities and riders share.
+// What the tests of kinds, modifiers, immunities, riders and thresholds share.
 
 import ../src/battle { Battle, Turn }
 import ../src/rules { Ability, Charm, Creature, Modifier, Name, Reaction, Setup, Step }

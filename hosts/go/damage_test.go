@@ -66,3 +66,17 @@ func TestADaggerOnlyPoisonsIfItHits(t *testing.T) {
 	}
 	expectEqual(t, reasonOf(New(party(AtEnemy, rider, stab))), InvalidSetup)
 }
+
+func TestAShieldWithAThresholdOnlyAbsorbsHeavyBlows(t *testing.T) {
+	setup := party(AtEnemy, Step{Effect: Apply("Ward")}, hit(9), hit(10))
+	setup.Charms[0].Shield, setup.Charms[0].Threshold = 20, 10
+	battle := start(t, setup)
+	must(battle.Play(tryOn("Imp")))
+	imp := must(battle.Status()).Creatures[2]
+	expectEqual(t, []int{imp.Health, imp.Charms[0].Shield}, []int{11, 10})
+
+	for _, bad := range [][2]int{{20, -1}, {20, 1_000_000_001}, {0, 5}} {
+		setup.Charms[0].Shield, setup.Charms[0].Threshold = bad[0], bad[1]
+		expectEqual(t, reasonOf(New(setup)), InvalidSetup)
+	}
+}

@@ -72,6 +72,9 @@ type Charm struct {
 	SpeedPercent int `json:"speed_percent,omitempty"`
 	// A stack absorbs this much damage in all, and then ends.
 	Shield int `json:"shield,omitempty"`
+	// From 0 to 1,000,000,000, and only above 0 with a Shield. A lighter blow passes the shield by.
+	// Each blow is weighed once, with its user's DamageDealt but without the bearer's DamageTaken.
+	Threshold int `json:"threshold,omitempty"`
 	// A sleeper can only pass its turns.
 	Sleeps bool `json:"sleeps,omitempty"`
 	// The charm ends when its bearer loses health.
