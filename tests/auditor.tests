@@ -90,11 +90,13 @@ pub fn Auditor.follow(edit self, turn: Turn) {
   for _, one in @creatures { expect one.status.charms.all(stack => stack.turns_left > 0) }
 }
 
-// The very next event shows that damage meeting the oldest shield, or else the creature's health.
+// The very next event shows that damage meeting the oldest shield that it's heavy enough for, or
+// else the creature's health.
 fn Auditor.check_blow(self, blow: Blow, event: Event, next: Event) {
   expect next.creature == event.creature and next.cause == event.cause
   status = @creatures[event.creature].status
-  room = status.charms.first_where(stack => stack.shield > 0)?.shield else status.health
+  weight = max(1, blow.roll * blow.dealt_percent / 100)
+  room = @oldest_shield(status, weight)?.shield else status.health
   amount = min(blow.damage, room)
   expect match next.change {
     :absorbed(shield) => shield.amount == amount and shield.damage_kind == blow.damage_kind
@@ -102,6 +104,10 @@ fn Auditor.check_blow(self, blow: Blow, event: Event, next: Event) {
     :unaffected => blow.damage == 0
     else => false
   }
+}
+
+fn Auditor.oldest_shield(self, status: CreatureStatus, weight: Int) -> StackStatus? {
+  status.charms.first_where(stack => stack.shield > 0 and @charm(stack.charm).threshold <= weight)
 }
 
 fn Auditor.check_immunities(self, event: Event) {
@@ -284,9 +290,12 @@ fn Auditor.apply(edit self, event: Event, actor: Name) {
       expect status.charms.count(stack => stack.charm == charm.name) <= charm.max_stacks
     }
     :absorbed(shield) => {
-      edit stack = status.charms.first_where(one => one.shield > 0) else panic("there's no shield")
+      // The account doesn't give every blow's weight, but this one reached that charm's threshold.
+      expect @oldest_shield(status, max(1, @charm(shield.charm).threshold))?.stack == shield.stack
+      edit stack =
+        status.charms.first_where(one => one.stack == shield.stack) else panic("there's no shield")
       stack.shield -= shield.amount
-      expect stack.stack == shield.stack and stack.shield == shield.left
+      expect stack.shield == shield.left
     }
     :lost_charm(loss) => {
       at = status.charms.find_where(stack => stack.stack == loss.stack) else panic("no such stack")
@@ -307,7 +316,7 @@ fn Auditor.apply(edit self, event: Event, actor: Name) {
 
   if event.change is :hurt(wound) { expect wound.left == status.health }
   if event.change is :healed(health) { expect health.left == status.health }
-  if event.change is :hurt(_) { expect status.charms.all(stack => stack.shield == 0) }
+  if event.change is :hurt(_) { expect @oldest_shield(status, weight: 1) is none }
   if event.change is :spent_mana(mana) | :regained_mana(mana) { expect mana.left == status.mana }
   creature = @creatures[event.creature].creature
   expect status.health <= creature.health and status.mana <= creature.mana

@@ -5,7 +5,9 @@ import ../src/dice { Luck }
 import ../src/report
 import ../src/rules { Setup }
 import ./auditor { Auditor }
-import ./worlds { elemental_setup, fickle_setup, lingering_setup, random_action, random_setup }
+import ./worlds {
+  elemental_setup, fickle_setup, guarded_setup, lingering_setup, random_action, random_setup,
+}
 
 test "a battle goes the same way without its refusals, previews and forecasts" (seed: u64) {
   var rng = random.new(seed)
@@ -52,6 +54,10 @@ test "nothing answers the end of a turn once the battle is decided" (seed: u64) 
 
 test "modified damage is what lands, and nothing gets past an immunity" (seed: u64) {
   _ = audited_battle(seed, elemental_setup)
+}
+
+test "a blow only skips a shield for its threshold" (seed: u64) {
+  _ = audited_battle(seed, guarded_setup)
 }
 
 test "the audited battles reach every kind of event and every ending" {

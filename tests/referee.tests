@@ -426,7 +426,7 @@ fn Referee.land(edit self, step: Step, name: Name, deed: Deed, settled: Map<Name
       damage = roll * dealt_percent * taken_percent / 100 / 100
       blow = Blow { damage_kind: step.damage_kind, roll, dealt_percent, taken_percent, damage }
       if (dealt_percent, taken_percent) != (100, 100) { @note(cause, name, :modified(blow)) }
-      @damage(name, damage, step.damage_kind, cause)
+      @damage(name, blow, cause)
     }
     :heal(dice) => {
       left = min(was.health + @roll(dice), was.creature.health)
@@ -476,9 +476,15 @@ fn Referee.roll(edit self, dice: Dice) -> Int {
   halves / 2 + dice.plus
 }
 
-fn Referee.damage(edit self, name: Name, dealt: Int, damage_kind: Name?, cause: Size) {
-  var rest = dealt
+fn passes_by(blow: Blow, charm: Charm) -> Bool {
+  charm.threshold > 1 and blow.roll * blow.dealt_percent < charm.threshold * 100
+}
+
+fn Referee.damage(edit self, name: Name, blow: Blow, cause: Size) {
+  damage_kind = blow.damage_kind
+  var rest = blow.damage
   for stack in copy @players[name].stacks {
+    if passes_by(blow, stack.charm) { continue }
     amount = min(rest, stack.shield)
     if amount == 0 { continue }
     rest -= amount

@@ -12,8 +12,8 @@ import ../turnorder { Contest, Problem }
 import ./helpers { story }
 import ./referee { Referee }
 import ./worlds {
-  elemental_setup, fickle_setup, lingering_setup, random_action_for, random_action, random_setup,
-  tangled_setup,
+  elemental_setup, fickle_setup, guarded_setup, lingering_setup, random_action_for, random_action,
+  random_setup, tangled_setup,
 }
 
 fn compare_accounts(edit rng: Rng, setup: Setup) {
@@ -58,6 +58,11 @@ test "so they are when a battle is decided at the end of a turn" (seed: u64) {
 test "so they are with modifiers, immunities and riders" (seed: u64) {
   var rng = random.new(seed)
   compare_accounts(edit rng, elemental_setup(edit rng))
+}
+
+test "so they are with shields that have thresholds" (seed: u64) {
+  var rng = random.new(seed)
+  compare_accounts(edit rng, guarded_setup(edit rng))
 }
 
 // Reads a turn as a server would.
@@ -109,6 +114,10 @@ test "each of the exported calls gives the referee's answer" (seed: u64) {
 
 test "so it does with modifiers, immunities and riders" (seed: u64) {
   _ = compare_replies(seed, elemental_setup)
+}
+
+test "so it does with shields that have thresholds" (seed: u64) {
+  _ = compare_replies(seed, guarded_setup)
 }
 
 test "the refereed battles reach every refusal" {

@@ -196,6 +196,17 @@ pub fn elemental_setup(edit rng: Rng) -> Setup {
   setup
 }
 
+// Here most charms are shields, and most of those have a threshold that some blows reach.
+pub fn guarded_setup(edit rng: Rng) -> Setup {
+  var setup = if rng.chance(0.5) { elemental_setup(edit rng) } else { tangled_setup(edit rng) }
+  for edit charm in setup.charms {
+    charm.shield = pick(edit rng, [0, 1, 3, 12])
+    if charm.shield > 0 { charm.threshold = rng.below(8) }
+  }
+
+  setup
+}
+
 fn vary_steps(edit rng: Rng, edit steps: List<Step>) {
   for at, edit step in steps {
     step.is_rider = at > 0 and rng.chance(0.5)
