@@ -14,7 +14,7 @@ You need Go 1.24 or later, and a C compiler for cgo.
 ```sh
 stet release turnorder.stet --lib c -o hosts/go/lib
 cd hosts/go
-go run ./demo -seed 3    # plays a whole battle, and prints each turn
+go run ./demo -seed 2    # plays a whole battle, and prints each turn
 go test ./...
 ```
 

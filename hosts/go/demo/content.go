@@ -21,8 +21,8 @@ var creatures = []to.Creature{
 	{Name: "Lich", Team: "monsters", Health: 60, Mana: 12, Speed: 145,
 		Abilities:   []string{"Drain", "Grave Storm"},
 		DamageTaken: []to.Modifier{{Percent: 50, DamageKind: "fire"}}},
-	{Name: "Golem", Team: "monsters", Health: 50, Speed: 80,
-		Abilities: []string{"Slam"}, Reactions: []string{"Shrapnel", "Collapse"},
+	{Name: "Golem", Team: "monsters", Health: 50, Mana: 2, Speed: 80,
+		Abilities: []string{"Slam", "Raise Aegis"}, Reactions: []string{"Shrapnel", "Collapse"},
 		ImmuneToKinds: []string{"fire"}, ImmuneToCharms: []string{"Poison"}},
 }
 
@@ -35,6 +35,7 @@ var abilities = []to.Ability{
 	{Name: "Slam", Steps: []to.Step{{Effect: damage(2, 8, 2), DamageKind: "stone", MissPercent: 20}}},
 	{Name: "Spark", Aim: to.AtNobody, Steps: []to.Step{{Effect: damage(1, 4, 1), DamageKind: "fire", To: to.ToEnemies}}},
 	{Name: "Shield Bash", Cost: 2, Steps: []to.Step{{Effect: damage(1, 4, 0)}, {Effect: to.Interrupt()}}},
+	{Name: "Raise Aegis", Cost: 2, Aim: to.AtNobody, Steps: []to.Step{{Effect: to.Apply("Aegis"), To: to.ToUser}}},
 	{Name: "Venom Darts", Cost: 2, Aim: to.AtNobody, Steps: []to.Step{
 		{Effect: damage(1, 4, 0), To: to.ToEnemies, MissPercent: 25},
 		{Effect: to.Apply("Poison"), To: to.ToEnemies, IsRider: true},
@@ -58,6 +59,7 @@ var charms = []to.Charm{
 	{Name: "Wary", Turns: 4, ImmuneToCharms: []string{"Sleep"}},
 	{Name: "Rage", Turns: 2, MaxStacks: 2, DamageDealt: []to.Modifier{{Percent: 25}}},
 	{Name: "Ward", Turns: 2, Shield: 4},
+	{Name: "Aegis", Turns: 4, Shield: 12, Threshold: 8}, // Only a hard Slash is heavy enough.
 	{Name: "Poison", Turns: 3, MaxStacks: 3, Reactions: []string{"Poison"}},
 }
 

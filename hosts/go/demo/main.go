@@ -89,7 +89,7 @@ func choose(battle *turnorder.Battle, setup turnorder.Setup, actor string) (turn
 	return best, nil
 }
 
-var charmWorth = map[string]int{"Haste": 8, "Rage": 1, "Ward": 1, "Sleep": -6, "Poison": -6}
+var charmWorth = map[string]int{"Aegis": 14, "Haste": 8, "Rage": 1, "Ward": 1, "Sleep": -6, "Poison": -6}
 
 func score(turn turnorder.Turn, teams map[string]string, team string) (total int) {
 	for _, event := range turn.Events {

@@ -29,7 +29,7 @@ func TestBattlesOnManyGoroutinesDependOnlyOnTheirSeeds(t *testing.T) {
 }
 
 func TestTheReadmesBattleShowsKindsModifiersImmunitiesAndRiders(t *testing.T) {
-	told := story(t, 3)
+	told := story(t, 2)
 	for _, phrase := range []string{
 		"health to venom", "dealt at 125%", "taken at 70%", "taken at 150%",
 		"Golem is immune to fire.", "Golem is immune to Poison.", "gains Wary",
@@ -37,5 +37,13 @@ func TestTheReadmesBattleShowsKindsModifiersImmunitiesAndRiders(t *testing.T) {
 		if !strings.Contains(told, phrase) {
 			t.Errorf("it never says %q", phrase)
 		}
+	}
+}
+
+func TestTheReadmesBattleShowsAShieldSavingItselfForAHeavyBlow(t *testing.T) {
+	_, guarded, _ := strings.Cut(story(t, 2), "Golem gains Aegis")
+	meanwhile, _, absorbs := strings.Cut(guarded, "Golem's Aegis absorbs 10 damage.")
+	if !absorbs || !strings.Contains(meanwhile, "Golem loses 7 health") {
+		t.Error("the Aegis doesn't let a 7 by, and then absorb a 10:\n", guarded)
 	}
 }
