@@ -196,6 +196,7 @@ pub fn Fighter.take_damage(
   proved require not @ignores_kind(damage_kind)
 
   claim @health == max(0, old @health - max(0, damage - (old self).shielding(weight)))
+  claim @spares_shields(old self, weight)
   claim shows_only(:damage(damage_kind), cause, account, old account)
   claim lands_once(cause, @creature.name, account, old account)
   claim @follows(old self, account, old account)
@@ -204,11 +205,13 @@ pub fn Fighter.take_damage(
   if amount == 0 { return }
   @health -= amount
   wound = account.record(cause, @creature.name, :hurt(Wound { amount, left: @health, damage_kind }))
+  prove @follows(old self, account, old account)
   if @is_standing() {
     @end_stacks(stack => stack.charm.breaks_on_damage, :broken, wound, edit account)
   } else {
     defeat = account.record(wound, @creature.name, :defeated)
     @interrupt(defeat, edit account)
+    prove @follows(old self, account, old account)
     @end_stacks(_ => true, :defeated, defeat, edit account)
   }
 }
@@ -227,6 +230,7 @@ fn Fighter.absorb(
   claim result == max(0, damage - (old self).shielding(weight))
   claim @shielding(weight) == (old self).shielding(weight) - (damage - result)
     and @health == old @health
+  claim @passed_by(weight) == (old self).passed_by(weight)
   claim shows_only(:damage(damage_kind), cause, account, old account)
   claim lands_nothing(account, old account)
   claim @follows(old self, account, old account)
@@ -236,7 +240,9 @@ fn Fighter.absorb(
     decreases rest
     invariant rest <= damage
       and @shielding(weight) == (old self).shielding(weight) - (damage - rest)
+    invariant @passed_by(weight) == (old self).passed_by(weight)
     invariant is_booked(self, account, old self, old account)
+    invariant @stays_ready(old self, account, old account)
 
     amount = min(rest, @stacks[at].shield)
     rest -= amount
@@ -245,6 +251,7 @@ fn Fighter.absorb(
     absorption = Absorption { charm: charm.name, stack: id, amount, left: shield, damage_kind }
     event = account.record(cause, @creature.name, :absorbed(absorption))
     prove is_booked(self, account, old self, old account)
+    prove @stays_ready(old self, account, old account)
     if shield == 0 {
       spec before = @stacks
       @end_stacks(stack => stack.id == id, :used_up, event, edit account)
@@ -497,6 +504,18 @@ pub spec fn Fighter.ignores_charm(self, name: Name) -> Bool {
 // How much its shields can absorb of a blow of that weight.
 pub spec fn Fighter.shielding(self, weight: Int) -> Int {
   @stacks.sum(stack => if weight < stack.charm.threshold { 0 } else { stack.shield })
+}
+
+spec fn Fighter.passed_by(self, weight: Int) -> [Stack] {
+  @stacks.filter(stack => weight < stack.charm.threshold)
+}
+
+// Each stack that a blow of that weight passed by is just as it was, unless the wound ended it.
+pub spec fn Fighter.spares_shields(self, before: Fighter, weight: Int) -> Bool {
+  every stack in before.passed_by(weight) {
+    @stacks.has(stack)
+      or (@health < before.health and (@health == 0 or stack.charm.breaks_on_damage))
+  }
 }
 
 pub spec fn Fighter.active_stacks(self, charm: Name) -> Int {

@@ -47,6 +47,7 @@ pub fn strike(
   proved require not recipient.ignores_kind(damage_kind)
 
   claim recipient.health == health_after(old recipient, roll, damage_kind, dealt_percent)
+  claim recipient.spares_shields(old recipient, weight_of(roll, dealt_percent))
   claim shows_only(:damage(damage_kind), cause, account, old account)
   claim lands_once(cause, recipient.creature.name, account, old account)
   claim recipient.follows(old recipient, account, old account)
