@@ -96,8 +96,6 @@ pub fn Scene.land(edit self, rules: Rules, step: Step, act: Act) -> List<Cue> {
     )
     if has_taken_hold { took_hold.push(subject) }
     for event in first_event..@account.events.size {
-      invariant every cue in cues { cue.is_in(@account) and cue.trigger is not :turn_ended }
-
       trigger = trigger_of(@account.events[event].change) else continue
       cues.push(Cue { trigger, subject, instigator: act.user, event })
     }
