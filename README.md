@@ -63,9 +63,9 @@ fmt.Print(turn)
 | `Forecast(n)` | Whose the next n turns will be, if nothing happens but that charms wear off |
 
 [setup.go](hosts/go/setup.go) describes every field, and [the demo's content](hosts/go/demo/content.go)
-shows poison, counters, dodges, slow spells, armor, rage, immunities and riders. Any number of
-goroutines may share a battle. The same setup and actions always give the same battle, so store those
-to restore or replay one.
+shows poison, counters, dodges, slow spells, armor, rage, immunities, riders and a shield for heavy
+blows. Any number of goroutines may share a battle. The same setup and actions always give the same
+battle, so store those to restore or replay one.
 
 ## A turn, in order
 
@@ -129,6 +129,29 @@ A percentage out of range, a kind on a step that isn't damage and a rider that c
 refused as `InvalidSetup`, and the message says where. [NOTES.md](NOTES.md) has the finer rules of all
 this, and of turns.
 
+## Shields that wait for heavy blows
+
+A charm with a `Shield` may give a `Threshold`, from 0 to 1,000,000,000, where 0 is the same as none.
+
+```go
+aegis := to.Charm{Name: "Aegis", Turns: 9, Shield: 20, Threshold: 10}
+```
+
+A *blow* is one damage step landing on one recipient, from an ability, a reaction or a preview. If it
+weighs at least the threshold, that charm's stacks absorb it from its first point, oldest first among all
+the shields that it meets. A lighter blow passes them by, and they aren't in the account as absorbing it.
+Other shields may still absorb it, and the rest is a wound like any other. So this Aegis lets a blow of 9
+through, and absorbs all of one of 10.
+
+A blow's weight is its damage **before the recipient's modifiers to damage taken**. So an attacker's rage
+can make a blow heavy enough, but the bearer's own armor or weakness only changes how much there is to
+absorb. Otherwise armor could hurt its wearer, by turning an absorbed 10 into a wound of 9.
+
+A blow is weighed once, before any shield absorbs part of it, and however little health the bearer has.
+Blows are never added together, even those of one ability or one stacked reaction. The threshold stays the
+same as the shield is spent, and may be larger than the shield. One that's out of range, or above 0 on a
+charm with no shield, is refused as `InvalidSetup`, and the message says where.
+
 ## What's proved, and what's tested
 
 These are proved for any setup and action, unless the call is aborted. They hold of the exported calls
@@ -178,12 +201,15 @@ These are proved of the parts of a turn. That the parts are put together properl
 - **A dispel stops a waiting reaction** if it takes all of the charms that gave it, and it isn't
   innate. **A decided battle stops one that answers a turn's end.** Neither is then in the account, or used up.
 - **A step does what it says.** Its recipients are the standing creatures that it names. Given the
-  roll, damage, healing and mana are exact, and shields are spent first. A stack is only replaced at
-  its charm's limit, and then it's the oldest. The new stack takes that one's rank in the order of
-  reactions, and any other is ranked last. A dispel ends all of one charm's stacks, and no others.
+  roll, damage, healing and mana are exact, and the shields that a blow meets are spent first. A stack is
+  only replaced at its charm's limit, and then it's the oldest. The new stack takes that one's rank in the
+  order of reactions, and any other is ranked last. A dispel ends all of one charm's stacks, and no others.
 - **Modifiers are exact.** Both percentages are worked out as above, from the creatures as they were
   before the step landed on anyone. Given those and the roll, the recipient's health is exact.
-  **Lowering modifiers to damage taken never makes the same roll cost more health.**
+  **Lowering modifiers to damage taken never makes the same roll cost more health,** whatever the thresholds.
+- **A blow takes nothing from a shield that it passes by.** That stack is left just as it was, unless the
+  wound defeats its bearer or its charm breaks on damage. Which shields it passes depends only on their own
+  thresholds, the roll and the percentage that it's dealt at, and so not on other shields or on health.
 - **A step leaves an immune recipient just as it was,** and adds only a miss or an immunity to the account.
 - **Riders only land where their step took hold.** A step that isn't a rider notes just those whose
   health it lowered, or if it isn't damage, those that it changed. No rider, and no step of another use
@@ -195,6 +221,7 @@ The rest is only tested:
 - which other reactions fire, their order and their targets
 - that reactions fire by their stacks' ranks, so that a renewal leaves their order alone
 - that a creature that's twice as fast has exactly two turns to each of the other's
+- that shields absorb oldest first, and that the account shows no absorption by one that's passed by
 - when there's a `Modified` event, its numbers and its place in the account
 - that a rider lands after its step and before the next round, and that the immune are still targeted
 - each event's `left` and its sentence, and that changes to shields and casts are in the account
