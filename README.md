@@ -180,53 +180,61 @@ that Go uses, as far as the report that's handed to the JSON encoder.
   dispels or interrupts.
 - **Nothing gets past an immunity.** No damage is taken, from health or from a shield, by a creature
   that's immune to its kind, and no stack is gained or replaced by one that's immune to its charm.
-- **The ability that's used is the one that was asked for.** The account begins with its use, or the
-  start of its cast, on the action's target. What a pass does is only tested.
+- **The account names the ability and the target that were asked for,** right after the turn begins.
+  That the steps then land on that target is only tested, and so is what a pass does.
 - **A refused action changes nothing,** including the dice. An action that can be read is refused
   exactly when the battle is over, it's out of turn, the actor is asleep, casting, short of mana or
   without that ability, or the target doesn't fit. A preview is refused in just the same cases.
 - **Previews, forecasts and the status change nothing,** including the dice.
-- **The status is true** about who's next, who has won, and everyone's health, mana, stacks and turns left.
+- **The status is true** about who's next, who has won, everyone's health and mana, which stacks they
+  have and how many turns each has left.
 
-These are proved of the parts of a turn. That the parts are put together properly is only tested.
+The next rules are each proved of one part of a turn, such as choosing a step's recipients or healing one
+of them. That a turn uses each part when it should, and hands it the right creature, roll and percentage,
+is only tested.
 
-- **A renewed charm still acts.** When a creature's action is over, each of its charms has as many
-  stacks ready as it began the turn with. It never has more, and has at most one fewer for each that the
-  account shows it lost other than by replacement. Then each charm's reaction to the end of that turn
-  fires, with a count of the ready stacks that give it, less those whose charms have been dispelled
-  meanwhile, and at most one more if it's innate too. It's only stopped by having no such stack left,
-  by its bearer's defeat or by the battle's end.
-- **Equally fast creatures alternate** on the timeline, once each has had two turns at that pace,
-  wherever they start and whatever the others do.
+- **A renewed charm still fires at the end of the turn.** It counts as many stacks as the actor began the
+  turn with, however often it's renewed, and never more. A stack that's lost in another way takes at most one
+  from that count, and a dispel while the reaction waits takes them all. Each charm's reaction to that turn's
+  end then fires, unless no stack counts, its bearer is defeated or the battle is over. Its `times` is the
+  stacks that count, and at most one more if the reaction is innate too.
 - **A dispel stops a waiting reaction** if it takes all of the charms that gave it, and it isn't
   innate. **A decided battle stops one that answers a turn's end.** Neither is then in the account, or used up.
-- **A step does what it says.** Its recipients are the standing creatures that it names. Given the
-  roll, damage, healing and mana are exact, and the shields that a blow meets are spent first. A stack is
-  only replaced at its charm's limit, and then it's the oldest. The new stack takes that one's rank in the
-  order of reactions, and any other is ranked last. A dispel ends all of one charm's stacks, and no others.
-- **Modifiers are exact.** Both percentages are worked out as above, from the creatures as they were
-  before the step landed on anyone. Given those and the roll, the recipient's health is exact.
-  **Lowering modifiers to damage taken never makes the same roll cost more health,** whatever the thresholds.
+- **Equally fast creatures alternate,** once each has had two turns at that speed, wherever they start
+  and whatever the others do.
+- **A step's recipients are the standing creatures that it names.**
+- **Damage, healing and regained mana are exact,** given the roll. The shields that a blow meets are spent
+  before any health. Both percentages are worked out as above, from the creatures as they were before the
+  step landed on anyone.
+- **Lowering modifiers to damage taken never makes the same roll cost more health,** whatever the thresholds.
 - **A blow takes nothing from a shield that it passes by.** That stack is left just as it was, unless the
   wound defeats its bearer or its charm breaks on damage. Which shields it passes depends only on their own
   thresholds, the roll and the percentage that it's dealt at, and so not on other shields or on health.
+- **A stack is only replaced at its charm's limit,** and then it's the oldest. The new stack is given that
+  one's place in the order of reactions, and any other new stack is given the last.
+- **A dispel ends all of one charm's stacks,** and no others.
 - **A step leaves an immune recipient just as it was,** and adds only a miss or an immunity to the account.
-- **Riders only land where their step took hold.** A step that isn't a rider notes just those whose
-  health it lowered, or if it isn't damage, those that it changed. No rider, and no step of another use
-  or firing, alters that note. A rider's recipients are narrowed by it as above, and if it's empty, the
-  rider changes nothing, not even the dice or the account.
+- **A rider's recipients are only those on whom its step took hold,** or the user if it's `ToUser` and the
+  step took hold on anyone. Damage takes hold just where it costs health, and any other step just where it
+  changes something. Reactions and other riders don't alter that. If the step took hold on nobody,
+  the rider changes nothing, not even the dice or the account.
 
 The rest is only tested:
-- that an ability's cost is paid and that all of its steps land, casts and interruptions, and the dice
+- that all the steps of an ability or a reaction land, once for each of its `times`, so that a poison
+  which fires does hurt
+- that an ability's cost is paid, casts and interruptions, and the dice
 - which other reactions fire, their order and their targets
-- that reactions fire by their stacks' ranks, so that a renewal leaves their order alone
+- that reactions fire in the places that their stacks were given, so that a renewal leaves their order alone
+- that a wound does end a charm that breaks on damage, as when it wakes a sleeper
 - that a creature that's twice as fast has exactly two turns to each of the other's
 - that shields absorb oldest first, and that the account shows no absorption by one that's passed by
 - when there's a `Modified` event, its numbers and its place in the account
 - that a rider lands after its step and before the next round, and that the immune are still targeted
 - each event's `left` and its sentence, and that changes to shields and casts are in the account
-- the reason that a refusal gives, the rest of the status, and previews' and forecasts' answers
+- the rest of the status, such as what's left of a shield
+- the reason that a refusal gives, and previews' and forecasts' answers
 - which setups are refused, a turn's JSON, and the Go package
+- that no bug aborts a call
 
 Besides the examples, a referee in tests/ plays random battles by a plain version of the rules, with its
 own dice. Every account, status, preview, forecast and refused action has to be exactly the referee's. An
