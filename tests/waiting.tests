@@ -1,0 +1,127 @@
+// Which event a reaction answers, and what can become of it while it waits.
+
+import ../src/action { Action }
+import ../src/battle { Battle, Turn }
+import ../src/dice { Luck }
+import ../src/rules { Ability, Amount, Creature, Name, Reaction, Setup, Step }
+import ./helpers { damage, firings, heal, hero, monster, next_name, pass, start, story }
+
+fn ally(name: Name, reactions: List<Name> = [], health: Amount = 100) -> Creature {
+  Creature { ..hero(name), health, reactions }
+}
+
+fn foe(name: Name, reactions: List<Name> = [], health: Amount = 100) -> Creature {
+  Creature { ..monster(name), health, reactions }
+}
+
+fn blast() -> Step { damage(10, :enemies) }
+
+fn when_ally_is_hurt(name: Name, steps: List<Step>) -> Reaction {
+  Reaction { name, trigger: :hurt, subject: :other_ally, steps }
+}
+
+fn when_enemy_hurts(name: Name, steps: List<Step>) -> Reaction {
+  Reaction { name, trigger: :hurt, instigator: :enemy, target: :instigator, steps }
+}
+
+// Starts a battle in which the ability Try has those steps.
+fn battle_of(
+  creatures: List<Creature>,
+  steps: List<Step>,
+  reactions: List<Reaction> = [],
+) -> Battle {
+  start(Setup {
+    creatures,
+    abilities: [Ability { name: "Try", steps }],
+    reactions: reactions
+      + [when_ally_is_hurt("Mend", [heal(6)]), when_enemy_hurts("Riposte", [damage(5)])],
+  })
+}
+
+// Plays a turn, which each preview has to foresee, since no amount is rolled.
+fn play(edit battle: Battle, ability: Str? = none, target: Str? = none) -> ignorable Turn {
+  action = Action { actor: next_name(battle), ability, target }
+  previews = Luck.all.map(luck => battle.preview(action, luck))
+  turn = battle.play(action)
+  expect previews.all(preview => preview == turn)
+  turn
+}
+
+fn try_on_imp(edit battle: Battle) -> ignorable Turn { play(edit battle, "Try", "Imp") }
+
+fn healths(battle: Battle) -> List<Int> { battle.fighters.map(one => Int(one.health)) }
+
+fn congregation(priest: Name, imp: List<Name> = []) -> List<Creature> {
+  [ally("Ann"), foe("Imp", imp, health: 5), foe("Orc"), foe("Priest", [priest])]
+}
+
+test "a reaction answers the first of a step's events whose target still stands" {
+  var battle = battle_of(congregation("Mend"), [blast()])
+  expect story(try_on_imp(edit battle)) == """
+    0 Ann's turn begins.
+    1 Ann uses Try on Imp. [0]
+    2 Imp loses 5 health, and has 0. [1]
+    3 Imp is defeated. [2]
+    4 Orc loses 10 health, and has 90. [1]
+    5 Priest loses 10 health, and has 90. [1]
+    6 Priest's Mend fires. [4]
+    7 Orc regains 6 health, and has 96. [6]
+    8 Ann's turn ends. [0]
+    """
+  expect healths(battle) == [100, 0, 96, 90]
+}
+
+test "one that's all for a defeated target is saved for a later step, whatever its riders" {
+  (name, orc) = each(("Mend", 96), ("Bless", 98))
+  bless = when_ally_is_hurt("Bless", [heal(6), Step { ..heal(2, :allies), is_rider: true }])
+  var battle = battle_of(congregation(name), [damage(10), blast()], [bless])
+  turn = try_on_imp(edit battle)
+  expect firings(turn) == ["Priest's {name} fires."]
+  expect turn.events[6].change is :reacted(_) and turn.events[6].cause == 4
+  expect healths(battle) == [100, 0, orc, 90]
+}
+
+test "one with a step for others, or with no steps, still fires for a defeated target" {
+  reactions: List<Reaction> = [
+    when_ally_is_hurt("Bless", [heal(6), heal(2, :allies)]),
+    Reaction { name: "Wail", trigger: :defeated },
+  ]
+
+  var battle = battle_of(congregation("Bless", imp: ["Wail"]), [damage(10), blast()], reactions)
+  expect story(try_on_imp(edit battle)) == """
+    0 Ann's turn begins.
+    1 Ann uses Try on Imp. [0]
+    2 Imp loses 5 health, and has 0. [1]
+    3 Imp is defeated. [2]
+    4 Imp's Wail fires. [3]
+    5 Priest's Bless fires. [2]
+    6 Orc is unaffected. [5]
+    7 Priest is unaffected. [5]
+    8 Orc loses 10 health, and has 90. [1]
+    9 Priest loses 10 health, and has 90. [1]
+    10 Ann's turn ends. [0]
+    """
+}
+
+test "a counter doesn't fire at an attacker that was defeated while it waited" {
+  creatures: List<Creature> = [
+    ally("Ann", health: 5),
+    ally("Bob"),
+    foe("Imp", ["Riposte"]),
+    foe("Orc", ["Riposte"]),
+  ]
+  var battle = battle_of(creatures, [blast()])
+  expect firings(try_on_imp(edit battle)) == ["Imp's Riposte fires."]
+}
+
+test "nor does a reaction to the end of a defeated creature's turn" {
+  tend = Reaction { name: "Tend", trigger: :turn_ended, subject: :ally, steps: [heal(1)] }
+  creatures: List<Creature> = [
+    ally("Ann", health: 5),
+    ally("Bob", ["Tend"]),
+    foe("Imp", ["Riposte"]),
+  ]
+  var battle = battle_of(creatures, [blast()], [tend])
+  expect firings(try_on_imp(edit battle)) == ["Imp's Riposte fires."]
+  expect firings(pass(edit battle)) == ["Bob's Tend fires."]
+}
