@@ -5,7 +5,7 @@
 import ../src/account { Blow, Event }
 import ../src/battle { Turn }
 import ../src/report { CreatureStatus, StackStatus }
-import ../src/rules { Charm, Creature, Name, Relation, Setup }
+import ../src/rules { Charm, Creature, Name, Reaction, Relation, Setup }
 
 type Tracked {
   creature: Creature,
@@ -62,6 +62,7 @@ pub fn Auditor.follow(edit self, turn: Turn) {
       expect not fired.has((event.creature, firing.reaction))
       fired.add((event.creature, firing.reaction))
       expect firing.times <= @undispelled(event.creature, firing.reaction, turn.events[..id])
+      if @is_only_for_target(firing.reaction) { expect turn.events.get(id + 1)?.cause == id }
       if cause.change is :turn_ended {
         expect not @is_over()
         due = owed.swap_remove((event.creature, firing.reaction)) else panic("it wasn't due")
@@ -82,9 +83,12 @@ pub fn Auditor.follow(edit self, turn: Turn) {
     @apply(event, actor)
   }
 
-  // Besides a dispel, only its bearer's defeat or the battle's end stops a charm that's due.
-  for (owner, _), due in owed {
-    expect due.charms.is_empty() or @creatures[owner].status.health == 0 or @is_over()
+  // Besides a dispel, only the battle's end or a defeat stops a charm that's due.
+  for (owner, reaction), due in owed {
+    expect due.charms.is_empty()
+      or @is_over()
+      or @creatures[owner].status.health == 0
+      or (@creatures[actor].status.health == 0 and @is_only_for_target(reaction))
   }
 
   for _, one in @creatures { expect one.status.charms.all(stack => stack.turns_left > 0) }
@@ -137,6 +141,12 @@ fn Auditor.undispelled(self, owner: Name, reaction: Name, events: [Event]) -> In
   )
   borne = @creatures[owner].status.charms.count(stack => @gives(stack.charm, reaction))
   Int(@creatures[owner].creature.reactions.has(reaction)) + borne + struck_off
+}
+
+// Such a reaction always lands on somebody when it fires, if only to miss.
+fn Auditor.is_only_for_target(self, reaction: Name) -> Bool {
+  steps = @reaction(reaction).steps
+  steps.size > 0 and steps.count(step => step.is_rider or step.to is :target) == steps.size
 }
 
 fn Auditor.gives(self, charm: Name, reaction: Name) -> Bool {
@@ -214,6 +224,10 @@ fn Auditor.pass_time(edit self, actor: Name, now: Int) {
 
 fn Auditor.charm(self, name: Name) -> Charm {
   @setup.charms.first_where(charm => charm.name == name) else panic("an unknown charm")
+}
+
+fn Auditor.reaction(self, name: Name) -> Reaction {
+  @setup.reactions.first_where(reaction => reaction.name == name) else panic("an unknown reaction")
 }
 
 fn Auditor.is_fitting_cause(self, event: Event, cause: Event) -> Bool {

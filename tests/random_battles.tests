@@ -6,7 +6,8 @@ import ../src/report
 import ../src/rules { Setup }
 import ./auditor { Auditor }
 import ./worlds {
-  elemental_setup, fickle_setup, guarded_setup, lingering_setup, random_action, random_setup,
+  deadly_setup, elemental_setup, fickle_setup, guarded_setup, lingering_setup, random_action,
+  random_setup,
 }
 
 test "a battle goes the same way without its refusals, previews and forecasts" (seed: u64) {
@@ -50,6 +51,10 @@ test "no reaction fires for stacks that have been dispelled" (seed: u64) {
 
 test "nothing answers the end of a turn once the battle is decided" (seed: u64) {
   _ = audited_battle(seed, lingering_setup)
+}
+
+test "a reaction that's only for its target always lands on it" (seed: u64) {
+  _ = audited_battle(seed, deadly_setup)
 }
 
 test "modified damage is what lands, and nothing gets past an immunity" (seed: u64) {

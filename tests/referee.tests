@@ -75,6 +75,10 @@ type Stir { trigger: Trigger, subject: Name, instigator: Name, event: Size }
 // A reaction that a creature could answer with, and the charm of each stack that gives it.
 type Readiness { owner: Name, reaction: Reaction, is_innate: Bool, charms: List<Name> }
 
+fn Readiness.target(self, stir: Stir) -> Name {
+  if @reaction.target is :subject { stir.subject } else { stir.instigator }
+}
+
 pub type Referee {
   setup: Setup,
   players: Map<Name, Player>,
@@ -344,7 +348,7 @@ fn Referee.readiness(self, ending_turn_of: Name? = none) -> List<Readiness> {
 
 fn Referee.react(edit self, ready: [Readiness], stirs: [Stir]) {
   // Which stir each one answers is settled before any of them fires.
-  answered = ready.map(one => copy stirs.first_where(stir => @answers(one, stir)))
+  answered = ready.map(one => @stir_for(one, stirs))
   waiting_since = @events.size
   for at, one in ready {
     stir = answered[at] else continue
@@ -352,15 +356,26 @@ fn Referee.react(edit self, ready: [Readiness], stirs: [Stir]) {
     stacks = one.charms.count(charm => not @was_dispelled(one.owner, charm, waiting_since))
     times = stacks + Int(one.is_innate and not @players[one.owner].is_asleep())
     if times == 0 or not @answers(one, stir) { continue }
+    if @would_be_wasted(one, stir) { continue }
     deed = Deed {
       user: one.owner,
-      target: if one.reaction.target is :subject { stir.subject } else { stir.instigator },
+      target: one.target(stir),
       event: @note(stir.event, one.owner, :reacted(Firing { reaction: one.reaction.name, times })),
       is_last_gasp: stir.trigger is :defeated and stir.subject == one.owner,
     }
 
     for _ in 0..times { @perform(one.reaction.steps, deed) }
   }
+}
+
+fn Referee.stir_for(self, one: Readiness, stirs: [Stir]) -> Stir? {
+  fitting = stirs.filter(stir => @answers(one, stir))
+  copy (fitting.filter(stir => @is_standing(one.target(stir))) + fitting).first()
+}
+
+fn Referee.would_be_wasted(self, one: Readiness, stir: Stir) -> Bool {
+  recipients = Set.of(one.reaction.steps.filter(step => not step.is_rider).map(step => step.to))
+  recipients.keys() == [Recipient.target] and not @is_standing(one.target(stir))
 }
 
 fn Referee.was_dispelled(self, bearer: Name, charm: Name, since: Size) -> Bool {

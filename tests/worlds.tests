@@ -167,7 +167,24 @@ pub fn lingering_setup(edit rng: Rng) -> Setup {
   setup
 }
 
-// This is any of the setups above, with kinds of damage, modifiers, immunities and riders.
+// Here creatures are frail, and most reactions only reach their targets, so many of those are
+// defeated by the step that sets one off, or while it waits.
+pub fn deadly_setup(edit rng: Rng) -> Setup {
+  var setup = tangled_setup(edit rng)
+  for edit creature in setup.creatures { creature.health = rng.between(1, 15) }
+  for edit reaction in setup.reactions {
+    if rng.chance(0.5) { reaction.trigger = :hurt }
+    for at, edit step in reaction.steps {
+      step.is_rider = at > 0 and rng.chance(0.3)
+      if not step.is_rider and rng.chance(0.7) { step.to = :target }
+    }
+  }
+
+  setup
+}
+
+// This is any of the first four setups above, with kinds of damage, modifiers, immunities and
+// riders.
 pub fn elemental_setup(edit rng: Rng) -> Setup {
   var setup = match rng.below(4) {
     0 => random_setup(edit rng)
