@@ -30,6 +30,7 @@
 14. A blow that passes my shield by takes nothing from that shield.
 15. Whether a blow passes my shield by never depends on my other shields, or on the health that I have left.
 16. A setup with no thresholds plays just as it would if there were no such thing, dice included.
+17. If all my reaction's steps go to its target, it's never spent on the defeated.
 
 ## Other rules
 Time
@@ -92,7 +93,10 @@ Reactions
   With nothing left it doesn't fire, isn't in the account and isn't used up. One that has already fired finishes.
 - A sleeper's innate reactions don't fire, but its charms' do.
 - The defeated only react to their own defeat.
-- If one step sets a reaction off several times, it answers the first.
+- Of the events of one step that set a reaction off, it answers the first whose target still stands once that step
+  has landed, or else the first.
+- A reaction that has steps, and whose steps other than riders all go to `target`, doesn't fire while its target is
+  defeated, whatever its trigger. It then isn't in the account, and isn't used up.
 - A reaction is used up when it fires, even if its steps miss.
 
 Previews

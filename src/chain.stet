@@ -170,19 +170,20 @@ fn fire(edit scene: Scene, rules: Rules, holding: Holding, cue: Cue) -> List<Tas
   })
 
   times = stacks + if holding.is_innate and not owner.is_asleep() { 1 } else { 0 }
-  if times == 0 or not is_free_to_fire(scene, holding, cue) { return [] }
+  if times == 0 or not can_answer(scene.fighters, holding.owner, cue) { return [] }
+  if scene.account.has_fired(owner.creature.name, holding.reaction) { return [] }
 
   // A winner isn't robbed by its own poison.
   if cue.trigger is :turn_ended and is_decided(scene.fighters) { return [] }
 
   reaction = rules.reaction(holding.reaction)
+  target = cue.party(reaction.target)
+  if not scene.fighters[target].is_standing() and reaction.needs_target() { return [] }
+
   firing = Firing { reaction: holding.reaction, times }
   act = Act {
     user: holding.owner,
-    target: match reaction.target {
-      :subject => cue.subject
-      :instigator => cue.instigator
-    },
+    target,
     event: scene.account.record(cue.event, owner.creature.name, :reacted(firing)),
     is_last_gasp: not owner.is_standing(),
   }
@@ -200,14 +201,12 @@ fn fire(edit scene: Scene, rules: Rules, holding: Holding, cue: Cue) -> List<Tas
   tasks
 }
 
-fn is_free_to_fire(scene: Scene, holding: Holding, cue: Cue) -> Bool {
-  owner = scene.fighters[holding.owner]
-  is_own_defeat = cue.trigger is :defeated and cue.subject == holding.owner
-  (owner.is_standing() or is_own_defeat)
-    and not scene.account.has_fired(owner.creature.name, holding.reaction)
+// The defeated only react to their own defeat.
+fn can_answer(fighters: [Fighter], owner: Size, cue: Cue) -> Bool {
+  fighters[owner].is_standing() or (cue.trigger is :defeated and cue.subject == owner)
 }
 
-// Pairs each reaction with the first cue that sets it off.
+// Pairs each reaction that the cues set off with the one that it answers.
 fn responses(scene: Scene, rules: Rules, held: [Holding], cues: [Cue]) -> List<Task> {
   claim every task in result {
     task is :react(holding, cue)
@@ -230,15 +229,31 @@ fn responses(scene: Scene, rules: Rules, held: [Holding], cues: [Cue]) -> List<T
       }
     }
 
+    if scene.account.has_fired(scene.fighters[holding.owner].creature.name, holding.reaction) {
+      continue
+    }
+
     reaction = rules.reaction(holding.reaction)
-    cue = cues.first_where(
-      cue => is_set_off(scene.fighters, holding.owner, reaction, cue)
-        and is_free_to_fire(scene, holding, cue)
-    ) else continue
+    cue = cue_to_answer(scene.fighters, holding.owner, reaction, cues) else continue
     tasks.push(:react(holding, cue))
   }
 
   tasks
+}
+
+// Of the cues that set a reaction off, returns the first whose target stands, or else the first.
+fn cue_to_answer(fighters: [Fighter], owner: Size, reaction: Reaction, cues: [Cue]) -> Cue? {
+  var first: Cue? = none
+  for cue in cues {
+    if not is_set_off(fighters, owner, reaction, cue) or not can_answer(fighters, owner, cue) {
+      continue
+    }
+
+    if fighters[cue.party(reaction.target)].is_standing() { return cue }
+    if first is none { first = cue }
+  }
+
+  first
 }
 
 fn is_set_off(fighters: [Fighter], owner: Size, reaction: Reaction, cue: Cue) -> Bool {

@@ -96,6 +96,11 @@ pub data Reaction {
   steps: List<Step> = [],
 } where not begins_with_rider(steps), "can't begin with a rider"
 
+// Whether it would do nothing without its target, since riders only follow the other steps.
+pub fn Reaction.needs_target(self) -> Bool {
+  not @steps.is_empty() and @steps.all(step => step.is_rider or step.to is :target)
+}
+
 // A creature starts with all of its health and mana, and can never have more.
 pub data Creature {
   name: Name,

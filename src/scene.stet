@@ -7,7 +7,7 @@ import ./fighter { Fighter, bear_true_charms, names_of, stay_defeated }
 import ./landings { landings, lands_once, spare_landings }
 import ./ledger { Measure, unexplained }
 import ./modifiers { all_dealt, percent_dealt, rightful_percent, strike }
-import ./rules { Name, Recipient, Rules, Step, Trigger, are_distinct }
+import ./rules { Name, Party, Recipient, Rules, Step, Trigger, are_distinct }
 
 pub data Scene {
   fighters: List<Fighter>,
@@ -25,6 +25,13 @@ pub data Act { user: Size, target: Size?, event: EventId, is_last_gasp: Bool = f
 
 // Something that happened, which a reaction may be waiting for.
 pub data Cue { trigger: Trigger, subject: Size, instigator: Size, event: EventId }
+
+pub fn Cue.party(self, party: Party) -> Size {
+  match party {
+    :subject => @subject
+    :instigator => @instigator
+  }
+}
 
 // Lands a step on each of its recipients, in the order of the roster, and returns what there is to
 // react to.

@@ -92,6 +92,9 @@ type Charm struct {
 
 // A Reaction lands its steps when its trigger happens to a subject, at an instigator's hands. Its
 // owner is the steps' user. Each creature's reaction fires at most once in a turn.
+//
+// Of one step's events, it answers the first whose target still stands, or else the first. If it has
+// steps, and all but its riders are ToTarget, it doesn't fire while its target is defeated.
 type Reaction struct {
 	Name       string   `json:"name"`
 	Trigger    Trigger  `json:"trigger"`
