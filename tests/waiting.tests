@@ -3,8 +3,10 @@
 import ../src/action { Action }
 import ../src/battle { Battle, Turn }
 import ../src/dice { Luck }
-import ../src/rules { Ability, Amount, Creature, Name, Reaction, Setup, Step }
-import ./helpers { damage, firings, heal, hero, monster, next_name, pass, start, story }
+import ../src/rules { Ability, Amount, Charm, Creature, Name, Reaction, Setup, Step }
+import ./helpers {
+  apply, damage, dispel, firings, heal, hero, monster, next_name, pass, start, story,
+}
 
 fn ally(name: Name, reactions: List<Name> = [], health: Amount = 100) -> Creature {
   Creature { ..hero(name), health, reactions }
@@ -29,12 +31,17 @@ fn battle_of(
   creatures: List<Creature>,
   steps: List<Step>,
   reactions: List<Reaction> = [],
+  charms: List<Charm> = [],
 ) -> Battle {
   start(Setup {
     creatures,
     abilities: [Ability { name: "Try", steps }],
-    reactions: reactions
-      + [when_ally_is_hurt("Mend", [heal(6)]), when_enemy_hurts("Riposte", [damage(5)])],
+    charms,
+    reactions: reactions + [
+      when_ally_is_hurt("Mend", [heal(6)]),
+      when_ally_is_hurt("Avenge", [damage(1, :enemies)]),
+      when_enemy_hurts("Riposte", [damage(5)]),
+    ],
   })
 }
 
@@ -124,4 +131,92 @@ test "nor does a reaction to the end of a defeated creature's turn" {
   var battle = battle_of(creatures, [blast()], [tend])
   expect firings(try_on_imp(edit battle)) == ["Imp's Riposte fires."]
   expect firings(pass(edit battle)) == ["Bob's Tend fires."]
+}
+
+fn feud(ann_health: Amount) -> Battle {
+  battle_of(
+    [
+      ally("Ann", health: ann_health),
+      ally("Bob", ["Avenge"]),
+      foe("Imp", ["Riposte"]),
+      foe("Orc", ["Riposte"]),
+    ],
+    [blast()],
+  )
+}
+
+test "a waiting counter answers its own wound, and not a later scratch" {
+  var battle = feud(ann_health: 100)
+  expect story(try_on_imp(edit battle)) == """
+    0 Ann's turn begins.
+    1 Ann uses Try on Imp. [0]
+    2 Imp loses 10 health, and has 90. [1]
+    3 Orc loses 10 health, and has 90. [1]
+    4 Imp's Riposte fires. [2]
+    5 Ann loses 5 health, and has 95. [4]
+    6 Bob's Avenge fires. [5]
+    7 Imp loses 1 health, and has 89. [6]
+    8 Orc loses 1 health, and has 89. [6]
+    9 Orc's Riposte fires. [3]
+    10 Ann loses 5 health, and has 90. [9]
+    11 Ann's turn ends. [0]
+    """
+  expect healths(battle) == [90, 100, 89, 89]
+}
+
+test "but the scratch sets it off afresh if its target has been defeated" {
+  var battle = feud(ann_health: 5)
+  turn = try_on_imp(edit battle)
+  expect turn.events[9].sentence() == "Orc loses 1 health, and has 89."
+  expect turn.events[10].sentence() == "Orc's Riposte fires." and turn.events[10].cause == 9
+  expect healths(battle) == [0, 95, 89, 89]
+}
+
+// Ann's blast leaves Orc's Riposte waiting, and Imp's leads Bob to land these steps on them both.
+// Returns the wound that Orc answers.
+fn answered_after(meddling: List<Step>, orc: List<Name> = [], gift: List<Step> = []) -> Text? {
+  var battle = battle_of(
+    [ally("Ann"), ally("Bob", ["Meddle"]), foe("Imp", ["Riposte"]), foe("Orc", orc)],
+    gift + [blast()],
+    [when_ally_is_hurt("Meddle", meddling.map(step => Step { ..step, to: :enemies }))],
+    [
+      Charm { name: "Thorns", turns: 9, reactions: ["Riposte"] },
+      Charm { name: "Sleep", turns: 9, sleeps: true, breaks_on_damage: true },
+    ],
+  )
+
+  events = try_on_imp(edit battle).events
+  firing = try events.first_where(event => event.creature == "Orc" and event.change is :reacted(_))
+  events[try firing.cause].sentence()
+}
+
+const blast_wound = "Orc loses 10 health, and has 90."
+const scratch = "Orc loses 1 health, and has 89."
+
+test "so it does if its charm has been dispelled and put back, but not if it's only renewed" {
+  gift: List<Step> = [apply("Thorns", :enemies)]
+  expect answered_after([dispel("Thorns"), apply("Thorns"), damage(1)], gift: gift) == scratch
+  expect answered_after([apply("Thorns"), damage(1)], gift: gift) == blast_wound
+}
+
+test "a counter whose owner is put to sleep and woken keeps its place" {
+  expect answered_after([apply("Sleep")], orc: ["Riposte"]) is none
+  expect answered_after([apply("Sleep"), damage(1), damage(2)], orc: ["Riposte"]) == blast_wound
+
+  // The charm could answer the scratch, but once that has landed the counter could fire again.
+  meddling: List<Step> = [apply("Sleep"), apply("Thorns"), damage(1)]
+  expect answered_after(meddling, orc: ["Riposte"]) == blast_wound
+}
+
+test "a creature that's waiting to answer an ally's defeat can answer its own instead" {
+  reactions: List<Reaction> = [
+    Reaction { name: "Burst", trigger: :defeated, steps: [damage(100, :allies)] },
+    Reaction { name: "Wail", trigger: :defeated, subject: :ally },
+  ]
+
+  creatures: List<Creature> = [ally("Ann"), foe("Imp", ["Burst"], health: 5), foe("Orc", ["Wail"])]
+  var battle = battle_of(creatures, [damage(5)], reactions)
+  events = try_on_imp(edit battle).events
+  expect events[6].sentence() == "Orc is defeated."
+  expect events[7].sentence() == "Orc's Wail fires." and events[7].cause == 6
 }
