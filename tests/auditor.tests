@@ -62,6 +62,10 @@ pub fn Auditor.follow(edit self, turn: Turn) {
       expect not fired.has((event.creature, firing.reaction))
       fired.add((event.creature, firing.reaction))
       expect firing.times <= @undispelled(event.creature, firing.reaction, turn.events[..id])
+      if @first_claim(event.creature, firing.reaction, turn.events[..id]) is some(first) {
+        expect event.cause == first
+      }
+
       if @is_only_for_target(firing.reaction) { expect turn.events.get(id + 1)?.cause == id }
       if cause.change is :turn_ended {
         expect not @is_over()
@@ -141,6 +145,55 @@ fn Auditor.undispelled(self, owner: Name, reaction: Name, events: [Event]) -> In
   )
   borne = @creatures[owner].status.charms.count(stack => @gives(stack.charm, reaction))
   Int(@creatures[owner].creature.reactions.has(reaction)) + borne + struck_off
+}
+
+// Returns the first event to set a reaction off, if nothing has stood in the way of answering it.
+fn Auditor.first_claim(self, owner: Name, name: Name, events: [Event]) -> Size? {
+  if not @has_had_throughout(owner, name, events) { return none }
+  reaction = @reaction(name)
+  for id, event in events {
+    is_trigger = match reaction.trigger {
+      :hurt => event.change is :hurt(_)
+      :healed => event.change is :healed(_)
+      :charmed => event.change is :gained_charm(_)
+      :defeated => event.change is :defeated
+      :targeted | :turn_ended => false  // A turn has only one such event.
+    }
+
+    if not is_trigger { continue }
+    instigator = act_behind(events, id).creature
+    if @is_related(owner, reaction.subject, event.creature)
+        and @is_related(owner, reaction.instigator, instigator) {
+      target = if reaction.target is :subject { event.creature } else { instigator }
+      return if @creatures[target].status.health > 0 { id } else { none }
+    }
+  }
+
+  none
+}
+
+// Whether a creature has stood all through the events, and had a reaction ready all that time.
+fn Auditor.has_had_throughout(self, owner: Name, reaction: Name, events: [Event]) -> Bool {
+  Tracked { creature, status, .. } = @creatures[owner]
+  changes = events.filter(event => event.creature == owner).map(event => event.change)
+  has_slept = status.is_asleep
+    or changes.any(change => change is :lost_charm(loss) and @charm(loss.charm).sleeps)
+  old_stacks = status.charms.filter(
+    stack => not changes.any(change => change is :gained_charm(gain) and gain.stack == stack.stack)
+  )
+  status.health > 0
+    and ((creature.reactions.has(reaction) and not has_slept)
+      or old_stacks.any(stack => @gives(stack.charm, reaction)))
+}
+
+// The use or the firing whose step led to an event.
+fn act_behind(events: [Event], id: Size) -> Event {
+  cause = events[id].cause else panic("no step did that")
+  if events[cause].change is :used(_) | :reacted(_) {
+    events[cause]
+  } else {
+    act_behind(events, cause)
+  }
 }
 
 // Such a reaction always lands on somebody when it fires, if only to miss.

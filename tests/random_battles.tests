@@ -6,8 +6,8 @@ import ../src/report
 import ../src/rules { Setup }
 import ./auditor { Auditor }
 import ./worlds {
-  deadly_setup, elemental_setup, fickle_setup, guarded_setup, lingering_setup, random_action,
-  random_setup,
+  deadly_setup, drowsy_setup, elemental_setup, fickle_setup, guarded_setup, lingering_setup,
+  random_action, random_setup, tangled_setup,
 }
 
 test "a battle goes the same way without its refusals, previews and forecasts" (seed: u64) {
@@ -55,6 +55,11 @@ test "nothing answers the end of a turn once the battle is decided" (seed: u64) 
 
 test "a reaction that's only for its target always lands on it" (seed: u64) {
   _ = audited_battle(seed, deadly_setup)
+}
+
+test "no later event takes over a reaction that could answer the first" (seed: u64) {
+  _ = audited_battle(seed, tangled_setup)
+  _ = audited_battle(seed, drowsy_setup)
 }
 
 test "modified damage is what lands, and nothing gets past an immunity" (seed: u64) {

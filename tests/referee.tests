@@ -79,6 +79,9 @@ fn Readiness.target(self, stir: Stir) -> Name {
   if @reaction.target is :subject { stir.subject } else { stir.instigator }
 }
 
+// A reaction that has been set off, and the number of events that there were when it began to wait.
+type Wait { one: Readiness, stir: Stir, since: Size }
+
 pub type Referee {
   setup: Setup,
   players: Map<Name, Player>,
@@ -88,6 +91,7 @@ pub type Referee {
   queue: List<Name> = [],  // Those that crossed the line in this tick, and have yet to act.
   turns_played: Int = 0,
   events: List<Event> = [],
+  waiting: List<Wait> = [],
 }
 
 pub fn Referee.new(setup: Setup) -> Referee {
@@ -348,15 +352,21 @@ fn Referee.readiness(self, ending_turn_of: Name? = none) -> List<Readiness> {
 
 fn Referee.react(edit self, ready: [Readiness], stirs: [Stir]) {
   // Which stir each one answers is settled before any of them fires.
-  answered = ready.map(one => @stir_for(one, stirs))
-  waiting_since = @events.size
-  for at, one in ready {
-    stir = answered[at] else continue
-    if stir.trigger is :turn_ended and @is_over() { return }
-    stacks = one.charms.count(charm => not @was_dispelled(one.owner, charm, waiting_since))
-    times = stacks + Int(one.is_innate and not @players[one.owner].is_asleep())
-    if times == 0 or not @answers(one, stir) { continue }
-    if @would_be_wasted(one, stir) { continue }
+  var waits = List<Wait>()
+  for one in ready {
+    stir = @stir_for(one, stirs) else continue
+    is_spoken_for = @waiting.any(
+      wait => wait.one.owner == one.owner and wait.one.reaction == one.reaction and @times(wait) > 0
+    )
+    if not is_spoken_for { waits.push(Wait { one, stir, since: @events.size }) }
+  }
+
+  @waiting += waits
+  for wait in waits {
+    @waiting.retain(other => other != wait)
+    times = @times(wait)
+    if times == 0 { continue }
+    Wait { one, stir, .. } = wait
     deed = Deed {
       user: one.owner,
       target: one.target(stir),
@@ -366,6 +376,15 @@ fn Referee.react(edit self, ready: [Readiness], stirs: [Stir]) {
 
     for _ in 0..times { @perform(one.reaction.steps, deed) }
   }
+}
+
+// How many times it would fire as things stand, which may be none.
+fn Referee.times(self, wait: Wait) -> Int {
+  Wait { one, stir, since } = wait
+  if stir.trigger is :turn_ended and @is_over() { return 0 }
+  if not @answers(one, stir) or @would_be_wasted(one, stir) { return 0 }
+  stacks = one.charms.count(charm => not @was_dispelled(one.owner, charm, since))
+  stacks + Int(one.is_innate and not @players[one.owner].is_asleep())
 }
 
 fn Referee.stir_for(self, one: Readiness, stirs: [Stir]) -> Stir? {

@@ -12,8 +12,8 @@ import ../turnorder { Contest, Problem }
 import ./helpers { story }
 import ./referee { Referee }
 import ./worlds {
-  deadly_setup, elemental_setup, fickle_setup, guarded_setup, lingering_setup, random_action_for,
-  random_action, random_setup, tangled_setup,
+  deadly_setup, drowsy_setup, elemental_setup, fickle_setup, guarded_setup, lingering_setup,
+  random_action_for, random_action, random_setup, tangled_setup,
 }
 
 fn compare_accounts(edit rng: Rng, setup: Setup) {
@@ -58,6 +58,11 @@ test "so they are when a battle is decided at the end of a turn" (seed: u64) {
 test "so they are when reactions' targets are defeated" (seed: u64) {
   var rng = random.new(seed)
   compare_accounts(edit rng, deadly_setup(edit rng))
+}
+
+test "so they are when creatures fall asleep and wake while reactions wait" (seed: u64) {
+  var rng = random.new(seed)
+  compare_accounts(edit rng, drowsy_setup(edit rng))
 }
 
 test "so they are with modifiers, immunities and riders" (seed: u64) {

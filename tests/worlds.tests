@@ -183,6 +183,25 @@ pub fn deadly_setup(edit rng: Rng) -> Setup {
   setup
 }
 
+// Here reactions answer anyone's charms and wounds, and half the charms are sleeps, so that
+// creatures fall asleep and wake while their innate reactions wait.
+pub fn drowsy_setup(edit rng: Rng) -> Setup {
+  var setup = fickle_setup(edit rng)
+  for edit creature in setup.creatures { creature.reactions = rng.sample(reaction_names, 3) }
+  for edit charm in setup.charms {
+    charm.sleeps = rng.chance(0.5)
+    charm.breaks_on_damage = charm.sleeps
+    charm.reactions = some_of(edit rng, reaction_names)
+  }
+
+  for edit reaction in setup.reactions {
+    reaction.trigger = if rng.chance(0.6) { :charmed } else { :hurt }
+    reaction.subject = :anyone
+  }
+
+  setup
+}
+
 // This is any of the first four setups above, with kinds of damage, modifiers, immunities and
 // riders.
 pub fn elemental_setup(edit rng: Rng) -> Setup {
