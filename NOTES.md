@@ -31,6 +31,7 @@
 15. Whether a blow passes my shield by never depends on my other shields, or on the health that I have left.
 16. A setup with no thresholds plays just as it would if there were no such thing, dice included.
 17. If all my reaction's steps go to its target, it's never spent on the defeated.
+18. While my reaction waits and could still fire, no later event takes it over.
 
 ## Other rules
 Time
@@ -97,6 +98,10 @@ Reactions
   has landed, or else the first.
 - A reaction that has steps, and whose steps other than riders all go to `target`, doesn't fire while its target is
   defeated, whatever its trigger. It then isn't in the account, and isn't used up.
+- A waiting reaction fires in its own place, for its own event. A later step only sets it off afresh if it couldn't fire
+  as things stand once that step has landed.
+- An innate reaction keeps its place while its owner sleeps, even if it's set off afresh. So it fires there if its owner
+  has woken by then, and it hasn't fired already.
 - A reaction is used up when it fires, even if its steps miss.
 
 Previews

@@ -2,7 +2,8 @@
 //
 // After each step, the reactions that it set off fire in the order of the roster. Each is finished,
 // along with all that it sets off in turn, before the next begins. A creature's reaction fires at
-// most once in a turn, and that's why every chain ends.
+// most once in a turn, and that's why every chain ends. While it waits and could still fire, later
+// steps don't set it off again.
 
 import ./account { Account, Event, EventId, Firing, dispelled }
 import ./causes { is_called_for }
@@ -13,6 +14,47 @@ import ./rules { Name, Reaction, Relation, Rules, Step, Trigger, are_distinct }
 import ./scene { Act, Cue, Scene }
 
 type Task = land(Step, Act) | react(Holding, Cue)
+
+// What's left to do in a chain.
+type Agenda {
+  tasks: List<Task> = [],  // The next is last.
+
+  // Where in `tasks` each owner's reaction is waiting. It's only there twice if it was set off
+  // afresh.
+  places: Map<(Size, Name), List<Size>> = Map(),
+}
+
+// Puts some tasks ahead of all the others, to be done in the order given.
+fn Agenda.add(edit self, scene: Scene, rules: Rules, tasks: [Task]) {
+  for task in reverse tasks {
+    if task is :react(holding, _) {
+      edit places = @places.get_or_insert((holding.owner, holding.reaction), [])
+
+      // Or they'd pile up in a brawl.
+      places.retain(at => might_yet_fire(scene, rules, @tasks[at]))
+      places.push(@tasks.size)
+    }
+
+    @tasks.push(task)
+  }
+}
+
+fn Agenda.pop(edit self) -> Task? {
+  task = try @tasks.pop()
+  if task is :react(holding, _)
+      and edit @places.get((holding.owner, holding.reaction)) is some(places) {
+    places.retain(at => at < @tasks.size)
+  }
+
+  task
+}
+
+// Whether the task is a reaction that's waiting already, and could still fire.
+fn Agenda.is_waiting(self, scene: Scene, rules: Rules, task: Task) -> Bool {
+  task is :react(holding, _)
+    and @places.get((holding.owner, holding.reaction)) is some(places)
+    and places.any(at => could_fire(scene, rules, @tasks[at]))
+}
 
 // Lands an ability's steps, with all that they set off.
 pub fn perform(edit scene: Scene, rules: Rules, steps: [Step], act: Act) {
@@ -71,27 +113,28 @@ fn resolve(edit scene: Scene, rules: Rules, tasks: [Task]) {
   spec names = names_of(scene.fighters)
   spec reactions = rules.reactions.keys()
 
-  var pending = tasks.reversed()
+  var pending = Agenda {}
+  pending.add(scene, rules, tasks)
   while pending.pop() is some(task) {
     // Steps only add reactions to the stack, and a reaction only adds steps by using itself up.
     decreases (
       unfired(names, reactions, scene.account.fired),
-      pending.count(task => task is :land(_, _)),
-      pending.size,
+      pending.tasks.count(task => task is :land(_, _)),
+      pending.tasks.size,
     )
-    invariant are_warranted(rules, scene.account, pending)
-    invariant every task in tasks { pending.has(task) or is_settled(scene, task) }
-    invariant every task in pending {
+    invariant are_warranted(rules, scene.account, pending.tasks)
+    invariant every task in tasks { pending.tasks.has(task) or is_settled(scene, task) }
+    invariant every task in pending.tasks {
       if task is :react(_, cue) and cue.trigger is :turn_ended { tasks.has(task) }
     }
 
     invariant counts_ending_reactions(rules, scene, old scene, tasks)
-    invariant pays_for(rules, scene, pending, old scene, tasks)
+    invariant pays_for(rules, scene, pending.tasks, old scene, tasks)
     invariant scene.follows(rules, old scene)
 
     spec before = scene
     follow_ups = match task {
-      :land(step, act) => land(edit scene, rules, step, act)
+      :land(step, act) => land(edit scene, rules, step, act, pending)
       :react(holding, cue) => fire(edit scene, rules, holding, cue)
     }
 
@@ -107,13 +150,13 @@ fn resolve(edit scene: Scene, rules: Rules, tasks: [Task]) {
       )
     }
 
-    pending += follow_ups.reversed()
+    pending.add(scene, rules, follow_ups)
   }
 }
 
 // What can react is settled before the step lands. So a charm can react to the blow that ends it,
 // and a sleeper can't counter the blow that wakes it.
-fn land(edit scene: Scene, rules: Rules, step: Step, act: Act) -> List<Task> {
+fn land(edit scene: Scene, rules: Rules, step: Step, act: Act, pending: Agenda) -> List<Task> {
   proved require is_called_for(rules, scene.account, act.event, step)
   proved require are_distinct(names_of(scene.fighters))
 
@@ -125,7 +168,9 @@ fn land(edit scene: Scene, rules: Rules, step: Step, act: Act) -> List<Task> {
 
   held = holdings(scene.fighters, none)
   cues = scene.land(rules, step, act)
-  responses(scene, rules, held, cues)
+  var tasks = responses(scene, rules, held, cues)
+  tasks.retain(task => not pending.is_waiting(scene, rules, task))
+  tasks
 }
 
 // Returns the reaction's steps, unless something stopped it while it waited for earlier ones.
@@ -163,27 +208,15 @@ fn fire(edit scene: Scene, rules: Rules, holding: Holding, cue: Cue) -> List<Tas
     result.is_empty() and identical(scene, old scene)
   }
 
+  times = times_to_fire(scene, rules, holding, cue)
+  if times == 0 { return [] }
+
   owner = scene.fighters[holding.owner]
-  stacks = holding.shares.sum(share => {
-    is_gone = scene.account.has_dispelled(owner.creature.name, share.charm, since: cue.event)
-    if is_gone { 0 } else { share.stacks }
-  })
-
-  times = stacks + if holding.is_innate and not owner.is_asleep() { 1 } else { 0 }
-  if times == 0 or not can_answer(scene.fighters, holding.owner, cue) { return [] }
-  if scene.account.has_fired(owner.creature.name, holding.reaction) { return [] }
-
-  // A winner isn't robbed by its own poison.
-  if cue.trigger is :turn_ended and is_decided(scene.fighters) { return [] }
-
   reaction = rules.reaction(holding.reaction)
-  target = cue.party(reaction.target)
-  if not scene.fighters[target].is_standing() and reaction.needs_target() { return [] }
-
   firing = Firing { reaction: holding.reaction, times }
   act = Act {
     user: holding.owner,
-    target,
+    target: cue.party(reaction.target),
     event: scene.account.record(cue.event, owner.creature.name, :reacted(firing)),
     is_last_gasp: not owner.is_standing(),
   }
@@ -199,6 +232,39 @@ fn fire(edit scene: Scene, rules: Rules, holding: Holding, cue: Cue) -> List<Tas
   }
 
   tasks
+}
+
+// How many times a waiting reaction's steps would land if it fired now, or 0 if it couldn't fire.
+fn times_to_fire(scene: Scene, rules: Rules, holding: Holding, cue: Cue) -> Size {
+  owner = scene.fighters[holding.owner]
+  if not can_answer(scene.fighters, holding.owner, cue) { return 0 }
+  if scene.account.has_fired(owner.creature.name, holding.reaction) { return 0 }
+
+  // A winner isn't robbed by its own poison.
+  if cue.trigger is :turn_ended and is_decided(scene.fighters) { return 0 }
+
+  reaction = rules.reaction(holding.reaction)
+  target = scene.fighters[cue.party(reaction.target)]
+  if not target.is_standing() and reaction.needs_target() { return 0 }
+
+  stacks = holding.shares.sum(share => {
+    is_gone = scene.account.has_dispelled(owner.creature.name, share.charm, since: cue.event)
+    if is_gone { 0 } else { share.stacks }
+  })
+
+  stacks + if holding.is_innate and not owner.is_asleep() { 1 } else { 0 }
+}
+
+fn could_fire(scene: Scene, rules: Rules, task: Task) -> Bool {
+  task is :react(holding, cue) and times_to_fire(scene, rules, holding, cue) > 0
+}
+
+// A sleeper may wake, but all else that stops a reaction lasts for the rest of the turn.
+fn might_yet_fire(scene: Scene, rules: Rules, task: Task) -> Bool {
+  could_fire(scene, rules, task)
+    or (task is :react(holding, _)
+      and holding.is_innate
+      and scene.fighters[holding.owner].is_asleep())
 }
 
 // The defeated only react to their own defeat.
@@ -229,12 +295,7 @@ fn responses(scene: Scene, rules: Rules, held: [Holding], cues: [Cue]) -> List<T
       }
     }
 
-    if scene.account.has_fired(scene.fighters[holding.owner].creature.name, holding.reaction) {
-      continue
-    }
-
-    reaction = rules.reaction(holding.reaction)
-    cue = cue_to_answer(scene.fighters, holding.owner, reaction, cues) else continue
+    cue = cue_to_answer(scene, holding, rules.reaction(holding.reaction), cues) else continue
     tasks.push(:react(holding, cue))
   }
 
@@ -242,24 +303,21 @@ fn responses(scene: Scene, rules: Rules, held: [Holding], cues: [Cue]) -> List<T
 }
 
 // Of the cues that set a reaction off, returns the first whose target stands, or else the first.
-fn cue_to_answer(fighters: [Fighter], owner: Size, reaction: Reaction, cues: [Cue]) -> Cue? {
-  var first: Cue? = none
-  for cue in cues {
-    if not is_set_off(fighters, owner, reaction, cue) or not can_answer(fighters, owner, cue) {
-      continue
-    }
-
-    if fighters[cue.party(reaction.target)].is_standing() { return cue }
-    if first is none { first = cue }
-  }
-
-  first
+fn cue_to_answer(scene: Scene, holding: Holding, reaction: Reaction, cues: [Cue]) -> Cue? {
+  (fighters, owner) = (scene.fighters[..], holding.owner)
+  first = try cues.find_where(cue => is_set_off(fighters, owner, reaction, cue))
+  if scene.account.has_fired(fighters[owner].creature.name, holding.reaction) { return none }
+  cues[first..].first_where(
+    cue => fighters[cue.party(reaction.target)].is_standing()
+      and is_set_off(fighters, owner, reaction, cue)
+  ) else cues[first]
 }
 
 fn is_set_off(fighters: [Fighter], owner: Size, reaction: Reaction, cue: Cue) -> Bool {
   reaction.trigger == cue.trigger
     and is_related(fighters, owner, reaction.subject, cue.subject)
     and is_related(fighters, owner, reaction.instigator, cue.instigator)
+    and can_answer(fighters, owner, cue)
 }
 
 fn is_related(fighters: [Fighter], owner: Size, relation: Relation, other: Size) -> Bool {

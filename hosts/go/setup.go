@@ -94,7 +94,8 @@ type Charm struct {
 // owner is the steps' user. Each creature's reaction fires at most once in a turn.
 //
 // Of one step's events, it answers the first whose target still stands, or else the first. If it has
-// steps, and all but its riders are ToTarget, it doesn't fire while its target is defeated.
+// steps, and all but its riders are ToTarget, it doesn't fire while its target is defeated. While it
+// waits and could still fire, later events don't set it off again.
 type Reaction struct {
 	Name       string   `json:"name"`
 	Trigger    Trigger  `json:"trigger"`
