@@ -220,3 +220,96 @@ test "a creature that's waiting to answer an ally's defeat can answer its own in
   expect events[6].sentence() == "Orc is defeated."
   expect events[7].sentence() == "Orc's Wail fires." and events[7].cause == 6
 }
+
+// Ann deals Imp 30 and gives it those charms, and then it's Imp's turn.
+fn afflicted(charms: List<Name>, innate: List<Name> = []) -> Battle {
+  reactions: List<Reaction> = [
+    Reaction { name: "Poison", trigger: :turn_ended, steps: [damage(4)] },
+    Reaction { name: "Rest", trigger: :turn_ended, steps: [heal(10)] },
+    Reaction { name: "Relapse", trigger: :turn_ended, steps: [damage(4), apply("Trance")] },
+    Reaction { name: "Fit", trigger: :turn_ended, steps: [damage(4), heal(10)] },
+  ]
+
+  var battle = battle_of(
+    [ally("Ann"), foe("Imp", innate)],
+    [damage(30)] + charms.map(charm => apply(charm)),
+    reactions,
+    [
+      Charm { name: "Poison", turns: 9, max_stacks: 2, reactions: ["Poison"] },
+      Charm { name: "Trance", turns: 9, breaks_on_damage: true, reactions: ["Rest"] },
+      Charm { name: "Ward", turns: 9, max_stacks: 2, shield: 4, reactions: ["Rest"] },
+      Charm { name: "Fit", turns: 9, breaks_on_damage: true, reactions: ["Fit"] },
+    ],
+  )
+
+  try_on_imp(edit battle)
+  battle
+}
+
+fn health_after_turn(take battle: Battle) -> Int {
+  play(edit battle)
+  healths(battle)[1]
+}
+
+test "a charm that breaks while its reaction waits doesn't fire" {
+  var battle = afflicted(["Poison", "Trance"])
+  expect story(play(edit battle)) == """
+    0 Imp's turn begins.
+    1 Imp passes. [0]
+    2 Imp's turn ends. [0]
+    3 Imp's Poison fires. [2]
+    4 Imp loses 4 health, and has 66. [3]
+    5 Imp's Trance breaks. [4]
+    """
+  expect health_after_turn(afflicted(["Trance", "Poison"])) == 76
+}
+
+test "nor does one that's used up" {
+  var battle = afflicted(["Poison", "Ward"])
+  expect story(play(edit battle)) == """
+    0 Imp's turn begins.
+    1 Imp passes. [0]
+    2 Imp's turn ends. [0]
+    3 Imp's Poison fires. [2]
+    4 Imp's Ward absorbs 4 damage. [3]
+    5 Imp's Ward is used up. [4]
+    """
+  expect healths(battle) == [100, 70]
+}
+
+test "all of a shield's stacks count until the last is used up" {
+  expect health_after_turn(afflicted(["Poison", "Ward", "Ward"])) == 90
+  expect health_after_turn(afflicted(["Poison", "Poison", "Ward", "Ward"])) == 70
+}
+
+test "putting a broken charm back doesn't help, but another source of its reaction does" {
+  expect health_after_turn(afflicted(["Trance"], innate: ["Relapse"])) == 66
+  expect health_after_turn(afflicted(["Trance"], innate: ["Poison", "Rest"])) == 76
+}
+
+test "a reaction that breaks its own charm still finishes" {
+  expect health_after_turn(afflicted(["Fit"])) == 76
+}
+
+test "a charm still reacts to the very step that breaks it or uses it up" {
+  thorns = Charm { name: "Thorns", turns: 9, reactions: ["Riposte"] }
+  charm = each(Charm { ..thorns, breaks_on_damage: true }, Charm { ..thorns, shield: 4 })
+  var battle = battle_of([ally("Ann"), foe("Imp")], [apply("Thorns"), damage(10)], [], [charm])
+  turn = try_on_imp(edit battle)
+  expect battle.fighters[1].stacks.is_empty() and firings(turn) == ["Imp's Riposte fires."]
+  expect healths(battle)[0] == 95
+}
+
+test "the later step that breaks a waiting charm can set it off afresh" {
+  var battle = battle_of(
+    [ally("Ann"), ally("Bob", ["Avenge"]), foe("Imp", ["Riposte"]), foe("Orc")],
+    [apply("Vigil", :enemies), damage(10)],
+    [Reaction { name: "Watch", trigger: :hurt, subject: :ally }],
+    [Charm { name: "Vigil", turns: 9, breaks_on_damage: true, reactions: ["Watch"] }],
+  )
+
+  events = try_on_imp(edit battle).events
+  watches = events.filter(event => event.change is :reacted(firing) and firing.reaction == "Watch")
+  expect watches.map(watch => "{watch.creature}: {events[watch.cause else 0].sentence()}")
+    == ["Orc: Imp loses 1 health, and has 89.", "Imp: Imp loses 10 health, and has 90."]
+}
