@@ -61,7 +61,7 @@ pub fn Auditor.follow(edit self, turn: Turn) {
     if event.change is :reacted(firing) {
       expect not fired.has((event.creature, firing.reaction))
       fired.add((event.creature, firing.reaction))
-      expect firing.times <= @undispelled(event.creature, firing.reaction, turn.events[..id])
+      expect firing.times <= @sources(event, firing.reaction, turn.events[..id])
       if @first_claim(event.creature, firing.reaction, turn.events[..id]) is some(first) {
         expect event.cause == first
       }
@@ -76,18 +76,19 @@ pub fn Auditor.follow(edit self, turn: Turn) {
     }
 
     if event.change is :turn_ended { owed = @owed_at_end(actor, sitting_out(turn.events[..id])) }
-    if event.change is :lost_charm(loss) and loss.ending is :dispelled {
+    if event.change is :modified(blow) { @check_blow(blow, event, turn.events[id + 1]) }
+    @check_immunities(event)
+    @apply(event, actor)
+    if event.change is :lost_charm(loss)
+        and loss.ending is not :replaced
+        and not @bears(event.creature, loss.charm) {
       for (owner, _), edit due in owed {
         if owner == event.creature { due.charms.retain(charm => charm != loss.charm) }
       }
     }
-
-    if event.change is :modified(blow) { @check_blow(blow, event, turn.events[id + 1]) }
-    @check_immunities(event)
-    @apply(event, actor)
   }
 
-  // Besides a dispel, only the battle's end or a defeat stops a charm that's due.
+  // Besides its own end, only the battle's end or a defeat stops a charm that's due.
   for (owner, reaction), due in owed {
     expect due.charms.is_empty()
       or @is_over()
@@ -134,17 +135,30 @@ fn Auditor.check_immunities(self, event: Event) {
   }
 }
 
-// Counts all that a firing could be for: the owner's nature, the stacks that it still bears, and
-// those that a blow has ended in this turn.
-fn Auditor.undispelled(self, owner: Name, reaction: Name, events: [Event]) -> Int {
-  struck_off = events.count(
-    event => event.creature == owner
-      and event.change is :lost_charm(loss)
-      and loss.ending is :used_up | :broken | :defeated
-      and @gives(loss.charm, reaction)
-  )
+// Counts all that a firing could be for: the owner's nature, the stacks that it still bears, those
+// that a blow ended along with the firing's cause, and the spent ones of a shield that it still
+// has.
+fn Auditor.sources(self, firing: Event, reaction: Name, events: [Event]) -> Int {
+  owner = firing.creature
+  cause = firing.cause else panic("it was set off")
+  var struck_off = 0
+  for id, event in events {
+    :lost_charm(loss) = event.change else continue
+    if event.creature != owner or not @gives(loss.charm, reaction) { continue }
+    is_with_cause =
+      not events[min(id, cause)..max(id, cause)].any(between => between.change is :reacted(_))
+    if (loss.ending is :used_up | :broken | :defeated and is_with_cause)
+        or (loss.ending is :used_up and @bears(owner, loss.charm)) {
+      struck_off += 1
+    }
+  }
+
   borne = @creatures[owner].status.charms.count(stack => @gives(stack.charm, reaction))
   Int(@creatures[owner].creature.reactions.has(reaction)) + borne + struck_off
+}
+
+fn Auditor.bears(self, bearer: Name, charm: Name) -> Bool {
+  @creatures[bearer].status.charms.any(stack => stack.charm == charm)
 }
 
 // Returns the first event to set a reaction off, if nothing has stood in the way of answering it.

@@ -6,8 +6,8 @@ import ../src/report
 import ../src/rules { Setup }
 import ./auditor { Auditor }
 import ./worlds {
-  deadly_setup, drowsy_setup, elemental_setup, fickle_setup, guarded_setup, lingering_setup,
-  random_action, random_setup, tangled_setup,
+  brittle_setup, deadly_setup, drowsy_setup, elemental_setup, fickle_setup, guarded_setup,
+  lingering_setup, random_action, random_setup, tangled_setup,
 }
 
 test "a battle goes the same way without its refusals, previews and forecasts" (seed: u64) {
@@ -47,6 +47,10 @@ test "the accounts follow the rules, and explain every change" (seed: u64) {
 
 test "no reaction fires for stacks that have been dispelled" (seed: u64) {
   _ = audited_battle(seed, fickle_setup)
+}
+
+test "a charm that a blow has ended only answers that step" (seed: u64) {
+  _ = audited_battle(seed, brittle_setup)
 }
 
 test "nothing answers the end of a turn once the battle is decided" (seed: u64) {

@@ -79,8 +79,8 @@ fn Readiness.target(self, stir: Stir) -> Name {
   if @reaction.target is :subject { stir.subject } else { stir.instigator }
 }
 
-// A reaction that has been set off, and the number of events that there were when it began to wait.
-type Wait { one: Readiness, stir: Stir, since: Size }
+// A reaction that has been set off. A charm that ends meanwhile is struck from its readiness.
+type Wait { one: Readiness, stir: Stir }
 
 pub type Referee {
   setup: Setup,
@@ -358,15 +358,15 @@ fn Referee.react(edit self, ready: [Readiness], stirs: [Stir]) {
     is_spoken_for = @waiting.any(
       wait => wait.one.owner == one.owner and wait.one.reaction == one.reaction and @times(wait) > 0
     )
-    if not is_spoken_for { waits.push(Wait { one, stir, since: @events.size }) }
+    if not is_spoken_for { waits.push(Wait { one, stir }) }
   }
 
-  @waiting += waits
-  for wait in waits {
-    @waiting.retain(other => other != wait)
+  @waiting += waits.reversed()
+  for _ in 0..waits.size {
+    wait = @waiting.pop() else panic("it's still there")
     times = @times(wait)
     if times == 0 { continue }
-    Wait { one, stir, .. } = wait
+    Wait { one, stir } = wait
     deed = Deed {
       user: one.owner,
       target: one.target(stir),
@@ -380,11 +380,10 @@ fn Referee.react(edit self, ready: [Readiness], stirs: [Stir]) {
 
 // How many times it would fire as things stand, which may be none.
 fn Referee.times(self, wait: Wait) -> Int {
-  Wait { one, stir, since } = wait
+  Wait { one, stir } = wait
   if stir.trigger is :turn_ended and @is_over() { return 0 }
   if not @answers(one, stir) or @would_be_wasted(one, stir) { return 0 }
-  stacks = one.charms.count(charm => not @was_dispelled(one.owner, charm, since))
-  stacks + Int(one.is_innate and not @players[one.owner].is_asleep())
+  one.charms.size + Int(one.is_innate and not @players[one.owner].is_asleep())
 }
 
 fn Referee.stir_for(self, one: Readiness, stirs: [Stir]) -> Stir? {
@@ -395,15 +394,6 @@ fn Referee.stir_for(self, one: Readiness, stirs: [Stir]) -> Stir? {
 fn Referee.would_be_wasted(self, one: Readiness, stir: Stir) -> Bool {
   recipients = Set.of(one.reaction.steps.filter(step => not step.is_rider).map(step => step.to))
   recipients.keys() == [Recipient.target] and not @is_standing(one.target(stir))
-}
-
-fn Referee.was_dispelled(self, bearer: Name, charm: Name, since: Size) -> Bool {
-  @events[since..].any(
-    event => event.creature == bearer
-      and event.change is :lost_charm(loss)
-      and loss.charm == charm
-      and loss.ending is :dispelled
-  )
 }
 
 fn Referee.answers(self, one: Readiness, stir: Stir) -> Bool {
@@ -571,6 +561,12 @@ fn Referee.lose(edit self, name: Name, stack: Borne, ending: Ending, cause: Size
   @players[name].stacks.retain(own => own.id != stack.id)
   @players[name].order.retain(id => id != stack.id)
   @note(cause, name, :lost_charm(Loss { charm: stack.charm.name, stack: stack.id, ending }))
+  is_last = not @players[name].stacks.any(own => own.charm == stack.charm)
+  if ending is :dispelled | :broken or (ending is :used_up and is_last) {
+    for edit wait in @waiting {
+      if wait.one.owner == name { wait.one.charms.retain(charm => charm != stack.charm.name) }
+    }
+  }
 }
 
 fn Referee.interrupt(edit self, name: Name, cause: Size) {

@@ -12,8 +12,8 @@ import ../turnorder { Contest, Problem }
 import ./helpers { story }
 import ./referee { Referee }
 import ./worlds {
-  deadly_setup, drowsy_setup, elemental_setup, fickle_setup, guarded_setup, lingering_setup,
-  random_action_for, random_action, random_setup, tangled_setup,
+  brittle_setup, deadly_setup, drowsy_setup, elemental_setup, fickle_setup, guarded_setup,
+  lingering_setup, random_action_for, random_action, random_setup, tangled_setup,
 }
 
 fn compare_accounts(edit rng: Rng, setup: Setup) {
@@ -48,6 +48,11 @@ test "the reactions that fire, their order and their steps are the referee's" (s
 test "so they are when charms are dispelled and put back while reactions wait" (seed: u64) {
   var rng = random.new(seed)
   compare_accounts(edit rng, fickle_setup(edit rng))
+}
+
+test "so they are when charms break or are used up while reactions wait" (seed: u64) {
+  var rng = random.new(seed)
+  compare_accounts(edit rng, brittle_setup(edit rng))
 }
 
 test "so they are when a battle is decided at the end of a turn" (seed: u64) {

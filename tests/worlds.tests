@@ -202,6 +202,18 @@ pub fn drowsy_setup(edit rng: Rng) -> Setup {
   setup
 }
 
+// Here most charms are thin shields or break on damage, so that blows end them while their
+// reactions wait.
+pub fn brittle_setup(edit rng: Rng) -> Setup {
+  var setup = if rng.chance(0.5) { fickle_setup(edit rng) } else { lingering_setup(edit rng) }
+  for edit charm in setup.charms {
+    charm.shield = rng.below(4)
+    charm.breaks_on_damage = rng.chance(0.4)
+  }
+
+  setup
+}
+
 // This is any of the first four setups above, with kinds of damage, modifiers, immunities and
 // riders.
 pub fn elemental_setup(edit rng: Rng) -> Setup {
