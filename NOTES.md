@@ -32,6 +32,7 @@
 16. A setup with no thresholds plays just as it would if there were no such thing, dice included.
 17. If all my reaction's steps go to its target, it's never spent on the defeated.
 18. While my reaction waits and could still fire, no later event takes it over.
+19. Once my charm has broken or been wholly used up, the stacks that went answer nothing but the step that ended them.
 
 ## Other rules
 Time
@@ -90,6 +91,8 @@ Reactions
 - What can react is settled before a step lands. So a charm can react to the blow that ends it, and a sleeper doesn't counter the blow that wakes it.
 - But if a charm is dispelled while its reaction waits, none of its stacks count toward that firing, even
   if it's put back meanwhile. A dispel that finds no stack to end changes nothing.
+- If a later step breaks that charm, or uses up the last stack that its bearer has, that counts just as a dispel does.
+  Until then, a stack that's used up while the reaction waits still counts.
 - That reaction still fires, in the place where it was waiting, for its owner's other charms or if it's innate.
   With nothing left it doesn't fire, isn't in the account and isn't used up. One that has already fired finishes.
 - A sleeper's innate reactions don't fire, but its charms' do.

@@ -78,10 +78,15 @@ pub data Event { cause: EventId?, creature: Name, change: Change }
 
 pub const turn_start: EventId = 0
 
+// A step dispelled a creature's charm, broke it or used up its last stack. The step is known by its
+// first event, so that it's later than what an earlier step set off, but not than its own events.
+pub data EndedCharm { creature: Name, charm: Name, step: EventId }
+
 pub type Account {
   pub readonly events: List<Event>,
   pub readonly fired: Set<(Name, Name)> = Set(),
-  last_dispels: Map<(Name, Name), EventId> = Map(),  // This is by creature and charm.
+  pub readonly ended_charms: List<EndedCharm> = [],
+  last_endings: Map<(Name, Name), EventId> = Map(),  // This is by creature and charm.
 }
   claim is_linked(@events)
   claim fires_once(@events)
@@ -89,16 +94,14 @@ pub type Account {
     if event.change is :reacted(firing) { @fired.has((event.creature, firing.reaction)) }
   }
 
-  claim every id, event in @events {
-    if dispelled_charm(event.change) is some(charm) {
-      @last_dispels.get((event.creature, charm)) is some(last) and last >= id
-    }
+  claim every ended in @ended_charms {
+    ended.step < @events.size
+      and @last_endings.get((ended.creature, ended.charm)) is some(last)
+      and last >= ended.step
   }
 
-  claim every key, id in @last_dispels {
-    id < @events.size
-      and @events[id].creature == key.0
-      and dispelled_charm(@events[id].change) == key.1
+  claim every key, step in @last_endings {
+    @ended_charms.has(EndedCharm { creature: key.0, charm: key.1, step })
   }
 
 // From any event, the causes lead back to the start of the turn.
@@ -136,13 +139,17 @@ pub spec fn Account.losses(self, creature: Name, charm: Name) -> Int {
   )
 }
 
-// The charms that the events show being dispelled from a creature.
-pub spec fn dispelled(events: [Event], creature: Name) -> [Name] {
-  events.filter_map(event => match event.change {
-    :lost_charm(loss) if event.creature == creature and loss.ending is :dispelled =>
-      some(loss.charm)
-    else => none
+// The charms of a creature that were ended by steps between those two events.
+pub spec fn Account.ended_between(self, creature: Name, after: Int, before: Int) -> [Name] {
+  @ended_charms.filter_map(ended => if ended.creature == creature and after < ended.step < before {
+    some(ended.charm)
+  } else {
+    none
   })
+}
+
+pub spec fn Account.ended_since(self, creature: Name, after: Int) -> [Name] {
+  @ended_between(creature, after, @events.size)
 }
 
 pub spec fn Account.extends(self, earlier: Account) -> Bool {
@@ -170,7 +177,6 @@ pub fn Account.record(
   proved require not (change is :reacted(firing) and @has_fired(creature, firing.reaction))
 
   if change is :reacted(firing) { @fired.add((creature, firing.reaction)) }
-  if dispelled_charm(change) is some(charm) { @last_dispels[(creature, charm)] = @events.size }
   @events.push(Event { cause, creature, change })
   @events.size - 1
 }
@@ -179,16 +185,19 @@ pub fn Account.has_fired(self, creature: Name, reaction: Name) -> Bool {
   @fired.has((creature, reaction))
 }
 
-pub fn Account.has_dispelled(self, creature: Name, charm: Name, since: EventId) -> Bool {
-  require since <= @events.size
+pub fn Account.note_ended(edit self, ended: EndedCharm) {
+  require ended.step < @events.size
 
-  claim result == dispelled(@events[since..], creature).has(charm)
-
-  @last_dispels.get((creature, charm)) is some(id) and id >= since
+  edit last = @last_endings.get_or_insert((ended.creature, ended.charm), ended.step)
+  last = max(last, ended.step)
+  @ended_charms.push(ended)
 }
 
-fn dispelled_charm(change: Change) -> Name? {
-  if change is :lost_charm(loss) and loss.ending is :dispelled { loss.charm } else { none }
+// Whether a step that came after that event has ended a creature's charm.
+pub fn Account.has_ended(self, creature: Name, charm: Name, since: EventId) -> Bool {
+  claim result == @ended_since(creature, since).has(charm)
+
+  @last_endings.get((creature, charm)) is some(step) and step > since
 }
 
 // Says what happened, in a sentence for players.

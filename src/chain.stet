@@ -5,7 +5,7 @@
 // most once in a turn, and that's why every chain ends. While it waits and could still fire, later
 // steps don't set it off again.
 
-import ./account { Account, Event, EventId, Firing, dispelled }
+import ./account { Account, Event, EventId, Firing }
 import ./causes { is_called_for }
 import ./fighter { Fighter, has_no_enemies, is_decided, names_of }
 import ./holdings { Holding, has_by_nature, holdings, is_held, stacks_giving }
@@ -200,9 +200,9 @@ fn fire(edit scene: Scene, rules: Rules, holding: Holding, cue: Cue) -> List<Tas
     or (rules.reactions.has(holding.reaction)
       and has_added(old scene.account.fired, scene.account.fired, pair))
 
-  // A reaction leaves no trace, and isn't used up, if all that gave it has been dispelled, or if it
-  // would answer the end of a turn that has decided the battle.
-  spec gone = dispelled((old scene).account.events[cue.event..], pair.0)
+  // A reaction leaves no trace, and isn't used up, if later steps have ended all that gave it, or
+  // if it would answer the end of a turn that has decided the battle.
+  spec gone = (old scene).account.ended_since(pair.0, cue.event)
   claim if (holding.stacks(gone) == 0 and not holding.is_innate)
       or (cue.trigger is :turn_ended and has_no_enemies(scene.fighters)) {
     result.is_empty() and identical(scene, old scene)
@@ -248,7 +248,7 @@ fn times_to_fire(scene: Scene, rules: Rules, holding: Holding, cue: Cue) -> Size
   if not target.is_standing() and reaction.needs_target() { return 0 }
 
   stacks = holding.shares.sum(share => {
-    is_gone = scene.account.has_dispelled(owner.creature.name, share.charm, since: cue.event)
+    is_gone = scene.account.has_ended(owner.creature.name, share.charm, since: cue.event)
     if is_gone { 0 } else { share.stacks }
   })
 
@@ -339,7 +339,7 @@ pub spec fn has_answered_ending(rules: Rules, scene: Scene, before: Scene, endin
 }
 
 // A charm's reaction to the end of a turn has fired, once for each stack that was ready and whose
-// charm hadn't been dispelled by then, and at most once more if it's innate too. Only its bearer's
+// charm hadn't ended by then, and at most once more if it's innate too. Only its bearer's
 // defeat, the battle's end or having no such stack left can have stopped it.
 spec fn has_answered(
   rules: Rules,
@@ -351,13 +351,12 @@ spec fn has_answered(
 ) -> Bool {
   bearer = before.fighters.get(owner) else return true
   if not is_due(rules, before, ending, owner, name) { return true }
-  events = scene.account.events
   is_actor = owner == ending.subject
-  ending.event < events.size
+  ending.event < scene.account.events.size
     and if scene.account.fired.has((bearer.creature.name, name)) {
-      has_fired_for_stacks(events, bearer, name, is_actor, ending.event)
+      has_fired_for_stacks(scene.account, bearer, name, is_actor, ending.event)
     } else {
-      gone = dispelled(events[ending.event..], bearer.creature.name)
+      gone = scene.account.ended_since(bearer.creature.name, ending.event)
       scene.fighters.get(owner)?.health == 0
         or has_no_enemies(scene.fighters)
         or stacks_giving(bearer, name, is_actor, gone) == 0
@@ -373,16 +372,16 @@ spec fn is_due(rules: Rules, scene: Scene, cue: Cue, owner: Int, name: Name) -> 
 }
 
 spec fn has_fired_for_stacks(
-  events: [Event],
+  account: Account,
   bearer: Fighter,
   reaction: Name,
   is_actor: Bool,
   ending: EventId,
 ) -> Bool {
   name = bearer.creature.name
-  any id in ending..events.size {
-    stacks = stacks_giving(bearer, reaction, is_actor, dispelled(events[ending..id], name))
-    is_firing(events[id], name, reaction, stacks, has_by_nature(bearer, reaction))
+  any id in ending..account.events.size {
+    stacks = stacks_giving(bearer, reaction, is_actor, account.ended_between(name, ending, id))
+    is_firing(account.events[id], name, reaction, stacks, has_by_nature(bearer, reaction))
   }
 }
 
@@ -431,7 +430,7 @@ spec fn counts_ending_reactions(rules: Rules, scene: Scene, before: Scene, tasks
   }
 }
 
-// The reaction has fired for just those stacks whose charms weren't dispelled while it waited.
+// The reaction has fired for just those stacks whose charms didn't end while it waited.
 spec fn shows_firing(scene: Scene, holding: Holding, cue: Cue) -> Bool {
   opaque
 
@@ -442,22 +441,20 @@ spec fn shows_firing(scene: Scene, holding: Holding, cue: Cue) -> Bool {
       events[id],
       name,
       holding.reaction,
-      holding.stacks(dispelled(events[cue.event..id], name)),
+      holding.stacks(scene.account.ended_between(name, cue.event, id)),
       holding.is_innate,
     )
   }
 }
 
 // A charm's reaction that was set off has fired, unless its bearer has been defeated, its charms
-// have all been dispelled, or it answers the end of a turn that has decided the battle.
+// have all ended, or it answers the end of a turn that has decided the battle.
 spec fn is_settled(scene: Scene, task: Task) -> Bool {
   opaque
 
   :react(holding, cue) = task else return true
   owner = scene.fighters.get(holding.owner) else return true
-  events = scene.account.events
-  (cue.event <= events.size
-      and holding.stacks(dispelled(events[cue.event..], owner.creature.name)) == 0)
+  holding.stacks(scene.account.ended_since(owner.creature.name, cue.event)) == 0
     or owner.health == 0
     or (cue.trigger is :turn_ended and has_no_enemies(scene.fighters))
     or scene.account.fired.has((owner.creature.name, holding.reaction))
@@ -573,14 +570,11 @@ proof fn answer_lasts(rules: Rules, before: Scene, after: Scene, task: Task) {
 
   :react(holding, cue) = task else return
   owner = before.fighters.get(holding.owner) else return
-  (earlier, later) = (before.account.events, after.account.events)
-  if cue.event > earlier.size { return }
-  prove later[cue.event..] == earlier[cue.event..] + later[earlier.size..]
   name = owner.creature.name
 
   prove 0
-    <= holding.stacks(dispelled(later[cue.event..], name))
-    <= holding.stacks(dispelled(earlier[cue.event..], name))
+    <= holding.stacks(after.account.ended_since(name, cue.event))
+    <= holding.stacks(before.account.ended_since(name, cue.event))
 }
 
 proof fn settling_answers(
@@ -619,7 +613,7 @@ proof fn settling_answers(
   if scene.account.fired.has((bearer.creature.name, name)) {
     prove is_new_ending_firing(rules, scene.account, before.account, bearer.creature.name, name)
   } else {
-    gone = dispelled(scene.account.events[ending.event..], bearer.creature.name)
+    gone = scene.account.ended_since(bearer.creature.name, ending.event)
     prove stacks_giving(bearer, name, is_actor, gone) <= stacks_giving(bearer, name, is_actor, [])
   }
 }

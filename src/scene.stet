@@ -1,6 +1,6 @@
 // A turn in progress, and how one step of an ability or a reaction lands in it.
 
-import ./account { Account, Change, DamagePercent, EventId, Immunity }
+import ./account { Account, Change, DamagePercent, EndedCharm, EventId, Immunity }
 import ./causes { has_true_causes, is_called_for, sets_off }
 import ./dice { Roller }
 import ./fighter { Fighter, bear_true_charms, names_of, stay_defeated }
@@ -69,6 +69,7 @@ pub fn Scene.land(edit self, rules: Rules, step: Step, act: Act) -> List<Cue> {
 
   var cues = List<Cue>(), took_hold = List<Size>()
   subjects = @subjects_of(step, act)
+  step_start = @account.events.size
 
   // This is settled first, since the step may end the user's charms. A recipient's charms can't
   // change until the step lands on it.
@@ -102,6 +103,7 @@ pub fn Scene.land(edit self, rules: Rules, step: Step, act: Act) -> List<Cue> {
       act.event,
     )
     if has_taken_hold { took_hold.push(subject) }
+    note_ended_charms(edit @account, @fighters[subject], first_event, step_start)
     for event in first_event..@account.events.size {
       trigger = trigger_of(@account.events[event].change) else continue
       cues.push(Cue { trigger, subject, instigator: act.user, event })
@@ -130,6 +132,22 @@ fn Scene.subjects_of(self, step: Step, act: Act) -> List<Size> {
   if not step.is_rider { return places }
   took_hold = Set.of(@took_hold.get(act.event) else panic("a rider never comes first"))
   places.filter(place => if step.to is :user { took_hold.size > 0 } else { took_hold.has(place) })
+}
+
+// A step has just landed on the bearer, with the events from `first_event` on.
+fn note_ended_charms(edit account: Account, bearer: Fighter, first_event: EventId, step: EventId) {
+  for id in first_event..account.events.size {
+    :lost_charm(loss) = account.events[id].change else continue
+    has_ended = match loss.ending {
+      :dispelled | :broken => true
+      :used_up => not bearer.stacks.any(stack => stack.charm.name == loss.charm)
+      :expired | :replaced | :defeated => false
+    }
+
+    if has_ended {
+      account.note_ended(EndedCharm { creature: bearer.creature.name, charm: loss.charm, step })
+    }
+  }
 }
 
 table trigger_of(change: Change) -> Trigger? {

@@ -80,6 +80,8 @@ type Charm struct {
 	// The charm ends when its bearer loses health.
 	BreaksOnDamage bool `json:"breaks_on_damage,omitempty"`
 	// The bearer has these, even while it sleeps. Their steps land once for each stack.
+	// They can answer the step that breaks the charm or uses up its last stack, but if a later step
+	// does that while one is waiting to fire, it counts as a Dispel.
 	Reactions []string `json:"reactions,omitempty"`
 	// The bearer has these once for each stack.
 	DamageDealt []Modifier `json:"damage_dealt,omitempty"`
