@@ -19,7 +19,8 @@ go test ./...
 ```
 
 To use it from your own module, add `require turnorder v0.0.0` and
-`replace turnorder => PATH/hosts/go` to go.mod. With `import to "turnorder"`:
+`replace turnorder => PATH/hosts/go` to go.mod. If you run `go mod vendor`, do so after the release
+above, since it copies the built library too. With `import to "turnorder"`:
 
 ```go
 hit := []to.Step{{Effect: to.Damage(to.Dice{Count: 1, Sides: 6, Plus: 1})}}

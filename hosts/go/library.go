@@ -7,17 +7,18 @@ package turnorder
 import "C"
 
 import (
-	_ "embed"
+	"embed"
 	"fmt"
 	"runtime"
 	"strings"
 	"unsafe"
 )
 
-// Go's cache doesn't look at an archive in LDFLAGS. This makes it notice each new build.
+// Go's cache doesn't look at an archive in LDFLAGS, and `go mod vendor` skips a folder that has no
+// Go in it. This makes the one notice each new build, and the other copy all of the library.
 //
-//go:embed lib/libturnorder.a
-var _ string
+//go:embed lib
+var _ embed.FS
 
 // A contest is the library's side of one battle. It lives in C's memory, because the library keeps
 // pointers to its heap. Each battle has a heap of its own, so a crash in one leaves the others
