@@ -60,8 +60,12 @@ fmt.Print(turn)
 |-|-|
 | `Status()` | Who's next or who has won, and each creature's health, mana, charms and cast |
 | `Play(action)` | One turn's account, or a refusal. An action with no ability passes |
-| `Preview(action, luck)` | The same, without changing anything. Show players `LowLuck`, `AverageLuck` or `HighLuck`, since `RealLuck` reveals the coming rolls |
+| `Preview(action, luck)` | The same, without changing anything. Show players `LowLuck`, `AverageLuck` or `HighLuck`, since `RealLuck` reveals the coming rolls. But one luck sets everyone's dice, so those three aren't a player's worst and best cases |
 | `Forecast(n)` | Whose the next n turns will be, if nothing happens but that charms wear off |
+
+So don't call a move safe because a player survives all three previews. Say Ann has 5 health and deals 1d6,
+and Imp has 6 and counters for 1d8. Low, average and high luck leave her with 4, 1 and 5. Yet she's defeated
+whenever she rolls under 6 and Imp rolls over 4, which is five times in twelve.
 
 [setup.go](hosts/go/setup.go) describes every field, and [the demo's content](hosts/go/demo/content.go)
 shows poison, counters, dodges, slow spells, armor, rage, immunities, riders and a shield for heavy

@@ -1,7 +1,7 @@
 import ../src/action { Action }
-import ../src/battle { Battle }
+import ../src/battle { Battle, Turn }
 import ../src/dice { Dice, Luck, Percent }
-import ../src/rules { Ability, Setup, Step }
+import ../src/rules { Ability, Creature, Reaction, Setup, Step }
 import ./helpers { hero, monster, start }
 
 fn duel(seed: u64, miss_percent: Percent = 30) -> Battle {
@@ -47,4 +47,48 @@ test "the other previews give the extremes and the middle, whatever the seed" (s
 
 test "a preview is refused as the action would be" {
   expect duel(1).preview(hit("Imp", "Ann"), each(Luck.all)) fails :not_your_turn
+}
+
+fn gamble(seed: u64) -> Battle {
+  d6 = Step { effect: :damage(Dice { count: 1, sides: 6 }) }
+  d8 = Step { effect: :damage(Dice { count: 1, sides: 8 }) }
+  start(Setup {
+    seed,
+    creatures: [
+      Creature { ..hero("Ann"), health: 5 },
+      Creature { ..monster("Imp"), health: 6, reactions: ["Riposte"] },
+    ],
+    abilities: [Ability { name: "Hit", steps: [d6] }],
+    reactions: [
+      Reaction {
+        name: "Riposte",
+        trigger: :hurt,
+        instigator: :enemy,
+        target: :instigator,
+        steps: [d8],
+      },
+    ],
+  })
+}
+
+fn left_to_ann(turn: Turn) -> Int {
+  5 - turn.events.sum(event => if event.creature == "Ann" and event.change is :hurt(wound) {
+    wound.amount
+  } else {
+    0
+  })
+}
+
+test "one luck sets everyone's dice, so all three can hide a defeat, as README.md warns" {
+  action = hit("Ann", "Imp")
+  lucks: List<Luck> = [:low, :average, :high]
+  expect lucks.map(luck => left_to_ann(gamble(0).preview(action, luck))) == [4, 1, 5]
+
+  var defeats = 0
+  for seed in 0..1200 {
+    var battle = gamble(u64(seed))
+    if left_to_ann(battle.play(action)) == 0 { defeats += 1 }
+  }
+
+  expect 450 <= defeats <= 550  // That's five in twelve, give or take three standard deviations.
 }

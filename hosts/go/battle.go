@@ -86,7 +86,8 @@ func (b *Battle) Play(action Action) (Turn, error) {
 	return ask[Turn](b, func(c *contest) (string, error) { return c.play(request) })
 }
 
-// Luck says how the dice fall in a preview.
+// Luck says how the dice fall in a preview. One luck sets everyone's dice, so low, average and high
+// luck aren't a player's worst and best cases.
 type Luck string
 
 const (
