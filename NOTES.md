@@ -1,12 +1,7 @@
 # Notes
 
 ## Open questions about the spec
-- Should a bearer's modifiers to damage taken count toward its shield's threshold? The ticket on thresholds judges
-  a blow by "its damage", which includes them, but that breaks rule 12. Against a shield of 20 with a threshold of
-  10, a roll of 10 costs nothing, yet with 10% armor it would cost 9. A roll of 7 costs 7, yet with a weakness of
-  50% it would cost nothing. Today rule 12 wins: a blow is judged without those modifiers, so the shield absorbs
-  that 9, and that 10 passes it by. This only differs from the ticket where they carry a blow across a threshold.
-  To count them, rule 12 needs an exception for thresholds.
+None.
 
 ## Rules that must always hold
 1. An effect that lasts three of my turns lasts exactly three, however my speed changes. It may end
@@ -25,7 +20,8 @@
 10. When my charm is renewed, my reactions are in the same order just after as just before.
 11. While I'm immune to a kind, I lose no health or shield to it, and while I'm immune to a charm, I
     gain no stack of it.
-12. Lowering one of my modifiers to damage taken never makes the same roll hurt me more.
+12. Lowering one of my modifiers to damage taken never makes the same roll hurt me more. That has no exception, and
+    is about one blow, not a whole ability.
 13. If my step takes hold on nobody, none of its riders land.
 14. A blow that passes my shield by takes nothing from that shield.
 15. Whether a blow passes my shield by never depends on my other shields, or on the health that I have left.
@@ -72,7 +68,7 @@ Modifiers and immunities
 
 Thresholds
 - A blow's weight is its roll times the percentage that it's dealt at, rounded down. It meets the shields whose
-  thresholds are no more than that, and passes the others by.
+  thresholds are no more than that, and passes the others by. The bearer's modifiers to damage taken don't count.
 - A blow weighs at least 1, so none passes a threshold of 1, even if only a weakness makes it do any damage.
 - A blow that passes a shield by is still a wound. So it ends that charm if the charm breaks on damage, or if it
   defeats the bearer.
