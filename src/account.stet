@@ -152,6 +152,19 @@ pub spec fn Account.ended_since(self, creature: Name, after: Int) -> [Name] {
   @ended_between(creature, after, @events.size)
 }
 
+// What earlier steps ended is still on record, and nothing more is put down to them.
+pub spec fn Account.keeps_endings(self, earlier: Account) -> Bool {
+  (every ended in earlier.ended_charms { @ended_charms.has(ended) })
+    and every ended in @ended_charms {
+      earlier.ended_charms.has(ended) or ended.step >= earlier.events.size
+    }
+}
+
+// All of the events that were added happened to one creature.
+pub spec fn Account.only_tells_of(self, creature: Name, earlier: Account) -> Bool {
+  every id in earlier.events.size..@events.size { @events[id].creature == creature }
+}
+
 pub spec fn Account.extends(self, earlier: Account) -> Bool {
   earlier.events.size <= @events.size and every id, event in earlier.events { @events[id] == event }
 }

@@ -26,6 +26,11 @@ type Agenda {
 
 // Puts some tasks ahead of all the others, to be done in the order given.
 fn Agenda.add(edit self, scene: Scene, rules: Rules, tasks: [Task]) {
+  claim @tasks == old @tasks + tasks.reversed()
+  claim every act: EventId {
+    steps_among(@tasks, act) == steps_among(old @tasks, act) + steps_among(tasks, act)
+  }
+
   for task in reverse tasks {
     if task is :react(holding, _) {
       edit places = @places.get_or_insert((holding.owner, holding.reaction), [])
@@ -40,6 +45,12 @@ fn Agenda.add(edit self, scene: Scene, rules: Rules, tasks: [Task]) {
 }
 
 fn Agenda.pop(edit self) -> Task? {
+  claim if result is some(task) {
+    old @tasks == @tasks + [task]
+  } else {
+    @tasks.is_empty() and old @tasks.is_empty()
+  }
+
   task = try @tasks.pop()
   if task is :react(holding, _)
       and edit @places.get((holding.owner, holding.reaction)) is some(places) {
@@ -105,7 +116,7 @@ fn resolve(edit scene: Scene, rules: Rules, tasks: [Task]) {
   proved require are_warranted(rules, scene.account, tasks)
   proved require are_distinct(names_of(scene.fighters))
 
-  claim every task in tasks { is_settled(scene, task) }
+  claim every task in tasks { is_settled(rules, scene, task) }
   claim counts_ending_reactions(rules, scene, old scene, tasks)
   claim pays_for(rules, scene, [], old scene, tasks)
   claim scene.follows(rules, old scene)
@@ -123,7 +134,7 @@ fn resolve(edit scene: Scene, rules: Rules, tasks: [Task]) {
       pending.tasks.size,
     )
     invariant are_warranted(rules, scene.account, pending.tasks)
-    invariant every task in tasks { pending.tasks.has(task) or is_settled(scene, task) }
+    invariant every task in tasks { pending.tasks.has(task) or is_settled(rules, scene, task) }
     invariant every task in pending.tasks {
       if task is :react(_, cue) and cue.trigger is :turn_ended { tasks.has(task) }
     }
@@ -181,7 +192,7 @@ fn fire(edit scene: Scene, rules: Rules, holding: Holding, cue: Cue) -> List<Tas
 
   claim scene.follows(rules, old scene)
   claim are_warranted(rules, scene.account, result)
-  claim is_settled(scene, :react(holding, cue))
+  claim is_settled(rules, scene, :react(holding, cue))
   claim every creature: Name {
     every reaction: Name {
       if scene.account.fired.has((creature, reaction))
@@ -200,10 +211,12 @@ fn fire(edit scene: Scene, rules: Rules, holding: Holding, cue: Cue) -> List<Tas
     or (rules.reactions.has(holding.reaction)
       and has_added(old scene.account.fired, scene.account.fired, pair))
 
-  // A reaction leaves no trace, and isn't used up, if later steps have ended all that gave it, or
-  // if it would answer the end of a turn that has decided the battle.
+  // A reaction leaves no trace, and isn't used up, if later steps have ended all that gave it, if
+  // it's only for the defeated, or if it would answer the end of a turn that has decided the
+  // battle.
   spec gone = (old scene).account.ended_since(pair.0, cue.event)
   claim if (holding.stacks(gone) == 0 and not holding.is_innate)
+      or is_for_the_defeated(rules, scene.fighters, holding.reaction, cue)
       or (cue.trigger is :turn_ended and has_no_enemies(scene.fighters)) {
     result.is_empty() and identical(scene, old scene)
   }
@@ -339,8 +352,8 @@ pub spec fn has_answered_ending(rules: Rules, scene: Scene, before: Scene, endin
 }
 
 // A charm's reaction to the end of a turn has fired, once for each stack that was ready and whose
-// charm hadn't ended by then, and at most once more if it's innate too. Only its bearer's
-// defeat, the battle's end or having no such stack left can have stopped it.
+// charm hadn't ended by then, and at most once more if it's innate too. Only its bearer's defeat,
+// that of a target it needs, the battle's end or having no such stack left can have stopped it.
 spec fn has_answered(
   rules: Rules,
   scene: Scene,
@@ -359,6 +372,7 @@ spec fn has_answered(
       gone = scene.account.ended_since(bearer.creature.name, ending.event)
       scene.fighters.get(owner)?.health == 0
         or has_no_enemies(scene.fighters)
+        or is_for_the_defeated(rules, scene.fighters, name, ending)
         or stacks_giving(bearer, name, is_actor, gone) == 0
     }
 }
@@ -447,17 +461,31 @@ spec fn shows_firing(scene: Scene, holding: Holding, cue: Cue) -> Bool {
   }
 }
 
-// A charm's reaction that was set off has fired, unless its bearer has been defeated, its charms
-// have all ended, or it answers the end of a turn that has decided the battle.
-spec fn is_settled(scene: Scene, task: Task) -> Bool {
+// A charm's reaction that was set off has fired, unless its bearer or a target that it needs has
+// been defeated, its charms have all ended, or it answers the end of a turn that has decided the
+// battle.
+spec fn is_settled(rules: Rules, scene: Scene, task: Task) -> Bool {
   opaque
 
   :react(holding, cue) = task else return true
   owner = scene.fighters.get(holding.owner) else return true
   holding.stacks(scene.account.ended_since(owner.creature.name, cue.event)) == 0
     or owner.health == 0
+    or is_for_the_defeated(rules, scene.fighters, holding.reaction, cue)
     or (cue.trigger is :turn_ended and has_no_enemies(scene.fighters))
     or scene.account.fired.has((owner.creature.name, holding.reaction))
+}
+
+// The reaction's target is defeated, and it has steps, of which only riders go to anyone else.
+spec fn is_for_the_defeated(rules: Rules, fighters: [Fighter], name: Name, cue: Cue) -> Bool {
+  rules.reactions.get(name) is some(reaction)
+    and has_fallen_target(fighters, reaction, cue)
+    and reaction.steps.size > 0
+    and every step in reaction.steps { step.to is :target or step.is_rider }
+}
+
+spec fn has_fallen_target(fighters: [Fighter], reaction: Reaction, cue: Cue) -> Bool {
+  fighters.get(if reaction.target is :subject { cue.subject } else { cue.instigator })?.health == 0
 }
 
 // Whether one of the cues sets off a reaction that its standing owner has yet to use.
@@ -550,7 +578,7 @@ proof fn answers_last(rules: Rules, before: Scene, after: Scene, tasks: [Task]) 
   require every pair in before.account.fired { after.account.fired.has(pair) }
 
   claim every task in tasks {
-    (not is_settled(before, task) or is_settled(after, task))
+    (not is_settled(rules, before, task) or is_settled(rules, after, task))
       and if task is :react(holding, cue) and shows_firing(before, holding, cue) {
         shows_firing(after, holding, cue)
       }
@@ -563,7 +591,7 @@ proof fn answer_lasts(rules: Rules, before: Scene, after: Scene, task: Task) {
   require after.follows(rules, before)
   require every pair in before.account.fired { after.account.fired.has(pair) }
 
-  claim if is_settled(before, task) { is_settled(after, task) }
+  claim if is_settled(rules, before, task) { is_settled(rules, after, task) }
   claim if task is :react(holding, cue) and shows_firing(before, holding, cue) {
     shows_firing(after, holding, cue)
   }
@@ -571,6 +599,16 @@ proof fn answer_lasts(rules: Rules, before: Scene, after: Scene, task: Task) {
   :react(holding, cue) = task else return
   owner = before.fighters.get(holding.owner) else return
   name = owner.creature.name
+
+  prove every id in 0..before.account.events.size {
+    holding.stacks(after.account.ended_between(name, cue.event, id))
+      == holding.stacks(before.account.ended_between(name, cue.event, id))
+  } by {
+    prove every charm: Name {
+      after.account.ended_between(name, cue.event, id).has(charm)
+        == before.account.ended_between(name, cue.event, id).has(charm)
+    }
+  }
 
   prove 0
     <= holding.stacks(after.account.ended_since(name, cue.event))
@@ -590,7 +628,7 @@ proof fn settling_answers(
   require ending.trigger is :turn_ended and ending.is_in(before.account)
   require scene.follows(rules, before) and counts_ending_reactions(rules, scene, before, tasks)
   require every task in tasks {
-    is_settled(scene, task)
+    is_settled(rules, scene, task)
       and task is :react(holding, cue)
       and cue == ending
       and holding.owner < before.fighters.size

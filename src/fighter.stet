@@ -459,6 +459,7 @@ pub spec fn Fighter.bears(self, stack: Stack) -> Bool {
 // All that has to hold when a step lands on a fighter.
 pub spec fn Fighter.follows(self, before: Fighter, account: Account, earlier: Account) -> Bool {
   account.extends(earlier)
+    and account.only_tells_of(@creature.name, earlier)
     and identical(account.fired, earlier.fired)
     and is_booked(self, account, before, earlier)
     and @keeps_timers(before, account.events)

@@ -44,6 +44,9 @@ pub fn Scene.land(edit self, rules: Rules, step: Step, act: Act) -> List<Cue> {
   claim @follows(rules, old self)
   claim identical(@account.fired, old @account.fired)
 
+  // A charm is put down to this step just if the step dispelled it, broke it or used it all up.
+  claim @notes_endings(old self)
+
   // A step that isn't a rider notes just where it took hold, and nothing else changes that note.
   claim if not step.is_rider {
     @took_hold.get(act.event) is some(places)
@@ -88,6 +91,13 @@ pub fn Scene.land(edit self, rules: Rules, step: Step, act: Act) -> List<Cue> {
     invariant every cue in cues { cue.is_in(@account) and cue.trigger is not :turn_ended }
     invariant every place, was in old @fighters {
       subjects[..done].has(place) or identical(@fighters[place], was)
+    }
+
+    invariant @notes_endings(old self)
+    invariant every id in step_start..@account.events.size {
+      any at in 0..done {
+        @account.events[id].creature == @fighters[subjects[at]].creature.name
+      }
     }
 
     invariant identical(@took_hold, old @took_hold)
@@ -136,6 +146,18 @@ fn Scene.subjects_of(self, step: Step, act: Act) -> List<Size> {
 
 // A step has just landed on the bearer, with the events from `first_event` on.
 fn note_ended_charms(edit account: Account, bearer: Fighter, first_event: EventId, step: EventId) {
+  claim identical(account.events, old account.events)
+    and identical(account.fired, old account.fired)
+  claim every ended: EndedCharm {
+    account.ended_charms.has(ended)
+      == ((old account).ended_charms.has(ended)
+        or (ended.step == step
+          and ended.creature == bearer.creature.name
+          and any id in first_event..account.events.size {
+            ends_charm(account.events[id].change, bearer, ended.charm)
+          }))
+  }
+
   for id in first_event..account.events.size {
     :lost_charm(loss) = account.events[id].change else continue
     has_ended = match loss.ending {
@@ -221,6 +243,7 @@ fn Scene.land_on(
   claim result == @shows_hold(old self, step, place) and identical(@took_hold, old @took_hold)
   claim every other, was in old @fighters { other == place or identical(@fighters[other], was) }
   claim lands_once(cause, @fighters[place].creature.name, @account, old @account)
+  claim @account.only_tells_of(@fighters[place].creature.name, old @account)
   claim @follows(rules, old self)
   claim identical(@account.fired, old @account.fired)
 
@@ -285,6 +308,29 @@ spec fn is_immune(fighter: Fighter, step: Step) -> Bool {
   }
 }
 
+// One step has landed since, and the charms that it ended are all that's new on record.
+spec fn Scene.notes_endings(self, before: Scene) -> Bool {
+  step = before.account.events.size
+  every ended: EndedCharm {
+    @account.ended_charms.has(ended)
+      == (before.account.ended_charms.has(ended)
+        or (ended.step == step and any id in step..@account.events.size {
+          @account.events[id].creature == ended.creature and any bearer in @fighters {
+            bearer.creature.name == ended.creature
+              and ends_charm(@account.events[id].change, bearer, ended.charm)
+          }
+        }))
+  }
+}
+
+// The bearer is as the step left it.
+spec fn ends_charm(change: Change, bearer: Fighter, charm: Name) -> Bool {
+  change is :lost_charm(loss)
+    and loss.charm == charm
+    and (loss.ending is :dispelled | :broken
+      or (loss.ending is :used_up and every stack in bearer.stacks { stack.charm.name != charm }))
+}
+
 // Damage has taken hold if it cost health, and any other step if it changed anything.
 spec fn Scene.shows_hold(self, before: Scene, step: Step, place: Int) -> Bool {
   now = @fighters.get(place) else return false
@@ -301,6 +347,7 @@ spec fn Scene.carries_rider(self, act: Act, to: Recipient, place: Int) -> Bool {
 pub spec fn Scene.follows(self, rules: Rules, before: Scene) -> Bool {
   @keeps_timers(before)
     and @keeps_charms_true(rules, before)
+    and @account.keeps_endings(before.account)
     and @stays_ready(before)
     and @revives_nobody(before)
     and @is_balanced(before)
