@@ -23,9 +23,16 @@ type Agenda {
   // afresh.
   places: Map<(Size, Name), List<Size>> = Map(),
 }
+  claim every key, places in @places {
+    every at in places { at < @tasks.size and key_of(@tasks[at]) == key }
+  }
 
 // Puts some tasks ahead of all the others, to be done in the order given.
 fn Agenda.add(edit self, scene: Scene, rules: Rules, tasks: [Task]) {
+  // Only this makes a reaction wait, so none that could still fire is ever taken over.
+  proved require every task in tasks { not takes_over(rules, scene, @tasks, task) }
+
+  claim if (old self).is_indexed(rules, scene) { @is_indexed(rules, scene) }
   claim @tasks == old @tasks + tasks.reversed()
   claim every act: EventId {
     steps_among(@tasks, act) == steps_among(old @tasks, act) + steps_among(tasks, act)
@@ -51,6 +58,8 @@ fn Agenda.pop(edit self) -> Task? {
     @tasks.is_empty() and old @tasks.is_empty()
   }
 
+  claim every at in 0..@tasks.size { @lists(at) == (old self).lists(at) }
+
   task = try @tasks.pop()
   if task is :react(holding, _)
       and edit @places.get((holding.owner, holding.reaction)) is some(places) {
@@ -62,6 +71,8 @@ fn Agenda.pop(edit self) -> Task? {
 
 // Whether the task is a reaction that's waiting already, and could still fire.
 fn Agenda.is_waiting(self, scene: Scene, rules: Rules, task: Task) -> Bool {
+  claim if @is_indexed(rules, scene) { result == takes_over(rules, scene, @tasks, task) }
+
   task is :react(holding, _)
     and @places.get((holding.owner, holding.reaction)) is some(places)
     and places.any(at => could_fire(scene, rules, @tasks[at]))
@@ -133,6 +144,7 @@ fn resolve(edit scene: Scene, rules: Rules, tasks: [Task]) {
       pending.tasks.count(task => task is :land(_, _)),
       pending.tasks.size,
     )
+    invariant pending.is_indexed(rules, scene)
     invariant are_warranted(rules, scene.account, pending.tasks)
     invariant every task in tasks { pending.tasks.has(task) or is_settled(rules, scene, task) }
     invariant every task in pending.tasks {
@@ -150,6 +162,7 @@ fn resolve(edit scene: Scene, rules: Rules, tasks: [Task]) {
     }
 
     proof answers_last(rules, before, scene, tasks)
+    proof stops_last(rules, before, scene, pending.tasks)
     if task is :react(holding, _) {
       proof firing_uses_one_up(
         names,
@@ -170,7 +183,9 @@ fn resolve(edit scene: Scene, rules: Rules, tasks: [Task]) {
 fn land(edit scene: Scene, rules: Rules, step: Step, act: Act, pending: Agenda) -> List<Task> {
   proved require is_called_for(rules, scene.account, act.event, step)
   proved require are_distinct(names_of(scene.fighters))
+  proved require pending.is_indexed(rules, scene)
 
+  claim every task in result { not takes_over(rules, scene, pending.tasks, task) }
   claim scene.lands_within(rules, old scene, act.event, 1)
   claim are_warranted(rules, scene.account, result)
   claim result.all(task => task is :react(_, cue) and cue.trigger is not :turn_ended)
@@ -179,6 +194,7 @@ fn land(edit scene: Scene, rules: Rules, step: Step, act: Act, pending: Agenda) 
 
   held = holdings(scene.fighters, none)
   cues = scene.land(rules, step, act)
+  proof stops_last(rules, old scene, scene, pending.tasks)
   var tasks = responses(scene, rules, held, cues)
   tasks.retain(task => not pending.is_waiting(scene, rules, task))
   tasks
@@ -269,11 +285,15 @@ fn times_to_fire(scene: Scene, rules: Rules, holding: Holding, cue: Cue) -> Size
 }
 
 fn could_fire(scene: Scene, rules: Rules, task: Task) -> Bool {
+  claim result == is_live(rules, scene, task)
+
   task is :react(holding, cue) and times_to_fire(scene, rules, holding, cue) > 0
 }
 
 // A sleeper may wake, but all else that stops a reaction lasts for the rest of the turn.
 fn might_yet_fire(scene: Scene, rules: Rules, task: Task) -> Bool {
+  claim result or is_stopped(rules, scene, task)
+
   could_fire(scene, rules, task)
     or (task is :react(holding, _)
       and holding.is_innate
@@ -317,6 +337,20 @@ fn responses(scene: Scene, rules: Rules, held: [Holding], cues: [Cue]) -> List<T
 
 // Of the cues that set a reaction off, returns the first whose target stands, or else the first.
 fn cue_to_answer(scene: Scene, holding: Holding, reaction: Reaction, cues: [Cue]) -> Cue? {
+  claim if result is some(chosen) {
+    any at in 0..cues.size {
+      cues[at] == chosen and is_first_choice(scene.fighters, holding.owner, reaction, cues, at)
+    }
+  }
+
+  claim if result is none {
+    (scene.fighters.get(holding.owner) is some(bearer)
+        and scene.account.fired.has((bearer.creature.name, holding.reaction)))
+      or every cue in cues {
+        not is_answerable(scene.fighters, holding.owner, reaction, cue)
+      }
+  }
+
   (fighters, owner) = (scene.fighters[..], holding.owner)
   first = try cues.find_where(cue => is_set_off(fighters, owner, reaction, cue))
   if scene.account.has_fired(fighters[owner].creature.name, holding.reaction) { return none }
@@ -488,6 +522,82 @@ spec fn has_fallen_target(fighters: [Fighter], reaction: Reaction, cue: Cue) -> 
   fighters.get(if reaction.target is :subject { cue.subject } else { cue.instigator })?.health == 0
 }
 
+// The task would set off a reaction that's among those waiting, and could fire as things stand.
+spec fn takes_over(rules: Rules, scene: Scene, waiting: [Task], task: Task) -> Bool {
+  any earlier in waiting {
+    key_of(earlier) == key_of(task) and is_live(rules, scene, earlier)
+  }
+}
+
+spec fn key_of(task: Task) -> (Size, Name)? {
+  if task is :react(holding, _) { (holding.owner, holding.reaction) } else { none }
+}
+
+// It's a reaction that could fire as things stand.
+spec fn is_live(rules: Rules, scene: Scene, task: Task) -> Bool {
+  not is_stopped(rules, scene, task)
+    and task is :react(holding, cue)
+    and scene.fighters.get(holding.owner) is some(owner)
+    and (holding.stacks(scene.account.ended_since(owner.creature.name, cue.event)) > 0
+      or every stack in owner.stacks { not stack.charm.sleeps })
+}
+
+// Nothing that can happen in this turn would let it fire.
+spec fn is_stopped(rules: Rules, scene: Scene, task: Task) -> Bool {
+  opaque
+
+  :react(holding, cue) = task else return true
+  owner = scene.fighters.get(holding.owner) else return true
+  gone = scene.account.ended_since(owner.creature.name, cue.event)
+  (holding.stacks(gone) == 0 and not holding.is_innate)
+    or is_silenced(scene.fighters, holding.owner, cue)
+    or is_for_the_defeated(rules, scene.fighters, holding.reaction, cue)
+    or (cue.trigger is :turn_ended and has_no_enemies(scene.fighters))
+    or scene.account.fired.has((owner.creature.name, holding.reaction))
+}
+
+// The owner is defeated, and the cue is something other than that defeat.
+spec fn is_silenced(fighters: [Fighter], owner: Int, cue: Cue) -> Bool {
+  fighters.get(owner)?.health == 0 and (cue.trigger is not :defeated or cue.subject != owner)
+}
+
+// The index has every reaction that might yet fire.
+spec fn Agenda.is_indexed(self, rules: Rules, scene: Scene) -> Bool {
+  every at, task in @tasks { @lists(at) or is_stopped(rules, scene, task) }
+}
+
+spec fn Agenda.lists(self, at: Int) -> Bool {
+  @tasks.get(at) is some(task)
+    and key_of(task) is some(key)
+    and @places.get(key) is some(places)
+    and any place in places { place == at }
+}
+
+// That cue sets the reaction off. Any other that does is later, or else has a defeated target where
+// this one's stands. And this one's is only defeated if they all are.
+spec fn is_first_choice(
+  fighters: [Fighter],
+  owner: Int,
+  reaction: Reaction,
+  cues: [Cue],
+  at: Int,
+) -> Bool {
+  chosen = cues.get(at) else return false
+  is_answerable(fighters, owner, reaction, chosen) and every place, other in cues {
+    if is_answerable(fighters, owner, reaction, other) {
+      if has_fallen_target(fighters, reaction, chosen) {
+        place >= at and has_fallen_target(fighters, reaction, other)
+      } else {
+        place >= at or has_fallen_target(fighters, reaction, other)
+      }
+    }
+  }
+}
+
+spec fn is_answerable(fighters: [Fighter], owner: Int, reaction: Reaction, cue: Cue) -> Bool {
+  waits_for(fighters, owner, reaction, cue) and not is_silenced(fighters, owner, cue)
+}
+
 // Whether one of the cues sets off a reaction that its standing owner has yet to use.
 spec fn is_awaited(scene: Scene, rules: Rules, holding: Holding, cues: [Cue]) -> Bool {
   owner = scene.fighters.get(holding.owner) else return false
@@ -610,6 +720,31 @@ proof fn answer_lasts(rules: Rules, before: Scene, after: Scene, task: Task) {
     }
   }
 
+  prove 0
+    <= holding.stacks(after.account.ended_since(name, cue.event))
+    <= holding.stacks(before.account.ended_since(name, cue.event))
+}
+
+proof fn stops_last(rules: Rules, before: Scene, after: Scene, tasks: [Task]) {
+  require after.follows(rules, before)
+  require every pair in before.account.fired { after.account.fired.has(pair) }
+
+  claim every task in tasks {
+    not is_stopped(rules, before, task) or is_stopped(rules, after, task)
+  } by {
+    stop_lasts(rules, before, after, task)
+  }
+}
+
+proof fn stop_lasts(rules: Rules, before: Scene, after: Scene, task: Task) {
+  require after.follows(rules, before)
+  require every pair in before.account.fired { after.account.fired.has(pair) }
+
+  claim if is_stopped(rules, before, task) { is_stopped(rules, after, task) }
+
+  :react(holding, cue) = task else return
+  owner = before.fighters.get(holding.owner) else return
+  name = owner.creature.name
   prove 0
     <= holding.stacks(after.account.ended_since(name, cue.event))
     <= holding.stacks(before.account.ended_since(name, cue.event))
