@@ -42,7 +42,7 @@ fn Agenda.add(edit self, scene: Scene, rules: Rules, tasks: [Task]) {
     if task is :react(holding, _) {
       edit places = @places.get_or_insert((holding.owner, holding.reaction), [])
 
-      // Or they'd pile up in a brawl.
+      // In a brawl, one that keeps being set off afresh would otherwise leave a long list to check.
       places.retain(at => might_yet_fire(scene, rules, @tasks[at]))
       places.push(@tasks.size)
     }
@@ -321,13 +321,7 @@ fn responses(scene: Scene, rules: Rules, held: [Holding], cues: [Cue]) -> List<T
   }
 
   var tasks = List<Task>()
-  for done, holding in held {
-    invariant every at in 0..done {
-      if is_awaited(scene, rules, held[at], cues) {
-        any task in tasks { task is :react(own, _) and own == held[at] }
-      }
-    }
-
+  for holding in held {
     cue = cue_to_answer(scene, holding, rules.reaction(holding.reaction), cues) else continue
     tasks.push(:react(holding, cue))
   }
@@ -784,8 +778,10 @@ proof fn settling_answers(
   bearer = before.fighters[owner]
   is_actor = owner == ending.subject
   if scene.account.fired.has((bearer.creature.name, name)) {
+    // It was one of the tasks, so it had its count.
     prove is_new_ending_firing(rules, scene.account, before.account, bearer.creature.name, name)
   } else {
+    // If it wasn't a task, it had no stacks to begin with.
     gone = scene.account.ended_since(bearer.creature.name, ending.event)
     prove stacks_giving(bearer, name, is_actor, gone) <= stacks_giving(bearer, name, is_actor, [])
   }

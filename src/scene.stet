@@ -104,6 +104,7 @@ pub fn Scene.land(edit self, rules: Rules, step: Step, act: Act) -> List<Cue> {
     invariant every place: Size { took_hold.has(place) == @shows_hold(old self, step, place) }
     invariant done > 0 or (identical(self, old self) and cues.is_empty())
 
+    spec earlier = self
     first_event = @account.events.size
     has_taken_hold = @land_on(
       rules,
@@ -114,6 +115,20 @@ pub fn Scene.land(edit self, rules: Rules, step: Step, act: Act) -> List<Cue> {
     )
     if has_taken_hold { took_hold.push(subject) }
     note_ended_charms(edit @account, @fighters[subject], first_event, step_start)
+
+    // The step's earlier events were about other creatures, which are as it left them.
+    prove every id in step_start..first_event {
+      @account.events[id] == earlier.account.events[id]
+        and @account.events[id].creature != @fighters[subject].creature.name
+    }
+
+    // Nobody else has this one's name.
+    prove every place, other in @fighters {
+      place == subject
+        or (identical(other, earlier.fighters[place])
+          and other.creature.name != @fighters[subject].creature.name)
+    }
+
     for event in first_event..@account.events.size {
       trigger = trigger_of(@account.events[event].change) else continue
       cues.push(Cue { trigger, subject, instigator: act.user, event })
