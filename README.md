@@ -84,6 +84,12 @@ battle, so store those to restore or replay one.
 5. Reactions to the end of the turn fire, such as poison. Then the actor's charms that have had their
    last turn wear off.
 
+Of one step's events, a reaction answers the first whose target still stands, or else the first. While it
+waits and could still fire, later events don't set it off again. If it has steps, and all but its riders are
+`ToTarget`, it doesn't fire while that target is defeated, and is saved for later. A charm reacts to the very
+step that breaks it or uses up its last stack, but if a later step does that while the reaction waits, it
+counts as a dispel.
+
 Once two creatures have each had two turns since either's speed changed, they keep a steady rhythm. If
 they're equally fast they alternate, and one that's twice as fast has two turns to each of the other's.
 A new speed takes effect at the end of a tick, so that rounding may settle which of two nearly level
@@ -200,11 +206,15 @@ is only tested.
 
 - **A renewed charm still fires at the end of the turn.** It counts as many stacks as the actor began the
   turn with, however often it's renewed, and never more. A stack that's lost in another way takes at most one
-  from that count, and a dispel while the reaction waits takes them all. Each charm's reaction to that turn's
-  end then fires, unless no stack counts, its bearer is defeated or the battle is over. Its `times` is the
-  stacks that count, and at most one more if the reaction is innate too.
-- **A dispel stops a waiting reaction** if it takes all of the charms that gave it, and it isn't
-  innate. **A decided battle stops one that answers a turn's end.** Neither is then in the account, or used up.
+  from that count, and the charm's end while the reaction waits takes them all. Each charm's reaction to that
+  turn's end then fires, unless no stack counts, its bearer is defeated, it's only for a defeated target or the
+  battle is over. Its `times` is the stacks that count, and at most one more if the reaction is innate too.
+- **A waiting reaction is stopped** if later steps have dispelled, broken or wholly used up all of the charms
+  that gave it, and it isn't innate. So is one that's only for a defeated target, and one that answers a turn's
+  end once the battle is decided. None of those is then in the account, or used up.
+- **Of one step's events, a reaction picks the first whose target stands,** or else the first.
+- **A reaction that's waiting and could still fire isn't set off again.** That it then fires in its own place
+  is only tested, and so is that a later step does set off one that couldn't.
 - **Equally fast creatures alternate,** once each has had two turns at that speed, wherever they start
   and whatever the others do.
 - **A step's recipients are the standing creatures that it names.**

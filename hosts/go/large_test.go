@@ -32,6 +32,21 @@ func TestAHugeChainEnds(t *testing.T) {
 	expectEqual(t, counts, map[Kind]int{TurnBegan: 1, Used: 1, Reacted: size, Hurt: (size + 1) * size / 2, TurnEnded: 1})
 }
 
+// Each of these defeats the last to strike, and so sets off afresh all of those that are waiting.
+func TestAHugeFeudIsNeverSpentOnTheDefeated(t *testing.T) {
+	const size = 1000
+	setup := brawl(size)
+	setup.Creatures[0].Reactions = nil
+	setup.Reactions[0].Target = TheInstigator
+	setup.Reactions[0].Steps = []Step{{Effect: Damage(Dice{Plus: 1_000_000_000})}}
+	turn := must(start(t, setup).Play(Action{Actor: "0", Ability: "Blast"}))
+	counts := map[Kind]int{}
+	for _, event := range turn.Events {
+		counts[event.Kind]++
+	}
+	expectEqual(t, [2]int{counts[Reacted], counts[Defeated]}, [2]int{size - 1, size - 1})
+}
+
 func TestTheLargestNumbersDontOverflow(t *testing.T) {
 	const most = 1_000_000_000
 	dice := Dice{Count: 255, Sides: 65_535, Plus: 1<<32 - 1}
