@@ -261,7 +261,7 @@ returns `ErrAborted` from then on, and the others carry on.
 ## Speed
 
 From Go, a duel's turn takes about 20 µs. When everyone reacts to everyone by hitting every enemy, a
-turn takes 0.1 ms with 8 creatures, 16 ms with 100, and 5 s (half a million events) with 1,000.
+turn takes 0.1 ms with 8 creatures, 16 ms with 100, and 2 s (half a million events) with 1,000.
 A charm's reaction takes time with the square of its stacks: 15 ms for 1,000 stacks, and 1.5 s for 10,000.
 Each blow adds up all the modifiers of all its user's and its recipient's stacks.
 Nothing limits a setup's size, so take setups from your own content and not from players.

@@ -28,17 +28,20 @@ type Agenda {
   }
 
 // Puts some tasks ahead of all the others, to be done in the order given.
-fn Agenda.add(edit self, scene: Scene, rules: Rules, tasks: [Task]) {
+fn Agenda.add(edit self, scene: Scene, rules: Rules, take tasks: List<Task>) {
   // Only this makes a reaction wait, so none that could still fire is ever taken over.
   proved require every task in tasks { not takes_over(rules, scene, @tasks, task) }
 
   claim if (old self).is_indexed(rules, scene) { @is_indexed(rules, scene) }
-  claim @tasks == old @tasks + tasks.reversed()
+  claim @tasks == old @tasks + (old tasks).reversed()
   claim every act: EventId {
-    steps_among(@tasks, act) == steps_among(old @tasks, act) + steps_among(tasks, act)
+    steps_among(@tasks, act) == steps_among(old @tasks, act) + steps_among(old tasks, act)
   }
 
-  for task in reverse tasks {
+  while tasks.pop() is some(task) {
+    decreases tasks.size
+    invariant @tasks + tasks.reversed() == old @tasks + (old tasks).reversed()
+
     if task is :react(holding, _) {
       edit places = @places.get_or_insert((holding.owner, holding.reaction), [])
 
@@ -267,7 +270,6 @@ fn fire(edit scene: Scene, rules: Rules, holding: Holding, cue: Cue) -> List<Tas
 fn times_to_fire(scene: Scene, rules: Rules, holding: Holding, cue: Cue) -> Size {
   owner = scene.fighters[holding.owner]
   if not can_answer(scene.fighters, holding.owner, cue) { return 0 }
-  if scene.account.has_fired(owner.creature.name, holding.reaction) { return 0 }
 
   // A winner isn't robbed by its own poison.
   if cue.trigger is :turn_ended and is_decided(scene.fighters) { return 0 }
@@ -275,6 +277,7 @@ fn times_to_fire(scene: Scene, rules: Rules, holding: Holding, cue: Cue) -> Size
   reaction = rules.reaction(holding.reaction)
   target = scene.fighters[cue.party(reaction.target)]
   if not target.is_standing() and reaction.needs_target() { return 0 }
+  if scene.account.has_fired(owner.creature.name, holding.reaction) { return 0 }
 
   stacks = holding.shares.sum(share => {
     is_gone = scene.account.has_ended(owner.creature.name, share.charm, since: cue.event)
@@ -306,22 +309,22 @@ fn can_answer(fighters: [Fighter], owner: Size, cue: Cue) -> Bool {
 }
 
 // Pairs each reaction that the cues set off with the one that it answers.
-fn responses(scene: Scene, rules: Rules, held: [Holding], cues: [Cue]) -> List<Task> {
+fn responses(scene: Scene, rules: Rules, take held: List<Holding>, cues: [Cue]) -> List<Task> {
   claim every task in result {
     task is :react(holding, cue)
-      and held.has(holding)
+      and (old held).has(holding)
       and cues.has(cue)
       and rules.reactions.get(holding.reaction)?.trigger == cue.trigger
   }
 
-  claim every holding in held {
+  claim every holding in old held {
     if is_awaited(scene, rules, holding, cues) {
       any task in result { task is :react(own, _) and own == holding }
     }
   }
 
   var tasks = List<Task>()
-  for holding in held {
+  for holding in take held {
     cue = cue_to_answer(scene, holding, rules.reaction(holding.reaction), cues) else continue
     tasks.push(:react(holding, cue))
   }
