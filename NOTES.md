@@ -12,50 +12,44 @@ None.
 3. If my action is refused, I've spent nothing: no mana, no turn and no dice.
 4. Previewing a turn never changes what the dice roll later.
 5. Nobody acts ahead of a creature whose turn comes sooner, and the defeated get no turns.
-6. Every change is in the turn's account, and points back to what caused it.
-7. If I begin my turn with a charm, having it renewed during that turn never changes how many times
-   it acts at that turn's end, unless I've lost a stack some other way.
-8. While our speeds stay equal and unchanged, and once we've each had two turns at them, my enemy and I alternate.
-9. Once my charm is dispelled, no reaction fires for the stacks that went.
-10. When my charm is renewed, my reactions are in the same order just after as just before.
-11. While I'm immune to a kind, I lose no health or shield to it, and while I'm immune to a charm, I
+6. While our speeds stay equal and unchanged, and once we've each had two turns at them, my enemy and I alternate.
+7. Every change is in the turn's account, and points back to what caused it.
+8. Renewing my charm never changes the order of my reactions. If I began my turn with that charm, nor does a renewal in
+   that turn change how many times it acts at the turn's end, unless I've lost a stack some other way.
+9. Once my charm has been dispelled, broken or wholly used up, the stacks that went answer nothing but the step that
+   broke them or used them up.
+10. While my reaction waits and could still fire, no later event takes it over.
+11. If all my reaction's steps go to its target, it's never spent on the defeated.
+12. While I'm immune to a kind, I lose no health or shield to it, and while I'm immune to a charm, I
     gain no stack of it.
-12. Lowering one of my modifiers to damage taken never makes the same roll hurt me more. That has no exception, and
+13. Lowering one of my modifiers to damage taken never makes the same roll hurt me more. That has no exception, and
     is about one blow, not a whole ability.
-13. If my step takes hold on nobody, none of its riders land.
-14. A blow that passes my shield by takes nothing from that shield.
-15. Whether a blow passes my shield by never depends on my other shields, or on the health that I have left.
-16. A setup with no thresholds plays just as it would if there were no such thing, dice included.
-17. If all my reaction's steps go to its target, it's never spent on the defeated.
-18. While my reaction waits and could still fire, no later event takes it over.
-19. Once my charm has broken or been wholly used up, the stacks that went answer nothing but the step that ended them.
+14. A blow that passes my shield by takes nothing from it. Whether it passes never depends on my other shields, or on
+    the health that I have left.
+15. If my step takes hold on nobody, none of its riders land.
 
 ## Other rules
 Time
 - Charms' speed percentages add up, and the result stays between 10% and 1,000% of the creature's own speed.
-- Turns that are due in one tick go by the exact instant within it when each wait ran out, at the speeds
-  that the creatures had during that tick. Only if that's the very same instant does the roster decide.
-- What a creature covers in the rest of that tick counts toward its next turn, at the speed it had then.
-- A change of speed only affects what's left of the wait. It never reorders turns that are already due.
+- Turns that are due in one tick go by the exact instant within it when each wait ran out, at the speeds that the
+  creatures had during that tick. What a creature covers in the rest of the tick counts toward its next turn, at that speed.
+- A change of speed only affects what's left of the wait.
 - The battle ends after a turn that leaves no two enemies standing. If nobody stands, it's a draw. There's no limit on turns.
 - Once no two enemies stand, no further reaction to the end of that turn fires, whoever owns it. The one under way is
   finished, with all that it sets off, so a dying enemy's burst can still make a draw. Charms still wear off.
 
 Charms
-- The turn in which a stack is gained isn't one of its turns, even if it replaces another.
+- The turn in which a stack is gained isn't one of its turns, even if it replaces another. Turns that are spent asleep
+  or casting do count.
 - A stack that's gained in its bearer's turn sits out the end of that turn, unless it replaces one that
   would have reacted.
-- Turns that are spent asleep or casting count toward a charm's turns.
-- Each stack has its own count. At the charm's limit a new one replaces the oldest, and a dispel ends them all.
-- The shields that a blow meets absorb it oldest first, whatever its kind. Damage that's wholly absorbed wakes nobody,
-  and isn't being hurt.
 - A charm's reaction is its bearer's act. So poison's instigator is its victim, and poison can wake a sleeper.
 
 Abilities
 - Falling asleep, defeat and an interrupt all cancel a cast, and its mana isn't given back. Damage alone doesn't.
 - Once its first step has landed, only the user's defeat stops the rest of an ability or a reaction.
 - An ability whose target is defeated before it lands fizzles, with all of its steps.
-- Nothing lands on the defeated, so nobody can be revived.
+- Nothing lands on the defeated, not even a rider to the user, so nobody can be revived.
 - An event's amount is what was really lost or gained. A step that changes nothing says "unaffected".
 
 Modifiers and immunities
@@ -64,47 +58,39 @@ Modifiers and immunities
   its owner's defeat only has the innate ones, since the charms have faded.
 - The account gives the percentages even if they cancel out, or the roll is 0.
 - A step rolls to miss an immune recipient, but rolls no amount for it.
-- Immunity to a charm doesn't stop a dispel of it, so an ally can wake a sleeper that's wary of more sleep.
 
-Thresholds
-- A blow's weight is its roll times the percentage that it's dealt at, rounded down. It meets the shields whose
-  thresholds are no more than that, and passes the others by. The bearer's modifiers to damage taken don't count.
-- A blow weighs at least 1, so none passes a threshold of 1, even if only a weakness makes it do any damage.
-- A blow that passes a shield by is still a wound. So it ends that charm if the charm breaks on damage, or if it
-  defeats the bearer.
+Shields
+- Shields absorb damage of any kind. Damage that's wholly absorbed wakes nobody, and isn't being hurt.
+- A blow's weight is its roll times the percentage that it's dealt at, rounded down, and is at least 1. So none passes
+  a threshold of 1, even if only a weakness makes it do any damage.
+- A blow that passes a shield by still ends that charm if the charm breaks on damage, or if it defeats the bearer.
 
 Riders
 - Renewing a charm takes hold. A dispel or an interrupt takes hold if it ends something.
-- "A rider to the user" is one whose recipient is `user`. One to allies or to the target only reaches the
-  user if the step took hold on the user.
-- A rider doesn't land on the defeated either, even if it's to the user.
+- A rider to allies or to the target only reaches the user if the step took hold on the user.
 
-Reactions
+The order of reactions
 - A creature's innate reactions fire before those of its charms. A reaction that several stacks give has the first one's place.
 - A stack that replaces another, in anyone's turn, takes that one's place in the order for good, and hands it on if it's
   replaced too. Any other new stack goes last. Which stack is replaced next, which shield absorbs first, the stacks'
   numbers and their order in the status go by when each was gained.
-- What can react is settled before a step lands. So a charm can react to the blow that ends it, and a sleeper doesn't counter the blow that wakes it.
-- But if a charm is dispelled while its reaction waits, none of its stacks count toward that firing, even
-  if it's put back meanwhile. A dispel that finds no stack to end changes nothing.
-- If a later step breaks that charm, or uses up the last stack that its bearer has, that counts just as a dispel does.
-  Until then, a stack that's used up while the reaction waits still counts.
-- That reaction still fires, in the place where it was waiting, for its owner's other charms or if it's innate.
-  With nothing left it doesn't fire, isn't in the account and isn't used up. One that has already fired finishes.
+
+Who can react
+- What can react is settled before a step lands. So a charm can react to its bearer's defeat, and a sleeper doesn't
+  counter the blow that wakes it.
 - A sleeper's innate reactions don't fire, but its charms' do.
 - The defeated only react to their own defeat.
-- Of the events of one step that set a reaction off, it answers the first whose target still stands once that step
-  has landed, or else the first.
-- A reaction that has steps, and whose steps other than riders all go to `target`, doesn't fire while its target is
-  defeated, whatever its trigger. It then isn't in the account, and isn't used up.
-- A waiting reaction fires in its own place, for its own event. A later step only sets it off afresh if it couldn't fire
-  as things stand once that step has landed.
+- A reaction is used up when it fires, even if its steps miss. One that has fired finishes, even if its charm ends.
+
+Reactions that wait
+- If a later step dispels a charm, breaks it or uses up its bearer's last stack of it, none of its stacks count toward a
+  reaction that's waiting, even if the charm is put back meanwhile. A dispel that finds no stack to end changes nothing.
+- A shield's spent stacks still count toward a waiting reaction, until the bearer's last stack of that charm is used up.
+- A waiting reaction fires in its own place, for its own event, and for whatever still gives it, whether that's its
+  owner's nature or other charms. With nothing left it doesn't fire, isn't in the account and isn't used up.
+- A later step only sets it off afresh if it couldn't fire as things stand once that step has landed.
 - An innate reaction keeps its place while its owner sleeps, even if it's set off afresh. So it fires there if its owner
   has woken by then, and it hasn't fired already.
-- A reaction is used up when it fires, even if its steps miss.
-
-Previews
-- The caller chooses a preview's luck: the real rolls, or low, average or high ones that give nothing away.
 
 Setups
 - Names are matched exactly. A setup is refused if one is empty, undefined, defined twice or in a list twice, or if there's only one team.
