@@ -2,7 +2,10 @@ import ../src/action { Action, Refusal }
 import ../src/battle { Battle }
 import ../src/dice { Dice }
 import ../src/rules { Ability, Creature, Setup, Step }
-import ./helpers { damage, fighter, heal, hero, monster, pass, pass_turns, start, story, use }
+import ./arena { ally, ann_uses, arena, foe }
+import ./helpers {
+  damage, fighter, heal, hero, monster, next_name, pass, pass_turns, start, story, use,
+}
 
 fn skirmish() -> Battle {
   start(Setup {
@@ -71,6 +74,17 @@ test "the last team standing wins, and a defeated user's other steps are dropped
   use(edit battle, "Fumble", "Imp")
   expect battle.winner() == "monsters" and fighter(battle, "Imp").health == 20
   expect battle.play(Action { actor: "Imp" }) fails :battle_over
+}
+
+test "a battle of three teams goes on until only one is left" {
+  imp = Creature { ..foe("Imp"), health: 10 }
+  wolf = Creature { ..foe("Wolf"), team: "wolves", health: 15 }
+  var battle = arena([damage(10, :enemies)], [ally("Ann"), imp, wolf])
+  ann_uses(edit battle, target: "Wolf")
+  expect battle.fighters.map(one => one.health) == [100, 0, 5]
+  expect battle.winner() is none and next_name(battle) == "Wolf"
+  ann_uses(edit battle, target: "Wolf")
+  expect battle.winner() == "heroes"
 }
 
 test "it's a draw if nobody is left" {

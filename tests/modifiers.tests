@@ -2,7 +2,7 @@ import ../src/action { Action }
 import ../src/dice { Dice, Luck }
 import ../src/rules { Ability, Charm, Creature, DamageChange, Modifier, Reaction, Step }
 import ./arena { ally, ann_uses, arena, foe, outcome, put_on }
-import ./helpers { damage, deal, fighter, heal, pass, story, use }
+import ./helpers { apply, damage, deal, fighter, heal, pass, story, use }
 
 fn to_all(percent: DamageChange) -> Modifier { Modifier { percent } }
 fn to_fire(percent: DamageChange) -> Modifier { Modifier { percent, damage_kind: "fire" } }
@@ -94,6 +94,24 @@ test "a recipient's charm counts for the blow that ends it, and not for the next
     Imp loses 10 health, and has 90.
     Imp's Brittle breaks.
     Imp loses 5 health, and has 85.
+    """
+}
+
+test "a resistance can cost health over two steps, by sparing a charm that would have broken" {
+  brittle = Charm { name: "Brittle", turns: 9, breaks_on_damage: true, damage_taken: [to_all(50)] }
+  steps: List<Step> = [apply("Brittle"), deal(1, "fire"), damage(50)]
+  var plain = arena(steps, charms: [brittle])
+  ann_uses(edit plain)
+  expect fighter(plain, "Imp").health == 49
+
+  var resistant = arena(steps, pair(taken: [to_fire(-60)]), charms: [brittle])
+  expect ann_uses(edit resistant) == """
+    Imp gains Brittle for 9 turns.
+    Imp faces 0 fire damage: a roll of 1, dealt at 100% and taken at 90%.
+    Imp is unaffected.
+    Imp faces 75 damage: a roll of 50, dealt at 100% and taken at 150%.
+    Imp loses 75 health, and has 25.
+    Imp's Brittle breaks.
     """
 }
 

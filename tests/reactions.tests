@@ -1,5 +1,6 @@
 import ../src/battle { Battle }
-import ../src/rules { Ability, Charm, Creature, Name, Reaction, Relation, Setup }
+import ../src/rules { Ability, Charm, Creature, Name, Reaction, Recipient, Relation, Setup }
+import ./arena { ally, ann_uses, arena, foe, put_on }
 import ./helpers {
   apply, damage, fighter, firings, heal, hero, monster, pass, pass_turns, start, story, use,
 }
@@ -192,4 +193,77 @@ test "a winning aura finishes and wears off, and its ally's reaction doesn't fir
     6 Ann loses 1 health, and has 19. [3]
     7 Ann's Aura wears off. [2]
     """
+}
+
+test "a counter answers its owner's own poison, unless it only answers enemies" {
+  anyone = Reaction { name: "Riposte", trigger: :hurt, target: :instigator, steps: [damage(5)] }
+  (riposte, health) = each((Reaction { ..anyone, instigator: :enemy }, 96), (anyone, 91))
+  var battle =
+    arena([apply("Poison")], [ally("Ann"), knowing(foe("Imp"), ["Riposte"])], reactions: [riposte])
+  ann_uses(edit battle)
+  expect firings(pass(edit battle)).has("Imp's Riposte fires.") == (riposte == anyone)
+  expect fighter(battle, "Imp").health == health
+}
+
+test "sleep stops an innate reaction to the sleeper's own defeat, but not a charm's" {
+  is_innate = each(true, false)
+  imp = Creature { ..foe("Imp"), health: 5, reactions: if is_innate { ["Burst"] } else { [] } }
+  var battle = arena(
+    [apply("Sleep"), damage(5)],
+    [ally("Ann"), imp],
+    charms: [
+      Charm { name: "Sleep", turns: 9, sleeps: true },
+      Charm { name: "Bomb", turns: 9, reactions: ["Burst"] },
+    ],
+    reactions: [Reaction { name: "Burst", trigger: :defeated, steps: [damage(7, :enemies)] }],
+  )
+  if not is_innate { put_on(edit battle, "Imp", ["Bomb"]) }
+  fired = firings(use(edit battle, "Try", "Imp")).join(" ")
+  expect (fired, fighter(battle, "Ann").health)
+    == if is_innate { ("", 100) } else { ("Imp's Burst fires.", 93) }
+}
+
+test "healing that changes nothing sets nothing off" {
+  var battle = arena(
+    [heal(3), damage(10), heal(3), heal(3)],
+    [ally("Ann"), knowing(foe("Imp"), ["Thanks"])],
+    reactions: [Reaction { name: "Thanks", trigger: :healed, steps: [heal(1)] }],
+  )
+  expect story(use(edit battle, "Try", "Imp")) == """
+    0 Ann's turn begins.
+    1 Ann uses Try on Imp. [0]
+    2 Imp is unaffected. [1]
+    3 Imp loses 10 health, and has 90. [1]
+    4 Imp regains 3 health, and has 93. [1]
+    5 Imp's Thanks fires. [4]
+    6 Imp regains 1 health, and has 94. [5]
+    7 Imp regains 3 health, and has 97. [1]
+    8 Ann's turn ends. [0]
+    """
+}
+
+test "a reaction to its owner's defeat can't heal its owner" {
+  (to, last_line) = each((Recipient.target, ""), (Recipient.user, "\nImp's Rally fires."))
+  var battle = arena(
+    [damage(5)],
+    [ally("Ann"), Creature { ..foe("Imp"), health: 5, reactions: ["Rally"] }],
+    reactions: [Reaction { name: "Rally", trigger: :defeated, steps: [heal(10, to)] }],
+  )
+  expect ann_uses(edit battle) == "Imp loses 5 health, and has 0.\nImp is defeated.{last_line}"
+  expect battle.winner() == "heroes" and fighter(battle, "Imp").health == 0
+}
+
+test "a charm that spreads stays within its limit on stacks, so its turns stay short" {
+  var battle = arena(
+    [apply("Plague")],
+    [ally("Ann"), foe("Imp"), foe("Imp 2"), foe("Imp 3"), foe("Imp 4")],
+    charms: [Charm { name: "Plague", turns: 3, max_stacks: 3, reactions: ["Spread"] }],
+    reactions: [
+      Reaction { name: "Spread", trigger: :turn_ended, steps: [apply("Plague", :allies)] },
+    ],
+  )
+  var longest = use(edit battle, "Try", "Imp").events.size
+  while battle.turns_played < 100 { longest = max(longest, pass(edit battle).events.size) }
+  expect longest == 28
+  expect battle.fighters.map(one => one.stacks.size) == [0, 3, 3, 3, 3]
 }

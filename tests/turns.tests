@@ -1,7 +1,8 @@
 import ../src/action { Action }
 import ../src/battle { Battle }
-import ../src/rules { Setup }
-import ./helpers { hero, monster, pass, pass_turns, story }
+import ../src/rules { Creature, Setup }
+import ./arena { ally, arena, foe }
+import ./helpers { damage, fighter, hero, monster, pass, pass_turns, story }
 
 test "a faster creature has more turns" {
   var battle = Battle(Setup { creatures: [hero("Ann", 100), monster("Imp", 150)] })
@@ -24,6 +25,14 @@ test "nobody can act out of turn" {
   var battle = Battle(Setup { creatures: [hero("Ann"), monster("Imp")] })
   expect battle.play(Action { actor: each("Imp", "Nobody", "") }) fails :not_your_turn
   expect pass_turns(edit battle, 2) == "Ann Imp"
+}
+
+test "an action that's sent again is played again, for as long as its actor is next" {
+  var battle = arena([damage(5)], [Creature { ..ally("Ann"), speed: 300 }, foe("Imp")])
+  action = Action { actor: "Ann", ability: "Try", target: "Imp" }
+  for _ in 0..3 { _ = battle.play(action) }
+  expect battle.play(action) fails :not_your_turn
+  expect fighter(battle, "Imp").health == 85
 }
 
 test "a battle needs two teams, and a different name for each creature" {
