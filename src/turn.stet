@@ -7,6 +7,7 @@ import ./fighter { Cast, names_of }
 import ./landings { allowance }
 import ./rules { Name, Rules, are_distinct }
 import ./scene { Act, Cue, Scene, stretches_join }
+import ./turn_ends { has_answered_ending, saves_ending_reactions }
 
 pub fn run(edit scene: Scene, rules: Rules, actor: Size, choice: Choice?) {
   proved require scene.is_turn_of(actor)
@@ -31,7 +32,7 @@ pub fn run(edit scene: Scene, rules: Rules, actor: Size, choice: Choice?) {
   // Every turn reaches its end, and with none of the reactions to that used up.
   claim react_to_ending.calls.size == 1
   claim before react_to_ending(late, _, _) {
-    chain.saves_ending_reactions(rules, late.account, old scene.account)
+    saves_ending_reactions(rules, late.account, old scene.account)
   }
 
   // Each charm reaches the end of the turn with as many active stacks as the actor began with,
@@ -69,7 +70,7 @@ fn take_action(edit scene: Scene, rules: Rules, actor: Size, choice: Choice?) {
   claim scene.lands_nothing_extra(rules, old scene)
   claim scene.follows(rules, old scene)
 
-  claim chain.saves_ending_reactions(rules, scene.account, old scene.account)
+  claim saves_ending_reactions(rules, scene.account, old scene.account)
   claim if choice is some(chosen) { has_begun(scene, old scene, chosen) }
 
   name = scene.fighters[actor].creature.name
@@ -104,7 +105,7 @@ fn react_to_ending(edit scene: Scene, rules: Rules, actor: Size) -> EventId {
     event: old scene.account.events.size,
   }
 
-  claim chain.has_answered_ending(rules, scene, old scene, ended)
+  claim has_answered_ending(rules, scene, old scene, ended)
 
   ending = scene.account.record(turn_start, scene.fighters[actor].creature.name, :turn_ended)
   cue = Cue { trigger: :turn_ended, subject: actor, instigator: actor, event: ending }
@@ -140,7 +141,7 @@ fn release_if_ready(edit scene: Scene, rules: Rules, user: Size, event: EventId)
   )
   claim scene.follows(rules, old scene)
 
-  claim chain.saves_ending_reactions(rules, scene.account, old scene.account)
+  claim saves_ending_reactions(rules, scene.account, old scene.account)
 
   cast = scene.fighters[user].cast else panic("the user is casting")
   if cast.turns_left > 0 { return }

@@ -1,0 +1,141 @@
+// Terms for claiming that each charm answers the end of a turn, once for each stack that should.
+
+import ./account { Account, EventId }
+import ./cues { is_due }
+import ./fighter { Fighter, has_no_enemies, names_of }
+import ./holdings { has_by_nature, is_held, stacks_giving }
+import ./rules { Name, Rules, Trigger, are_distinct }
+import ./scene { Cue, Scene }
+import ./stops { is_firing, is_for_the_defeated, is_settled, shows_firing }
+import ./task { Task }
+
+pub spec fn has_answered_ending(rules: Rules, scene: Scene, before: Scene, ending: Cue) -> Bool {
+  every owner in 0..before.fighters.size {
+    every name: Name { has_answered(rules, scene, before, ending, owner, name) }
+  }
+}
+
+// A charm's reaction to the end of a turn has fired, once for each stack that was ready and whose
+// charm hadn't ended by then, and at most once more if it's innate too. Only its bearer's defeat,
+// that of a target it needs, the battle's end or having no such stack left can have stopped it.
+pub spec fn has_answered(
+  rules: Rules,
+  scene: Scene,
+  before: Scene,
+  ending: Cue,
+  owner: Int,
+  name: Name,
+) -> Bool {
+  bearer = before.fighters.get(owner) else return true
+  if not is_due(rules, before, ending, owner, name) { return true }
+  is_actor = owner == ending.subject
+  ending.event < scene.account.events.size
+    and if scene.account.fired.has((bearer.creature.name, name)) {
+      has_fired_for_stacks(scene.account, bearer, name, is_actor, ending.event)
+    } else {
+      gone = scene.account.ended_since(bearer.creature.name, ending.event)
+      scene.fighters.get(owner)?.health == 0
+        or has_no_enemies(scene.fighters)
+        or is_for_the_defeated(rules, scene.fighters, name, ending)
+        or stacks_giving(bearer, name, is_actor, gone) == 0
+    }
+}
+
+spec fn has_fired_for_stacks(
+  account: Account,
+  bearer: Fighter,
+  reaction: Name,
+  is_actor: Bool,
+  ending: EventId,
+) -> Bool {
+  name = bearer.creature.name
+  any id in ending..account.events.size {
+    stacks = stacks_giving(bearer, reaction, is_actor, account.ended_between(name, ending, id))
+    is_firing(account.events[id], name, reaction, stacks, has_by_nature(bearer, reaction))
+  }
+}
+
+// No reaction to the end of a turn has been used up since the earlier account.
+pub spec fn saves_ending_reactions(rules: Rules, account: Account, earlier: Account) -> Bool {
+  every creature: Name {
+    every reaction: Name {
+      not is_new_ending_firing(rules, account, earlier, creature, reaction)
+    }
+  }
+}
+
+spec fn is_new_ending_firing(
+  rules: Rules,
+  account: Account,
+  earlier: Account,
+  creature: Name,
+  reaction: Name,
+) -> Bool {
+  rules.reactions.get(reaction)?.trigger == Trigger.turn_ended
+    and account.fired.has((creature, reaction))
+    and not earlier.fired.has((creature, reaction))
+}
+
+// Each reaction to the end of a turn that has fired since was one of the tasks, and had its count.
+pub spec fn counts_ending_reactions(
+  rules: Rules,
+  scene: Scene,
+  before: Scene,
+  tasks: [Task],
+) -> Bool {
+  every creature: Name {
+    every reaction: Name {
+      if is_new_ending_firing(rules, scene.account, before.account, creature, reaction) {
+        any task in tasks {
+          task is :react(holding, cue)
+            and holding.reaction == reaction
+            and shows_firing(scene, holding, cue)
+            and scene.fighters[holding.owner].creature.name == creature
+        }
+      }
+    }
+  }
+}
+
+pub proof fn settling_answers(
+  rules: Rules,
+  scene: Scene,
+  before: Scene,
+  ending: Cue,
+  tasks: [Task],
+  owner: Int,
+  name: Name,
+) {
+  require 0 <= owner < before.fighters.size and are_distinct(names_of(before.fighters))
+  require ending.trigger is :turn_ended and ending.is_in(before.account)
+  require scene.follows(rules, before) and counts_ending_reactions(rules, scene, before, tasks)
+  require every task in tasks {
+    is_settled(rules, scene, task)
+      and task is :react(holding, cue)
+      and cue == ending
+      and holding.owner < before.fighters.size
+      and is_held(holding, before.fighters[holding.owner], holding.owner == ending.subject)
+  }
+
+  require if is_due(rules, before, ending, owner, name)
+      and before.fighters[owner].health > 0
+      and stacks_giving(before.fighters[owner], name, owner == ending.subject, []) > 0 {
+    any task in tasks {
+      task is :react(holding, _) and holding.owner == owner and holding.reaction == name
+    }
+  }
+
+  claim has_answered(rules, scene, before, ending, owner, name)
+
+  if not is_due(rules, before, ending, owner, name) { return }
+  bearer = before.fighters[owner]
+  is_actor = owner == ending.subject
+  if scene.account.fired.has((bearer.creature.name, name)) {
+    // It was one of the tasks, so it had its count.
+    prove is_new_ending_firing(rules, scene.account, before.account, bearer.creature.name, name)
+  } else {
+    // If it wasn't a task, it had no stacks to begin with.
+    gone = scene.account.ended_since(bearer.creature.name, ending.event)
+    prove stacks_giving(bearer, name, is_actor, gone) <= stacks_giving(bearer, name, is_actor, [])
+  }
+}
