@@ -1,10 +1,10 @@
 // What's left to do in a chain, with an index of the reactions that are waiting.
 
 import ./account { EventId }
-import ./firing { could_fire, might_yet_fire }
+import ./firing { can_fire_now, can_fire_now_or_on_waking }
 import ./rules { Name, Rules }
 import ./scene { Scene }
-import ./stops { is_live, is_stopped }
+import ./stops { is_ready, is_stopped }
 import ./task { Task, steps_among }
 
 pub type Agenda {
@@ -39,7 +39,7 @@ pub fn Agenda.add(edit self, scene: Scene, rules: Rules, take tasks: List<Task>)
       edit places = @places.get_or_insert((holding.owner, holding.reaction), [])
 
       // In a brawl, one that keeps being set off afresh would otherwise leave a long list to check.
-      places.retain(at => might_yet_fire(scene, rules, @tasks[at]))
+      places.retain(at => can_fire_now_or_on_waking(scene, rules, @tasks[at]))
       places.push(@tasks.size)
     }
 
@@ -71,7 +71,7 @@ pub fn Agenda.is_waiting(self, scene: Scene, rules: Rules, task: Task) -> Bool {
 
   task is :react(holding, _)
     and @places.get((holding.owner, holding.reaction)) is some(places)
-    and places.any(at => could_fire(scene, rules, @tasks[at]))
+    and places.any(at => can_fire_now(scene, rules, @tasks[at]))
 }
 
 // The rest is what the claims say about the agenda.
@@ -79,7 +79,7 @@ pub fn Agenda.is_waiting(self, scene: Scene, rules: Rules, task: Task) -> Bool {
 // The task would set off a reaction that's among those waiting, and could fire as things stand.
 pub spec fn takes_over(rules: Rules, scene: Scene, waiting: [Task], task: Task) -> Bool {
   any earlier in waiting {
-    key_of(earlier) == key_of(task) and is_live(rules, scene, earlier)
+    key_of(earlier) == key_of(task) and is_ready(rules, scene, earlier)
   }
 }
 

@@ -7,17 +7,17 @@
 
 import ./agenda { Agenda, takes_over }
 import ./causes { is_called_for }
-import ./cues { cue_to_answer, is_awaited }
+import ./cues { cue_to_answer, is_silenced, is_unused_match }
 import ./fighter { names_of }
 import ./firing { fire, firing_uses_one_up, unfired }
 import ./holdings { Holding, holdings }
 import ./rules { Name, Rules, Step, are_distinct }
 import ./scene { Act, Cue, Scene }
-import ./stops { answers_last, is_settled, stops_last }
+import ./stops { is_owed, outcomes_last }
 import ./task { Task, are_warranted, pays_for }
 import ./turn_ends {
   counts_ending_reactions, has_answered, has_answered_ending, saves_ending_reactions,
-  settling_answers,
+  nothing_owed_means_answered,
 }
 
 // Lands an ability's steps, with all that they set off.
@@ -60,7 +60,7 @@ pub fn announce(edit scene: Scene, rules: Rules, cues: [Cue]) {
       }
     }
   } by {
-    settling_answers(rules, scene, old scene, cues[0], tasks, owner, name)
+    nothing_owed_means_answered(rules, scene, old scene, cues[0], tasks, owner, name)
   }
 }
 
@@ -69,7 +69,7 @@ fn resolve(edit scene: Scene, rules: Rules, tasks: [Task]) {
   proved require are_warranted(rules, scene.account, tasks)
   proved require are_distinct(names_of(scene.fighters))
 
-  claim every task in tasks { is_settled(rules, scene, task) }
+  claim every task in tasks { not is_owed(rules, scene, task) }
   claim counts_ending_reactions(rules, scene, old scene, tasks)
   claim pays_for(rules, scene, [], old scene, tasks)
   claim scene.follows(rules, old scene)
@@ -88,7 +88,7 @@ fn resolve(edit scene: Scene, rules: Rules, tasks: [Task]) {
     )
     invariant pending.is_indexed(rules, scene)
     invariant are_warranted(rules, scene.account, pending.tasks)
-    invariant every task in tasks { pending.tasks.has(task) or is_settled(rules, scene, task) }
+    invariant every task in tasks { pending.tasks.has(task) or not is_owed(rules, scene, task) }
     invariant every task in pending.tasks {
       if task is :react(_, cue) and cue.trigger is :turn_ended { tasks.has(task) }
     }
@@ -103,8 +103,8 @@ fn resolve(edit scene: Scene, rules: Rules, tasks: [Task]) {
       :react(holding, cue) => fire(edit scene, rules, holding, cue)
     }
 
-    proof answers_last(rules, before, scene, tasks)
-    proof stops_last(rules, before, scene, pending.tasks)
+    proof outcomes_last(rules, before, scene, tasks)
+    proof outcomes_last(rules, before, scene, pending.tasks)
     if task is :react(holding, _) {
       proof firing_uses_one_up(
         names,
@@ -136,7 +136,7 @@ fn land(edit scene: Scene, rules: Rules, step: Step, act: Act, pending: Agenda) 
 
   held = holdings(scene.fighters, none)
   cues = scene.land(rules, step, act)
-  proof stops_last(rules, old scene, scene, pending.tasks)
+  proof outcomes_last(rules, old scene, scene, pending.tasks)
   var tasks = responses(scene, rules, held, cues)
   tasks.retain(task => not pending.is_waiting(scene, rules, task))
   tasks
@@ -152,8 +152,11 @@ fn responses(scene: Scene, rules: Rules, take held: List<Holding>, cues: [Cue]) 
   }
 
   claim every holding in old held {
-    if is_awaited(scene, rules, holding, cues) {
-      any task in result { task is :react(own, _) and own == holding }
+    every cue in cues {
+      if is_unused_match(rules, scene, cue, holding.owner, holding.reaction)
+          and not is_silenced(scene.fighters, holding.owner, cue) {
+        any task in result { task is :react(own, _) and own == holding }
+      }
     }
   }
 

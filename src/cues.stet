@@ -14,11 +14,9 @@ pub fn cue_to_answer(scene: Scene, holding: Holding, reaction: Reaction, cues: [
   }
 
   claim if result is none {
-    (scene.fighters.get(holding.owner) is some(bearer)
-        and scene.account.fired.has((bearer.creature.name, holding.reaction)))
-      or every cue in cues {
-        not is_answerable(scene.fighters, holding.owner, reaction, cue)
-      }
+    has_used(scene, holding.owner, holding.reaction) or every cue in cues {
+      not is_candidate(scene.fighters, holding.owner, reaction, cue)
+    }
   }
 
   (fighters, owner) = (scene.fighters[..], holding.owner)
@@ -64,8 +62,8 @@ spec fn is_first_choice(
   at: Int,
 ) -> Bool {
   chosen = cues.get(at) else return false
-  is_answerable(fighters, owner, reaction, chosen) and every place, other in cues {
-    if is_answerable(fighters, owner, reaction, other) {
+  is_candidate(fighters, owner, reaction, chosen) and every place, other in cues {
+    if is_candidate(fighters, owner, reaction, other) {
       if has_fallen_target(fighters, reaction, chosen) {
         place >= at and has_fallen_target(fighters, reaction, other)
       } else {
@@ -75,20 +73,21 @@ spec fn is_first_choice(
   }
 }
 
-spec fn is_answerable(fighters: [Fighter], owner: Int, reaction: Reaction, cue: Cue) -> Bool {
-  waits_for(fighters, owner, reaction, cue) and not is_silenced(fighters, owner, cue)
+// The cue is one of those that the reaction chooses among.
+spec fn is_candidate(fighters: [Fighter], owner: Int, reaction: Reaction, cue: Cue) -> Bool {
+  matches_cue(fighters, owner, reaction, cue) and not is_silenced(fighters, owner, cue)
 }
 
-// Whether one of the cues sets off a reaction that its standing owner has yet to use.
-pub spec fn is_awaited(scene: Scene, rules: Rules, holding: Holding, cues: [Cue]) -> Bool {
-  owner = scene.fighters.get(holding.owner) else return false
-  reaction = rules.reactions.get(holding.reaction) else return false
-  owner.health > 0
-    and not scene.account.fired.has((owner.creature.name, holding.reaction))
-    and any cue in cues { waits_for(scene.fighters, holding.owner, reaction, cue) }
+// The reaction matches the cue, and the creature has yet to use it in this turn.
+pub spec fn is_unused_match(rules: Rules, scene: Scene, cue: Cue, owner: Int, name: Name) -> Bool {
+  0 <= owner < scene.fighters.size
+    and rules.reactions.get(name) is some(reaction)
+    and matches_cue(scene.fighters, owner, reaction, cue)
+    and not has_used(scene, owner, name)
 }
 
-spec fn waits_for(fighters: [Fighter], owner: Int, reaction: Reaction, cue: Cue) -> Bool {
+// The cue has the trigger, the subject and the instigator that the reaction names.
+spec fn matches_cue(fighters: [Fighter], owner: Int, reaction: Reaction, cue: Cue) -> Bool {
   reaction.trigger == cue.trigger
     and stands_as(fighters, owner, reaction.subject, cue.subject)
     and stands_as(fighters, owner, reaction.instigator, cue.instigator)
@@ -103,12 +102,9 @@ spec fn stands_as(fighters: [Fighter], owner: Int, relation: Relation, other: In
   }
 }
 
-// The cue sets that reaction off, and the creature has yet to use it.
-pub spec fn is_due(rules: Rules, scene: Scene, cue: Cue, owner: Int, name: Name) -> Bool {
+pub spec fn has_used(scene: Scene, owner: Int, reaction: Name) -> Bool {
   scene.fighters.get(owner) is some(bearer)
-    and rules.reactions.get(name) is some(reaction)
-    and waits_for(scene.fighters, owner, reaction, cue)
-    and not scene.account.fired.has((bearer.creature.name, name))
+    and scene.account.fired.has((bearer.creature.name, reaction))
 }
 
 pub spec fn has_fallen_target(fighters: [Fighter], reaction: Reaction, cue: Cue) -> Bool {

@@ -2,11 +2,11 @@
 
 import ./account { Event, Firing }
 import ./cues { can_answer }
-import ./fighter { has_no_enemies, is_decided }
+import ./fighter { is_decided }
 import ./holdings { Holding }
 import ./rules { Name, Rules }
 import ./scene { Act, Cue, Scene }
-import ./stops { is_for_the_defeated, is_live, is_settled, is_stopped, shows_firing }
+import ./stops { is_owed, is_ready, is_stopped, shows_firing }
 import ./task { Task, are_warranted, is_warranted, pays_for }
 
 // Returns the reaction's steps, unless something stopped it while it waited for earlier ones.
@@ -17,7 +17,7 @@ pub fn fire(edit scene: Scene, rules: Rules, holding: Holding, cue: Cue) -> List
 
   claim scene.follows(rules, old scene)
   claim are_warranted(rules, scene.account, result)
-  claim is_settled(rules, scene, :react(holding, cue))
+  claim not is_owed(rules, scene, :react(holding, cue))
   claim every creature: Name {
     every reaction: Name {
       if scene.account.fired.has((creature, reaction))
@@ -36,13 +36,8 @@ pub fn fire(edit scene: Scene, rules: Rules, holding: Holding, cue: Cue) -> List
     or (rules.reactions.has(holding.reaction)
       and has_added(old scene.account.fired, scene.account.fired, pair))
 
-  // A reaction leaves no trace, and isn't used up, if later steps have ended all that gave it, if
-  // it's only for the defeated, or if it would answer the end of a turn that has decided the
-  // battle.
-  spec gone = (old scene).account.ended_since(pair.0, cue.event)
-  claim if (holding.stacks(gone) == 0 and not holding.is_innate)
-      or is_for_the_defeated(rules, scene.fighters, holding.reaction, cue)
-      or (cue.trigger is :turn_ended and has_no_enemies(scene.fighters)) {
+  // One that isn't ready leaves no trace, and isn't used up.
+  claim if not is_ready(rules, old scene, :react(holding, cue)) {
     result.is_empty() and identical(scene, old scene)
   }
 
@@ -93,17 +88,17 @@ fn times_to_fire(scene: Scene, rules: Rules, holding: Holding, cue: Cue) -> Size
   stacks + if holding.is_innate and not owner.is_asleep() { 1 } else { 0 }
 }
 
-pub fn could_fire(scene: Scene, rules: Rules, task: Task) -> Bool {
-  claim result == is_live(rules, scene, task)
+pub fn can_fire_now(scene: Scene, rules: Rules, task: Task) -> Bool {
+  claim result == is_ready(rules, scene, task)
 
   task is :react(holding, cue) and times_to_fire(scene, rules, holding, cue) > 0
 }
 
 // A sleeper may wake, but all else that stops a reaction lasts for the rest of the turn.
-pub fn might_yet_fire(scene: Scene, rules: Rules, task: Task) -> Bool {
+pub fn can_fire_now_or_on_waking(scene: Scene, rules: Rules, task: Task) -> Bool {
   claim result or is_stopped(rules, scene, task)
 
-  could_fire(scene, rules, task)
+  can_fire_now(scene, rules, task)
     or (task is :react(holding, _)
       and holding.is_innate
       and scene.fighters[holding.owner].is_asleep())

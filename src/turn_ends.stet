@@ -1,12 +1,12 @@
 // Terms for claiming that each charm answers the end of a turn, once for each stack that should.
 
 import ./account { Account, EventId }
-import ./cues { is_due }
-import ./fighter { Fighter, has_no_enemies, names_of }
+import ./cues { is_unused_match }
+import ./fighter { Fighter, names_of }
 import ./holdings { has_by_nature, is_held, stacks_giving }
 import ./rules { Name, Rules, Trigger, are_distinct }
 import ./scene { Cue, Scene }
-import ./stops { is_firing, is_for_the_defeated, is_settled, shows_firing }
+import ./stops { is_barred, is_firing, is_owed, shows_firing }
 import ./task { Task }
 
 pub spec fn has_answered_ending(rules: Rules, scene: Scene, before: Scene, ending: Cue) -> Bool {
@@ -16,8 +16,8 @@ pub spec fn has_answered_ending(rules: Rules, scene: Scene, before: Scene, endin
 }
 
 // A charm's reaction to the end of a turn has fired, once for each stack that was ready and whose
-// charm hadn't ended by then, and at most once more if it's innate too. Only its bearer's defeat,
-// that of a target it needs, the battle's end or having no such stack left can have stopped it.
+// charm hadn't ended by then, and at most once more if it's innate too. If it hasn't, it's barred
+// or has no such stack left.
 pub spec fn has_answered(
   rules: Rules,
   scene: Scene,
@@ -27,16 +27,14 @@ pub spec fn has_answered(
   name: Name,
 ) -> Bool {
   bearer = before.fighters.get(owner) else return true
-  if not is_due(rules, before, ending, owner, name) { return true }
+  if not is_unused_match(rules, before, ending, owner, name) { return true }
   is_actor = owner == ending.subject
   ending.event < scene.account.events.size
     and if scene.account.fired.has((bearer.creature.name, name)) {
       has_fired_for_stacks(scene.account, bearer, name, is_actor, ending.event)
     } else {
       gone = scene.account.ended_since(bearer.creature.name, ending.event)
-      scene.fighters.get(owner)?.health == 0
-        or has_no_enemies(scene.fighters)
-        or is_for_the_defeated(rules, scene.fighters, name, ending)
+      is_barred(rules, scene, owner, name, ending)
         or stacks_giving(bearer, name, is_actor, gone) == 0
     }
 }
@@ -97,7 +95,7 @@ pub spec fn counts_ending_reactions(
   }
 }
 
-pub proof fn settling_answers(
+pub proof fn nothing_owed_means_answered(
   rules: Rules,
   scene: Scene,
   before: Scene,
@@ -110,14 +108,14 @@ pub proof fn settling_answers(
   require ending.trigger is :turn_ended and ending.is_in(before.account)
   require scene.follows(rules, before) and counts_ending_reactions(rules, scene, before, tasks)
   require every task in tasks {
-    is_settled(rules, scene, task)
+    not is_owed(rules, scene, task)
       and task is :react(holding, cue)
       and cue == ending
       and holding.owner < before.fighters.size
       and is_held(holding, before.fighters[holding.owner], holding.owner == ending.subject)
   }
 
-  require if is_due(rules, before, ending, owner, name)
+  require if is_unused_match(rules, before, ending, owner, name)
       and before.fighters[owner].health > 0
       and stacks_giving(before.fighters[owner], name, owner == ending.subject, []) > 0 {
     any task in tasks {
@@ -127,7 +125,7 @@ pub proof fn settling_answers(
 
   claim has_answered(rules, scene, before, ending, owner, name)
 
-  if not is_due(rules, before, ending, owner, name) { return }
+  if not is_unused_match(rules, before, ending, owner, name) { return }
   bearer = before.fighters[owner]
   is_actor = owner == ending.subject
   if scene.account.fired.has((bearer.creature.name, name)) {
