@@ -7,12 +7,13 @@
 
 import ./agenda { Agenda, takes_over }
 import ./causes { is_called_for }
-import ./cues { cue_to_answer, is_silenced, is_unused_match }
+import ./cues { Cue }
 import ./fighter { names_of }
 import ./firing { fire, firing_uses_one_up, unfired }
-import ./holdings { Holding, holdings }
+import ./holdings { holdings }
+import ./responses { responses }
 import ./rules { Name, Rules, Step, are_distinct }
-import ./scene { Act, Cue, Scene }
+import ./scene { Act, Scene }
 import ./stops { is_owed, outcomes_last }
 import ./task { Task, are_warranted, pays_for }
 import ./turn_ends {
@@ -116,6 +117,12 @@ fn resolve(edit scene: Scene, rules: Rules, tasks: [Task]) {
       )
     }
 
+    // Either a reaction was used up, or no step is added, and a stopped reaction adds nothing.
+    prove unfired(names, reactions, scene.account.fired)
+        < unfired(names, reactions, before.account.fired)
+      or (identical(scene.account.fired, before.account.fired)
+        and follow_ups.count(next => next is :land(_, _)) == 0
+        and (task is :land(_, _) or follow_ups.is_empty()))
     pending.add(scene, rules, follow_ups)
   }
 }
@@ -139,32 +146,5 @@ fn land(edit scene: Scene, rules: Rules, step: Step, act: Act, pending: Agenda) 
   proof outcomes_last(rules, old scene, scene, pending.tasks)
   var tasks = responses(scene, rules, held, cues)
   tasks.retain(task => not pending.is_waiting(scene, rules, task))
-  tasks
-}
-
-// Pairs each reaction that the cues set off with the one that it answers.
-fn responses(scene: Scene, rules: Rules, take held: List<Holding>, cues: [Cue]) -> List<Task> {
-  claim every task in result {
-    task is :react(holding, cue)
-      and (old held).has(holding)
-      and cues.has(cue)
-      and rules.reactions.get(holding.reaction)?.trigger == cue.trigger
-  }
-
-  claim every holding in old held {
-    every cue in cues {
-      if is_unused_match(rules, scene, cue, holding.owner, holding.reaction)
-          and not is_silenced(scene.fighters, holding.owner, cue) {
-        any task in result { task is :react(own, _) and own == holding }
-      }
-    }
-  }
-
-  var tasks = List<Task>()
-  for holding in take held {
-    cue = cue_to_answer(scene, holding, rules.reaction(holding.reaction), cues) else continue
-    tasks.push(:react(holding, cue))
-  }
-
   tasks
 }

@@ -1,11 +1,12 @@
 // Whether a waiting reaction can still fire, and firing it.
 
 import ./account { Event, Firing }
-import ./cues { can_answer }
+import ./cues { Cue }
 import ./fighter { is_decided }
 import ./holdings { Holding }
+import ./responses { can_answer }
 import ./rules { Name, Rules }
-import ./scene { Act, Cue, Scene }
+import ./scene { Act, Scene }
 import ./stops { is_owed, is_ready, is_stopped, shows_firing }
 import ./task { Task, are_warranted, is_warranted, pays_for }
 

@@ -6,7 +6,24 @@ import ./fighter { Fighter, Stack }
 import ./landings { lands_once }
 import ./rules { Modifier, Name }
 
-pub fn percent_dealt(user: Fighter, damage_kind: Name?) -> DamagePercent {
+// The percentage that leaves a roll as it is.
+const unmodified = 100
+
+// A step's user, as it was before the step landed on anyone. The step may end the user's charms
+// partway through, but a recipient's can't change until the step lands on it.
+pub type Dealer { place: Size, percent_to_others: DamagePercent }
+
+pub fn Dealer.new(user: Fighter, place: Size, damage_kind: Name?) -> Dealer {
+  Dealer { place, percent_to_others: percent_dealt(user, damage_kind) }
+}
+
+// A charm's reaction is its bearer's act, so a creature deals its own poison. If its modifiers
+// counted against itself, a rage would make that poison hurt more.
+pub fn Dealer.percent_to(self, recipient: Size) -> DamagePercent {
+  if recipient == @place { unmodified } else { @percent_to_others }
+}
+
+fn percent_dealt(user: Fighter, damage_kind: Name?) -> DamagePercent {
   claim result == rightful_percent(all_dealt(user), damage_kind)
 
   proof totals_add_up(user.stacks, stack => stack.charm.damage_dealt, damage_kind)
@@ -33,7 +50,7 @@ fn total(modifiers: [Modifier], damage_kind: Name?) -> Int {
   })
 }
 
-fn percent_after(change: Int) -> DamagePercent { (100 + change).clamp(0, 1000) }
+fn percent_after(change: Int) -> DamagePercent { (unmodified + change).clamp(0, 1000) }
 
 // Has a creature take what a roll of damage comes to.
 pub fn strike(
@@ -54,7 +71,7 @@ pub fn strike(
 
   taken_percent = percent_taken(recipient, damage_kind)
   damage = roll * dealt_percent * taken_percent / 10_000
-  if dealt_percent != 100 or taken_percent != 100 {
+  if dealt_percent != unmodified or taken_percent != unmodified {
     blow = Blow { damage_kind, roll, dealt_percent, taken_percent, damage }
     account.record(cause, recipient.creature.name, :modified(blow))
   }

@@ -1,13 +1,17 @@
 // A turn in progress, and how one step of an ability or a reaction lands in it.
 
-import ./account { Account, Change, DamagePercent, EndedCharm, EventId, Immunity }
-import ./causes { has_true_causes, is_called_for, sets_off }
+import ./account { Account, DamagePercent, EventId, Immunity }
+import ./causes { has_true_causes, is_called_for }
+import ./cues { Cue }
 import ./dice { Roller }
 import ./fighter { Fighter, bear_true_charms, names_of, stay_defeated }
+import ./impacts {
+  Impact, cover, cues_from, note_ended_charms, notes_endings, places_held, took_hold_at,
+}
 import ./landings { landings, lands_once, spare_landings }
 import ./ledger { Measure, unexplained }
-import ./modifiers { all_dealt, percent_dealt, rightful_percent, strike }
-import ./rules { Name, Party, Recipient, Rules, Step, Trigger, are_distinct }
+import ./modifiers { Dealer, all_dealt, rightful_percent, strike }
+import ./rules { Name, Recipient, Rules, Step, are_distinct }
 
 pub data Scene {
   fighters: List<Fighter>,
@@ -23,18 +27,8 @@ pub data Scene {
 // gasp is a reaction to the user's own defeat, which is all that the defeated can do.
 pub data Act { user: Size, target: Size?, event: EventId, is_last_gasp: Bool = false }
 
-// Something that happened, which a reaction may be waiting for.
-pub data Cue { trigger: Trigger, subject: Size, instigator: Size, event: EventId }
-
-pub fn Cue.party(self, party: Party) -> Size {
-  match party {
-    :subject => @subject
-    :instigator => @instigator
-  }
-}
-
-// Lands a step on each of its recipients, in the order of the roster, and returns what there is to
-// react to.
+// Lands a step, notes what its riders and the waiting reactions have to know, and returns what
+// there is to react to.
 pub fn Scene.land(edit self, rules: Rules, step: Step, act: Act) -> List<Cue> {
   proved require is_called_for(rules, @account, act.event, step)
   proved require are_distinct(names_of(@fighters))
@@ -45,7 +39,7 @@ pub fn Scene.land(edit self, rules: Rules, step: Step, act: Act) -> List<Cue> {
   claim identical(@account.fired, old @account.fired)
 
   // A charm is put down to this step just if the step dispelled it, broke it or used it all up.
-  claim @notes_endings(old self)
+  claim notes_endings(@account, old @account, @fighters, old @account.events.size)
 
   // A step that isn't a rider notes just where it took hold, and nothing else changes that note.
   claim if not step.is_rider {
@@ -70,14 +64,36 @@ pub fn Scene.land(edit self, rules: Rules, step: Step, act: Act) -> List<Cue> {
       and identical(scene.fighters[place], (old self).fighters[place])
   }
 
-  var cues = List<Cue>(), took_hold = List<Size>()
-  subjects = @subjects_of(step, act)
   step_start = @account.events.size
+  impacts = @land_on_all(rules, step, act)
+  note_ended_charms(edit @account, @fighters, impacts, step_start)
+  if not step.is_rider { @took_hold[act.event] = places_held(impacts) }
+  cues_from(impacts, @account, instigator: act.user)
+}
 
-  // This is settled first, since the step may end the user's charms. A recipient's charms can't
-  // change until the step lands on it.
-  dealt_percent = percent_dealt(@fighters[act.user], step.damage_kind)
-  for done, subject in subjects {
+// Lands a step on each of its recipients, in the order of the roster.
+fn Scene.land_on_all(edit self, rules: Rules, step: Step, act: Act) -> List<Impact> {
+  proved require is_called_for(rules, @account, act.event, step)
+  proved require are_distinct(names_of(@fighters))
+
+  claim @lands_within(rules, old self, act.event, 1)
+  claim @follows(rules, old self)
+  claim identical(@account.fired, old @account.fired)
+    and identical(@account.ended_charms, old @account.ended_charms)
+    and identical(@took_hold, old @took_hold)
+  claim cover(result, @fighters, @account.events, old @account.events.size)
+  claim every place: Size {
+    took_hold_at(result, place) == @shows_hold(old self, step, place)
+  }
+
+  claim if step.is_rider and (old self).took_hold.get(act.event)?.size == 0 {
+    identical(self, old self) and result.is_empty()
+  }
+
+  subjects = @subjects_of(step, act)
+  dealer = Dealer(@fighters[act.user], act.user, step.damage_kind)
+  var impacts = List<Impact>()
+  for done, place in subjects {
     invariant every event: EventId {
       every creature: Name {
         landings(@account.events, event, creature) - landings(old @account.events, event, creature)
@@ -88,55 +104,23 @@ pub fn Scene.land(edit self, rules: Rules, step: Step, act: Act) -> List<Cue> {
       }
     }
 
-    invariant every cue in cues { cue.is_in(@account) and cue.trigger is not :turn_ended }
-    invariant every place, was in old @fighters {
-      subjects[..done].has(place) or identical(@fighters[place], was)
+    invariant every other, was in old @fighters {
+      subjects[..done].has(other) or identical(@fighters[other], was)
     }
 
-    invariant @notes_endings(old self)
-    invariant every id in step_start..@account.events.size {
-      any at in 0..done {
-        @account.events[id].creature == @fighters[subjects[at]].creature.name
-      }
+    invariant cover(impacts, @fighters, @account.events, old @account.events.size)
+    invariant every other: Size {
+      took_hold_at(impacts, other) == @shows_hold(old self, step, other)
     }
 
-    invariant identical(@took_hold, old @took_hold)
-    invariant every place: Size { took_hold.has(place) == @shows_hold(old self, step, place) }
-    invariant done > 0 or (identical(self, old self) and cues.is_empty())
+    invariant done > 0 or (identical(self, old self) and impacts.is_empty())
 
-    spec earlier = self
-    first_event = @account.events.size
-    has_taken_hold = @land_on(
-      rules,
-      subject,
-      step,
-      if subject == act.user { 100 } else { dealt_percent },
-      act.event,
-    )
-    if has_taken_hold { took_hold.push(subject) }
-    note_ended_charms(edit @account, @fighters[subject], first_event, step_start)
-
-    // The step's earlier events were about other creatures, which are as it left them.
-    prove every id in step_start..first_event {
-      @account.events[id] == earlier.account.events[id]
-        and @account.events[id].creature != @fighters[subject].creature.name
-    }
-
-    // Nobody else has this one's name.
-    prove every place, other in @fighters {
-      place == subject
-        or (identical(other, earlier.fighters[place])
-          and other.creature.name != @fighters[subject].creature.name)
-    }
-
-    for event in first_event..@account.events.size {
-      trigger = trigger_of(@account.events[event].change) else continue
-      cues.push(Cue { trigger, subject, instigator: act.user, event })
-    }
+    first = @account.events.size
+    took_hold = @land_on(rules, place, step, dealer.percent_to(place), act.event)
+    impacts.push(Impact { place, first, end: @account.events.size, took_hold })
   }
 
-  if not step.is_rider { @took_hold[act.event] = took_hold }
-  cues
+  impacts
 }
 
 // Returns those of a step's recipients on whom it's to land.
@@ -157,42 +141,6 @@ fn Scene.subjects_of(self, step: Step, act: Act) -> List<Size> {
   if not step.is_rider { return places }
   took_hold = Set.of(@took_hold.get(act.event) else panic("a rider never comes first"))
   places.filter(place => if step.to is :user { took_hold.size > 0 } else { took_hold.has(place) })
-}
-
-// A step has just landed on the bearer, with the events from `first_event` on.
-fn note_ended_charms(edit account: Account, bearer: Fighter, first_event: EventId, step: EventId) {
-  claim identical(account.events, old account.events)
-    and identical(account.fired, old account.fired)
-  claim every ended: EndedCharm {
-    account.ended_charms.has(ended)
-      == ((old account).ended_charms.has(ended)
-        or (ended.step == step
-          and ended.creature == bearer.creature.name
-          and any id in first_event..account.events.size {
-            ends_charm(account.events[id].change, bearer, ended.charm)
-          }))
-  }
-
-  for id in first_event..account.events.size {
-    :lost_charm(loss) = account.events[id].change else continue
-    has_ended = match loss.ending {
-      :dispelled | :broken => true
-      :used_up => not bearer.stacks.any(stack => stack.charm.name == loss.charm)
-      :expired | :replaced | :defeated => false
-    }
-
-    if has_ended {
-      account.note_ended(EndedCharm { creature: bearer.creature.name, charm: loss.charm, step })
-    }
-  }
-}
-
-table trigger_of(change: Change) -> Trigger? {
-  :hurt(_)         => :hurt
-  :healed(_)       => :healed
-  :gained_charm(_) => :charmed
-  :defeated        => :defeated
-  else             => none
 }
 
 // Returns a cue for each creature that some of an ability's steps are about to reach.
@@ -323,29 +271,6 @@ spec fn is_immune(fighter: Fighter, step: Step) -> Bool {
   }
 }
 
-// One step has landed since, and the charms that it ended are all that's new on record.
-spec fn Scene.notes_endings(self, before: Scene) -> Bool {
-  step = before.account.events.size
-  every ended: EndedCharm {
-    @account.ended_charms.has(ended)
-      == (before.account.ended_charms.has(ended)
-        or (ended.step == step and any id in step..@account.events.size {
-          @account.events[id].creature == ended.creature and any bearer in @fighters {
-            bearer.creature.name == ended.creature
-              and ends_charm(@account.events[id].change, bearer, ended.charm)
-          }
-        }))
-  }
-}
-
-// The bearer is as the step left it.
-spec fn ends_charm(change: Change, bearer: Fighter, charm: Name) -> Bool {
-  change is :lost_charm(loss)
-    and loss.charm == charm
-    and (loss.ending is :dispelled | :broken
-      or (loss.ending is :used_up and every stack in bearer.stacks { stack.charm.name != charm }))
-}
-
 // Damage has taken hold if it cost health, and any other step if it changed anything.
 spec fn Scene.shows_hold(self, before: Scene, step: Step, place: Int) -> Bool {
   now = @fighters.get(place) else return false
@@ -418,8 +343,14 @@ pub spec fn Scene.lands_within(
   }
 }
 
+// Nothing has landed but what new acts allow for.
 pub spec fn Scene.lands_nothing_extra(self, rules: Rules, before: Scene) -> Bool {
-  @lands_within(rules, before, 0, 0)
+  every act: EventId {
+    every creature: Name {
+      spare_landings(rules, @account.events, act, creature)
+        >= spare_landings(rules, before.account.events, act, creature)
+    }
+  }
 }
 
 pub spec fn Scene.revives_nobody(self, before: Scene) -> Bool {
@@ -428,10 +359,6 @@ pub spec fn Scene.revives_nobody(self, before: Scene) -> Bool {
 
 pub spec fn Scene.is_turn_of(self, actor: Size) -> Bool {
   actor < @fighters.size and @account.events.first()?.creature == @fighters[actor].creature.name
-}
-
-pub spec fn Cue.is_in(self, account: Account) -> Bool {
-  @event < account.events.size and sets_off(account.events[@event].change, @trigger)
 }
 
 pub proof fn stretches_join(rules: Rules, first: Scene, middle: Scene, last: Scene) {

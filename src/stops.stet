@@ -1,11 +1,12 @@
 // Terms for claiming what becomes of a waiting reaction: that it fires, or what stops it.
 
 import ./account { Event }
-import ./cues { has_fallen_target, has_used, is_silenced }
+import ./cues { Cue }
 import ./fighter { has_no_enemies }
 import ./holdings { Holding }
+import ./responses { has_fallen_target, has_used, is_silenced }
 import ./rules { Name, Rules }
-import ./scene { Cue, Scene }
+import ./scene { Scene }
 import ./task { Task }
 
 // A reaction can't answer that cue, whatever gave it, and won't be able to later in the turn. This

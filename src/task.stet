@@ -2,10 +2,11 @@
 
 import ./account { Account, EventId }
 import ./causes { is_called_for }
+import ./cues { Cue }
 import ./holdings { Holding }
 import ./landings { spare_landings }
 import ./rules { Name, Rules, Step }
-import ./scene { Act, Cue, Scene }
+import ./scene { Act, Scene }
 
 pub type Task = land(Step, Act) | react(Holding, Cue)
 

@@ -3,10 +3,11 @@
 import ./account { EventId, Use, turn_start }
 import ./action { Choice, shows_choice }
 import ./chain
+import ./cues { Cue }
 import ./fighter { Cast, names_of }
 import ./landings { allowance }
 import ./rules { Name, Rules, are_distinct }
-import ./scene { Act, Cue, Scene, stretches_join }
+import ./scene { Act, Scene, stretches_join }
 import ./turn_ends { has_answered_ending, saves_ending_reactions }
 
 pub fn run(edit scene: Scene, rules: Rules, actor: Size, choice: Choice?) {

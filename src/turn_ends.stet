@@ -1,11 +1,12 @@
 // Terms for claiming that each charm answers the end of a turn, once for each stack that should.
 
 import ./account { Account, EventId }
-import ./cues { is_unused_match }
+import ./cues { Cue }
 import ./fighter { Fighter, names_of }
 import ./holdings { has_by_nature, is_held, stacks_giving }
+import ./responses { is_unused_match }
 import ./rules { Name, Rules, Trigger, are_distinct }
-import ./scene { Cue, Scene }
+import ./scene { Scene }
 import ./stops { is_barred, is_firing, is_owed, shows_firing }
 import ./task { Task }
 
