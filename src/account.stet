@@ -64,6 +64,7 @@ pub data Gain { charm: Name, stack: Int, turns: Count }
 pub data Loss { charm: Name, stack: Int, ending: Ending }
 pub data Absorption { charm: Name, stack: Int, amount: Amount, left: Amount, damage_kind: Name? }
 
+// Why a stack was lost.
 pub table Ending | phrase: Str {
   expired        | "wears off"
   dispelled      | "is dispelled"
@@ -78,15 +79,19 @@ pub data Event { cause: EventId?, creature: Name, change: Change }
 
 pub const turn_start: EventId = 0
 
-// A step dispelled a creature's charm, broke it or used up its last stack. The step is known by its
-// first event, so that it's later than what an earlier step set off, but not than its own events.
-pub data EndedCharm { creature: Name, charm: Name, step: EventId }
+// A step strips a creature of a charm if it dispels it, breaks it or uses up its last stack.
+// `step_start` is that step's first event. So it comes after the cue of any reaction that an
+// earlier step set off, but not after the step's own cues.
+pub data StrippedCharm { creature: Name, charm: Name, step_start: EventId }
 
 pub type Account {
   pub readonly events: List<Event>,
-  pub readonly fired: Set<(Name, Name)> = Set(),
-  pub readonly ended_charms: List<EndedCharm> = [],
-  last_endings: Map<(Name, Name), EventId> = Map(),  // This is by creature and charm.
+  pub readonly fired: Set<(Name, Name)> = Set(),  // This is by creature and reaction.
+
+  // The claims ask what had been stripped when a reaction fired, so they need the whole history.
+  // The code only asks about now, and looks up the latest `step_start` by creature and charm.
+  pub readonly stripped_charms: List<StrippedCharm> = [],
+  last_stripped: Map<(Name, Name), EventId> = Map(),
 }
   claim is_linked(@events)
   claim fires_once(@events)
@@ -94,14 +99,14 @@ pub type Account {
     if event.change is :reacted(firing) { @fired.has((event.creature, firing.reaction)) }
   }
 
-  claim every ended in @ended_charms {
-    ended.step < @events.size
-      and @last_endings.get((ended.creature, ended.charm)) is some(last)
-      and last >= ended.step
+  claim every stripped in @stripped_charms {
+    stripped.step_start < @events.size
+      and @last_stripped.get((stripped.creature, stripped.charm)) is some(last)
+      and last >= stripped.step_start
   }
 
-  claim every key, step in @last_endings {
-    @ended_charms.has(EndedCharm { creature: key.0, charm: key.1, step })
+  claim every key, step_start in @last_stripped {
+    @stripped_charms.has(StrippedCharm { creature: key.0, charm: key.1, step_start })
   }
 
 // From any event, the causes lead back to the start of the turn.
@@ -139,24 +144,26 @@ pub spec fn Account.losses(self, creature: Name, charm: Name) -> Int {
   )
 }
 
-// The charms of a creature that were ended by steps between those two events.
-pub spec fn Account.ended_between(self, creature: Name, after: Int, before: Int) -> [Name] {
-  @ended_charms.filter_map(ended => if ended.creature == creature and after < ended.step < before {
-    some(ended.charm)
-  } else {
-    none
-  })
+// The charms of a creature that were stripped by steps between those two events.
+pub spec fn Account.stripped_between(self, creature: Name, after: Int, before: Int) -> [Name] {
+  @stripped_charms.filter_map(
+    stripped => if stripped.creature == creature and after < stripped.step_start < before {
+      some(stripped.charm)
+    } else {
+      none
+    }
+  )
 }
 
-pub spec fn Account.ended_since(self, creature: Name, after: Int) -> [Name] {
-  @ended_between(creature, after, @events.size)
+pub spec fn Account.stripped_since(self, creature: Name, after: Int) -> [Name] {
+  @stripped_between(creature, after, @events.size)
 }
 
-// What earlier steps ended is still on record, and nothing more is put down to them.
-pub spec fn Account.keeps_endings(self, earlier: Account) -> Bool {
-  (every ended in earlier.ended_charms { @ended_charms.has(ended) })
-    and every ended in @ended_charms {
-      earlier.ended_charms.has(ended) or ended.step >= earlier.events.size
+// What earlier steps stripped is still on record, and nothing more is put down to them.
+pub spec fn Account.keeps_stripped_charms(self, earlier: Account) -> Bool {
+  (every stripped in earlier.stripped_charms { @stripped_charms.has(stripped) })
+    and every stripped in @stripped_charms {
+      earlier.stripped_charms.has(stripped) or stripped.step_start >= earlier.events.size
     }
 }
 
@@ -198,19 +205,19 @@ pub fn Account.has_fired(self, creature: Name, reaction: Name) -> Bool {
   @fired.has((creature, reaction))
 }
 
-pub fn Account.note_ended(edit self, ended: EndedCharm) {
-  require ended.step < @events.size
+pub fn Account.note_stripped(edit self, stripped: StrippedCharm) {
+  require stripped.step_start < @events.size
 
-  edit last = @last_endings.get_or_insert((ended.creature, ended.charm), ended.step)
-  last = max(last, ended.step)
-  @ended_charms.push(ended)
+  edit last = @last_stripped.get_or_insert((stripped.creature, stripped.charm), stripped.step_start)
+  last = max(last, stripped.step_start)
+  @stripped_charms.push(stripped)
 }
 
-// Whether a step that came after that event has ended a creature's charm.
-pub fn Account.has_ended(self, creature: Name, charm: Name, since: EventId) -> Bool {
-  claim result == @ended_since(creature, since).has(charm)
+// Whether a step that came after that event has stripped a creature of a charm.
+pub fn Account.is_stripped(self, creature: Name, charm: Name, since: EventId) -> Bool {
+  claim result == @stripped_since(creature, since).has(charm)
 
-  @last_endings.get((creature, charm)) is some(step) and step > since
+  @last_stripped.get((creature, charm)) is some(step_start) and step_start > since
 }
 
 // Says what happened, in a sentence for players.

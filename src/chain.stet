@@ -17,7 +17,7 @@ import ./scene { Act, Scene }
 import ./stops { is_owed, outcomes_last }
 import ./task { Task, are_warranted, pays_for }
 import ./turn_ends {
-  counts_ending_reactions, has_answered, has_answered_ending, saves_ending_reactions,
+  counts_turn_end_reactions, has_answered, has_answered_turn_end, saves_turn_end_reactions,
   nothing_owed_means_answered,
 }
 
@@ -28,7 +28,7 @@ pub fn perform(edit scene: Scene, rules: Rules, steps: [Step], act: Act) {
 
   claim scene.lands_within(rules, old scene, act.event, steps.size)
   claim scene.follows(rules, old scene)
-  claim saves_ending_reactions(rules, scene.account, old scene.account)
+  claim saves_turn_end_reactions(rules, scene.account, old scene.account)
 
   resolve(edit scene, rules, steps.map(step => Task.land(step, act)))
 }
@@ -41,17 +41,17 @@ pub fn announce(edit scene: Scene, rules: Rules, cues: [Cue]) {
   claim scene.lands_nothing_extra(rules, old scene)
   claim scene.follows(rules, old scene)
   claim if every cue in cues { cue.trigger is not :turn_ended } {
-    saves_ending_reactions(rules, scene.account, old scene.account)
+    saves_turn_end_reactions(rules, scene.account, old scene.account)
   }
 
   claim if cues.size == 1
       and cues[0].trigger is :turn_ended
       and cues[0].instigator == cues[0].subject {
-    has_answered_ending(rules, scene, old scene, cues[0])
+    has_answered_turn_end(rules, scene, old scene, cues[0])
   }
 
-  ending_turn_of = cues.first_where(cue => cue.trigger is :turn_ended)?.subject
-  held = holdings(scene.fighters, ending_turn_of)
+  turn_end_of = cues.first_where(cue => cue.trigger is :turn_ended)?.subject
+  held = holdings(scene.fighters, turn_end_of)
   tasks = responses(scene, rules, held, cues)
   resolve(edit scene, rules, tasks)
   prove every owner in 0..(old scene).fighters.size {
@@ -71,7 +71,7 @@ fn resolve(edit scene: Scene, rules: Rules, tasks: [Task]) {
   proved require are_distinct(names_of(scene.fighters))
 
   claim every task in tasks { not is_owed(rules, scene, task) }
-  claim counts_ending_reactions(rules, scene, old scene, tasks)
+  claim counts_turn_end_reactions(rules, scene, old scene, tasks)
   claim pays_for(rules, scene, [], old scene, tasks)
   claim scene.follows(rules, old scene)
 
@@ -94,7 +94,7 @@ fn resolve(edit scene: Scene, rules: Rules, tasks: [Task]) {
       if task is :react(_, cue) and cue.trigger is :turn_ended { tasks.has(task) }
     }
 
-    invariant counts_ending_reactions(rules, scene, old scene, tasks)
+    invariant counts_turn_end_reactions(rules, scene, old scene, tasks)
     invariant pays_for(rules, scene, pending.tasks, old scene, tasks)
     invariant scene.follows(rules, old scene)
 

@@ -22,7 +22,7 @@ pub data Stack {
   charm: Frozen<Charm>,
   gained_on_turn: Int,
   rank: Int,  // A lower rank reacts first. It's the id, or the rank of the stack that it replaced.
-  is_stand_in: Bool,  // It replaced a stack that was active.
+  is_stand_in: Bool,  // It replaced a stack that would have reacted to the turn's end.
   shield: Amount,
 }
 
@@ -94,8 +94,9 @@ pub fn Fighter.turns_left(self, stack: Stack) -> Int {
   stack.charm.turns - (@turns_begun - stack.gained_on_turn)
 }
 
-// Whether a stack reacts to the end of its bearer's turn that's under way.
-pub fn Fighter.is_active(self, stack: Stack) -> Bool {
+// Whether a stack reacts to the end of its bearer's turn that's under way. One that sits that out
+// has all of its other effects at once, so it still shields, say, and answers a wound.
+pub fn Fighter.reacts_at_turn_end(self, stack: Stack) -> Bool {
   stack.gained_on_turn < @turns_begun or stack.is_stand_in
 }
 
@@ -242,7 +243,7 @@ fn Fighter.absorb(
       and @shielding(weight) == (old self).shielding(weight) - (damage - rest)
     invariant @passed_by(weight) == (old self).passed_by(weight)
     invariant is_booked(self, account, old self, old account)
-    invariant @stays_ready(old self, account, old account)
+    invariant @keeps_turn_end_stacks(old self, account, old account)
 
     amount = min(rest, @stacks[at].shield)
     rest -= amount
@@ -251,7 +252,7 @@ fn Fighter.absorb(
     absorption = Absorption { charm: charm.name, stack: id, amount, left: shield, damage_kind }
     event = account.record(cause, @creature.name, :absorbed(absorption))
     prove is_booked(self, account, old self, old account)
-    prove @stays_ready(old self, account, old account)
+    prove @keeps_turn_end_stacks(old self, account, old account)
     if shield == 0 {
       spec before = @stacks
       @end_stacks(stack => stack.id == id, :used_up, event, edit account)
@@ -297,7 +298,7 @@ pub fn Fighter.gain(edit self, charm: Frozen<Charm>, cause: EventId, edit accoun
       else panic("a charm's limit is at least 1")
     id = @stacks[oldest].id
     rank = @stacks[oldest].rank
-    is_stand_in = @is_active(@stacks[oldest])
+    is_stand_in = @reacts_at_turn_end(@stacks[oldest])
     spec before = @stacks
     @end_stacks(stack => stack.id == id, :replaced, cause, edit account)
     prove @stacks == before[..oldest] + before[oldest + 1..] by { removes_one(before, oldest) }
@@ -320,7 +321,7 @@ pub fn Fighter.gain(edit self, charm: Frozen<Charm>, cause: EventId, edit accoun
   event = account.record(cause, @creature.name, :gained_charm(gain))
   prove is_booked(self, account, with_room, so_far)
   prove is_booked(self, account, old self, old account)
-  prove every name: Name { @active_stacks(name) == (old self).active_stacks(name) }
+  prove every name: Name { @turn_end_stacks(name) == (old self).turn_end_stacks(name) }
   if charm.sleeps { @interrupt(event, edit account) }
 }
 
@@ -364,7 +365,7 @@ fn Fighter.end_stacks(
     }
   }
 
-  claim if ending is not :replaced { @stays_ready(old self, account, old account) }
+  claim if ending is not :replaced { @keeps_turn_end_stacks(old self, account, old account) }
   claim every creature: Name {
     every charm: Name {
       account.losses(creature, charm) >= (old account).losses(creature, charm)
@@ -411,7 +412,8 @@ pub fn is_decided(fighters: [Fighter]) -> Bool {
   fighters.all(fighter => not fighter.is_standing() or fighter.is_ally_of(survivor))
 }
 
-// The rest is what the claims say about speed, and about how long stacks last.
+// The rest is what the claims say about fighters: who stands, their speed, how long their stacks
+// last, which of those react to a turn's end, their immunities and their shields.
 
 pub spec fn names_of(fighters: [Fighter]) -> [Name] {
   fighters.map(fighter => fighter.creature.name)
@@ -463,7 +465,7 @@ pub spec fn Fighter.follows(self, before: Fighter, account: Account, earlier: Ac
     and identical(account.fired, earlier.fired)
     and is_booked(self, account, before, earlier)
     and @keeps_timers(before, account.events)
-    and @stays_ready(before, account, earlier)
+    and @keeps_turn_end_stacks(before, account, earlier)
 }
 
 // Within a turn, no stack's timer moves, and no stack goes unless the events say why.
@@ -480,12 +482,17 @@ pub spec fn Fighter.keeps_timers(self, before: Fighter, events: [Event]) -> Bool
     })
 }
 
-// Within a turn, no charm gains an active stack. It loses at most one for each loss in the account,
-// and none by being renewed.
-pub spec fn Fighter.stays_ready(self, before: Fighter, account: Account, earlier: Account) -> Bool {
+// Within a turn, no charm gains a stack that will react to its end. It loses at most one for each
+// loss in the account, and none by being renewed.
+pub spec fn Fighter.keeps_turn_end_stacks(
+  self,
+  before: Fighter,
+  account: Account,
+  earlier: Account,
+) -> Bool {
   every charm: Name {
     0
-      <= before.active_stacks(charm) - @active_stacks(charm)
+      <= before.turn_end_stacks(charm) - @turn_end_stacks(charm)
       <= account.losses(@creature.name, charm) - earlier.losses(@creature.name, charm)
   }
 }
@@ -519,8 +526,8 @@ pub spec fn Fighter.spares_shields(self, before: Fighter, weight: Int) -> Bool {
   }
 }
 
-pub spec fn Fighter.active_stacks(self, charm: Name) -> Int {
-  @stacks.count(stack => stack.charm.name == charm and @is_active(stack))
+pub spec fn Fighter.turn_end_stacks(self, charm: Name) -> Int {
+  @stacks.count(stack => stack.charm.name == charm and @reacts_at_turn_end(stack))
 }
 
 pub spec fn Fighter.turns_to_go(self, stack: Stack) -> Int {

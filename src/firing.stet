@@ -82,7 +82,7 @@ fn times_to_fire(scene: Scene, rules: Rules, holding: Holding, cue: Cue) -> Size
   if scene.account.has_fired(owner.creature.name, holding.reaction) { return 0 }
 
   stacks = holding.shares.sum(share => {
-    is_gone = scene.account.has_ended(owner.creature.name, share.charm, since: cue.event)
+    is_gone = scene.account.is_stripped(owner.creature.name, share.charm, since: cue.event)
     if is_gone { 0 } else { share.stacks }
   })
 

@@ -26,40 +26,39 @@ fn Holding.add_stack(edit self, charm: Name) {
 type Source { rank: Int, charm: read Name, reactions: [Name] }
 
 // Lists everyone's reactions in the order that they fire: by the roster, and for each creature its
-// innate ones first, and then those of its charms, by their stacks' ranks.
-pub fn holdings(fighters: [Fighter], ending_turn_of: Size?) -> List<Holding> {
+// innate ones first, and then those of its charms, by their stacks' ranks. At the end of a
+// creature's turn, `turn_end_of` is that creature, whose new stacks sit out.
+pub fn holdings(fighters: [Fighter], turn_end_of: Size?) -> List<Holding> {
   claim every holding in result {
     holding.owner < fighters.size
-      and is_held(holding, fighters[holding.owner], ending_turn_of == holding.owner)
+      and is_held(holding, fighters[holding.owner], turn_end_of == holding.owner)
   }
 
-  claim every owner, fighter in fighters {
-    lists_all(result, owner, fighter, ending_turn_of == owner)
-  }
+  claim every owner, fighter in fighters { lists_all(result, owner, fighter, turn_end_of == owner) }
 
   claim is_in_firing_order(result)
 
   var held = List<Holding>()
   for owner, fighter in fighters {
-    add_holdings(edit held, owner, fighter, ending_turn_of == owner)
+    add_holdings(edit held, owner, fighter, turn_end_of == owner)
   }
 
   held
 }
 
-fn sources_of(fighter: Fighter, is_ending_turn: Bool) -> List<Source> {
+fn sources_of(fighter: Fighter, is_own_turn_end: Bool) -> List<Source> {
   claim every source in result { are_distinct(source.reactions) }
   claim every reaction: Name {
     every gone: [Name] {
       sources_giving(result, reaction, gone)
-        == stacks_giving(fighter, reaction, is_ending_turn, gone)
+        == stacks_giving(fighter, reaction, is_own_turn_end, gone)
     }
   }
 
   var sources = fighter.stacks.map(stack => Source {
     rank: stack.rank,
     charm: stack.charm.name,
-    reactions: if is_ending_turn and not fighter.is_active(stack) {
+    reactions: if is_own_turn_end and not fighter.reacts_at_turn_end(stack) {
       []
     } else {
       stack.charm.reactions[..]
@@ -70,16 +69,16 @@ fn sources_of(fighter: Fighter, is_ending_turn: Bool) -> List<Source> {
   sources
 }
 
-fn add_holdings(edit held: List<Holding>, owner: Size, fighter: Fighter, is_ending_turn: Bool) {
+fn add_holdings(edit held: List<Holding>, owner: Size, fighter: Fighter, is_own_turn_end: Bool) {
   proved require every holding in held { holding.owner < owner }
   proved require is_in_firing_order(held)
 
   claim held.size >= old held.size and every at, holding in old held { held[at] == holding }
   claim every at in old held.size..held.size {
-    held[at].owner == owner and is_held(held[at], fighter, is_ending_turn)
+    held[at].owner == owner and is_held(held[at], fighter, is_own_turn_end)
   }
 
-  claim lists_all(held, owner, fighter, is_ending_turn)
+  claim lists_all(held, owner, fighter, is_own_turn_end)
   claim is_in_firing_order(held)
 
   first = held.size
@@ -89,7 +88,7 @@ fn add_holdings(edit held: List<Holding>, owner: Size, fighter: Fighter, is_endi
     }
   }
 
-  sources = sources_of(fighter, is_ending_turn)
+  sources = sources_of(fighter, is_own_turn_end)
   for done, source in sources {
     for next, reaction in source.reactions {
       invariant is_in_firing_order(held)
@@ -122,9 +121,9 @@ fn add_holdings(edit held: List<Holding>, owner: Size, fighter: Fighter, is_endi
   }
 }
 
-pub spec fn is_held(holding: Holding, fighter: Fighter, is_ending_turn: Bool) -> Bool {
+pub spec fn is_held(holding: Holding, fighter: Fighter, is_own_turn_end: Bool) -> Bool {
   holding.is_innate == has_by_nature(fighter, holding.reaction) and every gone: [Name] {
-    holding.stacks(gone) == stacks_giving(fighter, holding.reaction, is_ending_turn, gone)
+    holding.stacks(gone) == stacks_giving(fighter, holding.reaction, is_own_turn_end, gone)
   }
 }
 
@@ -133,10 +132,15 @@ pub spec fn Holding.stacks(self, gone: [Name]) -> Int {
   @shares.sum(share => if gone.has(share.charm) { 0 } else { share.stacks })
 }
 
-pub spec fn lists_all(held: [Holding], owner: Int, fighter: Fighter, is_ending_turn: Bool) -> Bool {
+pub spec fn lists_all(
+  held: [Holding],
+  owner: Int,
+  fighter: Fighter,
+  is_own_turn_end: Bool,
+) -> Bool {
   every reaction: Name {
     if has_by_nature(fighter, reaction)
-        or stacks_giving(fighter, reaction, is_ending_turn, []) > 0 {
+        or stacks_giving(fighter, reaction, is_own_turn_end, []) > 0 {
       any holding in held { holding.owner == owner and holding.reaction == reaction }
     }
   }
@@ -162,13 +166,13 @@ pub spec fn has_by_nature(fighter: Fighter, reaction: Name) -> Bool {
 pub spec fn stacks_giving(
   fighter: Fighter,
   reaction: Name,
-  is_ending_turn: Bool,
+  is_own_turn_end: Bool,
   gone: [Name],
 ) -> Int {
   fighter.stacks.count(
     stack => stack.charm.reactions.has(reaction)
       and not gone.has(stack.charm.name)
-      and (not is_ending_turn or stack.gained_on_turn < fighter.turns_begun or stack.is_stand_in)
+      and (not is_own_turn_end or stack.gained_on_turn < fighter.turns_begun or stack.is_stand_in)
   )
 }
 

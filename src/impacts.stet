@@ -1,6 +1,6 @@
 // What a step did to each of its recipients, and what the rest of the turn needs to know of that.
 
-import ./account { Account, Change, EndedCharm, Event, EventId }
+import ./account { Account, Change, Event, EventId, StrippedCharm }
 import ./cues { Cue, trigger_of }
 import ./fighter { Fighter, names_of }
 import ./rules { Name, are_distinct }
@@ -30,62 +30,67 @@ pub fn cues_from(impacts: [Impact], account: Account, instigator: Size) -> List<
   cues
 }
 
-// Records the charms that the step ended, so that they don't count toward reactions that were
+// Records the charms that the step stripped, so that they don't count toward reactions that were
 // already waiting.
-pub fn note_ended_charms(
+pub fn note_stripped_charms(
   edit account: Account,
   fighters: [Fighter],
   impacts: [Impact],
-  step: EventId,
+  step_start: EventId,
 ) {
   proved require are_distinct(names_of(fighters))
-  proved require cover(impacts, fighters, account.events, step)
+  proved require cover_the_step(impacts, fighters, account.events, step_start)
 
   claim identical(account.events, old account.events)
     and identical(account.fired, old account.fired)
-  claim notes_endings(account, old account, fighters, step)
+  claim notes_stripped_charms(account, old account, fighters, step_start)
 
   for done, impact in impacts {
-    invariant every ended: EndedCharm {
-      account.ended_charms.has(ended)
-        == ((old account).ended_charms.has(ended)
-          or (ended.step == step and any at in 0..done {
-            shows_ended(impacts[at], fighters[impacts[at].place], account.events, ended)
+    invariant every stripped: StrippedCharm {
+      account.stripped_charms.has(stripped)
+        == ((old account).stripped_charms.has(stripped)
+          or (stripped.step_start == step_start and any at in 0..done {
+            shows_stripped(impacts[at], fighters[impacts[at].place], account.events, stripped)
           }))
     }
 
-    note_ended_on(edit account, fighters[impact.place], impact, step)
+    note_stripped_from(edit account, fighters[impact.place], impact, step_start)
   }
 }
 
-fn note_ended_on(edit account: Account, bearer: Fighter, impact: Impact, step: EventId) {
+fn note_stripped_from(edit account: Account, bearer: Fighter, impact: Impact, step_start: EventId) {
   proved require impact.end <= account.events.size
 
   claim identical(account.events, old account.events)
     and identical(account.fired, old account.fired)
-  claim every ended: EndedCharm {
-    account.ended_charms.has(ended)
-      == ((old account).ended_charms.has(ended)
-        or (ended.step == step and shows_ended(impact, bearer, account.events, ended)))
+  claim every stripped: StrippedCharm {
+    account.stripped_charms.has(stripped)
+      == ((old account).stripped_charms.has(stripped)
+        or (stripped.step_start == step_start
+          and shows_stripped(impact, bearer, account.events, stripped)))
   }
 
   for id in impact.first..impact.end {
-    invariant every ended: EndedCharm {
-      account.ended_charms.has(ended)
-        == ((old account).ended_charms.has(ended)
-          or (ended.step == step
-            and shows_ended(Impact { ..impact, end: id }, bearer, account.events, ended)))
+    invariant every stripped: StrippedCharm {
+      account.stripped_charms.has(stripped)
+        == ((old account).stripped_charms.has(stripped)
+          or (stripped.step_start == step_start
+            and shows_stripped(Impact { ..impact, end: id }, bearer, account.events, stripped)))
     }
 
     :lost_charm(loss) = account.events[id].change else continue
-    has_ended = match loss.ending {
+    is_stripped = match loss.ending {
       :dispelled | :broken => true
       :used_up => not bearer.stacks.any(stack => stack.charm.name == loss.charm)
       :expired | :replaced | :defeated => false
     }
 
-    if has_ended {
-      account.note_ended(EndedCharm { creature: bearer.creature.name, charm: loss.charm, step })
+    if is_stripped {
+      account.note_stripped(StrippedCharm {
+        creature: bearer.creature.name,
+        charm: loss.charm,
+        step_start,
+      })
     }
   }
 }
@@ -93,13 +98,18 @@ fn note_ended_on(edit account: Account, bearer: Fighter, impact: Impact, step: E
 // The rest is what the claims say about impacts.
 
 // Each event from the step's first on belongs to an impact, and tells of that impact's creature.
-pub spec fn cover(impacts: [Impact], fighters: [Fighter], events: [Event], step: EventId) -> Bool {
-  (every id in step..events.size {
+pub spec fn cover_the_step(
+  impacts: [Impact],
+  fighters: [Fighter],
+  events: [Event],
+  step_start: EventId,
+) -> Bool {
+  (every id in step_start..events.size {
     any impact in impacts { impact.first <= id < impact.end }
   })
     and every impact in impacts {
       impact.place < fighters.size
-        and step <= impact.first
+        and step_start <= impact.first
         and impact.end <= events.size
         and every id in impact.first..impact.end {
           events[id].creature == fighters[impact.place].creature.name
@@ -111,33 +121,39 @@ pub spec fn took_hold_at(impacts: [Impact], place: Int) -> Bool {
   any impact in impacts { impact.took_hold and impact.place == place }
 }
 
-// The charms that the step ended are all that's new on record since the earlier account.
-pub spec fn notes_endings(
+// The charms that the step stripped are all that's new on record since the earlier account.
+pub spec fn notes_stripped_charms(
   account: Account,
   earlier: Account,
   fighters: [Fighter],
-  step: EventId,
+  step_start: EventId,
 ) -> Bool {
-  every ended: EndedCharm {
-    account.ended_charms.has(ended)
-      == (earlier.ended_charms.has(ended)
-        or (ended.step == step and any id in step..account.events.size {
-          account.events[id].creature == ended.creature and any bearer in fighters {
-            bearer.creature.name == ended.creature
-              and ends_charm(account.events[id].change, bearer, ended.charm)
+  every stripped: StrippedCharm {
+    account.stripped_charms.has(stripped)
+      == (earlier.stripped_charms.has(stripped)
+        or (stripped.step_start == step_start and any id in step_start..account.events.size {
+          account.events[id].creature == stripped.creature and any bearer in fighters {
+            bearer.creature.name == stripped.creature
+              and strips_charm(account.events[id].change, bearer, stripped.charm)
           }
         }))
   }
 }
 
-spec fn shows_ended(impact: Impact, bearer: Fighter, events: [Event], ended: EndedCharm) -> Bool {
-  ended.creature == bearer.creature.name and any id in impact.first..min(impact.end, events.size) {
-    ends_charm(events[id].change, bearer, ended.charm)
-  }
+spec fn shows_stripped(
+  impact: Impact,
+  bearer: Fighter,
+  events: [Event],
+  stripped: StrippedCharm,
+) -> Bool {
+  stripped.creature == bearer.creature.name
+    and any id in impact.first..min(impact.end, events.size) {
+      strips_charm(events[id].change, bearer, stripped.charm)
+    }
 }
 
 // The bearer is as the step left it.
-spec fn ends_charm(change: Change, bearer: Fighter, charm: Name) -> Bool {
+spec fn strips_charm(change: Change, bearer: Fighter, charm: Name) -> Bool {
   change is :lost_charm(loss)
     and loss.charm == charm
     and (loss.ending is :dispelled | :broken

@@ -147,6 +147,8 @@ pub type Rules {
   pub readonly abilities: Map<Name, Ability>,
   pub readonly charms: Map<Name, Frozen<Charm>>,  // A charm's stacks share it.
   pub readonly reactions: Map<Name, Reaction>,
+
+  // A kind is nothing but its name. Mapping that to itself lets it be checked as the others are.
   damage_kinds: Map<Name, Name>,
 }
   claim every name, ability in @abilities { ability.name == name }

@@ -6,7 +6,8 @@ import ./cues { Cue }
 import ./dice { Roller }
 import ./fighter { Fighter, bear_true_charms, names_of, stay_defeated }
 import ./impacts {
-  Impact, cover, cues_from, note_ended_charms, notes_endings, places_held, took_hold_at,
+  Impact, cover_the_step, cues_from, note_stripped_charms, notes_stripped_charms, places_held,
+  took_hold_at,
 }
 import ./landings { landings, lands_once, spare_landings }
 import ./ledger { Measure, unexplained }
@@ -39,7 +40,7 @@ pub fn Scene.land(edit self, rules: Rules, step: Step, act: Act) -> List<Cue> {
   claim identical(@account.fired, old @account.fired)
 
   // A charm is put down to this step just if the step dispelled it, broke it or used it all up.
-  claim notes_endings(@account, old @account, @fighters, old @account.events.size)
+  claim notes_stripped_charms(@account, old @account, @fighters, old @account.events.size)
 
   // A step that isn't a rider notes just where it took hold, and nothing else changes that note.
   claim if not step.is_rider {
@@ -66,7 +67,7 @@ pub fn Scene.land(edit self, rules: Rules, step: Step, act: Act) -> List<Cue> {
 
   step_start = @account.events.size
   impacts = @land_on_all(rules, step, act)
-  note_ended_charms(edit @account, @fighters, impacts, step_start)
+  note_stripped_charms(edit @account, @fighters, impacts, step_start)
   if not step.is_rider { @took_hold[act.event] = places_held(impacts) }
   cues_from(impacts, @account, instigator: act.user)
 }
@@ -79,9 +80,9 @@ fn Scene.land_on_all(edit self, rules: Rules, step: Step, act: Act) -> List<Impa
   claim @lands_within(rules, old self, act.event, 1)
   claim @follows(rules, old self)
   claim identical(@account.fired, old @account.fired)
-    and identical(@account.ended_charms, old @account.ended_charms)
+    and identical(@account.stripped_charms, old @account.stripped_charms)
     and identical(@took_hold, old @took_hold)
-  claim cover(result, @fighters, @account.events, old @account.events.size)
+  claim cover_the_step(result, @fighters, @account.events, old @account.events.size)
   claim every place: Size {
     took_hold_at(result, place) == @shows_hold(old self, step, place)
   }
@@ -108,7 +109,7 @@ fn Scene.land_on_all(edit self, rules: Rules, step: Step, act: Act) -> List<Impa
       subjects[..done].has(other) or identical(@fighters[other], was)
     }
 
-    invariant cover(impacts, @fighters, @account.events, old @account.events.size)
+    invariant cover_the_step(impacts, @fighters, @account.events, old @account.events.size)
     invariant every other: Size {
       took_hold_at(impacts, other) == @shows_hold(old self, step, other)
     }
@@ -287,8 +288,8 @@ spec fn Scene.carries_rider(self, act: Act, to: Recipient, place: Int) -> Bool {
 pub spec fn Scene.follows(self, rules: Rules, before: Scene) -> Bool {
   @keeps_timers(before)
     and @keeps_charms_true(rules, before)
-    and @account.keeps_endings(before.account)
-    and @stays_ready(before)
+    and @account.keeps_stripped_charms(before.account)
+    and @keeps_turn_end_stacks(before)
     and @revives_nobody(before)
     and @is_balanced(before)
     and @has_true_causes(rules, before)
@@ -306,10 +307,10 @@ pub spec fn Scene.keeps_charms_true(self, rules: Rules, before: Scene) -> Bool {
   not bear_true_charms(rules, before.fighters) or bear_true_charms(rules, @fighters)
 }
 
-spec fn Scene.stays_ready(self, before: Scene) -> Bool {
+spec fn Scene.keeps_turn_end_stacks(self, before: Scene) -> Bool {
   @fighters.size == before.fighters.size and every place, fighter in @fighters {
     fighter.creature == before.fighters[place].creature
-      and fighter.stays_ready(before.fighters[place], @account, before.account)
+      and fighter.keeps_turn_end_stacks(before.fighters[place], @account, before.account)
   }
 }
 

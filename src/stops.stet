@@ -26,10 +26,10 @@ spec fn is_for_the_defeated(rules: Rules, scene: Scene, name: Name, cue: Cue) ->
     and every step in reaction.steps { step.to is :target or step.is_rider }
 }
 
-// How many of the stacks that gave a reaction still count, since no later step ended their charms.
+// How many of the stacks that gave a reaction still count, since no later step stripped them.
 spec fn stacks_left(scene: Scene, holding: Holding, cue: Cue) -> Int {
   owner = scene.fighters.get(holding.owner) else return 0
-  holding.stacks(scene.account.ended_since(owner.creature.name, cue.event))
+  holding.stacks(scene.account.stripped_since(owner.creature.name, cue.event))
 }
 
 // A charm still gives it, so it will fire unless something stops it first. An innate reaction is
@@ -62,7 +62,7 @@ pub spec fn is_ready(rules: Rules, scene: Scene, task: Task) -> Bool {
       or every stack in owner.stacks { not stack.charm.sleeps })
 }
 
-// The reaction has fired for just those stacks whose charms didn't end while it waited.
+// The reaction has fired for just those stacks whose charms weren't stripped while it waited.
 pub spec fn shows_firing(scene: Scene, holding: Holding, cue: Cue) -> Bool {
   opaque
 
@@ -73,7 +73,7 @@ pub spec fn shows_firing(scene: Scene, holding: Holding, cue: Cue) -> Bool {
       events[id],
       name,
       holding.reaction,
-      holding.stacks(scene.account.ended_between(name, cue.event, id)),
+      holding.stacks(scene.account.stripped_between(name, cue.event, id)),
       holding.is_innate,
     )
   }
@@ -128,12 +128,12 @@ proof fn stacks_never_return(
   owner = before.fighters.get(holding.owner) else return
   name = owner.creature.name
   prove every id in 0..before.account.events.size {
-    holding.stacks(after.account.ended_between(name, cue.event, id))
-      == holding.stacks(before.account.ended_between(name, cue.event, id))
+    holding.stacks(after.account.stripped_between(name, cue.event, id))
+      == holding.stacks(before.account.stripped_between(name, cue.event, id))
   } by {
     prove every charm: Name {
-      after.account.ended_between(name, cue.event, id).has(charm)
-        == before.account.ended_between(name, cue.event, id).has(charm)
+      after.account.stripped_between(name, cue.event, id).has(charm)
+        == before.account.stripped_between(name, cue.event, id).has(charm)
     }
   }
 }

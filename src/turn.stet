@@ -8,7 +8,7 @@ import ./fighter { Cast, names_of }
 import ./landings { allowance }
 import ./rules { Name, Rules, are_distinct }
 import ./scene { Act, Scene, stretches_join }
-import ./turn_ends { has_answered_ending, saves_ending_reactions }
+import ./turn_ends { has_answered_turn_end, saves_turn_end_reactions }
 
 pub fn run(edit scene: Scene, rules: Rules, actor: Size, choice: Choice?) {
   proved require scene.is_turn_of(actor)
@@ -31,19 +31,19 @@ pub fn run(edit scene: Scene, rules: Rules, actor: Size, choice: Choice?) {
   }
 
   // Every turn reaches its end, and with none of the reactions to that used up.
-  claim react_to_ending.calls.size == 1
-  claim before react_to_ending(late, _, _) {
-    saves_ending_reactions(rules, late.account, old scene.account)
+  claim react_to_turn_end.calls.size == 1
+  claim before react_to_turn_end(late, _, _) {
+    saves_turn_end_reactions(rules, late.account, old scene.account)
   }
 
-  // Each charm reaches the end of the turn with as many active stacks as the actor began with,
+  // Each charm reaches the end of the turn with as many stacks to react as the actor began with,
   // less at most one for each that the account shows it lost other than by replacement.
   spec starter = (old scene).fighters[actor]
-  claim before react_to_ending(late, _, _) {
+  claim before react_to_turn_end(late, _, _) {
     every charm: Name {
       0
         <= starter.stacks.count(stack => stack.charm.name == charm)
-          - late.fighters[actor].active_stacks(charm)
+          - late.fighters[actor].turn_end_stacks(charm)
         <= late.account.losses(starter.creature.name, charm)
           - (old scene).account.losses(starter.creature.name, charm)
     }
@@ -52,9 +52,9 @@ pub fn run(edit scene: Scene, rules: Rules, actor: Size, choice: Choice?) {
   scene.fighters[actor].begin_turn()
   spec begun = scene
   take_action(edit scene, rules, actor, choice)
-  ending = react_to_ending(edit scene, rules, actor)
+  turn_end = react_to_turn_end(edit scene, rules, actor)
   spec late = scene
-  scene.fighters[actor].end_turn(ending, edit scene.account)
+  scene.fighters[actor].end_turn(turn_end, edit scene.account)
   prove every place, fighter in late.fighters {
     fighter.keeps_timers(begun.fighters[place], scene.account.events)
   }
@@ -71,7 +71,7 @@ fn take_action(edit scene: Scene, rules: Rules, actor: Size, choice: Choice?) {
   claim scene.lands_nothing_extra(rules, old scene)
   claim scene.follows(rules, old scene)
 
-  claim saves_ending_reactions(rules, scene.account, old scene.account)
+  claim saves_turn_end_reactions(rules, scene.account, old scene.account)
   claim if choice is some(chosen) { has_begun(scene, old scene, chosen) }
 
   name = scene.fighters[actor].creature.name
@@ -89,7 +89,7 @@ fn take_action(edit scene: Scene, rules: Rules, actor: Size, choice: Choice?) {
 }
 
 // Returns the event that ends the turn.
-fn react_to_ending(edit scene: Scene, rules: Rules, actor: Size) -> EventId {
+fn react_to_turn_end(edit scene: Scene, rules: Rules, actor: Size) -> EventId {
   proved require scene.is_turn_of(actor)
   proved require are_distinct(names_of(scene.fighters))
 
@@ -99,19 +99,19 @@ fn react_to_ending(edit scene: Scene, rules: Rules, actor: Size) -> EventId {
     and scene.account.events[result].creature == scene.fighters[actor].creature.name
   claim scene.follows(rules, old scene)
 
-  spec ended = Cue {
+  spec turn_end_cue = Cue {
     trigger: :turn_ended,
     subject: actor,
     instigator: actor,
     event: old scene.account.events.size,
   }
 
-  claim has_answered_ending(rules, scene, old scene, ended)
+  claim has_answered_turn_end(rules, scene, old scene, turn_end_cue)
 
-  ending = scene.account.record(turn_start, scene.fighters[actor].creature.name, :turn_ended)
-  cue = Cue { trigger: :turn_ended, subject: actor, instigator: actor, event: ending }
+  turn_end = scene.account.record(turn_start, scene.fighters[actor].creature.name, :turn_ended)
+  cue = Cue { trigger: :turn_ended, subject: actor, instigator: actor, event: turn_end }
   chain.announce(edit scene, rules, [cue])
-  ending
+  turn_end
 }
 
 fn begin_cast(edit scene: Scene, rules: Rules, user: Size, choice: Choice) -> EventId {
@@ -142,7 +142,7 @@ fn release_if_ready(edit scene: Scene, rules: Rules, user: Size, event: EventId)
   )
   claim scene.follows(rules, old scene)
 
-  claim saves_ending_reactions(rules, scene.account, old scene.account)
+  claim saves_turn_end_reactions(rules, scene.account, old scene.account)
 
   cast = scene.fighters[user].cast else panic("the user is casting")
   if cast.turns_left > 0 { return }

@@ -10,32 +10,37 @@ import ./scene { Scene }
 import ./stops { is_barred, is_firing, is_owed, shows_firing }
 import ./task { Task }
 
-pub spec fn has_answered_ending(rules: Rules, scene: Scene, before: Scene, ending: Cue) -> Bool {
+pub spec fn has_answered_turn_end(
+  rules: Rules,
+  scene: Scene,
+  before: Scene,
+  turn_end: Cue,
+) -> Bool {
   every owner in 0..before.fighters.size {
-    every name: Name { has_answered(rules, scene, before, ending, owner, name) }
+    every name: Name { has_answered(rules, scene, before, turn_end, owner, name) }
   }
 }
 
-// A charm's reaction to the end of a turn has fired, once for each stack that was ready and whose
-// charm hadn't ended by then, and at most once more if it's innate too. If it hasn't, it's barred
+// A charm's reaction to the end of a turn has fired, once for each stack that didn't sit that out
+// and wasn't stripped by then, and at most once more if it's innate too. If it hasn't, it's barred
 // or has no such stack left.
 pub spec fn has_answered(
   rules: Rules,
   scene: Scene,
   before: Scene,
-  ending: Cue,
+  turn_end: Cue,
   owner: Int,
   name: Name,
 ) -> Bool {
   bearer = before.fighters.get(owner) else return true
-  if not is_unused_match(rules, before, ending, owner, name) { return true }
-  is_actor = owner == ending.subject
-  ending.event < scene.account.events.size
+  if not is_unused_match(rules, before, turn_end, owner, name) { return true }
+  is_actor = owner == turn_end.subject
+  turn_end.event < scene.account.events.size
     and if scene.account.fired.has((bearer.creature.name, name)) {
-      has_fired_for_stacks(scene.account, bearer, name, is_actor, ending.event)
+      has_fired_for_stacks(scene.account, bearer, name, is_actor, turn_end.event)
     } else {
-      gone = scene.account.ended_since(bearer.creature.name, ending.event)
-      is_barred(rules, scene, owner, name, ending)
+      gone = scene.account.stripped_since(bearer.creature.name, turn_end.event)
+      is_barred(rules, scene, owner, name, turn_end)
         or stacks_giving(bearer, name, is_actor, gone) == 0
     }
 }
@@ -45,25 +50,25 @@ spec fn has_fired_for_stacks(
   bearer: Fighter,
   reaction: Name,
   is_actor: Bool,
-  ending: EventId,
+  turn_end: EventId,
 ) -> Bool {
   name = bearer.creature.name
-  any id in ending..account.events.size {
-    stacks = stacks_giving(bearer, reaction, is_actor, account.ended_between(name, ending, id))
+  any id in turn_end..account.events.size {
+    stacks = stacks_giving(bearer, reaction, is_actor, account.stripped_between(name, turn_end, id))
     is_firing(account.events[id], name, reaction, stacks, has_by_nature(bearer, reaction))
   }
 }
 
 // No reaction to the end of a turn has been used up since the earlier account.
-pub spec fn saves_ending_reactions(rules: Rules, account: Account, earlier: Account) -> Bool {
+pub spec fn saves_turn_end_reactions(rules: Rules, account: Account, earlier: Account) -> Bool {
   every creature: Name {
     every reaction: Name {
-      not is_new_ending_firing(rules, account, earlier, creature, reaction)
+      not is_new_turn_end_firing(rules, account, earlier, creature, reaction)
     }
   }
 }
 
-spec fn is_new_ending_firing(
+spec fn is_new_turn_end_firing(
   rules: Rules,
   account: Account,
   earlier: Account,
@@ -76,7 +81,7 @@ spec fn is_new_ending_firing(
 }
 
 // Each reaction to the end of a turn that has fired since was one of the tasks, and had its count.
-pub spec fn counts_ending_reactions(
+pub spec fn counts_turn_end_reactions(
   rules: Rules,
   scene: Scene,
   before: Scene,
@@ -84,7 +89,7 @@ pub spec fn counts_ending_reactions(
 ) -> Bool {
   every creature: Name {
     every reaction: Name {
-      if is_new_ending_firing(rules, scene.account, before.account, creature, reaction) {
+      if is_new_turn_end_firing(rules, scene.account, before.account, creature, reaction) {
         any task in tasks {
           task is :react(holding, cue)
             and holding.reaction == reaction
@@ -96,45 +101,46 @@ pub spec fn counts_ending_reactions(
   }
 }
 
+// Once none of the reactions that a turn's end set off is still owed, each has answered it.
 pub proof fn nothing_owed_means_answered(
   rules: Rules,
   scene: Scene,
   before: Scene,
-  ending: Cue,
+  turn_end: Cue,
   tasks: [Task],
   owner: Int,
   name: Name,
 ) {
   require 0 <= owner < before.fighters.size and are_distinct(names_of(before.fighters))
-  require ending.trigger is :turn_ended and ending.is_in(before.account)
-  require scene.follows(rules, before) and counts_ending_reactions(rules, scene, before, tasks)
+  require turn_end.trigger is :turn_ended and turn_end.is_in(before.account)
+  require scene.follows(rules, before) and counts_turn_end_reactions(rules, scene, before, tasks)
   require every task in tasks {
     not is_owed(rules, scene, task)
       and task is :react(holding, cue)
-      and cue == ending
+      and cue == turn_end
       and holding.owner < before.fighters.size
-      and is_held(holding, before.fighters[holding.owner], holding.owner == ending.subject)
+      and is_held(holding, before.fighters[holding.owner], holding.owner == turn_end.subject)
   }
 
-  require if is_unused_match(rules, before, ending, owner, name)
+  require if is_unused_match(rules, before, turn_end, owner, name)
       and before.fighters[owner].health > 0
-      and stacks_giving(before.fighters[owner], name, owner == ending.subject, []) > 0 {
+      and stacks_giving(before.fighters[owner], name, owner == turn_end.subject, []) > 0 {
     any task in tasks {
       task is :react(holding, _) and holding.owner == owner and holding.reaction == name
     }
   }
 
-  claim has_answered(rules, scene, before, ending, owner, name)
+  claim has_answered(rules, scene, before, turn_end, owner, name)
 
-  if not is_unused_match(rules, before, ending, owner, name) { return }
+  if not is_unused_match(rules, before, turn_end, owner, name) { return }
   bearer = before.fighters[owner]
-  is_actor = owner == ending.subject
+  is_actor = owner == turn_end.subject
   if scene.account.fired.has((bearer.creature.name, name)) {
     // It was one of the tasks, so it had its count.
-    prove is_new_ending_firing(rules, scene.account, before.account, bearer.creature.name, name)
+    prove is_new_turn_end_firing(rules, scene.account, before.account, bearer.creature.name, name)
   } else {
     // If it wasn't a task, it had no stacks to begin with.
-    gone = scene.account.ended_since(bearer.creature.name, ending.event)
+    gone = scene.account.stripped_since(bearer.creature.name, turn_end.event)
     prove stacks_giving(bearer, name, is_actor, gone) <= stacks_giving(bearer, name, is_actor, [])
   }
 }

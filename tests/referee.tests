@@ -178,12 +178,12 @@ pub fn Referee.play(edit self, action: Action) -> Turn {
 
   @events = [Event { cause: none, creature: actor, change: :turn_began }]
   @act(actor, action)
-  ending = @note(0, actor, :turn_ended)
-  stir = Stir { trigger: :turn_ended, subject: actor, instigator: actor, event: ending }
-  @react(@readiness(ending_turn_of: actor), [stir])
+  turn_end = @note(0, actor, :turn_ended)
+  stir = Stir { trigger: :turn_ended, subject: actor, instigator: actor, event: turn_end }
+  @react(@readiness(turn_end_of: actor), [stir])
 
   for stack in copy @players[actor].stacks {
-    if stack.turns_left == 0 { @lose(actor, stack, :expired, ending) }
+    if stack.turns_left == 0 { @lose(actor, stack, :expired, turn_end) }
   }
 
   @turns_played += 1
@@ -330,12 +330,12 @@ fn Referee.stirs_since(self, first: Size, instigator: Name) -> List<Stir> {
 }
 
 // Lists what everyone could answer with, in the order that they would.
-fn Referee.readiness(self, ending_turn_of: Name? = none) -> List<Readiness> {
+fn Referee.readiness(self, turn_end_of: Name? = none) -> List<Readiness> {
   var ready = List<Readiness>()
   for owner, player in @players {
     innate: List<Name> = if player.is_asleep() { [] } else { player.creature.reactions }
     stacks = player.order
-      .filter(id => ending_turn_of != owner or player.lineup.has(id))
+      .filter(id => turn_end_of != owner or player.lineup.has(id))
       .flat_map(id => player.stacks.filter(stack => stack.id == id))
     for name in Set.of(innate + stacks.flat_map(stack => stack.charm.reactions)) {
       ready.push(Readiness {
