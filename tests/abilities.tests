@@ -2,18 +2,18 @@ import ../src/action { Action, Refusal }
 import ../src/battle { Battle }
 import ../src/dice { Dice }
 import ../src/rules { Ability, Creature, Setup, Step }
-import ./arena { ally, ann_uses, arena, foe }
 import ./helpers {
-  damage, fighter, heal, hero, monster, next_name, pass, pass_turns, start, story, use,
+  ann_uses, arena, damage, fighter, heal, healths, hero, missing, monster, next_name, pass,
+  pass_turns, start, story, use,
 }
 
 fn skirmish() -> Battle {
   start(Setup {
-    creatures: [hero("Ann"), monster("Imp"), monster("Orc")],
+    creatures: [hero("Ann", health: 20), monster("Imp", health: 20), monster("Orc", health: 20)],
     abilities: [
       Ability { name: "Drain", cost: 6, steps: [damage(5), heal(9, :user)] },
       Ability { name: "Slay", steps: [damage(99), damage(1)] },
-      Ability { name: "Flail", steps: [Step { ..damage(5), miss_percent: 100 }] },
+      Ability { name: "Flail", steps: [missing(damage(5))] },
       Ability { name: "Gamble", steps: [Step { effect: :damage(Dice { count: 1, sides: 19 }) }] },
       Ability {
         name: "Focus",
@@ -46,7 +46,7 @@ test "a step can land on a whole side" {
   var battle = skirmish()
   pass(edit battle)
   use(edit battle, "Quake")
-  expect battle.fighters.map(one => one.health) == [17, 19, 19]
+  expect healths(battle) == [17, 19, 19]
 }
 
 test "a step that misses or changes nothing says so" {
@@ -77,11 +77,11 @@ test "the last team standing wins, and a defeated user's other steps are dropped
 }
 
 test "a battle of three teams goes on until only one is left" {
-  imp = Creature { ..foe("Imp"), health: 10 }
-  wolf = Creature { ..foe("Wolf"), team: "wolves", health: 15 }
-  var battle = arena([damage(10, :enemies)], [ally("Ann"), imp, wolf])
+  imp = monster("Imp", health: 10)
+  wolf = Creature { ..monster("Wolf"), team: "wolves", health: 15 }
+  var battle = arena([damage(10, :enemies)], [hero("Ann"), imp, wolf])
   ann_uses(edit battle, target: "Wolf")
-  expect battle.fighters.map(one => one.health) == [100, 0, 5]
+  expect healths(battle) == [100, 0, 5]
   expect battle.winner() is none and next_name(battle) == "Wolf"
   ann_uses(edit battle, target: "Wolf")
   expect battle.winner() == "heroes"

@@ -6,7 +6,7 @@ import ./helpers {
 
 fn duel() -> Battle {
   start(Setup {
-    creatures: [hero("Ann"), monster("Imp")],
+    creatures: [hero("Ann", health: 20), monster("Imp", health: 20)],
     charms: [
       Charm { name: "Haste", turns: 3, speed_percent: 100 },
       Charm { name: "Slow", turns: 3, max_stacks: 2, speed_percent: -30 },
@@ -39,7 +39,7 @@ test "a charm lasts three turns whatever happens to speed" (
   on_self: Bool,
 ) {
   var battle = start(Setup {
-    creatures: [hero("Ann", speed), monster("Imp", speed)],
+    creatures: [hero("Ann", speed: speed), monster("Imp", speed: speed)],
     charms: [
       Charm { name: "Mark", turns: 3 },
       Charm { name: "Warp", turns: 1, speed_percent: change },
@@ -124,7 +124,7 @@ test "a forecast allows for charms that wear off, and is empty once the battle i
 test "haste and slow don't reorder creatures whose turns are already due" {
   (charm, target) = each(("Haste", "Bo"), ("Slow", "Imp"))
   var battle = start(Setup {
-    creatures: [hero("Ann", 130), hero("Bo", 130), monster("Imp", 130)],
+    creatures: [hero("Ann", speed: 130), hero("Bo", speed: 130), monster("Imp", speed: 130)],
     charms: [
       Charm { name: "Haste", turns: 3, speed_percent: 50 },
       Charm { name: "Slow", turns: 3, speed_percent: -50 },

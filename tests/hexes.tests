@@ -29,11 +29,11 @@ fn hexed(
   charms: List<Name>,
   wound: u32 = 8,
   innate: List<Name> = [],
-  imp: Creature = monster("Imp"),
+  imp: Creature = monster("Imp", health: 20),
 ) -> Battle {
   reactions = charm_reactions()
   var battle = start(Setup {
-    creatures: [imp, Creature { ..hero("Ann"), health: 10, reactions: innate }],
+    creatures: [imp, hero("Ann", innate, health: 10)],
     abilities: [Ability { name: "Hex", steps: [damage(wound)] + charms.map(name => apply(name)) }],
     charms: reactions.map(one => Charm { name: one.name, turns: 9, reactions: [one.name] })
       + [Charm { name: "Blight", turns: 9, reactions: ["Poison"] }],
@@ -86,13 +86,13 @@ test "a reaction that a dispel stopped isn't used up, and one that has fired fin
 }
 
 test "poison doesn't hurt a creature whose aura has just won the battle" {
-  var battle = hexed(["Aura", "Poison"], imp: Creature { ..monster("Imp"), health: 5 })
+  var battle = hexed(["Aura", "Poison"], imp: monster("Imp", health: 5))
   expect firings(pass(edit battle)) == ["Ann's Aura fires."]
   expect battle.winner() == "heroes" and fighter(battle, "Ann").health == 2
 }
 
 test "a burst that the winning aura sets off can still make it a draw" {
-  imp = Creature { ..monster("Imp"), health: 5, reactions: ["Burst"] }
+  imp = monster("Imp", ["Burst"], health: 5)
   var battle = hexed(["Aura", "Poison"], imp: imp)
   expect firings(pass(edit battle)) == ["Ann's Aura fires.", "Imp's Burst fires."]
   expect battle.next() is none and battle.winner() is none

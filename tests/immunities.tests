@@ -1,21 +1,23 @@
 import ../src/dice { Dice }
 import ../src/rules { Ability, Charm, Creature, Reaction, Step }
-import ./arena { ally, ann_uses, arena, foe, outcome, put_on }
-import ./helpers { apply, damage, deal, dispel, fighter, pass, story, use }
+import ./helpers {
+  ann_uses, apply, arena, damage, deal, dispel, fighter, hero, missing, monster, outcome, pass,
+  put_on, story, use,
+}
 
-fn fireproof_imp() -> Creature { Creature { ..foe("Imp"), immune_to_kinds: ["fire"] } }
+fn fireproof_imp() -> Creature { Creature { ..monster("Imp"), immune_to_kinds: ["fire"] } }
 
 test "an immunity spends no shield and sets nothing off, whatever the modifiers" {
   imp = Creature { ..fireproof_imp(), reactions: ["Counter"] }
-  var battle = arena([deal(10, "fire")], [ally("Ann"), imp])
+  var battle = arena([deal(10, "fire")], [hero("Ann"), imp])
   put_on(edit battle, "Imp", ["Oil", "Ward"])
   expect ann_uses(edit battle) == "Imp is immune to fire."
   expect fighter(battle, "Imp").stacks[1].shield == 4
 }
 
 test "a step can miss the immune, and other damage still hurts them" {
-  steps: List<Step> = [Step { ..deal(1, "fire"), miss_percent: 100 }, deal(1, "venom"), damage(1)]
-  var battle = arena(steps, [ally("Ann"), fireproof_imp()])
+  steps: List<Step> = [missing(deal(1, "fire")), deal(1, "venom"), damage(1)]
+  var battle = arena(steps, [hero("Ann"), fireproof_imp()])
   expect ann_uses(edit battle) == """
     It misses Imp.
     Imp loses 1 health to venom, and has 99.
@@ -25,7 +27,7 @@ test "a step can miss the immune, and other damage still hurts them" {
 
 test "no amount is rolled for the immune" (seed: u64) {
   cut = Step { effect: :damage(Dice { count: 1, sides: 99 }) }
-  creatures: List<Creature> = [ally("Ann"), fireproof_imp()]
+  creatures: List<Creature> = [hero("Ann"), fireproof_imp()]
   var battle = arena([Step { ..cut, damage_kind: "fire" }, cut], creatures, seed: seed)
   var plain = arena([cut], creatures, seed: seed)
   expect ann_uses(edit battle) == "Imp is immune to fire.\n" + ann_uses(edit plain)
@@ -50,7 +52,10 @@ test "a charm's immunities hold during sleep, and end with it" {
 test "a sleep that meets an immunity stops no cast and sets nothing off" {
   var battle = arena(
     [apply("Sleep")],
-    [Creature { ..foe("Imp"), immune_to_charms: ["Sleep"], reactions: ["Notice"] }, ally("Ann")],
+    [
+      Creature { ..monster("Imp"), immune_to_charms: ["Sleep"], reactions: ["Notice"] },
+      hero("Ann"),
+    ],
     [Ability { name: "Bolt", windup: 1, steps: [damage(7)] }],
     [Charm { name: "Sleep", turns: 2, sleeps: true }],
     [Reaction { name: "Notice", trigger: :charmed }],
@@ -69,7 +74,7 @@ test "stacks that are already there run their course, unless they're dispelled" 
 }
 
 test "a golem that's immune to venom bears a poison that does nothing" {
-  var battle = arena([], [ally("Ann"), Creature { ..foe("Golem"), immune_to_kinds: ["venom"] }])
+  var battle = arena([], [hero("Ann"), Creature { ..monster("Golem"), immune_to_kinds: ["venom"] }])
   use(edit battle, "Poison", "Golem")
   expect story(pass(edit battle)).ends_with("Poison fires. [2]\n4 Golem is immune to venom. [3]")
 }
@@ -85,7 +90,7 @@ test "a charm that gives immunity to itself is neither stacked nor renewed" {
 test "a kind and a charm may share a name, and not their immunities" {
   var battle = arena(
     [apply("fire"), deal(1, "venom")],
-    [ally("Ann"), Creature { ..fireproof_imp(), immune_to_charms: ["venom"] }],
+    [hero("Ann"), Creature { ..fireproof_imp(), immune_to_charms: ["venom"] }],
     charms: [Charm { name: "fire", turns: 1 }, Charm { name: "venom", turns: 1 }],
   )
   expect ann_uses(edit battle)

@@ -1,10 +1,15 @@
 import ../src/battle { Battle }
-import ../src/rules { Ability, Charm, Creature, Name, Reaction, Setup, Step }
+import ../src/rules { Ability, Charm, Name, Reaction, Setup, Step }
 import ./helpers { apply, damage, fighter, hero, monster, pass, pass_turns, start, story, use }
 
 fn skirmish() -> Battle {
   start(Setup {
-    creatures: [hero("Ann"), hero("Bo"), monster("Imp"), monster("Orc")],
+    creatures: [
+      hero("Ann", health: 20),
+      hero("Bo", health: 20),
+      monster("Imp", health: 20),
+      monster("Orc", health: 20),
+    ],
     charms: [Charm { name: "Sleep", turns: 1, sleeps: true }],
     abilities: [
       Ability { name: "Meteor", cost: 4, windup: 2, steps: [damage(9), damage(1, :user)] },
@@ -67,7 +72,7 @@ test "an ability whose target has been defeated fizzles" {
 fn duel_against(reaction: Name) -> Battle {
   interrupt = Step { effect: :interrupt }
   start(Setup {
-    creatures: [hero("Ann"), Creature { ..monster("Imp"), reactions: [reaction] }],
+    creatures: [hero("Ann", health: 20), monster("Imp", [reaction], health: 20)],
     charms: [Charm { name: "Ward", turns: 1, shield: 3 }],
     abilities: [
       Ability { name: "Hit", cost: 1, steps: [damage(5)] },

@@ -1,5 +1,4 @@
-import ./arena { ann_uses, arena, put_on }
-import ./helpers { damage, deal }
+import ./helpers { ann_uses, arena, damage, deal, put_on }
 
 test "wounds and absorptions name their kind, if any" {
   var battle = arena([damage(1), deal(5, "fire"), damage(1)])

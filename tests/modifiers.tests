@@ -1,14 +1,19 @@
 import ../src/action { Action }
 import ../src/dice { Dice, Luck }
 import ../src/rules { Ability, Charm, Creature, DamageChange, Modifier, Reaction, Step }
-import ./arena { ally, ann_uses, arena, foe, outcome, put_on }
-import ./helpers { apply, damage, deal, fighter, heal, pass, story, use }
+import ./helpers {
+  ann_uses, apply, arena, damage, deal, fighter, heal, hero, monster, outcome, pass, put_on, story,
+  use,
+}
 
 fn to_all(percent: DamageChange) -> Modifier { Modifier { percent } }
 fn to_fire(percent: DamageChange) -> Modifier { Modifier { percent, damage_kind: "fire" } }
 
 fn pair(dealt: List<Modifier> = [], taken: List<Modifier> = []) -> List<Creature> {
-  [Creature { ..ally("Ann"), damage_dealt: dealt }, Creature { ..foe("Imp"), damage_taken: taken }]
+  [
+    Creature { ..hero("Ann"), damage_dealt: dealt },
+    Creature { ..monster("Imp"), damage_taken: taken },
+  ]
 }
 
 test "each side's matching modifiers add up, and every stack counts" {
@@ -61,12 +66,9 @@ test "the account gives the percentages unless both are 100, and only for damage
 }
 
 test "a sleeper's modifiers hold, and shields absorb what they leave" {
-  var battle = arena(
-    [deal(8, "fire")],
-    pair(taken: [to_fire(-50)]),
-    [Ability { name: "Singe", steps: [deal(1, "fire")] }],
-    [Charm { name: "Sleep", turns: 9, sleeps: true, breaks_on_damage: true }],
-  )
+  var battle = arena([deal(8, "fire")], pair(taken: [to_fire(-50)]), [
+    Ability { name: "Singe", steps: [deal(1, "fire")] },
+  ])
   put_on(edit battle, "Imp", ["Ward", "Sleep"])
   expect ann_uses(edit battle, "Singe") == """
     Imp faces 0 fire damage: a roll of 1, dealt at 100% and taken at 50%.
@@ -117,7 +119,8 @@ test "a resistance can cost health over two steps, by sparing a charm that would
 
 test "a user's charm counts for the whole blow that ends it, except on the user" {
   focus = Charm { name: "Focus", turns: 9, breaks_on_damage: true, damage_dealt: [to_all(100)] }
-  var battle = arena([damage(5, :allies)], [ally("Ann"), ally("Bob"), foe("Imp")], charms: [focus])
+  var battle =
+    arena([damage(5, :allies)], [hero("Ann"), hero("Bob"), monster("Imp")], charms: [focus])
   put_on(edit battle, "Ann", ["Focus"])
   expect ann_uses(edit battle) == """
     Ann loses 5 health, and has 95.
@@ -128,8 +131,8 @@ test "a user's charm counts for the whole blow that ends it, except on the user"
 }
 
 test "a rage doesn't strengthen its bearer's poison, but a resistance weakens it" {
-  ann = Creature { ..ally("Ann"), damage_taken: [Modifier { percent: -25, damage_kind: "venom" }] }
-  var battle = arena([], [ann, foe("Imp")])
+  ann = Creature { ..hero("Ann"), damage_taken: [Modifier { percent: -25, damage_kind: "venom" }] }
+  var battle = arena([], [ann, monster("Imp")])
   put_on(edit battle, "Ann", ["Rage", "Rage", "Poison"])
   use(edit battle, "Poison", "Ann")
   expect story(pass(edit battle)) == """
@@ -146,8 +149,8 @@ test "a rage doesn't strengthen its bearer's poison, but a resistance weakens it
 
 test "a reaction has its owner's modifiers, less those that faded at its defeat" {
   burst = Reaction { name: "Burst", trigger: :defeated, steps: [damage(4, :enemies)] }
-  imp = Creature { ..foe("Imp"), reactions: ["Counter", "Burst"], damage_dealt: [to_all(75)] }
-  var battle = arena([damage(1), damage(99)], [ally("Ann"), imp], reactions: [burst])
+  imp = Creature { ..monster("Imp"), reactions: ["Counter", "Burst"], damage_dealt: [to_all(75)] }
+  var battle = arena([damage(1), damage(99)], [hero("Ann"), imp], reactions: [burst])
   put_on(edit battle, "Imp", ["Rage"])
   expect ann_uses(edit battle).lines().filter(line => line.starts_with("Ann faces")) == [
     "Ann faces 2 damage: a roll of 1, dealt at 200% and taken at 100%.",

@@ -1,14 +1,14 @@
 import ../src/action { Action }
 import ../src/battle { Battle, Turn }
 import ../src/dice { Dice, Luck, Percent }
-import ../src/rules { Ability, Creature, Reaction, Setup, Step }
+import ../src/rules { Ability, Reaction, Setup, Step }
 import ./helpers { hero, monster, start }
 
 fn duel(seed: u64, miss_percent: Percent = 30) -> Battle {
   step = Step { effect: :damage(Dice { count: 2, sides: 6, plus: 1 }), miss_percent }
   start(Setup {
     seed,
-    creatures: [hero("Ann"), monster("Imp")],
+    creatures: [hero("Ann", health: 20), monster("Imp", health: 20)],
     abilities: [Ability { name: "Hit", cost: 1, steps: [step] }],
   })
 }
@@ -54,10 +54,7 @@ fn gamble(seed: u64) -> Battle {
   d8 = Step { effect: :damage(Dice { count: 1, sides: 8 }) }
   start(Setup {
     seed,
-    creatures: [
-      Creature { ..hero("Ann"), health: 5 },
-      Creature { ..monster("Imp"), health: 6, reactions: ["Riposte"] },
-    ],
+    creatures: [hero("Ann", health: 5), monster("Imp", ["Riposte"], health: 6)],
     abilities: [Ability { name: "Hit", steps: [d6] }],
     reactions: [
       Reaction {

@@ -1,92 +1,64 @@
 import ../src/battle { Battle }
-import ../src/rules { Ability, Charm, Creature, Name, Reaction, Recipient, Relation, Setup }
-import ./arena { ally, ann_uses, arena, foe, put_on }
+import ../src/rules { Ability, Charm, Creature, Reaction, Recipient, Relation, Setup }
 import ./helpers {
-  apply, damage, fighter, firings, heal, hero, monster, pass, pass_turns, start, story, use,
-}
-
-fn knowing(creature: Creature, reactions: List<Name>) -> Creature {
-  Creature { ..creature, reactions }
-}
-
-fn battle_of(creatures: List<Creature>) -> Battle {
-  start(Setup {
-    creatures,
-    abilities: [
-      Ability { name: "Hit", steps: [damage(5)] },
-      Ability { name: "Combo", steps: [damage(1), damage(2)] },
-      Ability { name: "Slay", steps: [damage(99)] },
-      Ability { name: "Quake", aim: :nobody, steps: [damage(3, :enemies)] },
-    ],
-    charms: [
-      Charm { name: "Poison", turns: 3, max_stacks: 2, reactions: ["Venom"] },
-      Charm { name: "Sleep", turns: 3, sleeps: true, breaks_on_damage: true },
-      Charm { name: "Bomb", turns: 3, reactions: ["Burst"] },
-    ],
-    reactions: [
-      Reaction { name: "Counter", trigger: :hurt, target: :instigator, steps: [damage(2)] },
-      Reaction { name: "Lull", trigger: :hurt, steps: [apply("Sleep", :allies)] },
-      Reaction { name: "Doom", trigger: :hurt, target: :instigator, steps: [damage(99)] },
-      Reaction { name: "Mend", trigger: :hurt, subject: :ally, steps: [heal(1)] },
-      Reaction { name: "Venom", trigger: :turn_ended, steps: [damage(1)] },
-      Reaction { name: "Burst", trigger: :defeated, steps: [damage(7, :enemies)] },
-    ],
-  })
+  ann_uses, apply, arena, damage, fighter, firings, heal, healths, hero, monster, pass, pass_turns,
+  put_on, start, story, use,
 }
 
 test "counters answer each other once, and finish before the next step" {
-  var battle = battle_of([knowing(hero("Ann"), ["Counter"]), knowing(monster("Imp"), ["Counter"])])
-  expect story(use(edit battle, "Combo", "Imp")) == """
+  creatures: List<Creature> = [hero("Ann", ["Riposte"]), monster("Imp", ["Riposte"])]
+  var battle = arena([damage(1), damage(2)], creatures)
+  expect story(use(edit battle, "Try", "Imp")) == """
     0 Ann's turn begins.
-    1 Ann uses Combo on Imp. [0]
-    2 Imp loses 1 health, and has 19. [1]
-    3 Imp's Counter fires. [2]
-    4 Ann loses 2 health, and has 18. [3]
-    5 Ann's Counter fires. [4]
-    6 Imp loses 2 health, and has 17. [5]
-    7 Imp loses 2 health, and has 15. [1]
+    1 Ann uses Try on Imp. [0]
+    2 Imp loses 1 health, and has 99. [1]
+    3 Imp's Riposte fires. [2]
+    4 Ann loses 5 health, and has 95. [3]
+    5 Ann's Riposte fires. [4]
+    6 Imp loses 5 health, and has 94. [5]
+    7 Imp loses 2 health, and has 92. [1]
     8 Ann's turn ends. [0]
     """
-  expect firings(use(edit battle, "Hit", "Ann")) == ["Ann's Counter fires.", "Imp's Counter fires."]
+  expect firings(use(edit battle, "Try", "Ann")) == ["Ann's Riposte fires.", "Imp's Riposte fires."]
 }
 
 test "a step lands on everyone first, and then reactions go by the roster, depth first" {
-  var battle = battle_of([
-    knowing(hero("Ann"), ["Mend"]),
-    knowing(monster("Imp"), ["Counter"]),
-    knowing(monster("Orc"), ["Mend", "Counter"]),
-  ])
-
-  expect story(use(edit battle, "Quake")) == """
+  var battle = arena(
+    [damage(3, :enemies)],
+    [hero("Ann", ["Mend"]), monster("Imp", ["Riposte"]), monster("Orc", ["Mend", "Riposte"])],
+    reactions: [Reaction { name: "Mend", trigger: :hurt, subject: :ally, steps: [heal(1)] }],
+  )
+  expect story(use(edit battle, "Try", "Imp")) == """
     0 Ann's turn begins.
-    1 Ann uses Quake. [0]
-    2 Imp loses 3 health, and has 17. [1]
-    3 Orc loses 3 health, and has 17. [1]
-    4 Imp's Counter fires. [2]
-    5 Ann loses 2 health, and has 18. [4]
+    1 Ann uses Try on Imp. [0]
+    2 Imp loses 3 health, and has 97. [1]
+    3 Orc loses 3 health, and has 97. [1]
+    4 Imp's Riposte fires. [2]
+    5 Ann loses 5 health, and has 95. [4]
     6 Ann's Mend fires. [5]
-    7 Ann regains 1 health, and has 19. [6]
+    7 Ann regains 1 health, and has 96. [6]
     8 Orc's Mend fires. [2]
-    9 Imp regains 1 health, and has 18. [8]
-    10 Orc's Counter fires. [3]
-    11 Ann loses 2 health, and has 17. [10]
+    9 Imp regains 1 health, and has 98. [8]
+    10 Orc's Riposte fires. [3]
+    11 Ann loses 5 health, and has 91. [10]
     12 Ann's turn ends. [0]
     """
 }
 
 test "a poison of three turns hurts three times, whoever's turn it came in" {
   victim = each("Ann", "Imp")
-  var battle = battle_of([hero("Ann"), monster("Imp")])
+  poison = Charm { name: "Poison", turns: 3, max_stacks: 2, reactions: ["Poison"] }
+  var battle = arena([], charms: [poison])
   use(edit battle, "Poison", victim)
   pass_turns(edit battle, 12)
-  expect fighter(battle, victim).health == 17
+  expect fighter(battle, victim).health == 100 - 3 * 4
 }
 
 test "a reaction from two stacks fires once, with its steps twice" {
-  var battle = battle_of([hero("Ann"), hero("Bo"), monster("Imp")])
+  var battle = arena([], [hero("Ann"), hero("Bo"), monster("Imp")])
   for _ in 0..2 { use(edit battle, "Poison", "Imp") }
-  expect firings(pass(edit battle)) == ["Imp's Venom (x2) fires."]
-  expect fighter(battle, "Imp").health == 18
+  expect firings(pass(edit battle)) == ["Imp's Poison (x2) fires."]
+  expect fighter(battle, "Imp").health == 100 - 2 * 4
 }
 
 test "a charm that renews itself can't keep a chain going" {
@@ -101,34 +73,40 @@ test "a charm that renews itself can't keep a chain going" {
 }
 
 test "a sleeper doesn't counter the blow that wakes it, but does the next" {
-  var battle = battle_of([hero("Ann"), hero("Bo"), knowing(monster("Imp"), ["Counter"])])
+  var battle = arena([damage(1), damage(2)], [hero("Ann"), hero("Bo"), monster("Imp", ["Counter"])])
   use(edit battle, "Sleep", "Imp")
-  turn = use(edit battle, "Combo", "Imp")
+  turn = use(edit battle, "Try", "Imp")
   expect turn.events[5].change is :reacted(_) and turn.events[5].cause == 4
 }
 
 test "falling asleep stops an innate reaction that's waiting" {
-  var battle = battle_of([hero("Ann"), knowing(monster("Imp"), ["Lull", "Counter"])])
-  expect firings(use(edit battle, "Hit", "Imp")) == ["Imp's Lull fires."]
+  var battle = arena([damage(5)], [hero("Ann"), monster("Imp", ["Lull", "Counter"])], reactions: [
+    Reaction { name: "Lull", trigger: :hurt, steps: [apply("Sleep", :allies)] },
+  ])
+  expect firings(use(edit battle, "Try", "Imp")) == ["Imp's Lull fires."]
 }
 
+const bomb = Charm { name: "Bomb", turns: 9, reactions: ["Burst"] }
+
 test "the defeated only react to their own defeat, even by a charm that it ends" {
-  var battle = battle_of([hero("Ann"), hero("Bo"), knowing(monster("Imp"), ["Counter"])])
+  creatures: List<Creature> = [hero("Ann"), hero("Bo"), monster("Imp", ["Counter"])]
+  var battle = arena([damage(999)], creatures, charms: [bomb])
   use(edit battle, "Bomb", "Imp")
-  expect firings(use(edit battle, "Slay", "Imp")) == ["Imp's Burst fires."]
-  expect battle.fighters.map(one => one.health) == [13, 13, 0]
+  expect firings(use(edit battle, "Try", "Imp")) == ["Imp's Burst fires."]
+  expect healths(battle) == [93, 93, 0]
 }
 
 test "a counter that defeats the attacker stops the rest of its ability" {
-  var battle = battle_of([hero("Ann"), knowing(monster("Imp"), ["Doom"])])
-  use(edit battle, "Combo", "Imp")
-  expect battle.winner() == "monsters" and fighter(battle, "Imp").health == 19
+  creatures: List<Creature> = [hero("Ann", health: 4), monster("Imp", ["Riposte"])]
+  var battle = arena([damage(1), damage(2)], creatures)
+  ann_uses(edit battle)
+  expect battle.winner() == "monsters" and fighter(battle, "Imp").health == 99
 }
 
 test "poison doesn't act once its bearer has won" {
-  var battle = battle_of([hero("Ann"), monster("Imp")])
+  var battle = arena([damage(999)])
   use(edit battle, "Poison", "Imp")
-  expect firings(use(edit battle, "Slay", "Ann")).is_empty()
+  expect firings(use(edit battle, "Try", "Ann")).is_empty()
 }
 
 test "a reaction only answers the subjects and instigators that it names" {
@@ -144,9 +122,10 @@ test "a reaction only answers the subjects and instigators that it names" {
   (subject, instigator, expected) =
     each((relation, Relation.anyone, by_subject), (Relation.anyone, relation, by_instigator))
   var battle = start(Setup {
-    creatures: [hero("Ann"), hero("Bo"), monster("Imp"), monster("Orc")].map(one => knowing(one, [
-      "Note",
-    ])),
+    creatures: [hero("Ann"), hero("Bo"), monster("Imp"), monster("Orc")].map(one => Creature {
+      ..one,
+      reactions: ["Note"],
+    }),
     abilities: [Ability { name: "Hit", steps: [damage(1)] }],
     reactions: [Reaction { name: "Note", trigger: :hurt, subject, instigator }],
   })
@@ -156,10 +135,7 @@ test "a reaction only answers the subjects and instigators that it names" {
 }
 
 test "each reaction that's named has to be defined" {
-  expect battle_of([hero("Ann"), knowing(monster("Imp"), ["Hiss"])]) fails :undefined(
-    "reaction",
-    "Hiss",
-  )
+  expect arena([], [hero("Ann"), monster("Imp", ["Hiss"])]) fails :undefined("reaction", "Hiss")
   creatures: List<Creature> = [hero("Ann"), monster("Imp")]
   charms: List<Charm> = [Charm { name: "Hex", turns: 1, reactions: ["Hiss"] }]
   expect Battle(Setup { creatures, charms }) fails :undefined("reaction", "Hiss")
@@ -168,13 +144,13 @@ test "each reaction that's named has to be defined" {
 }
 
 test "a reaction can't be listed twice" {
-  imp = knowing(monster("Imp"), ["Counter", "Counter"])
-  expect battle_of([hero("Ann"), imp]) fails :listed_twice("reaction", "Counter")
+  imp = monster("Imp", ["Counter", "Counter"])
+  expect arena([], [hero("Ann"), imp]) fails :listed_twice("reaction", "Counter")
 }
 
 test "a winning aura finishes and wears off, and its ally's reaction doesn't fire" {
   var battle = start(Setup {
-    creatures: [monster("Imp"), hero("Ann"), knowing(hero("Bo"), ["Cheer"])],
+    creatures: [monster("Imp", health: 20), hero("Ann", health: 20), hero("Bo", ["Cheer"])],
     charms: [Charm { name: "Aura", turns: 1, reactions: ["Blaze"] }],
     reactions: [
       Reaction { name: "Blaze", trigger: :turn_ended, steps: [damage(99, :enemies), damage(1)] },
@@ -199,7 +175,7 @@ test "a counter answers its owner's own poison, unless it only answers enemies" 
   anyone = Reaction { name: "Riposte", trigger: :hurt, target: :instigator, steps: [damage(5)] }
   (riposte, health) = each((Reaction { ..anyone, instigator: :enemy }, 96), (anyone, 91))
   var battle =
-    arena([apply("Poison")], [ally("Ann"), knowing(foe("Imp"), ["Riposte"])], reactions: [riposte])
+    arena([apply("Poison")], [hero("Ann"), monster("Imp", ["Riposte"])], reactions: [riposte])
   ann_uses(edit battle)
   expect firings(pass(edit battle)).has("Imp's Riposte fires.") == (riposte == anyone)
   expect fighter(battle, "Imp").health == health
@@ -207,16 +183,8 @@ test "a counter answers its owner's own poison, unless it only answers enemies" 
 
 test "sleep stops an innate reaction to the sleeper's own defeat, but not a charm's" {
   is_innate = each(true, false)
-  imp = Creature { ..foe("Imp"), health: 5, reactions: if is_innate { ["Burst"] } else { [] } }
-  var battle = arena(
-    [apply("Sleep"), damage(5)],
-    [ally("Ann"), imp],
-    charms: [
-      Charm { name: "Sleep", turns: 9, sleeps: true },
-      Charm { name: "Bomb", turns: 9, reactions: ["Burst"] },
-    ],
-    reactions: [Reaction { name: "Burst", trigger: :defeated, steps: [damage(7, :enemies)] }],
-  )
+  imp = monster("Imp", if is_innate { ["Burst"] } else { [] }, health: 5)
+  var battle = arena([apply("Sleep"), damage(5)], [hero("Ann"), imp], charms: [bomb])
   if not is_innate { put_on(edit battle, "Imp", ["Bomb"]) }
   fired = firings(use(edit battle, "Try", "Imp")).join(" ")
   expect (fired, fighter(battle, "Ann").health)
@@ -226,7 +194,7 @@ test "sleep stops an innate reaction to the sleeper's own defeat, but not a char
 test "healing that changes nothing sets nothing off" {
   var battle = arena(
     [heal(3), damage(10), heal(3), heal(3)],
-    [ally("Ann"), knowing(foe("Imp"), ["Thanks"])],
+    [hero("Ann"), monster("Imp", ["Thanks"])],
     reactions: [Reaction { name: "Thanks", trigger: :healed, steps: [heal(1)] }],
   )
   expect story(use(edit battle, "Try", "Imp")) == """
@@ -244,11 +212,9 @@ test "healing that changes nothing sets nothing off" {
 
 test "a reaction to its owner's defeat can't heal its owner" {
   (to, last_line) = each((Recipient.target, ""), (Recipient.user, "\nImp's Rally fires."))
-  var battle = arena(
-    [damage(5)],
-    [ally("Ann"), Creature { ..foe("Imp"), health: 5, reactions: ["Rally"] }],
-    reactions: [Reaction { name: "Rally", trigger: :defeated, steps: [heal(10, to)] }],
-  )
+  var battle = arena([damage(5)], [hero("Ann"), monster("Imp", ["Rally"], health: 5)], reactions: [
+    Reaction { name: "Rally", trigger: :defeated, steps: [heal(10, to)] },
+  ])
   expect ann_uses(edit battle) == "Imp loses 5 health, and has 0.\nImp is defeated.{last_line}"
   expect battle.winner() == "heroes" and fighter(battle, "Imp").health == 0
 }
@@ -256,7 +222,7 @@ test "a reaction to its owner's defeat can't heal its owner" {
 test "a charm that spreads stays within its limit on stacks, so its turns stay short" {
   var battle = arena(
     [apply("Plague")],
-    [ally("Ann"), foe("Imp"), foe("Imp 2"), foe("Imp 3"), foe("Imp 4")],
+    [hero("Ann"), monster("Imp"), monster("Imp 2"), monster("Imp 3"), monster("Imp 4")],
     charms: [Charm { name: "Plague", turns: 3, max_stacks: 3, reactions: ["Spread"] }],
     reactions: [
       Reaction { name: "Spread", trigger: :turn_ended, steps: [apply("Plague", :allies)] },

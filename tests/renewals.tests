@@ -6,17 +6,15 @@ import ../src/battle { Battle, Turn }
 import ../src/rules { Ability, Charm, Count, Creature, Name, Reaction, Setup, Trigger }
 import ./auditor { Auditor }
 import ./helpers {
-  apply, damage, dispel, fighter, firings, heal, hero, monster, next_name, pass, start, story, use,
+  apply, damage, dispel, end_of, fighter, firings, heal, hero, monster, next_name, pass, start,
+  story, use,
 }
 import ./worlds { tangled_setup }
 
 // Ann goes first, and the Toad poisons whoever hurts it.
 fn pond(max_stacks: Count = 1) -> Battle {
   start(Setup {
-    creatures: [
-      Creature { ..hero("Ann"), health: 50 },
-      Creature { ..monster("Toad"), health: 50, reactions: ["Slime"] },
-    ],
+    creatures: [hero("Ann", health: 50), monster("Toad", ["Slime"], health: 50)],
     abilities: [
       Ability { name: "Hit", steps: [damage(1)] },
       Ability { name: "Bite", steps: [damage(10)] },
@@ -39,14 +37,14 @@ fn pond(max_stacks: Count = 1) -> Battle {
 // Plays a round for each of Ann's moves, and returns her health after each of her turns. She aims
 // Hit at the Toad, and all else is aimed at her.
 fn rounds(edit battle: Battle, moves: Str, toad_move: Str = "pass") -> ignorable List<Int> {
-  var healths = List<Int>()
+  var left = List<Int>()
   for move in moves.words() {
     make_move(edit battle, move)
-    healths.push(fighter(battle, "Ann").health)
+    left.push(fighter(battle, "Ann").health)
     make_move(edit battle, toad_move)
   }
 
-  healths
+  left
 }
 
 fn make_move(edit battle: Battle, move: Str) {
@@ -151,7 +149,7 @@ test "a poisoned healer isn't defeated by renewing the regeneration that keeps h
 
 test "a renewed charm also keeps its place when it answers something else in that turn" {
   var battle = start(Setup {
-    creatures: [hero("Ann"), monster("Toad")],
+    creatures: [hero("Ann", health: 20), monster("Toad", health: 20)],
     abilities: [
       Ability { name: "Maul", steps: [damage(17), apply("Balm"), apply("Gash"), apply("Poison")] },
     ],
@@ -270,10 +268,6 @@ fn aftermath(turn: Turn) -> List<Text> {
     .map(event => event.sentence())
 }
 
-fn end_of(turn: Turn) -> Size {
-  turn.events.find_where(event => event.change is :turn_ended) else panic("every turn ends")
-}
-
 fn compare_renewals_with_passes(seed: u64) {
   var rng = random.new(seed), compared = 0
   while compared < 20 {
@@ -305,7 +299,7 @@ test "so does one whose end sets off a renewed charm's reaction to being hurt" {
 fn roll_call_battle(edit rng: Rng, charms: [Name]) -> Battle {
   reactions: List<Name> = ["R1", "R2", "R3", "R4", "R5", "R6"]
   start(Setup {
-    creatures: [hero("Ann"), hero("Bo", 70), monster("Imp", 130)],
+    creatures: [hero("Ann"), hero("Bo", speed: 70), monster("Imp", speed: 130)],
     abilities: charms.map(name => Ability { name: "Un{name}", aim: :anyone, steps: [dispel(name)] })
       + [Ability { name: "Poke", aim: :nobody, steps: [damage(1, :user)] }],
     charms: charms.map(name => Charm {

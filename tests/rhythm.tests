@@ -8,7 +8,7 @@ import ./helpers { hero, monster, next_name, pass, pass_turns, start, use }
 // In the first turn, Ann slows the Imp for two of its turns.
 fn slowed_duel(ann_speed: Speed, imp_speed: Speed) -> Battle {
   var battle = start(Setup {
-    creatures: [hero("Ann", ann_speed), monster("Imp", imp_speed)],
+    creatures: [hero("Ann", speed: ann_speed), monster("Imp", speed: imp_speed)],
     charms: [Charm { name: "Slow", turns: 2, speed_percent: -50 }],
   })
 

@@ -1,14 +1,13 @@
 import ../src/dice { Dice }
 import ../src/rules { Ability, Charm, Creature, Modifier, Reaction, Recipient, Step }
-import ./arena { ally, ann_uses, arena, foe, put_on }
-import ./helpers { apply, damage, deal, dispel, fighter, heal, pass, use }
-
-fn rider(step: Step) -> Step { Step { ..step, is_rider: true } }
-fn missing(step: Step) -> Step { Step { ..step, miss_percent: 100 } }
+import ./helpers {
+  ann_uses, apply, arena, damage, deal, dispel, fighter, heal, hero, missing, monster, pass, put_on,
+  rider, use,
+}
 
 test "a rider doesn't follow a step that meets an immunity" {
-  imp = Creature { ..foe("Imp"), immune_to_kinds: ["fire"], reactions: ["Counter"] }
-  var battle = arena([deal(10, "fire"), rider(apply("Poison"))], [ally("Ann"), imp])
+  imp = Creature { ..monster("Imp"), immune_to_kinds: ["fire"], reactions: ["Counter"] }
+  var battle = arena([deal(10, "fire"), rider(apply("Poison"))], [hero("Ann"), imp])
   put_on(edit battle, "Imp", ["Oil", "Ward"])
   expect ann_uses(edit battle) == "Imp is immune to fire."
   expect fighter(battle, "Imp").stacks[1].shield == 4
@@ -41,7 +40,7 @@ test "a lullaby that leaves its target wary can't keep it asleep" {
 fn plague(first: Step) -> Text {
   var battle = arena(
     [first, rider(apply("Poison", :enemies)), rider(heal(3, :user))],
-    [ally("Ann"), foe("Imp"), foe("Orc"), foe("Rat")],
+    [hero("Ann"), monster("Imp"), monster("Orc"), monster("Rat")],
     [Ability { name: "Bleed", steps: [damage(10, :user)] }],
   )
   ann_uses(edit battle, "Bleed")
@@ -76,8 +75,8 @@ test "a step that leaves its recipient unaffected doesn't take hold" {
     Step { effect: :restore_mana(Dice { plus: 1 }) },
     Step { effect: :interrupt },
   )
-  imp = Creature { ..foe("Imp"), damage_taken: [Modifier { percent: -1, damage_kind: "fire" }] }
-  var battle = arena([first, rider(apply("Oil")), rider(apply("Oil", :user))], [ally("Ann"), imp])
+  imp = Creature { ..monster("Imp"), damage_taken: [Modifier { percent: -1, damage_kind: "fire" }] }
+  var battle = arena([first, rider(apply("Oil")), rider(apply("Oil", :user))], [hero("Ann"), imp])
   expect ann_uses(edit battle).ends_with("Imp is unaffected.")
 }
 
@@ -92,7 +91,7 @@ test "any step that changes something takes hold, even a renewal or a blow that'
   )
   var battle = arena(
     [damage(1), apply("Ward"), missing(damage(1)), step, rider(apply("Oil"))],
-    [foe("Imp"), ally("Ann")],
+    [monster("Imp"), hero("Ann")],
     [Ability { name: "Bolt", cost: 1, windup: 1 }],
   )
   use(edit battle, "Bolt", "Ann")
@@ -131,7 +130,7 @@ test "a rider that doesn't land rolls no dice" (seed: u64) {
 test "reactions fire before a rider, and don't change what took hold" {
   var battle = arena(
     [damage(2), rider(apply("Oil")), rider(apply("Ward", :allies))],
-    [ally("Ann"), Creature { ..foe("Imp"), reactions: ["Mend", "Counter"] }],
+    [hero("Ann"), monster("Imp", ["Mend", "Counter"])],
     reactions: [Reaction { name: "Mend", trigger: :hurt, steps: [heal(2)] }],
   )
   expect ann_uses(edit battle) == """
@@ -168,9 +167,9 @@ test "a creature is targeted even if it's immune, or only a rider would reach it
   var battle = arena(
     [deal(1, "fire"), rider(damage(1, :enemies))],
     [
-      ally("Ann"),
-      Creature { ..foe("Imp"), immune_to_kinds: ["fire"], reactions: ["Flinch"] },
-      Creature { ..foe("Orc"), reactions: ["Flinch"] },
+      hero("Ann"),
+      Creature { ..monster("Imp"), immune_to_kinds: ["fire"], reactions: ["Flinch"] },
+      monster("Orc", ["Flinch"]),
     ],
     reactions: [Reaction { name: "Flinch", trigger: :targeted }],
   )

@@ -4,7 +4,7 @@ import ./helpers { apply, damage, fighter, hero, monster, pass, start, story, us
 
 fn duel() -> Battle {
   start(Setup {
-    creatures: [hero("Ann"), monster("Imp")],
+    creatures: [hero("Ann", health: 20), monster("Imp", health: 20)],
     charms: [
       Charm { name: "Sleep", turns: 3, sleeps: true, breaks_on_damage: true },
       Charm { name: "Stone", turns: 3, sleeps: true },

@@ -3,8 +3,9 @@ import ../src/battle { Battle }
 import ../src/dice { Dice, Luck }
 import ../src/report
 import ../src/rules { Ability, Amount, Charm, Creature, DamageChange, Modifier, Name, Step }
-import ./arena { ally, ann_uses, arena, foe, outcome, put_on }
-import ./helpers { apply, damage, fighter, pass, story }
+import ./helpers {
+  ann_uses, apply, arena, damage, fighter, hero, monster, outcome, pass, put_on, rider, story,
+}
 
 fn aegis(shield: Amount = 20, threshold: Amount = 10) -> Charm {
   Charm { name: "Aegis", turns: 9, max_stacks: 2, shield, threshold }
@@ -14,8 +15,8 @@ fn aegis(shield: Amount = 20, threshold: Amount = 10) -> Charm {
 fn guarded(
   borne: List<Name> = ["Aegis"],
   steps: List<Step> = [],
-  ann: Creature = ally("Ann"),
-  imp: Creature = foe("Imp"),
+  ann: Creature = hero("Ann"),
+  imp: Creature = monster("Imp"),
   shield: Charm = aegis(),
 ) -> Battle {
   blows = List.filled_by(31, n => Ability { name: "Deal {n}", steps: [damage(u32(n))] })
@@ -23,11 +24,7 @@ fn guarded(
     steps,
     [ann, imp],
     blows + [Ability { name: "Plague", steps: List.filled(3, apply("Blight")) }],
-    [
-      shield,
-      Charm { name: "Sleep", turns: 9, sleeps: true, breaks_on_damage: true },
-      Charm { name: "Blight", turns: 9, max_stacks: 3, reactions: ["Poison"] },
-    ],
+    [shield, Charm { name: "Blight", turns: 9, max_stacks: 3, reactions: ["Poison"] }],
   )
   put_on(edit battle, "Imp", borne)
   battle
@@ -40,7 +37,7 @@ fn imp_has(battle: Battle) -> (Int, List<Int>) {
 }
 
 fn imp_taking(percent: DamageChange) -> Creature {
-  Creature { ..foe("Imp"), damage_taken: [Modifier { percent }] }
+  Creature { ..monster("Imp"), damage_taken: [Modifier { percent }] }
 }
 
 test "a shield absorbs a blow that reaches its threshold, and lets a lighter one by" {
@@ -100,7 +97,7 @@ test "a reaction's blow can reach a threshold" {
 }
 
 test "the user's modifiers count toward a threshold" {
-  var battle = guarded(ann: Creature { ..ally("Ann"), damage_dealt: [Modifier { percent: 50 }] })
+  var battle = guarded(ann: Creature { ..hero("Ann"), damage_dealt: [Modifier { percent: 50 }] })
   expect ann_uses(edit battle, "Deal 7") == """
     Imp faces 10 damage: a roll of 7, dealt at 150% and taken at 100%.
     Imp's Aegis absorbs 10 damage.
@@ -113,7 +110,7 @@ test "the user's modifiers count toward a threshold" {
 }
 
 test "a blow is judged whole, however little health its recipient has left" {
-  frail = Creature { ..foe("Imp"), health: 5 }
+  frail = monster("Imp", health: 5)
   var battle = guarded(imp: frail), other = guarded(imp: frail)
   expect ann_uses(edit battle, "Deal 12") == "Imp's Aegis absorbs 12 damage."
   expect imp_has(battle) == (5, [8])
@@ -139,7 +136,7 @@ test "a threshold stays the same as its shield is spent, and may be larger than 
 }
 
 test "a blow that passes a shield by wakes a sleeper, and carries its riders" {
-  poison = Step { ..apply("Poison"), is_rider: true }
+  poison = rider(apply("Poison"))
   var battle = guarded(["Aegis", "Sleep"], [damage(10), poison, damage(3), poison])
   expect ann_uses(edit battle) == """
     Imp's Aegis absorbs 10 damage.
@@ -193,7 +190,7 @@ test "lowering a modifier to damage taken never makes a roll hurt more, whatever
 }
 
 test "no blow passes a threshold of 0 or 1, even if only a weakness makes it do damage" {
-  ann = Creature { ..ally("Ann"), damage_dealt: [Modifier { percent: -50 }] }
+  ann = Creature { ..hero("Ann"), damage_dealt: [Modifier { percent: -50 }] }
   var battle = guarded(ann: ann, imp: imp_taking(100), shield: aegis(threshold: each(0, 1)))
   ann_uses(edit battle, "Deal 1")
   expect imp_has(battle) == (100, [19])

@@ -1,16 +1,15 @@
 import ../src/action { Action }
 import ../src/battle { Battle }
-import ../src/rules { Creature, Setup }
-import ./arena { ally, arena, foe }
-import ./helpers { damage, fighter, hero, monster, pass, pass_turns, story }
+import ../src/rules { Setup }
+import ./helpers { arena, damage, fighter, hero, monster, pass, pass_turns, story }
 
 test "a faster creature has more turns" {
-  var battle = Battle(Setup { creatures: [hero("Ann", 100), monster("Imp", 150)] })
+  var battle = Battle(Setup { creatures: [hero("Ann", speed: 100), monster("Imp", speed: 150)] })
   expect pass_turns(edit battle, 5) == "Imp Ann Imp Ann Imp"
 }
 
 test "a turn has a number, a time and an account" {
-  var battle = Battle(Setup { creatures: [hero("Ann", 100), monster("Imp", 80)] })
+  var battle = Battle(Setup { creatures: [hero("Ann", speed: 100), monster("Imp", speed: 80)] })
   pass(edit battle)
   turn = pass(edit battle)
   expect turn.number == 2 and turn.time == 1_250_000
@@ -28,7 +27,7 @@ test "nobody can act out of turn" {
 }
 
 test "an action that's sent again is played again, for as long as its actor is next" {
-  var battle = arena([damage(5)], [Creature { ..ally("Ann"), speed: 300 }, foe("Imp")])
+  var battle = arena([damage(5)], [hero("Ann", speed: 300), monster("Imp")])
   action = Action { actor: "Ann", ability: "Try", target: "Imp" }
   for _ in 0..3 { _ = battle.play(action) }
   expect battle.play(action) fails :not_your_turn

@@ -3,17 +3,10 @@
 import ../src/action { Action }
 import ../src/battle { Battle, Turn }
 import ../src/dice { Luck }
-import ../src/rules { Ability, Amount, Charm, Creature, Name, Reaction, Setup, Step }
+import ../src/rules { Amount, Charm, Creature, Name, Reaction, Step }
 import ./helpers {
-  apply, damage, dispel, firings, heal, hero, monster, next_name, pass, start, story,
-}
-
-fn ally(name: Name, reactions: List<Name> = [], health: Amount = 100) -> Creature {
-  Creature { ..hero(name), health, reactions }
-}
-
-fn foe(name: Name, reactions: List<Name> = [], health: Amount = 100) -> Creature {
-  Creature { ..monster(name), health, reactions }
+  apply, arena, damage, dispel, firings, heal, healths, hero, monster, next_name, pass, rider,
+  story,
 }
 
 fn blast() -> Step { damage(10, :enemies) }
@@ -22,28 +15,8 @@ fn when_ally_is_hurt(name: Name, steps: List<Step>) -> Reaction {
   Reaction { name, trigger: :hurt, subject: :other_ally, steps }
 }
 
-fn when_enemy_hurts(name: Name, steps: List<Step>) -> Reaction {
-  Reaction { name, trigger: :hurt, instigator: :enemy, target: :instigator, steps }
-}
-
-// Starts a battle in which the ability Try has those steps.
-fn battle_of(
-  creatures: List<Creature>,
-  steps: List<Step>,
-  reactions: List<Reaction> = [],
-  charms: List<Charm> = [],
-) -> Battle {
-  start(Setup {
-    creatures,
-    abilities: [Ability { name: "Try", steps }],
-    charms,
-    reactions: reactions + [
-      when_ally_is_hurt("Mend", [heal(6)]),
-      when_ally_is_hurt("Avenge", [damage(1, :enemies)]),
-      when_enemy_hurts("Riposte", [damage(5)]),
-    ],
-  })
-}
+const mend = when_ally_is_hurt("Mend", [heal(6)])
+const avenge = when_ally_is_hurt("Avenge", [damage(1, :enemies)])
 
 // Plays a turn, which each preview has to foresee, since no amount is rolled.
 fn play(edit battle: Battle, ability: Str? = none, target: Str? = none) -> ignorable Turn {
@@ -56,14 +29,12 @@ fn play(edit battle: Battle, ability: Str? = none, target: Str? = none) -> ignor
 
 fn try_on_imp(edit battle: Battle) -> ignorable Turn { play(edit battle, "Try", "Imp") }
 
-fn healths(battle: Battle) -> List<Int> { battle.fighters.map(one => Int(one.health)) }
-
 fn congregation(priest: Name, imp: List<Name> = []) -> List<Creature> {
-  [ally("Ann"), foe("Imp", imp, health: 5), foe("Orc"), foe("Priest", [priest])]
+  [hero("Ann"), monster("Imp", imp, health: 5), monster("Orc"), monster("Priest", [priest])]
 }
 
 test "a reaction answers the first of a step's events whose target still stands" {
-  var battle = battle_of(congregation("Mend"), [blast()])
+  var battle = arena([blast()], congregation("Mend"), reactions: [mend])
   expect story(try_on_imp(edit battle)) == """
     0 Ann's turn begins.
     1 Ann uses Try on Imp. [0]
@@ -80,8 +51,8 @@ test "a reaction answers the first of a step's events whose target still stands"
 
 test "one that's all for a defeated target is saved for a later step, whatever its riders" {
   (name, orc) = each(("Mend", 96), ("Bless", 98))
-  bless = when_ally_is_hurt("Bless", [heal(6), Step { ..heal(2, :allies), is_rider: true }])
-  var battle = battle_of(congregation(name), [damage(10), blast()], [bless])
+  bless = when_ally_is_hurt("Bless", [heal(6), rider(heal(2, :allies))])
+  var battle = arena([damage(10), blast()], congregation(name), reactions: [mend, bless])
   turn = try_on_imp(edit battle)
   expect firings(turn) == ["Priest's {name} fires."]
   expect turn.events[6].change is :reacted(_) and turn.events[6].cause == 4
@@ -94,7 +65,8 @@ test "one with a step for others, or with no steps, still fires for a defeated t
     Reaction { name: "Wail", trigger: :defeated },
   ]
 
-  var battle = battle_of(congregation("Bless", imp: ["Wail"]), [damage(10), blast()], reactions)
+  var battle =
+    arena([damage(10), blast()], congregation("Bless", imp: ["Wail"]), reactions: reactions)
   expect story(try_on_imp(edit battle)) == """
     0 Ann's turn begins.
     1 Ann uses Try on Imp. [0]
@@ -112,36 +84,37 @@ test "one with a step for others, or with no steps, still fires for a defeated t
 
 test "a counter doesn't fire at an attacker that was defeated while it waited" {
   creatures: List<Creature> = [
-    ally("Ann", health: 5),
-    ally("Bob"),
-    foe("Imp", ["Riposte"]),
-    foe("Orc", ["Riposte"]),
+    hero("Ann", health: 5),
+    hero("Bob"),
+    monster("Imp", ["Riposte"]),
+    monster("Orc", ["Riposte"]),
   ]
-  var battle = battle_of(creatures, [blast()])
+  var battle = arena([blast()], creatures)
   expect firings(try_on_imp(edit battle)) == ["Imp's Riposte fires."]
 }
 
 test "nor does a reaction to the end of a defeated creature's turn" {
   tend = Reaction { name: "Tend", trigger: :turn_ended, subject: :ally, steps: [heal(1)] }
   creatures: List<Creature> = [
-    ally("Ann", health: 5),
-    ally("Bob", ["Tend"]),
-    foe("Imp", ["Riposte"]),
+    hero("Ann", health: 5),
+    hero("Bob", ["Tend"]),
+    monster("Imp", ["Riposte"]),
   ]
-  var battle = battle_of(creatures, [blast()], [tend])
+  var battle = arena([blast()], creatures, reactions: [tend])
   expect firings(try_on_imp(edit battle)) == ["Imp's Riposte fires."]
   expect firings(pass(edit battle)) == ["Bob's Tend fires."]
 }
 
 fn feud(ann_health: Amount) -> Battle {
-  battle_of(
-    [
-      ally("Ann", health: ann_health),
-      ally("Bob", ["Avenge"]),
-      foe("Imp", ["Riposte"]),
-      foe("Orc", ["Riposte"]),
-    ],
+  arena(
     [blast()],
+    [
+      hero("Ann", health: ann_health),
+      hero("Bob", ["Avenge"]),
+      monster("Imp", ["Riposte"]),
+      monster("Orc", ["Riposte"]),
+    ],
+    reactions: [avenge],
   )
 }
 
@@ -175,14 +148,11 @@ test "but the scratch sets it off afresh if its target has been defeated" {
 // Ann's blast leaves Orc's Riposte waiting, and Imp's leads Bob to land these steps on them both.
 // Returns the wound that Orc answers.
 fn answered_after(meddling: List<Step>, orc: List<Name> = [], gift: List<Step> = []) -> Text? {
-  var battle = battle_of(
-    [ally("Ann"), ally("Bob", ["Meddle"]), foe("Imp", ["Riposte"]), foe("Orc", orc)],
+  var battle = arena(
     gift + [blast()],
-    [when_ally_is_hurt("Meddle", meddling.map(step => Step { ..step, to: :enemies }))],
-    [
-      Charm { name: "Thorns", turns: 9, reactions: ["Riposte"] },
-      Charm { name: "Sleep", turns: 9, sleeps: true, breaks_on_damage: true },
-    ],
+    [hero("Ann"), hero("Bob", ["Meddle"]), monster("Imp", ["Riposte"]), monster("Orc", orc)],
+    charms: [Charm { name: "Thorns", turns: 9, reactions: ["Riposte"] }],
+    reactions: [when_ally_is_hurt("Meddle", meddling.map(step => Step { ..step, to: :enemies }))],
   )
 
   events = try_on_imp(edit battle).events
@@ -214,8 +184,12 @@ test "a creature that's waiting to answer an ally's defeat can answer its own in
     Reaction { name: "Wail", trigger: :defeated, subject: :ally },
   ]
 
-  creatures: List<Creature> = [ally("Ann"), foe("Imp", ["Burst"], health: 5), foe("Orc", ["Wail"])]
-  var battle = battle_of(creatures, [damage(5)], reactions)
+  creatures: List<Creature> = [
+    hero("Ann"),
+    monster("Imp", ["Burst"], health: 5),
+    monster("Orc", ["Wail"]),
+  ]
+  var battle = arena([damage(5)], creatures, reactions: reactions)
   events = try_on_imp(edit battle).events
   expect events[6].sentence() == "Orc is defeated."
   expect events[7].sentence() == "Orc's Wail fires." and events[7].cause == 6
@@ -230,16 +204,15 @@ fn afflicted(charms: List<Name>, innate: List<Name> = []) -> Battle {
     Reaction { name: "Fit", trigger: :turn_ended, steps: [damage(4), heal(10)] },
   ]
 
-  var battle = battle_of(
-    [ally("Ann"), foe("Imp", innate)],
+  var battle = arena(
     [damage(30)] + charms.map(charm => apply(charm)),
-    reactions,
-    [
-      Charm { name: "Poison", turns: 9, max_stacks: 2, reactions: ["Poison"] },
+    [hero("Ann"), monster("Imp", innate)],
+    charms: [
       Charm { name: "Trance", turns: 9, breaks_on_damage: true, reactions: ["Rest"] },
       Charm { name: "Ward", turns: 9, max_stacks: 2, shield: 4, reactions: ["Rest"] },
       Charm { name: "Fit", turns: 9, breaks_on_damage: true, reactions: ["Fit"] },
     ],
+    reactions: reactions,
   )
 
   try_on_imp(edit battle)
@@ -294,18 +267,18 @@ test "a reaction that breaks its own charm still finishes" {
 test "a charm still reacts to the very step that breaks it or uses it up" {
   thorns = Charm { name: "Thorns", turns: 9, reactions: ["Riposte"] }
   charm = each(Charm { ..thorns, breaks_on_damage: true }, Charm { ..thorns, shield: 4 })
-  var battle = battle_of([ally("Ann"), foe("Imp")], [apply("Thorns"), damage(10)], [], [charm])
+  var battle = arena([apply("Thorns"), damage(10)], charms: [charm])
   turn = try_on_imp(edit battle)
   expect battle.fighters[1].stacks.is_empty() and firings(turn) == ["Imp's Riposte fires."]
   expect healths(battle)[0] == 95
 }
 
 test "the later step that breaks a waiting charm can set it off afresh" {
-  var battle = battle_of(
-    [ally("Ann"), ally("Bob", ["Avenge"]), foe("Imp", ["Riposte"]), foe("Orc")],
+  var battle = arena(
     [apply("Vigil", :enemies), damage(10)],
-    [Reaction { name: "Watch", trigger: :hurt, subject: :ally }],
-    [Charm { name: "Vigil", turns: 9, breaks_on_damage: true, reactions: ["Watch"] }],
+    [hero("Ann"), hero("Bob", ["Avenge"]), monster("Imp", ["Riposte"]), monster("Orc")],
+    charms: [Charm { name: "Vigil", turns: 9, breaks_on_damage: true, reactions: ["Watch"] }],
+    reactions: [avenge, Reaction { name: "Watch", trigger: :hurt, subject: :ally }],
   )
 
   events = try_on_imp(edit battle).events
