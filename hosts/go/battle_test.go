@@ -1,54 +1,11 @@
 package turnorder
 
 import (
-	"errors"
-	"reflect"
 	"strings"
 	"sync"
 	"sync/atomic"
 	"testing"
 )
-
-func duel() Setup {
-	return Setup{
-		Seed: 1<<64 - 1,
-		Creatures: []Creature{
-			{Name: "Åsa", Team: "heroes", Health: 9, Mana: 5, Speed: 100, Abilities: []string{"Zap"}},
-			{Name: "Imp", Team: "monsters", Health: 4, Speed: 100},
-		},
-		Abilities: []Ability{{Name: "Zap", Cost: 2, Steps: []Step{{Effect: Damage(Dice{Plus: 3})}}}},
-	}
-}
-
-var zap = Action{Actor: "Åsa", Ability: "Zap", Target: "Imp"}
-
-func must[T any](value T, err error) T {
-	if err != nil {
-		panic(err)
-	}
-	return value
-}
-
-func start(t testing.TB, setup Setup) *Battle {
-	battle := must(New(setup))
-	t.Cleanup(battle.Close)
-	return battle
-}
-
-func expectEqual[T any](t *testing.T, got, want T) {
-	t.Helper()
-	if !reflect.DeepEqual(got, want) {
-		t.Fatalf("got\n%+v\nwant\n%+v", got, want)
-	}
-}
-
-func reasonOf(_ any, err error) Reason {
-	var refusal *Refusal
-	if !errors.As(err, &refusal) {
-		return ""
-	}
-	return refusal.Reason
-}
 
 func TestABattleIsPlayedToItsEnd(t *testing.T) {
 	battle := start(t, duel())
@@ -84,7 +41,7 @@ func TestARefusalChangesNothing(t *testing.T) {
 
 func TestABadSetupNamesTheField(t *testing.T) {
 	setup := duel()
-	setup.Creatures[1].Speed = 0
+	creatureIn(setup, "Imp").Speed = 0
 	battle, err := New(setup)
 	expectEqual(t, reasonOf(battle, err), InvalidSetup)
 	if !strings.Contains(err.Error(), "creatures[1].speed") {
@@ -95,7 +52,7 @@ func TestABadSetupNamesTheField(t *testing.T) {
 
 func TestDiceWithSidesAndNoCountAreRefused(t *testing.T) {
 	setup := duel()
-	setup.Abilities[0].Steps[0].Effect = Damage(Dice{Sides: 6})
+	abilityIn(setup, "Zap").Steps[0].Effect = Damage(Dice{Sides: 6})
 	battle, err := New(setup)
 	expectEqual(t, reasonOf(battle, err), InvalidSetup)
 	if !strings.Contains(err.Error(), "abilities[0].steps[0]") {
@@ -129,14 +86,14 @@ func TestOnlyOneOfManySimultaneousActionsGetsTheTurn(t *testing.T) {
 		}
 		group.Wait()
 		expectEqual(t, played.Load(), 1)
-		expectEqual(t, must(battle.Status()).Creatures[0].Mana, 3)
+		expectEqual(t, statusOf(battle, "Åsa").Mana, 3)
 	}
 }
 
 func TestPreviewsFromOtherGoroutinesDontAlterTheDice(t *testing.T) {
 	setup := duel()
-	setup.Creatures[1].Health = 1_000_000
-	setup.Abilities[0] = Ability{Name: "Zap", Steps: []Step{{Effect: Damage(Dice{Count: 3, Sides: 100}), MissPercent: 20}}}
+	creatureIn(setup, "Imp").Health = 1_000_000
+	*abilityIn(setup, "Zap") = Ability{Name: "Zap", Steps: []Step{{Effect: Damage(Dice{Count: 3, Sides: 100}), MissPercent: 20}}}
 	battle, untouched := start(t, setup), start(t, setup)
 	var group sync.WaitGroup
 	defer group.Wait()
@@ -163,6 +120,6 @@ func TestPreviewsFromOtherGoroutinesDontAlterTheDice(t *testing.T) {
 
 func TestAForecastFollowsSpeed(t *testing.T) {
 	setup := duel()
-	setup.Creatures[1].Speed = 250
+	creatureIn(setup, "Imp").Speed = 250
 	expectEqual(t, must(start(t, setup).Forecast(4)), []string{"Imp", "Imp", "Åsa", "Imp"})
 }

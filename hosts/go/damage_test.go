@@ -26,10 +26,11 @@ func TestWoundsAndAbsorptionsNameTheirKind(t *testing.T) {
 
 func TestCreaturesAndCharmsModifyDamage(t *testing.T) {
 	setup := fieryParty(Step{Effect: Apply("Mark")}, Step{Effect: Apply("Mark"), To: ToUser}, burn(11))
-	setup.Creatures[0].DamageDealt = []Modifier{{Percent: 40}}
-	setup.Creatures[2].DamageTaken = []Modifier{{Percent: -50, DamageKind: "fire"}}
-	setup.Charms[2].DamageDealt = []Modifier{{Percent: 10}, {Percent: 0}}
-	setup.Charms[2].DamageTaken = []Modifier{{Percent: 30, DamageKind: "fire"}}
+	creatureIn(setup, "Ann").DamageDealt = []Modifier{{Percent: 40}}
+	creatureIn(setup, "Imp").DamageTaken = []Modifier{{Percent: -50, DamageKind: "fire"}}
+	mark := charmIn(setup, "Mark")
+	mark.DamageDealt = []Modifier{{Percent: 10}, {Percent: 0}}
+	mark.DamageTaken = []Modifier{{Percent: 30, DamageKind: "fire"}}
 	expectEqual(t, eventsOf(must(start(t, setup).Play(tryOn("Imp"))), Modified), []Event{{
 		Kind: Modified, Cause: 1, Creature: "Imp", DamageKind: "fire", Roll: 11, DealtPercent: 150, TakenPercent: 80, Damage: 13,
 		Text: "Imp faces 13 fire damage: a roll of 11, dealt at 150% and taken at 80%.",
@@ -39,7 +40,7 @@ func TestCreaturesAndCharmsModifyDamage(t *testing.T) {
 func TestTheLargestBlowDoesntOverflow(t *testing.T) {
 	setup := party(AtEnemy, Step{Effect: Damage(Dice{Count: 255, Sides: 65_535, Plus: 1<<32 - 1})})
 	most := slices.Repeat([]Modifier{{Percent: 1000}}, 10_000)
-	setup.Creatures[0].DamageDealt, setup.Creatures[2].DamageTaken = most, most
+	creatureIn(setup, "Ann").DamageDealt, creatureIn(setup, "Imp").DamageTaken = most, most
 	turn := must(start(t, setup).Preview(tryOn("Imp"), HighLuck))
 	expectEqual(t, eventsOf(turn, Modified)[0].Damage, (255*65_535+1<<32-1)*100)
 	expectEqual(t, eventsOf(turn, Hurt)[0].Amount, 20)
@@ -48,8 +49,9 @@ func TestTheLargestBlowDoesntOverflow(t *testing.T) {
 func TestCreaturesAndCharmsGiveImmunities(t *testing.T) {
 	steps := []Step{{Effect: Apply("Mark")}, burn(3), {Effect: Apply("Nap")}}
 	innate, charmed := fieryParty(steps...), fieryParty(steps...)
-	innate.Creatures[2].ImmuneToKinds, innate.Creatures[2].ImmuneToCharms = []string{"fire"}, []string{"Nap"}
-	charmed.Charms[2].ImmuneToKinds, charmed.Charms[2].ImmuneToCharms = []string{"fire"}, []string{"Nap"}
+	imp, mark := creatureIn(innate, "Imp"), charmIn(charmed, "Mark")
+	imp.ImmuneToKinds, imp.ImmuneToCharms = []string{"fire"}, []string{"Nap"}
+	mark.ImmuneToKinds, mark.ImmuneToCharms = []string{"fire"}, []string{"Nap"}
 	for _, setup := range []Setup{innate, charmed} {
 		expectEqual(t, eventsOf(must(start(t, setup).Play(tryOn("Imp"))), Immune), []Event{
 			{Kind: Immune, Cause: 1, Creature: "Imp", DamageKind: "fire", Text: "Imp is immune to fire."},
@@ -69,14 +71,15 @@ func TestADaggerOnlyPoisonsIfItHits(t *testing.T) {
 
 func TestAShieldWithAThresholdOnlyAbsorbsHeavyBlows(t *testing.T) {
 	setup := party(AtEnemy, Step{Effect: Apply("Ward")}, hit(9), hit(10))
-	setup.Charms[0].Shield, setup.Charms[0].Threshold = 20, 10
+	ward := charmIn(setup, "Ward")
+	ward.Shield, ward.Threshold = 20, 10
 	battle := start(t, setup)
 	must(battle.Play(tryOn("Imp")))
-	imp := must(battle.Status()).Creatures[2]
+	imp := statusOf(battle, "Imp")
 	expectEqual(t, []int{imp.Health, imp.Charms[0].Shield}, []int{11, 10})
 
 	for _, bad := range [][2]int{{20, -1}, {20, 1_000_000_001}, {0, 5}} {
-		setup.Charms[0].Shield, setup.Charms[0].Threshold = bad[0], bad[1]
+		ward.Shield, ward.Threshold = bad[0], bad[1]
 		expectEqual(t, reasonOf(New(setup)), InvalidSetup)
 	}
 }

@@ -4,43 +4,9 @@ package turnorder
 // to the library what its Go name says.
 
 import (
-	"fmt"
 	"slices"
 	"testing"
 )
-
-// party has Ann go first, with a friend and a foe. Her one ability is Try.
-func party(aim Aim, steps ...Step) Setup {
-	return Setup{
-		Creatures: []Creature{
-			{Name: "Ann", Team: "heroes", Health: 20, Mana: 5, Speed: 100, Abilities: []string{"Try"}},
-			{Name: "Bo", Team: "heroes", Health: 20, Speed: 100},
-			{Name: "Imp", Team: "monsters", Health: 20, Speed: 100},
-		},
-		Abilities: []Ability{{Name: "Try", Cost: 3, Aim: aim, Steps: steps}},
-		Charms: []Charm{
-			{Name: "Ward", Turns: 1, Shield: 1},
-			{Name: "Nap", Turns: 1, BreaksOnDamage: true},
-			{Name: "Mark", Turns: 1},
-		},
-	}
-}
-
-func tryOn(target string) Action { return Action{Actor: "Ann", Ability: "Try", Target: target} }
-
-func hit(amount int) Step { return Step{Effect: Damage(Dice{Plus: amount})} }
-
-func eventsOf(turn Turn, kind Kind) []Event {
-	return slices.DeleteFunc(slices.Clone(turn.Events), func(event Event) bool { return event.Kind != kind })
-}
-
-func creaturesOf(turn Turn, kind Kind) string {
-	var names []string
-	for _, event := range eventsOf(turn, kind) {
-		names = append(names, event.Creature)
-	}
-	return fmt.Sprint(names)
-}
 
 func TestEachAimAllowsItsTargets(t *testing.T) {
 	for aim, want := range map[Aim][]string{
@@ -67,7 +33,7 @@ func TestEachTriggerAnswersItsEvent(t *testing.T) {
 	} {
 		setup := party(AtAlly, hit(2), Step{Effect: Heal(Dice{Plus: 1})}, Step{Effect: Apply("Mark")}, hit(99))
 		setup.Reactions = []Reaction{{Name: "Watch", Trigger: trigger, Subject: Anyone}}
-		setup.Creatures[2].Reactions = []string{"Watch"}
+		creatureIn(setup, "Imp").Reactions = []string{"Watch"}
 		turn := must(start(t, setup).Play(tryOn("Bo")))
 		expectEqual(t, turn.Events[eventsOf(turn, Reacted)[0].Cause].Kind, want)
 	}
@@ -95,7 +61,7 @@ func TestEachPartyCanBeAReactionsTarget(t *testing.T) {
 	for target, want := range map[Party]string{TheSubject: "[Imp]", TheInstigator: "[Ann]"} {
 		setup := party(AtEnemy, hit(1))
 		setup.Reactions = []Reaction{{Name: "Hex", Trigger: OnHurt, Target: target, Steps: []Step{{Effect: Apply("Mark")}}}}
-		setup.Creatures[2].Reactions = []string{"Hex"}
+		creatureIn(setup, "Imp").Reactions = []string{"Hex"}
 		expectEqual(t, creaturesOf(must(start(t, setup).Play(tryOn("Imp"))), GainedCharm), want)
 	}
 }
@@ -143,11 +109,11 @@ func TestManaMissesAndPassesAreNamed(t *testing.T) {
 
 func TestACharmsReactionFiresAndACastFizzles(t *testing.T) {
 	setup := party(AtAlly, Step{Effect: Apply("Mark")})
-	setup.Abilities[0].Windup = 1
-	setup.Charms[2].Reactions = []string{"Doom"}
+	abilityIn(setup, "Try").Windup = 1
+	charmIn(setup, "Mark").Reactions = []string{"Doom"}
 	setup.Reactions = []Reaction{{Name: "Doom", Trigger: OnTurnEnded, Subject: Anyone, Steps: []Step{{Effect: Damage(Dice{Plus: 99}), To: ToUser}}}}
-	setup.Abilities = append(setup.Abilities, Ability{Name: "Curse", Steps: setup.Abilities[0].Steps})
-	setup.Creatures[2].Abilities = []string{"Curse"}
+	setup.Abilities = append(setup.Abilities, Ability{Name: "Curse", Steps: abilityIn(setup, "Try").Steps})
+	creatureIn(setup, "Imp").Abilities = []string{"Curse"}
 	battle := start(t, setup)
 	must(battle.Play(tryOn("Bo")))
 	must(battle.Play(Action{Actor: "Bo"}))
