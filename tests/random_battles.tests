@@ -1,18 +1,16 @@
+// Random battles, whose accounts have to satisfy the auditor and owe nothing to other calls.
+
 import json
 import random { Rng }
 import ../src/battle { Battle, Turn }
 import ../src/dice { Luck }
 import ../src/report
-import ../src/rules { Setup }
 import ./auditor { Auditor }
-import ./worlds {
-  brittle_setup, deadly_setup, drowsy_setup, elemental_setup, fickle_setup, guarded_setup,
-  lingering_setup, random_action, random_setup, tangled_setup,
-}
+import ./worlds { World, random_action }
 
 test "a battle goes the same way without its refusals, previews and forecasts" (seed: u64) {
   var rng = random.new(seed)
-  setup = random_setup(edit rng)
+  setup = World.few_reactions.draw(edit rng)
   var battle = Battle(setup), untouched = Battle(setup)
   for _ in 0..100 {
     _ = battle.preview(random_action(edit rng, battle), Luck.all[rng.below(4)]) catch _ {}
@@ -27,10 +25,9 @@ test "a battle goes the same way without its refusals, previews and forecasts" (
 }
 
 // Plays a random battle, checks that its accounts explain its whole state, and returns them.
-fn audited_battle(seed: u64, draw_setup: fn(edit Rng) -> Setup) -> List<Turn> {
-  var rng = random.new(seed), turns = List<Turn>()
-  setup = draw_setup(edit rng)
-  var battle = Battle(setup), auditor = Auditor(setup)
+fn audited_battle(edit rng: Rng, world: World) -> List<Turn> {
+  setup = world.draw(edit rng)
+  var battle = Battle(setup), auditor = Auditor(setup), turns = List<Turn>()
   for _ in 0..150 {
     turn = battle.play(random_action(edit rng, battle)) catch _ { continue }
     auditor.follow(turn)
@@ -41,46 +38,21 @@ fn audited_battle(seed: u64, draw_setup: fn(edit Rng) -> Setup) -> List<Turn> {
   turns
 }
 
-test "the accounts follow the rules, and explain every change" (seed: u64) {
-  _ = audited_battle(seed, random_setup)
-}
-
-test "no reaction fires for stacks that have been dispelled" (seed: u64) {
-  _ = audited_battle(seed, fickle_setup)
-}
-
-test "a charm that a blow has ended only answers that step" (seed: u64) {
-  _ = audited_battle(seed, brittle_setup)
-}
-
-test "nothing answers the end of a turn once the battle is decided" (seed: u64) {
-  _ = audited_battle(seed, lingering_setup)
-}
-
-test "a reaction that's only for its target always lands on it" (seed: u64) {
-  _ = audited_battle(seed, deadly_setup)
-}
-
-test "no later event takes over a reaction that could answer the first" (seed: u64) {
-  _ = audited_battle(seed, tangled_setup)
-  _ = audited_battle(seed, drowsy_setup)
-}
-
-test "modified damage is what lands, and nothing gets past an immunity" (seed: u64) {
-  _ = audited_battle(seed, elemental_setup)
-}
-
-test "a blow only skips a shield for its threshold" (seed: u64) {
-  _ = audited_battle(seed, guarded_setup)
+test "in every world, the accounts pass the auditor's checks and explain every change" (seed: u64) {
+  world = each(World.all)
+  var rng = random.new(seed)
+  for _ in 0..world.audited { _ = audited_battle(edit rng, world) }
 }
 
 test "the audited battles reach every kind of event and every ending" {
   var kinds = Set<Text>(), endings = Set<Text>()
   for seed in 0..150 {
-    turns = audited_battle(u64(seed), random_setup) + audited_battle(u64(seed), elemental_setup)
-    for event in turns.flat_map(turn => turn.events) {
-      kinds.add(json.parse(json.encode(event.change)).at("kind").text())
-      if event.change is :lost_charm(loss) { endings.add(loss.ending.name) }
+    for world in [World.few_reactions, :kinds_and_riders] {
+      var rng = random.new(u64(seed))
+      for event in audited_battle(edit rng, world).flat_map(turn => turn.events) {
+        kinds.add(json.parse(json.encode(event.change)).at("kind").text())
+        if event.change is :lost_charm(loss) { endings.add(loss.ending.name) }
+      }
     }
   }
 

@@ -7,16 +7,14 @@ import ../src/action { Refusal }
 import ../src/battle { Battle, Turn }
 import ../src/dice { Luck }
 import ../src/report { Status, TurnReport }
-import ../src/rules { Name, Setup }
+import ../src/rules { Name }
 import ../turnorder { Contest, Problem }
 import ./helpers { story }
 import ./referee { Referee }
-import ./worlds {
-  brittle_setup, deadly_setup, drowsy_setup, elemental_setup, fickle_setup, guarded_setup,
-  lingering_setup, random_action_for, random_action, random_setup, tangled_setup,
-}
+import ./worlds { World, random_action, random_action_for }
 
-fn compare_accounts(edit rng: Rng, setup: Setup) {
+fn compare_accounts(edit rng: Rng, world: World) {
+  setup = world.draw(edit rng)
   var battle = Battle(setup), referee = Referee(setup)
   for _ in 0..150 {
     action = random_action(edit rng, battle)
@@ -32,52 +30,10 @@ fn compare_accounts(edit rng: Rng, setup: Setup) {
   }
 }
 
-test "without reactions, each account is the one that the referee works out" (seed: u64) {
-  var rng = random.new(seed), setup = random_setup(edit rng)
-  for edit creature in setup.creatures { creature.reactions = [] }
-  for edit charm in setup.charms { charm.reactions = [] }
-  compare_accounts(edit rng, setup)
-}
-
-test "the reactions that fire, their order and their steps are the referee's" (seed: u64) {
+test "in every world, each account is the one that the referee works out" (seed: u64) {
+  world = each(World.all)
   var rng = random.new(seed)
-  compare_accounts(edit rng, random_setup(edit rng))
-  compare_accounts(edit rng, tangled_setup(edit rng))
-}
-
-test "so they are when charms are dispelled and put back while reactions wait" (seed: u64) {
-  var rng = random.new(seed)
-  compare_accounts(edit rng, fickle_setup(edit rng))
-}
-
-test "so they are when charms break or are used up while reactions wait" (seed: u64) {
-  var rng = random.new(seed)
-  compare_accounts(edit rng, brittle_setup(edit rng))
-}
-
-test "so they are when a battle is decided at the end of a turn" (seed: u64) {
-  var rng = random.new(seed)
-  compare_accounts(edit rng, lingering_setup(edit rng))
-}
-
-test "so they are when reactions' targets are defeated" (seed: u64) {
-  var rng = random.new(seed)
-  compare_accounts(edit rng, deadly_setup(edit rng))
-}
-
-test "so they are when creatures fall asleep and wake while reactions wait" (seed: u64) {
-  var rng = random.new(seed)
-  compare_accounts(edit rng, drowsy_setup(edit rng))
-}
-
-test "so they are with modifiers, immunities and riders" (seed: u64) {
-  var rng = random.new(seed)
-  compare_accounts(edit rng, elemental_setup(edit rng))
-}
-
-test "so they are with shields that have thresholds" (seed: u64) {
-  var rng = random.new(seed)
-  compare_accounts(edit rng, guarded_setup(edit rng))
+  for _ in 0..world.refereed { compare_accounts(edit rng, world) }
 }
 
 // Reads a turn as a server would.
@@ -93,15 +49,10 @@ fn read_turn(reply: Str) -> Turn {
   Turn { number: told.number, time: told.time, events }
 }
 
-fn plain_setup(edit rng: Rng) -> Setup {
-  if rng.chance(0.5) { random_setup(edit rng) } else { tangled_setup(edit rng) }
-}
-
 // Returns the reasons for the refusals.
-fn compare_replies(seed: u64, draw_setup: fn(edit Rng) -> Setup) -> Set<Text> {
-  var rng = random.new(seed), reasons = Set<Text>()
-  setup = draw_setup(edit rng)
-  var contest = Contest(json.encode(setup)), referee = Referee(setup)
+fn compare_replies(edit rng: Rng, world: World) -> Set<Text> {
+  setup = world.draw(edit rng)
+  var contest = Contest(json.encode(setup)), referee = Referee(setup), reasons = Set<Text>()
   for _ in 0..60 {
     status = json.decode_strict<Status>(contest.status())
     expect status == referee.status()
@@ -123,20 +74,19 @@ fn compare_replies(seed: u64, draw_setup: fn(edit Rng) -> Setup) -> Set<Text> {
   reasons
 }
 
-test "each of the exported calls gives the referee's answer" (seed: u64) {
-  _ = compare_replies(seed, plain_setup)
-}
-
-test "so it does with modifiers, immunities and riders" (seed: u64) {
-  _ = compare_replies(seed, elemental_setup)
-}
-
-test "so it does with shields that have thresholds" (seed: u64) {
-  _ = compare_replies(seed, guarded_setup)
+test "in every world, each of the exported calls gives the referee's answer" (seed: u64) {
+  world = each(World.all)
+  var rng = random.new(seed)
+  for _ in 0..world.exported { _ = compare_replies(edit rng, world) }
 }
 
 test "the refereed battles reach every refusal" {
   var reasons = Set<Text>()
-  for seed in 0..40 { reasons.add_all(compare_replies(u64(seed), plain_setup)) }
+  for seed in 0..40 {
+    var rng = random.new(u64(seed))
+    world: World = if rng.chance(0.5) { :few_reactions } else { :long_chains }
+    reasons.add_all(compare_replies(edit rng, world))
+  }
+
   expect Refusal.all.all(refusal => reasons.has(refusal.name))
 }

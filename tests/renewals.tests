@@ -9,7 +9,7 @@ import ./helpers {
   apply, damage, dispel, end_of, fighter, firings, heal, hero, monster, next_name, pass, start,
   story, use,
 }
-import ./worlds { tangled_setup }
+import ./worlds { World }
 
 // Ann goes first, and the Toad poisons whoever hurts it.
 fn pond(max_stacks: Count = 1) -> Battle {
@@ -241,7 +241,7 @@ test "a charm acts once for each stack that its bearer began the turn with, howe
 // Every ability only charms its user, and a renewal neither sets off a reaction nor refills a
 // shield.
 fn self_charming_setup(edit rng: Rng) -> Setup {
-  var setup = tangled_setup(edit rng)
+  var setup = World.long_chains.draw(edit rng)
   for edit charm in setup.charms { charm.shield = 0 }
   for edit reaction in setup.reactions {
     if reaction.trigger is :targeted | :charmed { reaction.trigger = :turn_ended }

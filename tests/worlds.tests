@@ -9,6 +9,25 @@ import ../src/rules {
   Relation, Setup, Step, Trigger,
 }
 
+pub type Draw = fn(edit Rng) -> Setup
+
+// The random tests play every world that has a row here. The numbers are how many battles each seed
+// gives to the auditor, to the referee, and to the referee through the exported calls. Stet has one
+// budget for all of a test's choices, so each world gets 200 seeds, even with --thorough, and it's
+// these numbers that decide how hard it's tried.
+pub table World         | draw: Draw            | audited: Size | refereed: Size | exported: Size {
+  no_reactions          | no_reactions          | 1             | 20             | 1
+  few_reactions         | few_reactions         | 20            | 5              | 4
+  long_chains           | long_chains           | 15            | 5              | 4
+  dispels_while_waiting | dispels_while_waiting | 20            | 11             | 1
+  breaks_while_waiting  | breaks_while_waiting  | 20            | 7              | 1
+  sleep_while_waiting   | sleep_while_waiting   | 15            | 16             | 1
+  defeated_targets      | defeated_targets      | 20            | 20             | 1
+  turn_end_victories    | turn_end_victories    | 20            | 11             | 1
+  kinds_and_riders      | kinds_and_riders      | 20            | 18             | 8
+  thresholds            | thresholds            | 20            | 11             | 6
+}
+
 const creature_names: List<Name> = ["Ann", "Bo", "Cy", "Di", "Ed"]
 const ability_names: List<Name> = ["A1", "A2", "A3", "A4", "A5"]
 const charm_names: List<Name> = ["C1", "C2", "C3", "C4"]
@@ -48,7 +67,8 @@ fn random_steps(edit rng: Rng, has_target: Bool) -> List<Step> {
   steps
 }
 
-pub fn random_setup(edit rng: Rng) -> Setup {
+// The other worlds start from this one, in which a creature or a charm has at most two reactions.
+fn few_reactions(edit rng: Rng) -> Setup {
   var setup = Setup { seed: rng.next(), creatures: [] }
   teams: List<Name> = ["red", "blue", "green", "red", "blue"]
   for place in 0..rng.between(2, 5) {
@@ -105,22 +125,16 @@ pub fn random_setup(edit rng: Rng) -> Setup {
   setup
 }
 
-// Many of these are refused, for one reason or another.
-pub fn random_action(edit rng: Rng, battle: Battle) -> Action {
-  random_action_for(edit rng, battle.fighters[battle.next() else 0].creature.name)
-}
-
-pub fn random_action_for(edit rng: Rng, next: Name) -> Action {
-  Action {
-    actor: if rng.chance(0.9) { next } else { pick(edit rng, creature_names) },
-    ability: if rng.chance(0.85) { pick(edit rng, ability_names) } else { none },
-    target: if rng.chance(0.6) { pick(edit rng, creature_names) } else { none },
-  }
+fn no_reactions(edit rng: Rng) -> Setup {
+  var setup = few_reactions(edit rng)
+  for edit creature in setup.creatures { creature.reactions = [] }
+  for edit charm in setup.charms { charm.reactions = [] }
+  setup
 }
 
 // Here everyone has most reactions, and charms pile up, so that chains are long and tangled.
-pub fn tangled_setup(edit rng: Rng) -> Setup {
-  var setup = random_setup(edit rng)
+fn long_chains(edit rng: Rng) -> Setup {
+  var setup = few_reactions(edit rng)
   for edit creature in setup.creatures {
     creature.health = rng.between(10, 120)
     creature.reactions = rng.sample(reaction_names, rng.between(1, 5))
@@ -140,8 +154,8 @@ pub fn tangled_setup(edit rng: Rng) -> Setup {
 
 // Here reactions share a few triggers, and keep dispelling charms and putting them back, so that
 // others lose their stacks while they wait.
-pub fn fickle_setup(edit rng: Rng) -> Setup {
-  var setup = tangled_setup(edit rng)
+fn dispels_while_waiting(edit rng: Rng) -> Setup {
+  var setup = long_chains(edit rng)
   for edit creature in setup.creatures { creature.reactions = some_of(edit rng, reaction_names) }
   triggers = rng.sample(Trigger.all, 2)
   for edit reaction in setup.reactions {
@@ -157,8 +171,8 @@ pub fn fickle_setup(edit rng: Rng) -> Setup {
 }
 
 // Here most reactions answer the end of a turn, so that's where most battles are decided.
-pub fn lingering_setup(edit rng: Rng) -> Setup {
-  var setup = tangled_setup(edit rng)
+fn turn_end_victories(edit rng: Rng) -> Setup {
+  var setup = long_chains(edit rng)
   for edit creature in setup.creatures { creature.health = rng.between(1, 30) }
   for edit reaction in setup.reactions {
     reaction.trigger = if rng.chance(0.7) { :turn_ended } else { pick(edit rng, Trigger.all) }
@@ -169,8 +183,8 @@ pub fn lingering_setup(edit rng: Rng) -> Setup {
 
 // Here creatures are frail, and most reactions only reach their targets, so many of those are
 // defeated by the step that sets one off, or while it waits.
-pub fn deadly_setup(edit rng: Rng) -> Setup {
-  var setup = tangled_setup(edit rng)
+fn defeated_targets(edit rng: Rng) -> Setup {
+  var setup = long_chains(edit rng)
   for edit creature in setup.creatures { creature.health = rng.between(1, 15) }
   for edit reaction in setup.reactions {
     if rng.chance(0.5) { reaction.trigger = :hurt }
@@ -185,8 +199,8 @@ pub fn deadly_setup(edit rng: Rng) -> Setup {
 
 // Here reactions answer anyone's charms and wounds, and half the charms are sleeps, so that
 // creatures fall asleep and wake while their innate reactions wait.
-pub fn drowsy_setup(edit rng: Rng) -> Setup {
-  var setup = fickle_setup(edit rng)
+fn sleep_while_waiting(edit rng: Rng) -> Setup {
+  var setup = dispels_while_waiting(edit rng)
   for edit creature in setup.creatures { creature.reactions = rng.sample(reaction_names, 3) }
   for edit charm in setup.charms {
     charm.sleeps = rng.chance(0.5)
@@ -204,8 +218,13 @@ pub fn drowsy_setup(edit rng: Rng) -> Setup {
 
 // Here most charms are thin shields or break on damage, so that blows end them while their
 // reactions wait.
-pub fn brittle_setup(edit rng: Rng) -> Setup {
-  var setup = if rng.chance(0.5) { fickle_setup(edit rng) } else { lingering_setup(edit rng) }
+fn breaks_while_waiting(edit rng: Rng) -> Setup {
+  var setup = if rng.chance(0.5) {
+    dispels_while_waiting(edit rng)
+  } else {
+    turn_end_victories(edit rng)
+  }
+
   for edit charm in setup.charms {
     charm.shield = rng.below(4)
     charm.breaks_on_damage = rng.chance(0.4)
@@ -214,14 +233,13 @@ pub fn brittle_setup(edit rng: Rng) -> Setup {
   setup
 }
 
-// This is any of the first four setups above, with kinds of damage, modifiers, immunities and
-// riders.
-pub fn elemental_setup(edit rng: Rng) -> Setup {
+// Here one of four other worlds also has kinds of damage, modifiers, immunities and riders.
+fn kinds_and_riders(edit rng: Rng) -> Setup {
   var setup = match rng.below(4) {
-    0 => random_setup(edit rng)
-    1 => tangled_setup(edit rng)
-    2 => fickle_setup(edit rng)
-    else => lingering_setup(edit rng)
+    0 => few_reactions(edit rng)
+    1 => long_chains(edit rng)
+    2 => dispels_while_waiting(edit rng)
+    else => turn_end_victories(edit rng)
   }
 
   setup.damage_kinds = kind_names
@@ -245,8 +263,9 @@ pub fn elemental_setup(edit rng: Rng) -> Setup {
 }
 
 // Here most charms are shields, and most of those have a threshold that some blows reach.
-pub fn guarded_setup(edit rng: Rng) -> Setup {
-  var setup = if rng.chance(0.5) { elemental_setup(edit rng) } else { tangled_setup(edit rng) }
+fn thresholds(edit rng: Rng) -> Setup {
+  var setup = if rng.chance(0.5) { kinds_and_riders(edit rng) } else { long_chains(edit rng) }
+
   for edit charm in setup.charms {
     charm.shield = pick(edit rng, [0, 1, 3, 12])
     if charm.shield > 0 { charm.threshold = rng.below(8) }
@@ -274,4 +293,17 @@ fn random_modifiers(edit rng: Rng) -> List<Modifier> {
   }
 
   modifiers
+}
+
+// Many of these are refused, for one reason or another.
+pub fn random_action(edit rng: Rng, battle: Battle) -> Action {
+  random_action_for(edit rng, battle.fighters[battle.next() else 0].creature.name)
+}
+
+pub fn random_action_for(edit rng: Rng, next: Name) -> Action {
+  Action {
+    actor: if rng.chance(0.9) { next } else { pick(edit rng, creature_names) },
+    ability: if rng.chance(0.85) { pick(edit rng, ability_names) } else { none },
+    target: if rng.chance(0.6) { pick(edit rng, creature_names) } else { none },
+  }
 }
