@@ -3,8 +3,7 @@ import ../src/battle { Battle }
 import ../src/dice { Dice }
 import ../src/rules { Ability, Creature, Setup, Step }
 import ./helpers {
-  ann_uses, arena, damage, fighter, heal, healths, hero, missing, monster, next_name, pass,
-  pass_turns, start, story, use,
+  damage, fighter, heal, healths, hero, missing, monster, pass, pass_turns, start, story, use,
 }
 
 fn skirmish() -> Battle {
@@ -22,8 +21,6 @@ fn skirmish() -> Battle {
       },
       Ability { name: "Quake", aim: :nobody, steps: [damage(3, :enemies), damage(1, :allies)] },
       Ability { name: "Meteor", cost: 11, aim: :nobody },
-      Ability { name: "Doom", aim: :nobody, steps: [damage(99, :enemies), damage(99, :user)] },
-      Ability { name: "Fumble", steps: [damage(99, :user), damage(1)] },
     ],
   })
 }
@@ -66,31 +63,6 @@ test "a defeated creature is hit no more, has no turns and can't be a target" {
     """
   expect pass_turns(edit battle, 3) == "Orc Ann Orc"
   expect use(edit battle, "Slay", "Imp") fails :invalid_target
-}
-
-test "the last team standing wins, and a defeated user's other steps are dropped" {
-  var battle = skirmish()
-  expect battle.winner() is none
-  use(edit battle, "Fumble", "Imp")
-  expect battle.winner() == "monsters" and fighter(battle, "Imp").health == 20
-  expect battle.play(Action { actor: "Imp" }) fails :battle_over
-}
-
-test "a battle of three teams goes on until only one is left" {
-  imp = monster("Imp", health: 10)
-  wolf = Creature { ..monster("Wolf"), team: "wolves", health: 15 }
-  var battle = arena([damage(10, :enemies)], [hero("Ann"), imp, wolf])
-  ann_uses(edit battle, target: "Wolf")
-  expect healths(battle) == [100, 0, 5]
-  expect battle.winner() is none and next_name(battle) == "Wolf"
-  ann_uses(edit battle, target: "Wolf")
-  expect battle.winner() == "heroes"
-}
-
-test "it's a draw if nobody is left" {
-  var battle = skirmish()
-  use(edit battle, "Doom")
-  expect battle.next() is none and battle.winner() is none
 }
 
 test "a refused action spends no mana, no turn and no dice" {

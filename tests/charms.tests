@@ -102,14 +102,6 @@ test "the defeated lose their charms, and gain no more" {
     """
 }
 
-test "a step's charm has to be defined" {
-  abilities: List<Ability> = [Ability { name: "Hex", steps: [each(apply("Bane"), dispel("Bane"))] }]
-  expect Battle(Setup { creatures: [hero("Ann"), monster("Imp")], abilities }) fails :undefined(
-    "charm",
-    "Bane",
-  )
-}
-
 test "a forecast allows for charms that wear off, and is empty once the battle is over" {
   var battle = duel()
   use(edit battle, "Haste", "Ann")

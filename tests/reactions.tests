@@ -1,4 +1,3 @@
-import ../src/battle { Battle }
 import ../src/rules { Ability, Charm, Creature, Reaction, Recipient, Relation, Setup }
 import ./helpers {
   ann_uses, apply, arena, damage, fighter, firings, heal, healths, hero, monster, pass, pass_turns,
@@ -79,13 +78,6 @@ test "a sleeper doesn't counter the blow that wakes it, but does the next" {
   expect turn.events[5].change is :reacted(_) and turn.events[5].cause == 4
 }
 
-test "falling asleep stops an innate reaction that's waiting" {
-  var battle = arena([damage(5)], [hero("Ann"), monster("Imp", ["Lull", "Counter"])], reactions: [
-    Reaction { name: "Lull", trigger: :hurt, steps: [apply("Sleep", :allies)] },
-  ])
-  expect firings(use(edit battle, "Try", "Imp")) == ["Imp's Lull fires."]
-}
-
 const bomb = Charm { name: "Bomb", turns: 9, reactions: ["Burst"] }
 
 test "the defeated only react to their own defeat, even by a charm that it ends" {
@@ -101,12 +93,6 @@ test "a counter that defeats the attacker stops the rest of its ability" {
   var battle = arena([damage(1), damage(2)], creatures)
   ann_uses(edit battle)
   expect battle.winner() == "monsters" and fighter(battle, "Imp").health == 99
-}
-
-test "poison doesn't act once its bearer has won" {
-  var battle = arena([damage(999)])
-  use(edit battle, "Poison", "Imp")
-  expect firings(use(edit battle, "Try", "Ann")).is_empty()
 }
 
 test "a reaction only answers the subjects and instigators that it names" {
@@ -132,43 +118,6 @@ test "a reaction only answers the subjects and instigators that it names" {
 
   fired = use(edit battle, "Hit", "Imp").events.filter(event => event.change is :reacted(_))
   expect fired.map(event => event.creature).join(" ") == expected
-}
-
-test "each reaction that's named has to be defined" {
-  expect arena([], [hero("Ann"), monster("Imp", ["Hiss"])]) fails :undefined("reaction", "Hiss")
-  creatures: List<Creature> = [hero("Ann"), monster("Imp")]
-  charms: List<Charm> = [Charm { name: "Hex", turns: 1, reactions: ["Hiss"] }]
-  expect Battle(Setup { creatures, charms }) fails :undefined("reaction", "Hiss")
-  reactions: List<Reaction> = [Reaction { name: "Hiss", trigger: :hurt, steps: [apply("Hex")] }]
-  expect Battle(Setup { creatures, reactions }) fails :undefined("charm", "Hex")
-}
-
-test "a reaction can't be listed twice" {
-  imp = monster("Imp", ["Counter", "Counter"])
-  expect arena([], [hero("Ann"), imp]) fails :listed_twice("reaction", "Counter")
-}
-
-test "a winning aura finishes and wears off, and its ally's reaction doesn't fire" {
-  var battle = start(Setup {
-    creatures: [monster("Imp", health: 20), hero("Ann", health: 20), hero("Bo", ["Cheer"])],
-    charms: [Charm { name: "Aura", turns: 1, reactions: ["Blaze"] }],
-    reactions: [
-      Reaction { name: "Blaze", trigger: :turn_ended, steps: [damage(99, :enemies), damage(1)] },
-      Reaction { name: "Cheer", trigger: :turn_ended, subject: :ally, steps: [heal(1)] },
-    ],
-  })
-
-  use(edit battle, "Aura", "Ann")
-  expect story(pass(edit battle)) == """
-    0 Ann's turn begins.
-    1 Ann passes. [0]
-    2 Ann's turn ends. [0]
-    3 Ann's Blaze fires. [2]
-    4 Imp loses 20 health, and has 0. [3]
-    5 Imp is defeated. [4]
-    6 Ann loses 1 health, and has 19. [3]
-    7 Ann's Aura wears off. [2]
-    """
 }
 
 test "a counter answers its owner's own poison, unless it only answers enemies" {

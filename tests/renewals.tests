@@ -3,11 +3,12 @@
 import random { Rng }
 import ../src/action { Action }
 import ../src/battle { Battle, Turn }
+import ../src/report
 import ../src/rules { Ability, Charm, Count, Creature, Name, Reaction, Setup, Trigger }
 import ./auditor { Auditor }
 import ./helpers {
-  apply, damage, dispel, end_of, fighter, firings, heal, hero, monster, next_name, pass, start,
-  story, use,
+  apply, arena, damage, dispel, end_of, fighter, firings, heal, hero, monster, next_name, pass,
+  start, story, use,
 }
 import ./worlds { World }
 
@@ -134,6 +135,34 @@ test "a stack that's renewed in another creature's turn keeps its place too" {
   var battle = pond()
   rounds(edit battle, "Renew Hit", toad_move: "Regrowth")
   expect firings(pass(edit battle)) == ["Ann's Mend fires.", "Ann's Venom fires."]
+}
+
+test "a regeneration that another creature renews still heals before the poison hurts" {
+  var battle = arena(
+    [damage(8), apply("Regrowth"), apply("Poison"), apply("Regrowth")],
+    [monster("Imp"), hero("Ann", health: 10)],
+    charms: [Charm { name: "Regrowth", turns: 9, reactions: ["Regrowth"] }],
+    reactions: [
+      Reaction { name: "Regrowth", trigger: :turn_ended, steps: [heal(3)] },
+      Reaction { name: "Poison", trigger: :turn_ended, steps: [damage(2)] },
+    ],
+  )
+
+  use(edit battle, "Try", "Ann")
+  for health in [3, 4] {
+    expect story(pass(edit battle)) == """
+      0 Ann's turn begins.
+      1 Ann passes. [0]
+      2 Ann's turn ends. [0]
+      3 Ann's Regrowth fires. [2]
+      4 Ann regains 3 health, and has {health + 2}. [3]
+      5 Ann's Poison fires. [2]
+      6 Ann loses 2 health, and has {health}. [5]
+      """
+    expect report.of_battle(battle).creatures[1].charms.map(one => "{one.charm} {one.stack}")
+      == ["Poison 2", "Regrowth 3"]
+    pass(edit battle)
+  }
 }
 
 test "a poisoned healer isn't defeated by renewing the regeneration that keeps her standing" {

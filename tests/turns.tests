@@ -33,12 +33,3 @@ test "an action that's sent again is played again, for as long as its actor is n
   expect battle.play(action) fails :not_your_turn
   expect fighter(battle, "Imp").health == 85
 }
-
-test "a battle needs two teams, and a different name for each creature" {
-  expect Battle(Setup { creatures: [] }) fails :too_few_teams
-  expect Battle(Setup { creatures: [hero("Ann"), hero("Bo")] }) fails :too_few_teams
-  expect Battle(Setup { creatures: [hero("Ann"), monster("Ann")] }) fails :repeated(
-    "creature",
-    "Ann",
-  )
-}

@@ -6,7 +6,7 @@ import ../src/dice { Luck }
 import ../src/rules { Amount, Charm, Creature, Name, Reaction, Step }
 import ./helpers {
   apply, arena, damage, dispel, firings, heal, healths, hero, monster, next_name, pass, rider,
-  story,
+  story, use,
 }
 
 fn blast() -> Step { damage(10, :enemies) }
@@ -169,6 +169,13 @@ test "so it does if its charm has been dispelled and put back, but not if it's o
   expect answered_after([apply("Thorns"), damage(1)], gift: gift) == blast_wound
 }
 
+test "falling asleep stops an innate reaction that's waiting" {
+  var battle = arena([damage(5)], [hero("Ann"), monster("Imp", ["Lull", "Counter"])], reactions: [
+    Reaction { name: "Lull", trigger: :hurt, steps: [apply("Sleep", :allies)] },
+  ])
+  expect firings(use(edit battle, "Try", "Imp")) == ["Imp's Lull fires."]
+}
+
 test "a counter whose owner is put to sleep and woken keeps its place" {
   expect answered_after([apply("Sleep")], orc: ["Riposte"]) is none
   expect answered_after([apply("Sleep"), damage(1), damage(2)], orc: ["Riposte"]) == blast_wound
@@ -195,24 +202,34 @@ test "a creature that's waiting to answer an ally's defeat can answer its own in
   expect events[7].sentence() == "Orc's Wail fires." and events[7].cause == 6
 }
 
+// Imp can have each of these by nature, or from a charm of the same name.
+const afflictions: List<Reaction> = [
+  Reaction { name: "Poison", trigger: :turn_ended, steps: [damage(4)] },
+  Reaction { name: "Rest", trigger: :turn_ended, steps: [heal(10)] },
+  Reaction { name: "Purity", trigger: :turn_ended, steps: [dispel("Poison")] },
+  Reaction { name: "Taint", trigger: :turn_ended, steps: [apply("Poison")] },
+  Reaction { name: "Relapse", trigger: :turn_ended, steps: [dispel("Poison"), apply("Poison")] },
+  Reaction { name: "Fever", trigger: :turn_ended, steps: [dispel("Fever"), damage(1)] },
+  Reaction { name: "Swoon", trigger: :turn_ended, steps: [damage(4), apply("Trance")] },
+  Reaction { name: "Fit", trigger: :turn_ended, steps: [damage(4), heal(10)] },
+  Reaction { name: "Gash", trigger: :hurt, steps: [damage(1)] },
+  Reaction { name: "Salve", trigger: :hurt, steps: [dispel("Gash")] },
+  Reaction { name: "Stitch", trigger: :hurt, steps: [dispel("Gash"), apply("Gash")] },
+]
+
 // Ann deals Imp 30 and gives it those charms, and then it's Imp's turn.
 fn afflicted(charms: List<Name>, innate: List<Name> = []) -> Battle {
-  reactions: List<Reaction> = [
-    Reaction { name: "Poison", trigger: :turn_ended, steps: [damage(4)] },
-    Reaction { name: "Rest", trigger: :turn_ended, steps: [heal(10)] },
-    Reaction { name: "Relapse", trigger: :turn_ended, steps: [damage(4), apply("Trance")] },
-    Reaction { name: "Fit", trigger: :turn_ended, steps: [damage(4), heal(10)] },
-  ]
-
+  namesakes = afflictions.map(one => Charm { name: one.name, turns: 9, reactions: [one.name] })
   var battle = arena(
     [damage(30)] + charms.map(charm => apply(charm)),
     [hero("Ann"), monster("Imp", innate)],
-    charms: [
+    charms: namesakes + [
+      Charm { name: "Blight", turns: 9, max_stacks: 2, reactions: ["Poison"] },
       Charm { name: "Trance", turns: 9, breaks_on_damage: true, reactions: ["Rest"] },
+      Charm { name: "Frenzy", turns: 9, breaks_on_damage: true, reactions: ["Fit"] },
       Charm { name: "Ward", turns: 9, max_stacks: 2, shield: 4, reactions: ["Rest"] },
-      Charm { name: "Fit", turns: 9, breaks_on_damage: true, reactions: ["Fit"] },
     ],
-    reactions: reactions,
+    reactions: afflictions,
   )
 
   try_on_imp(edit battle)
@@ -222,6 +239,47 @@ fn afflicted(charms: List<Name>, innate: List<Name> = []) -> Battle {
 fn health_after_turn(take battle: Battle) -> Int {
   play(edit battle)
   healths(battle)[1]
+}
+
+test "a poison that's dispelled at the end of a turn doesn't hurt there" {
+  var battle = afflicted(["Purity", "Poison"])
+  expect story(play(edit battle)) == """
+    0 Imp's turn begins.
+    1 Imp passes. [0]
+    2 Imp's turn ends. [0]
+    3 Imp's Purity fires. [2]
+    4 Imp's Poison is dispelled. [3]
+    """
+  expect healths(battle) == [100, 70]
+}
+
+test "a charm that's dispelled while it waits to answer a wound doesn't fire" {
+  var battle = afflicted(["Salve", "Gash", "Poison"])
+  expect firings(play(edit battle)) == ["Imp's Poison fires.", "Imp's Salve fires."]
+  expect healths(battle) == [100, 66]
+}
+
+test "a dispelled poison doesn't hurt, even if it was just renewed or is put back" {
+  charms: List<Name> = each(["Taint", "Purity", "Poison"], ["Relapse", "Poison"])
+  var battle = afflicted(charms)
+  expect not firings(play(edit battle)).has("Imp's Poison fires.")
+  expect healths(battle) == [100, 70]
+}
+
+test "a reaction still fires for the charms that weren't dispelled, or if it's innate" {
+  var battle = each(
+    afflicted(["Purity", "Poison", "Blight"]),
+    afflicted(["Poison"], innate: ["Purity", "Poison"]),
+  )
+  expect firings(play(edit battle)) == ["Imp's Purity fires.", "Imp's Poison fires."]
+  expect healths(battle) == [100, 66]
+}
+
+test "a reaction that a dispel stopped isn't used up, and one that has fired finishes" {
+  var battle = afflicted(["Stitch", "Gash", "Poison", "Fever"])
+  expect firings(play(edit battle))
+    == ["Imp's Poison fires.", "Imp's Stitch fires.", "Imp's Fever fires.", "Imp's Gash fires."]
+  expect healths(battle) == [100, 64]
 }
 
 test "a charm that breaks while its reaction waits doesn't fire" {
@@ -252,16 +310,16 @@ test "nor does one that's used up" {
 
 test "all of a shield's stacks count until the last is used up" {
   expect health_after_turn(afflicted(["Poison", "Ward", "Ward"])) == 90
-  expect health_after_turn(afflicted(["Poison", "Poison", "Ward", "Ward"])) == 70
+  expect health_after_turn(afflicted(["Blight", "Blight", "Ward", "Ward"])) == 70
 }
 
 test "putting a broken charm back doesn't help, but another source of its reaction does" {
-  expect health_after_turn(afflicted(["Trance"], innate: ["Relapse"])) == 66
+  expect health_after_turn(afflicted(["Trance"], innate: ["Swoon"])) == 66
   expect health_after_turn(afflicted(["Trance"], innate: ["Poison", "Rest"])) == 76
 }
 
 test "a reaction that breaks its own charm still finishes" {
-  expect health_after_turn(afflicted(["Fit"])) == 76
+  expect health_after_turn(afflicted(["Frenzy"])) == 76
 }
 
 test "a charm still reacts to the very step that breaks it or uses it up" {

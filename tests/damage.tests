@@ -1,3 +1,5 @@
+// Kinds of damage, and the modifiers to damage dealt and taken.
+
 import ../src/action { Action }
 import ../src/dice { Dice, Luck }
 import ../src/rules { Ability, Charm, Creature, DamageChange, Modifier, Reaction, Step }
@@ -14,6 +16,18 @@ fn pair(dealt: List<Modifier> = [], taken: List<Modifier> = []) -> List<Creature
     Creature { ..hero("Ann"), damage_dealt: dealt },
     Creature { ..monster("Imp"), damage_taken: taken },
   ]
+}
+
+test "wounds and absorptions name their kind, if any" {
+  var battle = arena([damage(1), deal(5, "fire"), damage(1)])
+  put_on(edit battle, "Imp", ["Ward"])
+  expect ann_uses(edit battle) == """
+    Imp's Ward absorbs 1 damage.
+    Imp's Ward absorbs 3 fire damage.
+    Imp's Ward is used up.
+    Imp loses 2 health to fire, and has 98.
+    Imp loses 1 health, and has 97.
+    """
 }
 
 test "each side's matching modifiers add up, and every stack counts" {
