@@ -320,7 +320,7 @@ test "a turn that only renews charms ends just as a pass would have" (seed: u64)
   compare_renewals_with_passes(seed)
 }
 
-test "so does one whose end sets off a renewed charm's reaction to being hurt" {
+test "a renewal ends as a pass would, even if its charm then answers a wound" {
   compare_renewals_with_passes(17_072_000_373_476_551_134)
 }
 

@@ -147,7 +147,7 @@ test "a blow that passes a shield by wakes a sleeper, and carries its riders" {
   expect imp_has(battle) == (97, [10])
 }
 
-test "it also breaks that shield, if its charm breaks on damage" {
+test "a blow that passes a shield by still breaks it, if its charm breaks on damage" {
   var battle = guarded(shield: Charm { ..aegis(), breaks_on_damage: true })
   expect ann_uses(edit battle, "Deal 9") == "Imp loses 9 health, and has 91.\nImp's Aegis breaks."
 }

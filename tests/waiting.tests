@@ -49,7 +49,7 @@ test "a reaction answers the first of a step's events whose target still stands"
   expect healths(battle) == [100, 0, 96, 90]
 }
 
-test "one that's all for a defeated target is saved for a later step, whatever its riders" {
+test "a reaction that's all for a defeated target is saved for later, whatever its riders" {
   (name, orc) = each(("Mend", 96), ("Bless", 98))
   bless = when_ally_is_hurt("Bless", [heal(6), rider(heal(2, :allies))])
   var battle = arena([damage(10), blast()], congregation(name), reactions: [mend, bless])
@@ -59,7 +59,7 @@ test "one that's all for a defeated target is saved for a later step, whatever i
   expect healths(battle) == [100, 0, orc, 90]
 }
 
-test "one with a step for others, or with no steps, still fires for a defeated target" {
+test "a reaction with a step for others, or with no steps, still fires for a defeated target" {
   reactions: List<Reaction> = [
     when_ally_is_hurt("Bless", [heal(6), heal(2, :allies)]),
     Reaction { name: "Wail", trigger: :defeated },
@@ -93,7 +93,7 @@ test "a counter doesn't fire at an attacker that was defeated while it waited" {
   expect firings(try_on_imp(edit battle)) == ["Imp's Riposte fires."]
 }
 
-test "nor does a reaction to the end of a defeated creature's turn" {
+test "a reaction to the end of a turn doesn't fire at an actor that was defeated in it" {
   tend = Reaction { name: "Tend", trigger: :turn_ended, subject: :ally, steps: [heal(1)] }
   creatures: List<Creature> = [
     hero("Ann", health: 5),
@@ -137,7 +137,7 @@ test "a waiting counter answers its own wound, and not a later scratch" {
   expect healths(battle) == [90, 100, 89, 89]
 }
 
-test "but the scratch sets it off afresh if its target has been defeated" {
+test "a later scratch sets a waiting counter off afresh if its target has been defeated" {
   var battle = feud(ann_health: 5)
   turn = try_on_imp(edit battle)
   expect turn.events[9].sentence() == "Orc loses 1 health, and has 89."
@@ -163,7 +163,7 @@ fn answered_after(meddling: List<Step>, orc: List<Name> = [], gift: List<Step> =
 const blast_wound = "Orc loses 10 health, and has 90."
 const scratch = "Orc loses 1 health, and has 89."
 
-test "so it does if its charm has been dispelled and put back, but not if it's only renewed" {
+test "a waiting counter is set off afresh if its charm is dispelled and put back, not if renewed" {
   gift: List<Step> = [apply("Thorns", :enemies)]
   expect answered_after([dispel("Thorns"), apply("Thorns"), damage(1)], gift: gift) == scratch
   expect answered_after([apply("Thorns"), damage(1)], gift: gift) == blast_wound
@@ -295,7 +295,7 @@ test "a charm that breaks while its reaction waits doesn't fire" {
   expect health_after_turn(afflicted(["Trance", "Poison"])) == 76
 }
 
-test "nor does one that's used up" {
+test "a charm that's used up while its reaction waits doesn't fire" {
   var battle = afflicted(["Poison", "Ward"])
   expect story(play(edit battle)) == """
     0 Imp's turn begins.
