@@ -33,7 +33,10 @@ Time
 - Charms' speed percentages add up, and the result stays between 10% and 1,000% of the creature's own speed.
 - Turns that are due in one tick go by the exact instant within it when each wait ran out, at the speeds that the
   creatures had during that tick. What a creature covers in the rest of the tick counts toward its next turn, at that speed.
-- A change of speed only affects what's left of the wait.
+- A change of speed only affects what's left of the wait. It takes effect at the end of a tick, so that rounding may settle
+  which of two nearly level creatures is ahead, even where exact time would have tied them. That one then stays ahead.
+- Once two creatures have each had two turns since either's speed changed, they keep a steady rhythm. So one that's
+  twice as fast has two turns to each of the other's.
 - The battle ends after a turn that leaves no two enemies standing. If nobody stands, it's a draw. There's no limit on turns.
 - Once no two enemies stand, no further reaction to the end of that turn fires, whoever owns it. The one under way is
   finished, with all that it sets off, so a dying enemy's burst can still make a draw. Charms still wear off.
@@ -53,21 +56,32 @@ Abilities
 - An event's amount is what was really lost or gained. A step that changes nothing says "unaffected".
 
 Modifiers and immunities
+- Modifiers and immunities hold during sleep, and every stack's modifiers count.
 - Damage of no kind only meets modifiers to all damage, and nobody is immune to it.
+- A charm's modifiers count for the whole blow that ends it.
 - A reaction's damage is dealt with the modifiers that its owner has when each step lands. So a reaction to
   its owner's defeat only has the innate ones, since the charms have faded.
-- The account gives the percentages even if they cancel out, or the roll is 0.
-- A step rolls to miss an immune recipient, but rolls no amount for it.
+- Unless both percentages are 100, a `Modified` event gives them before the damage, even if they cancel out or the roll is 0.
+  Wounds and absorptions name their kind.
+- A step rolls to miss an immune recipient, but rolls no amount for it. If it doesn't miss, it has one `Immune` event.
+- A charm may give immunity to itself. Stacks that the immune already have run their course, and can be dispelled.
 
 Shields
 - Shields absorb damage of any kind. Damage that's wholly absorbed wakes nobody, and isn't being hurt.
 - A blow's weight is its roll times the percentage that it's dealt at, rounded down, and is at least 1. So none passes
-  a threshold of 1, even if only a weakness makes it do any damage.
-- A blow that passes a shield by still ends that charm if the charm breaks on damage, or if it defeats the bearer.
+  a threshold of 0 or 1, even if only a weakness makes it do any damage.
+- A blow is weighed once, before any shield absorbs part of it. Blows are never added together, even those of one ability
+  or one stacked reaction.
+- A threshold stays the same as its shield is spent, and may be larger than the shield.
+- A blow that passes a shield by may still be absorbed by others. Its wound still ends that charm if the charm breaks on
+  damage, or if it defeats the bearer.
 
 Riders
+- A rider rides on the nearest earlier step that isn't one. Each round of a stacked reaction is judged apart.
 - Renewing a charm takes hold. A dispel or an interrupt takes hold if it ends something.
 - A rider to allies or to the target only reaches the user if the step took hold on the user.
+- Where a rider doesn't land, it rolls no dice and isn't in the account. Where it does, it may still miss.
+- Reactions to being targeted fire as if nobody were immune and no step were a rider.
 
 The order of reactions
 - A creature's innate reactions fire before those of its charms. A reaction that several stacks give has the first one's place.
@@ -76,9 +90,9 @@ The order of reactions
   numbers and their order in the status go by when each was gained.
 
 Who can react
-- What can react is settled before a step lands. So a charm can react to its bearer's defeat, and a sleeper doesn't
-  counter the blow that wakes it.
-- A sleeper's innate reactions don't fire, but its charms' do.
+- What can react is settled before a step lands. So a charm can react to the step that breaks it, uses it up or defeats
+  its bearer, and a sleeper doesn't counter the blow that wakes it.
+- A sleeper's innate reactions don't fire, even for its own defeat, but its charms' do.
 - The defeated only react to their own defeat.
 - A reaction is used up when it fires, even if its steps miss. One that has fired finishes, even if its charm ends.
 
@@ -88,12 +102,16 @@ Reactions that wait
 - A shield's spent stacks still count toward a waiting reaction, until the bearer's last stack of that charm is used up.
 - A waiting reaction fires in its own place, for its own event, and for whatever still gives it, whether that's its
   owner's nature or other charms. With nothing left it doesn't fire, isn't in the account and isn't used up.
-- A later step only sets it off afresh if it couldn't fire as things stand once that step has landed.
+- A reaction that has steps, all of which but its riders go to its target, doesn't fire while that target is defeated,
+  whatever its trigger. It's saved for later.
+- A later step only sets a waiting reaction off afresh if it couldn't fire as things stand once that step has landed.
 - An innate reaction keeps its place while its owner sleeps, even if it's set off afresh. So it fires there if its owner
   has woken by then, and it hasn't fired already.
 
 Setups
 - Names are matched exactly. A setup is refused if one is empty, undefined, defined twice or in a list twice, or if there's only one team.
+- A modifier is from -100% to 1,000%, and a threshold is from 0 to 1,000,000,000. One that's out of range is refused, and so are
+  a threshold above 0 with no shield, a kind on a step that isn't damage and a rider that comes first. The message says where.
 - An immunity can't be in one list twice, but a modifier can, and then counts twice.
 - Dice need both a count and sides, or neither, which is a fixed amount, even 0. Otherwise the setup is refused, and the message names the step.
 - A name that isn't valid UTF-8 is refused: as `InvalidSetup` in a setup, and as `InvalidRequest` in an action.

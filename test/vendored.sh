@@ -15,21 +15,8 @@ readme_block() {
   awk -v wanted="$1" '/^```go/ { found = 1 } found && /^```/ { fences++; next } fences == 2 * wanted - 1' README.md
 }
 
+readme_block 1 > "$work/server/main.go"
 readme_block 2 > "$work/expected"
-cat > "$work/server/main.go" <<END
-package main
-
-import (
-	"fmt"
-	"log"
-
-	to "turnorder"
-)
-
-func main() {
-$(readme_block 1)
-}
-END
 
 cd "$work/server"
 cat > go.mod <<END

@@ -17,7 +17,10 @@ func Example() {
 			{Name: "Imp", Team: "monsters", Health: 15, Speed: 100, Reactions: []string{"Riposte"}},
 		},
 		Abilities: []to.Ability{{Name: "Slash", Steps: hit}},
-		Reactions: []to.Reaction{{Name: "Riposte", Trigger: to.OnHurt, Target: to.TheInstigator, Steps: hit}},
+		Reactions: []to.Reaction{
+			// Without an Instigator, a creature would counter its own poison too.
+			{Name: "Riposte", Trigger: to.OnHurt, Instigator: to.Enemy, Target: to.TheInstigator, Steps: hit},
+		},
 	})
 	if err != nil {
 		log.Fatal(err)
