@@ -156,7 +156,6 @@ fn release_if_ready(edit scene: Scene, rules: Rules, user: Size, event: EventId)
   // Those reactions may have interrupted the user, or defeated the target.
   if scene.fighters[user].cast is none { return }
   spec warned = scene
-  prove warned.follows(rules, old scene)
   scene.fighters[user].finish_cast()
   spec released = scene
   proof stretches_join(rules, old scene, warned, released)

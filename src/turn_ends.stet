@@ -139,8 +139,9 @@ pub proof fn nothing_owed_means_answered(
     // It was one of the tasks, so it had its count.
     prove is_new_turn_end_firing(rules, scene.account, before.account, bearer.creature.name, name)
   } else {
-    // If it wasn't a task, it had no stacks to begin with.
     gone = scene.account.stripped_since(bearer.creature.name, turn_end.event)
+
+    // If it wasn't a task, it had no stacks to begin with.
     prove stacks_giving(bearer, name, is_actor, gone) <= stacks_giving(bearer, name, is_actor, [])
   }
 }
